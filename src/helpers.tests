@@ -1,5 +1,7 @@
 import time { Date }
-import ./clocks { Minute }
+import tzdata
+import ./clocks { Clocks, Minute, day, hour }
+import ./person { Person, Place, Span }
 
 // Reads a time in UTC, such as "2027-01-06 09:30".
 pub fn utc(text: Str) -> Minute {
@@ -7,3 +9,22 @@ pub fn utc(text: Str) -> Minute {
 }
 
 pub fn date(text: Str) -> Date { Date.parse(text) else panic("not a date: {text}") }
+
+// The same hours on each of the first `days` days of the week.
+pub fn daily(days: Int, from_hour: Int, hours: Int) -> List<Span> {
+  List.filled_by(days, index => Span {
+    start: index * day + from_hour * hour,
+    length: hours * hour,
+  })
+}
+
+// Somebody who works from 9 to 5 on weekdays, and sleeps from 11 to 7.
+pub fn office_worker(zone_name: Str) -> Person {
+  rules = tzdata.load(zone_name) else panic("no such zone: {zone_name}")
+  Person {
+    name: zone_name,
+    place: Frozen.of(Place { name: zone_name, clocks: Clocks(rules) }),
+    work: daily(5, 9, 8),
+    sleep: daily(7, 23, 8),
+  }
+}

@@ -1,0 +1,79 @@
+// One colleague's week, and what they're doing at any minute.
+import time { Date }
+import ./clocks { Clocks, Minute, day, week }
+
+// Hours that come round every week on the local clock. `start` counts from midnight at the start
+// of Monday, and a span may run on past the end of Sunday.
+pub data Span { start: Int where 0 <= it < week, length: Int where 1 <= it <= day }
+
+pub fn Span.covers(self, minute_of_week: Int) -> Bool {
+  (minute_of_week - @start).floor_mod(week) < @length
+}
+
+pub fn Span.overlaps(self, other: Span) -> Bool { @covers(other.start) or other.covers(@start) }
+
+pub type Holiday = dates(first: Date, last: Date) | yearly(month: time.Month, day: time.Day)
+
+fn Holiday.includes(self, date: Date) -> Bool {
+  match self {
+    :dates(first, last) => first.day_number() <= date.day_number() <= last.day_number()
+    :yearly(month, day_of_month) => date.month == month and date.day == day_of_month
+  }
+}
+
+// A place's holidays are for everyone who lives there.
+pub data Place { name: Text, clocks: Clocks, holidays: List<Holiday> = [] }
+
+pub data Person {
+  name: Text,
+  place: Frozen<Place>,
+  work: List<Span>,
+  sleep: List<Span>,
+  holidays: List<Holiday> = [],
+}
+
+pub type Activity = working | off | on_holiday | asleep
+
+pub fn Person.local(self, at: Minute) -> clocks.Local { @place.clocks.local(at) }
+
+fn Person.has_holiday(self, date: Date) -> Bool {
+  @holidays.any(holiday => holiday.includes(date))
+    or @place.holidays.any(holiday => holiday.includes(date))
+}
+
+pub fn Person.activity(self, at: Minute) -> Activity {
+  // Somebody only counts as working inside the hours they gave, read on their own clock and
+  // calendar, and never on a holiday of their own or of their place.
+  claim if result == :working {
+    (any span in @work { is_within(span, @local(at)) })
+      and (every holiday in @holidays { not holiday.includes(@local(at).date) })
+      and (every holiday in @place.holidays { not holiday.includes(@local(at).date) })
+  }
+
+  // Nothing overrides sleep.
+  claim (result == :asleep) == any span in @sleep { is_within(span, @local(at)) }
+
+  local = @local(at)
+  minute = local.minute_of_week()
+  if @sleep.any(span => span.covers(minute)) { return :asleep }
+  if @has_holiday(local.date) { return :on_holiday }
+  if @work.any(span => span.covers(minute)) { :working } else { :off }
+}
+
+// The span began either this week or last week.
+spec fn is_within(span: Span, local: clocks.Local) -> Bool {
+  minute = (local.date.weekday() - 1) * day + local.minute
+  span.start <= minute < span.start + span.length or minute + week < span.start + span.length
+}
+
+pub fn Person.is_working(self, at: Minute) -> Bool { @activity(at) == :working }
+
+// How many minutes it is until they start or stop working, if that's at most `limit`.
+pub fn Person.minutes_until_change(self, now: Minute, limit: Int) -> Int? {
+  is_working_now = @is_working(now)
+  for minutes in 1..=limit {
+    if @is_working(now + minutes) != is_working_now { return minutes }
+  }
+
+  none
+}
