@@ -1,0 +1,71 @@
+import ./helpers { daily, utc }
+
+const valid = """
+  place São Paulo  # a comment
+    clock UTC-3
+    holiday Jan 25
+  person Ana Lima
+    in são  paulo
+    work Mon-Fri 09:00-17:00
+    sleep 23:00-07:00
+    holiday 2027-01-07
+  """
+
+fn problem(text: Str) -> Text {
+  _ = parse(text) catch e { return "{e}" }
+  "no problem"
+}
+
+test "a person has their own hours and holidays, and their place's clock and holidays" {
+  text = each(Text(valid), "\u{feff}{valid.replace("\n", "\r\n")}")
+  [ana] = parse(text).people else panic("expected one person")
+  expect ana.name == "Ana Lima" and ana.place.name == "São Paulo"
+  expect ana.work == daily(5, 9, 8) and ana.sleep == daily(7, 23, 8)
+  expect ana.is_working(utc("2027-01-06 12:00")) and not ana.is_working(utc("2027-01-06 11:59"))
+  expect ana.activity(utc("2027-01-07 12:00")) == :on_holiday
+  expect ana.activity(utc("2027-01-25 12:00")) == :on_holiday
+}
+
+test "a place may come after its people, and its changes affect only them" {
+  team = parse("""
+    {valid}
+    person Bo
+      in Rio
+      work 9-17
+      sleep 23-7
+    place Rio
+      clock UTC-3
+      change 2027-02-01 00:00 to UTC-2
+    """)
+  expect team.people.map(each => each.local(utc("2027-02-01 02:59")).minute) == [1439, 1439]
+  expect team.people.map(each => each.local(utc("2027-02-01 03:00")).minute) == [0, 60]
+}
+
+test "a mistake is reported with its line" {
+  (from, to, message) = each(
+    ("place", "city", `line 1: expected place or person, but found "city"`),
+    ("clock UTC-3", "", "line 1: São Paulo needs a line that begins with `clock`"),
+    ("clock", "change", "line 2: a `clock` line has to come first"),
+    ("holiday Jan 25", "clock UTC", "line 3: use `change` for a place's later rules"),
+    ("holiday Jan 25", "change soon", `line 3: expected DATE TIME to CLOCK, but found "soon"`),
+    ("Jan 25", "Jan 32", "line 3: there's no Jan 32"),
+    ("Ana Lima", "", "line 4: this person needs a name"),
+    ("in são  paulo", "", "line 4: Ana Lima needs a line that begins with `in`"),
+    ("work", "#", "line 4: Ana Lima needs a line that begins with `work`"),
+    ("sleep", "#", "line 4: Ana Lima needs a line that begins with `sleep`"),
+    ("são  paulo", "Rio", `line 5: there's no place called "Rio"`),
+    ("work", "wrok", `line 6: expected in, work, sleep or holiday, but found "wrok"`),
+    ("07:00", "09:01", "line 7: working hours and sleeping hours overlap"),
+    ("holiday 2027-01-07", "work Mon 6-8", "line 8: working hours and sleeping hours overlap"),
+    ("holiday 2027-01-07", "in São Paulo", "line 8: a person can only be in one place"),
+    ("holiday 2027-01-07", "person ANA LIMA", "line 8: ANA LIMA is listed twice"),
+  )
+  expect problem(valid.replace(from, to)) == message
+}
+
+expect problem("# nobody yet") == "it has no `person` line"
+
+test "damage never makes the reader panic" (at: u8, removed: u8, inserted: Text) {
+  text = valid.first_bytes(at) + inserted + valid.last_bytes(max(valid.size - at - removed % 8, 0))
+  _ = problem(text)
+}
