@@ -3,6 +3,8 @@ import tzdata
 import ./clocks { Clocks, Minute, day, hour }
 import ./person { Person, Place, Span }
 
+pub const example_team: Str = embed "../example.txt"
+
 // Reads a time in UTC, such as "2027-01-06 09:30".
 pub fn utc(text: Str) -> Minute {
   clocks.minute_of(time.parse("{text.replace(" ", "T")}:00Z") else panic("not a time: {text}"))

@@ -1,26 +1,40 @@
-// teamclock
+// teamclock FILE
 //
-// Shows a team's days on the terminal until the user quits.
+// Shows the days of the team in FILE on the terminal, until the user quits.
 import cli
 import io
 import screen_io { ScreenIo }
+import system
 import terminal
+import time
 import extra/term_ui as ui
 import ./app { App }
+import ./team_file
 import ./view
 
 // Shows who is working, and when a scattered team next shares enough time.
-data Options is cli.Cli {}
+data Options {
+  file: cli.File,  // the team's places, people and hours
+  at: Text?,       // start the clock at another time, such as 2027-03-15T16:00:00Z
+}
+
+Options is cli.Cli { file as "FILE", at as "--at TIME" }
 
 // How long the program has to finish after a signal such as SIGTERM.
 const time_to_stop = 5s
 const tick = 250ms
 
+// Dates end with the year 9999, and searches look some way past the present.
+fn parse_start(text: Str) -> Moment? {
+  start = try time.parse(text)
+  if 1 <= time.date(start).year <= 9990 { start } else { none }
+}
+
 // Takes over the terminal, runs the view until it ends, and then puts the terminal back.
-fn run_on_screen(edit app: App) -> ui.Ending {
+fn run_on_screen(edit state: App, clock_shift: Duration) -> ui.Ending {
   (ending, received) = terminal.full_screen(time_to_stop, screen => with ScreenIo = screen.io() {
-    ui.run(edit app, (edit draft, edit provider) => with ui.View = edit provider {
-      if ui.every("tick", tick) { draft.set_time(Clock.now()) }
+    ui.run(edit state, (edit draft, edit provider) => with ui.View = edit provider {
+      if ui.every("tick", tick) { draft.set_time(Clock.now() + clock_shift) }
       view.show(edit draft)
     })
   })
@@ -31,9 +45,27 @@ fn run_on_screen(edit app: App) -> ui.Ending {
 }
 
 fn main() -> u8 {
-  _ = cli.read<Options>("teamclock") catch e { return cli.report(e) }
-  var app = App.new(Clock.now())
-  ending = run_on_screen(edit app) catch e {
+  options = cli.read<Options>("teamclock") catch e { return cli.report(e) }
+  now = Clock.now()
+  start = if options.at is some(text) {
+    parse_start(text) else return cli.report(
+      cli.invalid(
+        "teamclock",
+        "--at needs a time such as 2027-03-15T16:00:00Z, in the years 1 to 9990",
+      )
+    )
+  } else {
+    now
+  }
+
+  path = options.file.path()
+  contents = io.read_text(path) catch e { return io.report(1, "teamclock: {e}") }
+  team = team_file.parse(contents) catch e {
+    return io.report(1, "teamclock: {path.display()}: {system.unquoted_line("{e}")}")
+  }
+
+  var state = App(team, start)
+  ending = run_on_screen(edit state, start - now) catch e {
     return io.report(1, "teamclock: can't use the terminal: {e}")
   }
 

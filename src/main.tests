@@ -1,37 +1,73 @@
-// These tests run the real main on a fake terminal. Time is simulated, so waiting takes no time.
-import sockets { FakeSignals }
-import system { FakeEnv, FakeLog, FakeStdin, FakeStdout }
-import unix { FakeTerminal }
+// These tests run the real main on a simulated machine, where waiting takes no time.
+import extra/tui
+import server/scenarios { HostProcess, becomes_true, run_command, start_command, write_file }
+import ./helpers { example_team }
 
-with Env = FakeEnv.new(),
-  Log = FakeLog.new(),
-  Signals = FakeSignals.new(),
-  Stdin = FakeStdin { input: [], stays_open: true },
-  Stdout, Console = FakeStdout.new(),
-  Terminal = FakeTerminal.new()
-
-test "q quits, and the terminal is put back" {
-  // If the q were lost, the program would rightly keep running.
-  run_as_written()
-  Stdin.after(2s, "q")
-  expect main() == 0 and Terminal.mode is :normal
-  expect Stdout.out.contains("Team World Clock")
+fn screen(program: HostProcess) -> Text {
+  var pane = tui.Pane.new(80, 24, 0)
+  _ = pane.push(program.terminal_output().bytes)
+  pane.frame(0).text()
 }
 
-test "Ctrl-C isn't a success" {
-  run_as_written()
-  Stdin.after(1s, "\x03")
-  expect main() == 130
+// Types the keys, and waits for the screen to show the text.
+fn press(program: HostProcess, keys: Str, expected: Str) {
+  program.type_text(keys)
+  expect becomes_true(5s, () => screen(program).contains(expected))
 }
 
-test "the terminal is put back after SIGTERM" {
-  run_as_written()  // If the signal were lost, the program would rightly keep running.
-  Signals.after(1s, :term)
-  _ = main()
-  expect Terminal.mode is :normal and Signals.exit_signal == :term
+fn start_at(moment: Str) -> HostProcess {
+  program = start_command("team.txt --at {moment}", has_terminal: true)
+  press(program, "", "Team World Clock")
+  program
 }
 
-test "it says so if there's no terminal" {
-  Terminal.attached = false
-  expect main() == 1 and Log.lines.any(line => line.contains("can't use the terminal"))
+test "the clock runs until q is pressed" with scenarios {
+  scenarios.run(main, autostart: false, () => {
+    write_file("team.txt", example_team)
+    program = start_at("2027-01-06T16:31:57Z")
+    press(program, "", "leaves in 29m")
+    press(program, "", "leaves in 28m")
+    program.type_text("q")
+    expect program.wait_for_exit(1s) == 0
+  })
+}
+
+test "Ctrl-C isn't a success" with scenarios {
+  scenarios.run(main, autostart: false, () => {
+    write_file("team.txt", example_team)
+    program = start_at("2027-01-06T12:00:00Z")
+    program.type_text("\x03")
+    expect program.wait_for_exit(1s) == 130
+  })
+}
+
+test "the terminal is put back after q, and after SIGTERM" with scenarios {
+  scenarios.run(main, autostart: false, () => {
+    write_file("team.txt", example_team)
+    program = start_at("2027-01-06T12:00:00Z")
+    if each(true, false) { program.type_text("q") } else { program.signal(:term) }
+    _ = program.wait_for_exit(10s)
+    leave_full_screen = "\x1b[?1049l"
+    expect program.terminal_output().contains(leave_full_screen)
+  })
+}
+
+test "it says why it can't start" with scenarios {
+  scenarios.run(main, autostart: false, () => {
+    write_file("team.txt", example_team)
+    write_file("bad.txt", "place Atlantis\n  clock wet\n")
+    (arguments, code, message) = each(
+      ("missing.txt", 1, "no such file"),
+      (
+        "bad.txt",
+        1,
+        `bad.txt: line 2: expected a zone such as Asia/Tokyo or UTC+9, but found "wet"`,
+      ),
+      ("team.txt --at noon", 2, "--at needs a time"),
+      ("team.txt --at 9999-12-31T00:00:00Z", 2, "--at needs a time"),
+      ("team.txt", 1, "can't use the terminal"),
+    )
+    outcome = run_command(arguments)
+    expect outcome.exit_code == code and outcome.stderr.contains(message)
+  })
 }

@@ -3,16 +3,32 @@ import zone
 import extra/term_ui as ui
 import extra/tui { Style }
 import ./app { App }
+import ./board
+import ./wording
 
 // This runs again after every key or timer, so change the state only inside a handler.
-pub fn show(edit app: App) {
-  ui.row(() => {
-    ui.label("Team World Clock", style: Style { bold: true })
-    ui.spacer()
-    ui.label(zone.format("%a %-d %b %Y  %H:%M:%S UTC", app.now))
-  })
+pub fn show(edit state: App) {
+  heading(state)
+  ui.canvas((edit frame) => board.draw(edit frame, state))
+  ui.label("↑↓ move  q quit", style: Style { dim: true })
+  handle_keys(edit state)
+}
 
-  ui.spacer()
-  if ui.is_pressed(:char('q'), help: "quit") { ui.quit() }
-  ui.key_help()
+fn heading(state: App) {
+  statuses = state.team.people.map(member => wording.status(member, state.minute()))
+  working = statuses.count(status => status is :working | :leaving(_))
+  leaving = statuses.count(status => status is :leaving(_))
+  ui.row(gap: 2, () => {
+    ui.label("Team World Clock", style: Style { bold: true })
+    ui.label("{working} of {statuses.size} working, {leaving} leaving soon", width: :fill)
+    ui.label(zone.format("%a %-d %b %H:%M:%S UTC", state.now))
+  })
+}
+
+fn handle_keys(edit state: App) {
+  if ui.is_pressed(:up) or ui.is_pressed(:char('k')) { state.move_cursor(-1) }
+  if ui.is_pressed(:down) or ui.is_pressed(:char('j')) { state.move_cursor(1) }
+  if ui.is_pressed(:page_up) { state.move_cursor(-10) }
+  if ui.is_pressed(:page_down) { state.move_cursor(10) }
+  if ui.is_pressed(:char('q')) { ui.quit() }
 }

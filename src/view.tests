@@ -1,5 +1,33 @@
-test "the screen shows the time and the keys" {
-  var app = App.new(Moment.from_seconds(90)), session = ui.Session.new((80, 24))
-  frame = session.render((edit provider) => with ui.View = edit provider { show(edit app) })
-  expect frame.text().contains("Thu 1 Jan 1970  00:01:30 UTC") and frame.text().contains("quit")
+import ./helpers { example_team, utc }
+import ./team_file
+import ./clocks
+
+// Returns the example team's screen at this time in UTC, after these keys are typed.
+fn screen(at: Str, keys: Str = "", size: (Int, Int) = (80, 24)) -> Text {
+  var state = App(team_file.parse(example_team), clocks.moment_of(utc(at)))
+  var session = ui.Session.new(size)
+  session.send_keys(keys)
+  session.render((edit provider) => with ui.View = edit provider { show(edit state) }).text()
+}
+
+// Whether one row has all of these texts.
+fn has_row(text: Str, parts: [Str]) -> Bool {
+  text.lines().any(line => parts.all(part => line.contains(part)))
+}
+
+test "it shows who is working, who leaves soon, and everyone's local time" {
+  shown = screen("2027-01-06 16:32")
+  expect has_row(shown, ["2 of 6 working, 1 leaving soon", "Wed 6 Jan 16:32:00 UTC"])
+  expect has_row(shown, ["Maya", "starts in 28m"]) and has_row(shown, ["San Fran", "Wed 08:32"])
+  expect has_row(shown, ["João", "working"])
+  expect has_row(shown, ["Oliver", "leaves in 28m"])
+  expect has_row(shown, ["Amara", "off work"])
+  expect has_row(shown, ["Lachlan", "asleep"]) and has_row(shown, ["Sydney", "Thu 03:32"])
+  expect has_row(screen("2027-02-15 12:00"), ["Oliver", "on holiday"])
+}
+
+test "the list scrolls with the cursor, which stops at each end" {
+  expect has_row(screen("2027-01-06 12:00", "kk", (80, 14)), ["›", "Maya"])
+  bottom = screen("2027-01-06 12:00", "jjjjjjjj", (80, 12))
+  expect has_row(bottom, ["›", "Lachlan"]) and not bottom.contains("Maya")
 }

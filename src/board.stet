@@ -1,0 +1,63 @@
+// The middle of the screen, which has two rows for each person.
+import extra/tui { Frame, Style }
+import ./app { App }
+import ./person { Person }
+import ./wording { Status }
+
+const rows_per_person = 2
+const name_column = 2
+const status_width = 13
+
+table status_style(status: Status) -> Style {
+  :working     => Style { color: :green }
+  :leaving(_)  => Style { color: :yellow, bold: true }
+  :starting(_) => Style { color: :cyan }
+  :off         => Style {}
+  :on_holiday  => Style { color: :magenta }
+  :asleep      => Style { dim: true }
+}
+
+pub fn draw(edit frame: Frame, state: App) {
+  people = state.team.people
+  width = details_width(people, frame.columns)
+  (first, end) = visible_people(people.size, state.cursor, room: frame.rows / rows_per_person)
+  for index in first..end {
+    row = (index - first) * rows_per_person
+    if index == state.cursor { frame.put(0, row, "›", Style { bold: true }) }
+    draw_details(edit frame, row, width, state, index)
+  }
+}
+
+// Names get the room they need, up to a sixth of the screen.
+fn details_width(people: [Person], columns: Size) -> Int {
+  longest = people.map(member => tui.display_width(member.name)).max() else 0
+  name_column + min(max(longest, 9), columns / 6) + 1 + status_width
+}
+
+// Scrolls to keep the cursor near the middle.
+fn visible_people(count: Size, cursor: Size, room: Int) -> (Int, Int) {
+  first = max(min(cursor - room / 2, count - room), 0)
+  (first, min(first + room, count))
+}
+
+fn draw_details(edit frame: Frame, row: Int, width: Int, state: App, index: Size) {
+  member = state.team.people[index]
+  status = wording.status(member, state.minute())
+  name = tui.Run { text: member.name, style: Style { bold: true, reverse: index == state.cursor } }
+  put_ends(edit frame, row, width, name, tui.Run {
+    text: status.label(),
+    style: status_style(status),
+  })
+
+  place = tui.Run { text: member.place.name, style: Style { dim: true } }
+  time = tui.Run { text: wording.local_time(member.local(state.minute())) }
+  put_ends(edit frame, row + 1, width, place, time)
+}
+
+// Puts one text at each end of the details, and shortens the left one if they would meet.
+fn put_ends(edit frame: Frame, row: Int, width: Int, left: tui.Run, right: tui.Run) {
+  right_column = width - tui.display_width(right.text)
+  room = max(right_column - name_column - 1, 0)
+  frame.put(name_column, row, tui.truncate(left.text, room), left.style)
+  frame.put(right_column, row, right.text, right.style)
+}

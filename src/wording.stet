@@ -1,0 +1,47 @@
+// How times and people's states are put into words.
+import zone
+import ./clocks { Local, Minute, hour }
+import ./person { Person }
+
+// Somebody leaves or starts "soon" if it's within this many minutes.
+const soon = hour
+
+pub type Status =
+  | working
+  | leaving(minutes: Int)
+  | starting(minutes: Int)
+  | off
+  | on_holiday
+  | asleep
+
+pub fn status(member: Person, now: Minute) -> Status {
+  match (member.activity(now), member.minutes_until_change(now, soon)) {
+    (:working, some(minutes)) => :leaving(minutes)
+    (:working, none) => :working
+    (:asleep, _) => :asleep
+    (_, some(minutes)) => :starting(minutes)
+    (:on_holiday, none) => :on_holiday
+    (:off, none) => :off
+  }
+}
+
+pub fn Status.label(self) -> Text {
+  match self {
+    :working => "working"
+    :leaving(minutes) => "leaves in {length(minutes)}"
+    :starting(minutes) => "starts in {length(minutes)}"
+    :off => "off work"
+    :on_holiday => "on holiday"
+    :asleep => "asleep"
+  }
+}
+
+// Such as 45m, 2h or 1h 30m.
+pub fn length(minutes: Int) -> Text {
+  if minutes < hour { return "{minutes}m" }
+  if minutes % hour == 0 { "{minutes / hour}h" } else { "{minutes / hour}h {minutes % hour}m" }
+}
+
+pub fn local_time(local: Local, pattern: Str = "%a %H:%M") -> Text {
+  zone.format(pattern, local.date.start_of_day() + 1m * local.minute)
+}
