@@ -7,6 +7,8 @@ pub type App {
   pub readonly now: Moment,
   // The position of the person that the keys act on.
   pub readonly cursor: Size = 0,
+  // How many minutes past the present the strips are turned to.
+  pub readonly ahead: Int = 0,
 }
   claim @cursor < @team.people.size
 
@@ -19,3 +21,7 @@ pub fn App.set_time(edit self, now: Moment) { @now = now }
 pub fn App.move_cursor(edit self, rows: Int) {
   @cursor = (@cursor + rows).clamp(0, @team.people.size - 1)
 }
+
+pub fn App.look_ahead(edit self, minutes: Int) { @ahead += minutes }
+
+pub fn App.look_at_now(edit self) { @ahead = 0 }

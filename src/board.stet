@@ -2,8 +2,10 @@
 import extra/tui { Frame, Style }
 import ./app { App }
 import ./person { Person }
+import ./strip { Axis }
 import ./wording { Status }
 
+const heading_rows = 1
 const rows_per_person = 2
 const name_column = 2
 const status_width = 13
@@ -20,11 +22,20 @@ table status_style(status: Status) -> Style {
 pub fn draw(edit frame: Frame, state: App) {
   people = state.team.people
   width = details_width(people, frame.columns)
-  (first, end) = visible_people(people.size, state.cursor, room: frame.rows / rows_per_person)
+  axis = Axis(width + 1, frame.columns, state.minute(), state.ahead)
+  axis.draw_ruler(edit frame, 0)
+
+  room = max(frame.rows - heading_rows, 0) / rows_per_person
+  (first, end) = visible_people(people.size, state.cursor, room)
+  if end - first < people.size {
+    frame.put(name_column, 0, "{first + 1}-{end} of {people.size}", Style { dim: true })
+  }
+
   for index in first..end {
-    row = (index - first) * rows_per_person
+    row = heading_rows + (index - first) * rows_per_person
     if index == state.cursor { frame.put(0, row, "›", Style { bold: true }) }
     draw_details(edit frame, row, width, state, index)
+    axis.draw_day(edit frame, row, people[index])
   }
 }
 

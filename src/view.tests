@@ -31,3 +31,22 @@ test "the list scrolls with the cursor, which stops at each end" {
   bottom = screen("2027-01-06 12:00", "jjjjjjjj", (80, 12))
   expect has_row(bottom, ["›", "Lachlan"]) and not bottom.contains("Maya")
 }
+
+// At this width a cell is half an hour. Oliver wakes at 7, and works from 08:30 to 17:00.
+test "a day slides left past the line" {
+  expect has_row(screen("2027-01-06 12:00"), ["Oliver", "·░░░███████│██████████░"])
+  expect has_row(screen("2027-01-06 13:00"), ["Oliver", "·░░░█████████│████████░"])
+  expect has_row(screen("2027-02-15 12:00"), ["Oliver", "·~~~~~~~~~~│~~~"])
+}
+
+test "the hours below a strip skip where that place's clocks do" {
+  shown = screen("2027-03-14 06:00", size: (130, 24))
+  expect has_row(shown, ["San Fran", "23  Sun 1   3   4"])
+  expect has_row(shown, ["São Paulo", "Sun 1   2   │3   4"])
+}
+
+test "the strips can be turned away from the present, and back" {
+  expect has_row(screen("2027-01-06 12:00", "llll"), ["◂ now", "+1d"])
+  expect screen("2027-01-06 12:00", "hhhhhhhh").contains("now ▸")
+  expect screen("2027-01-06 12:00", "lllln") == screen("2027-01-06 12:00")
+}

@@ -1,6 +1,6 @@
 // How times and people's states are put into words.
 import zone
-import ./clocks { Local, Minute, hour }
+import ./clocks { Local, Minute, day, hour }
 import ./person { Person }
 
 // Somebody leaves or starts "soon" if it's within this many minutes.
@@ -36,10 +36,10 @@ pub fn Status.label(self) -> Text {
   }
 }
 
-// Such as 45m, 2h or 1h 30m.
+// Such as 45m, 2h, 1h 30m or 3d 4h.
 pub fn length(minutes: Int) -> Text {
-  if minutes < hour { return "{minutes}m" }
-  if minutes % hour == 0 { "{minutes / hour}h" } else { "{minutes / hour}h {minutes % hour}m" }
+  parts = [(minutes / day, "d"), (minutes % day / hour, "h"), (minutes % hour, "m")]
+  parts.filter(part => part.0 > 0).map(((count, unit)) => "{count}{unit}").join(" ")
 }
 
 pub fn local_time(local: Local, pattern: Str = "%a %H:%M") -> Text {

@@ -1,0 +1,108 @@
+// Draws a stretch of time as a row of cells, which slide past a line that marks the present.
+import extra/tui { Frame, Style }
+import ./clocks { Minute, hour }
+import ./person { Activity, Person }
+import ./wording
+
+// How many minutes one cell stands for, and how far apart the hours are labeled.
+data Scale { cell: Int, label: Int }
+
+const scales = [
+  Scale { cell: 5, label: hour },
+  Scale { cell: 10, label: hour },
+  Scale { cell: 15, label: hour },
+  Scale { cell: 20, label: 2 * hour },
+  Scale { cell: 30, label: 3 * hour },
+  Scale { cell: 60, label: 6 * hour },
+]
+
+// A strip shows about a day, where the screen is wide enough.
+const least_shown = 22 * hour
+
+// Maps the columns from `left` up to `right` to times. The line at `now_column`, which may be off
+// the screen, sits between two cells and takes no time itself.
+pub type Axis { left: Int, right: Int, now: Minute, now_column: Int, scale: Scale }
+
+// Puts the time that's `ahead` minutes from now a quarter of the way along.
+pub fn Axis.new(left: Int, right: Int, now: Minute, ahead: Int) -> Axis {
+  cells = right - left
+  scale = scales.first_where(each => each.cell * cells >= least_shown) else scales[scales.size - 1]
+  Axis { left, right, now, now_column: left + cells / 4 - ahead.floor_div(scale.cell), scale }
+}
+
+// A cell shows what's so at its first minute.
+data Cell { column: Int, start: Minute, end: Minute }
+
+fn Axis.cells(self) -> List<Cell> {
+  var cells = List<Cell>()
+  for column in @left..@right {
+    if column == @now_column { continue }
+    index = column - @now_column - if column > @now_column { 1 } else { 0 }
+    start = @now + index * @scale.cell
+    cells.push(Cell { column, start, end: start + @scale.cell })
+  }
+
+  cells
+}
+
+pub data Look { glyph: Str, color: tui.Color }
+
+// The glyphs differ too, for a terminal without colors.
+pub table look(activity: Activity) -> Look {
+  :working    => Look { glyph: "█", color: :green }
+  :off        => Look { glyph: "░", color: :yellow }
+  :on_holiday => Look { glyph: "~", color: :magenta }
+  :asleep     => Look { glyph: "·", color: :blue }
+}
+
+const line_style = Style { color: :red, bold: true }
+
+pub fn Axis.draw_line(self, edit frame: Frame, row: Int) {
+  if @left <= @now_column < @right { frame.put(@now_column, row, "│", line_style) }
+}
+
+// Says where the present is, and how far from it the rest of the strip lies.
+pub fn Axis.draw_ruler(self, edit frame: Frame, row: Int) {
+  (column, marker) = if @now_column < @left {
+    (@left, "◂ now")
+  } else if @now_column >= @right {
+    (@right - 5, "now ▸")
+  } else {
+    (@now_column, "▼ now")
+  }
+
+  frame.put(column, row, marker, line_style)
+
+  for cell in @cells() {
+    distance = cell.start - @now
+    if distance == 0 or distance % (12 * @scale.cell) != 0 { continue }
+    label = "{if distance < 0 { "-" } else { "+" }}{wording.length(distance.abs())}"
+    if cell.column + label.size < column or cell.column > column + marker.char_count() {
+      @put_whole(edit frame, cell.column, row, label, Style { dim: true })
+    }
+  }
+}
+
+// Draws somebody's day on one row, and their local hours on the next.
+pub fn Axis.draw_day(self, edit frame: Frame, row: Int, member: Person) {
+  @draw_line(edit frame, row)
+  @draw_line(edit frame, row + 1)
+  for cell in @cells() {
+    Look { glyph, color } = look(member.activity(cell.start))
+    frame.put(cell.column, row, glyph, Style { color, dim: cell.start < @now })
+
+    (before, local) = (member.local(cell.start - @scale.cell), member.local(cell.start))
+    if local.date != before.date {
+      @put_whole(edit frame, cell.column, row + 1, wording.local_time(local, "%a"), Style {
+        bold: true,
+      })
+    } else if local.minute / @scale.label != before.minute / @scale.label {
+      @put_whole(edit frame, cell.column, row + 1, "{local.minute / hour}", Style { dim: true })
+    }
+  }
+}
+
+// Leaves out a label that doesn't fit, since half of 18 would read as 1.
+fn Axis.put_whole(self, edit frame: Frame, column: Int, row: Int, label: Str, style: Style) {
+  if column + label.size <= @right { frame.put(column, row, label, style) }
+}
