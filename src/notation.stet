@@ -2,8 +2,8 @@
 import time { Date }
 import tzdata
 import zone { Zone }
-import ./clocks { Nth, Offset, Summer, YearlyChange, day, hour }
-import ./person { Holiday, Span }
+import ./clocks { Minute, Nth, Offset, Summer, YearlyChange, day, hour }
+import ./person { Holiday, Side, Span, Turn }
 
 // Something in the file that its author has to mend.
 pub data Mistake { message: Text }
@@ -139,4 +139,14 @@ pub fn clock_rules(text: Str) -> Zone {
     }
     else => fail expected("a zone, or rules such as {summer_example}", text)
   }
+}
+
+// Reads "2027-01-06 21:00 UTC late for Ana Lima", and returns the name too.
+pub fn turn(text: Str) -> (Text, Turn) {
+  words = text.words().list()
+  [on, at, "UTC", side_name, "for", _, ..] =
+    words else fail expected("DATE TIME UTC early for NAME, or late for NAME", text)
+  side = Side.from_name(side_name) else fail expected("early or late", side_name)
+  start: Minute = date(on).day_number() * day + time_of_day(at)
+  (words[5..].join(" "), Turn { start, side })
 }

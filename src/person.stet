@@ -24,12 +24,18 @@ fn Holiday.includes(self, date: Date) -> Bool {
 // A place's holidays are for everyone who lives there.
 pub data Place { name: Text, clocks: Clocks, holidays: List<Holiday> = [] }
 
+pub type Side = early | late
+
+// An early or late call that somebody took, or has agreed to take.
+pub data Turn { start: Minute, side: Side }
+
 pub data Person {
   name: Text,
   place: Frozen<Place>,
   work: List<Span>,
   sleep: List<Span>,
   holidays: List<Holiday> = [],
+  last_turn: Turn? = none,
 }
 
 pub type Activity = working | off | on_holiday | asleep

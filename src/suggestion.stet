@@ -1,6 +1,6 @@
 // Finds the least awkward time for a call between people who share no working hours.
 import ./clocks { Minute, hour, week }
-import ./person { Person, Span }
+import ./person { Person, Side, Span }
 
 // Calls start on a quarter of an hour.
 pub const step = 15
@@ -55,19 +55,32 @@ pub fn first_possible(people: [Person], from: Minute, until: Minute, length: Int
 }
 
 // How a minute outside somebody's working hours sits against the nearest of them.
-pub data Stretch { is_early: Bool, minutes: Int where 0 <= it <= week }
+pub data Stretch { side: Side, minutes: Int where 0 <= it <= week }
 
 fn stretch_from(span: Span, minute_of_week: Int) -> Stretch {
   until_start = (span.start - minute_of_week).floor_mod(week)
   since_end = (minute_of_week - (span.start + span.length - 1)).floor_mod(week)
-  Stretch { is_early: until_start < since_end, minutes: min(until_start, since_end) }
+  side = if until_start < since_end { Side.early } else { Side.late }
+  Stretch { side, minutes: min(until_start, since_end) }
 }
 
-pub fn stretch(member: Person, at: Minute) -> Stretch {
+fn stretch(member: Person, at: Minute) -> Stretch {
   minute = member.local(at).minute_of_week()
   nearest = member.work.min_by(span => stretch_from(span, minute).minutes)
     else panic("the team file gives everyone working hours")
   stretch_from(nearest, minute)
+}
+
+// How far a call goes outside somebody's working hours, if it does at all.
+pub fn furthest_stretch(member: Person, start: Minute, length: Int) -> Stretch? {
+  var furthest: Stretch? = none
+  for at in start..start + length {
+    if member.is_working(at) { continue }
+    current = stretch(member, at)
+    if current.minutes > (furthest?.minutes else 0) { furthest = current }
+  }
+
+  furthest
 }
 
 // Being called outside work at all counts as much as another hour's distance from it. So one person

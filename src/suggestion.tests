@@ -18,7 +18,7 @@ test "a call is more awkward the further it is from working hours" {
 
 test "just after midnight is late for an evening worker" {
   owl = Person { ..office_worker("UTC"), work: daily(5, 15, 8), sleep: daily(7, 2, 8) }
-  expect stretch(owl, utc("2027-01-07 00:29")) == Stretch { is_early: false, minutes: 90 }
+  expect stretch(owl, utc("2027-01-07 00:29")) == Stretch { side: :late, minutes: 90 }
 }
 
 test "the call moves away from whoever counts for more" {

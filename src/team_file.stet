@@ -26,19 +26,22 @@ fn Line.blame<T: Owned>(self, read: fn() -> T fails Mistake) -> T {
 // A `place` or a `person` line, and the lines that follow it.
 type Section { heading: Line, body: List<Line> = [] }
 
-type Outline { places: List<Section> = [], people: List<Section> = [] }
+type Outline { places: List<Section> = [], people: List<Section> = [], calls: List<Line> = [] }
 
 pub fn parse(text: Str) -> Team {
   outline = read_outline(text)
   var places = Map<Text, Frozen<Place>>()
   for section in outline.places { places[section.key()] = Frozen.of(read_place(section)) }
 
-  people = outline.people.map(section => read_person(section, places))
+  var people = Map<Text, Person>()
+  for section in outline.people { people[section.key()] = read_person(section, places) }
+  for line in outline.calls { read_call(line, edit people) }
+
   if people.is_empty() {
     fail Invalid { line_number: none, message: "it has no `person` line" }
   }
 
-  Team { people }
+  Team { people: people.values() }
 }
 
 fn Section.key(self) -> Text { unicode.name_key(@heading.value) }
@@ -58,6 +61,11 @@ fn read_lines(text: Str) -> List<Line> {
 fn read_outline(text: Str) -> Outline {
   var outline = Outline {}, is_in_place = false
   for line in read_lines(text) {
+    if line.keyword == "call" {
+      outline.calls.push(line)
+      continue
+    }
+
     if line.keyword is "place" | "person" { is_in_place = line.keyword == "place" }
     edit sections = if is_in_place { outline.places } else { outline.people }
     if line.keyword is "place" | "person" {
@@ -152,4 +160,13 @@ fn read_spans(line: Line, apart_from: [Span]) -> List<Span> {
   }
 
   spans
+}
+
+// Only each person's latest call matters, wherever it is in the file.
+fn read_call(line: Line, edit people: Map<Text, Person>) {
+  (name, turn) = line.blame(() => notation.turn(line.value))
+  edit member =
+    people.get(unicode.name_key(name)) else fail line.invalid("there's no person called \"{name}\"")
+  if member.last_turn is some(known) and known.start > turn.start { return }
+  member.last_turn = turn
 }

@@ -63,6 +63,21 @@ test "a mistake is reported with its line" {
   expect problem(valid.replace(from, to)) == message
 }
 
+test "a person's last call is the latest, whatever order they're written in" {
+  team = parse("""
+    call 2027-01-05 21:00 UTC late for ana lima
+    {valid}
+    call 2026-12-01 10:00 UTC early for Ana Lima
+    """)
+  expect team.people[0].last_turn == person.Turn { start: utc("2027-01-05 21:00"), side: :late }
+}
+
+test "a call has to name somebody in the team" {
+  expect problem("{valid}\ncall 2027-01-05 21:00 UTC late for Anna")
+    == `line 9: there's no person called "Anna"`
+  expect problem("{valid}\ncall 2027-01-05 21:00 late for Ana Lima").contains("expected DATE TIME")
+}
+
 expect problem("# nobody yet") == "it has no `person` line"
 
 test "damage never makes the reader panic" (at: u8, removed: u8, inserted: Text) {

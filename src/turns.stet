@@ -1,0 +1,33 @@
+// Takes turns at early and late calls.
+import ./clocks { Minute }
+import ./person { Person, Turn }
+import ./suggestion
+
+// When the most recent early or late call of any of these people is, leaving out `except`.
+pub fn latest(people: [Person], except: Minute? = none) -> Minute? {
+  people.filter_map(member => member.last_turn?.start).filter(start => start != except).max()
+}
+
+// How heavily each person's awkwardness counts: four times for whoever took the last early or late
+// call, and twice for whoever took the one before, so that the turn goes round a larger group.
+pub fn weights(people: [Person]) -> List<Int> {
+  last = latest(people)
+  previous = latest(people, except: last)
+  people.map(member => match member.last_turn {
+    some(turn) if turn.start == last => 4
+    some(turn) if turn.start == previous => 2
+    else => 1
+  })
+}
+
+pub data Taker { name: Text, turn: Turn }
+
+// A call is taken by whoever it's hardest on.
+pub fn takers(people: [Person], start: Minute, length: Int) -> List<Taker> {
+  worst = people.map(member => suggestion.awkwardness(member, start, length)).max()
+  people.filter_map(member => {
+    if suggestion.awkwardness(member, start, length) != worst { return none }
+    furthest = try suggestion.furthest_stretch(member, start, length)
+    Taker { name: member.name, turn: Turn { start, side: furthest.side } }
+  })
+}

@@ -1,0 +1,38 @@
+import ./clocks { week }
+import ./helpers { office_worker, utc }
+
+fn with_turns(starts: [Minute?]) -> List<Person> {
+  starts.map(at => Person {
+    ..office_worker("UTC"),
+    last_turn: at.map(start => Turn { start, side: :late }),
+  })
+}
+
+test "the two most recent calls count" {
+  expect weights(with_turns([none, none])) == [1, 1]
+  expect weights(with_turns([10, 30, none, 20])) == [1, 4, 1, 2]
+  expect weights(with_turns([30, 30, 20])) == [4, 4, 2]
+}
+
+test "a call is taken by whoever it's hardest on" {
+  people = ["Europe/Berlin", "Europe/Paris", "Europe/London"].map(name => office_worker(name))
+  names = takers(people, utc("2027-01-06 18:00"), 60).map(taker => taker.name)
+  expect names == ["Europe/Berlin", "Europe/Paris"]
+  expect takers(people, utc("2027-01-06 12:00"), 60).is_empty()
+}
+
+test "two people take turns, week after week" {
+  var pair = [office_worker("Europe/Berlin"), office_worker("America/Los_Angeles")]
+  var history = List<Text>()
+  for weeks in 0..5 {
+    from = utc("2027-01-04 00:00") + weeks * week
+    start = suggestion.least_awkward(pair, weights(pair), from, from + week, 60)
+      else panic("they have time for a call")
+    [taker] = takers(pair, start, 60) else panic("expected one taker")
+    edit member = pair.first_where(each => each.name == taker.name) else panic("who?")
+    member.last_turn = taker.turn
+    history.push(taker.turn.side.name)
+  }
+
+  expect history == ["early", "late", "early", "late", "early"]
+}
