@@ -83,8 +83,8 @@ pub fn furthest_stretch(member: Person, start: Minute, length: Int) -> Stretch? 
   furthest
 }
 
-// Being called outside work at all counts as much as another hour's distance from it. So one person
-// takes a call where two could each be a little put out.
+// Being called outside work at all counts as much as another hour's distance from it, which favors
+// calls that disturb fewer people.
 const cost_of_disturbing = hour
 
 // How awkward a call is for one person. Each minute counts by how far it is from their work.

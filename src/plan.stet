@@ -1,0 +1,51 @@
+// Decides what to offer some people: their next shared window, or a call outside their hours.
+import ./clocks { Minute, day, week }
+import ./person { Person }
+import ./suggestion { can_attend }
+import ./turns
+import ./window { Window, is_shared }
+
+// How many minutes count as enough time together.
+pub type Length = Int where 1 <= it <= day
+
+// A year brings round every combination of yearly clock changes.
+const year = 366 * day
+
+// There may be both, if the window is a long way off.
+pub data Plan { window: Window? = none, call: Window? = none }
+
+pub fn make(people: [Person], now: Minute, length: Length, horizon: Int = year) -> Plan {
+  // Nobody is shown a window that isn't wholly in their working hours.
+  claim if result.window is some(found) {
+    now <= found.start
+      and found.start + length <= found.end
+      and is_shared(people, found.start, found.end)
+  }
+
+  // No window before the horizon is passed over.
+  claim every start in now..(result.window?.start else now + horizon - length + 1) {
+    people.is_empty() or not is_shared(people, start, start + length)
+  }
+
+  // Nobody is asked to take a call while they're asleep or on holiday.
+  claim if result.call is some(call) {
+    now < call.start
+      and call.end == call.start + length
+      and can_attend(people, call.start, call.end)
+  }
+
+  if people.is_empty() { return Plan {} }
+  until = now + horizon
+  shared_time = window.next_window(people, now, until, length)
+
+  // The present minute has already begun. After it, the search covers the first week in which a
+  // call is possible at all, which may follow somebody's holiday.
+  first = suggestion.first_possible(people, now + 1, until, length)
+    else return Plan { window: shared_time }
+  before = min(first + week, until - length + 1)
+  if shared_time is some(found) and found.start < before { return Plan { window: shared_time } }
+
+  start = suggestion.least_awkward(people, turns.weights(people), first, before, length)
+    else panic("a call is possible at `first`")
+  Plan { window: shared_time, call: Window { start, end: start + length } }
+}

@@ -1,0 +1,148 @@
+import ./helpers { date, office_worker, utc }
+import ./team_file
+
+test "a distant window comes with a suggestion for this week" {
+  pair = [office_worker("Europe/London"), office_worker("America/Los_Angeles")]
+  offered = make(pair, utc("2027-01-06 08:00"), 60)
+  expect offered.window?.start == utc("2027-03-15 16:00")
+
+  // One stops as the other starts, and with no history they each give half an hour.
+  expect offered.call?.start == utc("2027-01-06 16:30")
+}
+
+test "nothing is suggested if a window follows straight after a holiday" {
+  var pair = [office_worker("Europe/London"), office_worker("America/New_York")]
+  pair[0].holidays.push(:dates(date("2027-01-01"), date("2027-01-31")))
+  offered = make(pair, utc("2027-01-06 08:00"), 60)
+  expect offered.window?.start == utc("2027-02-01 14:00") and offered.call is none
+}
+
+expect make([], 0, 60) == Plan {}
+
+// What follows is a slow model, written from the spec and README.md. It shares no code with the
+// program, and is compared with it by way of a team file. Its time starts on Monday 5 January 1970.
+const monday = 4 * 1440
+const model_horizon = 9 * 1440
+
+data Colleague {
+  offset_quarters: Int where -40 <= it <= 48,
+  // The clocks move by this many half hours, at 02:00 on `change_day`.
+  change: Int where -2 <= it <= 2,
+  change_day: Int where 0 <= it <= 8,
+  first_weekday: Int where 0 <= it <= 6,
+  days_off: Int where 0 <= it <= 6,
+  start: Int where 0 <= it < 1440,
+  work_minutes: Int where 1 <= it <= 720,
+  evening_minutes: Int where 0 <= it <= 240,
+  sleep_minutes: Int where 1 <= it <= 480,
+  holiday: Int where 0 <= it <= 20,
+  last_call_hour: Int where 0 <= it <= 3,  // 0 is never.
+}
+
+fn clock_text(minutes: Int) -> Text { "{minutes / 60 % 24}:{(minutes % 60).zero_pad(2)}" }
+
+fn offset_text(minutes: Int) -> Text {
+  "UTC{if minutes < 0 { "-" } else { "+" }}{clock_text(minutes.abs())}"
+}
+
+fn Colleague.bedtime(self) -> Int { @start + @work_minutes + @evening_minutes }
+
+fn Colleague.file_text(self, name: Str) -> Text {
+  days = ["Mon", "Tue", "Wed", "Thu", "Fri", "Sat", "Sun"]
+  work_days = "{days[@first_weekday]}-{days[(@first_weekday + 6 - @days_off) % 7]}"
+  call = if @last_call_hour > 0 {
+    "call 1970-01-01 {@last_call_hour}:00 UTC late for {name}"
+  } else {
+    ""
+  }
+
+  """
+    place {name}
+    clock {offset_text(@offset_quarters * 15)}
+    change 1970-01-{(5 + @change_day).zero_pad(2)} 02:00 to {offset_text(@offset_quarters * 15 + @change * 30)}
+    person {name}
+    in {name}
+    work {work_days} {clock_text(@start)}-{clock_text(@start + @work_minutes)}
+    sleep {clock_text(@bedtime())}-{clock_text(@bedtime() + @sleep_minutes)}
+    holiday 1970-01-{(5 + @holiday).zero_pad(2)}
+    {call}
+    """
+}
+
+// How awkward each minute is: 0 at work, and none while asleep or on holiday.
+fn Colleague.awkward_minutes(self) -> List<Int?> {
+  var distance = List.filled(10_080, 10_080)
+  for nth in 0..7 - @days_off {
+    for minute in 0..@work_minutes {
+      distance[((@first_weekday + nth) * 1440 + @start + minute) % 10_080] = 0
+    }
+  }
+
+  for lap in 0..2 * 10_080 {
+    (forward, back) = (lap % 10_080, 10_079 - lap % 10_080)
+    distance[(forward + 1) % 10_080] = min(distance[(forward + 1) % 10_080], distance[forward] + 1)
+    distance[back] = min(distance[back], distance[(back + 1) % 10_080] + 1)
+  }
+
+  List.filled_by(model_horizon, at => {
+    standard = at + @offset_quarters * 15
+    wall = if standard >= @change_day * 1440 + 120 { standard + @change * 30 } else { standard }
+    if (wall - @bedtime()).floor_mod(1440) < @sleep_minutes { return none }
+    if wall.floor_div(1440) == @holiday { return none }
+    away = distance[wall.floor_mod(10_080)]
+    if away == 0 { 0 } else { 60 + away }
+  })
+}
+
+fn model(team: [Colleague], now: Int, length: Int) -> Plan {
+  var totals: List<Int?> = List.filled(model_horizon, some(0))
+  for member in team {
+    later_calls =
+      Set.of(team.map(other => other.last_call_hour).filter(at => at > member.last_call_hour))
+    weight = if member.last_call_hour == 0 { 1 } else { [4, 2, 1][later_calls.size] }
+    for at, minute in member.awkward_minutes() {
+      totals[at] = if (totals[at], minute) is (some(sum), some(own)) {
+        sum + weight * own
+      } else {
+        none
+      }
+    }
+  }
+
+  var expected = Plan {}, calls = List<(Int, Int)>()
+  for start in now..=model_horizon - length {
+    minutes = totals[start..start + length]
+    if expected.window is none and minutes.all(total => total == 0) {
+      lasts = totals[start..].find_where(total => total != 0) else model_horizon - start
+      expected.window = Window { start: monday + start, end: monday + start + lasts }
+    }
+
+    is_in_first_week = calls.is_empty() or start < calls[0].1 + 10_080
+    if start > now and start % 15 == 0 and is_in_first_week and not minutes.has(none) {
+      calls.push((minutes.sum(total => total else 0), start))
+    }
+  }
+
+  (_, best) = calls.min() else return expected
+  if expected.window is some(found) and found.start < monday + calls[0].1 + 10_080 {
+    return expected
+  }
+
+  Plan { ..expected, call: Window { start: monday + best, end: monday + best + length } }
+}
+
+test "the plan for any team is the model's" (
+  first: Colleague,
+  second: Colleague,
+  third: Colleague?,
+  now: u8,
+  extra: u8,
+) {
+  set_time_limit(120s)
+  var team: List<Colleague> = [first, second]
+  if third is some(member) { team.push(member) }
+  text = List.filled_by(team.size, index => team[index].file_text("p{index}")).join("\n")
+  length = 1 + Int(extra)
+  actual = make(team_file.parse(text).people, monday + now, length, model_horizon - now)
+  expect actual == model(team, now, length)
+}
