@@ -1,5 +1,7 @@
 // What the user is looking at. This module knows nothing about the screen or the disk.
 import ./clocks { Minute }
+import ./person { Person }
+import ./plan { Length, Plan }
 import ./team_file { Team }
 
 pub type App {
@@ -9,17 +11,65 @@ pub type App {
   pub readonly cursor: Size = 0,
   // How many minutes past the present the strips are turned to.
   pub readonly ahead: Int = 0,
+  pub readonly is_selected: List<Bool>,
+  pub readonly length: Length,
+  pub readonly plan: Plan,
 }
-  claim @cursor < @team.people.size
+  claim @cursor < @team.people.size and @is_selected.size == @team.people.size
 
-pub fn App.new(take team: Team, now: Moment) -> App { App { team: Frozen.of(team), now } }
+  // The plan is always the one for the present minute, and the people who are selected now.
+  claim @plan == plan_for(@team, @is_selected, clocks.minute_of(@now), @length)
+
+fn plan_for(team: Team, is_selected: [Bool], now: Minute, length: Length) -> Plan {
+  plan.make(selected_people(team, is_selected), now, length)
+}
+
+fn selected_people(team: Team, is_selected: [Bool]) -> List<Person> {
+  var people = List<Person>()
+  for index, member in team.people {
+    if is_selected[index] { people.push(member) }
+  }
+
+  people
+}
+
+pub fn App.new(take team: Team, now: Moment) -> App {
+  is_selected = List.filled(team.people.size, false)
+  length: Length = clocks.hour
+  first_plan = plan_for(team, is_selected, clocks.minute_of(now), length)
+  App { team: Frozen.of(team), now, is_selected, length, plan: first_plan }
+}
 
 pub fn App.minute(self) -> Minute { clocks.minute_of(@now) }
 
-pub fn App.set_time(edit self, now: Moment) { @now = now }
+pub fn App.selected(self) -> List<Person> { selected_people(@team, @is_selected) }
+
+pub fn App.set_time(edit self, now: Moment) {
+  minute = clocks.minute_of(now)
+  if minute != @minute() { @plan = plan_for(@team, @is_selected, minute, @length) }
+  @now = now
+}
 
 pub fn App.move_cursor(edit self, rows: Int) {
   @cursor = (@cursor + rows).clamp(0, @team.people.size - 1)
+}
+
+pub fn App.toggle(edit self) {
+  var is_selected = copy @is_selected
+  is_selected[@cursor] = not is_selected[@cursor]
+  @select(is_selected)
+}
+
+// Selects everyone, or nobody if everyone is selected already.
+pub fn App.toggle_all(edit self) {
+  @select(List.filled(@is_selected.size, @is_selected.has(false)))
+}
+
+fn App.select(edit self, take is_selected: List<Bool>) {
+  require is_selected.size == @is_selected.size
+
+  @plan = plan_for(@team, is_selected, @minute(), @length)
+  @is_selected = is_selected
 }
 
 pub fn App.look_ahead(edit self, minutes: Int) { @ahead += minutes }

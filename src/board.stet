@@ -7,7 +7,7 @@ import ./wording { Status }
 
 const heading_rows = 1
 const rows_per_person = 2
-const name_column = 2
+const name_column = 5
 const status_width = 13
 
 table status_style(status: Status) -> Style {
@@ -34,6 +34,7 @@ pub fn draw(edit frame: Frame, state: App) {
   for index in first..end {
     row = heading_rows + (index - first) * rows_per_person
     if index == state.cursor { frame.put(0, row, "›", Style { bold: true }) }
+    frame.put(1, row, if state.is_selected[index] { "[x]" } else { "[ ]" }, Style { color: :cyan })
     draw_details(edit frame, row, width, state, index)
     axis.draw_day(edit frame, row, people[index])
   }

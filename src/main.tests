@@ -71,3 +71,12 @@ test "it says why it can't start" with scenarios {
     expect outcome.exit_code == code and outcome.stderr.contains(message)
   })
 }
+
+test "the countdown runs, and the window opens on time" with scenarios {
+  scenarios.run(main, autostart: false, () => {
+    write_file("team.txt", example_team)
+    program = start_at("2027-01-06T11:59:55Z")
+    press(program, "j j ", "Next shared window in 0:00:03")
+    press(program, "", "open now, and closes in 2:59:59")
+  })
+}

@@ -5,13 +5,16 @@ import extra/tui { Style }
 import ./app { App }
 import ./board
 import ./clocks { hour }
+import ./summary
 import ./wording
 
 // This runs again after every key or timer, so change the state only inside a handler.
 pub fn show(edit state: App) {
   heading(state)
   ui.canvas((edit frame) => board.draw(edit frame, state))
-  ui.label("↑↓ move  ←→ look  n now  q quit", style: Style { dim: true })
+  ui.separator()
+  ui.column(height: :at_most(6), () => summary.show(state))
+  ui.label("↑↓ move  Space select  a all  ←→ look  n now  q quit", style: Style { dim: true })
   handle_keys(edit state)
 }
 
@@ -31,6 +34,8 @@ fn handle_keys(edit state: App) {
   if ui.is_pressed(:down) or ui.is_pressed(:char('j')) { state.move_cursor(1) }
   if ui.is_pressed(:page_up) { state.move_cursor(-10) }
   if ui.is_pressed(:page_down) { state.move_cursor(10) }
+  if ui.is_pressed(:char(' ')) { state.toggle() }
+  if ui.is_pressed(:char('a')) { state.toggle_all() }
   if ui.is_pressed(:left) or ui.is_pressed(:char('h')) { state.look_ahead(-3 * hour) }
   if ui.is_pressed(:right) or ui.is_pressed(:char('l')) { state.look_ahead(3 * hour) }
   if ui.is_pressed(:char('n')) { state.look_at_now() }

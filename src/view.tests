@@ -35,7 +35,7 @@ test "the list scrolls with the cursor, which stops at each end" {
 // At this width a cell is half an hour. Oliver wakes at 7, and works from 08:30 to 17:00.
 test "a day slides left past the line" {
   expect has_row(screen("2027-01-06 12:00"), ["Oliver", "·░░░███████│██████████░"])
-  expect has_row(screen("2027-01-06 13:00"), ["Oliver", "·░░░█████████│████████░"])
+  expect has_row(screen("2027-01-06 12:30"), ["Oliver", "░░░████████│█████████░"])
   expect has_row(screen("2027-02-15 12:00"), ["Oliver", "·~~~~~~~~~~│~~~"])
 }
 
@@ -49,4 +49,29 @@ test "the strips can be turned away from the present, and back" {
   expect has_row(screen("2027-01-06 12:00", "llll"), ["◂ now", "+1d"])
   expect screen("2027-01-06 12:00", "hhhhhhhh").contains("now ▸")
   expect screen("2027-01-06 12:00", "lllln") == screen("2027-01-06 12:00")
+}
+
+test "selecting people counts down to their next window, in each one's own time" {
+  expect screen("2027-01-06 08:00").contains("Select people")
+  shown = screen("2027-01-06 08:00", "j j ")
+  expect has_row(shown, ["[x]", "João"]) and has_row(shown, ["[ ]", "Maya"])
+  expect shown.contains("Next shared window in 4:00:00 · Wed 6 Jan 12:00 UTC, for 3h")
+  expect shown.contains("João Wed 09:00-12:00, Oliver Wed 12:00-15:00")
+  expect not shown.contains("awkward")
+}
+
+test "an open window counts down to its end" {
+  expect screen("2027-01-06 12:20", "j j ").contains("open now, and closes in 2:40:00")
+}
+
+test "without a window it suggests a call, and says who is put out" {
+  shown = screen("2027-01-06 08:00", " jjjj ")
+  expect shown.contains("No shared window of 1h in the next year.")
+  expect shown.contains("Least awkward call in 20:30:00 · Thu 7 Jan 04:30 UTC, for 1h")
+  expect shown.contains("Maya Wed 20:30-21:30 (4h 30m late), Priya Thu 10:00-11:00")
+}
+
+test "it suggests nothing if somebody is always asleep" {
+  expect screen("2027-01-06 08:00", "a").contains("No call to suggest")
+  expect screen("2027-01-06 08:00", "aa").contains("Select people")
 }

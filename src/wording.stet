@@ -45,3 +45,13 @@ pub fn length(minutes: Int) -> Text {
 pub fn local_time(local: Local, pattern: Str = "%a %H:%M") -> Text {
   zone.format(pattern, local.date.start_of_day() + 1m * local.minute)
 }
+
+pub fn utc_time(at: Minute) -> Text { zone.format("%a %-d %b %H:%M UTC", clocks.moment_of(at)) }
+
+// Such as 2:05:09 or 3d 2:05:09. It rounds up, so that it reaches zero on time.
+pub fn countdown(left: Duration) -> Text {
+  seconds = left.micros().ceil_div(1_000_000)
+  minutes = seconds / 60
+  days = if minutes >= day { "{minutes / day}d " } else { "" }
+  "{days}{minutes % day / hour}:{(minutes % hour).zero_pad(2)}:{(seconds % 60).zero_pad(2)}"
+}

@@ -1,0 +1,82 @@
+// The bottom of the screen, which says when the selected people can next talk.
+import extra/term_ui as ui
+import extra/tui { Style }
+import ./app { App }
+import ./clocks { Minute }
+import ./person { Person }
+import ./suggestion
+import ./turns
+import ./window { Window }
+import ./wording
+
+const good = Style { color: :cyan, bold: true }
+const awkward = Style { color: :yellow, bold: true }
+
+pub fn show(state: App) {
+  people = state.selected()
+  if people.is_empty() {
+    return ui.text("Select people with Space to find their next shared window.")
+  }
+
+  if state.plan.window is some(found) {
+    ui.text(window_line(state, found), style: if state.plan.call is none { good } else { Style {} })
+  } else {
+    ui.text("No shared window of {wording.length(state.length)} in the next year.")
+  }
+
+  match (state.plan.call, state.plan.window) {
+    (some(call), _) => show_call(state, people, call)
+    (none, some(found)) => ui.text(people.map(member => local_hours(member, found)).join(", "))
+    (none, none) =>
+      ui.text("No call to suggest: somebody is always asleep or on holiday.", style: awkward)
+  }
+}
+
+fn countdown(state: App, to: Minute) -> Text { wording.countdown(clocks.moment_of(to) - state.now) }
+
+fn window_line(state: App, found: Window) -> Text {
+  if found.start == state.minute() {
+    return "Shared window open now, and closes in {countdown(state, found.end)}"
+  }
+
+  when = "{wording.utc_time(found.start)}, for {wording.length(found.end - found.start)}"
+  "Next shared window in {countdown(state, found.start)} · {when}"
+}
+
+fn local_hours(member: Person, stretch: Window) -> Text {
+  from = wording.local_time(member.local(stretch.start))
+  "{member.name} {from}-{wording.local_time(member.local(stretch.end), "%H:%M")}"
+}
+
+fn show_call(state: App, people: [Person], call: Window) {
+  when = "{wording.utc_time(call.start)}, for {wording.length(state.length)}"
+  ui.text("Least awkward call in {countdown(state, call.start)} · {when}", style: awkward)
+  if turns.latest(people) is some(start) { ui.label(last_turn_line(state, people, start)) }
+
+  // Those who are most put out come first, in case there's no room for everyone.
+  var entries = people.map(
+    member => match suggestion.furthest_stretch(member, call.start, state.length) {
+      some(stretch) => (
+        stretch.minutes,
+        "{local_hours(member, call)} ({wording.length(stretch.minutes)} {stretch.side.name})",
+      )
+      none => (0, local_hours(member, call))
+    }
+  )
+  entries.sort_by(entry => -entry.0)
+  ui.text(entries.map(entry => entry.1).join(", "))
+}
+
+fn last_turn_line(state: App, people: [Person], start: Minute) -> Text {
+  names = people
+    .filter_map(member => {
+      turn = try member.last_turn
+      if turn.start == start { "{member.name} ({turn.side.name})" } else { none }
+    })
+    .join(", ")
+  if start > state.minute() {
+    "That follows the turn of {names} in {countdown(state, start)} · {wording.utc_time(start)}"
+  } else {
+    "Last turn: {names}, {wording.utc_time(start)}"
+  }
+}
