@@ -75,3 +75,7 @@ fn App.select(edit self, take is_selected: List<Bool>) {
 pub fn App.look_ahead(edit self, minutes: Int) { @ahead += minutes }
 
 pub fn App.look_at_now(edit self) { @ahead = 0 }
+
+pub fn App.look_at_plan(edit self) {
+  if @plan.next() is some(next) { @ahead = next.start - @minute() }
+}

@@ -5,7 +5,7 @@ import ./person { Person }
 import ./strip { Axis }
 import ./wording { Status }
 
-const heading_rows = 1
+const heading_rows = 2
 const rows_per_person = 2
 const name_column = 5
 const status_width = 13
@@ -24,6 +24,7 @@ pub fn draw(edit frame: Frame, state: App) {
   width = details_width(people, frame.columns)
   axis = Axis(width + 1, frame.columns, state.minute(), state.ahead)
   axis.draw_ruler(edit frame, 0)
+  draw_together(edit frame, axis, state)
 
   room = max(frame.rows - heading_rows, 0) / rows_per_person
   (first, end) = visible_people(people.size, state.cursor, room)
@@ -36,8 +37,17 @@ pub fn draw(edit frame: Frame, state: App) {
     if index == state.cursor { frame.put(0, row, "›", Style { bold: true }) }
     frame.put(1, row, if state.is_selected[index] { "[x]" } else { "[ ]" }, Style { color: :cyan })
     draw_details(edit frame, row, width, state, index)
-    axis.draw_day(edit frame, row, people[index])
+    highlight = if state.is_selected[index] { state.plan.next() } else { none }
+    axis.draw_day(edit frame, row, people[index], highlight)
   }
+}
+
+fn draw_together(edit frame: Frame, axis: Axis, state: App) {
+  row = heading_rows - 1
+  people = state.selected()
+  if people.is_empty() { return axis.draw_line(edit frame, row) }
+  frame.put(name_column, row, "{people.size} selected", Style { color: :cyan })
+  axis.draw_together(edit frame, row, people, state.plan)
 }
 
 // Names get the room they need, up to a sixth of the screen.

@@ -14,6 +14,9 @@ const year = 366 * day
 // There may be both, if the window is a long way off.
 pub data Plan { window: Window? = none, call: Window? = none }
 
+// The one to act on: a call is only suggested if it's sooner than any window.
+pub fn Plan.next(self) -> Window? { @call else @window }
+
 pub fn make(people: [Person], now: Minute, length: Length, horizon: Int = year) -> Plan {
   // Nobody is shown a window that isn't wholly in their working hours.
   claim if result.window is some(found) {

@@ -2,6 +2,8 @@
 import extra/tui { Frame, Style }
 import ./clocks { Minute, hour }
 import ./person { Activity, Person }
+import ./plan { Plan }
+import ./window { Window }
 import ./wording
 
 // How many minutes one cell stands for, and how far apart the hours are labeled.
@@ -83,13 +85,39 @@ pub fn Axis.draw_ruler(self, edit frame: Frame, row: Int) {
   }
 }
 
-// Draws somebody's day on one row, and their local hours on the next.
-pub fn Axis.draw_day(self, edit frame: Frame, row: Int, member: Person) {
+pub const shared_look = Look { glyph: "━", color: :cyan }
+pub const call_look = Look { glyph: "◆", color: :red }
+
+// Marks the time that these people share, and any call that's suggested.
+pub fn Axis.draw_together(self, edit frame: Frame, row: Int, people: [Person], offered: Plan) {
+  @draw_line(edit frame, row)
+  for cell in @cells() {
+    mark = if cell.marks(offered.call) {
+      call_look
+    } else if cell.marks(offered.window) or window.all_working(people, cell.start) {
+      shared_look
+    } else {
+      continue
+    }
+
+    frame.put(cell.column, row, mark.glyph, Style { color: mark.color, dim: cell.start < @now })
+  }
+}
+
+// A stretch that's shorter than a cell still gets one.
+fn Cell.marks(self, stretch: Window?) -> Bool {
+  stretch is some(Window { start, end }) and start <= @start < max(end, start + @end - @start)
+}
+
+// Draws somebody's day on one row, with `highlight` picked out, and their local hours on the next.
+pub fn Axis.draw_day(self, edit frame: Frame, row: Int, member: Person, highlight: Window?) {
   @draw_line(edit frame, row)
   @draw_line(edit frame, row + 1)
   for cell in @cells() {
     Look { glyph, color } = look(member.activity(cell.start))
-    frame.put(cell.column, row, glyph, Style { color, dim: cell.start < @now })
+    is_highlighted = highlight is some(Window { start, end }) and start <= cell.start < end
+    style = Style { color: if is_highlighted { :cyan } else { color }, dim: cell.start < @now }
+    frame.put(cell.column, row, glyph, style)
 
     (before, local) = (member.local(cell.start - @scale.cell), member.local(cell.start))
     if local.date != before.date {

@@ -75,3 +75,14 @@ test "it suggests nothing if somebody is always asleep" {
   expect screen("2027-01-06 08:00", "a").contains("No call to suggest")
   expect screen("2027-01-06 08:00", "aa").contains("Select people")
 }
+
+test "shared time and a suggested call are marked above the strips" {
+  // João's lunch divides the time that he shares with Oliver.
+  expect has_row(screen("2027-01-06 11:00", "j j "), ["2 selected", " │  ━━━━━━  ━━"])
+  expect has_row(screen("2027-01-07 03:00", " jjjj "), ["2 selected", " │   ◆◆"])
+}
+
+test "Enter turns the strips to a window that's off the screen" {
+  expect not screen("2027-01-09 08:00", "j j ").contains("━")
+  expect screen("2027-01-09 08:00", "j j \r").contains(" ━━━━━━  ━━\n")
+}
