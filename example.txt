@@ -1,5 +1,7 @@
 # An example team. README.md explains each kind of line.
 
+meeting 60 minutes
+
 place San Francisco
   clock America/Los_Angeles
   holiday Jul 4

@@ -4,6 +4,8 @@ import ./person { Person }
 import ./plan { Length, Plan }
 import ./team_file { Team }
 
+const length_step = 15
+
 pub type App {
   pub readonly team: Frozen<Team>,
   pub readonly now: Moment,
@@ -35,7 +37,7 @@ fn selected_people(team: Team, is_selected: [Bool]) -> List<Person> {
 
 pub fn App.new(take team: Team, now: Moment) -> App {
   is_selected = List.filled(team.people.size, false)
-  length: Length = clocks.hour
+  length = team.meeting
   first_plan = plan_for(team, is_selected, clocks.minute_of(now), length)
   App { team: Frozen.of(team), now, is_selected, length, plan: first_plan }
 }
@@ -70,6 +72,17 @@ fn App.select(edit self, take is_selected: List<Bool>) {
 
   @plan = plan_for(@team, is_selected, @minute(), @length)
   @is_selected = is_selected
+}
+
+pub fn App.lengthen(edit self) { @try_length((@length + 1).round_up(length_step)) }
+
+pub fn App.shorten(edit self) { @try_length((@length - 1) / length_step * length_step) }
+
+// At either end of the range, the key does nothing.
+fn App.try_length(edit self, minutes: Int) {
+  length = Length.of(minutes) else return
+  @plan = plan_for(@team, @is_selected, @minute(), length)
+  @length = length
 }
 
 pub fn App.look_ahead(edit self, minutes: Int) { @ahead += minutes }

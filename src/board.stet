@@ -45,8 +45,11 @@ pub fn draw(edit frame: Frame, state: App) {
 fn draw_together(edit frame: Frame, axis: Axis, state: App) {
   row = heading_rows - 1
   people = state.selected()
+  frame.put(name_column, row, "{people.size} selected, for {wording.length(state.length)}", Style {
+    color: :cyan,
+  })
+
   if people.is_empty() { return axis.draw_line(edit frame, row) }
-  frame.put(name_column, row, "{people.size} selected", Style { color: :cyan })
   axis.draw_together(edit frame, row, people, state.plan)
 }
 

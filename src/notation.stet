@@ -4,6 +4,7 @@ import tzdata
 import zone { Zone }
 import ./clocks { Minute, Nth, Offset, Summer, YearlyChange, day, hour }
 import ./person { Holiday, Side, Span, Turn }
+import ./plan { Length }
 
 // Something in the file that its author has to mend.
 pub data Mistake { message: Text }
@@ -101,6 +102,15 @@ pub fn holiday(text: Str) -> Holiday {
     }
     else => fail expected("a date, DATE to DATE, or a yearly holiday such as Dec 25", text)
   }
+}
+
+// Reads "45 minutes".
+pub fn meeting_length(text: Str) -> Length {
+  if text.strip_suffix(" minutes") is some(digits) and digits.to_int() is some(count) {
+    if Length.of(count) is some(length) { return length }
+  }
+
+  fail expected("a length from 1 to {day} minutes, such as 45 minutes", text)
 }
 
 // Reads UTC, UTC+5:30 or UTC-3.

@@ -3,8 +3,9 @@ import unicode
 import ./clocks { Clocks }
 import ./notation { Mistake, expected }
 import ./person { Holiday, Person, Place, Span }
+import ./plan { Length }
 
-pub data Team { people: List<Person> where not it.is_empty() }
+pub data Team { people: List<Person> where not it.is_empty(), meeting: Length }
 
 pub data Invalid { line_number: Int?, message: Text }
 
@@ -26,7 +27,12 @@ fn Line.blame<T: Owned>(self, read: fn() -> T fails Mistake) -> T {
 // A `place` or a `person` line, and the lines that follow it.
 type Section { heading: Line, body: List<Line> = [] }
 
-type Outline { places: List<Section> = [], people: List<Section> = [], calls: List<Line> = [] }
+type Outline {
+  places: List<Section> = [],
+  people: List<Section> = [],
+  calls: List<Line> = [],
+  meetings: List<Line> = [],
+}
 
 pub fn parse(text: Str) -> Team {
   outline = read_outline(text)
@@ -41,7 +47,15 @@ pub fn parse(text: Str) -> Team {
     fail Invalid { line_number: none, message: "it has no `person` line" }
   }
 
-  Team { people: people.values() }
+  Team { people: people.values(), meeting: read_meeting(outline.meetings) }
+}
+
+fn read_meeting(lines: [Line]) -> Length {
+  match lines {
+    [] => clocks.hour
+    [line] => line.blame(() => notation.meeting_length(line.value))
+    [_, second, ..] => fail second.invalid("there can only be one `meeting` line")
+  }
 }
 
 fn Section.key(self) -> Text { unicode.name_key(@heading.value) }
@@ -61,18 +75,19 @@ fn read_lines(text: Str) -> List<Line> {
 fn read_outline(text: Str) -> Outline {
   var outline = Outline {}, is_in_place = false
   for line in read_lines(text) {
-    if line.keyword == "call" {
-      outline.calls.push(line)
-      continue
-    }
-
-    if line.keyword is "place" | "person" { is_in_place = line.keyword == "place" }
-    edit sections = if is_in_place { outline.places } else { outline.people }
-    if line.keyword is "place" | "person" {
-      sections.push(Section { heading: line })
-    } else {
-      edit section = sections.last() else fail line.unexpected("place or person")
-      section.body.push(line)
+    match line.keyword {
+      "call" => outline.calls.push(line)
+      "meeting" => outline.meetings.push(line)
+      "place" | "person" => {
+        is_in_place = line.keyword == "place"
+        edit sections = if is_in_place { outline.places } else { outline.people }
+        sections.push(Section { heading: line })
+      }
+      else => {
+        edit sections = if is_in_place { outline.places } else { outline.people }
+        edit section = sections.last() else fail line.unexpected("place or person")
+        section.body.push(line)
+      }
     }
   }
 

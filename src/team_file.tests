@@ -78,6 +78,12 @@ test "a call has to name somebody in the team" {
   expect problem("{valid}\ncall 2027-01-05 21:00 late for Ana Lima").contains("expected DATE TIME")
 }
 
+test "a meeting lasts an hour unless the file says otherwise" {
+  expect parse(valid).meeting == 60 and parse("meeting 45 minutes\n{valid}").meeting == 45
+  expect problem("meeting {each("0 minutes", "1441 minutes", "1")}\n{valid}").contains("1 to 1440")
+  expect problem("meeting 5 minutes\nmeeting 6 minutes\n{valid}").starts_with("line 2: there can")
+}
+
 expect problem("# nobody yet") == "it has no `person` line"
 
 test "damage never makes the reader panic" (at: u8, removed: u8, inserted: Text) {

@@ -14,9 +14,10 @@ pub fn show(edit state: App) {
   ui.canvas((edit frame) => board.draw(edit frame, state))
   ui.separator()
   ui.column(height: :at_most(6), () => summary.show(state))
-  ui.label("↑↓ move  Space select  a all  ←→ look  Enter go to it  n now  q quit", style: Style {
-    dim: true,
-  })
+  ui.label(
+    "↑↓ move  Space select  a all  +- length  ←→ look  Enter go to it  q quit",
+    style: Style { dim: true },
+  )
 
   handle_keys(edit state)
 }
@@ -39,6 +40,8 @@ fn handle_keys(edit state: App) {
   if ui.is_pressed(:page_down) { state.move_cursor(10) }
   if ui.is_pressed(:char(' ')) { state.toggle() }
   if ui.is_pressed(:char('a')) { state.toggle_all() }
+  if ui.is_pressed(:char('+')) or ui.is_pressed(:char('=')) { state.lengthen() }
+  if ui.is_pressed(:char('-')) { state.shorten() }
   if ui.is_pressed(:left) or ui.is_pressed(:char('h')) { state.look_ahead(-3 * hour) }
   if ui.is_pressed(:right) or ui.is_pressed(:char('l')) { state.look_ahead(3 * hour) }
   if ui.is_pressed(:enter) { state.look_at_plan() }

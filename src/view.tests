@@ -86,3 +86,10 @@ test "Enter turns the strips to a window that's off the screen" {
   expect not screen("2027-01-09 08:00", "j j ").contains("━")
   expect screen("2027-01-09 08:00", "j j \r").contains(" ━━━━━━  ━━\n")
 }
+
+test "+ and - change how much time is enough" {
+  expect screen("2027-01-06 14:15", "j j ").contains("Next shared window in 1:45:00")
+  expect screen("2027-01-06 14:15", "j j -").contains("open now, and closes in 0:45:00")
+  expect screen("2027-01-06 14:15", "j j +").contains("Thu 7 Jan 12:00 UTC")
+  expect screen("2027-01-06 14:15", "------").contains("selected, for 15m")
+}
