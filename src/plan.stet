@@ -12,7 +12,12 @@ pub type Length = Int where 1 <= it <= day
 const year = 366 * day
 
 // There may be both, if the window is a long way off.
-pub data Plan { window: Window? = none, call: Window? = none }
+pub data Plan {
+  window: Window? = none,
+  call: Window? = none,
+  // If there's neither, the others could talk within a week without any one of these people.
+  could_sit_out: List<Text> = [],
+}
 
 // The one to act on: a call is only suggested if it's sooner than any window.
 pub fn Plan.next(self) -> Window? { @call else @window }
@@ -43,8 +48,11 @@ pub fn make(people: [Person], now: Minute, length: Length, horizon: Int = year) 
 
   // The present minute has already begun. After it, the search covers the first week in which a
   // call is possible at all, which may follow somebody's holiday.
-  first = suggestion.first_possible(people, now + 1, until, length)
-    else return Plan { window: shared_time }
+  first = suggestion.first_possible(people, now + 1, until, length) else {
+    if shared_time is not none or people.size == 1 { return Plan { window: shared_time } }
+    return Plan { could_sit_out: suggestion.could_sit_out(people, now + 1, now + week, length) }
+  }
+
   before = min(first + week, until - length + 1)
   if shared_time is some(found) and found.start < before { return Plan { window: shared_time } }
 

@@ -17,6 +17,12 @@ test "nothing is suggested if a window follows straight after a holiday" {
   expect offered.window?.start == utc("2027-02-01 14:00") and offered.call is none
 }
 
+test "if no call is possible, it says who could sit out" {
+  people = ["UTC", "Etc/GMT+8", "Etc/GMT-8", "Africa/Abidjan"].map(name => office_worker(name))
+  expect make(people, utc("2027-01-06 08:00"), 60)
+    == Plan { could_sit_out: ["Etc/GMT+8", "Etc/GMT-8"] }
+}
+
 expect make([], 0, 60) == Plan {}
 
 // What follows is a slow model, written from the spec and README.md. It shares no code with the
@@ -144,5 +150,6 @@ test "the plan for any team is the model's" (
   text = List.filled_by(team.size, index => team[index].file_text("p{index}")).join("\n")
   length = 1 + Int(extra)
   actual = make(team_file.parse(text).people, monday + now, length, model_horizon - now)
-  expect actual == model(team, now, length)
+  expected = model(team, now, length)
+  expect actual.window == expected.window and actual.call == expected.call
 }

@@ -54,6 +54,27 @@ pub fn first_possible(people: [Person], from: Minute, until: Minute, length: Int
   none
 }
 
+// Names each person who is the only one that can't attend some call from `from` up to `before`.
+pub fn could_sit_out(people: [Person], from: Minute, before: Minute, length: Int) -> List<Text> {
+  var positions = Set<Size>()
+  for start in from.ceil_div(step) * step..before by step {
+    if sole_absentee(people, start, start + length) is some(index) { positions.add(index) }
+  }
+
+  positions.keys().sorted().map(index => people[index].name)
+}
+
+fn sole_absentee(people: [Person], start: Minute, end: Minute) -> Size? {
+  var absentee: Size? = none
+  for index in 0..people.size {
+    if last_obstacle(people[index..index + 1], start, end) is none { continue }
+    if absentee is not none { return none }
+    absentee = index
+  }
+
+  absentee
+}
+
 // How a minute outside somebody's working hours sits against the nearest of them.
 pub data Stretch { side: Side, minutes: Int where 0 <= it <= week }
 

@@ -27,8 +27,14 @@ pub fn show(state: App) {
   match (state.plan.call, state.plan.window) {
     (some(call), _) => show_call(state, people, call)
     (none, some(found)) => ui.text(people.map(member => local_hours(member, found)).join(", "))
-    (none, none) =>
-      ui.text("No call to suggest: somebody is always asleep or on holiday.", style: awkward)
+    (none, none) => show_no_call(state.plan.could_sit_out)
+  }
+}
+
+fn show_no_call(could_sit_out: [Text]) {
+  ui.text("No call to suggest: somebody would always be asleep or on holiday.", style: awkward)
+  if not could_sit_out.is_empty() {
+    ui.text("The others could talk this week without {could_sit_out.join(" or ")}.")
   }
 }
 

@@ -73,6 +73,8 @@ test "without a window it suggests a call, and says who is put out" {
 
 test "it suggests nothing if somebody is always asleep" {
   expect screen("2027-01-06 08:00", "a").contains("No call to suggest")
+  expect screen("2027-01-06 08:00", "a")
+    .contains("could talk this week without Maya or Priya or Lachlan.")
   expect screen("2027-01-06 08:00", "aa").contains("Select people")
 }
 
