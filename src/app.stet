@@ -42,6 +42,16 @@ pub fn App.new(take team: Team, now: Moment) -> App {
   App { team: Frozen.of(team), now, is_selected, length, plan: first_plan }
 }
 
+// Keeps the selection and the cursor on the same people, by name.
+pub fn App.replace_team(edit self, take team: Team) {
+  names = Set.of(@selected().map(member => member.name))
+  is_selected = team.people.map(member => names.has(member.name))
+  cursor = team.people.find_where(member => member.name == @team.people[@cursor].name) else 0
+  length = if team.meeting == @team.meeting { @length } else { team.meeting }
+  new_plan = plan_for(team, is_selected, @minute(), length)
+  self = App { ..self, team: Frozen.of(team), cursor, is_selected, length, plan: new_plan }
+}
+
 pub fn App.minute(self) -> Minute { clocks.minute_of(@now) }
 
 pub fn App.selected(self) -> List<Person> { selected_people(@team, @is_selected) }

@@ -8,9 +8,8 @@ import system
 import terminal
 import time
 import extra/term_ui as ui
-import ./app { App }
-import ./team_file
 import ./view
+import ./workspace { Workspace }
 
 // Shows who is working, and when a scattered team next shares enough time.
 data Options {
@@ -23,6 +22,7 @@ Options is cli.Cli { file as "FILE", at as "--at TIME" }
 // How long the program has to finish after a signal such as SIGTERM.
 const time_to_stop = 5s
 const tick = 250ms
+const reload_interval = 2s
 
 // Dates end with the year 9999, and searches look some way past the present.
 fn parse_start(text: Str) -> Moment? {
@@ -31,11 +31,12 @@ fn parse_start(text: Str) -> Moment? {
 }
 
 // Takes over the terminal, runs the view until it ends, and then puts the terminal back.
-fn run_on_screen(edit state: App, clock_shift: Duration) -> ui.Ending {
+fn run_on_screen(edit current: Workspace, clock_shift: Duration) -> ui.Ending {
   (ending, received) = terminal.full_screen(time_to_stop, screen => with ScreenIo = screen.io() {
-    ui.run(edit state, (edit draft, edit provider) => with ui.View = edit provider {
-      if ui.every("tick", tick) { draft.set_time(Clock.now() + clock_shift) }
-      view.show(edit draft)
+    ui.run(edit current, (edit draft, edit provider) => with ui.View = edit provider {
+      if ui.every("tick", tick) { draft.state.set_time(Clock.now() + clock_shift) }
+      if ui.every("reload", reload_interval) { draft.reload() }
+      view.show(edit draft.state, draft.problem)
     })
   })
 
@@ -58,14 +59,11 @@ fn main() -> u8 {
     now
   }
 
-  path = options.file.path()
-  contents = io.read_text(path) catch e { return io.report(1, "teamclock: {e}") }
-  team = team_file.parse(contents) catch e {
-    return io.report(1, "teamclock: {path.display()}: {system.unquoted_line("{e}")}")
+  var current = Workspace.open(options.file.path(), start) catch e {
+    return io.report(1, "teamclock: {system.unquoted_line(e.message)}")
   }
 
-  var state = App(team, start)
-  ending = run_on_screen(edit state, start - now) catch e {
+  ending = run_on_screen(edit current, start - now) catch e {
     return io.report(1, "teamclock: can't use the terminal: {e}")
   }
 

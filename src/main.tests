@@ -80,3 +80,20 @@ test "the countdown runs, and the window opens on time" with scenarios {
     press(program, "", "open now, and closes in 2:59:59")
   })
 }
+
+test "edits to the file are taken up, and the selection stays with its people" with scenarios {
+  scenarios.run(main, autostart: false, () => {
+    write_file("team.txt", example_team)
+    program = start_at("2027-01-06T08:00:00Z")
+    press(program, "j j ", "João Wed 09:00-12:00, Oliver Wed 12:00-15:00")
+
+    write_file("team.txt", "person Zed\n{example_team}")
+    press(program, "", "Showing the last good version. team.txt: line 1: Zed needs")
+    expect screen(program).contains("João Wed 09:00-12:00")
+
+    zed = "person Zed\nin Lagos\nwork 9-17\nsleep 23-7\n"
+    write_file("team.txt", zed + example_team.replace("2027-02-15 to 2027-02-26", "2027-01-06"))
+    press(program, "", "João Thu 09:00-12:00, Oliver Thu 12:00-15:00")
+    expect screen(program).contains("›[x] Oliver") and not screen(program).contains("last good")
+  })
+}

@@ -9,8 +9,12 @@ import ./summary
 import ./wording
 
 // This runs again after every key or timer, so change the state only inside a handler.
-pub fn show(edit state: App) {
+pub fn show(edit state: App, problem: Text?) {
   heading(state)
+  if problem is some(message) {
+    ui.text("Showing the last good version. {message}", style: Style { color: :red, bold: true })
+  }
+
   ui.canvas((edit frame) => board.draw(edit frame, state))
   ui.separator()
   ui.column(height: :at_most(6), () => summary.show(state))
