@@ -16,6 +16,8 @@ pub type App {
   pub readonly is_selected: List<Bool>,
   pub readonly length: Length,
   pub readonly plan: Plan,
+  // What came of the last key that used the file.
+  pub notice: Text? = none,
 }
   claim @cursor < @team.people.size and @is_selected.size == @team.people.size
 

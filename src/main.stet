@@ -36,7 +36,11 @@ fn run_on_screen(edit current: Workspace, clock_shift: Duration) -> ui.Ending {
     ui.run(edit current, (edit draft, edit provider) => with ui.View = edit provider {
       if ui.every("tick", tick) { draft.state.set_time(Clock.now() + clock_shift) }
       if ui.every("reload", reload_interval) { draft.reload() }
-      view.show(edit draft.state, draft.problem)
+      match view.show(edit draft.state, draft.problem) {
+        some(:record_call) => draft.state.notice = draft.record_call()
+        some(:undo_call) => draft.state.notice = draft.undo_call()
+        none => {}
+      }
     })
   })
 

@@ -1,6 +1,8 @@
 // These tests run the real main on a simulated machine, where waiting takes no time.
 import extra/tui
-import server/scenarios { HostProcess, becomes_true, run_command, start_command, write_file }
+import server/scenarios {
+  HostProcess, becomes_true, read_file, run_command, start_command, write_file,
+}
 import ./helpers { example_team }
 
 fn screen(program: HostProcess) -> Text {
@@ -95,5 +97,78 @@ test "edits to the file are taken up, and the selection stays with its people" w
     write_file("team.txt", zed + example_team.replace("2027-02-15 to 2027-02-26", "2027-01-06"))
     press(program, "", "João Thu 09:00-12:00, Oliver Thu 12:00-15:00")
     expect screen(program).contains("›[x] Oliver") and not screen(program).contains("last good")
+  })
+}
+
+const mayas_turn = "call 2027-01-07 04:30 UTC late for Maya\n"
+
+test "a recorded call passes the turn on, even after a restart" with scenarios {
+  scenarios.run(main, autostart: false, () => {
+    write_file("team.txt", example_team)
+    first = start_at("2027-01-06T08:00:00Z")
+    press(first, "r", "There's no suggested call to record.")
+    press(first, " jjjj r", "Recorded Thu 7 Jan 04:30 UTC as the turn of Maya.")
+    expect read_file("team.txt") == example_team + mayas_turn
+    first.signal(:kill)
+
+    second = start_at("2027-01-11T08:00:00Z")
+    press(second, " jjjj ", "Last turn: Maya (late), Thu 7 Jan 04:30 UTC")
+    expect screen(second).contains("Priya Mon 22:30-23:30 (5h late), Maya Mon 09:00-10:00")
+  })
+}
+
+test "two copies record and undo at once, and keep each other's lines" with scenarios {
+  scenarios.run(main, autostart: false, () => {
+    write_file("team.txt", example_team)
+    (first, second) = (start_at("2027-01-06T08:00:00Z"), start_at("2027-01-06T08:00:00Z"))
+    press(first, " jjjj ", "Least awkward")
+    press(second, "jj jjj ", "Least awkward")
+    first.type_text("r")
+    press(second, "r", "Recorded")
+    press(first, "", "Recorded")
+    both = read_file("team.txt") else ""
+    expect both.starts_with(example_team)
+      and both.contains(mayas_turn)
+      and both.count("\ncall") == 2
+
+    write_file("team.txt", both + "# a note\n")
+    first.type_text("u")
+    press(second, "u", "no longer recorded")
+    press(first, "", "no longer recorded")
+    expect read_file("team.txt") == example_team + "# a note\n"
+    press(first, "u", "nothing to undo")
+  })
+}
+
+test "a call isn't recorded if that would spoil the file, or the disk is full" with scenarios {
+  scenarios.run(main, autostart: false, () => {
+    write_file("team.txt", example_team)
+    program = start_at("2027-01-06T08:00:00Z")
+    press(program, " jjjj ", "Least awkward")
+    renamed = example_team.replace("Maya", "Maia")
+    write_file("team.txt", renamed)
+    press(program, "r", `there's no person called "Maya"`)
+    expect read_file("team.txt") == renamed
+
+    press(program, "", "[ ] Maia")
+    scenarios.set_disk_fault(:full)
+    press(program, "kkkk r", "the disk is full")
+    expect read_file("team.txt") == renamed
+  })
+}
+
+test "a power cut while recording leaves the old file or the new one" with scenarios {
+  scenarios.run(main, autostart: false, () => {
+    write_file("team.txt", example_team)
+    program = start_at("2027-01-06T08:00:00Z")
+    press(program, " jjjj ", "Least awkward")
+    simulate(() => {
+      program.type_text("r")
+      scenarios.wait(1s)
+    })
+
+    scenarios.power_loss()
+    contents = read_file("team.txt")
+    expect contents == example_team or contents == example_team + mayas_turn
   })
 }

@@ -8,8 +8,13 @@ import ./clocks { hour }
 import ./summary
 import ./wording
 
+const notice_time = 8s
+
+// What a key asks to have done to the file.
+pub type Request = record_call | undo_call
+
 // This runs again after every key or timer, so change the state only inside a handler.
-pub fn show(edit state: App, problem: Text?) {
+pub fn show(edit state: App, problem: Text?) -> Request? {
   heading(state)
   if problem is some(message) {
     ui.text("Showing the last good version. {message}", style: Style { color: :red, bold: true })
@@ -18,12 +23,23 @@ pub fn show(edit state: App, problem: Text?) {
   ui.canvas((edit frame) => board.draw(edit frame, state))
   ui.separator()
   ui.column(height: :at_most(6), () => summary.show(state))
-  ui.label(
-    "↑↓ move  Space select  a all  +- length  ←→ look  Enter go to it  q quit",
-    style: Style { dim: true },
-  )
-
+  footer(edit state)
   handle_keys(edit state)
+  if ui.is_pressed(:char('r')) { return :record_call }
+  if ui.is_pressed(:char('u')) { return :undo_call }
+  none
+}
+
+fn footer(edit state: App) {
+  notice = state.notice else {
+    keys = "↑↓ move  Space select  a all  +- length  ←→ look  r record  q quit"
+    return ui.label(keys, style: Style { dim: true })
+  }
+
+  ui.text(notice, style: Style { reverse: true })
+
+  // The timer is named after the notice, so that a new one gets its full time.
+  if ui.after(notice, notice_time) { state.notice = none }
 }
 
 fn heading(state: App) {

@@ -7,7 +7,9 @@ fn screen(at: Str, keys: Str = "", size: (Int, Int) = (80, 24)) -> Text {
   var state = App(team_file.parse(example_team), clocks.moment_of(utc(at)))
   var session = ui.Session.new(size)
   session.send_keys(keys)
-  session.render((edit provider) => with ui.View = edit provider { show(edit state, none) }).text()
+  session
+    .render((edit provider) => with ui.View = edit provider { _ = show(edit state, none) })
+    .text()
 }
 
 // Whether one row has all of these texts.

@@ -1,7 +1,13 @@
 // Keeps the app in step with the team file. This is the only module that uses the disk.
 import io
 import ./app { App }
+import ./call_log
 import ./team_file { Team }
+import ./turns
+import ./wording
+
+// The screen is frozen while this waits for another copy of the program to finish saving.
+const longest_wait = 2s
 
 pub data Unusable { message: Text }
 
@@ -12,6 +18,8 @@ pub type Workspace {
   contents: Frozen<Text>,
   // Why the file as it is now can't be shown.
   pub readonly problem: Text? = none,
+  // The lines of each call that this run has recorded, so that it can take them back.
+  recorded: List<List<Text>> = [],
 }
 
 fn read(path: Path) -> Text {
@@ -38,4 +46,47 @@ fn Workspace.try_reload(edit self) {
   if contents == @contents.value { return }
   @state.replace_team(parse(@path, contents))
   @contents = Frozen.of(contents)
+}
+
+// Writes down who takes the suggested call, and returns what to tell the user.
+pub fn Workspace.record_call(edit self) -> Text {
+  call = @state.plan.call else return "There's no suggested call to record."
+  takers = turns.takers(@state.selected(), call.start, @state.length)
+  lines = takers.map(taker => call_log.line(taker))
+  @change_file(contents => call_log.add(contents, lines)) catch e {
+    return "Couldn't record the call: {e.message}"
+  }
+
+  @recorded.push(lines)
+  names = takers.map(taker => taker.name).join(", ")
+  "Recorded {wording.utc_time(call.start)} as the turn of {names}. Press u to undo."
+}
+
+// Takes back the last call that this run recorded, and returns what to tell the user.
+pub fn Workspace.undo_call(edit self) -> Text {
+  lines = @recorded.last() else return "There's nothing to undo."
+  @change_file(contents => call_log.remove(contents, lines) else fail AlreadyEdited {}) catch e {
+    if e is Unusable(reason) { return "Couldn't undo: {reason.message}" }
+    _ = @recorded.pop()
+    return "That call has been edited in the file, so it was left as it is."
+  }
+
+  _ = @recorded.pop()
+  "The call is no longer recorded."
+}
+
+type AlreadyEdited {}
+
+// Changes the file as it is now, which others may have edited since it was last read.
+fn Workspace.change_file<E>(edit self, change: readonly fn(Str) -> Text fails E) {
+  io.update(@path, wait: longest_wait, f: found => {
+    bytes = found else fail io.error(@path, :missing)
+    changed = change(bytes.utf8() else fail io.error(@path, :not_utf8))
+    _ = parse(@path, changed)  // A name in a new line may just have been removed.
+    changed.into_bytes()
+  }) catch io.Error(e) {
+    fail Unusable { message: e.unquoted() }
+  }
+
+  @reload()
 }
