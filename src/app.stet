@@ -18,6 +18,7 @@ pub type App {
   pub readonly plan: Plan,
   // What came of the last key that used the file.
   pub notice: Text? = none,
+  pub shows_help: Bool = false,
 }
   claim @cursor < @team.people.size and @is_selected.size == @team.people.size
 

@@ -5,6 +5,7 @@ import extra/tui { Style }
 import ./app { App }
 import ./board
 import ./clocks { hour }
+import ./help
 import ./summary
 import ./wording
 
@@ -24,6 +25,7 @@ pub fn show(edit state: App, problem: Text?) -> Request? {
   ui.separator()
   ui.column(height: :at_most(6), () => summary.show(state))
   footer(edit state)
+  if state.shows_help { state.shows_help = help.show() }
   handle_keys(edit state)
   if ui.is_pressed(:char('r')) { return :record_call }
   if ui.is_pressed(:char('u')) { return :undo_call }
@@ -32,7 +34,7 @@ pub fn show(edit state: App, problem: Text?) -> Request? {
 
 fn footer(edit state: App) {
   notice = state.notice else {
-    keys = "↑↓ move  Space select  a all  +- length  ←→ look  r record  q quit"
+    keys = "↑↓ move  Space select  a all  +- length  ←→ look  r record  ? help  q quit"
     return ui.label(keys, style: Style { dim: true })
   }
 
@@ -66,5 +68,6 @@ fn handle_keys(edit state: App) {
   if ui.is_pressed(:right) or ui.is_pressed(:char('l')) { state.look_ahead(3 * hour) }
   if ui.is_pressed(:enter) { state.look_at_plan() }
   if ui.is_pressed(:char('n')) { state.look_at_now() }
+  if ui.is_pressed(:char('?')) { state.shows_help = true }
   if ui.is_pressed(:char('q')) { ui.quit() }
 }

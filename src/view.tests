@@ -97,3 +97,28 @@ test "+ and - change how much time is enough" {
   expect screen("2027-01-06 14:15", "j j +").contains("Thu 7 Jan 12:00 UTC")
   expect screen("2027-01-06 14:15", "------").contains("selected, for 15m")
 }
+
+test "? opens the help, which takes the keys until it's closed" {
+  expect has_row(screen("2027-01-06 12:00", "?"), ["███ working", "··· asleep"])
+  expect screen("2027-01-06 12:00", "? a?") == screen("2027-01-06 12:00")
+}
+
+test "any keys can be drawn on a screen of any size" (
+  choices: List<u8>,
+  columns: u8,
+  rows: u8,
+  at: u16,
+) {
+  set_time_limit(120s)
+  var state = App(team_file.parse(example_team), clocks.moment_of(utc("2027-03-01 00:00") + at))
+  var session = ui.Session.new((columns, rows % 50))
+  for choice in choices.first_items(20) {
+    _ = session.render((edit provider) => with ui.View = edit provider {
+      _ = show(edit state, none)
+    })
+
+    events = session.active_events()
+    if events.is_empty() { break }
+    session.send_event(events[choice % events.size])
+  }
+}
