@@ -172,3 +172,18 @@ test "a power cut while recording leaves the old file or the new one" with scena
     expect contents == example_team or contents == example_team + mayas_turn
   })
 }
+
+test "an agreed call is counted down to, and isn't recorded twice" with scenarios {
+  scenarios.run(main, autostart: false, () => {
+    write_file("team.txt", example_team)
+    program = start_at("2027-01-06T08:00:00Z")
+    press(
+      program,
+      " jj r",
+      "Agreed call in 8:29:58 · Wed 6 Jan 16:30 UTC: Maya (early), Oliver (late)",
+    )
+    recorded = read_file("team.txt")
+    press(program, "r", "already recorded")
+    expect read_file("team.txt") == recorded
+  })
+}

@@ -81,7 +81,7 @@ fn last_turn_line(state: App, people: [Person], start: Minute) -> Text {
     })
     .join(", ")
   if start > state.minute() {
-    "That follows the turn of {names} in {countdown(state, start)} · {wording.utc_time(start)}"
+    "Agreed call in {countdown(state, start)} · {wording.utc_time(start)}: {names}"
   } else {
     "Last turn: {names}, {wording.utc_time(start)}"
   }

@@ -52,6 +52,12 @@ fn Workspace.try_reload(edit self) {
 pub fn Workspace.record_call(edit self) -> Text {
   call = @state.plan.call else return "There's no suggested call to record."
   takers = turns.takers(@state.selected(), call.start, @state.length)
+  is_known = takers.all(taker => {
+    @state.team.people.any(member => member.name == taker.name and member.last_turn == taker.turn)
+  })
+
+  if is_known { return "That call is already recorded." }
+
   lines = takers.map(taker => call_log.line(taker))
   @change_file(contents => call_log.add(contents, lines)) catch e {
     return "Couldn't record the call: {e.message}"
