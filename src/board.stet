@@ -28,7 +28,7 @@ pub fn draw(edit frame: Frame, state: App) {
 
   room = max(frame.rows - heading_rows, 0) / rows_per_person
   (first, end) = visible_people(people.size, state.cursor, room)
-  if end - first < people.size {
+  if 0 < end - first < people.size {
     frame.put(name_column, 0, "{first + 1}-{end} of {people.size}", Style { dim: true })
   }
 

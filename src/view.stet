@@ -21,9 +21,14 @@ pub fn show(edit state: App, problem: Text?) -> Request? {
     ui.text("Showing the last good version. {message}", style: Style { color: :red, bold: true })
   }
 
-  ui.canvas((edit frame) => board.draw(edit frame, state))
-  ui.separator()
-  ui.column(height: :at_most(6), () => summary.show(state))
+  ui.with_size((_, rows) => {
+    ui.canvas((edit frame) => board.draw(edit frame, state))
+    ui.separator()
+
+    // The summary of a large selection mustn't push the strips off a small screen.
+    ui.column(height: :at_most(rows / 3), () => summary.show(state))
+  })
+
   footer(edit state)
   if state.shows_help { state.shows_help = help.show() }
   handle_keys(edit state)

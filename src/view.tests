@@ -122,3 +122,8 @@ test "any keys can be drawn on a screen of any size" (
     session.send_event(events[choice % events.size])
   }
 }
+
+test "a small screen keeps some of the team in view" {
+  shown = screen("2027-01-06 08:00", " jjjj ", (50, 12))
+  expect shown.contains("›[x] Priya") and shown.contains("Least awkward call in 20:30:00")
+}
