@@ -48,16 +48,20 @@ fn Person.has_holiday(self, date: Date) -> Bool {
 }
 
 pub fn Person.activity(self, at: Minute) -> Activity {
-  // Somebody only counts as working inside the hours they gave, read on their own clock and
-  // calendar, and never on a holiday of their own or of their place.
-  claim if result == :working {
-    (any span in @work { is_within(span, @local(at)) })
-      and (every holiday in @holidays { not holiday.includes(@local(at).date) })
-      and (every holiday in @place.holidays { not holiday.includes(@local(at).date) })
-  }
-
   // Nothing overrides sleep.
   claim (result == :asleep) == any span in @sleep { is_within(span, @local(at)) }
+
+  // A holiday of their own or of their place takes the whole of that date on their own calendar.
+  claim if result != :asleep {
+    (result == :on_holiday)
+      == ((any holiday in @holidays { holiday.includes(@local(at).date) })
+        or (any holiday in @place.holidays { holiday.includes(@local(at).date) }))
+  }
+
+  // Otherwise they work exactly the hours that they gave, read on their own clock.
+  claim if result is :working | :off {
+    (result == :working) == any span in @work { is_within(span, @local(at)) }
+  }
 
   local = @local(at)
   minute = local.minute_of_week()

@@ -153,3 +153,18 @@ test "the plan for any team is the model's" (
   expected = model(team, now, length)
   expect actual.window == expected.window and actual.call == expected.call
 }
+
+test "taking the last call never makes somebody's next one worse" (
+  first: Colleague,
+  second: Colleague,
+  third: Colleague,
+) {
+  set_time_limit(120s)
+  text = [first.file_text("a"), second.file_text("b"), third.file_text("c")].join("\n")
+  var people = team_file.parse(text).people.map(member => Person { ..member, last_turn: none })
+  without_history = make(people, monday, 30, model_horizon).call else return
+  people[0].last_turn = person.Turn { start: 0, side: :late }
+  with_history = make(people, monday, 30, model_horizon).call else panic("the call has gone")
+  expect suggestion.awkwardness(people[0], with_history.start, 30)
+    <= suggestion.awkwardness(people[0], without_history.start, 30)
+}
