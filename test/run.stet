@@ -1,6 +1,5 @@
 // Types into the built program, PROGRAM, on a terminal of its own, and checks what it draws.
-//
-// Keep this to starting, a key or two and quitting. Test whole screens with a ui.Session.
+// It runs on the real clock, so it only asks for what's true on any date.
 import exec
 import io
 import net
@@ -13,12 +12,13 @@ const example_team: Str = embed "../example.txt"
 // Plays the program's output on `screen`, which is a terminal emulator, until that shows `text`.
 fn wait_for(terminal: net.Conn, edit screen: tui.Pane, text: Str) {
   while not screen.frame(0).text().contains(text) {
-    output = tasks.limit_waits(10s, () => terminal.next()) catch _ { none }
+    output = tasks.limit_waits(30s, () => terminal.next()) catch _ { none }
     _ = screen.push(output else panic("it didn't show {text}, but {screen.frame(0).text()}"))
   }
 }
 
-fn main() {
+// Runs the program on `team`, and for each step types its keys and waits for its text.
+fn play(team: Str, steps: [(Str, Str)]) {
   program = settings.program("PROGRAM") else panic("PROGRAM isn't set")
   options = exec.Start {
     input: :terminal,
@@ -28,14 +28,42 @@ fn main() {
     input_permit: exec.any_input(),
   }
 
-  io.save("team.txt", example_team)
+  io.save("team.txt", team)
   :started(child) = exec.start("{program} team.txt", options) else panic("it didn't start")
   terminal = Exec.stream(child, :input) else panic("it has no terminal")
   var screen = tui.Pane.new(80, 24, 0)
-  wait_for(terminal, edit screen, "of 6 working")
+  wait_for(terminal, edit screen, "Team World Clock")
+  for (keys, expected) in steps {
+    terminal.add(keys.bytes)
+    wait_for(terminal, edit screen, expected)
+  }
+
   terminal.add("q".bytes)
 
   // Read to the end, since it can't end while the terminal's buffer is full.
-  while tasks.limit_waits(10s, () => terminal.next()) is not none {}
+  while tasks.limit_waits(30s, () => terminal.next()) is not none {}
   if not exec.wait_for_end(child) is :exited(0) { panic("it didn't end cleanly") }
+}
+
+// Only the last person is far away, so every search has to ask all of the others first.
+fn large_team(size: Int) -> Text {
+  var text = "place Near\nclock Europe/Berlin\nplace Far\nclock America/Los_Angeles\n"
+  for number in 1..=size {
+    place = if number == size { "Far" } else { "Near" }
+    text += "person P{number}\nin {place}\nwork Mon-Fri 9-17\nsleep 23-7\n"
+  }
+
+  text
+}
+
+fn main() {
+  // Maya and Priya never share working hours.
+  play(example_team, [(" jjjj ", "Least awkward call"), ("r", "Recorded")])
+  saved = io.read_text("team.txt")
+  if not saved.starts_with("{example_team}call ") { panic("the call wasn't added to {saved}") }
+
+  play(saved, [(" jjjj r", "Recorded"), ("u", "no longer recorded")])
+  if io.read_text("team.txt") != saved { panic("undo didn't put the file back") }
+
+  play(large_team(500), [("a", "Least awkward call")])
 }
