@@ -11,7 +11,10 @@ const example_team: Str = embed "../example.txt"
 
 // Plays the program's output on `screen`, which is a terminal emulator, until that shows `text`.
 fn wait_for(terminal: net.Conn, edit screen: tui.Pane, text: Str) {
+  // The clock keeps drawing, so a limit on each read wouldn't be enough.
+  deadline = Clock.monotonic() + 60s
   while not screen.frame(0).text().contains(text) {
+    if Clock.monotonic() > deadline { panic("it didn't show {text}, but {screen.frame(0).text()}") }
     output = tasks.limit_waits(30s, () => terminal.next()) catch _ { none }
     _ = screen.push(output else panic("it didn't show {text}, but {screen.frame(0).text()}"))
   }
@@ -62,8 +65,8 @@ fn main() {
   saved = io.read_text("team.txt")
   if not saved.starts_with("{example_team}call ") { panic("the call wasn't added to {saved}") }
 
-  play(saved, [(" jjjj r", "Recorded"), ("u", "no longer recorded")])
-  if io.read_text("team.txt") != saved { panic("undo didn't put the file back") }
+  play(example_team, [(" jjjj r", "Recorded"), ("u", "no longer recorded")])
+  if io.read_text("team.txt") != example_team { panic("undo didn't put the file back") }
 
   play(large_team(500), [("a", "Least awkward call")])
 }
