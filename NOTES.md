@@ -4,12 +4,24 @@
 - **When does a shared window not exist?** Two places may share an hour for just a few weeks a year, between their clock changes. We look a year ahead for a window, and also suggest a call if there's no window in the first week in which a call is possible at all.
 - **What if somebody is asleep at every hour?** That's common on four continents. Sleep wins, so nothing is suggested, and the screen says so.
 - **May a suggested call fall on a holiday?** The spec only protects sleep. We protect holidays too, but not weekends, which just count as very awkward.
-- **Who "took" a call that was awkward for several people?** Whoever it was hardest on.
+- **Who "took" a call that was awkward for several people?** Whoever it was hardest on, or all of those who tie.
 
 ## Rules that must always hold
 1. A shared window lies entirely within every selected person's working hours on their own local date, and never on one of their holidays.
 2. The window that's shown is the next one that's long enough. None is missed.
 3. A suggested call never touches anyone's protected sleeping hours.
 4. Each place's clocks change at that place's own moment, and move nobody else's.
-5. The suggested call is the least awkward one, and having taken the last early or late call never makes my next one worse.
+5. The suggested call is the least awkward one, and having taken the last early or late call never makes my next one worse than if nobody had taken one.
 6. Recording a call never loses or changes anything else in our file.
+
+## Other rules
+- Somebody leaves or starts "soon" within an hour. The start of a lunch break counts as leaving.
+- A holiday runs from local midnight to midnight, so it cuts a night shift there.
+- Hours follow the wall clock. An hour that's skipped isn't worked or slept, and one that repeats counts twice.
+- A window that's already open is shown for as long as enough of it is left, counting the present minute.
+- If somebody is always asleep or on holiday, the screen names each person without whom the rest could talk within a week.
+- The last call is the one with the latest date, even if it's still to come or was with other people.
+- A file is refused if somebody's work and sleep overlap, a name is used twice (ignoring case), or a `call` line names nobody in it.
+- If the file becomes unusable while the program runs, the last good team stays on the screen with a warning.
+- `u` only undoes calls that this run recorded, and leaves one whose line has been edited.
+- A meeting lasts from a minute to a day, and `--at` takes the years 1 to 9990.

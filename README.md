@@ -1,3 +1,103 @@
 # Team World Clock
 
-A full-screen terminal program that shows when a scattered team is working.
+A full-screen terminal program that slides each colleague's day past a line marking the present. It shows who is working and who leaves soon. Select some people, and it counts down to their next shared window. If they have none, it suggests the least awkward call, going easy on whoever took the last early or late one.
+
+```
+Team World Clock  4 of 6 working, 1 leaving soon          Wed 6 Jan 12:20:01 UTC
+                             -6h         ▼ now        +6h         +12h
+     3 selected, for 1h                  │━━━━━━
+ [ ] Maya             asleep ░░··········│·····░░░░░████████████████░░░░░░░░░░░░
+     San Francisco Wed 04:20     Wed   3 │    6     9     12    15    18    21
+ [x] João            working ········░░░░│██████░░██████████░░░░░░░░░░░·········
+     São Paulo     Wed 09:20 3     6     │9     12    15    18    21    Thu   3
+ [x] Oliver          working ··░░░███████│██████████░░░░░░░░░░░░················
+     London        Wed 12:20 6     9     │12    15    18    21    Thu   3     6
+›[x] Amara           working ░░██████████│███████░░░░░░░░░░░░···············░░░░
+     Lagos         Wed 13:20     9     12│    15    18    21    Thu   3     6
+ [ ] Priya     leaves in 40m ████████████│██░░░░░░░░░░···············░░░░░░█████
+     Bengaluru     Wed 17:50  12    15   │ 18    21    Thu   3     6     9
+ [ ] Lachlan          asleep ░░░░░░░░░░░·│··············░░░░████████████████░░░░
+     Sydney        Wed 23:20   18    21  │  Thu   3     6     9     12    15
+
+────────────────────────────────────────────────────────────────────────────────
+Shared window open now, and closes in 2:39:59
+João Wed 09:20-12:00, Oliver Wed 12:20-15:00, Amara Wed 13:20-16:00
+↑↓ move  Space select  a all  +- length  ←→ look  r record  ? help  q quit
+```
+
+`█` is work, `░` is time off, `·` is sleep and `~` is a holiday. Above the strips, `━` marks shared time and `◆` a suggested call.
+
+## Running it
+
+    stet build
+    cp example.txt team.txt
+    tmp/main team.txt
+
+To see another day, such as one between two places' clock changes:
+
+    tmp/main team.txt --at 2027-03-15T15:30:00Z
+
+| Key | What it does |
+|-|-|
+| ↑ ↓ or k j, Page Up, Page Down | Move between people |
+| Space, a | Select one person, or everyone |
+| + - | Ask for more or less time together |
+| ← → or h l, Enter, n | Look earlier or later, at the window or call, or at the present |
+| r, u | Record who takes the suggested call in the file, or undo that |
+| ?, q | Help, quit |
+
+## The team file
+
+Edits are taken up while the program runs. `#` starts a comment, and indentation is optional.
+
+```
+meeting 45 minutes                  # how much time is enough; 60 if left out
+
+place Berlin
+  clock Europe/Berlin               # a name from the tz database, or an offset such as UTC+5:30
+  change 2028-03-26 02:00 to UTC+2  # new rules, from when the old clocks show this time
+  holiday Oct 3                     # every year, for everyone here
+
+place Sydney                        # yearly rules of your own, at the times the clocks show
+  clock UTC+10 summer UTC+11 from first Sun Oct 02:00 to first Sun Apr 03:00
+
+person Jonas
+  in Berlin
+  work Mon-Thu 09:00-17:30          # as many lines as you need
+  work Fri 09:00-13:00
+  sleep 23:00-07:00                 # every day, unless you list days as for work
+  holiday 2027-02-15 to 2027-02-26  # or one date
+
+person Mei Lin
+  in Sydney
+  work Sun-Tue, Thu 22:00-06:00     # runs on into the next day
+  sleep 08:00-15:00
+
+call 2027-01-05 19:00 UTC late for Jonas  # r adds these, and so can you
+```
+
+A place needs `clock`, and a person needs `in`, `work` and `sleep`. Zone names come from a copy of the tz database that's built in, so use `change` if a government changes its rules after that.
+
+## How a call is chosen
+
+A call is suggested if there's no shared window in the first week in which everyone could attend one. It starts on a quarter of an hour, and never touches anyone's sleep or holiday. Each minute outside somebody's working hours scores 60, plus its distance in minutes from the nearest of them. The score counts four times for whoever took the group's last early or late call, and twice for whoever took the one before. The lowest total wins, and then the earliest.
+
+## What's proved, and what's tested
+
+Proved, given each place's local time and which dates a holiday covers:
+- Every minute of a window is within every selected person's working hours on their own clock and date, and isn't on one of their holidays.
+- No earlier window that's long enough is missed, up to a year ahead.
+- No minute of a suggested call is in anyone's sleeping hours or on their holiday.
+- Of the possible calls in the period that's searched, none has a lower score than the suggested one.
+- The window and the call are never left over from an earlier minute, selection, length or team.
+- The text that records a call begins with all that the file held.
+
+Only tested:
+- Local times and clock changes, against the tz database, and the dates that holidays cover.
+- The score, whose turn it is, and when and in which week a call is suggested. These and the windows are compared with a separate slow model, on generated team files.
+- Reading the file, the screen, the keys, and who could sit out a call.
+- Saving and undoing, including two copies at once, a full disk and a power cut.
+
+Checked on every save: the changed file has to be valid, or it isn't written.
+
+The search runs when the selection changes, and once a minute. For an hour's call it takes up to about 0.1 s with 20 people selected, and 1 s with 200. Longer calls take longer.
