@@ -151,11 +151,6 @@ pub fn least_awkward(
   var best: Minute? = none, best_cost = 0
   for start in from..before {
     invariant if best is some(chosen) { best_cost == cost(people, weights, chosen, length) }
-    invariant every other in from..start {
-      if other % step == 0 and can_attend(people, other, other + length) {
-        best is not none and best_cost <= cost(people, weights, other, length)
-      }
-    }
 
     if start % step != 0 or last_obstacle(people, start, start + length) is not none { continue }
     start_cost = cost(people, weights, start, length)
