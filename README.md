@@ -55,7 +55,7 @@ meeting 45 minutes                  # how much time is enough; 60 if left out
 
 place Berlin
   clock Europe/Berlin               # a name from the tz database, or an offset such as UTC+5:30
-  change 2028-03-26 02:00 to UTC+2  # new rules, from when the old clocks show this time
+  change 2028-03-26 02:00 to UTC+2  # new rules, from when the old clocks reach this time
   holiday Oct 3                     # every year, for everyone here
 
 place Sydney                        # yearly rules of your own, at the times the clocks show

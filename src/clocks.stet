@@ -44,14 +44,24 @@ pub table ChangeProblem | message: Str {
   out_of_order          | "list a place's changes from the earliest to the latest"
 }
 
-// Switches to other rules when the clocks first show `minute` on `date`.
-pub fn Clocks.change(edit self, date: Date, minute: MinuteOfDay, take rules: Zone) {
-  shown = zone.LocalTime { date, time: time.TimeOfDay.from_ms_since_midnight(minute * 60_000) }
-  current = if @later.last() is some(era) { era.rules } else { @first }
-  start = match current.to_moment(shown) {
+// When a zone's clocks first show a time, which is counted as if they were on UTC.
+fn first_showing(rules: Zone, shown: Minute) -> Minute? {
+  match rules.to_moment(Zone.new_utc().to_local(moment_of(shown))) {
     :unique(moment) | :ambiguous(moment, _) => minute_of(moment)
-    :skipped(_, _) => fail ChangeProblem.skipped
+    :skipped(_, _) => none
   }
+}
+
+// Switches to other rules when the clocks first reach `minute` on `date`.
+pub fn Clocks.change(edit self, date: Date, minute: MinuteOfDay, take rules: Zone) {
+  current = if @later.last() is some(era) { era.rules } else { @first }
+  shown = date.day_number() * day + minute
+
+  // New rules often start just as the old ones would have moved the clocks. Those reach 02:00 then
+  // without ever showing it, so look for the minute before.
+  start = first_showing(current, shown - 1).map(before => before + 1)
+    else first_showing(current, shown)
+    else fail ChangeProblem.skipped
 
   if @later.last() is some(era) and start <= era.start { fail ChangeProblem.out_of_order }
   @later.push(Era { start, rules })

@@ -69,3 +69,20 @@ test "a change can't be at a skipped time, or before the last one" {
   berlin.change(date("2027-07-01"), 0, Zone.new_utc())
   expect berlin.change(date("2027-06-01"), 0, Zone.new_utc()) fails :out_of_order
 }
+
+test "new rules can start just as the old ones would have moved the clocks" {
+  var spring = named("Europe/Berlin")
+  spring.change(date("2028-03-26"), 2 * hour, zone_from_rules(60, none))
+  expect spring.shows("2028-03-26 01:00") == "2028-03-26 02:00"
+
+  var autumn = named("Europe/Berlin")
+  autumn.change(date("2027-10-31"), 3 * hour, zone_from_rules(120, none))
+  expect autumn.shows("2027-10-31 01:00") == "2027-10-31 03:00"
+}
+
+test "a change can be at either end of the calendar" {
+  var berlin = named("Europe/Berlin")
+  berlin.change(date("0000-01-01"), 0, zone_from_rules(120, none))
+  berlin.change(date("9999-12-31"), day - 1, zone_from_rules(0, none))
+  expect berlin.shows("2027-01-06 12:00") == "2027-01-06 14:00"
+}
