@@ -117,6 +117,20 @@ test "a recorded call passes the turn on, even after a restart" with scenarios {
   })
 }
 
+test "a turn that two people shared doesn't make next week's call later" with scenarios {
+  scenarios.run(main, autostart: false, () => {
+    write_file("team.txt", example_team)
+    first = start_at("2027-01-04T00:00:00Z")
+    press(first, " jj jj r", "Recorded Mon 4 Jan 14:30 UTC as the turn of Maya, Priya.")
+
+    second = start_at("2027-01-11T00:00:00Z")
+    press(second, " jj jj ", "3 selected")
+    expect screen(second).contains("Mon 11 Jan 14:30 UTC, for 1h")
+    expect screen(second).contains("Maya Mon 06:30-07:30")
+    expect screen(second).contains("Priya Mon 20:00-21:00")
+  })
+}
+
 test "two copies record and undo at once, and keep each other's lines" with scenarios {
   scenarios.run(main, autostart: false, () => {
     write_file("team.txt", example_team)

@@ -1,4 +1,4 @@
-import ./helpers { date, office_worker, utc }
+import ./helpers { date, example_team, office_worker, utc }
 import ./team_file
 
 test "a distant window comes with a suggestion for this week" {
@@ -24,6 +24,36 @@ test "if no call is possible, it says who could sit out" {
 }
 
 expect make([], 0, 60) == Plan {}
+
+// The hour's call for these people of the example team, as Monday 11 January 2027 begins.
+fn example_call(names: [Str], calls: [Str]) -> Minute? {
+  team = team_file.parse(example_team + calls.join("\n"))
+  people = team.people.filter(member => names.has(member.name))
+  make(people, utc("2027-01-11 00:00"), 60).call?.start
+}
+
+test "sharing the last turn doesn't give either person a worse call" {
+  calls = ["call 2027-01-04 14:30 UTC early for Maya", "call 2027-01-04 14:30 UTC late for Priya"]
+  expect example_call(["Maya", "Oliver", "Priya"], []) == utc("2027-01-11 14:30")
+  expect example_call(["Maya", "Oliver", "Priya"], calls) == utc("2027-01-11 14:30")
+  expect example_call(["Maya", "João", "Oliver", "Priya"], calls) == utc("2027-01-11 16:00")
+}
+
+test "sharing the last turn doesn't turn a late call into a worse early one" {
+  calls = ["call 2027-01-04 14:30 UTC late for Priya", "call 2027-01-04 14:30 UTC late for Lachlan"]
+  expect example_call(["João", "Priya", "Lachlan"], calls) == utc("2027-01-11 10:00")
+}
+
+test "whoever took the call before isn't spared at the cost of whoever took the last" {
+  calls = ["call 2027-01-04 14:30 UTC late for João", "call 2026-12-28 14:30 UTC late for Amara"]
+  expect example_call(["Maya", "João", "Amara"], []) == utc("2027-01-11 17:00")
+  expect example_call(["Maya", "João", "Amara"], calls) == utc("2027-01-11 16:00")
+}
+
+test "the turn still passes to somebody else" {
+  calls = ["call 2027-01-05 04:30 UTC late for Maya"]
+  expect example_call(["Maya", "Priya"], calls) == utc("2027-01-11 17:00")
+}
 
 // What follows is a slow model, written from the spec and README.md. It shares no code with the
 // program, and is compared with it by way of a team file. Its time starts on Monday 5 January 1970.
