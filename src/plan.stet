@@ -1,7 +1,7 @@
 // Decides what to offer some people: their next shared window, or a call outside their hours.
 import ./clocks { Minute, day, week }
 import ./person { Person }
-import ./suggestion { can_attend }
+import ./suggestion { awkwardness, can_attend }
 import ./turns
 import ./window { Window, is_shared }
 
@@ -22,6 +22,13 @@ pub data Plan {
 // The one to act on: a call is only suggested if it's sooner than any window.
 pub fn Plan.next(self) -> Window? { @call else @window }
 
+// The start of the call that would be suggested if no call had ever been recorded.
+spec fn plain_start(people: [Person], now: Minute, length: Length, horizon: Int) -> Minute? {
+  first = try suggestion.first_possible(people, now + 1, now + horizon, length)
+  before = min(first + week, now + horizon - length + 1)
+  suggestion.least_awkward(people, people.map(_ => 1), first, before, length)
+}
+
 pub fn make(people: [Person], now: Minute, length: Length, horizon: Int = year) -> Plan {
   // Nobody is shown a window that isn't wholly in their working hours.
   claim if result.window is some(found) {
@@ -40,6 +47,15 @@ pub fn make(people: [Person], now: Minute, length: Length, horizon: Int = year) 
     now < call.start
       and call.end == call.start + length
       and can_attend(people, call.start, call.end)
+  }
+
+  // Having taken the last call never makes anyone's next one worse than if nobody had taken one.
+  claim if result.call is some(call) {
+    plain_start(people, now, length, horizon) is some(plain) and every member in people {
+      if turns.took_the_last_call(member, people) {
+        awkwardness(member, call.start, length) <= awkwardness(member, plain, length)
+      }
+    }
   }
 
   if people.is_empty() { return Plan {} }

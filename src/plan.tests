@@ -130,37 +130,49 @@ fn Colleague.awkward_minutes(self) -> List<Int?> {
   })
 }
 
-fn model(team: [Colleague], now: Int, length: Int) -> Plan {
-  var totals: List<Int?> = List.filled(model_horizon, some(0))
-  for member in team {
-    later_calls =
-      Set.of(team.map(other => other.last_call_hour).filter(at => at > member.last_call_hour))
-    weight = if member.last_call_hour == 0 { 1 } else { [4, 2, 1][later_calls.size] }
-    for at, minute in member.awkward_minutes() {
-      totals[at] = if (totals[at], minute) is (some(sum), some(own)) {
-        sum + weight * own
-      } else {
-        none
-      }
+// One possible call. `own` has each person's score, before any weighting.
+data ModelCall { start: Int, own: List<Int> }
+
+// `calls` are in order of time, and `min_by` keeps the first of a tie.
+fn model_choice(team: [Colleague], calls: [ModelCall]) -> ModelCall? {
+  plain = try calls.min_by(call => call.own.sum())
+  var totals = List<(Int, ModelCall)>()
+  for call in calls {
+    var total = 0, keeps_promise = true
+    for index, member in team {
+      later_calls =
+        Set.of(team.map(other => other.last_call_hour).filter(at => at > member.last_call_hour))
+      weight = if member.last_call_hour == 0 { 1 } else { [4, 2, 1][later_calls.size] }
+      total += weight * call.own[index]
+      took_last = member.last_call_hour > 0 and later_calls.is_empty()
+      if took_last and call.own[index] > plain.own[index] { keeps_promise = false }
     }
+
+    if keeps_promise { totals.push((total, call)) }
   }
 
-  var expected = Plan {}, calls = List<(Int, Int)>()
+  totals.min_by(entry => entry.0)?.1
+}
+
+fn model(team: [Colleague], now: Int, length: Int) -> Plan {
+  everyone = team.map(member => member.awkward_minutes())
+  is_shared_at = List.filled_by(model_horizon, at => everyone.all(minutes => minutes[at] == 0))
+  var expected = Plan {}, calls = List<ModelCall>()
   for start in now..=model_horizon - length {
-    minutes = totals[start..start + length]
-    if expected.window is none and minutes.all(total => total == 0) {
-      lasts = totals[start..].find_where(total => total != 0) else model_horizon - start
+    if expected.window is none and not is_shared_at[start..start + length].has(false) {
+      lasts = is_shared_at[start..].find(false) else model_horizon - start
       expected.window = Window { start: monday + start, end: monday + start + lasts }
     }
 
-    is_in_first_week = calls.is_empty() or start < calls[0].1 + 10_080
-    if start > now and start % 15 == 0 and is_in_first_week and not minutes.has(none) {
-      calls.push((minutes.sum(total => total else 0), start))
-    }
+    is_in_first_week = calls.is_empty() or start < calls[0].start + 10_080
+    if start == now or start % 15 != 0 or not is_in_first_week { continue }
+    if everyone.any(minutes => minutes[start..start + length].has(none)) { continue }
+    own = everyone.map(minutes => minutes[start..start + length].sum(score => score else 0))
+    calls.push(ModelCall { start, own })
   }
 
-  (_, best) = calls.min() else return expected
-  if expected.window is some(found) and found.start < monday + calls[0].1 + 10_080 {
+  best = model_choice(team, calls)?.start else return expected
+  if expected.window is some(found) and found.start < monday + calls[0].start + 10_080 {
     return expected
   }
 
@@ -184,6 +196,17 @@ test "the plan for any team is the model's" (
   expect actual.window == expected.window and actual.call == expected.call
 }
 
+// Plans for these people with their turns and without, and compares the two for each last taker.
+fn expect_no_turn_backfires(people: [Person], now: Minute, length: Length) {
+  without_turns = people.map(member => Person { ..member, last_turn: none })
+  plain = make(without_turns, now, length, model_horizon).call else return
+  call = make(people, now, length, model_horizon).call else panic("the call has gone")
+  last = people.filter_map(member => member.last_turn?.start).max() else return
+  for member in people.filter(member => member.last_turn?.start == last) {
+    expect awkwardness(member, call.start, length) <= awkwardness(member, plain.start, length)
+  }
+}
+
 test "taking the last call never makes somebody's next one worse" (
   first: Colleague,
   second: Colleague,
@@ -191,10 +214,11 @@ test "taking the last call never makes somebody's next one worse" (
 ) {
   set_time_limit(120s)
   text = [first.file_text("a"), second.file_text("b"), third.file_text("c")].join("\n")
-  var people = team_file.parse(text).people.map(member => Person { ..member, last_turn: none })
-  without_history = make(people, monday, 30, model_horizon).call else return
+  var people = team_file.parse(text).people
+  expect_no_turn_backfires(people, monday, 30)
+
+  // Nor does it if they're the only one who has ever taken a call.
+  for edit member in people { member.last_turn = none }
   people[0].last_turn = person.Turn { start: 0, side: :late }
-  with_history = make(people, monday, 30, model_horizon).call else panic("the call has gone")
-  expect suggestion.awkwardness(people[0], with_history.start, 30)
-    <= suggestion.awkwardness(people[0], without_history.start, 30)
+  expect_no_turn_backfires(people, monday, 30)
 }

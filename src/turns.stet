@@ -8,6 +8,13 @@ pub fn latest(people: [Person], except: Minute? = none) -> Minute? {
   people.filter_map(member => member.last_turn?.start).filter(start => start != except).max()
 }
 
+// Nobody has a more recent early or late call than theirs, though others may have shared it.
+pub spec fn took_the_last_call(member: Person, people: [Person]) -> Bool {
+  member.last_turn is some(own) and every other in people {
+    if other.last_turn is some(theirs) { theirs.start <= own.start }
+  }
+}
+
 // How heavily each person's awkwardness counts: four times for whoever took the last early or late
 // call, and twice for whoever took the one before, so that the turn goes round a larger group.
 pub fn weights(people: [Person]) -> List<Int> {
