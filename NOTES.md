@@ -9,10 +9,11 @@
 ## Rules that must always hold
 1. A shared window lies entirely within every selected person's working hours on their own local date, and never on one of their holidays.
 2. The window that's shown is the next one that's long enough. None is missed.
-3. A suggested call never touches anyone's protected sleeping hours.
+3. A suggested call never touches anyone's protected sleeping hours or holiday.
 4. Each place's clocks change at that place's own moment, and move nobody else's.
-5. The suggested call is the least awkward one, and having taken the last early or late call never makes my next one worse than if nobody had taken one.
-6. Recording a call never loses or changes anything else in our file.
+5. Having taken the last early or late call never makes my next one worse than if nobody had taken one, whoever shared that turn with me and whoever took the calls before it.
+6. The suggested call is the least awkward of those that keep rules 3 and 5.
+7. Recording a call never loses or changes anything else in our file.
 
 ## Other rules
 - Somebody leaves or starts "soon" within an hour. The start of a lunch break counts as leaving.

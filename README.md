@@ -80,7 +80,9 @@ A place needs `clock`, and a person needs `in`, `work` and `sleep`. Zone names c
 
 ## How a call is chosen
 
-A call is suggested if there's no shared window in the first week in which everyone could attend one. It starts on a quarter of an hour, and never touches anyone's sleep or holiday. Each minute outside somebody's working hours scores 60, plus its distance in minutes from the nearest of them. The score counts four times for whoever took the group's last early or late call, and twice for whoever took the one before. The lowest total wins, and then the earliest.
+A call is suggested if there's no shared window in the first week in which everyone could attend one. It starts on a quarter of an hour, and never touches anyone's sleep or holiday. Each minute outside somebody's working hours scores 60, plus its distance in minutes from the nearest of them.
+
+The *plain call* is the one with the lowest total score, and then the earliest. It's what is suggested if no call has ever been recorded. Otherwise a call is only considered if each person who took the group's last early or late call scores no more in it than in the plain call. Their scores then count four times, and those of whoever took the one before count twice. The lowest total wins, and then the earliest.
 
 ## What's proved, and what's tested
 
@@ -88,13 +90,14 @@ Proved, given each place's local time and which dates a holiday covers:
 - Every minute of a window is within every selected person's working hours on their own clock and date, and isn't on one of their holidays.
 - No earlier window that's long enough is missed, up to a year ahead.
 - No minute of a suggested call is in anyone's sleeping hours or on their holiday.
-- Of the possible calls in the period that's searched, none has a lower score than the suggested one.
+- Nobody who took the group's last call, alone or with others, scores more in the suggested call than in the plain call.
+- Of the possible calls in the period that's searched that keep that promise, none has a lower weighted total than the suggested one, or the same total and an earlier start.
 - The window and the call are never left over from an earlier minute, selection, length or team.
 - The text that records a call begins with all that the file held.
 
 Only tested:
 - Local times and clock changes, against the tz database, and the dates that holidays cover.
-- The score, whose turn it is, and when and in which week a call is suggested. These and the windows are compared with a separate slow model, on generated team files.
+- Each person's score, the weights, how they're added up, and when and in which week a call is suggested. These and the windows are compared with a separate slow model, on generated team files.
 - Reading the file, the screen, the keys, and who could sit out a call.
 - Saving and undoing, including two copies at once, a full disk and a power cut.
 

@@ -26,7 +26,7 @@ pub fn Plan.next(self) -> Window? { @call else @window }
 spec fn plain_start(people: [Person], now: Minute, length: Length, horizon: Int) -> Minute? {
   first = try suggestion.first_possible(people, now + 1, now + horizon, length)
   before = min(first + week, now + horizon - length + 1)
-  suggestion.least_awkward(people, people.map(_ => 1), first, before, length)
+  suggestion.plain_call(suggestion.possible_calls(people, first, before, length))?.start
 }
 
 pub fn make(people: [Person], now: Minute, length: Length, horizon: Int = year) -> Plan {
@@ -72,7 +72,8 @@ pub fn make(people: [Person], now: Minute, length: Length, horizon: Int = year) 
   before = min(first + week, until - length + 1)
   if shared_time is some(found) and found.start < before { return Plan { window: shared_time } }
 
-  start = suggestion.least_awkward(people, turns.weights(people), first, before, length)
+  calls = suggestion.possible_calls(people, first, before, length)
+  start = suggestion.least_awkward(calls, turns.weights(people), turns.took_last(people))?.start
     else panic("a call is possible at `first`")
   Plan { window: shared_time, call: Window { start, end: start + length } }
 }

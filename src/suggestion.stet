@@ -118,44 +118,87 @@ pub fn awkwardness(member: Person, start: Minute, length: Int) -> Int {
   total
 }
 
-// `weights` says how heavily each person's awkwardness counts.
-pub fn cost(people: [Person], weights: [Int], start: Minute, length: Int) -> Int {
-  var total = 0
-  for index, member in people { total += weights[index] * awkwardness(member, start, length) }
-  total
-}
+// A time for a call, and how awkward it is for each person.
+pub data Call { start: Minute, scores: List<Int> }
 
-// Of the calls that start from `from` up to `before`, returns the start of the least awkward.
-pub fn least_awkward(
-  people: [Person],
-  weights: [Int],
-  from: Minute,
-  before: Minute,
-  length: Int,
-) -> Minute? {
+// Lists the calls that start from `from` up to `before`, and that everyone can attend.
+pub fn possible_calls(people: [Person], from: Minute, before: Minute, length: Int) -> List<Call> {
   require length > 0 and before <= Int.max_value() - length
 
-  // It never touches anyone's sleep or holiday.
-  claim if result is some(chosen) {
-    from <= chosen < before and chosen % step == 0 and can_attend(people, chosen, chosen + length)
+  // None of them touches anyone's sleep or holiday.
+  claim every call in result {
+    from <= call.start < before
+      and call.start % step == 0
+      and can_attend(people, call.start, call.start + length)
   }
 
-  // If any call is possible then one is suggested, and no other costs less.
-  claim every other in from..before {
-    if other % step == 0 and can_attend(people, other, other + length) {
-      result is some(chosen)
-        and cost(people, weights, chosen, length) <= cost(people, weights, other, length)
+  claim every call in result {
+    call.scores.size == people.size and every index, member in people {
+      call.scores[index] == awkwardness(member, call.start, length)
     }
   }
 
-  var best: Minute? = none, best_cost = 0
-  for start in from..before {
-    invariant if best is some(chosen) { best_cost == cost(people, weights, chosen, length) }
-
-    if start % step != 0 or last_obstacle(people, start, start + length) is not none { continue }
-    start_cost = cost(people, weights, start, length)
-    if best is none or start_cost < best_cost { (best, best_cost) = (start, start_cost) }
+  // None is left out.
+  claim every start in from..before {
+    if start % step == 0 and can_attend(people, start, start + length) {
+      any call in result { call.start == start }
+    }
   }
 
-  best
+  var calls = List<Call>()
+  for start in from..before {
+    if start % step != 0 or last_obstacle(people, start, start + length) is not none { continue }
+    calls.push(Call { start, scores: people.map(member => awkwardness(member, start, length)) })
+  }
+
+  calls
+}
+
+// Calls are ranked by their total score, and then by how early they are. The lowest wins.
+fn Call.plain_rank(self) -> (Int, Minute) { (@scores.sum(), @start) }
+
+// `weights` says how heavily each person's score counts.
+fn Call.weighted_rank(self, weights: [Int]) -> (Int, Minute) {
+  var total = 0
+  for index, score in @scores { total += weights[index] * score }
+  (total, @start)
+}
+
+// The one to suggest if no call had ever been recorded.
+pub fn plain_call(calls: [Call]) -> Call? {
+  claim match result {
+    some(plain) => calls.has(plain)
+      and every other in calls { plain.plain_rank() <= other.plain_rank() }
+    none => calls.is_empty()
+  }
+
+  calls.min_by(call => call.plain_rank())
+}
+
+// Whether it's no more awkward than `plain` for anyone who took the last call.
+fn Call.spares(self, took_last: [Bool], plain: Call) -> Bool {
+  every index, score in @scores { not took_last[index] or score <= plain.scores[index] }
+}
+
+// Chooses the call to suggest. Weights alone wouldn't protect somebody who took the last call,
+// since the lowest total may favor another person who counts for more too.
+pub fn least_awkward(calls: [Call], weights: [Int], took_last: [Bool]) -> Call? {
+  require every call in calls { call.scores.size == weights.size == took_last.size }
+
+  // If any call is possible then one is suggested. It spares those who took the last call, and is
+  // the best of those that do.
+  claim match (result, plain_call(calls)) {
+    (some(chosen), some(plain)) => calls.has(chosen)
+      and chosen.spares(took_last, plain)
+      and every other in calls {
+        if other.spares(took_last, plain) {
+          chosen.weighted_rank(weights) <= other.weighted_rank(weights)
+        }
+      }
+    else => result is none and calls.is_empty()
+  }
+
+  plain = try plain_call(calls)
+  prove plain.spares(took_last, plain)  // So the filter always leaves one.
+  calls.filter(call => call.spares(took_last, plain)).min_by(call => call.weighted_rank(weights))
 }

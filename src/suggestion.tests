@@ -4,7 +4,8 @@ import ./helpers { daily, date, office_worker, utc }
 fn team(zone_names: [Str]) -> List<Person> { zone_names.map(name => office_worker(name)) }
 
 fn best_hour(people: [Person], weights: [Int], from: Str) -> Minute? {
-  least_awkward(people, weights, utc(from), utc(from) + week, 60)
+  calls = possible_calls(people, utc(from), utc(from) + week, 60)
+  least_awkward(calls, weights, took_last: people.map(_ => false))?.start
 }
 
 test "a call is more awkward the further it is from working hours" {

@@ -15,6 +15,15 @@ pub spec fn took_the_last_call(member: Person, people: [Person]) -> Bool {
   }
 }
 
+// Whether each person took the last early or late call.
+pub fn took_last(people: [Person]) -> List<Bool> {
+  claim result.size == people.size
+  claim every index, member in people { result[index] == took_the_last_call(member, people) }
+
+  last = latest(people)
+  people.map(member => member.last_turn is some(turn) and turn.start == last)
+}
+
 // How heavily each person's awkwardness counts: four times for whoever took the last early or late
 // call, and twice for whoever took the one before, so that the turn goes round a larger group.
 pub fn weights(people: [Person]) -> List<Int> {

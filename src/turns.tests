@@ -26,7 +26,8 @@ test "two people take turns, week after week" {
   var history = List<Text>()
   for weeks in 0..5 {
     from = utc("2027-01-04 00:00") + weeks * week
-    start = suggestion.least_awkward(pair, weights(pair), from, from + week, 60)
+    calls = suggestion.possible_calls(pair, from, from + week, 60)
+    start = suggestion.least_awkward(calls, weights(pair), took_last(pair))?.start
       else panic("they have time for a call")
     [taker] = takers(pair, start, 60) else panic("expected one taker")
     edit member = pair.first_where(each => each.name == taker.name) else panic("who?")
