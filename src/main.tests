@@ -201,3 +201,20 @@ test "an agreed call is counted down to, and isn't recorded twice" with scenario
     expect read_file("team.txt") == recorded
   })
 }
+
+test "an agreed call isn't followed by the times of the next suggestion" with scenarios {
+  scenarios.run(main, autostart: false, () => {
+    write_file("team.txt", example_team)
+    program = start_at("2027-01-04T00:00:00Z")
+    press(
+      program,
+      " jjjj r",
+      """
+        No shared window of 1h in the next year.
+        Agreed call in 1d 4:29:58 · Tue 5 Jan 04:30 UTC: Maya (late)
+        Least awkward call in 16:59:58 · Mon 4 Jan 17:00 UTC, for 1h
+        Priya Mon 22:30-23:30 (5h late), Maya Mon 09:00-10:00
+        """,
+    )
+  })
+}

@@ -2,9 +2,10 @@ import ./helpers { example_team, utc }
 import ./team_file
 import ./clocks
 
-// Returns the example team's screen at this time in UTC, after these keys are typed.
-fn screen(at: Str, keys: Str = "", size: (Int, Int) = (80, 24)) -> Text {
-  var state = App(team_file.parse(example_team), clocks.moment_of(utc(at)))
+// Returns the example team's screen at this time in UTC, after these keys are typed. `calls` has
+// lines to add to the team file.
+fn screen(at: Str, keys: Str = "", size: (Int, Int) = (80, 24), calls: Str = "") -> Text {
+  var state = App(team_file.parse(example_team + calls), clocks.moment_of(utc(at)))
   var session = ui.Session.new(size)
   session.send_keys(keys)
   session
@@ -71,6 +72,16 @@ test "without a window it suggests a call, and says who is put out" {
   expect shown.contains("No shared window of 1h in the next year.")
   expect shown.contains("Least awkward call in 20:30:00 · Thu 7 Jan 04:30 UTC, for 1h")
   expect shown.contains("Maya Wed 20:30-21:30 (4h 30m late), Priya Thu 10:00-11:00")
+}
+
+test "the last turn is above the suggested call, and not between it and its times" {
+  shown = screen("2027-01-11 00:00", " jjjj ", calls: "call 2027-01-05 04:30 UTC late for Maya")
+  expect shown.contains("""
+    No shared window of 1h in the next year.
+    Last turn: Maya (late), Tue 5 Jan 04:30 UTC
+    Least awkward call in 17:00:00 · Mon 11 Jan 17:00 UTC, for 1h
+    Priya Mon 22:30-23:30 (5h late), Maya Mon 09:00-10:00
+    """)
 }
 
 test "it suggests nothing if somebody is always asleep" {
