@@ -1,11 +1,16 @@
 import ./helpers { example_team, utc }
 import ./team_file
 import ./clocks
+import ./person { Turn }
 
 // Returns the example team's screen at this time in UTC, after these keys are typed. `calls` has
 // lines to add to the team file.
 fn screen(at: Str, keys: Str = "", size: (Int, Int) = (80, 24), calls: Str = "") -> Text {
   var state = App(team_file.parse(example_team + calls), clocks.moment_of(utc(at)))
+  render(edit state, keys, size)
+}
+
+fn render(edit state: App, keys: Str, size: (Int, Int)) -> Text {
   var session = ui.Session.new(size)
   session.send_keys(keys)
   session
@@ -82,6 +87,41 @@ test "the last turn is above the suggested call, and not between it and its time
     Least awkward call in 17:00:00 · Mon 11 Jan 17:00 UTC, for 1h
     Priya Mon 22:30-23:30 (5h late), Maya Mon 09:00-10:00
     """)
+}
+
+// Somebody to select from the example team, and their turn, which may be past or still to come.
+data Pick { position: Int where 0 <= it < 6, turn_in_hours: i8? }
+
+test "local times always come straight after the line of the call or window that they describe" (
+  first: Pick,
+  second: Pick,
+  third: Pick?,
+  hours: u16,
+) {
+  set_time_limit(120s)
+  now = utc("2027-01-01 00:00") + Int(hours) * hour
+  picks = [some(first), some(second), third].filter_map(pick => pick)
+  var team = team_file.parse(example_team)
+  for pick in picks {
+    team.people[pick.position].last_turn =
+      pick.turn_in_hours.map(ahead => Turn { start: now + Int(ahead) * hour, side: :late })
+  }
+
+  var state = App(team, clocks.moment_of(now))
+  keys = List.filled_by(6, row => if picks.any(pick => pick.position == row) { " j" } else { "j" })
+  lines = render(edit state, keys.join(""), (200, 40)).lines().map(line => "{line}")
+  start = state.plan.next()?.start else return
+  heading = if state.plan.call is not none { "Least awkward call in" } else { "Next shared window" }
+  for member in state.selected() {
+    local_start = "{member.name} {wording.local_time(member.local(start))}-"
+    row = lines.find_where(line => line.contains(local_start)) else panic("no {local_start}")
+    above = lines[row - 1]
+    if start == now {
+      expect above.starts_with("Shared window open now")
+    } else {
+      expect above.starts_with(heading) and above.contains(wording.utc_time(start))
+    }
+  }
 }
 
 test "it suggests nothing if somebody is always asleep" {
