@@ -21,6 +21,7 @@
 - Hours follow the wall clock. An hour that's skipped isn't worked or slept, and one that repeats counts twice.
 - A window that's already open is shown for as long as enough of it is left, counting the present minute.
 - If somebody is always asleep or on holiday, the screen names each person without whom the rest could talk within a week.
+- The line of local times comes straight after the line of the call or window that it describes. "Agreed call" or "Last turn" goes above "Least awkward call".
 - The last call is the one with the latest date, even if it's still to come or was with other people.
 - A file is refused if somebody's work and sleep overlap, a name is used twice (ignoring case), or a `call` line names nobody in it.
 - If the file becomes unusable while the program runs, the last good team stays on the screen with a warning.

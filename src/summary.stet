@@ -55,9 +55,11 @@ fn local_hours(member: Person, stretch: Window) -> Text {
 }
 
 fn show_call(state: App, people: [Person], call: Window) {
+  // This is about another call, so it mustn't come between the suggestion and its local times.
+  if turns.latest(people) is some(start) { ui.label(last_turn_line(state, people, start)) }
+
   when = "{wording.utc_time(call.start)}, for {wording.length(state.length)}"
   ui.text("Least awkward call in {countdown(state, call.start)} · {when}", style: awkward)
-  if turns.latest(people) is some(start) { ui.label(last_turn_line(state, people, start)) }
 
   // Those who are most put out come first, in case there's no room for everyone.
   var entries = people.map(
