@@ -1,11 +1,5 @@
 # Notes
 
-## Open questions about the spec
-- **When does a shared window not exist?** Two places may share an hour for just a few weeks a year, between their clock changes. We look a year ahead for a window, and also suggest a call if there's no window in the first week in which a call is possible at all.
-- **What if somebody is asleep at every hour?** That's common on four continents. Sleep wins, so nothing is suggested, and the screen says so.
-- **May a suggested call fall on a holiday?** The spec only protects sleep. We protect holidays too, but not weekends, which just count as very awkward.
-- **Who "took" a call that was awkward for several people?** Whoever it was hardest on, or all of those who tie.
-
 ## Rules that must always hold
 1. A shared window lies entirely within every selected person's working hours on their own local date, and never on one of their holidays.
 2. The window that's shown is the next one that's long enough. None is missed.
@@ -16,6 +10,10 @@
 7. Recording a call never loses or changes anything else in our file.
 
 ## Other rules
+- We look a year ahead for a shared window. A call is suggested as well if there's no window in the first week in which a call is possible at all.
+- If somebody is asleep at every hour, nothing is suggested, and the screen says so.
+- Holidays are protected like sleep. Weekends aren't, and just count as very awkward.
+- A call is taken by whoever it's hardest on, or by all of those who tie.
 - Somebody leaves or starts "soon" within an hour. The start of a lunch break counts as leaving.
 - A holiday runs from local midnight to midnight, so it cuts a night shift there.
 - Hours follow the wall clock. An hour that's skipped isn't worked or slept, and one that repeats counts twice.
