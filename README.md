@@ -91,13 +91,13 @@ Proved, given each place's local time and which dates a holiday covers:
 - No earlier window that's long enough is missed, up to a year ahead.
 - No minute of a suggested call is in anyone's sleeping hours or on their holiday.
 - Nobody who took the group's last call, alone or with others, scores more in the suggested call than in the plain call.
-- Of the possible calls in the period that's searched that keep that promise, none has a lower weighted total than the suggested one, or the same total and an earlier start.
+- Given the period to search, the weights and who took the last call, no possible call that keeps that promise has a lower weighted total than the suggested one, or the same total and an earlier start.
 - The window and the call are never left over from an earlier minute, selection, length or team.
 - The text that records a call begins with all that the file held.
 
 Only tested:
 - Local times and clock changes, against the tz database, and the dates that holidays cover.
-- Each person's score, the weights, how they're added up, and when and in which week a call is suggested. These and the windows are compared with a separate slow model, on generated team files.
+- Each person's score and how the scores are added up, that the search is given the right weights and people to spare, and when and in which week a call is suggested. These and the windows are compared with a separate slow model, on generated team files.
 - Reading the file, the screen, the keys, and who could sit out a call.
 - Saving and undoing, including two copies at once, a full disk and a power cut.
 
