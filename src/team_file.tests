@@ -1,3 +1,5 @@
+import random
+import ./drawn_places { day_of, draw_clocks, draw_period }
 import ./helpers { daily, utc }
 
 const valid = """
@@ -89,4 +91,23 @@ expect problem("# nobody yet") == "it has no `person` line"
 test "damage never makes the reader panic" (at: u8, removed: u8, inserted: Text) {
   text = valid.first_bytes(at) + inserted + valid.last_bytes(max(valid.size - at - removed % 8, 0))
   _ = problem(text)
+}
+
+test "each place's clocks follow its own rules, whatever the others' do" (seed: u32) {
+  set_time_limit(120s)
+  var rng = random.new(seed)
+  period = draw_period(edit rng, days: 10)
+  places = [draw_clocks(edit rng, period), draw_clocks(edit rng, period)]
+  var text = ""
+  for index, place in places {
+    text += "place P{index}\n{place.lines}person {index}\nin P{index}\nwork 9-17\nsleep 23-7\n"
+  }
+
+  for index, member in parse(text).people {
+    for minute, wall in places[index].wall {
+      (local, day) = (member.local(period.start + minute), day_of(wall))
+      expect (local.date.year, local.date.month, local.date.day) == (day.year, day.month, day.day)
+      expect local.minute_of_week() == day.weekday * 1440 + wall % 1440
+    }
+  }
 }
