@@ -1,5 +1,6 @@
 import random
 import ./drawn_places { day_of, draw_clocks, draw_period }
+import ./drawn_teams { draw_team }
 import ./helpers { daily, utc }
 
 const valid = """
@@ -108,6 +109,21 @@ test "each place's clocks follow its own rules, whatever the others' do" (seed: 
       (local, day) = (member.local(period.start + minute), day_of(wall))
       expect (local.date.year, local.date.month, local.date.day) == (day.year, day.month, day.day)
       expect local.minute_of_week() == day.weekday * 1440 + wall % 1440
+    }
+  }
+}
+
+test "in every minute, everyone is doing what their file says" (seed: u32) {
+  set_time_limit(120s)
+  var rng = random.new(seed)
+  period = draw_period(edit rng, days: 10)
+  drawn = draw_team(edit rng, period)
+  people = parse(drawn.text).people
+  expect people.map(member => (member.name, member.last_turn?.start))
+    == drawn.people.map(member => (member.name, member.last_call))
+  for index, member in people {
+    for minute, doing in drawn.people[index].doing {
+      expect member.activity(period.start + minute).name == doing.name
     }
   }
 }
