@@ -1,3 +1,6 @@
+import random
+import ./drawn_places { Period, draw_period }
+import ./drawn_teams { Doing, DrawnPerson, draw_team }
 import ./helpers { date, example_team, office_worker, utc }
 import ./team_file
 
@@ -56,7 +59,10 @@ test "the turn still passes to somebody else" {
 }
 
 // What follows is a slow model, written from the spec and README.md. It shares no code with the
-// program, and is compared with it by way of a team file. Its time starts on Monday 5 January 1970.
+// program, and is compared with it by way of a team file.
+
+// A Colleague is simpler than a drawn team's people, so that a failure shrinks to a small example.
+// Their time starts on Monday 5 January 1970.
 const monday = 4 * 1440
 const model_horizon = 9 * 1440
 
@@ -105,28 +111,49 @@ fn Colleague.file_text(self, name: Str) -> Text {
     """
 }
 
-// How awkward each minute is: 0 at work, and none while asleep or on holiday.
-fn Colleague.awkward_minutes(self) -> List<Int?> {
-  var distance = List.filled(10_080, 10_080)
+fn Colleague.drawn(self, take name: Text) -> DrawnPerson {
+  var is_work = List.filled(10_080, false)
   for nth in 0..7 - @days_off {
     for minute in 0..@work_minutes {
-      distance[((@first_weekday + nth) * 1440 + @start + minute) % 10_080] = 0
+      is_work[((@first_weekday + nth) * 1440 + @start + minute) % 10_080] = true
     }
   }
 
+  walls = List.filled_by(model_horizon, at => {
+    standard = at + @offset_quarters * 15
+    if standard >= @change_day * 1440 + 120 { standard + @change * 30 } else { standard }
+  })
+
+  doing = walls.map(wall => {
+    if (wall - @bedtime()).floor_mod(1440) < @sleep_minutes { return Doing.asleep }
+    if wall.floor_div(1440) == @holiday { return Doing.on_holiday }
+    if is_work[wall.floor_mod(10_080)] { Doing.working } else { Doing.off }
+  })
+
+  last_call: Int? = if @last_call_hour > 0 { @last_call_hour * 60 } else { none }
+  minute_of_week = walls.map(wall => wall.floor_mod(10_080))
+  DrawnPerson { name, doing, minute_of_week, is_work, last_call }
+}
+
+// For each minute of the week, how far it is to work, going forward if `direction` is 1 or else
+// back.
+fn DrawnPerson.distances(self, direction: Int) -> List<Int> {
+  var distance = @is_work.map(is_work => if is_work { 0 } else { 10_080 })
   for lap in 0..2 * 10_080 {
-    (forward, back) = (lap % 10_080, 10_079 - lap % 10_080)
-    distance[(forward + 1) % 10_080] = min(distance[(forward + 1) % 10_080], distance[forward] + 1)
-    distance[back] = min(distance[back], distance[(back + 1) % 10_080] + 1)
+    at = (-direction * lap).floor_mod(10_080)
+    distance[at] = min(distance[at], distance[(at + direction).floor_mod(10_080)] + 1)
   }
 
-  List.filled_by(model_horizon, at => {
-    standard = at + @offset_quarters * 15
-    wall = if standard >= @change_day * 1440 + 120 { standard + @change * 30 } else { standard }
-    if (wall - @bedtime()).floor_mod(1440) < @sleep_minutes { return none }
-    if wall.floor_div(1440) == @holiday { return none }
-    away = distance[wall.floor_mod(10_080)]
-    if away == 0 { 0 } else { 60 + away }
+  distance
+}
+
+// How awkward each minute is: 0 at work, and none while asleep or on holiday.
+fn DrawnPerson.awkward_minutes(self) -> List<Int?> {
+  (until_work, since_work) = (@distances(1), @distances(-1))
+  List.filled_by(@doing.size, at => match @doing[at] {
+    :working => 0
+    :off => 60 + min(until_work[@minute_of_week[at]], since_work[@minute_of_week[at]])
+    :asleep | :on_holiday => none
   })
 }
 
@@ -134,18 +161,19 @@ fn Colleague.awkward_minutes(self) -> List<Int?> {
 data ModelCall { start: Int, own: List<Int> }
 
 // `calls` are in order of time, and `min_by` keeps the first of a tie.
-fn model_choice(team: [Colleague], calls: [ModelCall]) -> ModelCall? {
+fn model_choice(team: [DrawnPerson], calls: [ModelCall]) -> ModelCall? {
   plain = try calls.min_by(call => call.own.sum())
   var totals = List<(Int, ModelCall)>()
   for call in calls {
     var total = 0, keeps_promise = true
     for index, member in team {
-      later_calls =
-        Set.of(team.map(other => other.last_call_hour).filter(at => at > member.last_call_hour))
-      weight = if member.last_call_hour == 0 { 1 } else { [4, 2, 1][later_calls.size] }
+      later_calls = member.last_call.map(own => {
+        Set.of(team.filter_map(other => other.last_call).filter(at => at > own)).size
+      })
+
+      weight = if later_calls == 0 { 4 } else if later_calls == 1 { 2 } else { 1 }
       total += weight * call.own[index]
-      took_last = member.last_call_hour > 0 and later_calls.is_empty()
-      if took_last and call.own[index] > plain.own[index] { keeps_promise = false }
+      if later_calls == 0 and call.own[index] > plain.own[index] { keeps_promise = false }
     }
 
     if keeps_promise { totals.push((total, call)) }
@@ -154,29 +182,28 @@ fn model_choice(team: [Colleague], calls: [ModelCall]) -> ModelCall? {
   totals.min_by(entry => entry.0)?.1
 }
 
-fn model(team: [Colleague], now: Int, length: Int) -> Plan {
+// `now` counts from the start of the period, whose end is the horizon.
+fn model(team: [DrawnPerson], period: Period, now: Int, length: Int) -> Plan {
   everyone = team.map(member => member.awkward_minutes())
-  is_shared_at = List.filled_by(model_horizon, at => everyone.all(minutes => minutes[at] == 0))
+  is_shared_at = List.filled_by(period.minutes, at => everyone.all(minutes => minutes[at] == 0))
   var expected = Plan {}, calls = List<ModelCall>()
-  for start in now..=model_horizon - length {
+  for start in now..=period.minutes - length {
+    at = period.start + start
     if expected.window is none and not is_shared_at[start..start + length].has(false) {
-      lasts = is_shared_at[start..].find(false) else model_horizon - start
-      expected.window = Window { start: monday + start, end: monday + start + lasts }
+      lasts = is_shared_at[start..].find(false) else period.minutes - start
+      expected.window = Window { start: at, end: at + lasts }
     }
 
-    is_in_first_week = calls.is_empty() or start < calls[0].start + 10_080
-    if start == now or start % 15 != 0 or not is_in_first_week { continue }
+    is_in_first_week = calls.is_empty() or at < calls[0].start + 10_080
+    if start == now or at % 15 != 0 or not is_in_first_week { continue }
     if everyone.any(minutes => minutes[start..start + length].has(none)) { continue }
     own = everyone.map(minutes => minutes[start..start + length].sum(score => score else 0))
-    calls.push(ModelCall { start, own })
+    calls.push(ModelCall { start: at, own })
   }
 
   best = model_choice(team, calls)?.start else return expected
-  if expected.window is some(found) and found.start < monday + calls[0].start + 10_080 {
-    return expected
-  }
-
-  Plan { ..expected, call: Window { start: monday + best, end: monday + best + length } }
+  if expected.window is some(found) and found.start < calls[0].start + 10_080 { return expected }
+  Plan { ..expected, call: Window { start: best, end: best + length } }
 }
 
 test "the plan for any team is the model's" (
@@ -192,8 +219,35 @@ test "the plan for any team is the model's" (
   text = List.filled_by(team.size, index => team[index].file_text("p{index}")).join("\n")
   length = 1 + Int(extra)
   actual = make(team_file.parse(text).people, monday + now, length, model_horizon - now)
-  expected = model(team, now, length)
+  drawn = List.filled_by(team.size, index => team[index].drawn("p{index}"))
+  expected = model(drawn, Period { start: monday, minutes: model_horizon }, now, length)
   expect actual.window == expected.window and actual.call == expected.call
+}
+
+// Compares the plan for a drawn team with the model's, and returns it.
+fn expect_models_plan(seed: Int) -> Plan {
+  var rng = random.new(seed)
+  period = draw_period(edit rng, days: 15)
+  drawn = draw_team(edit rng, period)
+  length = [15, 30, 60, rng.between(1, 120), rng.between(120, 480)][rng.below(5)]
+  actual = make(team_file.parse(drawn.text).people, period.start, length, period.minutes)
+  expected = model(drawn.people, period, 0, length)
+  expect actual.window == expected.window and actual.call == expected.call
+  actual
+}
+
+test "the plan for a team with every kind of line is the model's" (seed: u32) {
+  set_time_limit(120s)
+  _ = expect_models_plan(seed)
+}
+
+// The test above would show little if nearly every team had a window.
+test "drawn teams get windows, calls and neither" {
+  set_time_limit(120s)
+  plans = List.filled_by(30, seed => expect_models_plan(seed))
+  expect plans.count(each => each.window is not none) >= 5
+  expect plans.count(each => each.call is not none) >= 5
+  expect plans.any(each => not each.could_sit_out.is_empty())
 }
 
 // Plans for these people with their turns and without, and compares the two for each last taker.
