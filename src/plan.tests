@@ -182,6 +182,23 @@ fn model_choice(team: [DrawnPerson], calls: [ModelCall]) -> ModelCall? {
   totals.min_by(entry => entry.0)?.1
 }
 
+// Leaves each person out in turn, and sees whether the rest could talk within a week.
+fn model_could_sit_out(team: [DrawnPerson], period: Period, now: Int, length: Int) -> List<Text> {
+  var names = List<Text>()
+  for absent in team {
+    rest = team.filter(member => member.name != absent.name)
+    could_talk = any start in now + 1..now + 10_080 {
+      (period.start + start) % 15 == 0 and rest.all(member => {
+        member.doing[start..start + length].all(doing => doing is :working | :off)
+      })
+    }
+
+    if could_talk and not rest.is_empty() { names.push(absent.name) }
+  }
+
+  names
+}
+
 // `now` counts from the start of the period, whose end is the horizon.
 fn model(team: [DrawnPerson], period: Period, now: Int, length: Int) -> Plan {
   everyone = team.map(member => member.awkward_minutes())
@@ -199,6 +216,10 @@ fn model(team: [DrawnPerson], period: Period, now: Int, length: Int) -> Plan {
     if everyone.any(minutes => minutes[start..start + length].has(none)) { continue }
     own = everyone.map(minutes => minutes[start..start + length].sum(score => score else 0))
     calls.push(ModelCall { start: at, own })
+  }
+
+  if expected.window is none and calls.is_empty() {
+    return Plan { could_sit_out: model_could_sit_out(team, period, now, length) }
   }
 
   best = model_choice(team, calls)?.start else return expected
@@ -221,7 +242,7 @@ test "the plan for any team is the model's" (
   actual = make(team_file.parse(text).people, monday + now, length, model_horizon - now)
   drawn = List.filled_by(team.size, index => team[index].drawn("p{index}"))
   expected = model(drawn, Period { start: monday, minutes: model_horizon }, now, length)
-  expect actual.window == expected.window and actual.call == expected.call
+  expect actual == expected
 }
 
 // Compares the plan for a drawn team with the model's, and returns it.
@@ -230,10 +251,34 @@ fn expect_models_plan(seed: Int) -> Plan {
   period = draw_period(edit rng, days: 15)
   drawn = draw_team(edit rng, period)
   length = [15, 30, 60, rng.between(1, 120), rng.between(120, 480)][rng.below(5)]
-  actual = make(team_file.parse(drawn.text).people, period.start, length, period.minutes)
-  expected = model(drawn.people, period, 0, length)
-  expect actual.window == expected.window and actual.call == expected.call
+  people = team_file.parse(drawn.text).people
+  actual = make(people, period.start, length, period.minutes)
+  expect actual == model(drawn.people, period, 0, length)
+  if actual.call is some(call) { expect_models_takers(people, drawn.people, period, call) }
   actual
+}
+
+// A call is taken by all those whom it's hardest on, and a suggested one is hard on somebody.
+fn expect_models_takers(people: [Person], team: [DrawnPerson], period: Period, call: Window) {
+  (from, to) = (call.start - period.start, call.end - period.start)
+  scores = team.map(member => member.awkward_minutes()[from..to].sum(score => score else 0))
+  var hardest_hit = List<DrawnPerson>()
+  for index, member in team {
+    if scores[index] == scores.max() { hardest_hit.push(member) }
+  }
+
+  takers = turns.takers(people, call.start, to - from)
+  expect takers.map(taker => taker.name) == hardest_hit.map(member => member.name)
+  for index, member in hardest_hit {
+    (until_work, since_work) = (member.distances(1), member.distances(-1))
+    furthest = member.minute_of_week[from..to].max_by(at => min(until_work[at], since_work[at]))
+      else panic("a call takes some time")
+    expect takers[index].turn.start == call.start
+
+    // Exactly halfway through a break, it's as much early as late.
+    if until_work[furthest] == since_work[furthest] { continue }
+    expect (takers[index].turn.side == :early) == (until_work[furthest] < since_work[furthest])
+  }
 }
 
 test "the plan for a team with every kind of line is the model's" (seed: u32) {
