@@ -85,7 +85,20 @@ fn stretch_from(span: Span, minute_of_week: Int) -> Stretch {
   Stretch { side, minutes: min(until_start, since_end) }
 }
 
+// Whether their working week has this minute, which may be in the week before or after.
+spec fn has_work_at(member: Person, minute_of_week: Int) -> Bool {
+  any span in member.work { (minute_of_week - span.start).floor_mod(week) < span.length }
+}
+
 fn stretch(member: Person, at: Minute) -> Stretch {
+  // Their work starts in that many minutes, or ended that many ago, and none is nearer.
+  spec now = member.local(at).minute_of_week()
+  claim if not has_work_at(member, now) {
+    away = result.minutes
+    has_work_at(member, if result.side == :early { now + away } else { now - away })
+      and every nearer in now - away + 1..now + away { not has_work_at(member, nearer) }
+  }
+
   minute = member.local(at).minute_of_week()
   nearest = member.work.min_by(span => stretch_from(span, minute).minutes)
     else panic("the team file gives everyone working hours")
@@ -110,6 +123,14 @@ const cost_of_disturbing = hour
 
 // How awkward a call is for one person. Each minute counts by how far it is from their work.
 pub fn awkwardness(member: Person, start: Minute, length: Int) -> Int {
+  claim if length >= 0 {
+    minutes = List.filled_by(length, nth => {
+      if member.is_working(start + nth) { 0 } else { 60 + stretch(member, start + nth).minutes }
+    })
+
+    result == minutes.sum()
+  }
+
   var total = 0
   for at in start..start + length {
     if not member.is_working(at) { total += cost_of_disturbing + stretch(member, at).minutes }

@@ -24,9 +24,28 @@ pub fn took_last(people: [Person]) -> List<Bool> {
   people.map(member => member.last_turn is some(turn) and turn.start == last)
 }
 
+// Just one early or late call is more recent than theirs, however many people shared it.
+spec fn took_the_call_before(member: Person, people: [Person]) -> Bool {
+  member.last_turn is some(own)
+    and not took_the_last_call(member, people)
+    and every other in people {
+      if other.last_turn is some(theirs) and theirs.start > own.start {
+        took_the_last_call(other, people)
+      }
+    }
+}
+
+pub spec fn weight_of(member: Person, people: [Person]) -> Int {
+  if took_the_last_call(member, people) { return 4 }
+  if took_the_call_before(member, people) { 2 } else { 1 }
+}
+
 // How heavily each person's awkwardness counts: four times for whoever took the last early or late
 // call, and twice for whoever took the one before, so that the turn goes round a larger group.
 pub fn weights(people: [Person]) -> List<Int> {
+  claim result.size == people.size
+  claim every index, member in people { result[index] == weight_of(member, people) }
+
   last = latest(people)
   previous = latest(people, except: last)
   people.map(member => match member.last_turn {
