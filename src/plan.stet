@@ -1,7 +1,7 @@
 // Decides what to offer some people: their next shared window, or a call outside their hours.
 import ./clocks { Minute, day, week }
 import ./person { Person }
-import ./suggestion { awkwardness, can_attend }
+import ./suggestion { Call, awkwardness, can_attend }
 import ./turns
 import ./window { Window, is_shared }
 
@@ -22,11 +22,27 @@ pub data Plan {
 // The one to act on: a call is only suggested if it's sooner than any window.
 pub fn Plan.next(self) -> Window? { @call else @window }
 
+// Every call that's possible within a week of the first that is, with each person's score.
+spec fn first_week_of_calls(people: [Person], now: Minute, length: Length, horizon: Int) -> [Call] {
+  first = suggestion.first_possible(people, now + 1, now + horizon, length) else return []
+  suggestion.possible_calls(people, first, min(first + week, now + horizon - length + 1), length)
+}
+
 // The start of the call that would be suggested if no call had ever been recorded.
 spec fn plain_start(people: [Person], now: Minute, length: Length, horizon: Int) -> Minute? {
-  first = try suggestion.first_possible(people, now + 1, now + horizon, length)
-  before = min(first + week, now + horizon - length + 1)
-  suggestion.plain_call(suggestion.possible_calls(people, first, before, length))?.start
+  suggestion.plain_call(first_week_of_calls(people, now, length, horizon))?.start
+}
+
+// Whether nobody who took the last call scores more than they do in the plain call.
+spec fn keeps_promise(people: [Person], call: Call, plain: Call) -> Bool {
+  every index, member in people {
+    if turns.took_the_last_call(member, people) { call.scores[index] <= plain.scores[index] }
+  }
+}
+
+spec fn total(people: [Person], call: Call) -> Int {
+  range_list(0, people.size)
+    .sum(index => turns.weight_of(people[index], people) * call.scores[index])
 }
 
 pub fn make(people: [Person], now: Minute, length: Length, horizon: Int = year) -> Plan {
@@ -58,6 +74,43 @@ pub fn make(people: [Person], now: Minute, length: Length, horizon: Int = year) 
     }
   }
 
+  // A call is suggested just when one is possible, and there's no window in that first week.
+  spec earliest = suggestion.first_possible(people, now + 1, now + horizon, length)
+  claim (result.call is not none)
+    == (not people.is_empty()
+      and earliest is some(opening)
+      and not (result.window is some(found) and found.start < opening + week))
+
+  // So people who could talk at all are never left with nothing.
+  claim every start in now + 1..=now + horizon - length {
+    if not people.is_empty() and start % 15 == 0 and can_attend(people, start, start + length) {
+      result.window is not none or result.call is not none
+    }
+  }
+
+  // Nobody is asked to give up their own time if a shared window would come as soon.
+  claim if result.call is some(call) {
+    every start in now..=call.start { not is_shared(people, start, start + length) }
+  }
+
+  // The call is on a quarter of an hour in that week.
+  claim if result.call is some(call) {
+    earliest is some(opening) and call.start % 15 == 0 and call.start < opening + week
+  }
+
+  // Of that week's possible calls that keep the promise, it's the least awkward, and then the
+  // earliest.
+  claim if result.call is some(call) {
+    calls = first_week_of_calls(people, now, length, horizon)
+    suggestion.plain_call(calls) is some(plain) and any chosen in calls {
+      chosen.start == call.start and every other in calls {
+        if keeps_promise(people, other, plain) {
+          (total(people, chosen), chosen.start) <= (total(people, other), other.start)
+        }
+      }
+    }
+  }
+
   if people.is_empty() { return Plan {} }
   until = now + horizon
   shared_time = window.next_window(people, now, until, length)
@@ -73,7 +126,10 @@ pub fn make(people: [Person], now: Minute, length: Length, horizon: Int = year) 
   if shared_time is some(found) and found.start < before { return Plan { window: shared_time } }
 
   calls = suggestion.possible_calls(people, first, before, length)
-  start = suggestion.least_awkward(calls, turns.weights(people), turns.took_last(people))?.start
+  weights = turns.weights(people)
+  prove every call in calls { total(people, call) == call.weighted_total(weights) }
+
+  start = suggestion.least_awkward(calls, weights, turns.took_last(people))?.start
     else panic("a call is possible at `first`")
   Plan { window: shared_time, call: Window { start, end: start + length } }
 }

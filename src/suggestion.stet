@@ -179,7 +179,13 @@ pub fn possible_calls(people: [Person], from: Minute, before: Minute, length: In
 fn Call.plain_rank(self) -> (Int, Minute) { (@scores.sum(), @start) }
 
 // `weights` says how heavily each person's score counts.
+pub spec fn Call.weighted_total(self, weights: [Int]) -> Int {
+  range_list(0, @scores.size).sum(index => (weights.get(index) else 0) * @scores[index])
+}
+
 fn Call.weighted_rank(self, weights: [Int]) -> (Int, Minute) {
+  claim result.0 == @weighted_total(weights) and result.1 == @start
+
   var total = 0
   for index, score in @scores { total += weights[index] * score }
   (total, @start)
@@ -213,7 +219,8 @@ pub fn least_awkward(calls: [Call], weights: [Int], took_last: [Bool]) -> Call? 
       and chosen.spares(took_last, plain)
       and every other in calls {
         if other.spares(took_last, plain) {
-          chosen.weighted_rank(weights) <= other.weighted_rank(weights)
+          (chosen.weighted_total(weights), chosen.start)
+            <= (other.weighted_total(weights), other.start)
         }
       }
     else => result is none and calls.is_empty()
