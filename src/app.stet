@@ -26,10 +26,19 @@ pub type App {
   claim @plan == plan_for(@team, @is_selected, clocks.minute_of(@now), @length)
 
 fn plan_for(team: Team, is_selected: [Bool], now: Minute, length: Length) -> Plan {
+  // It looks a whole year ahead, even a leap year.
+  claim result == plan.make(selected_people(team, is_selected), now, length, horizon: 366 * 24 * 60)
+
   plan.make(selected_people(team, is_selected), now, length)
 }
 
 fn selected_people(team: Team, is_selected: [Bool]) -> List<Person> {
+  require is_selected.size == team.people.size
+
+  claim result == range_list(0, team.people.size)
+    .filter(index => is_selected[index])
+    .map(index => team.people[index])
+
   var people = List<Person>()
   for index, member in team.people {
     if is_selected[index] { people.push(member) }

@@ -45,6 +45,39 @@ spec fn total(people: [Person], call: Call) -> Int {
     .sum(index => turns.weight_of(people[index], people) * call.scores[index])
 }
 
+// No call that keeps the promise has a lower total, or the same total and an earlier start.
+spec fn is_least_awkward(people: [Person], calls: [Call], start: Minute) -> Bool {
+  suggestion.plain_call(calls) is some(plain) and any chosen in calls {
+    chosen.start == start and keeps_promise(people, chosen, plain) and every other in calls {
+      if keeps_promise(people, other, plain) {
+        (total(people, chosen), chosen.start) <= (total(people, other), other.start)
+      }
+    }
+  }
+}
+
+// Returns the start of the one to suggest, considering whose turn it is.
+fn choose(people: [Person], calls: [Call]) -> Minute? {
+  require every call in calls { call.scores.size == people.size }
+
+  claim match result {
+    some(start) => is_least_awkward(people, calls, start)
+    none => calls.is_empty()
+  }
+
+  claim if every member in people { member.last_turn is none } {
+    result == suggestion.plain_call(calls)?.start
+  }
+
+  weights = turns.weights(people)
+  prove every call in calls { total(people, call) == call.weighted_total(weights) }
+  prove if every member in people { member.last_turn is none } {
+    every call in calls { call.weighted_total(weights) == call.scores.sum() }
+  }
+
+  suggestion.least_awkward(calls, weights, turns.took_last(people))?.start
+}
+
 pub fn make(people: [Person], now: Minute, length: Length, horizon: Int = year) -> Plan {
   // Nobody is shown a window that isn't wholly in their working hours.
   claim if result.window is some(found) {
@@ -74,6 +107,11 @@ pub fn make(people: [Person], now: Minute, length: Length, horizon: Int = year) 
     }
   }
 
+  // The plain call really is what they get if nobody has taken one.
+  claim if result.call is some(call) and every member in people { member.last_turn is none } {
+    call.start == plain_start(people, now, length, horizon)
+  }
+
   // A call is suggested just when one is possible, and there's no window in that first week.
   spec earliest = suggestion.first_possible(people, now + 1, now + horizon, length)
   claim (result.call is not none)
@@ -98,17 +136,9 @@ pub fn make(people: [Person], now: Minute, length: Length, horizon: Int = year) 
     earliest is some(opening) and call.start % 15 == 0 and call.start < opening + week
   }
 
-  // Of that week's possible calls that keep the promise, it's the least awkward, and then the
-  // earliest.
+  // It's the least awkward of that week's possible calls.
   claim if result.call is some(call) {
-    calls = first_week_of_calls(people, now, length, horizon)
-    suggestion.plain_call(calls) is some(plain) and any chosen in calls {
-      chosen.start == call.start and every other in calls {
-        if keeps_promise(people, other, plain) {
-          (total(people, chosen), chosen.start) <= (total(people, other), other.start)
-        }
-      }
-    }
+    is_least_awkward(people, first_week_of_calls(people, now, length, horizon), call.start)
   }
 
   if people.is_empty() { return Plan {} }
@@ -126,10 +156,7 @@ pub fn make(people: [Person], now: Minute, length: Length, horizon: Int = year) 
   if shared_time is some(found) and found.start < before { return Plan { window: shared_time } }
 
   calls = suggestion.possible_calls(people, first, before, length)
-  weights = turns.weights(people)
-  prove every call in calls { total(people, call) == call.weighted_total(weights) }
-
-  start = suggestion.least_awkward(calls, weights, turns.took_last(people))?.start
-    else panic("a call is possible at `first`")
+  prove not calls.is_empty()  // Claims say nothing of a call that panics, so rule that one out.
+  start = choose(people, calls) else panic("a call is possible at `first`")
   Plan { window: shared_time, call: Window { start, end: start + length } }
 }

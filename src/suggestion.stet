@@ -139,6 +139,13 @@ pub fn awkwardness(member: Person, start: Minute, length: Int) -> Int {
   total
 }
 
+// Turns change neither which calls are possible nor how they score, so the plain call ignores them.
+pub proof fn turns_are_ignored(member: Person, turn: person.Turn?, at: Minute, length: Size) {
+  spec other = Person { ..member, last_turn: turn }
+  claim other.activity(at) == member.activity(at)
+  claim awkwardness(other, at, length) == awkwardness(member, at, length)
+}
+
 // A time for a call, and how awkward it is for each person.
 pub data Call { start: Minute, scores: List<Int> }
 
