@@ -141,6 +141,13 @@ pub fn make(people: [Person], now: Minute, length: Length, horizon: Int = year) 
     is_least_awkward(people, first_week_of_calls(people, now, length, horizon), call.start)
   }
 
+  // If a group is offered nothing, it's told just who alone stands in the way of a call this week.
+  claim if result.window is none and result.call is none and people.size > 1 {
+    result.could_sit_out == suggestion.could_sit_out(people, now + 1, now + week, length)
+  } else {
+    result.could_sit_out.is_empty()
+  }
+
   if people.is_empty() { return Plan {} }
   until = now + horizon
   shared_time = window.next_window(people, now, until, length)

@@ -54,20 +54,73 @@ pub fn first_possible(people: [Person], from: Minute, until: Minute, length: Int
   none
 }
 
+spec fn is_absent(people: [Person], index: Int, start: Int, end: Int) -> Bool {
+  0 <= index < people.size and not can_attend(people[index..index + 1], start, end)
+}
+
+// Whether everyone could attend, apart from the person at this position, who couldn't.
+spec fn is_sole_absentee(people: [Person], absentee: Int, start: Int, end: Int) -> Bool {
+  is_absent(people, absentee, start, end) and every index in 0..people.size {
+    index == absentee or not is_absent(people, index, start, end)
+  }
+}
+
+// Whether that's so of some call from `from` up to `before`.
+pub spec fn is_in_the_way(people: [Person], at: Int, from: Int, before: Int, length: Int) -> Bool {
+  any start in from..before {
+    start % step == 0 and is_sole_absentee(people, at, start, start + length)
+  }
+}
+
 // Names each person who is the only one that can't attend some call from `from` up to `before`.
 pub fn could_sit_out(people: [Person], from: Minute, before: Minute, length: Int) -> List<Text> {
-  var positions = Set<Size>()
-  for start in from.ceil_div(step) * step..before by step {
-    if sole_absentee(people, start, start + length) is some(index) { positions.add(index) }
+  require length > 0 and before <= Int.max_value() - length
+
+  claim every name in result {
+    any index, member in people {
+      member.name == name and is_in_the_way(people, index, from, before, length)
+    }
   }
 
-  positions.keys().sorted().map(index => people[index].name)
+  claim every index, member in people {
+    if is_in_the_way(people, index, from, before, length) { result.has(member.name) }
+  }
+
+  var is_named = List.filled(people.size, false)
+  for start in from..before {
+    invariant is_named.size == people.size
+    invariant every index in 0..people.size {
+      is_named[index] == is_in_the_way(people, index, from, start, length)
+    }
+
+    if start % step != 0 { continue }
+    if sole_absentee(people, start, start + length) is some(index) { is_named[index] = true }
+  }
+
+  var names = List<Text>()
+  for index, member in people {
+    if is_named[index] { names.push(member.name) }
+  }
+
+  names
 }
 
 fn sole_absentee(people: [Person], start: Minute, end: Minute) -> Size? {
+  claim match result {
+    some(index) => is_sole_absentee(people, index, start, end)
+    none => every index in 0..people.size { not is_sole_absentee(people, index, start, end) }
+  }
+
   var absentee: Size? = none
   for index in 0..people.size {
+    invariant if absentee is some(found) { found < index }
+    invariant every other in 0..index {
+      is_absent(people, other, start, end) == (absentee == other)
+    }
+
     if last_obstacle(people[index..index + 1], start, end) is none { continue }
+    prove is_absent(people, index, start, end)
+    prove if absentee is some(found) { is_absent(people, found, start, end) }
     if absentee is not none { return none }
     absentee = index
   }
@@ -107,6 +160,19 @@ fn stretch(member: Person, at: Minute) -> Stretch {
 
 // How far a call goes outside somebody's working hours, if it does at all.
 pub fn furthest_stretch(member: Person, start: Minute, length: Int) -> Stretch? {
+  claim every at in start..start + length {
+    member.is_working(at) or stretch(member, at).minutes <= (result?.minutes else 0)
+  }
+
+  claim if result is some(found) {
+    any at in start..start + length { not member.is_working(at) and stretch(member, at) == found }
+  }
+
+  // Any of their time off counts, however near it is to their work.
+  claim every at in start..start + length {
+    if member.activity(at) == :off { result is not none }
+  }
+
   var furthest: Stretch? = none
   for at in start..start + length {
     if member.is_working(at) { continue }

@@ -57,8 +57,31 @@ pub fn weights(people: [Person]) -> List<Int> {
 
 pub data Taker { name: Text, turn: Turn }
 
+spec fn is_hardest_on(member: Person, people: [Person], start: Minute, length: Int) -> Bool {
+  every other in people {
+    suggestion.awkwardness(other, start, length) <= suggestion.awkwardness(member, start, length)
+  }
+}
+
 // A call is taken by whoever it's hardest on.
 pub fn takers(people: [Person], start: Minute, length: Int) -> List<Taker> {
+  // Nobody else gets the credit, and it's early or late as their furthest minute from work is.
+  claim every taker in result {
+    taker.turn.start == start and any member in people {
+      member.name == taker.name
+        and is_hardest_on(member, people, start, length)
+        and suggestion.furthest_stretch(member, start, length)?.side == taker.turn.side
+    }
+  }
+
+  // All those who tie get it, if it goes outside their working hours.
+  claim every member in people {
+    if is_hardest_on(member, people, start, length)
+        and suggestion.furthest_stretch(member, start, length) is not none {
+      any taker in result { taker.name == member.name }
+    }
+  }
+
   worst = people.map(member => suggestion.awkwardness(member, start, length)).max()
   people.filter_map(member => {
     if suggestion.awkwardness(member, start, length) != worst { return none }
