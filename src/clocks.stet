@@ -9,8 +9,17 @@ pub const hour = 60
 pub const day = 24 * hour
 pub const week = 7 * day
 
-pub fn minute_of(moment: Moment) -> Minute { moment.seconds().floor_div(60) }
-pub fn moment_of(minute: Minute) -> Moment { Moment.from_seconds(minute * 60) }
+pub fn minute_of(moment: Moment) -> Minute {
+  claim result * 60_000 <= moment.ms() < (result + 1) * 60_000
+
+  moment.seconds().floor_div(60)
+}
+
+pub fn moment_of(minute: Minute) -> Moment {
+  claim result.ms() == minute * 60_000
+
+  Moment.from_seconds(minute * 60)
+}
 
 pub type MinuteOfDay = Int where 0 <= it < day
 
@@ -25,10 +34,28 @@ type Era { start: Minute, rules: Zone }
 
 // A place's clock rules: the zone it starts with, and any that replace it, in order.
 pub type Clocks { first: Zone, later: List<Era> }
+  claim every index, era in @later {
+    every earlier in @later[..index] { earlier.start < era.start }
+  }
 
 pub fn Clocks.new(take rules: Zone) -> Clocks { Clocks { first: rules, later: [] } }
 
+// Whether it's the date and the minute that this zone's clocks show then.
+spec fn Local.is_shown_by(self, rules: Zone, at: Minute) -> Bool {
+  seconds = at * 60 + rules.offset_at(moment_of(at)).seconds
+  start = (@date.day_number() * 1440 + @minute) * 60
+  start <= seconds < start + 60
+}
+
 pub fn Clocks.local(self, at: Minute) -> Local {
+  // A place follows its first rules until its first change, and then each change until the next.
+  claim if every era in @later { at < era.start } { result.is_shown_by(@first, at) }
+  claim every index, era in @later {
+    if era.start <= at and (index + 1 == @later.size or at < @later[index + 1].start) {
+      result.is_shown_by(era.rules, at)
+    }
+  }
+
   offset = if @later.last_where(era => era.start <= at) is some(era) {
     era.rules.offset_at(moment_of(at)).seconds
   } else {
@@ -54,6 +81,16 @@ fn first_showing(rules: Zone, shown: Minute) -> Minute? {
 
 // Switches to other rules when the clocks first reach `minute` on `date`.
 pub fn Clocks.change(edit self, date: Date, minute: MinuteOfDay, take rules: Zone) {
+  // The earlier rules stay as they were, and the new ones follow them.
+  claim identical(@first, old @first)
+  claim if succeeds {
+    @later.last() is some(era)
+      and identical(era.rules, rules)
+      and identical(@later, old @later + [era])
+  } else {
+    identical(@later, old @later)
+  }
+
   current = if @later.last() is some(era) { era.rules } else { @first }
   shown = date.day_number() * day + minute
 

@@ -14,7 +14,22 @@ pub fn Span.overlaps(self, other: Span) -> Bool { @covers(other.start) or other.
 
 pub type Holiday = dates(first: Date, last: Date) | yearly(month: time.Month, day: time.Day)
 
+spec fn comes_before(a: Date, b: Date) -> Bool {
+  (a.year, a.month, a.day) < (b.year, b.month, b.day)
+}
+
 fn Holiday.includes(self, date: Date) -> Bool {
+  // A range has both its ends and every date between them, even in another month or year.
+  claim result == match self {
+    :dates(first, last) => not comes_before(date, first) and not comes_before(last, date)
+    :yearly(month, day_of_month) => (date.month, date.day) == (month, day_of_month)
+  }
+
+  proof if self is :dates(first, last) {
+    time.epoch_day_is_monotonic(date, first)
+    time.epoch_day_is_monotonic(last, date)
+  }
+
   match self {
     :dates(first, last) => first.day_number() <= date.day_number() <= last.day_number()
     :yearly(month, day_of_month) => date.month == month and date.day == day_of_month
