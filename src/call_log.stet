@@ -10,19 +10,56 @@ pub fn line(taker: Taker) -> Text {
   "call {time.date(start)} {zone.format("%H:%M", start)} UTC {taker.turn.side.name} for {taker.name}"
 }
 
+// All that was in the file is still there, and then come just these lines, each on its own row.
+pub spec fn only_adds(before: [u8], after: [u8], lines: [Text]) -> Bool {
+  after
+    == before
+      + (if before.ends_with("\n") { "" } else { "\n" })
+      + lines.flat_map(each => each + "\n")
+}
+
 pub fn add(contents: Str, lines: [Text]) -> Text {
-  // All that was in the file is still there.
   claim result.starts_with(contents)
+  claim only_adds(contents, result, lines)
 
   var added = if contents.ends_with("\n") { "" } else { "\n" }
   for each in lines { added += "{each}\n" }
   contents + added
 }
 
+// The rows of a file that aren't one of these lines, with their own spacing and line endings.
+spec fn others(rows: [[u8]], lines: [Text]) -> [[u8]] {
+  rows.filter(row => not any each in lines { row.trim() == each })
+}
+
+spec fn copies(rows: [[u8]], wanted: [u8]) -> Int { rows.count(row => row.trim() == wanted) }
+
+// One copy of each line has gone, and every other row is still there, in the same order.
+pub spec fn only_removes(before: [u8], after: [u8], lines: [Text]) -> Bool {
+  (rows, left) = (before.parts('\n'), after.parts('\n'))
+  if rows.size == lines.size { return after.size == 0 and others(rows, lines).size == 0 }
+  others(left, lines) == others(rows, lines) and every wanted in lines {
+    copies(left, wanted) == copies(rows, wanted) - lines.count(each => each == wanted)
+  }
+}
+
 // Removes the last copy of each line. Returns none if one of them has gone.
 pub fn remove(contents: Str, lines: [Text]) -> Text? {
+  spec rows = contents.parts('\n')
+  claim if result is some(text) { only_removes(contents, text, lines) }
+  claim if result is none {
+    any wanted in lines { copies(rows, wanted) < lines.count(each => each == wanted) }
+  }
+
   var kept = contents.split('\n').list()
-  for each in lines {
+  for done, each in lines {
+    invariant others(kept, lines) == others(rows, lines) and kept.size == rows.size - done
+    invariant every wanted in lines {
+      copies(kept, wanted) == copies(rows, wanted) - lines[..done].count(one => one == wanted)
+    }
+
+    invariant every row in kept { not row.has('\n') }
+
     _ = kept.remove(try kept.find_last_where(found => found.trim() == each))
   }
 
