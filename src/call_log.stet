@@ -11,14 +11,14 @@ pub fn line(taker: Taker) -> Text {
 }
 
 // All that was in the file is still there, and then come just these lines, each on its own row.
-pub spec fn only_adds(before: [u8], after: [u8], lines: [Text]) -> Bool {
+spec fn only_adds(before: [u8], after: [u8], lines: [Text]) -> Bool {
   after
     == before
       + (if before.ends_with("\n") { "" } else { "\n" })
       + lines.flat_map(each => each + "\n")
 }
 
-pub fn add(contents: Str, lines: [Text]) -> Text {
+fn add(contents: Str, lines: [Text]) -> Text {
   claim result.starts_with(contents)
   claim only_adds(contents, result, lines)
 
@@ -35,7 +35,7 @@ spec fn others(rows: [[u8]], lines: [Text]) -> [[u8]] {
 spec fn copies(rows: [[u8]], wanted: [u8]) -> Int { rows.count(row => row.trim() == wanted) }
 
 // One copy of each line has gone, and every other row is still there, in the same order.
-pub spec fn only_removes(before: [u8], after: [u8], lines: [Text]) -> Bool {
+spec fn only_removes(before: [u8], after: [u8], lines: [Text]) -> Bool {
   (rows, left) = (before.parts('\n'), after.parts('\n'))
   if rows.size == lines.size { return after.size == 0 and others(rows, lines).size == 0 }
   others(left, lines) == others(rows, lines) and every wanted in lines {
@@ -44,7 +44,7 @@ pub spec fn only_removes(before: [u8], after: [u8], lines: [Text]) -> Bool {
 }
 
 // Removes the last copy of each line. Returns none if one of them has gone.
-pub fn remove(contents: Str, lines: [Text]) -> Text? {
+fn remove(contents: Str, lines: [Text]) -> Text? {
   spec rows = contents.parts('\n')
   claim if result is some(text) { only_removes(contents, text, lines) }
   claim if result is none {
@@ -64,4 +64,55 @@ pub fn remove(contents: Str, lines: [Text]) -> Text? {
   }
 
   kept.join("\n")
+}
+
+pub type Change = add | remove
+
+// The file's new text, and the lines that were added or removed. If there are none, it's unchanged.
+pub data Changed { text: Text, lines: List<Text> }
+
+spec fn missing(contents: [u8], lines: [Text]) -> [Text] {
+  lines.filter(each => copies(contents.parts('\n'), each) == 0)
+}
+
+fn has_line(contents: Str, wanted: Str) -> Bool {
+  claim result == (copies(contents.parts('\n'), wanted) != 0)
+
+  contents.split('\n').list().any(row => row.trim() == wanted)
+}
+
+pub spec fn Change.keeps_the_rest(self, before: [u8], after: [u8], lines: [Text]) -> Bool {
+  after == before or match self {
+    :add => only_adds(before, after, missing(before, lines))
+    :remove => only_removes(before, after, lines)
+  }
+}
+
+pub fn Change.apply(self, contents: Str, lines: [Text]) -> Changed {
+  claim @keeps_the_rest(contents, result.text, lines)
+
+  // It says truly what it did.
+  claim if not lines.is_empty() {
+    match self {
+      _ if result.lines.is_empty() => result.text == contents
+      :add => only_adds(contents, result.text, result.lines)
+      :remove => result.lines == lines and only_removes(contents, result.text, lines)
+    }
+  }
+
+  // Undoing knows a line only by its text, so a second copy could make it take somebody else's.
+  claim if self == :add { result.lines == missing(contents, lines) }
+
+  unchanged = Changed { text: contents, lines: [] }
+  match self {
+    :add => {
+      added = lines.filter(each => not has_line(contents, each))
+      if added.is_empty() {
+        unchanged
+      } else {
+        Changed { text: add(contents, added), lines: added }
+      }
+    }
+    :remove => Changed { text: remove(contents, lines) else return unchanged, lines }
+  }
 }

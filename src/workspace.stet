@@ -1,7 +1,7 @@
 // Keeps the app in step with the team file. This is the only module that uses the disk.
 import io
 import ./app { App }
-import ./call_log
+import ./call_log { Change }
 import ./team_file { Team }
 import ./turns
 import ./wording
@@ -48,6 +48,8 @@ fn Workspace.try_reload(edit self) {
   @contents = Frozen.of(contents)
 }
 
+const already_recorded = "That call is already recorded."
+
 // Writes down who takes the suggested call, and returns what to tell the user.
 pub fn Workspace.record_call(edit self) -> Text {
   call = @state.plan.call else return "There's no suggested call to record."
@@ -56,14 +58,14 @@ pub fn Workspace.record_call(edit self) -> Text {
     @state.team.people.any(member => member.name == taker.name and member.last_turn == taker.turn)
   })
 
-  if is_known { return "That call is already recorded." }
+  if is_known { return already_recorded }
 
-  lines = takers.map(taker => call_log.line(taker))
-  @change_file(contents => call_log.add(contents, lines)) catch e {
+  added = @change_file(:add, takers.map(taker => call_log.line(taker))) catch e {
     return "Couldn't record the call: {e.message}"
   }
 
-  @recorded.push(lines)
+  if added.is_empty() { return already_recorded }
+  @recorded.push(added)
   names = takers.map(taker => taker.name).join(", ")
   "Recorded {wording.utc_time(call.start)} as the turn of {names}. Press u to undo."
 }
@@ -71,28 +73,37 @@ pub fn Workspace.record_call(edit self) -> Text {
 // Takes back the last call that this run recorded, and returns what to tell the user.
 pub fn Workspace.undo_call(edit self) -> Text {
   lines = @recorded.last() else return "There's nothing to undo."
-  @change_file(contents => call_log.remove(contents, lines) else fail AlreadyEdited {}) catch e {
-    if e is Unusable(reason) { return "Couldn't undo: {reason.message}" }
-    _ = @recorded.pop()
+  removed = @change_file(:remove, lines) catch e { return "Couldn't undo: {e.message}" }
+  _ = @recorded.pop()
+  if removed.is_empty() {
     return "That call has been edited in the file, so it was left as it is."
   }
 
-  _ = @recorded.pop()
   "The call is no longer recorded."
 }
 
-type AlreadyEdited {}
-
-// Changes the file as it is now, which others may have edited since it was last read.
-fn Workspace.change_file<E>(edit self, change: readonly fn(Str) -> Text fails E) {
+// Changes the file as it is now, which others may have edited since it was last read. Returns the
+// lines that it added or removed.
+fn Workspace.change_file(edit self, change: Change, lines: [Text]) -> List<Text> {
+  var changed_lines = List<Text>()
   io.update(@path, wait: longest_wait, f: found => {
+    // What's saved is what was found, apart from the call's lines.
+    claim if succeeds {
+      found is some(before) and change.keeps_the_rest(before, result, lines)
+    }
+
     bytes = found else fail io.error(@path, :missing)
-    changed = change(bytes.utf8() else fail io.error(@path, :not_utf8))
-    _ = parse(@path, changed)  // A name in a new line may just have been removed.
-    changed.into_bytes()
+    changed = change.apply(bytes.utf8() else fail io.error(@path, :not_utf8), lines)
+    changed_lines = changed.lines
+    if not changed_lines.is_empty() {
+      _ = parse(@path, changed.text)  // A name in a new line may just have been removed.
+    }
+
+    changed.text.into_bytes()
   }) catch io.Error(e) {
     fail Unusable { message: e.unquoted() }
   }
 
   @reload()
+  changed_lines
 }
