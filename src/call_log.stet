@@ -34,9 +34,16 @@ spec fn others(rows: [[u8]], lines: [Text]) -> [[u8]] {
 
 spec fn copies(rows: [[u8]], wanted: [u8]) -> Int { rows.count(row => row.trim() == wanted) }
 
+// A line ending belongs to the row before it. So if the file stops at the end of one of these
+// lines, an empty row stands after that, and keeps the ending of the row above.
+spec fn rows_of(contents: [u8], lines: [Text]) -> [[u8]] {
+  rows = contents.parts('\n')
+  if any each in lines { rows[rows.size - 1].trim() == each } { rows + [""] } else { rows }
+}
+
 // One copy of each line has gone, and every other row is still there, in the same order.
 spec fn only_removes(before: [u8], after: [u8], lines: [Text]) -> Bool {
-  (rows, left) = (before.parts('\n'), after.parts('\n'))
+  (rows, left) = (rows_of(before, lines), after.parts('\n'))
   if rows.size == lines.size { return after.size == 0 and others(rows, lines).size == 0 }
   others(left, lines) == others(rows, lines) and every wanted in lines {
     copies(left, wanted) == copies(rows, wanted) - lines.count(each => each == wanted)
@@ -45,13 +52,14 @@ spec fn only_removes(before: [u8], after: [u8], lines: [Text]) -> Bool {
 
 // Removes the last copy of each line. Returns none if one of them has gone.
 fn remove(contents: Str, lines: [Text]) -> Text? {
-  spec rows = contents.parts('\n')
+  spec rows = rows_of(contents, lines)
   claim if result is some(text) { only_removes(contents, text, lines) }
   claim if result is none {
     any wanted in lines { copies(rows, wanted) < lines.count(each => each == wanted) }
   }
 
   var kept = contents.split('\n').list()
+  if lines.any(each => kept[kept.size - 1].trim() == each) { kept.push("") }
   for done, each in lines {
     invariant others(kept, lines) == others(rows, lines) and kept.size == rows.size - done
     invariant every wanted in lines {
@@ -60,6 +68,9 @@ fn remove(contents: Str, lines: [Text]) -> Text? {
 
     invariant every row in kept { not row.has('\n') }
 
+    // With these, it's quick to prove that a line which isn't found really has gone.
+    prove lines[..done].count(one => one == each) < lines.count(one => one == each)
+    prove if not kept.any(found => found.trim() == each) { copies(kept, each) == 0 }
     _ = kept.remove(try kept.find_last_where(found => found.trim() == each))
   }
 

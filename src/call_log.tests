@@ -1,5 +1,5 @@
 import ./helpers { example_team, utc }
-import ./person { Turn }
+import ./person { Side, Turn }
 import ./team_file
 
 test "a recorded call reads back" {
@@ -20,3 +20,24 @@ test "removing calls keeps what came before them and after" (before: Text, after
 
 expect remove("call one\r\ncall two\r\n", ["call one"]) == "call two\r\n"
 expect remove("call one\n", ["call one", "call two"]) is none
+
+test "removing a last line that has no ending leaves the ending of the one above" {
+  ending = each("\n", "\r\n")
+  expect remove("# a note{ending}call one", ["call one"]) == "# a note{ending}"
+}
+
+test "a call reads back for anyone that a file can name, in any year" (
+  name: Text,
+  year: time.Year,
+  minutes: u32,
+  side: Side,
+) {
+  heading = "person A{name.replace("\n", " ")}"
+  contents = "place P\nclock UTC\n{heading}\nin P\nwork 9-17\nsleep 23-7"
+  new_year = time.Date { year, month: 1, day: 1 }.day_number() * clocks.day
+  turn = Turn { start: new_year + Int(minutes) % (365 * clocks.day), side }
+  lines = [line(Taker { name: team_file.parse(contents).people[0].name, turn })]
+  recorded = add(contents, lines)
+  expect team_file.parse(recorded).people[0].last_turn == turn
+  expect remove(recorded, lines) == "{contents}\n"
+}

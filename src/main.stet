@@ -11,6 +11,11 @@ import extra/term_ui as ui
 import ./view
 import ./workspace { Workspace }
 
+// The file is only ever changed to record or undo a call, and only in the way that's proved to keep
+// the rest of it.
+claim never uses files except [files.read, Workspace.change_file]
+claim never uses Workspace.change_file except [Workspace.record_call, Workspace.undo_call]
+
 // Shows who is working, and when a scattered team next shares enough time.
 data Options {
   file: cli.File,  // the team's places, people and hours

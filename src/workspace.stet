@@ -85,6 +85,8 @@ pub fn Workspace.undo_call(edit self) -> Text {
 // Changes the file as it is now, which others may have edited since it was last read. Returns the
 // lines that it added or removed.
 fn Workspace.change_file(edit self, change: Change, lines: [Text]) -> List<Text> {
+  claim never uses files except [files.read, io.update]
+
   var changed_lines = List<Text>()
   io.update(@path, wait: longest_wait, f: found => {
     // What's saved is what was found, apart from the call's lines.

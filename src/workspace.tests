@@ -42,3 +42,120 @@ test "a call isn't recorded twice if its taker has a later one" {
   expect opened.record_call() == "That call is already recorded."
   expect team_text() == once
 }
+
+// Three copies of the program. Two plan the same call, and the third one that two people share.
+type Program = first | second | third
+
+type Step =
+  | record(Program)
+  | undo(Program)
+  | reload(Program)
+  | wait_a_week(Program)
+  // These are made in an editor.
+  | add_note
+  | comment_on_last_call
+  | delete_last_call
+  | switch_line_endings
+  | drop_last_line_ending
+
+type Steps = List<Step> where it.size <= 12
+
+fn edited(text: Str, step: Step) -> Text {
+  var rows = text.split('\n').map(row => Text(row))
+  last_call = rows.find_last_where(row => row.starts_with("call "))
+  match (step, last_call) {
+    (:add_note, _) => rows.push("  # a note \n")
+    (:comment_on_last_call, some(at)) => rows[at] = "{rows[at].trim()} # agreed"
+    (:delete_last_call, some(at)) => _ = rows.remove(at)
+    (:switch_line_endings, _) => {
+      return if text.has('\r') { text.replace("\r", "") } else { text.replace("\n", "\r\n") }
+    }
+    (:drop_last_line_ending, _) => return text.trim_end()
+    else => {}
+  }
+
+  rows.join("\n")
+}
+
+// Deleting the last row can leave the one above with only the CR of its ending.
+fn has_row(text: Str, line: Str) -> Bool {
+  text.split('\n').any(row => row.trim_suffix("\r") == line)
+}
+
+// Presses `r`, checks what it does to the file, and returns the lines that it added.
+fn expect_recorded(edit opened: Workspace) -> List<Text> {
+  (before, shown) = (team_text(), opened.state.selected())
+  call = opened.state.plan.call else panic("these people never have a window")
+  takers = turns.takers(shown, call.start, 60)
+  is_shown_as_agreed = takers.all(taker => shown.any(member => {
+    member.name == taker.name and member.last_turn == taker.turn
+  }))
+
+  lines = takers
+    .map(taker => call_log.line(taker))
+    .filter(line => { not is_shown_as_agreed and not has_row(before, line) })
+
+  notice = opened.record_call()
+  if lines.is_empty() {
+    expect notice == "That call is already recorded." and team_text() == before
+  } else {
+    expect notice.starts_with("Recorded")
+    expect team_text() == "{before.trim_suffix("\n")}\n{lines.join("\n")}\n"
+  }
+
+  lines
+}
+
+// Presses `u`, and checks what it does to the file, given the lines of the call to take back.
+fn expect_undone(edit opened: Workspace, recorded: List<Text>?) {
+  before = team_text()
+  notice = opened.undo_call()
+  lines = recorded else {
+    expect notice == "There's nothing to undo." and team_text() == before
+    return
+  }
+
+  if lines.all(line => has_row(before, line)) {
+    var rest = Text(before)
+    for line in lines {
+      rest = rest.replace("{line}\r\n", "").replace("{line}\n", "")
+      rest = rest.trim_suffix("{line}\r").trim_suffix(line)
+    }
+
+    expect notice == "The call is no longer recorded." and team_text() == rest
+  } else {
+    expect notice.contains("has been edited") and team_text() == before
+  }
+}
+
+test "recording and undoing change only their own lines, whatever else happens" (steps: Steps) {
+  set_time_limit(120s)
+  io.save("team.txt", example_team)
+  selections: List<List<Int>> = [[0, 4], [0, 4], [0, 2, 4]]
+  var copies = selections.map(positions => open_at("2027-01-04 00:00", positions))
+  var recorded = List.filled(3, List<List<Text>>())
+
+  // Each one ends by undoing, so that every run takes something back.
+  opening: List<Step> = [:record(:third), :record(:first)]
+  closing = Program.all.map(which => Step.undo(which))
+  for step in opening + steps + closing {
+    match step {
+      :record(which) => {
+        lines = expect_recorded(edit copies[Int(which)])
+        if not lines.is_empty() { recorded[Int(which)].push(lines) }
+      }
+      :undo(which) => expect_undone(edit copies[Int(which)], recorded[Int(which)].pop())
+      :reload(which) => {
+        edit opened = copies[Int(which)]
+        opened.reload()
+        expect opened.state.team.people.map(member => member.last_turn)
+          == team_file.parse(team_text()).people.map(member => member.last_turn)
+      }
+      :wait_a_week(which) => {
+        edit state = copies[Int(which)].state
+        state.set_time(state.now + 168h)
+      }
+      else => io.save("team.txt", edited(team_text(), step))
+    }
+  }
+}
