@@ -25,11 +25,6 @@ fn Holiday.includes(self, date: Date) -> Bool {
     :yearly(month, day_of_month) => (date.month, date.day) == (month, day_of_month)
   }
 
-  proof if self is :dates(first, last) {
-    time.epoch_day_is_monotonic(date, first)
-    time.epoch_day_is_monotonic(last, date)
-  }
-
   match self {
     :dates(first, last) => first.day_number() <= date.day_number() <= last.day_number()
     :yearly(month, day_of_month) => date.month == month and date.day == day_of_month

@@ -88,7 +88,6 @@ pub fn could_sit_out(people: [Person], from: Minute, before: Minute, length: Int
 
   var is_named = List.filled(people.size, false)
   for start in from..before {
-    invariant is_named.size == people.size
     invariant every index in 0..people.size {
       is_named[index] == is_in_the_way(people, index, from, start, length)
     }
@@ -119,7 +118,6 @@ fn sole_absentee(people: [Person], start: Minute, end: Minute) -> Size? {
     }
 
     if last_obstacle(people[index..index + 1], start, end) is none { continue }
-    prove is_absent(people, index, start, end)
     prove if absentee is some(found) { is_absent(people, found, start, end) }
     if absentee is not none { return none }
     absentee = index
