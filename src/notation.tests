@@ -50,3 +50,18 @@ test "no text makes a reader panic" (text: Text) {
   _ = holiday(text) catch _ { :yearly(1, 1) }
   _ = clock_rules(text) catch _ { Zone.new_utc() }
 }
+
+// April 2027 has five Fridays and four Saturdays.
+test "each way of naming the day of a yearly change finds it" {
+  (nth_weekday, day_of_month) = each(
+    ("first Fri", "02"),
+    ("second Fri", "09"),
+    ("third Fri", "16"),
+    ("fourth Fri", "23"),
+    ("last Fri", "30"),
+    ("last Sat", "24"),
+  )
+  rules = "UTC summer UTC+1 from {nth_weekday} Apr 02:00 to last Sun Oct 03:00"
+  expect offset_minutes(rules, "2027-04-{day_of_month} 01:59") == 0
+  expect offset_minutes(rules, "2027-04-{day_of_month} 02:00") == 60
+}

@@ -51,6 +51,16 @@ test "a mistake is reported with its line" {
     ("clock", "change", "line 2: a `clock` line has to come first"),
     ("holiday Jan 25", "clock UTC", "line 3: use `change` for a place's later rules"),
     ("holiday Jan 25", "change soon", `line 3: expected DATE TIME to CLOCK, but found "soon"`),
+    (
+      "holiday Jan 25",
+      "change 2027-02-01 24:00 to UTC",
+      `line 3: expected a time before 24:00, but found "24:00"`,
+    ),
+    (
+      "UTC-3",
+      "Europe/Berlin\nchange 2027-03-28 02:30 to UTC",
+      "line 3: the clocks there skip that time",
+    ),
     ("Jan 25", "Jan 32", "line 3: there's no Jan 32"),
     ("Ana Lima", "", "line 4: this person needs a name"),
     ("in são  paulo", "", "line 4: Ana Lima needs a line that begins with `in`"),
