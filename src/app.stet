@@ -48,6 +48,8 @@ fn selected_people(team: Team, is_selected: [Bool]) -> List<Person> {
 }
 
 pub fn App.new(take team: Team, now: Moment) -> App {
+  claim result.length == team.meeting and not result.is_selected.has(true)
+
   is_selected = List.filled(team.people.size, false)
   length = team.meeting
   first_plan = plan_for(team, is_selected, clocks.minute_of(now), length)
@@ -56,6 +58,14 @@ pub fn App.new(take team: Team, now: Moment) -> App {
 
 // Keeps the selection and the cursor on the same people, by name.
 pub fn App.replace_team(edit self, take team: Team) {
+  claim identical(@team.value, team)
+  claim every index, member in team.people {
+    @is_selected[index] == any before in (old self).selected() { before.name == member.name }
+  }
+
+  // A length that was set with the keys lasts until the file's own is changed.
+  claim @length == if team.meeting == old @team.meeting { old @length } else { team.meeting }
+
   names = Set.of(@selected().map(member => member.name))
   is_selected = team.people.map(member => names.has(member.name))
   cursor = team.people.find_where(member => member.name == @team.people[@cursor].name) else 0

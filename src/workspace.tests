@@ -43,6 +43,63 @@ test "a call isn't recorded twice if its taker has a later one" {
   expect team_text() == once
 }
 
+const shared_turn =
+  "call 2027-01-04 14:30 UTC early for Maya\ncall 2027-01-04 14:30 UTC late for Priya\n"
+
+test "undo leaves the half of a shared turn that was there already" {
+  io.save("team.txt", example_team)
+  var opened = open_at("2027-01-04 00:00", [0, 2, 4])
+  by_hand = "{example_team}{shared_turn.lines()[0]}\n"
+  io.save("team.txt", by_hand)
+  _ = opened.record_call()
+  expect team_text() == example_team + shared_turn
+  _ = opened.undo_call()
+  expect team_text() == by_hand
+}
+
+test "who takes a call depends on how long it is" {
+  // They're only both awake for the half hour between Ann's work and Bo's.
+  people =
+    "person Ann\nin P\nwork 9-12\nsleep 12:30-9\nperson Bo\nin P\nwork 12:30-17\nsleep 17-12\n"
+  (minutes, takers) = each((15, "Bo"), (30, "Ann, Bo"))
+  io.save("team.txt", "meeting {minutes} minutes\nplace P\nclock UTC\n{people}")
+  var opened = open_at("2027-01-04 00:00", [0, 1])
+  expect opened.record_call().contains("12:00 UTC as the turn of {takers}.")
+}
+
+test "a file that's gone or isn't text is left alone, and undo works once it's back" {
+  io.save("team.txt", example_team)
+  var opened = open_at("2027-01-06 08:00", maya_and_priya)
+  _ = opened.record_call()
+  recorded = team_text()
+  if each(true, false) {
+    io.remove("team.txt")
+  } else {
+    io.save("team.txt", concat([recorded, [0xff]]))
+  }
+
+  spoiled = copy Fs.files.get("team.txt")
+  expect opened.record_call().starts_with("Couldn't record the call")
+  expect opened.undo_call().starts_with("Couldn't undo")
+  expect Fs.files.get("team.txt") == spoiled
+
+  io.save("team.txt", recorded)
+  expect opened.undo_call() == "The call is no longer recorded." and team_text() == example_team
+}
+
+test "a file that's edited and then put back is taken up both times" {
+  io.save("team.txt", example_team)
+  var opened = open_at("2027-01-06 08:00", maya_and_priya)
+  for (contents, first_name) in [
+    (example_team.replace("Maya", "Maia"), "Maia"),
+    (Text(example_team), "Maya"),
+  ] {
+    io.save("team.txt", contents)
+    opened.reload()
+    expect opened.state.team.people[0].name == first_name
+  }
+}
+
 // Three copies of the program. Two plan the same call, and the third one that two people share.
 type Program = first | second | third
 
