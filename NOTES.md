@@ -7,7 +7,7 @@
 4. Each place's clocks change at that place's own moment, and move nobody else's.
 5. Having taken the last early or late call never makes my next one worse than if nobody had taken one, whoever shared that turn with me and whoever took the calls before it.
 6. The suggested call is the least awkward of those that keep rules 3 and 5.
-7. Recording a call never loses or changes anything else in our file.
+7. Recording a call, or undoing that, never loses or changes anything else in our file.
 
 ## Other rules
 - We look a year ahead for a shared window. A call is suggested as well if there's no window in the first week in which a call is possible at all.

@@ -86,20 +86,28 @@ The *plain call* is the one with the lowest total score, and then the earliest. 
 
 ## What's proved, and what's tested
 
-Proved, given each place's local time and which dates a holiday covers:
+The proofs start from the team as it was read from the file, and from each zone's offset from UTC at each moment. They end at the plan and the bytes to save, and don't rule out a panic.
+
+Proved:
+- A place's date and time follow from its own rules that are in force then. A holiday covers just its dates, on the local calendar.
 - Every minute of a window is within every selected person's working hours on their own clock and date, and isn't on one of their holidays.
 - No earlier window that's long enough is missed, up to a year ahead.
-- No minute of a suggested call is in anyone's sleeping hours or on their holiday.
+- A call is suggested just when one is possible within that year, and no window starts before the end of the first week in which one is. So people who could talk are always offered something.
+- No minute of a suggested call is in anyone's sleeping hours or on their holiday, and no window would come as soon.
+- Scores, weights and the plain call are as described above, and turns don't affect anyone's score.
 - Nobody who took the group's last call, alone or with others, scores more in the suggested call than in the plain call.
-- Given the period to search, the weights and who took the last call, no possible call that keeps that promise has a lower weighted total than the suggested one, or the same total and an earlier start.
-- The window and the call are never left over from an earlier minute, selection, length or team.
-- The text that records a call begins with all that the file held.
+- No possible call in that week that keeps that promise has a lower weighted total than the suggested one, or the same total and an earlier start.
+- If a group is offered nothing, those named to sit out are just those who'd be the only one asleep or on holiday in some call in the next week.
+- Those who take a call are just those whom it's hardest on, if it goes outside their hours. It's early or late as their furthest minute from work is.
+- The plan is for just the selected people, and is never left over from an earlier minute, selection, length or team.
+- Only `r` and `u` change the file. `r` saves all that it finds there, followed by those of the call's lines that it lacks. It ends the last line first, if that has no ending. `u` removes one copy of each of the call's lines, and keeps every other line as it was, or else changes nothing.
 
 Only tested:
-- Local times and clock changes, against the tz database, and the dates that holidays cover.
-- Each person's score and how the scores are added up, that the search is given the right weights and people to spare, and when and in which week a call is suggested. These and the windows are compared with a separate slow model, on generated team files.
-- Reading the file, the screen, the keys, and who could sit out a call.
-- Saving and undoing, including two copies at once, a full disk and a power cut.
+- Reading the file, the offsets that a zone's name or yearly rules give, and the moment at which a `change` takes effect. Generated files are compared minute by minute with a separate slow model, which has its own calendar and the rules of twelve named zones. They have yearly rules, changes, each kind of holiday, split days and sleep that differs by day.
+- The same files are followed through to the window, the call, who takes it and who could sit out, in a model that looks 15 days ahead.
+- That `r` writes the takers' lines so that they read back, and that `u` is given the lines that `r` added. Three copies of the program take generated turns at that, among edits to the file.
+- That a save reaches the disk whole, including two copies at once, a full disk and a power cut. An editor's save in the instant before ours would be lost, since editors don't wait their turn.
+- Taking up edits to the file, the screen and the keys.
 
 Checked on every save: the changed file has to be valid, or it isn't written.
 
