@@ -100,7 +100,7 @@ Proved:
 - If a group is offered nothing, those named to sit out are just those who'd be the only one asleep or on holiday in some call in the next week.
 - Those who take a call are just those whom it's hardest on, if it goes outside their hours. It's early or late as their furthest minute from work is.
 - The plan is for just the selected people, and is never left over from an earlier minute, selection, length or team.
-- Only `r` and `u` change the file. `r` saves all that it finds there, followed by those of the call's lines that it lacks. It ends the last line first, if that has no ending. `u` removes one copy of each of the call's lines, and keeps every other line as it was, or else changes nothing.
+- Only recording and undoing change the file. Recording saves all that it finds there, followed by those of the call's lines that it lacks. It ends the last line first, if that has no ending. Undoing removes one copy of each of the call's lines, and keeps every other line as it was, or else changes nothing.
 
 Only tested:
 - Reading the file, the offsets that a zone's name or yearly rules give, and the moment at which a `change` takes effect. Generated files are compared minute by minute with a separate slow model, which has its own calendar and the rules of twelve named zones. They have yearly rules, changes, each kind of holiday, split days and sleep that differs by day.
