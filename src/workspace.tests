@@ -33,6 +33,20 @@ test "undo leaves the same call that another copy recorded first" {
   expect team_text() == recorded
 }
 
+test "undo leaves a call that was deleted, and then recorded by somebody else" {
+  io.save("team.txt", example_team)
+  var mine = open_at("2027-01-06 08:00", maya_and_priya)
+  _ = mine.record_call()
+  io.save("team.txt", example_team)
+  mine.reload()
+
+  var theirs = open_at("2027-01-06 08:00", maya_and_priya)
+  _ = theirs.record_call()
+  recorded = team_text()
+  mine.reload()
+  expect mine.undo_call().contains("has been edited") and team_text() == recorded
+}
+
 test "a call isn't recorded twice if its taker has a later one" {
   later = "call 2027-02-05 04:30 UTC late for Maya\ncall 2027-02-05 04:30 UTC late for Priya\n"
   io.save("team.txt", example_team + later)
