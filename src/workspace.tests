@@ -230,3 +230,58 @@ test "recording and undoing change only their own lines, whatever else happens" 
     }
   }
 }
+
+fn call_rows() -> List<Text> {
+  team_text().lines().filter(row => row.starts_with("call ")).map(row => Text(row.trim()))
+}
+
+type Colleague = me | you
+
+type Move = record(Colleague) | undo(Colleague) | delete_last_call | comment_on_last_call
+
+// There are few enough to try in every order.
+fn each_move() -> Move {
+  each(
+    :record(:me),
+    :record(:you),
+    :undo(:me),
+    :undo(:you),
+    :delete_last_call,
+    :comment_on_last_call,
+  )
+}
+
+test "undo only ever removes rows that the same copy wrote" {
+  set_time_limit(120s)
+
+  // These two share their turn, so a call has two rows. They have few to choose from, which is
+  // quick.
+  people = "person Ann\nin P\nwork 9-12\nsleep 16-9\nperson Bo\nin P\nwork 16-19\nsleep 19-12\n"
+  io.save("team.txt", "meeting 240 minutes\nplace P\nclock UTC\n{people}")
+  var copies = List.filled_by(2, _ => open_at("2027-01-04 00:00", [0, 1]))
+
+  // Who wrote each `call` row that's in the file now. It's none for an editor.
+  var authors = Map<Text, Colleague?>()
+  moves: List<Move> = [:record(:me), each_move(), each_move(), each_move(), :undo(:me), :undo(:you)]
+  for move in moves {
+    var author: Colleague? = none
+    match move {
+      :record(who) => {
+        _ = copies[Int(who)].record_call()
+        author = who
+      }
+      :undo(who) => {
+        _ = copies[Int(who)].undo_call()
+        expect authors.all((row, writer) => writer == who or call_rows().has(row))
+      }
+      :delete_last_call => io.save("team.txt", edited(team_text(), :delete_last_call))
+      :comment_on_last_call => io.save("team.txt", edited(team_text(), :comment_on_last_call))
+    }
+
+    authors.retain((row, _) => call_rows().has(row))
+    for row in call_rows() { _ = authors.get_or_insert(row, author) }
+
+    // A running copy does this every two seconds.
+    for edit opened in copies { opened.reload() }
+  }
+}
