@@ -86,7 +86,7 @@ spec fn missing(contents: [u8], lines: [Text]) -> [Text] {
   lines.filter(each => copies(contents.parts('\n'), each) == 0)
 }
 
-fn has_line(contents: Str, wanted: Str) -> Bool {
+pub fn has_line(contents: Str, wanted: Str) -> Bool {
   claim result == (copies(contents.parts('\n'), wanted) != 0)
 
   contents.split('\n').list().any(row => row.trim() == wanted)

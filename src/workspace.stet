@@ -11,6 +11,10 @@ const longest_wait = 2s
 
 pub data Unusable { message: Text }
 
+// The lines that this run added for one call. Once one of them has been seen to go, a line with the
+// same text is somebody else's.
+data Recorded { lines: List<Text>, was_edited: Bool = false }
+
 pub type Workspace {
   pub state: App,
   path: Path,
@@ -18,8 +22,8 @@ pub type Workspace {
   contents: Frozen<Text>,
   // Why the file as it is now can't be shown.
   pub readonly problem: Text? = none,
-  // The lines of each call that this run has recorded, so that it can take them back.
-  recorded: List<List<Text>> = [],
+  // The calls that this run has recorded, so that it can take them back.
+  recorded: List<Recorded> = [],
 }
 
 fn read(path: Path) -> Text {
@@ -43,9 +47,14 @@ pub fn Workspace.reload(edit self) {
 
 fn Workspace.try_reload(edit self) {
   contents = read(@path)
-  if contents == @contents.value { return }
-  @state.replace_team(parse(@path, contents))
-  @contents = Frozen.of(contents)
+  if contents != @contents.value {
+    @state.replace_team(parse(@path, contents))
+    @contents = Frozen.of(contents)
+  }
+
+  for edit call in @recorded {
+    if not call.lines.all(line => call_log.has_line(@contents, line)) { call.was_edited = true }
+  }
 }
 
 const already_recorded = "That call is already recorded."
@@ -65,15 +74,19 @@ pub fn Workspace.record_call(edit self) -> Text {
   }
 
   if added.is_empty() { return already_recorded }
-  @recorded.push(added)
+  @recorded.push(Recorded { lines: added })
   names = takers.map(taker => taker.name).join(", ")
   "Recorded {wording.utc_time(call.start)} as the turn of {names}. Press u to undo."
 }
 
 // Takes back the last call that this run recorded, and returns what to tell the user.
 pub fn Workspace.undo_call(edit self) -> Text {
-  lines = @recorded.last() else return "There's nothing to undo."
-  removed = @change_file(:remove, lines) catch e { return "Couldn't undo: {e.message}" }
+  call = @recorded.last() else return "There's nothing to undo."
+  var removed = List<Text>()
+  if not call.was_edited {
+    removed = @change_file(:remove, call.lines) catch e { return "Couldn't undo: {e.message}" }
+  }
+
   _ = @recorded.pop()
   if removed.is_empty() {
     return "That call has been edited in the file, so it was left as it is."

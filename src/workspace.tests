@@ -177,16 +177,16 @@ fn expect_recorded(edit opened: Workspace) -> List<Text> {
   lines
 }
 
-// Presses `u`, and checks what it does to the file, given the lines of the call to take back.
-fn expect_undone(edit opened: Workspace, recorded: List<Text>?) {
+// Presses `u`, and checks what it does to the file, given the call to take back.
+fn expect_undone(edit opened: Workspace, recorded: Recorded?) {
   before = team_text()
   notice = opened.undo_call()
-  lines = recorded else {
+  some(Recorded { lines, was_edited }) = recorded else {
     expect notice == "There's nothing to undo." and team_text() == before
     return
   }
 
-  if lines.all(line => has_row(before, line)) {
+  if not was_edited and lines.all(line => has_row(before, line)) {
     var rest = Text(before)
     for line in lines {
       rest = rest.replace("{line}\r\n", "").replace("{line}\n", "")
@@ -204,7 +204,7 @@ test "recording and undoing change only their own lines, whatever else happens" 
   io.save("team.txt", example_team)
   selections: List<List<Int>> = [[0, 4], [0, 4], [0, 2, 4]]
   var copies = selections.map(positions => open_at("2027-01-04 00:00", positions))
-  var recorded = List.filled(3, List<List<Text>>())
+  var recorded = List.filled(3, List<Recorded>())
 
   // Each one ends by undoing, so that every run takes something back.
   opening: List<Step> = [:record(:third), :record(:first)]
@@ -213,7 +213,7 @@ test "recording and undoing change only their own lines, whatever else happens" 
     match step {
       :record(which) => {
         lines = expect_recorded(edit copies[Int(which)])
-        if not lines.is_empty() { recorded[Int(which)].push(lines) }
+        if not lines.is_empty() { recorded[Int(which)].push(Recorded { lines }) }
       }
       :undo(which) => expect_undone(edit copies[Int(which)], recorded[Int(which)].pop())
       :reload(which) => {
@@ -227,6 +227,13 @@ test "recording and undoing change only their own lines, whatever else happens" 
         state.set_time(state.now + 168h)
       }
       else => io.save("team.txt", edited(team_text(), step))
+    }
+
+    // A copy gives up its claim to a call once it has read the file without it.
+    for index, opened in copies {
+      for edit call in recorded[index] {
+        if call.lines.any(line => not has_row(opened.contents, line)) { call.was_edited = true }
+      }
     }
   }
 }
