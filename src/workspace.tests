@@ -292,3 +292,14 @@ test "undo only ever removes rows that the same copy wrote" {
     for edit opened in copies { opened.reload() }
   }
 }
+
+test "a call that's in the file isn't said to have failed, and can be undone" {
+  io.save("team.txt", example_team)
+  var opened = open_at("2027-01-06 08:00", maya_and_priya)
+  Fs.syncs_before_failure = 1  // The folder's sync comes second, after the file is replaced.
+  notice = opened.record_call()
+  Fs.syncs_before_failure = none
+  expect team_text() != example_team
+  expect notice.starts_with("Recorded") and notice.contains("A power cut could still lose this")
+  expect opened.undo_call() == "The call is no longer recorded." and team_text() == example_team
+}
