@@ -238,6 +238,13 @@ test "recording and undoing change only their own lines, whatever else happens" 
   }
 }
 
+// These two share their turn, so a call has two rows. They have few to choose from, which is quick.
+fn open_pair() -> Workspace {
+  people = "person Ann\nin P\nwork 9-12\nsleep 16-9\nperson Bo\nin P\nwork 16-19\nsleep 19-12\n"
+  io.save("team.txt", "meeting 240 minutes\nplace P\nclock UTC\n{people}")
+  open_at("2027-01-04 00:00", [0, 1])
+}
+
 fn call_rows() -> List<Text> {
   team_text().lines().filter(row => row.starts_with("call ")).map(row => Text(row.trim()))
 }
@@ -260,12 +267,7 @@ fn each_move() -> Move {
 
 test "undo only ever removes rows that the same copy wrote" {
   set_time_limit(120s)
-
-  // These two share their turn, so a call has two rows. They have few to choose from, which is
-  // quick.
-  people = "person Ann\nin P\nwork 9-12\nsleep 16-9\nperson Bo\nin P\nwork 16-19\nsleep 19-12\n"
-  io.save("team.txt", "meeting 240 minutes\nplace P\nclock UTC\n{people}")
-  var copies = List.filled_by(2, _ => open_at("2027-01-04 00:00", [0, 1]))
+  var copies = [open_pair(), open_pair()]
 
   // Who wrote each `call` row that's in the file now. It's none for an editor.
   var authors = Map<Text, Colleague?>()
@@ -302,4 +304,44 @@ test "a call that's in the file isn't said to have failed, and can be undone" {
   expect team_text() != example_team
   expect notice.starts_with("Recorded") and notice.contains("A power cut could still lose this")
   expect opened.undo_call() == "The call is no longer recorded." and team_text() == example_team
+}
+
+// Recording makes fewer calls to the disk than this, and so does undoing.
+const disk_calls = 36
+
+test "whichever call to the disk fails, the notice says what became of the file" {
+  set_time_limit(120s)
+  var opened = open_pair()
+  (before, is_undo) = (team_text(), each(false, true))
+  if is_undo { _ = opened.record_call() }
+  start = team_text()
+
+  failing = each(0..=disk_calls)
+  Fs.failing_calls = [failing]
+  notice = if is_undo { opened.undo_call() } else { opened.record_call() }
+  if failing == disk_calls { expect not Fs.failing_calls.is_empty() }  // So none was left out.
+  Fs.failing_calls = []
+  expect notice.starts_with("Couldn't") == (team_text() == start)
+
+  // Whatever happened, one more `u` leaves the file as it began.
+  _ = opened.undo_call()
+  expect team_text() == before
+}
+
+test "wherever the power is cut, the file is whole, and a save that was promised is kept" {
+  set_time_limit(120s)
+  var opened = open_pair()
+  (before, is_undo) = (team_text(), each(false, true))
+  _ = opened.record_call()
+  recorded = team_text()
+  if not is_undo { _ = opened.undo_call() }
+  (start, wanted) = if is_undo { (recorded, before) } else { (before, recorded) }
+
+  changes = each(0..=10)
+  Disk.power_loss_after = changes
+  notice = if is_undo { opened.undo_call() } else { opened.record_call() }
+  Disk.restart(each(0..4))
+  is_promised = not notice.starts_with("Couldn't") and not notice.contains("power cut")
+  if changes == 10 { expect is_promised }  // So no change was left out.
+  expect team_text() == wanted or (team_text() == start and not is_promised)
 }
