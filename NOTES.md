@@ -24,5 +24,6 @@
 - A file is refused if somebody's work and sleep overlap, a name is used twice (ignoring case), or a `call` line names nobody in it.
 - If the file becomes unusable while the program runs, the last good team stays on the screen with a warning.
 - `r` never adds a line that the file already has, even if another copy of the program has only just added it.
+- If a save fails after the file has been replaced, it counts as done, with a warning that a power cut could lose it.
 - `u` only removes lines that this run added, and leaves a call if one of them has been edited. It knows them by their text, apart from any spaces at either end. Once it has read the file without one, it leaves that call for good, even if the line comes back.
 - A meeting lasts from a minute to a day, and `--at` takes the years 1 to 9990.

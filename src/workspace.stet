@@ -1,7 +1,7 @@
 // Keeps the app in step with the team file. This is the only module that uses the disk.
 import io
 import ./app { App }
-import ./call_log { Change }
+import ./call_log { Change, Changed }
 import ./team_file { Team }
 import ./turns
 import ./wording
@@ -73,34 +73,36 @@ pub fn Workspace.record_call(edit self) -> Text {
     return "Couldn't record the call: {e.message}"
   }
 
-  if added.is_empty() { return already_recorded }
-  @recorded.push(Recorded { lines: added })
+  if added.lines.is_empty() { return already_recorded }
+  @recorded.push(Recorded { lines: added.lines })
   names = takers.map(taker => taker.name).join(", ")
-  "Recorded {wording.utc_time(call.start)} as the turn of {names}. Press u to undo."
+  "Recorded {wording.utc_time(call.start)} as the turn of {names}. Press u to undo.{added.warning}"
 }
 
 // Takes back the last call that this run recorded, and returns what to tell the user.
 pub fn Workspace.undo_call(edit self) -> Text {
   call = @recorded.last() else return "There's nothing to undo."
-  var removed = List<Text>()
+  var removed = Saved {}
   if not call.was_edited {
     removed = @change_file(:remove, call.lines) catch e { return "Couldn't undo: {e.message}" }
   }
 
   _ = @recorded.pop()
-  if removed.is_empty() {
+  if removed.lines.is_empty() {
     return "That call has been edited in the file, so it was left as it is."
   }
 
-  "The call is no longer recorded."
+  "The call is no longer recorded.{removed.warning}"
 }
 
-// Changes the file as it is now, which others may have edited since it was last read. Returns the
-// lines that it added or removed.
-fn Workspace.change_file(edit self, change: Change, lines: [Text]) -> List<Text> {
+// The lines that were added to the file or removed, and any sentence to add to the notice.
+data Saved { lines: List<Text> = [], warning: Text = "" }
+
+// Changes the file as it is now, which others may have edited since it was last read.
+fn Workspace.change_file(edit self, change: Change, lines: [Text]) -> Saved {
   claim never uses files except [files.read, io.update]
 
-  var changed_lines = List<Text>()
+  var tried = Changed { text: "", lines: [] }, warning = ""
   io.update(@path, wait: longest_wait, f: found => {
     // What's saved is what was found, apart from the call's lines.
     claim if succeeds {
@@ -109,16 +111,21 @@ fn Workspace.change_file(edit self, change: Change, lines: [Text]) -> List<Text>
 
     bytes = found else fail io.error(@path, :missing)
     changed = change.apply(bytes.utf8() else fail io.error(@path, :not_utf8), lines)
-    changed_lines = changed.lines
-    if not changed_lines.is_empty() {
+    tried = changed
+    if not changed.lines.is_empty() {
       _ = parse(@path, changed.text)  // A name in a new line may just have been removed.
     }
 
     changed.text.into_bytes()
   }) catch io.Error(e) {
-    fail Unusable { message: e.unquoted() }
+    // A save's last step can fail after the new file has taken the old one's place.
+    if tried.lines.is_empty() or read(@path) != tried.text {
+      fail Unusable { message: e.unquoted() }
+    }
+
+    warning = " A power cut could still lose this: {e.unquoted()}"
   }
 
   @reload()
-  changed_lines
+  Saved { lines: tried.lines, warning }
 }
