@@ -1,6 +1,7 @@
 // Types into the built program, PROGRAM, on a terminal of its own, and checks what it draws.
 // It runs on the real clock, so it only asks for what's true on any date.
 import exec
+import file_details
 import io
 import net
 import settings
@@ -20,8 +21,9 @@ fn wait_for(terminal: net.Conn, edit screen: tui.Pane, text: Str) {
   }
 }
 
-// Runs the program on `team`, and for each step types its keys and waits for its text.
-fn play(team: Str, steps: [(Str, Str)]) {
+// Runs the program on `team`, and for each step types its keys and waits for its text. With
+// `becomes_pipe`, the file is swapped for a named pipe once the program has started.
+fn play(team: Str, steps: [(Str, Str)], becomes_pipe: Bool = false) {
   program = settings.program("PROGRAM") else panic("PROGRAM isn't set")
   options = exec.Start {
     input: :terminal,
@@ -36,6 +38,11 @@ fn play(team: Str, steps: [(Str, Str)]) {
   terminal = Exec.stream(child, :input) else panic("it has no terminal")
   var screen = tui.Pane.new(80, 24, 0)
   wait_for(terminal, edit screen, "Team World Clock")
+  if becomes_pipe {
+    io.remove("team.txt")
+    file_details.make_pipe("team.txt", 0x180)
+  }
+
   for (keys, expected) in steps {
     terminal.add(keys.bytes)
     wait_for(terminal, edit screen, expected)
@@ -69,4 +76,8 @@ fn main() {
   if io.read_text("team.txt") != example_team { panic("undo didn't put the file back") }
 
   play(large_team(500), [("a", "Least awkward call")])
+
+  // Nobody writes to the pipe, so a read of it would never end.
+  steps = [("", "isn't a regular file"), (" jjjj r", "Couldn't record")]
+  play(example_team, steps, becomes_pipe: true)
 }
