@@ -22,7 +22,7 @@
 - The line of local times comes straight after the line of the call or window that it describes. "Agreed call" or "Last turn" goes above "Least awkward call".
 - The last call is the one with the latest date, even if it's still to come or was with other people.
 - A file is refused if somebody's work and sleep overlap, a name is used twice (ignoring case), or a `call` line names nobody in it.
-- If the file becomes unusable while the program runs, the last good team stays on the screen with a warning.
+- If the file becomes unusable while the program runs, the last good team stays on the screen with a warning. A pipe is only read once, and gets that warning too.
 - `r` never adds a line that the file already has, even if another copy of the program has only just added it.
 - If a save fails after the file has been replaced, it counts as done, with a warning that a power cut could lose it.
 - `u` only removes lines that this run added, and leaves a call if one of them has been edited. It knows them by their text, apart from any spaces at either end. Once it has read the file without one, it leaves that call for good, even if the line comes back.

@@ -1,4 +1,5 @@
 // Keeps the app in step with the team file. This is the only module that uses the disk.
+import file_details
 import io
 import ./app { App }
 import ./call_log { Change, Changed }
@@ -30,6 +31,12 @@ fn read(path: Path) -> Text {
   io.read_text(path) catch e { fail Unusable { message: e.unquoted() } }
 }
 
+// A pipe can only be read once, and to try again could freeze the screen for good.
+fn read_again(path: Path) -> Text {
+  _ = file_details.open_regular_file(path) catch e { fail Unusable { message: e.unquoted() } }
+  read(path)
+}
+
 fn parse(path: Path, contents: Str) -> Team {
   team_file.parse(contents) catch e { fail Unusable { message: "{path.display()}: {e}" } }
 }
@@ -46,7 +53,7 @@ pub fn Workspace.reload(edit self) {
 }
 
 fn Workspace.try_reload(edit self) {
-  contents = read(@path)
+  contents = read_again(@path)
   if contents != @contents.value {
     @state.replace_team(parse(@path, contents))
     @contents = Frozen.of(contents)
@@ -119,7 +126,7 @@ fn Workspace.change_file(edit self, change: Change, lines: [Text]) -> Saved {
     changed.text.into_bytes()
   }) catch io.Error(e) {
     // A save's last step can fail after the new file has taken the old one's place.
-    if tried.lines.is_empty() or read(@path) != tried.text {
+    if tried.lines.is_empty() or read_again(@path) != tried.text {
       fail Unusable { message: e.unquoted() }
     }
 

@@ -78,6 +78,6 @@ fn main() {
   play(large_team(500), [("a", "Least awkward call")])
 
   // Nobody writes to the pipe, so a read of it would never end.
-  steps = [("", "isn't a regular file"), (" jjjj r", "Couldn't record")]
+  steps = [("", "it's a pipe"), (" jjjj r", "Couldn't record")]
   play(example_team, steps, becomes_pipe: true)
 }
