@@ -28,6 +28,18 @@ test "if no call is possible, it says who could sit out" {
 
 expect make([], 0, 60) == Plan {}
 
+test "somebody who is selected alone isn't asked to take a call" {
+  oliver = team_file.parse(example_team).people.filter(member => member.name == "Oliver")
+  before_his_holiday = make(oliver, utc("2027-02-12 08:00"), 60)
+  expect before_his_holiday.window?.start == utc("2027-03-01 08:30")
+  expect before_his_holiday.call is none
+}
+
+test "neither of two people is named to sit out" {
+  pair = [office_worker("UTC"), office_worker("Etc/GMT-12")]
+  expect make(pair, utc("2027-01-06 08:00"), 300) == Plan {}
+}
+
 // The hour's call for these people of the example team, as Monday 11 January 2027 begins.
 fn example_call(names: [Str], calls: [Str]) -> Minute? {
   team = team_file.parse(example_team + calls.join("\n"))
