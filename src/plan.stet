@@ -98,6 +98,10 @@ pub fn make(people: [Person], now: Minute, length: Length, horizon: Int = year) 
       and can_attend(people, call.start, call.end)
   }
 
+  // It takes two to talk, even once somebody has sat out.
+  claim if result.call is not none { people.size >= 2 }
+  claim if not result.could_sit_out.is_empty() { people.size >= 3 }
+
   // Having taken the last call never makes anyone's next one worse than if nobody had taken one.
   claim if result.call is some(call) {
     plain_start(people, now, length, horizon) is some(plain) and every member in people {
