@@ -92,12 +92,12 @@ Proved:
 - A place's date and time follow from its own rules that are in force then. A holiday covers just its dates, on the local calendar.
 - Every minute of a window is within every selected person's working hours on their own clock and date, and isn't on one of their holidays.
 - No earlier window that's long enough is missed, up to a year ahead.
-- A call is suggested just when one is possible within that year, and no window starts before the end of the first week in which one is. So people who could talk are always offered something.
+- A call is suggested just when two or more people are selected, one is possible within that year, and no window starts before the end of the first week in which one is. So people who could talk are always offered something.
 - No minute of a suggested call is in anyone's sleeping hours or on their holiday, and no window would come as soon.
 - Scores, weights and the plain call are as described above, and turns don't affect anyone's score.
 - Nobody who took the group's last call, alone or with others, scores more in the suggested call than in the plain call.
 - No possible call in that week that keeps that promise has a lower weighted total than the suggested one, or the same total and an earlier start.
-- If a group is offered nothing, those named to sit out are just those who'd be the only one asleep or on holiday in some call in the next week.
+- If three or more people are offered nothing, those named to sit out are just those who'd be the only one asleep or on holiday in some call in the next week.
 - Those who take a call are just those whom it's hardest on, if it goes outside their hours. It's early or late as their furthest minute from work is.
 - The plan is for just the selected people, and is never left over from an earlier minute, selection, length or team.
 - Only recording and undoing change the file. Recording saves all that it finds there, followed by those of the call's lines that it lacks. It ends the last line first, if that has no ending. Undoing removes one copy of each of the call's lines, and keeps every other line as it was, or else changes nothing.

@@ -119,13 +119,13 @@ pub fn make(people: [Person], now: Minute, length: Length, horizon: Int = year) 
   // A call is suggested just when one is possible, and there's no window in that first week.
   spec earliest = suggestion.first_possible(people, now + 1, now + horizon, length)
   claim (result.call is not none)
-    == (not people.is_empty()
+    == (people.size >= 2
       and earliest is some(opening)
       and not (result.window is some(found) and found.start < opening + week))
 
   // So people who could talk at all are never left with nothing.
   claim every start in now + 1..=now + horizon - length {
-    if not people.is_empty() and start % 15 == 0 and can_attend(people, start, start + length) {
+    if people.size >= 2 and start % 15 == 0 and can_attend(people, start, start + length) {
       result.window is not none or result.call is not none
     }
   }
@@ -146,7 +146,7 @@ pub fn make(people: [Person], now: Minute, length: Length, horizon: Int = year) 
   }
 
   // If a group is offered nothing, it's told just who alone stands in the way of a call this week.
-  claim if result.window is none and result.call is none and people.size > 1 {
+  claim if result.window is none and result.call is none and people.size >= 3 {
     result.could_sit_out == suggestion.could_sit_out(people, now + 1, now + week, length)
   } else {
     result.could_sit_out.is_empty()
@@ -155,11 +155,12 @@ pub fn make(people: [Person], now: Minute, length: Length, horizon: Int = year) 
   if people.is_empty() { return Plan {} }
   until = now + horizon
   shared_time = window.next_window(people, now, until, length)
+  if people.size == 1 { return Plan { window: shared_time } }
 
   // The present minute has already begun. After it, the search covers the first week in which a
   // call is possible at all, which may follow somebody's holiday.
   first = suggestion.first_possible(people, now + 1, until, length) else {
-    if shared_time is not none or people.size == 1 { return Plan { window: shared_time } }
+    if shared_time is not none or people.size == 2 { return Plan { window: shared_time } }
     return Plan { could_sit_out: suggestion.could_sit_out(people, now + 1, now + week, length) }
   }
 

@@ -205,7 +205,7 @@ fn model_could_sit_out(team: [DrawnPerson], period: Period, now: Int, length: In
       })
     }
 
-    if could_talk and not rest.is_empty() { names.push(absent.name) }
+    if could_talk and rest.size >= 2 { names.push(absent.name) }
   }
 
   names
@@ -230,6 +230,7 @@ fn model(team: [DrawnPerson], period: Period, now: Int, length: Int) -> Plan {
     calls.push(ModelCall { start: at, own })
   }
 
+  if team.size == 1 { return expected }
   if expected.window is none and calls.is_empty() {
     return Plan { could_sit_out: model_could_sit_out(team, period, now, length) }
   }

@@ -27,7 +27,7 @@ pub fn show(state: App) {
   match (state.plan.call, state.plan.window) {
     (some(call), _) => show_call(state, people, call)
     (none, some(found)) => ui.text(people.map(member => local_hours(member, found)).join(", "))
-    (none, none) => show_no_call(state.plan.could_sit_out)
+    (none, none) => if people.size > 1 { show_no_call(state.plan.could_sit_out) }
   }
 }
 

@@ -131,6 +131,11 @@ test "it suggests nothing if somebody is always asleep" {
   expect screen("2027-01-06 08:00", "aa").contains("Select people")
 }
 
+test "one person with no window isn't told about calls" {
+  shown = screen("2027-01-06 08:00", " " + "+".repeat(32))
+  expect shown.contains("No shared window of 9h in the next year.") and not shown.contains("call")
+}
+
 test "shared time and a suggested call are marked above the strips" {
   // João's lunch divides the time that he shares with Oliver.
   expect has_row(screen("2027-01-06 11:00", "j j "), ["2 selected", " │  ━━━━━━  ━━"])
