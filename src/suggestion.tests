@@ -22,6 +22,14 @@ test "just after midnight is late for an evening worker" {
   expect stretch(owl, utc("2027-01-07 00:29")) == Stretch { side: :late, minutes: 90 }
 }
 
+test "the middle of a break is late, whichever `work` line comes first" {
+  morning = Span { start: 9 * hour, length: 3 * hour }
+  afternoon = Span { start: 12 * hour + 45, length: 4 * hour }
+  work: List<Span> = if each(true, false) { [morning, afternoon] } else { [afternoon, morning] }
+  expect furthest_stretch(Person { ..office_worker("UTC"), work }, utc("2027-01-04 12:00"), 45)
+    == Stretch { side: :late, minutes: 23 }
+}
+
 test "the call moves away from whoever counts for more" {
   pair = team(["Europe/Berlin", "America/Los_Angeles"])
   expect best_hour(pair, [2, 1], "2027-01-06 08:00") == utc("2027-01-06 15:00")  // 07:00 in LA
