@@ -287,9 +287,6 @@ fn expect_models_takers(people: [Person], team: [DrawnPerson], period: Period, c
     furthest = member.minute_of_week[from..to].max_by(at => min(until_work[at], since_work[at]))
       else panic("a call takes some time")
     expect takers[index].turn.start == call.start
-
-    // Exactly halfway through a break, it's as much early as late.
-    if until_work[furthest] == since_work[furthest] { continue }
     expect (takers[index].turn.side == :early) == (until_work[furthest] < since_work[furthest])
   }
 }

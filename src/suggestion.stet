@@ -150,6 +150,11 @@ fn stretch(member: Person, at: Minute) -> Stretch {
       and every nearer in now - away + 1..now + away { not has_work_at(member, nearer) }
   }
 
+  // Exactly halfway through a break is late, so there's only ever one right answer.
+  claim if not has_work_at(member, now) and result.side == :early {
+    not has_work_at(member, now - result.minutes)
+  }
+
   minute = member.local(at).minute_of_week()
   nearest = member.work.min_by(span => stretch_from(span, minute).minutes)
     else panic("the team file gives everyone working hours")
