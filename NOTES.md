@@ -14,7 +14,7 @@
 - A call takes two people, so somebody who is selected alone is only shown their next window.
 - If somebody is asleep at every hour, nothing is suggested, and the screen says so.
 - Holidays are protected like sleep. Weekends aren't, and just count as very awkward.
-- A call is taken by whoever it's hardest on, or by all of those who tie.
+- A call is taken by whoever it's hardest on, or by all of those who tie. Exactly halfway through a break counts as late.
 - Somebody leaves or starts "soon" within an hour. The start of a lunch break counts as leaving.
 - A holiday runs from local midnight to midnight, so it cuts a night shift there.
 - Hours follow the wall clock. An hour that's skipped isn't worked or slept, and one that repeats counts twice.

@@ -129,6 +129,9 @@ fn sole_absentee(people: [Person], start: Minute, end: Minute) -> Size? {
 // How a minute outside somebody's working hours sits against the nearest of them.
 pub data Stretch { side: Side, minutes: Int where 0 <= it <= week }
 
+// The nearest comes first, and then a late one before an early one.
+fn Stretch.rank(self) -> (Int, Bool) { (@minutes, @side == :early) }
+
 fn stretch_from(span: Span, minute_of_week: Int) -> Stretch {
   until_start = (span.start - minute_of_week).floor_mod(week)
   since_end = (minute_of_week - (span.start + span.length - 1)).floor_mod(week)
@@ -156,7 +159,7 @@ fn stretch(member: Person, at: Minute) -> Stretch {
   }
 
   minute = member.local(at).minute_of_week()
-  nearest = member.work.min_by(span => stretch_from(span, minute).minutes)
+  nearest = member.work.min_by(span => stretch_from(span, minute).rank())
     else panic("the team file gives everyone working hours")
   stretch_from(nearest, minute)
 }
