@@ -218,3 +218,18 @@ test "an agreed call isn't followed by the times of the next suggestion" with sc
     )
   })
 }
+
+test "recording a turn that many people share leaves the strips in view" with scenarios {
+  scenarios.run(main, autostart: false, () => {
+    var team = "meeting 30 minutes\nplace P\nclock UTC\n"
+    for number in 1..=50 {
+      team += "person Ann Andersson {number}\nin P\nwork 9-12\nsleep 12:30-9\n"
+      team += "person Bo Bergstrom {number}\nin P\nwork 12:30-17\nsleep 17-12\n"
+    }
+
+    write_file("team.txt", team)
+    program = start_at("2027-01-04T00:00:00Z")
+    press(program, "ar", "Recorded")
+    expect screen(program).contains("›[x] Ann") and screen(program).contains("Press u to undo")
+  })
+}
