@@ -183,3 +183,19 @@ test "a small screen keeps some of the team in view" {
   shown = screen("2027-01-06 08:00", " jjjj ", (50, 12))
   expect shown.contains("›[x] Priya") and shown.contains("Least awkward call in 20:30:00")
 }
+
+test "no warning or notice pushes the cursor's strip off the screen" (
+  warning_words: u8,
+  notice_words: u8,
+  extra_rows: u8,
+) {
+  var state = App(team_file.parse(example_team), clocks.moment_of(utc("2027-01-06 08:00")))
+  state.notice = "a notice ".repeat(notice_words)
+  warning = "a warning ".repeat(warning_words)
+  var session = ui.Session.new((80, 16 + extra_rows % 20))
+  frame = session.render((edit provider) => with ui.View = edit provider {
+    _ = show(edit state, warning)
+  })
+
+  expect has_row(frame.text(), ["›", "Maya", "│"])
+}
