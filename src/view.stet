@@ -10,6 +10,7 @@ import ./summary
 import ./wording
 
 const notice_time = 8s
+const most_message_rows = 4
 
 // What a key asks to have done to the file.
 pub type Request = record_call | undo_call
@@ -17,8 +18,8 @@ pub type Request = record_call | undo_call
 // This runs again after every key or timer, so change the state only inside a handler.
 pub fn show(edit state: App, problem: Text?) -> Request? {
   heading(state)
-  if problem is some(message) {
-    ui.text("Showing the last good version. {message}", style: Style { color: :red, bold: true })
+  if problem is some(reason) {
+    message("Showing the last good version. {reason}", style: Style { color: :red, bold: true })
   }
 
   ui.with_size((_, rows) => {
@@ -37,13 +38,18 @@ pub fn show(edit state: App, problem: Text?) -> Request? {
   none
 }
 
+// It may quote the file, so it can be of any length.
+fn message(text: Str, style: Style) {
+  ui.column(height: :at_most(most_message_rows), () => ui.text(text, style: style))
+}
+
 fn footer(edit state: App) {
   notice = state.notice else {
     keys = "↑↓ move  Space select  a all  +- length  ←→ look  r record  ? help  q quit"
     return ui.label(keys, style: Style { dim: true })
   }
 
-  ui.text(notice, style: Style { reverse: true })
+  message(notice, style: Style { reverse: true })
 
   // The timer is named after the notice, so that a new one gets its full time.
   if ui.after(notice, notice_time) { state.notice = none }

@@ -42,6 +42,12 @@ pub fn length(minutes: Int) -> Text {
   parts.filter(part => part.0 > 0).map(((count, unit)) => "{count}{unit}").join(" ")
 }
 
+// Lists a few people, and only counts the rest of a crowd.
+pub fn names(people: [Text]) -> Text {
+  if people.size <= 4 { return people.join(", ") }
+  "{people[..3].join(", ")} and {people.size - 3} others"
+}
+
 pub fn local_time(local: Local, pattern: Str = "%a %H:%M") -> Text {
   zone.format(pattern, local.date.start_of_day() + 1m * local.minute)
 }

@@ -10,3 +10,6 @@ test "soon means within an hour" {
   )
   expect status(office_worker("UTC"), utc("2027-01-06 {time_of_day}")) == expected
 }
+
+expect names(["A", "B", "C", "D"]) == "A, B, C, D"
+expect names(["A", "B", "C", "D", "E"]) == "A, B, C and 2 others"

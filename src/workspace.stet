@@ -82,7 +82,7 @@ pub fn Workspace.record_call(edit self) -> Text {
 
   if added.lines.is_empty() { return already_recorded }
   @recorded.push(Recorded { lines: added.lines })
-  names = takers.map(taker => taker.name).join(", ")
+  names = wording.names(takers.map(taker => taker.name))
   "Recorded {wording.utc_time(call.start)} as the turn of {names}. Press u to undo.{added.warning}"
 }
 
