@@ -199,3 +199,9 @@ test "no warning or notice pushes the cursor's strip off the screen" (
 
   expect has_row(frame.text(), ["›", "Maya", "│"])
 }
+
+test "looking back stops at the start of the calendar" {
+  var state = App(team_file.parse(example_team), clocks.moment_of(utc("0001-01-01 00:00")))
+  for _ in 0..3000 { state.look_ahead(-3 * hour) }
+  expect render(edit state, "h", (80, 24)) == screen("0001-01-01 00:00")
+}
