@@ -205,3 +205,10 @@ test "looking back stops at the start of the calendar" {
   for _ in 0..3000 { state.look_ahead(-3 * hour) }
   expect render(edit state, "h", (80, 24)) == screen("0001-01-01 00:00")
 }
+
+test "the strips can be drawn however far they're turned, from any start" (presses: i32) {
+  start = utc(each("0001-01-01 00:00", "2027-01-06 08:00", "9990-12-31 23:59"))
+  var state = App(team_file.parse(example_team), clocks.moment_of(start))
+  state.look_ahead(Int(presses) * 3 * hour)
+  expect has_row(render(edit state, "", (80, 24)), ["›", "Maya"])
+}
