@@ -27,4 +27,4 @@
 - `r` never adds a line that the file already has, even if another copy of the program has only just added it.
 - If a save fails after the file has been replaced, it counts as done, with a warning that a power cut could lose it.
 - `u` only removes lines that this run added, and leaves a call if one of them has been edited. It knows them by their text, apart from any spaces at either end. Once it has read the file without one, it leaves that call for good, even if the line comes back.
-- A meeting lasts from a minute to a day, and `--at` takes the years 1 to 9990.
+- A meeting lasts from a minute to a day, and `--at` takes the years 1 to 9990. The arrows stop at the starts of the years 1 and 9999.

@@ -1,10 +1,19 @@
 // What the user is looking at. This module knows nothing about the screen or the disk.
+import time
 import ./clocks { Minute }
 import ./person { Person }
 import ./plan { Length, Plan }
 import ./team_file { Team }
 
 const length_step = 15
+
+// Dates run from the year 0 to 9999, which leaves a year for the strips on either side of these.
+const earliest_look = start_of_year(1)
+const latest_look = start_of_year(9999)
+
+fn start_of_year(year: time.Year) -> Minute {
+  time.Date { year, month: 1, day: 1 }.day_number() * clocks.day
+}
 
 pub type App {
   pub readonly team: Frozen<Team>,
@@ -117,7 +126,9 @@ fn App.try_length(edit self, minutes: Int) {
   @length = length
 }
 
-pub fn App.look_ahead(edit self, minutes: Int) { @ahead += minutes }
+pub fn App.look_ahead(edit self, minutes: Int) {
+  @ahead = (@minute() + @ahead + minutes).clamp(earliest_look, latest_look) - @minute()
+}
 
 pub fn App.look_at_now(edit self) { @ahead = 0 }
 
