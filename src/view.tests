@@ -131,6 +131,14 @@ test "it suggests nothing if somebody is always asleep" {
   expect screen("2027-01-06 08:00", "aa").contains("Select people")
 }
 
+test "it doesn't say that somebody is always asleep if they're both awake from 07:10 to 08:10" {
+  people = "person A\nin P\nwork 9-16\nsleep 23-7:10\nperson B\nin P\nwork 0-7\nsleep 8:10-23\n"
+  team = team_file.parse("place P\nclock UTC\n{people}")
+  var state = App(team, clocks.moment_of(utc("2027-01-06 08:00")))
+  expect render(edit state, "a", (80, 24))
+    .contains("No call to suggest: none starting on a quarter hour avoids sleep and holidays.")
+}
+
 test "one person with no window isn't told about calls" {
   shown = screen("2027-01-06 08:00", " " + "+".repeat(32))
   expect shown.contains("No shared window of 9h in the next year.") and not shown.contains("call")
