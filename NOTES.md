@@ -12,14 +12,14 @@
 ## Other rules
 - We look a year ahead for a shared window. A call is suggested as well if there's no window in the first week in which a call is possible at all.
 - A call takes two people, so somebody who is selected alone is only shown their next window.
-- If somebody is asleep at every hour, nothing is suggested, and the screen says so.
+- If every call that starts on a quarter of an hour touches somebody's sleep or holiday, nothing is suggested, and the screen says so.
 - Holidays are protected like sleep. Weekends aren't, and just count as very awkward.
 - A call is taken by whoever it's hardest on, or by all of those who tie. Exactly halfway through a break counts as late.
 - Somebody leaves or starts "soon" within an hour. The start of a lunch break counts as leaving.
 - A holiday runs from local midnight to midnight, so it cuts a night shift there.
 - Hours follow the wall clock. An hour that's skipped isn't worked or slept, and one that repeats counts twice.
 - A window that's already open is shown for as long as enough of it is left, counting the present minute.
-- If somebody is always asleep or on holiday, the screen names each person without whom the rest, at least two, could talk within a week.
+- If nothing is suggested, the screen names each person without whom the rest, at least two, could talk within a week.
 - The line of local times comes straight after the line of the call or window that it describes. "Agreed call" or "Last turn" goes above "Least awkward call".
 - The last call is the one with the latest date, even if it's still to come or was with other people.
 - A file is refused if somebody's work and sleep overlap, a name is used twice (ignoring case), or a `call` line names nobody in it.

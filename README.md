@@ -92,7 +92,7 @@ Proved:
 - A place's date and time follow from its own rules that are in force then. A holiday covers just its dates, on the local calendar.
 - Every minute of a window is within every selected person's working hours on their own clock and date, and isn't on one of their holidays.
 - No earlier window that's long enough is missed, up to a year ahead.
-- A call is suggested just when two or more people are selected, one is possible within that year, and no window starts before the end of the first week in which one is. So people who could talk are always offered something.
+- A call is suggested just when two or more people are selected, one is possible within that year, and no window starts before the end of the first week in which one is. So people who could start a call on a quarter of an hour are always offered something.
 - No minute of a suggested call is in anyone's sleeping hours or on their holiday, and no window would come as soon.
 - Scores, weights and the plain call are as described above, and turns don't affect anyone's score.
 - Nobody who took the group's last call, alone or with others, scores more in the suggested call than in the plain call.

@@ -32,7 +32,8 @@ pub fn show(state: App) {
 }
 
 fn show_no_call(could_sit_out: [Text]) {
-  ui.text("No call to suggest: somebody would always be asleep or on holiday.", style: awkward)
+  reason = "none starting on a quarter hour avoids sleep and holidays"
+  ui.text("No call to suggest: {reason}.", style: awkward)
   if not could_sit_out.is_empty() {
     ui.text("The others could talk this week without {could_sit_out.join(" or ")}.")
   }
