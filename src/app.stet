@@ -88,6 +88,8 @@ pub fn App.minute(self) -> Minute { clocks.minute_of(@now) }
 pub fn App.selected(self) -> List<Person> { selected_people(@team, @is_selected) }
 
 pub fn App.set_time(edit self, now: Moment) {
+  claim @now == now and @is_selected == old @is_selected and @length == old @length
+
   minute = clocks.minute_of(now)
   if minute != @minute() { @plan = plan_for(@team, @is_selected, minute, @length) }
   @now = now

@@ -86,6 +86,11 @@ pub fn make(people: [Person], now: Minute, length: Length, horizon: Int = year) 
       and is_shared(people, found.start, found.end)
   }
 
+  // It lasts until somebody stops working, so the countdown to its end isn't cut short.
+  claim if result.window is some(found) {
+    found.end == now + horizon or not window.all_working(people, found.end)
+  }
+
   // No window before the horizon is passed over.
   claim every start in now..(result.window?.start else now + horizon - length + 1) {
     people.is_empty() or not is_shared(people, start, start + length)

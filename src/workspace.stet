@@ -68,6 +68,8 @@ const already_recorded = "That call is already recorded."
 
 // Writes down who takes the suggested call, and returns what to tell the user.
 pub fn Workspace.record_call(edit self) -> Text {
+  claim before Workspace.change_file(_, change, _) { change == :add }
+
   call = @state.plan.call else return "There's no suggested call to record."
   takers = turns.takers(@state.selected(), call.start, @state.length)
   is_known = takers.all(taker => {
@@ -88,6 +90,8 @@ pub fn Workspace.record_call(edit self) -> Text {
 
 // Takes back the last call that this run recorded, and returns what to tell the user.
 pub fn Workspace.undo_call(edit self) -> Text {
+  claim before Workspace.change_file(_, change, _) { change == :remove }
+
   call = @recorded.last() else return "There's nothing to undo."
   var removed = Saved {}
   if not call.was_edited {
@@ -114,6 +118,13 @@ fn Workspace.change_file(edit self, change: Change, lines: [Text]) -> Saved {
     // What's saved is what was found, apart from the call's lines.
     claim if succeeds {
       found is some(before) and change.keeps_the_rest(before, result, lines)
+    }
+
+    // That would allow saving it unchanged, but the change is really made.
+    claim if succeeds {
+      found is some(before)
+        and before.utf8() is some(text)
+        and result == change.apply(text, lines).text.bytes
     }
 
     bytes = found else fail io.error(@path, :missing)
