@@ -26,7 +26,7 @@ fn Holiday.includes(self, date: Date) -> Bool {
   }
 
   match self {
-    :dates(first, last) => first.day_number() <= date.day_number() <= last.day_number()
+    :dates(first, last) => first <= date <= last
     :yearly(month, day_of_month) => date.month == month and date.day == day_of_month
   }
 }
