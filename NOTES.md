@@ -1,5 +1,15 @@
 # Notes
 
+## Open questions for the owner
+1. **Should a call that's still to come count as the last one?** It does. If Maya has agreed to a late call in March, Priya is given the late one every time until then, even the day after taking one. `r` under `--at` can write such a line too. Only that latest call is shown as agreed, even if another is sooner. The alternative is to count only calls up to the week that's being planned.
+2. **Should a `sleep` line that misses some nights be refused?** It's accepted. With `sleep Mon-Fri 23:00-06:30`, Maya can be offered 02:30 on Monday, since Sunday night isn't listed. The alternative is to ask for some sleep on every day.
+3. **Should work that a holiday cancels count as near?** It does. 22:00 on the Sunday before Oliver's holiday scores as "10h 30m early", and can beat a call on Friday. The alternative is to measure from hours that are really worked.
+4. **May a call start off a quarter of an hour, if nothing else fits?** It can't, so people who are both awake just from 07:10 to 08:10 aren't offered that hour.
+5. **Should `clock EST` be refused?** It's a real tz name with no summer time, so it's an hour out for New York from March to November. The same goes for `MST` and Denver.
+6. **May `r` add a mark to its lines?** Without one, `u` can still remove a colleague's line, if mine was deleted and theirs written between two of my reads of the file. Those are two seconds apart, unless the program is suspended.
+7. **Is it enough that editors don't wait their turn?** A save from one in the instant before `r` or `u` saves is lost. The alternative is to keep calls in a file of their own.
+8. **How large can a team be?** The screen waits for each search, which takes seconds with hundreds selected (README.md has the times). The alternative is to search in the background.
+
 ## Rules that must always hold
 1. A shared window lies entirely within every selected person's working hours on their own local date, and never on one of their holidays.
 2. The window that's shown is the next one that's long enough. None is missed.

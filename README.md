@@ -76,13 +76,15 @@ person Mei Lin
 call 2027-01-05 19:00 UTC late for Jonas  # r adds these, and so can you
 ```
 
-A place needs `clock`, and a person needs `in`, `work` and `sleep`. Zone names come from a copy of the tz database that's built in, so use `change` if a government changes its rules after that.
+A place needs `clock`, and a person needs `in`, `work` and `sleep`. Zone names come from a copy of the tz database that's built in, so use `change` if a government changes its rules after that. Name a city, since `EST` and `MST` have no summer time, and `Etc/GMT+8` is eight hours behind UTC.
+
+Only the nights that `sleep` lists are protected, by the day on which they start. So `sleep Mon-Fri 23:00-07:00` leaves the early hours of Monday open to a call.
 
 ## How a call is chosen
 
-A call is suggested if there's no shared window in the first week in which everyone could attend one. It starts on a quarter of an hour, and never touches anyone's sleep or holiday. Each minute outside somebody's working hours scores 60, plus its distance in minutes from the nearest of them.
+A call is suggested to two or more people if there's no shared window in the first week in which everyone could attend one. It starts on a quarter of an hour, and never touches anyone's sleep or holiday. Each minute outside somebody's working hours scores 60, plus its distance in minutes from the nearest of them in their usual week, even if those fall on a holiday.
 
-The *plain call* is the one with the lowest total score, and then the earliest. It's what is suggested if no call has ever been recorded. Otherwise a call is only considered if each person who took the group's last early or late call scores no more in it than in the plain call. Their scores then count four times, and those of whoever took the one before count twice. The lowest total wins, and then the earliest.
+The *plain call* is the one with the lowest total score, and then the earliest. It's what is suggested if no call has ever been recorded. Otherwise a call is only considered if each person who took the group's last early or late call scores no more in it than in the plain call. Their scores then count four times, and those of whoever else took one most recently count twice. The lowest total wins, and then the earliest.
 
 ## What's proved, and what's tested
 
@@ -91,7 +93,7 @@ The proofs start from the team as it was read from the file, and from each zone'
 Proved:
 - A place's date and time follow from its own rules that are in force then. A holiday covers just its dates, on the local calendar.
 - Every minute of a window is within every selected person's working hours on their own clock and date, and isn't on one of their holidays.
-- No earlier window that's long enough is missed, up to a year ahead.
+- No earlier window that's long enough is missed, and a window lasts until somebody stops working, up to a year ahead.
 - A call is suggested just when two or more people are selected, one is possible within that year, and no window starts before the end of the first week in which one is. So people who could start a call on a quarter of an hour are always offered something.
 - No minute of a suggested call is in anyone's sleeping hours or on their holiday, and no window would come as soon.
 - Scores, weights and the plain call are as described above, and turns don't affect anyone's score.
@@ -99,16 +101,16 @@ Proved:
 - No possible call in that week that keeps that promise has a lower weighted total than the suggested one, or the same total and an earlier start.
 - If three or more people are offered nothing, those named to sit out are just those who'd be the only one asleep or on holiday in some call in the next week.
 - Those who take a call are just those whom it's hardest on, if it goes outside their hours. It's early or late as their furthest minute from work is.
-- The plan is for just the selected people, and is never left over from an earlier minute, selection, length or team.
+- The plan is for just the selected people, and is never left over from an earlier minute, selection, length or team than the screen shows.
 - Only recording and undoing change the file. Recording saves all that it finds there, followed by those of the call's lines that it lacks. It ends the last line first, if that has no ending. Undoing removes one copy of each of the call's lines, and keeps every other line as it was, or else changes nothing.
 
 Only tested:
 - Reading the file, the offsets that a zone's name or yearly rules give, and the moment at which a `change` takes effect. Generated files are compared minute by minute with a separate slow model, which has its own calendar and the rules of twelve named zones. They have yearly rules, changes, each kind of holiday, split days and sleep that differs by day.
 - The same files are followed through to the window, the call, who takes it and who could sit out, in a model that looks 15 days ahead.
-- That `r` writes the takers' lines so that they read back, and that `u` is given the lines that `r` added. Three copies of the program take generated turns at that, among edits to the file.
-- That a save reaches the disk whole, including two copies at once, a full disk and a power cut. An editor's save in the instant before ours would be lost, since editors don't wait their turn.
-- Taking up edits to the file, the screen and the keys.
+- That `r` writes the takers' lines so that they read back, and that `u` is given the lines that `r` added. Three copies of the program take generated turns at that, among edits to the file. That `u` leaves a line that somebody else wrote is tried with every order of three moves by two copies and an editor.
+- That a save reaches the disk whole, including two copies at once, a full disk and a power cut. Each call to the disk is failed in turn, and the notice has to match the file. An editor's save in the instant before ours would be lost, since editors don't wait their turn.
+- Taking up edits to the file, reading the clock, the screen and the keys.
 
 Checked on every save: the changed file has to be valid, or it isn't written.
 
-The search runs when the selection changes, and once a minute. For an hour's call it takes up to about 0.1 s with 20 people selected, and 1 s with 200. Longer calls take longer.
+The search runs when the selection or the length changes, and once a minute, and the screen waits for it. For an hour's call it takes about 0.1 s with 20 people selected, and 1 s with 200. With 200, a one-minute call takes about 3 s and a ten-hour one 5 s. Hundreds of holiday lines make it a few times slower.

@@ -24,7 +24,7 @@ pub fn took_last(people: [Person]) -> List<Bool> {
   people.map(member => member.last_turn is some(turn) and turn.start == last)
 }
 
-// Just one early or late call is more recent than theirs, however many people shared it.
+// Only those who took the last call have a more recent one than theirs. They may have several.
 spec fn took_the_call_before(member: Person, people: [Person]) -> Bool {
   member.last_turn is some(own)
     and not took_the_last_call(member, people)
@@ -41,7 +41,8 @@ pub spec fn weight_of(member: Person, people: [Person]) -> Int {
 }
 
 // How heavily each person's awkwardness counts: four times for whoever took the last early or late
-// call, and twice for whoever took the one before, so that the turn goes round a larger group.
+// call, and twice for whoever else took one most recently, so that the turn goes round a larger
+// group.
 pub fn weights(people: [Person]) -> List<Int> {
   claim result.size == people.size
   claim every index, member in people { result[index] == weight_of(member, people) }
