@@ -128,7 +128,7 @@ pub fn make(people: [Person], now: Minute, length: Length, horizon: Int = year) 
       and earliest is some(opening)
       and not (result.window is some(found) and found.start < opening + week))
 
-  // So people who could talk at all are never left with nothing.
+  // So people who could start a call on a quarter of an hour are never left with nothing.
   claim every start in now + 1..=now + horizon - length {
     if people.size >= 2 and start % 15 == 0 and can_attend(people, start, start + length) {
       result.window is not none or result.call is not none

@@ -266,6 +266,7 @@ fn each_move() -> Move {
 }
 
 test "undo only ever removes rows that the same copy wrote" {
+  run_as_written()  // Shorter tests run the same code on damaged files.
   set_time_limit(120s)
   var copies = [open_pair(), open_pair()]
 
