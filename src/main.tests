@@ -117,6 +117,15 @@ test "a recorded call passes the turn on, even after a restart" with scenarios {
   })
 }
 
+test "a call that's just been recorded counts, even if it follows a long holiday" with scenarios {
+  scenarios.run(main, autostart: false, () => {
+    write_file("team.txt", example_team)
+    program = start_at("2027-02-15T00:00:00Z")
+    press(program, "jj jjj ", "Mon 1 Mar 08:30 UTC, for 1h")
+    press(program, "r", "Mon 1 Mar 21:00 UTC, for 1h")
+  })
+}
+
 test "a turn that two people shared doesn't make next week's call later" with scenarios {
   scenarios.run(main, autostart: false, () => {
     write_file("team.txt", example_team)

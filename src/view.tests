@@ -89,6 +89,46 @@ test "the last turn is above the suggested call, and not between it and its time
     """)
 }
 
+// The screen with Maya and Priya selected, as Monday 11 January 2027 begins. Their first possible
+// call is at 01:30 UTC.
+fn pair_screen(calls: [Str], size: (Int, Int) = (80, 24)) -> Text {
+  screen("2027-01-11 00:00", " jjjj ", size, calls.join("\n"))
+}
+
+const priyas_turn = "call 2027-01-08 17:00 UTC late for Priya"
+
+test "a call that's weeks away doesn't count as the last one" {
+  shown = pair_screen([priyas_turn, "call 2027-03-02 04:30 UTC late for Maya"])
+  expect has_row(shown, ["Least awkward call", "Tue 12 Jan 04:30 UTC"])
+  expect shown.contains("Maya Mon 20:30-21:30 (4h 30m late)")
+  expect has_row(shown, ["Agreed call", "Tue 2 Mar 04:30 UTC: Maya (late)"])
+}
+
+test "a call that doesn't count yet doesn't hide one that does" {
+  shown = pair_screen([
+    "call 2027-01-05 04:30 UTC late for Maya",
+    "call 2027-03-02 04:30 UTC late for Maya",
+    "call 2027-03-08 17:00 UTC late for Priya",
+  ])
+  expect has_row(shown, ["Least awkward call", "Mon 11 Jan 17:00 UTC"])
+  expect has_row(shown, ["Agreed call", "Tue 2 Mar 04:30 UTC: Maya (late)"])
+}
+
+test "tomorrow's agreed call is shown, and not the one in March" {
+  shown = pair_screen([
+    "call 2027-01-12 04:30 UTC late for Maya",
+    "call 2027-03-01 17:00 UTC late for Priya",
+  ])
+  expect has_row(shown, ["Agreed call", "Tue 12 Jan 04:30 UTC: Maya (late)"])
+  expect has_row(shown, ["Least awkward call", "Mon 11 Jan 17:00 UTC"])
+}
+
+test "a call counts until a week after the first possible one" {
+  (start, suggested) = each(("01:29", "Mon 11 Jan 17:00 UTC"), ("01:30", "Tue 12 Jan 04:30 UTC"))
+  shown = pair_screen([priyas_turn, "call 2027-01-18 {start} UTC late for Maya"])
+  expect has_row(shown, ["Least awkward call", suggested])
+}
+
 // Somebody to select from the example team, and their turn, which may be past or still to come.
 data Pick { position: Int where 0 <= it < 6, turn_in_hours: i8? }
 
