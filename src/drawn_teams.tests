@@ -112,7 +112,8 @@ pub data DrawnPerson {
   minute_of_week: List<Int>,
   // This has one for each minute of their week.
   is_work: List<Bool>,
-  last_call: Int?,
+  // When each of their recorded calls starts, in any order.
+  calls: List<Int>,
 }
 
 pub data DrawnTeam { text: Text, people: List<DrawnPerson> }
@@ -129,8 +130,9 @@ pub fn draw_team(edit rng: Rng, period: Period) -> DrawnTeam {
       for hours in work { text += "work {hours.text}\n" }
       for hours in sleep { text += "sleep {hours.text}\n" }
 
-      // With so few times, calls are often shared. The last of them is still to come.
-      calls = List.filled_by(rng.below(3), _ => period.start + (1 - rng.below(4)) * 5000)
+      // With so few times, calls are often shared. Some are still to come, in the first week or
+      // after it.
+      calls = List.filled_by(rng.below(4), _ => period.start + rng.between(-2, 4) * 5000)
       for at in calls {
         text += "call {day_of(at).text()} {time_text(at % 1440)} UTC late for {name}\n"
       }
@@ -144,7 +146,7 @@ pub fn draw_team(edit rng: Rng, period: Period) -> DrawnTeam {
         if is_work[minute_of_week[at]] { Doing.working } else { Doing.off }
       })
 
-      people.push(DrawnPerson { name, doing, minute_of_week, is_work, last_call: calls.max() })
+      people.push(DrawnPerson { name, doing, minute_of_week, is_work, calls })
     }
   }
 

@@ -1,5 +1,5 @@
 import random
-import ./drawn_places { Period, draw_period }
+import ./drawn_places { Period, day_of, draw_period, time_text }
 import ./drawn_teams { Doing, DrawnPerson, draw_team }
 import ./helpers { date, example_team, office_worker, utc }
 import ./team_file
@@ -91,6 +91,8 @@ data Colleague {
   sleep_minutes: Int where 1 <= it <= 480,
   holiday: Int where 0 <= it <= 20,
   last_call_hour: Int where 0 <= it <= 3,  // 0 is never.
+  // They may also have agreed to a call, at the start of this day.
+  agreed_day: Int where 0 <= it <= 14,     // 0 is never.
 }
 
 fn clock_text(minutes: Int) -> Text { "{minutes / 60 % 24}:{(minutes % 60).zero_pad(2)}" }
@@ -110,6 +112,12 @@ fn Colleague.file_text(self, name: Str) -> Text {
     ""
   }
 
+  agreed_call = if @agreed_day > 0 {
+    "call 1970-01-{(5 + @agreed_day).zero_pad(2)} 00:00 UTC late for {name}"
+  } else {
+    ""
+  }
+
   """
     place {name}
     clock {offset_text(@offset_quarters * 15)}
@@ -120,6 +128,7 @@ fn Colleague.file_text(self, name: Str) -> Text {
     sleep {clock_text(@bedtime())}-{clock_text(@bedtime() + @sleep_minutes)}
     holiday 1970-01-{(5 + @holiday).zero_pad(2)}
     {call}
+    {agreed_call}
     """
 }
 
@@ -142,9 +151,11 @@ fn Colleague.drawn(self, take name: Text) -> DrawnPerson {
     if is_work[wall.floor_mod(10_080)] { Doing.working } else { Doing.off }
   })
 
-  last_call: Int? = if @last_call_hour > 0 { @last_call_hour * 60 } else { none }
+  var calls = List<Int>()
+  if @last_call_hour > 0 { calls.push(@last_call_hour * 60) }
+  if @agreed_day > 0 { calls.push(monday + @agreed_day * 1440) }
   minute_of_week = walls.map(wall => wall.floor_mod(10_080))
-  DrawnPerson { name, doing, minute_of_week, is_work, last_call }
+  DrawnPerson { name, doing, minute_of_week, is_work, calls }
 }
 
 // For each minute of the week, how far it is to work, going forward if `direction` is 1 or else
@@ -175,12 +186,15 @@ data ModelCall { start: Int, own: List<Int> }
 // `calls` are in order of time, and `min_by` keeps the first of a tie.
 fn model_choice(team: [DrawnPerson], calls: [ModelCall]) -> ModelCall? {
   plain = try calls.min_by(call => call.own.sum())
+
+  // Somebody's turn is their latest call that starts before the searched week ends.
+  last_calls = team.map(member => member.calls.filter(at => at < calls[0].start + 10_080).max())
   var totals = List<(Int, ModelCall)>()
   for call in calls {
     var total = 0, keeps_promise = true
-    for index, member in team {
-      later_calls = member.last_call.map(own => {
-        Set.of(team.filter_map(other => other.last_call).filter(at => at > own)).size
+    for index, last_call in last_calls {
+      later_calls = last_call.map(own => {
+        Set.of(last_calls.filter_map(other => other).filter(at => at > own)).size
       })
 
       weight = if later_calls == 0 { 4 } else if later_calls == 1 { 2 } else { 1 }
@@ -303,6 +317,23 @@ test "drawn teams get windows, calls and neither" {
   expect plans.count(each => each.window is not none) >= 5
   expect plans.count(each => each.call is not none) >= 5
   expect plans.any(each => not each.could_sit_out.is_empty())
+}
+
+test "calls after the searched week never change the plan" (seed: u32) {
+  set_time_limit(120s)
+  var rng = random.new(seed)
+  period = draw_period(edit rng, days: 15)
+  var text = draw_team(edit rng, period).text
+  people = team_file.parse(text).people
+  first = suggestion.first_possible(people, period.start + 1, period.end(), 30) else return
+  for member in people {
+    if rng.below(2) == 0 { continue }
+    at = first + week + [0, 1, rng.below(100 * day)][rng.below(3)]
+    text += "call {day_of(at).text()} {time_text(at % day)} UTC early for {member.name}\n"
+  }
+
+  expect make(team_file.parse(text).people, period.start, 30, period.minutes)
+    == make(people, period.start, 30, period.minutes)
 }
 
 // Plans for these people with their turns and without, and compares the two for each last taker.

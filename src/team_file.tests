@@ -130,7 +130,7 @@ test "in every minute, everyone is doing what their file says" (seed: u32) {
   drawn = draw_team(edit rng, period)
   people = parse(drawn.text).people
   expect people.map(member => (member.name, member.last_turn?.start))
-    == drawn.people.map(member => (member.name, member.last_call))
+    == drawn.people.map(member => (member.name, member.calls.max()))
   for index, member in people {
     for minute, doing in drawn.people[index].doing {
       expect member.activity(period.start + minute).name == doing.name

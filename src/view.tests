@@ -1,7 +1,9 @@
 import ./helpers { example_team, utc }
 import ./team_file
 import ./clocks
-import ./person { Turn }
+import ./call_log
+import ./person { Side, Turn }
+import ./turns { Taker }
 
 // Returns the example team's screen at this time in UTC, after these keys are typed. `calls` has
 // lines to add to the team file.
@@ -127,6 +129,41 @@ test "a call counts until a week after the first possible one" {
   (start, suggested) = each(("01:29", "Mon 11 Jan 17:00 UTC"), ("01:30", "Tue 12 Jan 04:30 UTC"))
   shown = pair_screen([priyas_turn, "call 2027-01-18 {start} UTC late for Maya"])
   expect has_row(shown, ["Least awkward call", suggested])
+}
+
+// A recorded call of Maya's, Oliver's or Priya's. With so few times, they're often shared.
+data Entry { person: Int where 0 <= it < 3, nth: Int where -3 <= it <= 4, side: Side }
+
+type Entries = List<Entry> where it.size <= 8
+
+fn Entry.name(self) -> Text { Text(["Maya", "Oliver", "Priya"][@person]) }
+
+fn Entry.start(self) -> Int { utc("2027-01-11 00:00") + @nth * 4 * clocks.day }
+
+fn Entry.line(self) -> Text {
+  call_log.line(Taker { name: @name(), turn: Turn { start: @start(), side: @side } })
+}
+
+test "the soonest call to come of those selected is shown, or else their last" (entries: Entries) {
+  set_time_limit(120s)
+  shown = pair_screen([entries.map(entry => entry.line()).join("\n")])
+  theirs = entries.filter(entry => entry.name() != "Oliver").sorted_by(entry => entry.nth)
+  chosen = theirs.first_where(entry => entry.nth > 0) else theirs.last() else {
+    expect not shown.contains("Agreed call") and not shown.contains("Last turn")
+    return
+  }
+
+  takers = ["Maya", "Priya"].filter_map(name => {
+    own = try theirs.last_where(entry => entry.name() == name and entry.nth == chosen.nth)
+    "{name} ({own.side.name})"
+  })
+
+  (names, when) = (takers.join(", "), wording.utc_time(chosen.start()))
+  if chosen.nth > 0 {
+    expect shown.contains("Agreed call in {4 * chosen.nth}d 0:00:00 · {when}: {names}\n")
+  } else {
+    expect shown.contains("Last turn: {names}, {when}\n")
+  }
 }
 
 // Somebody to select from the example team, and their turn, which may be past or still to come.
