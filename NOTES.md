@@ -1,23 +1,23 @@
 # Notes
 
 ## Open questions for the owner
-1. **Should a call that's still to come count as the last one?** It does. If Maya has agreed to a late call in March, Priya is given the late one every time until then, even the day after taking one. `r` under `--at` can write such a line too. Only that latest call is shown as agreed, even if another is sooner. The alternative is to count only calls up to the week that's being planned.
-2. **Should a `sleep` line that misses some nights be refused?** It's accepted. With `sleep Mon-Fri 23:00-06:30`, Maya can be offered 02:30 on Monday, since Sunday night isn't listed. The alternative is to ask for some sleep on every day.
-3. **Should work that a holiday cancels count as near?** It does. 22:00 on the Sunday before Oliver's holiday scores as "10h 30m early", and can beat a call on Friday. The alternative is to measure from hours that are really worked.
-4. **May a call start off a quarter of an hour, if nothing else fits?** It can't, so people who are both awake just from 07:10 to 08:10 aren't offered that hour.
-5. **Should `clock EST` be refused?** It's a real tz name with no summer time, so it's an hour out for New York from March to November. The same goes for `MST` and Denver.
-6. **May `r` add a mark to its lines?** Without one, `u` can still remove a colleague's line, if mine was deleted and theirs written between two of my reads of the file. Those are two seconds apart, unless the program is suspended.
-7. **Is it enough that editors don't wait their turn?** A save from one in the instant before `r` or `u` saves is lost. The alternative is to keep calls in a file of their own.
-8. **How large can a team be?** The screen waits for each search, which takes seconds with hundreds selected (README.md has the times). The alternative is to search in the background.
+1. **Should a `sleep` line that misses some nights be refused?** It's accepted. With `sleep Mon-Fri 23:00-06:30`, Maya can be offered 02:30 on Monday, since Sunday night isn't listed. The alternative is to ask for some sleep on every day.
+2. **Should work that a holiday cancels count as near?** It does. 22:00 on the Sunday before Oliver's holiday scores as "10h 30m early", and can beat a call on Friday. The alternative is to measure from hours that are really worked.
+3. **May a call start off a quarter of an hour, if nothing else fits?** It can't, so people who are both awake just from 07:10 to 08:10 aren't offered that hour.
+4. **Should `clock EST` be refused?** It's a real tz name with no summer time, so it's an hour out for New York from March to November. The same goes for `MST` and Denver.
+5. **May `r` add a mark to its lines?** Without one, `u` can still remove a colleague's line, if mine was deleted and theirs written between two of my reads of the file. Those are two seconds apart, unless the program is suspended.
+6. **Is it enough that editors don't wait their turn?** A save from one in the instant before `r` or `u` saves is lost. The alternative is to keep calls in a file of their own.
+7. **How large can a team be?** The screen waits for each search, which takes seconds with hundreds selected (README.md has the times). The alternative is to search in the background.
 
 ## Rules that must always hold
 1. A shared window lies entirely within every selected person's working hours on their own local date, and never on one of their holidays.
 2. The window that's shown is the next one that's long enough. None is missed.
 3. A suggested call never touches anyone's protected sleeping hours or holiday.
 4. Each place's clocks change at that place's own moment, and move nobody else's.
-5. Having taken the last early or late call never makes my next one worse than if nobody had taken one, whoever shared that turn with me and whoever took the calls before it.
+5. Having taken the last early or late call that counts never makes my next one worse than if nobody had taken one, whoever shared that turn with me and whoever took the calls before it.
 6. The suggested call is the least awkward of those that keep rules 3 and 5.
 7. Recording a call, or undoing that, never loses or changes anything else in our file.
+8. A recorded call that starts after the week being searched never changes which call is suggested.
 
 ## Other rules
 - We look a year ahead for a shared window. A call is suggested as well if there's no window in the first week in which a call is possible at all.
@@ -31,7 +31,8 @@
 - A window that's already open is shown for as long as enough of it is left, counting the present minute.
 - If nothing is suggested, the screen names each person without whom the rest, at least two, could talk within a week.
 - The line of local times comes straight after the line of the call or window that it describes. "Agreed call" or "Last turn" goes above "Least awkward call".
-- The last call is the one with the latest date, even if it's still to come or was with other people.
+- My turn is my latest call that counts, even if it's still to come or was with other people.
+- "Agreed call" and "Last turn" are only shown along with a suggested call. A call stops being agreed, and becomes a past turn, in the minute that it starts.
 - A file is refused if somebody's work and sleep overlap, a name is used twice (ignoring case), or a `call` line names nobody in it.
 - If the file becomes unusable while the program runs, the last good team stays on the screen with a warning. A pipe is only read once, and gets that warning too.
 - `r` never adds a line that the file already has, even if another copy of the program has only just added it.

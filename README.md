@@ -84,7 +84,9 @@ Only the nights that `sleep` lists are protected, by the day on which they start
 
 A call is suggested to two or more people if there's no shared window in the first week in which everyone could attend one. It starts on a quarter of an hour, and never touches anyone's sleep or holiday. Each minute outside somebody's working hours scores 60, plus its distance in minutes from the nearest of them in their usual week, even if those fall on a holiday.
 
-The *plain call* is the one with the lowest total score, and then the earliest. It's what is suggested if no call has ever been recorded. Otherwise a call is only considered if each person who took the group's last early or late call scores no more in it than in the plain call. Their scores then count four times, and those of whoever else took one most recently count twice. The lowest total wins, and then the earliest.
+A recorded call counts as a turn if it starts before that week ends, which is seven days after the first possible call. So one that `r` has just recorded counts, and one that's agreed for next month doesn't yet. Each person's turn is their latest call that counts. "Agreed call" shows the soonest recorded call still to come of anyone selected, whether or not it counts. If there's none, "Last turn" shows the latest.
+
+The *plain call* is the one with the lowest total score, and then the earliest. It's what is suggested if no recorded call counts. Otherwise a call is only considered if each person who took the group's last early or late call scores no more in it than in the plain call. Their scores then count four times, and those of whoever else took one most recently count twice. The lowest total wins, and then the earliest.
 
 ## What's proved, and what's tested
 
@@ -97,10 +99,12 @@ Proved:
 - A call is suggested just when two or more people are selected, one is possible within that year, and no window starts before the end of the first week in which one is. So people who could start a call on a quarter of an hour are always offered something.
 - No minute of a suggested call is in anyone's sleeping hours or on their holiday, and no window would come as soon.
 - Scores, weights and the plain call are as described above, and turns don't affect anyone's score.
-- Nobody who took the group's last call, alone or with others, scores more in the suggested call than in the plain call.
+- Each person's turn is their latest call that starts before the searched week ends.
+- Nobody who took the group's last call that counts, alone or with others, scores more in the suggested call than in the plain call.
 - No possible call in that week that keeps that promise has a lower weighted total than the suggested one, or the same total and an earlier start.
 - If three or more people are offered nothing, those named to sit out are just those who'd be the only one asleep or on holiday in some call in the next week.
 - Those who take a call are just those whom it's hardest on, if it goes outside their hours. It's early or late as their furthest minute from work is.
+- The time that's found for "Agreed call" is the soonest that's still to come of the selected people's calls.
 - The plan is for just the selected people, and is never left over from an earlier minute, selection, length or team than the screen shows.
 - Only recording and undoing change the file. Recording saves all that it finds there, followed by those of the call's lines that it lacks. It ends the last line first, if that has no ending. Undoing removes one copy of each of the call's lines, and keeps every other line as it was, or else changes nothing.
 

@@ -6,7 +6,7 @@ test "a recorded call reads back" {
   turn = Turn { start: utc("2027-01-07 04:30"), side: :late }
   contents = add(example_team.trim(), [line(Taker { name: "João", turn })])
   expect contents.ends_with("\ncall 2027-01-07 04:30 UTC late for João\n")
-  expect team_file.parse(contents).people[1].last_turn == turn
+  expect team_file.parse(contents).people[1].turns == [turn]
 }
 
 test "removing calls keeps what came before them and after" (before: Text, after: Text) {
@@ -38,6 +38,6 @@ test "a call reads back for anyone that a file can name, in any year" (
   turn = Turn { start: new_year + Int(minutes) % (365 * clocks.day), side }
   lines = [line(Taker { name: team_file.parse(contents).people[0].name, turn })]
   recorded = add(contents, lines)
-  expect team_file.parse(recorded).people[0].last_turn == turn
+  expect team_file.parse(recorded).people[0].turns == [turn]
   expect remove(recorded, lines) == "{contents}\n"
 }

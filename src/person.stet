@@ -45,7 +45,8 @@ pub data Person {
   work: List<Span>,
   sleep: List<Span>,
   holidays: List<Holiday> = [],
-  last_turn: Turn? = none,
+  // All their recorded calls, in the order of the file.
+  turns: List<Turn> = [],
 }
 
 pub type Activity = working | off | on_holiday | asleep
@@ -96,4 +97,23 @@ pub fn Person.minutes_until_change(self, now: Minute, limit: Int) -> Int? {
   }
 
   none
+}
+
+// When their latest call starts, of those that start before `end`.
+pub fn Person.last_turn_before(self, end: Minute) -> Minute? {
+  claim if result is some(last) {
+    last < end and any turn in @turns { turn.start == last }
+  }
+
+  // A later call hides none of them.
+  claim every turn in @turns {
+    if turn.start < end { result is some(last) and turn.start <= last }
+  }
+
+  @turns.map(turn => turn.start).filter(start => start < end).max()
+}
+
+// If the file has it as both early and late, the later line wins.
+pub fn Person.turn_at(self, start: Minute) -> Turn? {
+  @turns.last_where(turn => turn.start == start)
 }

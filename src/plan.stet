@@ -33,49 +33,49 @@ spec fn plain_start(people: [Person], now: Minute, length: Length, horizon: Int)
   suggestion.plain_call(first_week_of_calls(people, now, length, horizon))?.start
 }
 
-// Whether nobody who took the last call scores more than they do in the plain call.
-spec fn keeps_promise(people: [Person], call: Call, plain: Call) -> Bool {
+// Whether nobody who took the last call before `end` scores more than they do in the plain call.
+spec fn keeps_promise(people: [Person], end: Minute, call: Call, plain: Call) -> Bool {
   every index, member in people {
-    if turns.took_the_last_call(member, people) { call.scores[index] <= plain.scores[index] }
+    if turns.took_the_last_call(member, people, end) { call.scores[index] <= plain.scores[index] }
   }
 }
 
-spec fn total(people: [Person], call: Call) -> Int {
+spec fn total(people: [Person], end: Minute, call: Call) -> Int {
   range_list(0, people.size)
-    .sum(index => turns.weight_of(people[index], people) * call.scores[index])
+    .sum(index => turns.weight_of(people[index], people, end) * call.scores[index])
 }
 
 // No call that keeps the promise has a lower total, or the same total and an earlier start.
-spec fn is_least_awkward(people: [Person], calls: [Call], start: Minute) -> Bool {
+spec fn is_least_awkward(people: [Person], end: Minute, calls: [Call], start: Minute) -> Bool {
   suggestion.plain_call(calls) is some(plain) and any chosen in calls {
-    chosen.start == start and keeps_promise(people, chosen, plain) and every other in calls {
-      if keeps_promise(people, other, plain) {
-        (total(people, chosen), chosen.start) <= (total(people, other), other.start)
+    chosen.start == start and keeps_promise(people, end, chosen, plain) and every other in calls {
+      if keeps_promise(people, end, other, plain) {
+        (total(people, end, chosen), chosen.start) <= (total(people, end, other), other.start)
       }
     }
   }
 }
 
-// Returns the start of the one to suggest, considering whose turn it is.
-fn choose(people: [Person], calls: [Call]) -> Minute? {
+// Returns the start of the one to suggest, considering the turns that start before `end`.
+fn choose(people: [Person], end: Minute, calls: [Call]) -> Minute? {
   require every call in calls { call.scores.size == people.size }
 
   claim match result {
-    some(start) => is_least_awkward(people, calls, start)
+    some(start) => is_least_awkward(people, end, calls, start)
     none => calls.is_empty()
   }
 
-  claim if every member in people { member.last_turn is none } {
+  claim if every member in people { member.last_turn_before(end) is none } {
     result == suggestion.plain_call(calls)?.start
   }
 
-  weights = turns.weights(people)
-  prove every call in calls { total(people, call) == call.weighted_total(weights) }
-  prove if every member in people { member.last_turn is none } {
+  weights = turns.weights(people, end)
+  prove every call in calls { total(people, end, call) == call.weighted_total(weights) }
+  prove if every member in people { member.last_turn_before(end) is none } {
     every call in calls { call.weighted_total(weights) == call.scores.sum() }
   }
 
-  suggestion.least_awkward(calls, weights, turns.took_last(people))?.start
+  suggestion.least_awkward(calls, weights, turns.took_last(people, end))?.start
 }
 
 pub fn make(people: [Person], now: Minute, length: Length, horizon: Int = year) -> Plan {
@@ -107,22 +107,26 @@ pub fn make(people: [Person], now: Minute, length: Length, horizon: Int = year) 
   claim if result.call is not none { people.size >= 2 }
   claim if not result.could_sit_out.is_empty() { people.size >= 3 }
 
+  // The week that's searched starts here, and recorded calls count if they start before it ends.
+  spec earliest = suggestion.first_possible(people, now + 1, now + horizon, length)
+
   // Having taken the last call never makes anyone's next one worse than if nobody had taken one.
   claim if result.call is some(call) {
-    plain_start(people, now, length, horizon) is some(plain) and every member in people {
-      if turns.took_the_last_call(member, people) {
-        awkwardness(member, call.start, length) <= awkwardness(member, plain, length)
+    earliest is some(opening)
+      and plain_start(people, now, length, horizon) is some(plain)
+      and every member in people {
+        if turns.took_the_last_call(member, people, opening + week) {
+          awkwardness(member, call.start, length) <= awkwardness(member, plain, length)
+        }
       }
-    }
   }
 
   // The plain call really is what they get if nobody has taken one.
-  claim if result.call is some(call) and every member in people { member.last_turn is none } {
+  claim if result.call is some(call) and every member in people { member.turns.is_empty() } {
     call.start == plain_start(people, now, length, horizon)
   }
 
   // A call is suggested just when one is possible, and there's no window in that first week.
-  spec earliest = suggestion.first_possible(people, now + 1, now + horizon, length)
   claim (result.call is not none)
     == (people.size >= 2
       and earliest is some(opening)
@@ -140,14 +144,20 @@ pub fn make(people: [Person], now: Minute, length: Length, horizon: Int = year) 
     every start in now..=call.start { not is_shared(people, start, start + length) }
   }
 
-  // The call is on a quarter of an hour in that week.
+  // The call is on a quarter of an hour in that week, so it counts as soon as it's recorded.
   claim if result.call is some(call) {
     earliest is some(opening) and call.start % 15 == 0 and call.start < opening + week
   }
 
   // It's the least awkward of that week's possible calls.
   claim if result.call is some(call) {
-    is_least_awkward(people, first_week_of_calls(people, now, length, horizon), call.start)
+    earliest is some(opening)
+      and is_least_awkward(
+        people,
+        opening + week,
+        first_week_of_calls(people, now, length, horizon),
+        call.start,
+      )
   }
 
   // If a group is offered nothing, it's told just who alone stands in the way of a call this week.
@@ -174,6 +184,6 @@ pub fn make(people: [Person], now: Minute, length: Length, horizon: Int = year) 
 
   calls = suggestion.possible_calls(people, first, before, length)
   prove not calls.is_empty()  // Claims say nothing of a call that panics, so rule that one out.
-  start = choose(people, calls) else panic("a call is possible at `first`")
+  start = choose(people, first + week, calls) else panic("a call is possible at `first`")
   Plan { window: shared_time, call: Window { start, end: start + length } }
 }

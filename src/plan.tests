@@ -338,11 +338,14 @@ test "calls after the searched week never change the plan" (seed: u32) {
 
 // Plans for these people with their turns and without, and compares the two for each last taker.
 fn expect_no_turn_backfires(people: [Person], now: Minute, length: Length) {
-  without_turns = people.map(member => Person { ..member, last_turn: none })
+  without_turns = people.map(member => Person { ..member, turns: [] })
   plain = make(without_turns, now, length, model_horizon).call else return
   call = make(people, now, length, model_horizon).call else panic("the call has gone")
-  last = people.filter_map(member => member.last_turn?.start).max() else return
-  for member in people.filter(member => member.last_turn?.start == last) {
+  first = suggestion.first_possible(people, now + 1, now + model_horizon, length)
+    else panic("there was a call")
+  starts = people.flat_map(member => member.turns.map(turn => turn.start))
+  last = starts.filter(start => start < first + week).max() else return
+  for member in people.filter(member => member.turns.any(turn => turn.start == last)) {
     expect awkwardness(member, call.start, length) <= awkwardness(member, plain.start, length)
   }
 }
@@ -358,7 +361,7 @@ test "taking the last call never makes somebody's next one worse" (
   expect_no_turn_backfires(people, monday, 30)
 
   // Nor does it if they're the only one who has ever taken a call.
-  for edit member in people { member.last_turn = none }
-  people[0].last_turn = person.Turn { start: 0, side: :late }
+  for edit member in people { member.turns.clear() }
+  people[0].turns.push(person.Turn { start: 0, side: :late })
   expect_no_turn_backfires(people, monday, 30)
 }

@@ -212,8 +212,8 @@ pub fn awkwardness(member: Person, start: Minute, length: Int) -> Int {
 }
 
 // Turns change neither which calls are possible nor how they score, so the plain call ignores them.
-pub proof fn turns_are_ignored(member: Person, turn: person.Turn?, at: Minute, length: Size) {
-  spec other = Person { ..member, last_turn: turn }
+pub proof fn turns_are_ignored(member: Person, turns: List<person.Turn>, at: Minute, length: Size) {
+  spec other = Person { ..member, turns }
   claim other.activity(at) == member.activity(at)
   claim awkwardness(other, at, length) == awkwardness(member, at, length)
 }

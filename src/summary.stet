@@ -57,7 +57,7 @@ fn local_hours(member: Person, stretch: Window) -> Text {
 
 fn show_call(state: App, people: [Person], call: Window) {
   // This is about another call, so it mustn't come between the suggestion and its local times.
-  if turns.latest(people) is some(start) { ui.label(last_turn_line(state, people, start)) }
+  if turn_line(state, people) is some(line) { ui.label(line) }
 
   when = "{wording.utc_time(call.start)}, for {wording.length(state.length)}"
   ui.text("Least awkward call in {countdown(state, call.start)} · {when}", style: awkward)
@@ -76,16 +76,19 @@ fn show_call(state: App, people: [Person], call: Window) {
   ui.text(entries.map(entry => entry.1).join(", "))
 }
 
-fn last_turn_line(state: App, people: [Person], start: Minute) -> Text {
-  names = people
-    .filter_map(member => {
-      turn = try member.last_turn
-      if turn.start == start { "{member.name} ({turn.side.name})" } else { none }
-    })
-    .join(", ")
-  if start > state.minute() {
-    "Agreed call in {countdown(state, start)} · {wording.utc_time(start)}: {names}"
-  } else {
-    "Last turn: {names}, {wording.utc_time(start)}"
+// The soonest recorded call that's still to come, or else the last.
+fn turn_line(state: App, people: [Person]) -> Text? {
+  if turns.next_agreed(people, state.minute()) is some(start) {
+    when = "{countdown(state, start)} · {wording.utc_time(start)}"
+    return "Agreed call in {when}: {taker_names(people, start)}"
   }
+
+  start = try turns.latest(people, end: state.minute() + 1)
+  "Last turn: {taker_names(people, start)}, {wording.utc_time(start)}"
+}
+
+fn taker_names(people: [Person], start: Minute) -> Text {
+  people
+    .filter_map(member => member.turn_at(start).map(turn => "{member.name} ({turn.side.name})"))
+    .join(", ")
 }

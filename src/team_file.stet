@@ -177,11 +177,9 @@ fn read_spans(line: Line, apart_from: [Span]) -> List<Span> {
   spans
 }
 
-// Only each person's latest call matters, wherever it is in the file.
 fn read_call(line: Line, edit people: Map<Text, Person>) {
   (name, turn) = line.blame(() => notation.turn(line.value))
   edit member =
     people.get(unicode.name_key(name)) else fail line.invalid("there's no person called \"{name}\"")
-  if member.last_turn is some(known) and known.start > turn.start { return }
-  member.last_turn = turn
+  member.turns.push(turn)
 }

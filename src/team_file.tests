@@ -82,7 +82,9 @@ test "a person's last call is the latest, whatever order they're written in" {
     {valid}
     call 2026-12-01 10:00 UTC early for Ana Lima
     """)
-  expect team.people[0].last_turn == person.Turn { start: utc("2027-01-05 21:00"), side: :late }
+  (ana, latest) = (team.people[0], utc("2027-01-05 21:00"))
+  expect ana.last_turn_before(latest + 1) == latest and ana.turn_at(latest)?.side == :late
+  expect ana.last_turn_before(latest) == utc("2026-12-01 10:00")
 }
 
 test "a call has to name somebody in the team" {
@@ -129,8 +131,8 @@ test "in every minute, everyone is doing what their file says" (seed: u32) {
   period = draw_period(edit rng, days: 10)
   drawn = draw_team(edit rng, period)
   people = parse(drawn.text).people
-  expect people.map(member => (member.name, member.last_turn?.start))
-    == drawn.people.map(member => (member.name, member.calls.max()))
+  expect people.map(member => (member.name, member.turns.map(turn => turn.start)))
+    == drawn.people.map(member => (member.name, member.calls))
   for index, member in people {
     for minute, doing in drawn.people[index].doing {
       expect member.activity(period.start + minute).name == doing.name

@@ -1,57 +1,76 @@
-// Takes turns at early and late calls.
+// Takes turns at early and late calls. Only the calls that start before `end` count as turns.
 import ./clocks { Minute }
 import ./person { Person, Turn }
 import ./suggestion
 
-// When the most recent early or late call of any of these people is, leaving out `except`.
-pub fn latest(people: [Person], except: Minute? = none) -> Minute? {
-  people.filter_map(member => member.last_turn?.start).filter(start => start != except).max()
+// When the most recent turn of any of these people is, leaving out `except`.
+pub fn latest(people: [Person], end: Minute, except: Minute? = none) -> Minute? {
+  people.filter_map(member => member.last_turn_before(end)).filter(start => start != except).max()
 }
 
-// Nobody has a more recent early or late call than theirs, though others may have shared it.
-pub spec fn took_the_last_call(member: Person, people: [Person]) -> Bool {
-  member.last_turn is some(own) and every other in people {
-    if other.last_turn is some(theirs) { theirs.start <= own.start }
+// When the soonest call that any of these people has agreed to starts, however far off that is.
+pub fn next_agreed(people: [Person], now: Minute) -> Minute? {
+  claim if result is some(next) {
+    now < next and any member in people {
+      any turn in member.turns { turn.start == next }
+    }
+  }
+
+  claim every member in people {
+    every turn in member.turns {
+      if now < turn.start { result is some(next) and next <= turn.start }
+    }
+  }
+
+  people
+    .filter_map(member => member.turns.map(turn => turn.start).filter(start => now < start).min())
+    .min()
+}
+
+// Nobody has a more recent turn than theirs, though others may have shared it.
+pub spec fn took_the_last_call(member: Person, people: [Person], end: Minute) -> Bool {
+  member.last_turn_before(end) is some(own) and every other in people {
+    if other.last_turn_before(end) is some(theirs) { theirs <= own }
   }
 }
 
 // Whether each person took the last early or late call.
-pub fn took_last(people: [Person]) -> List<Bool> {
+pub fn took_last(people: [Person], end: Minute) -> List<Bool> {
   claim result.size == people.size
-  claim every index, member in people { result[index] == took_the_last_call(member, people) }
+  claim every index, member in people { result[index] == took_the_last_call(member, people, end) }
 
-  last = latest(people)
-  people.map(member => member.last_turn is some(turn) and turn.start == last)
+  last = latest(people, end)
+  people.map(member => member.last_turn_before(end) is some(start) and start == last)
 }
 
 // Only those who took the last call have a more recent one than theirs. They may have several.
-spec fn took_the_call_before(member: Person, people: [Person]) -> Bool {
-  member.last_turn is some(own)
-    and not took_the_last_call(member, people)
+spec fn took_the_call_before(member: Person, people: [Person], end: Minute) -> Bool {
+  member.last_turn_before(end) is some(own)
+    and not took_the_last_call(member, people, end)
     and every other in people {
-      if other.last_turn is some(theirs) and theirs.start > own.start {
-        took_the_last_call(other, people)
+      if other.last_turn_before(end) is some(theirs) and theirs > own {
+        took_the_last_call(other, people, end)
       }
     }
 }
 
-pub spec fn weight_of(member: Person, people: [Person]) -> Int {
-  if took_the_last_call(member, people) { return 4 }
-  if took_the_call_before(member, people) { 2 } else { 1 }
+pub spec fn weight_of(member: Person, people: [Person], end: Minute) -> Int {
+  if took_the_last_call(member, people, end) { return 4 }
+  if took_the_call_before(member, people, end) { 2 } else { 1 }
 }
 
 // How heavily each person's awkwardness counts: four times for whoever took the last early or late
 // call, and twice for whoever else took one most recently, so that the turn goes round a larger
 // group.
-pub fn weights(people: [Person]) -> List<Int> {
+pub fn weights(people: [Person], end: Minute) -> List<Int> {
   claim result.size == people.size
-  claim every index, member in people { result[index] == weight_of(member, people) }
+  claim every index, member in people { result[index] == weight_of(member, people, end) }
 
-  last = latest(people)
-  previous = latest(people, except: last)
-  people.map(member => match member.last_turn {
-    some(turn) if turn.start == last => 4
-    some(turn) if turn.start == previous => 2
+  last = latest(people, end)
+  previous = latest(people, end, except: last)
+  people.map(member => match member.last_turn_before(end) {
+    some(start) if start == last => 4
+    some(start) if start == previous => 2
     else => 1
   })
 }

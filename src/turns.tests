@@ -4,14 +4,15 @@ import ./helpers { office_worker, utc }
 fn with_turns(starts: [Minute?]) -> List<Person> {
   starts.map(at => Person {
     ..office_worker("UTC"),
-    last_turn: at.map(start => Turn { start, side: :late }),
+    turns: if at is some(start) { [Turn { start, side: :late }] } else { [] },
   })
 }
 
 test "the two most recent calls count" {
-  expect weights(with_turns([none, none])) == [1, 1]
-  expect weights(with_turns([10, 30, none, 20])) == [1, 4, 1, 2]
-  expect weights(with_turns([30, 30, 20])) == [4, 4, 2]
+  expect weights(with_turns([none, none]), end: 31) == [1, 1]
+  expect weights(with_turns([10, 30, none, 20]), end: 31) == [1, 4, 1, 2]
+  expect weights(with_turns([30, 30, 20]), end: 31) == [4, 4, 2]
+  expect weights(with_turns([10, 30, none, 20]), end: 30) == [2, 1, 1, 4]
 }
 
 test "a call is taken by whoever it's hardest on" {
@@ -26,12 +27,13 @@ test "two people take turns, week after week" {
   var history = List<Text>()
   for weeks in 0..5 {
     from = utc("2027-01-04 00:00") + weeks * week
-    calls = suggestion.possible_calls(pair, from, from + week, 60)
-    start = suggestion.least_awkward(calls, weights(pair), took_last(pair))?.start
+    end = from + week
+    calls = suggestion.possible_calls(pair, from, end, 60)
+    start = suggestion.least_awkward(calls, weights(pair, end), took_last(pair, end))?.start
       else panic("they have time for a call")
     [taker] = takers(pair, start, 60) else panic("expected one taker")
     edit member = pair.first_where(each => each.name == taker.name) else panic("who?")
-    member.last_turn = taker.turn
+    member.turns.push(taker.turn)
     history.push(taker.turn.side.name)
   }
 

@@ -180,8 +180,8 @@ test "local times always come straight after the line of the call or window that
   picks = [some(first), some(second), third].filter_map(pick => pick)
   var team = team_file.parse(example_team)
   for pick in picks {
-    team.people[pick.position].last_turn =
-      pick.turn_in_hours.map(ahead => Turn { start: now + Int(ahead) * hour, side: :late })
+    ahead = pick.turn_in_hours else continue
+    team.people[pick.position].turns.push(Turn { start: now + Int(ahead) * hour, side: :late })
   }
 
   var state = App(team, clocks.moment_of(now))

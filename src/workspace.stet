@@ -73,7 +73,9 @@ pub fn Workspace.record_call(edit self) -> Text {
   call = @state.plan.call else return "There's no suggested call to record."
   takers = turns.takers(@state.selected(), call.start, @state.length)
   is_known = takers.all(taker => {
-    @state.team.people.any(member => member.name == taker.name and member.last_turn == taker.turn)
+    @state.team.people.any(
+      member => member.name == taker.name and member.turn_at(call.start) == taker.turn
+    )
   })
 
   if is_known { return already_recorded }

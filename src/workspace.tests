@@ -48,13 +48,21 @@ test "undo leaves a call that was deleted, and then recorded by somebody else" {
 }
 
 test "a call isn't recorded twice if its taker has a later one" {
-  later = "call 2027-02-05 04:30 UTC late for Maya\ncall 2027-02-05 04:30 UTC late for Priya\n"
+  later = "call 2027-01-17 04:30 UTC late for Maya\ncall 2027-01-17 04:30 UTC late for Priya\n"
   io.save("team.txt", example_team + later)
   var opened = open_at("2027-01-11 00:00", maya_and_priya)
   expect opened.record_call().starts_with("Recorded")
   once = team_text()
   expect opened.record_call() == "That call is already recorded."
   expect team_text() == once
+}
+
+test "a call with a comment isn't recorded again, though its taker has one in March" {
+  calls = "call 2027-01-04 16:30 UTC early for Maya # ok\ncall 2027-01-04 16:30 UTC late for Oliver # ok\n"
+  contents = "{example_team}{calls}call 2027-03-02 04:30 UTC late for Maya\n"
+  io.save("team.txt", contents)
+  var opened = open_at("2027-01-04 00:00", [0, 2])
+  expect opened.record_call() == "That call is already recorded." and team_text() == contents
 }
 
 const shared_turn =
@@ -158,13 +166,13 @@ fn expect_recorded(edit opened: Workspace) -> List<Text> {
   (before, shown) = (team_text(), opened.state.selected())
   call = opened.state.plan.call else panic("these people never have a window")
   takers = turns.takers(shown, call.start, 60)
-  is_shown_as_agreed = takers.all(taker => shown.any(member => {
-    member.name == taker.name and member.last_turn == taker.turn
+  is_known = takers.all(taker => shown.any(member => {
+    member.name == taker.name and member.turns.has(taker.turn)
   }))
 
   lines = takers
     .map(taker => call_log.line(taker))
-    .filter(line => { not is_shown_as_agreed and not has_row(before, line) })
+    .filter(line => { not is_known and not has_row(before, line) })
 
   notice = opened.record_call()
   if lines.is_empty() {
@@ -219,8 +227,8 @@ test "recording and undoing change only their own lines, whatever else happens" 
       :reload(which) => {
         edit opened = copies[Int(which)]
         opened.reload()
-        expect opened.state.team.people.map(member => member.last_turn)
-          == team_file.parse(team_text()).people.map(member => member.last_turn)
+        expect opened.state.team.people.map(member => member.turns)
+          == team_file.parse(team_text()).people.map(member => member.turns)
       }
       :wait_a_week(which) => {
         edit state = copies[Int(which)].state
