@@ -99,7 +99,7 @@ Proved:
 - A call is suggested just when two or more people are selected, one is possible within that year, and no window starts before the end of the first week in which one is. So people who could start a call on a quarter of an hour are always offered something.
 - No minute of a suggested call is in anyone's sleeping hours or on their holiday, and no window would come as soon.
 - Scores, weights and the plain call are as described above, and turns don't affect anyone's score.
-- Each person's turn is their latest call that starts before the searched week ends.
+- Each person's turn is their latest call that starts before the searched week ends. Calls recorded for after that never change which of the week's possible calls is chosen.
 - Nobody who took the group's last call that counts, alone or with others, scores more in the suggested call than in the plain call.
 - No possible call in that week that keeps that promise has a lower weighted total than the suggested one, or the same total and an earlier start.
 - If three or more people are offered nothing, those named to sit out are just those who'd be the only one asleep or on holiday in some call in the next week.

@@ -78,6 +78,47 @@ fn choose(people: [Person], end: Minute, calls: [Call]) -> Minute? {
   suggestion.least_awkward(calls, weights, turns.took_last(people, end))?.start
 }
 
+// Whether each person's calls that start before `end` are all in `others` too.
+spec fn keeps_calls(people: [Person], others: [Person], end: Int) -> Bool {
+  others.size == people.size and every index, member in people {
+    every turn in member.turns { turn.start >= end or others[index].turns.has(turn) }
+  }
+}
+
+// Adding, moving or deleting recorded calls from `end` on never changes which call is chosen.
+pub proof fn later_calls_are_ignored(
+  people: [Person],
+  others: [Person],
+  end: Minute,
+  calls: [Call],
+) {
+  require keeps_calls(people, others, end) and keeps_calls(others, people, end)
+  require every call in calls { call.scores.size == people.size }
+
+  claim choose(people, end, calls) == choose(others, end, calls)
+
+  same_turns(people, others, end)
+}
+
+proof fn same_turns(people: [Person], others: [Person], end: Minute) {
+  require keeps_calls(people, others, end) and keeps_calls(others, people, end)
+
+  claim every index, member in people {
+    turns.took_the_last_call(member, people, end)
+        == turns.took_the_last_call(others[index], others, end)
+      and turns.weight_of(member, people, end) == turns.weight_of(others[index], others, end)
+  }
+
+  prove every index, member in people {
+    member.last_turn_before(end) == others[index].last_turn_before(end)
+  }
+
+  prove every index, member in people {
+    turns.took_the_last_call(member, people, end)
+      == turns.took_the_last_call(others[index], others, end)
+  }
+}
+
 pub fn make(people: [Person], now: Minute, length: Length, horizon: Int = year) -> Plan {
   // Nobody is shown a window that isn't wholly in their working hours.
   claim if result.window is some(found) {
