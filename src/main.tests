@@ -100,6 +100,23 @@ test "edits to the file are taken up, and the selection stays with its people" w
   })
 }
 
+test "a file that leaves out somebody's nights is refused, at the start or later" with scenarios {
+  scenarios.run(main, autostart: false, () => {
+    weeknights = example_team.replace("sleep 23:00-06:30", "sleep Mon-Fri 23:00-06:30")
+    (who, when) = ("team.txt: line 29: Maya goes more than 30 hours", "from Sat 06:30 to Mon 23:00")
+    write_file("team.txt", weeknights)
+    outcome = run_command("team.txt")
+    expect outcome.exit_code == 1 and outcome.stderr.contains(who) and outcome.stderr.contains(when)
+
+    write_file("team.txt", example_team)
+    program = start_at("2027-01-11T00:00:00Z")
+    press(program, "a", "No call to suggest")
+    write_file("team.txt", weeknights)
+    press(program, "", "Showing the last good version. {who}")
+    expect screen(program).contains(when) and screen(program).contains("No call to suggest")
+  })
+}
+
 const mayas_turn = "call 2027-01-07 04:30 UTC late for Maya\n"
 
 test "a recorded call passes the turn on, even after a restart" with scenarios {

@@ -1,7 +1,7 @@
 import random
 import ./drawn_places { day_of, draw_clocks, draw_period }
 import ./drawn_teams { draw_team }
-import ./helpers { daily, utc }
+import ./helpers { daily, example_team, utc }
 
 const valid = """
   place São Paulo  # a comment
@@ -74,6 +74,17 @@ test "a mistake is reported with its line" {
     ("holiday 2027-01-07", "person ANA LIMA", "line 8: ANA LIMA is listed twice"),
   )
   expect problem(valid.replace(from, to)) == message
+}
+
+test "nobody may go more than 30 hours without sleep" {
+  too_long = "line 29: Maya goes more than 30 hours without sleep,"
+  (sleep, message) = each(
+    ("Mon-Fri 23:00-06:30", "{too_long} from Sat 06:30 to Mon 23:00"),
+    ("Sun-Thu 23:00-06:30\nsleep Sat, Sun 01:00-08:30", "no problem"),
+    ("Mon-Sat 23:00-06:30\nsleep Sun 16:00-17:00", "no problem"),
+    ("Mon-Sat 23:00-06:30\nsleep Sun 16:00-16:59", "{too_long} from Sun 16:59 to Mon 23:00"),
+  )
+  expect problem(example_team.replace("23:00-06:30", sleep)) == message
 }
 
 test "a person's last call is the latest, whatever order they're written in" {
