@@ -12,6 +12,16 @@ pub fn Span.covers(self, minute_of_week: Int) -> Bool {
 
 pub fn Span.overlaps(self, other: Span) -> Bool { @covers(other.start) or other.covers(@start) }
 
+// The minute may be in the week before or after.
+spec fn has_sleep_at(sleep: [Span], minute_of_week: Int) -> Bool {
+  any span in sleep { (minute_of_week - span.start).floor_mod(week) < span.length }
+}
+
+// Whether the usual week never has more than this many minutes on end without sleep.
+pub spec fn sleeps_within(sleep: [Span], minutes: Int) -> Bool {
+  every start in 0..week { any at in start..=start + minutes { has_sleep_at(sleep, at) } }
+}
+
 pub type Holiday = dates(first: Date, last: Date) | yearly(month: time.Month, day: time.Day)
 
 spec fn comes_before(a: Date, b: Date) -> Bool {

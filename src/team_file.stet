@@ -5,7 +5,12 @@ import ./notation { Mistake, expected }
 import ./person { Holiday, Person, Place, Span }
 import ./plan { Length }
 
-pub data Team { people: List<Person> where not it.is_empty(), meeting: Length }
+pub type Team {
+  pub readonly people: List<Person> where not it.is_empty(),
+  pub readonly meeting: Length,
+}
+  // Nobody goes more than 30 hours without protected sleep.
+  claim every member in @people { person.sleeps_within(member.sleep, 30 * 60) }
 
 pub data Invalid { line_number: Int?, message: Text }
 

@@ -1,5 +1,5 @@
 import random
-import ./drawn_places { day_of, draw_clocks, draw_period }
+import ./drawn_places { day_of, draw_clocks, draw_period, time_text, weekday_names }
 import ./drawn_teams { draw_team }
 import ./helpers { daily, example_team, utc }
 
@@ -85,6 +85,55 @@ test "nobody may go more than 30 hours without sleep" {
     ("Mon-Sat 23:00-06:30\nsleep Sun 16:00-16:59", "{too_long} from Sun 16:59 to Mon 23:00"),
   )
   expect problem(example_team.replace("23:00-06:30", sleep)) == message
+}
+
+// Such as "Sat 06:30".
+fn week_time(minute: Int) -> Text {
+  "{weekday_names[minute / 1440 % 7]} {time_text(minute % 1440).pad_start(5, '0')}"
+}
+
+// Draws `sleep` lines that may overlap, leave nights out or run on into Monday. Checks the reader's
+// answer by counting minutes, and returns the longest count.
+fn expect_sleep_is_judged(seed: Int) -> Int {
+  var rng = random.new(seed)
+  grain = [180, 60, 1][rng.below(3)]
+  bedtime = rng.below(1440)
+  var starts = List.filled_by(7, night => night * 1440 + bedtime + rng.below(360))
+  starts.retain(_ => rng.below(10) > 0)
+  for _ in 0..rng.between(1, 4) { starts.push(rng.below(10_080)) }
+  rng.shuffle(edit starts)
+
+  var lines = "", is_asleep = List.filled(10_080, false)
+  for drawn in starts {
+    (start, length) = (drawn / grain * grain, rng.between(1, 720).round_up(grain))
+    lines += "sleep {week_time(start)}-{time_text((start + length) % 1440)}\n"
+    for at in start..start + length { is_asleep[at % 10_080] = true }
+  }
+
+  var from = 0, longest = 0
+  for waking in 0..10_080 {
+    if not is_asleep[(waking + 10_079) % 10_080] { continue }
+    var minutes = 0
+    while not is_asleep[(waking + minutes) % 10_080] { minutes += 1 }
+    if minutes > longest { (from, longest) = (waking, minutes) }
+  }
+
+  work = "work {week_time(from)}-{time_text((from + 1) % 1440)}"
+  stretch = "from {week_time(from)} to {week_time(from + longest)}"
+  refusal = "line 3: Al goes more than 30 hours without sleep, {stretch}"
+  expect problem("place P\nclock UTC\nperson Al\nin P\n{work}\n{lines}")
+    == if longest > 1800 { refusal } else { "no problem" }
+  longest
+}
+
+test "sleep is refused just when it leaves too long a stretch, which is named" (seed: u32) {
+  _ = expect_sleep_is_judged(seed)
+}
+
+test "drawn stretches are under the limit, on it and over it" {
+  longest = List.filled_by(200, seed => expect_sleep_is_judged(seed))
+  expect longest.count(minutes => minutes < 1800) >= 20 and longest.has(1800)
+  expect longest.count(minutes => minutes > 1800) >= 20
 }
 
 test "a person's last call is the latest, whatever order they're written in" {

@@ -178,13 +178,13 @@ test "local times always come straight after the line of the call or window that
   set_time_limit(120s)
   now = utc("2027-01-01 00:00") + Int(hours) * hour
   picks = [some(first), some(second), third].filter_map(pick => pick)
-  var team = team_file.parse(example_team)
-  for pick in picks {
-    ahead = pick.turn_in_hours else continue
-    team.people[pick.position].turns.push(Turn { start: now + Int(ahead) * hour, side: :late })
-  }
+  people = team_file.parse(example_team).people
+  calls = picks.filter_map(pick => {
+    turn = Turn { start: now + Int(try pick.turn_in_hours) * hour, side: :late }
+    call_log.line(Taker { name: people[pick.position].name, turn })
+  })
 
-  var state = App(team, clocks.moment_of(now))
+  var state = App(team_file.parse(example_team + calls.join("\n")), clocks.moment_of(now))
   keys = List.filled_by(6, row => if picks.any(pick => pick.position == row) { " j" } else { "j" })
   lines = render(edit state, keys.join(""), (200, 40)).lines().map(line => "{line}")
   start = state.plan.next()?.start else return
