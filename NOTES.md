@@ -1,13 +1,12 @@
 # Notes
 
 ## Open questions for the owner
-1. **Should a `sleep` line that misses some nights be refused?** It's accepted. With `sleep Mon-Fri 23:00-06:30`, Maya can be offered 02:30 on Monday, since Sunday night isn't listed. The alternative is to ask for some sleep on every day.
-2. **Should work that a holiday cancels count as near?** It does. 22:00 on the Sunday before Oliver's holiday scores as "10h 30m early", and can beat a call on Friday. The alternative is to measure from hours that are really worked.
-3. **May a call start off a quarter of an hour, if nothing else fits?** It can't, so people who are both awake just from 07:10 to 08:10 aren't offered that hour.
-4. **Should `clock EST` be refused?** It's a real tz name with no summer time, so it's an hour out for New York from March to November. The same goes for `MST` and Denver.
-5. **May `r` add a mark to its lines?** Without one, `u` can still remove a colleague's line, if mine was deleted and theirs written between two of my reads of the file. Those are two seconds apart, unless the program is suspended.
-6. **Is it enough that editors don't wait their turn?** A save from one in the instant before `r` or `u` saves is lost. The alternative is to keep calls in a file of their own.
-7. **How large can a team be?** The screen waits for each search, which takes seconds with hundreds selected (README.md has the times). The alternative is to search in the background.
+1. **Should work that a holiday cancels count as near?** It does. 22:00 on the Sunday before Oliver's holiday scores as "10h 30m early", and can beat a call on Friday. The alternative is to measure from hours that are really worked.
+2. **May a call start off a quarter of an hour, if nothing else fits?** It can't, so people who are both awake just from 07:10 to 08:10 aren't offered that hour.
+3. **Should `clock EST` be refused?** It's a real tz name with no summer time, so it's an hour out for New York from March to November. The same goes for `MST` and Denver.
+4. **May `r` add a mark to its lines?** Without one, `u` can still remove a colleague's line, if mine was deleted and theirs written between two of my reads of the file. Those are two seconds apart, unless the program is suspended.
+5. **Is it enough that editors don't wait their turn?** A save from one in the instant before `r` or `u` saves is lost. The alternative is to keep calls in a file of their own.
+6. **How large can a team be?** The screen waits for each search, which takes seconds with hundreds selected (README.md has the times). The alternative is to search in the background.
 
 ## Rules that must always hold
 1. A shared window lies entirely within every selected person's working hours on their own local date, and never on one of their holidays.
@@ -18,6 +17,7 @@
 6. The suggested call is the least awkward of those that keep rules 3 and 5.
 7. Recording a call, or undoing that, never loses or changes anything else in our file.
 8. A recorded call that starts after the week being searched never changes which call is suggested.
+9. No file is used in which somebody goes more than 30 hours without protected sleep, in their usual week and by the wall clock.
 
 ## Other rules
 - We look a year ahead for a shared window. A call is suggested as well if there's no window in the first week in which a call is possible at all.
@@ -34,6 +34,7 @@
 - My turn is my latest call that counts, even if it's still to come or was with other people.
 - "Agreed call" and "Last turn" are only shown along with a suggested call. A call stops being agreed, and becomes a past turn, in the minute that it starts.
 - A file is refused if somebody's work and sleep overlap, a name is used twice (ignoring case), or a `call` line names nobody in it.
+- If several people go too long without sleep, the message is about the first in the file. Of their equally long stretches, it gives the first to start from Monday on.
 - If the file becomes unusable while the program runs, the last good team stays on the screen with a warning. A pipe is only read once, and gets that warning too.
 - `r` never adds a line that the file already has, even if another copy of the program has only just added it.
 - If a save fails after the file has been replaced, it counts as done, with a warning that a power cut could lose it.

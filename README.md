@@ -78,7 +78,7 @@ call 2027-01-05 19:00 UTC late for Jonas  # r adds these, and so can you
 
 A place needs `clock`, and a person needs `in`, `work` and `sleep`. Zone names come from a copy of the tz database that's built in, so use `change` if a government changes its rules after that. Name a city, since `EST` and `MST` have no summer time, and `Etc/GMT+8` is eight hours behind UTC.
 
-Only the nights that `sleep` lists are protected, by the day on which they start. So `sleep Mon-Fri 23:00-07:00` leaves the early hours of Monday open to a call.
+Only the nights that `sleep` lists are protected, by the day on which they start. A file is refused if anyone's usual week has more than 30 hours on end without sleep, by the wall clock and counting round from Sunday into Monday. So `sleep Mon-Fri 23:00-07:00` needs another line for the weekend. The message gives the person's line and name, and their longest stretch.
 
 ## How a call is chosen
 
@@ -93,6 +93,7 @@ The *plain call* is the one with the lowest total score, and then the earliest. 
 The proofs start from the team as it was read from the file, and from each zone's offset from UTC at each moment. They end at the plan and the bytes to save, and don't rule out a panic.
 
 Proved:
+- No team is used in which somebody's usual week has more than 30 hours on end without sleep. The stretch that's measured is their longest.
 - A place's date and time follow from its own rules that are in force then. A holiday covers just its dates, on the local calendar.
 - Every minute of a window is within every selected person's working hours on their own clock and date, and isn't on one of their holidays.
 - No earlier window that's long enough is missed, and a window lasts until somebody stops working, up to a year ahead.
@@ -111,6 +112,7 @@ Proved:
 Only tested:
 - Reading the file, the offsets that a zone's name or yearly rules give, and the moment at which a `change` takes effect. Generated files are compared minute by minute with a separate slow model, which has its own calendar and the rules of twelve named zones. They have yearly rules, changes, each kind of holiday, split days and sleep that differs by day.
 - The same files are followed through to the window, the call, who takes it and who could sit out, in a model that looks 15 days ahead.
+- That a file within the 30 hours is accepted, and what the message says of one that isn't. Generated `sleep` lines are compared with a count of their minutes.
 - That `r` writes the takers' lines so that they read back, and that `u` is given the lines that `r` added. Three copies of the program take generated turns at that, among edits to the file. That `u` leaves a line that somebody else wrote is tried with every order of three moves by two copies and an editor.
 - That a save reaches the disk whole, including two copies at once, a full disk and a power cut. Each call to the disk is failed in turn, and the notice has to match the file. An editor's save in the instant before ours would be lost, since editors don't wait their turn.
 - Taking up edits to the file, reading the clock, the screen and the keys.

@@ -60,7 +60,9 @@ fn draw_week(edit rng: Rng) -> (List<Hours>, List<Hours>) {
     if days == 0 { continue }
     bedtime = start + 780 + rng.below(150) / grain * grain
     waking = start + 1440 - rng.below(150) / grain * grain
-    sleep.push(draw_hours(edit rng, weekday, days, bedtime, waking))
+
+    // A bedtime after midnight goes under the next day, or a night could be left out.
+    sleep.push(draw_hours(edit rng, weekday + bedtime / 1440, days, bedtime, waking))
   }
 
   rng.shuffle(edit work)

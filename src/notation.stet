@@ -54,6 +54,12 @@ pub fn time_of_day(text: Str) -> Int {
   minutes(text) else fail expected("a time such as 17:30", text)
 }
 
+// Writes a minute of the week, such as Sat 06:30. It may run on past the end of Sunday.
+pub fn week_time(minute: Int) -> Text {
+  weekday = weekday_names[minute / day % 7].first_bytes(3)
+  "{weekday} {(minute % day / hour).zero_pad(2)}:{(minute % hour).zero_pad(2)}"
+}
+
 pub fn date(text: Str) -> Date {
   Date.parse(text.trim()) else fail expected("a date such as 2027-03-01", text.trim())
 }

@@ -19,7 +19,66 @@ spec fn has_sleep_at(sleep: [Span], minute_of_week: Int) -> Bool {
 
 // Whether the usual week never has more than this many minutes on end without sleep.
 pub spec fn sleeps_within(sleep: [Span], minutes: Int) -> Bool {
-  every start in 0..week { any at in start..=start + minutes { has_sleep_at(sleep, at) } }
+  every start in 0..week {
+    any at in start..=start + minutes { has_sleep_at(sleep, at) }
+  }
+}
+
+// A stretch of the usual week between one sleep and the next. It's counted as a Span is.
+pub data Waking { start: Int, length: Int }
+
+fn Span.end(self) -> Int { (@start + @length) % week }
+
+// How long it is from this minute until one that it covers.
+fn Span.wait_from(self, minute_of_week: Int) -> Int {
+  if @covers(minute_of_week) { 0 } else { (@start - minute_of_week).floor_mod(week) }
+}
+
+// Of those that tie, it's the first to start from Monday on. It's none if they never sleep.
+pub fn longest_waking(sleep: [Span]) -> Waking? {
+  claim (result is none) == sleep.is_empty()
+
+  // They have no sleep in it, and there's no longer stretch without any.
+  claim if result is some(found) {
+    every at in found.start..found.start + found.length { not has_sleep_at(sleep, at) }
+  }
+
+  claim if result is some(found) { sleeps_within(sleep, found.length) }
+
+  var wakings = List<Waking>()
+  for span in sleep {
+    length = try sleep.map(next => next.wait_from(span.end())).min()
+    wakings.push(Waking { start: span.end(), length })
+  }
+
+  longest = try wakings.min_by(waking => (-waking.length, waking.start))
+  prove every start in 0..week {
+    any at in start..=start + longest.length { has_sleep_at(sleep, at) }
+  } by {
+    sleep_follows(sleep, start, longest.length)
+  }
+
+  longest
+}
+
+// A minute that's not asleep is in the stretch after whichever span ended last before it.
+proof fn sleep_follows(sleep: [Span], start: Int, longest: Int) {
+  require not sleep.is_empty() and 0 <= start < week and longest >= 0
+  require every span in sleep {
+    any next in sleep { next.wait_from(span.end()) <= longest }
+  }
+
+  claim any at in start..=start + longest { has_sleep_at(sleep, at) }
+
+  if has_sleep_at(sleep, start) { return }
+  if sleep.min_by(span => (start - span.end()).floor_mod(week)) is some(last) {
+    if sleep.first_where(next => next.wait_from(last.end()) <= longest) is some(next) {
+      spec since = (start - last.end()).floor_mod(week)
+      prove not next.covers(start) and since <= (start - next.end()).floor_mod(week)
+      prove since < next.wait_from(last.end())
+      prove has_sleep_at(sleep, start - since + next.wait_from(last.end()))
+    }
+  }
 }
 
 pub type Holiday = dates(first: Date, last: Date) | yearly(month: time.Month, day: time.Day)

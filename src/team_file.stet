@@ -5,6 +5,9 @@ import ./notation { Mistake, expected }
 import ./person { Holiday, Person, Place, Span }
 import ./plan { Length }
 
+// A longer stretch without sleep means that a night has been left out.
+const most_hours_awake = 30
+
 pub type Team {
   pub readonly people: List<Person> where not it.is_empty(),
   pub readonly meeting: Length,
@@ -149,6 +152,8 @@ fn read_change(edit place_clocks: Clocks, text: Str) {
 }
 
 fn read_person(section: Section, places: Map<Text, Frozen<Place>>) -> Person {
+  claim if succeeds { person.sleeps_within(result.sleep, 30 * 60) }
+
   var place: Frozen<Place>? = none
   var work = List<Span>(), sleep = List<Span>(), holidays = List<Holiday>()
   for line in section.body {
@@ -168,9 +173,16 @@ fn read_person(section: Section, places: Map<Text, Frozen<Place>>) -> Person {
   if work.is_empty() { fail section.lacks("work") }
 
   // A default could protect the wrong hours for somebody who never noticed it.
-  if sleep.is_empty() { fail section.lacks("sleep") }
+  waking = person.longest_waking(sleep) else fail section.lacks("sleep")
   home = place else fail section.lacks("in")
+  if waking.length > most_hours_awake * clocks.hour { fail section.lacks_sleep(waking) }
   Person { name: section.heading.value, place: home, work, sleep, holidays }
+}
+
+fn Section.lacks_sleep(self, waking: person.Waking) -> Invalid {
+  (from, to) = (notation.week_time(waking.start), notation.week_time(waking.start + waking.length))
+  problem = "goes more than {most_hours_awake} hours without sleep"
+  @heading.invalid("{@heading.value} {problem}, from {from} to {to}")
 }
 
 fn read_spans(line: Line, apart_from: [Span]) -> List<Span> {
