@@ -269,6 +269,14 @@ test "a small screen keeps some of the team in view" {
   expect shown.contains("›[x] Priya") and shown.contains("Least awkward call in 20:30:00")
 }
 
+const mayas_turn = "call 2027-01-05 04:30 UTC late for Maya"
+
+test "a short screen shows the suggested call, and not the last turn" {
+  shown = pair_screen([mayas_turn], (80, each(9, 8)))
+  expect has_row(shown, ["Least awkward call", "Mon 11 Jan 17:00 UTC"])
+  expect not shown.contains("Last turn")
+}
+
 test "no warning or notice pushes the cursor's strip off the screen" (
   warning_words: u8,
   notice_words: u8,
