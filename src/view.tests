@@ -277,6 +277,55 @@ test "a short screen shows the suggested call, and not the last turn" {
   expect not shown.contains("Last turn")
 }
 
+// The rows between the separator and the keys.
+fn summary_rows(edit state: App, size: (Int, Int)) -> List<Text> {
+  rows = render(edit state, "", size).lines().map(row => Text(row))
+  separator = rows.find_last_where(row => row.starts_with("──")) else panic("no separator")
+  copy rows[separator + 1..rows.size - 1]
+}
+
+// Takes rows from a summary's lines, in the order in which they give way, until it fits. A line
+// that has lost some ends in an ellipsis.
+fn shortened(lines: [List<Text>], columns: Size, room: Int) -> List<Text> {
+  var left = copy lines
+  (window, turn, call, times) = (0, 1, 2, 3)
+  for index in [turn, times, window, call] {
+    while left.sum(rows => rows.size) > room and left[index].pop() is not none {
+      if edit left[index].last() is some(row) {
+        row = "{row.pad_end(columns).char_list()[..columns - 1].map(c => "{c}").join("")}…"
+      }
+    }
+  }
+
+  left.flat_map(rows => rows)
+}
+
+test "on a screen of any size, the summary's lines give way in order, and the call last" {
+  set_time_limit(120s)
+  (keys, calls) = each(
+    (" jjjj ", ""),
+    (" jjjj ", mayas_turn),
+    (" j j j j ", "call 2027-03-02 04:30 UTC late for Maya"),
+  )
+  var state = App(team_file.parse(example_team + calls), clocks.moment_of(utc("2027-01-11 00:00")))
+  _ = render(edit state, keys, (80, 24))
+  for columns in [20, 30, 39, 40, 60, 61, 80, 200] {
+    whole = summary_rows(edit state, (columns, 80))
+    call = whole.find_where(row => row.starts_with("Least awkward")) else panic("no call")
+    times = whole.find_where(row => state.selected().any(member => row.starts_with(member.name)))
+      else panic("no local times")
+    turn = if calls.is_empty() { call } else { call - 1 }
+    lines = [(0, turn), (turn, call), (call, times), (times, whole.size)].map(
+      ((from, to)) => copy whole[from..to]
+    )
+
+    // The summary has a third of the rows between the heading and the keys.
+    for rows in 4..=3 * whole.size + 2 {
+      expect summary_rows(edit state, (columns, rows)) == shortened(lines, columns, (rows - 2) / 3)
+    }
+  }
+}
+
 test "no warning or notice pushes the cursor's strip off the screen" (
   warning_words: u8,
   notice_words: u8,
