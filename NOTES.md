@@ -31,6 +31,7 @@
 - A window that's already open is shown for as long as enough of it is left, counting the present minute.
 - If nothing is suggested, the screen names each person without whom the rest, at least two, could talk within a week.
 - The line of local times comes straight after the line of the call or window that it describes. "Agreed call" or "Last turn" goes above "Least awkward call".
+- The summary has at most a third of the rows between the heading and the keys. If it doesn't fit, "Last turn" or "Agreed call" is left out first, then the local times are cut, and then the line about the window. "Least awkward call" goes last.
 - My turn is my latest call that counts, even if it's still to come or was with other people.
 - "Agreed call" and "Last turn" are only shown along with a suggested call. A call stops being agreed, and becomes a past turn, in the minute that it starts.
 - A file is refused if somebody's work and sleep overlap, a name is used twice (ignoring case), or a `call` line names nobody in it.

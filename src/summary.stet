@@ -12,22 +12,23 @@ import ./wording
 const good = Style { color: :cyan, bold: true }
 const awkward = Style { color: :yellow, bold: true }
 
-pub fn show(state: App) {
+// It has `columns` by `rows` to itself, and whatever runs past the bottom is cut off.
+pub fn show(state: App, columns: Size, rows: Size) {
   people = state.selected()
   if people.is_empty() {
     return ui.text("Select people with Space to find their next shared window.")
   }
 
-  if state.plan.window is some(found) {
-    ui.text(window_line(state, found), style: if state.plan.call is none { good } else { Style {} })
-  } else {
-    ui.text("No shared window of {wording.length(state.length)} in the next year.")
-  }
-
   match (state.plan.call, state.plan.window) {
-    (some(call), _) => show_call(state, people, call)
-    (none, some(found)) => ui.text(people.map(member => local_hours(member, found)).join(", "))
-    (none, none) => if people.size > 1 { show_no_call(state.plan.could_sit_out) }
+    (some(call), _) => show_call(state, people, call, columns, rows)
+    (none, some(found)) => {
+      ui.text(window_line(state), style: good)
+      ui.text(people.map(member => local_hours(member, found)).join(", "))
+    }
+    (none, none) => {
+      ui.text(window_line(state))
+      if people.size > 1 { show_no_call(state.plan.could_sit_out) }
+    }
   }
 }
 
@@ -41,7 +42,9 @@ fn show_no_call(could_sit_out: [Text]) {
 
 fn countdown(state: App, to: Minute) -> Text { wording.countdown(clocks.moment_of(to) - state.now) }
 
-fn window_line(state: App, found: Window) -> Text {
+fn window_line(state: App) -> Text {
+  found = state.plan.window
+    else return "No shared window of {wording.length(state.length)} in the next year."
   if found.start == state.minute() {
     return "Shared window open now, and closes in {countdown(state, found.end)}"
   }
@@ -55,13 +58,33 @@ fn local_hours(member: Person, stretch: Window) -> Text {
   "{member.name} {from}-{wording.local_time(member.local(stretch.end), "%H:%M")}"
 }
 
-fn show_call(state: App, people: [Person], call: Window) {
-  // This is about another call, so it mustn't come between the suggestion and its local times.
-  if turn_line(state, people) is some(line) { ui.label(line) }
-
+fn show_call(state: App, people: [Person], call: Window, columns: Size, rows: Size) {
   when = "{wording.utc_time(call.start)}, for {wording.length(state.length)}"
-  ui.text("Least awkward call in {countdown(state, call.start)} · {when}", style: awkward)
+  call_line = "Least awkward call in {countdown(state, call.start)} · {when}"
+  (window_text, times) = (window_line(state), call_times(state, people, call))
 
+  // The call gets its rows first, since it's what `r` records. Each line after it has what's left.
+  var room = rows
+  call_rows = take_rows(edit room, call_line, columns)
+  window_rows = take_rows(edit room, window_text, columns)
+  times_rows = take_rows(edit room, times, columns)
+
+  ui.column(height: :fixed(window_rows), () => ui.text(window_text))
+
+  // This is about another call, so it mustn't come between the suggestion and its local times.
+  if room > 0 and turn_line(state, people) is some(line) { ui.label(line) }
+  ui.column(height: :fixed(call_rows), () => ui.text(call_line, style: awkward))
+  ui.column(height: :fixed(times_rows), () => ui.text(times))
+}
+
+// Takes the rows that the text needs once it's wrapped, or else all that are left.
+fn take_rows(edit room: Size, text: Str, columns: Size) -> Size {
+  rows = min(tui.wrap([tui.Run { text }], columns).size, room)
+  room -= rows
+  rows
+}
+
+fn call_times(state: App, people: [Person], call: Window) -> Text {
   // Those who are most put out come first, in case there's no room for everyone.
   var entries = people.map(
     member => match suggestion.furthest_stretch(member, call.start, state.length) {
@@ -73,7 +96,7 @@ fn show_call(state: App, people: [Person], call: Window) {
     }
   )
   entries.sort_by(entry => -entry.0)
-  ui.text(entries.map(entry => entry.1).join(", "))
+  entries.map(entry => entry.1).join(", ")
 }
 
 // The soonest recorded call that's still to come, or else the last.

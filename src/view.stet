@@ -22,12 +22,13 @@ pub fn show(edit state: App, problem: Text?) -> Request? {
     message("Showing the last good version. {reason}", style: Style { color: :red, bold: true })
   }
 
-  ui.with_size((_, rows) => {
+  ui.with_size((columns, rows) => {
     ui.canvas((edit frame) => board.draw(edit frame, state))
     ui.separator()
 
     // The summary of a large selection mustn't push the strips off a small screen.
-    ui.column(height: :at_most(rows / 3), () => summary.show(state))
+    room = rows / 3
+    ui.column(height: :at_most(room), () => summary.show(state, columns, room))
   })
 
   footer(edit state)

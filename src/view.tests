@@ -277,6 +277,10 @@ test "a short screen shows the suggested call, and not the last turn" {
   expect not shown.contains("Last turn")
 }
 
+test "a suggested call can be drawn with next to no room" {
+  expect pair_screen([mayas_turn], each((0, 0), (0, 24), (1, 24), (80, 1))) succeeds
+}
+
 // The rows between the separator and the keys.
 fn summary_rows(edit state: App, size: (Int, Int)) -> List<Text> {
   rows = render(edit state, "", size).lines().map(row => Text(row))
