@@ -78,47 +78,6 @@ fn choose(people: [Person], end: Minute, calls: [Call]) -> Minute? {
   suggestion.least_awkward(calls, weights, turns.took_last(people, end))?.start
 }
 
-// Whether each person's calls that start before `end` are all in `others` too.
-spec fn keeps_calls(people: [Person], others: [Person], end: Int) -> Bool {
-  others.size == people.size and every index, member in people {
-    every turn in member.turns { turn.start >= end or others[index].turns.has(turn) }
-  }
-}
-
-// Adding, moving or deleting recorded calls from `end` on never changes which call is chosen.
-pub proof fn later_calls_are_ignored(
-  people: [Person],
-  others: [Person],
-  end: Minute,
-  calls: [Call],
-) {
-  require keeps_calls(people, others, end) and keeps_calls(others, people, end)
-  require every call in calls { call.scores.size == people.size }
-
-  claim choose(people, end, calls) == choose(others, end, calls)
-
-  same_turns(people, others, end)
-}
-
-proof fn same_turns(people: [Person], others: [Person], end: Minute) {
-  require keeps_calls(people, others, end) and keeps_calls(others, people, end)
-
-  claim every index, member in people {
-    turns.took_the_last_call(member, people, end)
-        == turns.took_the_last_call(others[index], others, end)
-      and turns.weight_of(member, people, end) == turns.weight_of(others[index], others, end)
-  }
-
-  prove every index, member in people {
-    member.last_turn_before(end) == others[index].last_turn_before(end)
-  }
-
-  prove every index, member in people {
-    turns.took_the_last_call(member, people, end)
-      == turns.took_the_last_call(others[index], others, end)
-  }
-}
-
 pub fn make(people: [Person], now: Minute, length: Length, horizon: Int = year) -> Plan {
   // Nobody is shown a window that isn't wholly in their working hours.
   claim if result.window is some(found) {
@@ -162,9 +121,11 @@ pub fn make(people: [Person], now: Minute, length: Length, horizon: Int = year) 
       }
   }
 
-  // The plain call really is what they get if nobody has taken one.
-  claim if result.call is some(call) and every member in people { member.turns.is_empty() } {
-    call.start == plain_start(people, now, length, horizon)
+  // The plain call really is what they get if nobody has taken one that counts.
+  claim if result.call is some(call) and earliest is some(opening) {
+    if every member in people { member.last_turn_before(opening + week) is none } {
+      call.start == plain_start(people, now, length, horizon)
+    }
   }
 
   // A call is suggested just when one is possible, and there's no window in that first week.
@@ -227,4 +188,45 @@ pub fn make(people: [Person], now: Minute, length: Length, horizon: Int = year) 
   prove not calls.is_empty()  // Claims say nothing of a call that panics, so rule that one out.
   start = choose(people, first + week, calls) else panic("a call is possible at `first`")
   Plan { window: shared_time, call: Window { start, end: start + length } }
+}
+
+// Whether each person's calls that start before `end` are all in `others` too.
+spec fn keeps_calls(people: [Person], others: [Person], end: Int) -> Bool {
+  others.size == people.size and every index, member in people {
+    every turn in member.turns { turn.start >= end or others[index].turns.has(turn) }
+  }
+}
+
+// Adding, moving or deleting recorded calls from `end` on never changes which call is chosen.
+pub proof fn later_calls_are_ignored(
+  people: [Person],
+  others: [Person],
+  end: Minute,
+  calls: [Call],
+) {
+  require keeps_calls(people, others, end) and keeps_calls(others, people, end)
+  require every call in calls { call.scores.size == people.size }
+
+  claim choose(people, end, calls) == choose(others, end, calls)
+
+  same_turns(people, others, end)
+}
+
+proof fn same_turns(people: [Person], others: [Person], end: Minute) {
+  require keeps_calls(people, others, end) and keeps_calls(others, people, end)
+
+  claim every index, member in people {
+    turns.took_the_last_call(member, people, end)
+        == turns.took_the_last_call(others[index], others, end)
+      and turns.weight_of(member, people, end) == turns.weight_of(others[index], others, end)
+  }
+
+  prove every index, member in people {
+    member.last_turn_before(end) == others[index].last_turn_before(end)
+  }
+
+  prove every index, member in people {
+    turns.took_the_last_call(member, people, end)
+      == turns.took_the_last_call(others[index], others, end)
+  }
 }
