@@ -77,6 +77,14 @@ fn main() {
 
   play(large_team(500), [("a", "Least awkward call")])
 
+  // Every call in the file is kept, however long its history is.
+  var history = ""
+  for year in 1..=9000 {
+    history += "call {year.zero_pad(4)}-01-05 04:30 UTC late for Maya\n"
+  }
+
+  play(example_team + history, [(" jjjj ", "Agreed call"), ("r", "Recorded")])
+
   // Nobody writes to the pipe, so a read of it would never end.
   steps = [("", "it's a pipe"), (" jjjj r", "Couldn't record")]
   play(example_team, steps, becomes_pipe: true)
