@@ -1,12 +1,9 @@
 # Notes
 
 ## Open questions for the owner
-1. **Should work that a holiday cancels count as near?** It does. 22:00 on the Sunday before Oliver's holiday scores as "10h 30m early", and can beat a call on Friday. The alternative is to measure from hours that are really worked.
-2. **May a call start off a quarter of an hour, if nothing else fits?** It can't, so people who are both awake just from 07:10 to 08:10 aren't offered that hour.
-3. **Should `clock EST` be refused?** It's a real tz name with no summer time, so it's an hour out for New York from March to November. The same goes for `MST` and Denver.
-4. **May `r` add a mark to its lines?** Without one, `u` can still remove a colleague's line, if mine was deleted and theirs written between two of my reads of the file. Those are two seconds apart, unless the program is suspended.
-5. **Is it enough that editors don't wait their turn?** A save from one in the instant before `r` or `u` saves is lost. The alternative is to keep calls in a file of their own.
-6. **How large can a team be?** The screen waits for each search, which takes seconds with hundreds selected (README.md has the times). The alternative is to search in the background.
+1. **Should `r` be refused when there's no room for the summary at all?** It isn't. On a screen of four rows, or of seven with a four-row warning, "Least awkward call" goes too, and `r` still records it.
+2. **Should "Agreed call" also be shown when no call is suggested?** It isn't, so people who have a shared window this week aren't reminded of a call that one of them has agreed to.
+3. **Is it enough that a nap can stand in for a night?** With `sleep Mon-Sat 23:00-06:30` and `sleep Sun 16:00-17:00`, which is within the 30 hours, Maya can still be offered 02:30 on Monday.
 
 ## Rules that must always hold
 1. A shared window lies entirely within every selected person's working hours on their own local date, and never on one of their holidays.
@@ -22,8 +19,9 @@
 ## Other rules
 - We look a year ahead for a shared window. A call is suggested as well if there's no window in the first week in which a call is possible at all.
 - A call takes two people, so somebody who is selected alone is only shown their next window.
-- If every call that starts on a quarter of an hour touches somebody's sleep or holiday, nothing is suggested, and the screen says so.
+- If every call that starts on a quarter of an hour touches somebody's sleep or holiday, nothing is suggested, and the screen says so. That holds even if a call at another minute would fit.
 - Holidays are protected like sleep. Weekends aren't, and just count as very awkward.
+- Work that a holiday cancels still counts as near, so 22:00 on the Sunday before a holiday can beat a call on Friday.
 - A call is taken by whoever it's hardest on, or by all of those who tie. Exactly halfway through a break counts as late.
 - Somebody leaves or starts "soon" within an hour. The start of a lunch break counts as leaving.
 - A holiday runs from local midnight to midnight, so it cuts a night shift there.
@@ -35,9 +33,13 @@
 - My turn is my latest call that counts, even if it's still to come or was with other people.
 - "Agreed call" and "Last turn" are only shown along with a suggested call. A call stops being agreed, and becomes a past turn, in the minute that it starts.
 - A file is refused if somebody's work and sleep overlap, a name is used twice (ignoring case), or a `call` line names nobody in it.
+- `clock EST` and `clock MST` are accepted, as the tz database has them, with no summer time.
 - If several people go too long without sleep, the message is about the first in the file. Of their equally long stretches, it gives the first to start from Monday on.
 - If the file becomes unusable while the program runs, the last good team stays on the screen with a warning. A pipe is only read once, and gets that warning too.
 - `r` never adds a line that the file already has, even if another copy of the program has only just added it.
 - If a save fails after the file has been replaced, it counts as done, with a warning that a power cut could lose it.
 - `u` only removes lines that this run added, and leaves a call if one of them has been edited. It knows them by their text, apart from any spaces at either end. Once it has read the file without one, it leaves that call for good, even if the line comes back.
+- `r` puts no mark on its lines. So `u` can remove a colleague's identical line, if mine was deleted and theirs written between two of my reads of the file. Those are two seconds apart, unless the program is suspended.
+- Calls are kept in the team file, and editors don't wait their turn. A save from one in the instant before `r` or `u` saves is lost.
+- A team can be of any size. The screen waits for each search, which takes seconds with hundreds selected.
 - A meeting lasts from a minute to a day, and `--at` takes the years 1 to 9990. The arrows stop at the starts of the years 1 and 9999.

@@ -90,7 +90,7 @@ The *plain call* is the one with the lowest total score, and then the earliest. 
 
 ## What's proved, and what's tested
 
-The proofs start from the team as it was read from the file, and from each zone's offset from UTC at each moment. They end at the plan and the bytes to save, and don't rule out a panic.
+The proofs start from the hours, holidays and calls as they were read from the file, and from each zone's offset from UTC at each moment. They end at the plan and the bytes to save, and don't rule out a panic.
 
 Proved:
 - No team is used in which somebody's usual week has more than 30 hours on end without sleep. The stretch that's measured is their longest.
@@ -115,7 +115,8 @@ Only tested:
 - That a file within the 30 hours is accepted, and what the message says of one that isn't. Generated `sleep` lines are compared with a count of their minutes.
 - That `r` writes the takers' lines so that they read back, and that `u` is given the lines that `r` added. Three copies of the program take generated turns at that, among edits to the file. That `u` leaves a line that somebody else wrote is tried with every order of three moves by two copies and an editor.
 - That a save reaches the disk whole, including two copies at once, a full disk and a power cut. Each call to the disk is failed in turn, and the notice has to match the file. An editor's save in the instant before ours would be lost, since editors don't wait their turn.
-- Taking up edits to the file, reading the clock, the screen and the keys.
+- That adding calls after the searched week to a generated file leaves its whole plan as it was.
+- Taking up edits to the file, reading the clock, the screen and the keys. That includes the names beside "Agreed call" and "Last turn", and which of the summary's rows are kept, at every height of screen for eight widths.
 
 Checked on every save: the changed file has to be valid, or it isn't written.
 
