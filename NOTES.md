@@ -1,7 +1,7 @@
 # Notes
 
 ## Open questions for the owner
-1. **Should `r` be refused when there's no room for the summary at all?** It isn't. On a screen of four rows, or of seven with a four-row warning, "Least awkward call" goes too, and `r` still records it.
+1. **Should `r` be refused when there's no room for the summary at all?** It isn't. On a screen of up to four rows, or up to eight with a four-row warning, "Least awkward call" goes too, and `r` still records it.
 2. **Should "Agreed call" also be shown when no call is suggested?** It isn't, so people who have a shared window this week aren't reminded of a call that one of them has agreed to.
 3. **Is it enough that a nap can stand in for a night?** With `sleep Mon-Sat 23:00-06:30` and `sleep Sun 16:00-17:00`, which is within the 30 hours, Maya can still be offered 02:30 on Monday.
 

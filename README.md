@@ -105,7 +105,7 @@ Proved:
 - No possible call in that week that keeps that promise has a lower weighted total than the suggested one, or the same total and an earlier start.
 - If three or more people are offered nothing, those named to sit out are just those who'd be the only one asleep or on holiday in some call in the next week.
 - Those who take a call are just those whom it's hardest on, if it goes outside their hours. It's early or late as their furthest minute from work is.
-- The time that's found for "Agreed call" is the soonest that's still to come of the selected people's calls.
+- The search behind "Agreed call" finds the soonest call that's still to come. Giving it the selected people and the time, and showing its answer, are only tested.
 - The plan is for just the selected people, and is never left over from an earlier minute, selection, length or team than the screen shows.
 - Only recording and undoing change the file. Recording saves all that it finds there, followed by those of the call's lines that it lacks. It ends the last line first, if that has no ending. Undoing removes one copy of each of the call's lines, and keeps every other line as it was, or else changes nothing.
 
