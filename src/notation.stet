@@ -3,6 +3,7 @@ import time { Date }
 import tzdata
 import zone { Zone }
 import ./clocks { Minute, Nth, Offset, Summer, YearlyChange, day, hour }
+import ./diary { Slot }
 import ./person { Holiday, Side, Span, Turn }
 import ./plan { Length }
 
@@ -163,6 +164,29 @@ pub fn turn(text: Str) -> (Text, Turn) {
   [on, at, "UTC", side_name, "for", _, ..] =
     words else fail expected("DATE TIME UTC early for NAME, or late for NAME", text)
   side = Side.from_name(side_name) else fail expected("early or late", side_name)
-  start: Minute = date(on).day_number() * day + time_of_day(at)
-  (words[5..].join(" "), Turn { start, side })
+  (words[5..].join(" "), Turn { start: utc_minute(on, at), side })
+}
+
+fn utc_minute(on: Str, at: Str) -> Minute { date(on).day_number() * day + time_of_day(at) }
+
+// After this, it may be the year 10000 somewhere, which has no dates.
+const last_booking_end = "9999-12-31"
+
+// Reads "2027-01-11 12:00 UTC 60 minutes with Ana Lima, Bo", and returns the names as written.
+pub fn booking(text: Str) -> (List<Text>, Slot) {
+  words = text.words().list()
+  [on, at, "UTC", count, unit, "with", _, ..] =
+    words else fail expected("DATE TIME UTC 60 minutes with NAME, NAME", text)
+  slot = Slot { start: utc_minute(on, at), length: meeting_length("{count} {unit}") }
+  if slot.end() > utc_minute(last_booking_end, "00:00") {
+    fail Mistake { message: "a booking has to end by {last_booking_end} 00:00 UTC" }
+  }
+
+  (names(words[6..].join(" ")), slot)
+}
+
+// Reads "Ana, Bo". A comma that's part of a name is written twice.
+fn names(text: Str) -> List<Text> {
+  // No name has a #, since that would start a comment.
+  text.replace(",,", "#").split(',').map(name => name.trim().replace("#", ","))
 }

@@ -49,6 +49,7 @@ test "no text makes a reader panic" (text: Text) {
   _ = spans(text) catch _ { [] }
   _ = holiday(text) catch _ { :yearly(1, 1) }
   _ = clock_rules(text) catch _ { Zone.new_utc() }
+  _ = booking("2027-01-11 12:00 UTC 60 minutes with {text}").0 catch _ { [] }
 }
 
 // April 2027 has five Fridays and four Saturdays.

@@ -1,6 +1,7 @@
 // One colleague's week, and what they're doing at any minute.
 import time { Date }
 import ./clocks { Clocks, Minute, day, week }
+import ./diary { Diary }
 
 // Hours that come round every week on the local clock. `start` counts from midnight at the start
 // of Monday, and a span may run on past the end of Sunday.
@@ -115,6 +116,8 @@ pub data Person {
   holidays: List<Holiday> = [],
   // All their recorded calls, in the order of the file.
   turns: List<Turn> = [],
+  // Being booked doesn't change their `activity`, which scores and the heading go by.
+  diary: Diary = Diary([]),
 }
 
 pub type Activity = working | off | on_holiday | asleep

@@ -1,6 +1,8 @@
 // Reads the file in which a team describes itself. README.md has its format.
 import unicode
+import ./booking { Booking }
 import ./clocks { Clocks }
+import ./diary { Diary, Slot }
 import ./notation { Mistake, expected }
 import ./person { Holiday, Person, Place, Span }
 import ./plan { Length }
@@ -11,6 +13,8 @@ const most_hours_awake = 30
 pub type Team {
   pub readonly people: List<Person> where not it.is_empty(),
   pub readonly meeting: Length,
+  // These are in the order of the file. Each is in its attendees' diaries too.
+  pub readonly bookings: List<Booking>,
 }
   // Nobody goes more than 30 hours without protected sleep.
   claim every member in @people { person.sleeps_within(member.sleep, 30 * 60) }
@@ -39,6 +43,7 @@ type Outline {
   places: List<Section> = [],
   people: List<Section> = [],
   calls: List<Line> = [],
+  bookings: List<Line> = [],
   meetings: List<Line> = [],
 }
 
@@ -50,12 +55,14 @@ pub fn parse(text: Str) -> Team {
   var people = Map<Text, Person>()
   for section in outline.people { people[section.key()] = read_person(section, places) }
   for line in outline.calls { read_call(line, edit people) }
+  bookings = outline.bookings.map(line => read_booking(line, people))
+  fill_diaries(edit people, bookings)
 
   if people.is_empty() {
     fail Invalid { line_number: none, message: "it has no `person` line" }
   }
 
-  Team { people: people.values(), meeting: read_meeting(outline.meetings) }
+  Team { people: people.values(), meeting: read_meeting(outline.meetings), bookings }
 }
 
 fn read_meeting(lines: [Line]) -> Length {
@@ -85,6 +92,7 @@ fn read_outline(text: Str) -> Outline {
   for line in read_lines(text) {
     match line.keyword {
       "call" => outline.calls.push(line)
+      "booking" => outline.bookings.push(line)
       "meeting" => outline.meetings.push(line)
       "place" | "person" => {
         is_in_place = line.keyword == "place"
@@ -196,7 +204,32 @@ fn read_spans(line: Line, apart_from: [Span]) -> List<Span> {
 
 fn read_call(line: Line, edit people: Map<Text, Person>) {
   (name, turn) = line.blame(() => notation.turn(line.value))
-  edit member =
-    people.get(unicode.name_key(name)) else fail line.invalid("there's no person called \"{name}\"")
+  edit member = people.get(unicode.name_key(name)) else fail line.unknown_person(name)
   member.turns.push(turn)
+}
+
+fn Line.unknown_person(self, name: Str) -> Invalid {
+  @invalid("there's no person called \"{name}\"")
+}
+
+fn read_booking(line: Line, people: Map<Text, Person>) -> Booking {
+  (written, slot) = line.blame(() => notation.booking(line.value))
+  var names = Set<Text>()
+  for name in written {
+    member = people.get(unicode.name_key(name)) else fail line.unknown_person(name)
+    if not names.add(member.name) { fail line.invalid("{name} is listed twice") }
+  }
+
+  Booking { slot, names: names.keys() }
+}
+
+fn fill_diaries(edit people: Map<Text, Person>, bookings: [Booking]) {
+  var slots = Map<Text, List<Slot>>()
+  for each in bookings {
+    for name in each.names { slots.get_or_insert(name, []).push(each.slot) }
+  }
+
+  for _, edit member in people {
+    if slots.get(member.name) is some(own) { member.diary = Diary(own) }
+  }
 }

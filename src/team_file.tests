@@ -153,6 +153,42 @@ test "a call has to name somebody in the team" {
   expect problem("{valid}\ncall 2027-01-05 21:00 late for Ana Lima").contains("expected DATE TIME")
 }
 
+test "a booking keeps its people's names as they spell them, wherever it's written" {
+  team = parse("booking 2027-01-11 12:30 UTC 120 minutes with priya,AMARA # plans\n{example_team}")
+  slot = Slot { start: utc("2027-01-11 12:30"), length: 120 }
+  expect team.bookings == [Booking { slot, names: ["Priya", "Amara"] }]
+  expect team.people.map(member => member.diary.slots.size) == [0, 0, 0, 1, 1, 0]
+}
+
+test "a booking is refused for a bad name or length, with its line" {
+  length = "line 60: expected a length from 1 to 1440 minutes, such as 45 minutes, but found"
+  (rest, message) = each(
+    ("1 minutes with Maya", "no problem"),
+    ("1440 minutes with Maya", "no problem"),
+    ("0 minutes with Maya", "{length} \"0 minutes\""),
+    ("1441 minutes with Maya", "{length} \"1441 minutes\""),
+    ("60 minutes with Maya, Zed", `line 60: there's no person called "Zed"`),
+    ("60 minutes with Maya,", `line 60: there's no person called ""`),
+    ("60 minutes with Maya, maya", "line 60: maya is listed twice"),
+  )
+  expect problem("{example_team}booking 2027-01-11 12:00 UTC {rest}") == message
+}
+
+expect problem("{valid}\nbooking 2027-01-11 12:00 UTC 60 minutes with").contains("expected DATE")
+
+test "a booking can't run off the end of the calendar" {
+  line = "{valid}\nbooking 9999-12-30 23:00 UTC"
+  expect problem("{line} 60 minutes with Ana Lima") == "no problem"
+  expect problem("{line} 61 minutes with Ana Lima")
+    == "line 9: a booking has to end by 9999-12-31 00:00 UTC"
+}
+
+test "a comma in a booked name is written twice" {
+  team = example_team.replace("Maya", "Maya, Jr").replace("Priya", ",Priya,")
+  line = "booking 2027-01-11 12:00 UTC 60 minutes with Maya,, Jr, ,,Priya,,, Amara"
+  expect parse(team + line).bookings[0].names == ["Maya, Jr", ",Priya,", "Amara"]
+}
+
 test "a meeting lasts an hour unless the file says otherwise" {
   expect parse(valid).meeting == 60 and parse("meeting 45 minutes\n{valid}").meeting == 45
   expect problem("meeting {each("0 minutes", "1441 minutes", "1")}\n{valid}").contains("1 to 1440")
