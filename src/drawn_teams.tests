@@ -109,8 +109,9 @@ pub type Doing = working | off | on_holiday | asleep
 
 pub data DrawnPerson {
   name: Text,
-  // These two have an item for each minute of the period.
+  // These three have an item for each minute of the period.
   doing: List<Doing>,
+  is_booked: List<Bool>,
   minute_of_week: List<Int>,
   // This has one for each minute of their week.
   is_work: List<Bool>,
@@ -119,6 +120,26 @@ pub data DrawnPerson {
 }
 
 pub data DrawnTeam { text: Text, people: List<DrawnPerson> }
+
+// Books some of these people, and returns the line. It may overlap anything, or have begun already.
+fn draw_booking(edit rng: Rng, period: Period, edit people: [DrawnPerson]) -> Text {
+  grain = [30, 1][rng.below(2)]
+  start = (period.start + rng.between(-1440, [2, 8][rng.below(2)] * 1440)) / grain * grain
+  length = [1, 60, 1440, rng.between(1, 480)][rng.below(4)]
+  certain = rng.below(people.size)
+  var names = List<Text>()
+  for index, edit member in people {
+    if index != certain and rng.below(3) > 0 { continue }
+    names.push(member.name)
+    for at in max(start, period.start)..min(start + length, period.end()) {
+      member.is_booked[at - period.start] = true
+    }
+  }
+
+  rng.shuffle(edit names)
+  when = "{day_of(start).text()} {time_text(start % 1440)} UTC"
+  "booking {when} {length} minutes with {names.join(", ")}\n"
+}
 
 pub fn draw_team(edit rng: Rng, period: Period) -> DrawnTeam {
   var text = "", people = List<DrawnPerson>()
@@ -148,9 +169,12 @@ pub fn draw_team(edit rng: Rng, period: Period) -> DrawnTeam {
         if is_work[minute_of_week[at]] { Doing.working } else { Doing.off }
       })
 
-      people.push(DrawnPerson { name, doing, minute_of_week, is_work, calls })
+      is_booked = List.filled(period.minutes, false)
+      people.push(DrawnPerson { name, doing, is_booked, minute_of_week, is_work, calls })
     }
   }
+
+  for _ in 0..[0, 3, 10, 30][rng.below(4)] { text += draw_booking(edit rng, period, edit people) }
 
   DrawnTeam { text, people }
 }

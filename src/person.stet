@@ -160,6 +160,8 @@ spec fn is_within(span: Span, local: clocks.Local) -> Bool {
 
 pub fn Person.is_working(self, at: Minute) -> Bool { @activity(at) == :working }
 
+pub fn Person.is_booked(self, at: Minute) -> Bool { @diary.covers(at) }
+
 // How many minutes it is until they start or stop working, if that's at most `limit`.
 pub fn Person.minutes_until_change(self, now: Minute, limit: Int) -> Int? {
   is_working_now = @is_working(now)

@@ -22,6 +22,13 @@ pub data Plan {
 // The one to act on: a call is only suggested if it's sooner than any window.
 pub fn Plan.next(self) -> Window? { @call else @window }
 
+// Each of their bookings is over by `start`, or doesn't begin before `end`.
+pub spec fn avoids_bookings(people: [Person], start: Int, end: Int) -> Bool {
+  every member in people {
+    every slot in member.diary.slots { slot.start + slot.length <= start or end <= slot.start }
+  }
+}
+
 // Every call that's possible within a week of the first that is, with each person's score.
 spec fn first_week_of_calls(people: [Person], now: Minute, length: Length, horizon: Int) -> [Call] {
   first = suggestion.first_possible(people, now + 1, now + horizon, length) else return []
@@ -86,9 +93,10 @@ pub fn make(people: [Person], now: Minute, length: Length, horizon: Int = year) 
       and is_shared(people, found.start, found.end)
   }
 
-  // It lasts until somebody stops working, so the countdown to its end isn't cut short.
+  // It lasts until somebody stops working or is booked, so the countdown to its end isn't cut
+  // short.
   claim if result.window is some(found) {
-    found.end == now + horizon or not window.all_working(people, found.end)
+    found.end == now + horizon or not window.all_free(people, found.end)
   }
 
   // No window before the horizon is passed over.
@@ -96,12 +104,16 @@ pub fn make(people: [Person], now: Minute, length: Length, horizon: Int = year) 
     people.is_empty() or not is_shared(people, start, start + length)
   }
 
-  // Nobody is asked to take a call while they're asleep or on holiday.
+  // Nobody is asked to take a call while they're asleep, on holiday or booked.
   claim if result.call is some(call) {
     now < call.start
       and call.end == call.start + length
       and can_attend(people, call.start, call.end)
   }
+
+  // Neither of them overlaps anyone's booking.
+  claim if result.window is some(found) { avoids_bookings(people, found.start, found.end) }
+  claim if result.call is some(call) { avoids_bookings(people, call.start, call.end) }
 
   // It takes two to talk, even once somebody has sat out.
   claim if result.call is not none { people.size >= 2 }

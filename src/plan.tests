@@ -40,11 +40,43 @@ test "neither of two people is named to sit out" {
   expect make(pair, utc("2027-01-06 08:00"), 300) == Plan {}
 }
 
-// The hour's call for these people of the example team, as Monday 11 January 2027 begins.
-fn example_call(names: [Str], calls: [Str]) -> Minute? {
-  team = team_file.parse(example_team + calls.join("\n"))
-  people = team.people.filter(member => names.has(member.name))
-  make(people, utc("2027-01-11 00:00"), 60).call?.start
+// The plan for these people of the example team, as Monday 11 January 2027 begins.
+fn example_plan(names: [Str], lines: [Str], length: Length = 60) -> Plan {
+  team = team_file.parse(example_team + lines.join("\n"))
+  make(team.people.filter(member => names.has(member.name)), utc("2027-01-11 00:00"), length)
+}
+
+fn example_call(names: [Str], lines: [Str]) -> Minute? { example_plan(names, lines).call?.start }
+
+test "a window avoids the bookings of those selected, whoever they're with" {
+  booking = "booking 2027-01-11 12:30 UTC 120 minutes with Amara, Priya"
+  (count, length, start, minutes) = each(
+    (3, 60, "2027-01-12 12:00", 180),
+    (3, 30, "2027-01-11 12:00", 30),
+    (2, 60, "2027-01-11 12:00", 180),
+  )
+  expect example_plan(["João", "Oliver", "Amara"][..count], [booking], length).window
+    == Window { start: utc(start), end: utc(start) + minutes }
+}
+
+test "a call can end as a booking starts, but no later" {
+  (booked, start) = each(("05:29", "2027-01-13 04:30"), ("05:30", "2027-01-12 04:30"))
+  booking = "booking 2027-01-12 {booked} UTC 15 minutes with Priya"
+  expect example_call(["Maya", "Priya"], [booking]) == utc(start)
+}
+
+test "a booking isn't a turn, and a turn blocks no time" {
+  booking = "booking 2027-01-05 04:30 UTC 60 minutes with Maya, Priya"
+  call = "call 2027-01-12 04:30 UTC early for Priya"
+  expect example_call(["Maya", "Priya"], [each(booking, call)]) == utc("2027-01-12 04:30")
+}
+
+test "somebody who is booked all week can't make up the rest of a call" {
+  everyone = ["Maya", "João", "Oliver", "Amara", "Priya", "Lachlan"]
+  week_away =
+    List.filled_by(8, nth => "booking 2027-01-{11 + nth} 00:00 UTC 1440 minutes with Maya")
+  expect example_plan(everyone, []).could_sit_out == ["Maya", "Priya", "Lachlan"]
+  expect example_plan(everyone, [week_away.join("\n")]).could_sit_out == ["Maya"]
 }
 
 test "sharing the last turn doesn't give either person a worse call" {
@@ -155,7 +187,8 @@ fn Colleague.drawn(self, take name: Text) -> DrawnPerson {
   if @last_call_hour > 0 { calls.push(@last_call_hour * 60) }
   if @agreed_day > 0 { calls.push(monday + @agreed_day * 1440) }
   minute_of_week = walls.map(wall => wall.floor_mod(10_080))
-  DrawnPerson { name, doing, minute_of_week, is_work, calls }
+  is_booked = List.filled(model_horizon, false)
+  DrawnPerson { name, doing, is_booked, minute_of_week, is_work, calls }
 }
 
 // For each minute of the week, how far it is to work, going forward if `direction` is 1 or else
@@ -170,10 +203,11 @@ fn DrawnPerson.distances(self, direction: Int) -> List<Int> {
   distance
 }
 
-// How awkward each minute is: 0 at work, and none while asleep or on holiday.
+// How awkward each minute is: 0 at work, and none while asleep, on holiday or booked.
 fn DrawnPerson.awkward_minutes(self) -> List<Int?> {
   (until_work, since_work) = (@distances(1), @distances(-1))
   List.filled_by(@doing.size, at => match @doing[at] {
+    _ if @is_booked[at] => none
     :working => 0
     :off => 60 + min(until_work[@minute_of_week[at]], since_work[@minute_of_week[at]])
     :asleep | :on_holiday => none
@@ -216,6 +250,7 @@ fn model_could_sit_out(team: [DrawnPerson], period: Period, now: Int, length: In
     could_talk = any start in now + 1..now + 10_080 {
       (period.start + start) % 15 == 0 and rest.all(member => {
         member.doing[start..start + length].all(doing => doing is :working | :off)
+          and not member.is_booked[start..start + length].has(true)
       })
     }
 

@@ -94,7 +94,7 @@ pub fn Axis.draw_together(self, edit frame: Frame, row: Int, people: [Person], o
   for cell in @cells() {
     mark = if cell.marks(offered.call) {
       call_look
-    } else if cell.marks(offered.window) or window.all_working(people, cell.start) {
+    } else if cell.marks(offered.window) or window.all_free(people, cell.start) {
       shared_look
     } else {
       continue

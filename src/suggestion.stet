@@ -11,13 +11,16 @@ pub spec fn can_attend(people: [Person], start: Int, end: Int) -> Bool {
 
 pub fn all_reachable(people: [Person], at: Minute) -> Bool {
   claim result == every member in people {
-    member.activity(at) != :asleep and member.activity(at) != :on_holiday
+    member.activity(at) != :asleep
+      and member.activity(at) != :on_holiday
+      and not member.is_booked(at)
   }
 
   people.all(member => member.activity(at) is :working | :off)
+    and not people.any(member => member.is_booked(at))
 }
 
-// The last minute in which somebody is asleep or on holiday.
+// The last minute in which somebody is asleep, on holiday or booked.
 fn last_obstacle(people: [Person], start: Minute, end: Minute) -> Minute? {
   claim match result {
     some(at) => start <= at < end and not all_reachable(people, at)
@@ -225,7 +228,7 @@ pub data Call { start: Minute, scores: List<Int> }
 pub fn possible_calls(people: [Person], from: Minute, before: Minute, length: Int) -> List<Call> {
   require length > 0 and before <= Int.max_value() - length
 
-  // None of them touches anyone's sleep or holiday.
+  // None of them touches anyone's sleep, holiday or booking.
   claim every call in result {
     from <= call.start < before
       and call.start % step == 0

@@ -232,6 +232,7 @@ test "in every minute, everyone is doing what their file says" (seed: u32) {
   for index, member in people {
     for minute, doing in drawn.people[index].doing {
       expect member.activity(period.start + minute).name == doing.name
+      expect member.is_booked(period.start + minute) == drawn.people[index].is_booked[minute]
     }
   }
 }

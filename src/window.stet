@@ -1,4 +1,4 @@
-// Finds the next stretch of time in which several people are all working.
+// Finds the next stretch of time in which several people are all working, and none is booked.
 import ./clocks { Minute }
 import ./person { Person }
 
@@ -6,25 +6,26 @@ import ./person { Person }
 pub data Window { start: Minute, end: Minute }
 
 pub spec fn is_shared(people: [Person], start: Int, end: Int) -> Bool {
-  every at in start..end { all_working(people, at) }
+  every at in start..end { all_free(people, at) }
 }
 
-pub fn all_working(people: [Person], at: Minute) -> Bool {
-  claim result == every member in people { member.activity(at) == :working }
+pub fn all_free(people: [Person], at: Minute) -> Bool {
+  claim result
+    == every member in people { member.activity(at) == :working and not member.is_booked(at) }
 
-  people.all(member => member.is_working(at))
+  people.all(member => member.is_working(at)) and not people.any(member => member.is_booked(at))
 }
 
 // Returns the first window of at least `length` minutes between `from` and `until`.
 pub fn next_window(people: [Person], from: Minute, until: Minute, length: Int) -> Window? {
   require length > 0
 
-  // Everyone works through all of it, it's long enough, and it lasts until somebody stops.
+  // Everyone is free through all of it, it's long enough, and it lasts until somebody isn't.
   claim if result is some(found) {
     is_shared(people, found.start, found.end)
       and from <= found.start
       and found.start + length <= found.end <= until
-      and (found.end == until or not all_working(people, found.end))
+      and (found.end == until or not all_free(people, found.end))
   }
 
   // No earlier one is missed.
@@ -43,29 +44,29 @@ pub fn next_window(people: [Person], from: Minute, until: Minute, length: Int) -
   none
 }
 
-// The last minute in which somebody isn't working.
+// The last minute in which somebody is booked or isn't working.
 fn last_gap(people: [Person], start: Minute, end: Minute) -> Minute? {
   claim match result {
-    some(gap) => start <= gap < end and not all_working(people, gap)
+    some(gap) => start <= gap < end and not all_free(people, gap)
     none => is_shared(people, start, end)
   }
 
   for at in reverse start..end {
-    if not all_working(people, at) { return at }
+    if not all_free(people, at) { return at }
   }
 
   none
 }
 
-// The first minute in which somebody isn't working, or else `end`.
+// The first minute in which somebody is booked or isn't working, or else `end`.
 fn first_gap(people: [Person], start: Minute, end: Minute) -> Minute {
   require start <= end
 
   claim start <= result <= end and is_shared(people, start, result)
-  claim result == end or not all_working(people, result)
+  claim result == end or not all_free(people, result)
 
   for at in start..end {
-    if not all_working(people, at) { return at }
+    if not all_free(people, at) { return at }
   }
 
   end
