@@ -17,6 +17,7 @@ table status_style(status: Status) -> Style {
   :off         => Style {}
   :on_holiday  => Style { color: :magenta }
   :asleep      => Style { dim: true }
+  :in_call     => Style { color: :red }
 }
 
 pub fn draw(edit frame: Frame, state: App) {

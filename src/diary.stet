@@ -20,7 +20,7 @@ pub fn Diary.new(slots: [Slot]) -> Diary {
 }
 
 // The slots that could overlap the time from `start` up to `end`, and perhaps some that don't.
-fn Diary.near(self, start: Minute, end: Minute) -> [Slot] {
+pub fn Diary.near(self, start: Minute, end: Minute) -> [Slot] {
   begun = @slots[..@slots.partition_point(slot => slot.start < end)]
   begun[begun.partition_point(slot => slot.start + day <= start)..]
 }

@@ -26,7 +26,11 @@ pub fn show() -> Bool {
       (strip.look(:asleep), "asleep"),
       (strip.look(:on_holiday), "on holiday"),
     ])
-    legend([(strip.shared_look, "shared time"), (strip.call_look, "suggested call")])
+    legend([
+      (strip.booked_look, "booked"),
+      (strip.shared_look, "shared time"),
+      (strip.call_look, "suggested call"),
+    ])
     ui.label("")
     for (key, action) in keys { ui.label("{key}{" ".repeat(11 - key.char_count())}{action}") }
     if ui.is_pressed(:escape) or ui.is_pressed(:char('?')) { is_open = false }

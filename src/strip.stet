@@ -57,6 +57,8 @@ pub table look(activity: Activity) -> Look {
   :asleep     => Look { glyph: "·", color: :blue }
 }
 
+pub const booked_look = Look { glyph: "▓", color: :red }
+
 const line_style = Style { color: :red, bold: true }
 
 pub fn Axis.draw_line(self, edit frame: Frame, row: Int) {
@@ -88,7 +90,7 @@ pub fn Axis.draw_ruler(self, edit frame: Frame, row: Int) {
 pub const shared_look = Look { glyph: "━", color: :cyan }
 pub const call_look = Look { glyph: "◆", color: :red }
 
-// Marks the time that these people share, and any call that's suggested.
+// Marks the free time that these people share, and any call that's suggested.
 pub fn Axis.draw_together(self, edit frame: Frame, row: Int, people: [Person], offered: Plan) {
   @draw_line(edit frame, row)
   for cell in @cells() {
@@ -109,12 +111,23 @@ fn Cell.marks(self, stretch: Window?) -> Bool {
   stretch is some(Window { start, end }) and start <= @start < max(end, start + @end - @start)
 }
 
+// A booking that has no cell's first minute still gets the cell that it's in.
+fn Cell.is_booked(self, member: Person) -> Bool {
+  member.is_booked(@start)
+    or member.diary.near(@start, @end).any(slot => @start < slot.start and slot.end() <= @end)
+}
+
 // Draws somebody's day on one row, with `highlight` picked out, and their local hours on the next.
 pub fn Axis.draw_day(self, edit frame: Frame, row: Int, member: Person, highlight: Window?) {
   @draw_line(edit frame, row)
   @draw_line(edit frame, row + 1)
   for cell in @cells() {
-    Look { glyph, color } = look(member.activity(cell.start))
+    Look { glyph, color } = if cell.is_booked(member) {
+      booked_look
+    } else {
+      look(member.activity(cell.start))
+    }
+
     is_highlighted = highlight is some(Window { start, end }) and start <= cell.start < end
     style = Style { color: if is_highlighted { :cyan } else { color }, dim: cell.start < @now }
     frame.put(cell.column, row, glyph, style)

@@ -57,7 +57,7 @@ fn footer(edit state: App) {
 }
 
 fn heading(state: App) {
-  statuses = state.team.people.map(member => wording.status(member, state.minute()))
+  statuses = state.team.people.map(member => wording.status_by_hours(member, state.minute()))
   working = statuses.count(status => status is :working | :leaving(_))
   leaving = statuses.count(status => status is :leaving(_))
   ui.row(gap: 2, () => {

@@ -227,6 +227,34 @@ test "shared time and a suggested call are marked above the strips" {
   expect has_row(screen("2027-01-07 03:00", " jjjj "), ["2 selected", " │   ◆◆"])
 }
 
+const noon_booking = "booking 2027-01-11 12:00 UTC 60 minutes with João, Oliver, Amara"
+
+test "booked time is marked on each attendee's strip, and isn't shared time" {
+  shown = screen("2027-01-11 00:00", "j j j ", calls: noon_booking)
+  expect has_row(shown, ["João", "░▓▓████░"]) and shown.contains(" ━━━━\n")
+  expect has_row(shown, ["Oliver", "█▓▓█"]) and has_row(shown, ["Amara", "█▓▓█"])
+  expect shown.count("▓") == 6
+}
+
+test "a booking that's shorter than a cell gets just one" {
+  (minute, length) = (each(0, 1, 15, 29), each(1, 15, 29))
+  booking = "booking 2027-01-11 12:{minute.zero_pad(2)} UTC {length} minutes with Oliver"
+  expect screen("2027-01-11 00:00", calls: booking).count("▓") == 1
+}
+
+test "somebody who is booked is in a call, unless they're asleep or on holiday" {
+  booking = "booking 2027-02-15 10:00 UTC 60 minutes with Maya, Oliver, Amara, Lachlan"
+  during = screen("2027-02-15 10:20", calls: booking)
+  expect has_row(during, ["Amara", "in a call"]) and has_row(during, ["Lachlan", "in a call"])
+  expect has_row(during, ["Oliver", "on holiday", "▓"]) and has_row(during, ["Maya", "asleep"])
+  expect has_row(screen("2027-02-15 11:00", calls: booking), ["Amara", "working"])
+}
+
+test "the heading counts those in a call by their hours" {
+  booking = "booking 2027-01-06 16:00 UTC 60 minutes with João, Oliver, Amara"
+  expect screen("2027-01-06 16:32", calls: booking).contains("2 of 6 working, 1 leaving soon")
+}
+
 test "Enter turns the strips to a window that's off the screen" {
   expect not screen("2027-01-09 08:00", "j j ").contains("━")
   expect screen("2027-01-09 08:00", "j j \r").contains(" ━━━━━━  ━━\n")
@@ -241,6 +269,7 @@ test "+ and - change how much time is enough" {
 
 test "? opens the help, which takes the keys until it's closed" {
   expect has_row(screen("2027-01-06 12:00", "?"), ["███ working", "··· asleep"])
+  expect screen("2027-01-06 12:00", "?").contains("▓▓▓ booked")
   expect screen("2027-01-06 12:00", "? a?") == screen("2027-01-06 12:00")
 }
 

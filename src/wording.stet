@@ -13,8 +13,15 @@ pub type Status =
   | off
   | on_holiday
   | asleep
+  | in_call
 
 pub fn status(member: Person, now: Minute) -> Status {
+  if member.is_booked(now) and member.activity(now) is :working | :off { return :in_call }
+  status_by_hours(member, now)
+}
+
+// What it would be if they had no bookings.
+pub fn status_by_hours(member: Person, now: Minute) -> Status {
   match (member.activity(now), member.minutes_until_change(now, soon)) {
     (:working, some(minutes)) => :leaving(minutes)
     (:working, none) => :working
@@ -33,6 +40,7 @@ pub fn Status.label(self) -> Text {
     :off => "off work"
     :on_holiday => "on holiday"
     :asleep => "asleep"
+    :in_call => "in a call"
   }
 }
 
