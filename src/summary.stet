@@ -12,32 +12,73 @@ import ./wording
 const good = Style { color: :cyan, bold: true }
 const awkward = Style { color: :yellow, bold: true }
 
-// It has `columns` by `rows` to itself, and whatever runs past the bottom is cut off.
-pub fn show(state: App, columns: Size, rows: Size) {
-  people = state.selected()
-  if people.is_empty() {
-    return ui.text("Select people with Space to find their next shared window.")
-  }
+// What a line is about. On a short screen, the last of these is the first to give way.
+type Topic = offer | window | detail | turn
 
-  match (state.plan.call, state.plan.window) {
-    (some(call), _) => show_call(state, people, call, columns, rows)
-    (none, some(found)) => {
-      ui.text(window_line(state), style: good)
-      ui.text(people.map(member => local_hours(member, found)).join(", "))
-    }
-    (none, none) => {
-      ui.text(window_line(state))
-      if people.size > 1 { show_no_call(state.plan.could_sit_out) }
-    }
+data Line { topic: Topic, text: Text, style: Style = Style {} }
+
+// It has `columns` by `rows` to itself.
+pub fn show(state: App, columns: Size, rows: Size) {
+  lines = plan_lines(state, state.selected())
+  heights = share_rows(lines, columns, rows)
+  for index, line in lines {
+    ui.column(height: :fixed(heights[index]), () => {
+      if line.topic == :turn { ui.label(line.text) } else { ui.text(line.text, style: line.style) }
+    })
   }
 }
 
-fn show_no_call(could_sit_out: [Text]) {
-  reason = "none starting on a quarter hour avoids sleep and holidays"
-  ui.text("No call to suggest: {reason}.", style: awkward)
-  if not could_sit_out.is_empty() {
-    ui.text("The others could talk this week without {could_sit_out.join(" or ")}.")
+fn Line.rows_needed(self, columns: Size) -> Size {
+  if @topic == :turn { 1 } else { tui.wrap([tui.Run { text: @text }], columns).size }
+}
+
+// Topic by topic, each line takes the rows that it needs, or else all that are left.
+fn share_rows(lines: [Line], columns: Size, rows: Size) -> List<Size> {
+  var heights = List<Size>.filled(lines.size, 0), room = rows
+  for topic in Topic.all {
+    for index, line in lines {
+      if line.topic != topic { continue }
+      heights[index] = min(line.rows_needed(columns), room)
+      room -= heights[index]
+    }
   }
+
+  heights
+}
+
+fn plan_lines(state: App, people: [Person]) -> List<Line> {
+  if people.is_empty() {
+    return [
+      Line { topic: :window, text: "Select people with Space to find their next shared window." },
+    ]
+  }
+
+  match (state.plan.call, state.plan.window) {
+    (some(call), _) => call_lines(state, people, call)
+    (none, some(found)) => window_lines(state, people, found)
+    (none, none) => no_plan_lines(state, people)
+  }
+}
+
+fn window_lines(state: App, people: [Person], found: Window) -> List<Line> {
+  [
+    Line { topic: :window, text: window_line(state), style: good },
+    Line { topic: :detail, text: people.map(member => local_hours(member, found)).join(", ") },
+  ]
+}
+
+fn no_plan_lines(state: App, people: [Person]) -> List<Line> {
+  var lines: List<Line> = [Line { topic: :window, text: window_line(state) }]
+  if people.size == 1 { return lines }
+
+  reason = "none starting on a quarter hour avoids sleep and holidays"
+  lines.push(Line { topic: :detail, text: "No call to suggest: {reason}.", style: awkward })
+  if not state.plan.could_sit_out.is_empty() {
+    names = state.plan.could_sit_out.join(" or ")
+    lines.push(Line { topic: :detail, text: "The others could talk this week without {names}." })
+  }
+
+  lines
 }
 
 fn countdown(state: App, to: Minute) -> Text { wording.countdown(clocks.moment_of(to) - state.now) }
@@ -58,30 +99,17 @@ fn local_hours(member: Person, stretch: Window) -> Text {
   "{member.name} {from}-{wording.local_time(member.local(stretch.end), "%H:%M")}"
 }
 
-fn show_call(state: App, people: [Person], call: Window, columns: Size, rows: Size) {
-  when = "{wording.utc_time(call.start)}, for {wording.length(state.length)}"
-  call_line = "Least awkward call in {countdown(state, call.start)} · {when}"
-  (window_text, times) = (window_line(state), call_times(state, people, call))
-
-  // The call gets its rows first, since it's what `r` records. Each line after it has what's left.
-  var room = rows
-  call_rows = take_rows(edit room, call_line, columns)
-  window_rows = take_rows(edit room, window_text, columns)
-  times_rows = take_rows(edit room, times, columns)
-
-  ui.column(height: :fixed(window_rows), () => ui.text(window_text))
+fn call_lines(state: App, people: [Person], call: Window) -> List<Line> {
+  var lines: List<Line> = [Line { topic: :window, text: window_line(state) }]
 
   // This is about another call, so it mustn't come between the suggestion and its local times.
-  if room > 0 and turn_line(state, people) is some(line) { ui.label(line) }
-  ui.column(height: :fixed(call_rows), () => ui.text(call_line, style: awkward))
-  ui.column(height: :fixed(times_rows), () => ui.text(times))
-}
+  if turn_line(state, people) is some(text) { lines.push(Line { topic: :turn, text }) }
 
-// Takes the rows that the text needs once it's wrapped, or else all that are left.
-fn take_rows(edit room: Size, text: Str, columns: Size) -> Size {
-  rows = min(tui.wrap([tui.Run { text }], columns).size, room)
-  room -= rows
-  rows
+  when = "{wording.utc_time(call.start)}, for {wording.length(state.length)}"
+  call_line = "Least awkward call in {countdown(state, call.start)} · {when}"
+  lines.push(Line { topic: :offer, text: call_line, style: awkward })
+  lines.push(Line { topic: :detail, text: call_times(state, people, call) })
+  lines
 }
 
 fn call_times(state: App, people: [Person], call: Window) -> Text {
