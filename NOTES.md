@@ -21,7 +21,7 @@
 ## Other rules
 - We look a year ahead for a shared window. A call is suggested as well if there's no window in the first week in which a call is possible at all.
 - A call takes two people, so somebody who is selected alone is only shown their next window.
-- If every call that starts on a quarter of an hour touches somebody's sleep, holiday or booking, nothing is suggested, and the screen says so. That holds even if a call at another minute would fit.
+- If every call that starts on a quarter of an hour touches somebody's sleep, holiday or booking, nothing is suggested, and the screen says so. It only mentions bookings if one of the selected people has one that's unfinished. That holds even if a call at another minute would fit.
 - Holidays are protected like sleep. Weekends aren't, and just count as very awkward.
 - Work that a holiday cancels still counts as near, so 22:00 on the Sunday before a holiday can beat a call on Friday.
 - A call is taken by whoever it's hardest on, or by all of those who tie. Exactly halfway through a break counts as late.

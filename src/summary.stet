@@ -2,6 +2,7 @@
 import extra/term_ui as ui
 import extra/tui { Style }
 import ./app { App }
+import ./booking { Booking }
 import ./clocks { Minute }
 import ./person { Person }
 import ./suggestion
@@ -10,16 +11,20 @@ import ./window { Window }
 import ./wording
 
 const good = Style { color: :cyan, bold: true }
+const booked = Style { bold: true }
 const awkward = Style { color: :yellow, bold: true }
 
 // What a line is about. On a short screen, the last of these is the first to give way.
-type Topic = offer | window | detail | turn
+type Topic = offer | window | detail | turn | booking
 
 data Line { topic: Topic, text: Text, style: Style = Style {} }
 
 // It has `columns` by `rows` to itself.
 pub fn show(state: App, columns: Size, rows: Size) {
-  lines = plan_lines(state, state.selected())
+  people = state.selected()
+  next_booking = booking.next(state.team.bookings, people, state.minute())
+  var lines = if next_booking is some(found) { booking_lines(state, found) } else { [] }
+  lines.append(plan_lines(state, people, next_booking?.slot.start))
   heights = share_rows(lines, columns, rows)
   for index, line in lines {
     ui.column(height: :fixed(heights[index]), () => {
@@ -46,7 +51,31 @@ fn share_rows(lines: [Line], columns: Size, rows: Size) -> List<Size> {
   heights
 }
 
-fn plan_lines(state: App, people: [Person]) -> List<Line> {
+fn booking_lines(state: App, shown: Booking) -> List<Line> {
+  stretch = Window { start: shown.slot.start, end: shown.slot.end() }
+  heading = if stretch.start <= state.minute() {
+    "Booked now, and ends in {countdown(state, stretch.end)}"
+  } else {
+    "Booked in {countdown(state, stretch.start)} · {when(stretch.start, shown.slot.length)}"
+  }
+
+  times = shown.names.map(name => {
+    member = state.team.people.first_where(each => each.name == name)
+      else panic("a booking only names people in the team")
+    match booking.absence(member, shown.slot) {
+      some(absence) => "{local_hours(member, stretch)} ({absence.label})"
+      none => local_hours(member, stretch)
+    }
+  })
+
+  [
+    Line { topic: :booking, text: heading, style: booked },
+    Line { topic: :booking, text: times.join(", ") },
+  ]
+}
+
+// `booked_at` is the start of the booking that's shown above these lines.
+fn plan_lines(state: App, people: [Person], booked_at: Minute?) -> List<Line> {
   if people.is_empty() {
     return [
       Line { topic: :window, text: "Select people with Space to find their next shared window." },
@@ -54,9 +83,9 @@ fn plan_lines(state: App, people: [Person]) -> List<Line> {
   }
 
   match (state.plan.call, state.plan.window) {
-    (some(call), _) => call_lines(state, people, call)
+    (some(call), _) => call_lines(state, people, call, booked_at)
     (none, some(found)) => window_lines(state, people, found)
-    (none, none) => no_plan_lines(state, people)
+    (none, none) => no_plan_lines(state, people, has_bookings: booked_at is not none)
   }
 }
 
@@ -67,11 +96,12 @@ fn window_lines(state: App, people: [Person], found: Window) -> List<Line> {
   ]
 }
 
-fn no_plan_lines(state: App, people: [Person]) -> List<Line> {
+fn no_plan_lines(state: App, people: [Person], has_bookings: Bool) -> List<Line> {
   var lines: List<Line> = [Line { topic: :window, text: window_line(state) }]
   if people.size == 1 { return lines }
 
-  reason = "none starting on a quarter hour avoids sleep and holidays"
+  obstacles = if has_bookings { "sleep, holidays and bookings" } else { "sleep and holidays" }
+  reason = "none starting on a quarter hour avoids {obstacles}"
   lines.push(Line { topic: :detail, text: "No call to suggest: {reason}.", style: awkward })
   if not state.plan.could_sit_out.is_empty() {
     names = state.plan.could_sit_out.join(" or ")
@@ -83,6 +113,10 @@ fn no_plan_lines(state: App, people: [Person]) -> List<Line> {
 
 fn countdown(state: App, to: Minute) -> Text { wording.countdown(clocks.moment_of(to) - state.now) }
 
+fn when(start: Minute, length: Int) -> Text {
+  "{wording.utc_time(start)}, for {wording.length(length)}"
+}
+
 fn window_line(state: App) -> Text {
   found = state.plan.window
     else return "No shared window of {wording.length(state.length)} in the next year."
@@ -90,8 +124,8 @@ fn window_line(state: App) -> Text {
     return "Shared window open now, and closes in {countdown(state, found.end)}"
   }
 
-  when = "{wording.utc_time(found.start)}, for {wording.length(found.end - found.start)}"
-  "Next shared window in {countdown(state, found.start)} · {when}"
+  length = found.end - found.start
+  "Next shared window in {countdown(state, found.start)} · {when(found.start, length)}"
 }
 
 fn local_hours(member: Person, stretch: Window) -> Text {
@@ -99,14 +133,14 @@ fn local_hours(member: Person, stretch: Window) -> Text {
   "{member.name} {from}-{wording.local_time(member.local(stretch.end), "%H:%M")}"
 }
 
-fn call_lines(state: App, people: [Person], call: Window) -> List<Line> {
+fn call_lines(state: App, people: [Person], call: Window, booked_at: Minute?) -> List<Line> {
   var lines: List<Line> = [Line { topic: :window, text: window_line(state) }]
 
   // This is about another call, so it mustn't come between the suggestion and its local times.
-  if turn_line(state, people) is some(text) { lines.push(Line { topic: :turn, text }) }
+  if turn_line(state, people, booked_at) is some(text) { lines.push(Line { topic: :turn, text }) }
 
-  when = "{wording.utc_time(call.start)}, for {wording.length(state.length)}"
-  call_line = "Least awkward call in {countdown(state, call.start)} · {when}"
+  call_line =
+    "Least awkward call in {countdown(state, call.start)} · {when(call.start, state.length)}"
   lines.push(Line { topic: :offer, text: call_line, style: awkward })
   lines.push(Line { topic: :detail, text: call_times(state, people, call) })
   lines
@@ -128,10 +162,11 @@ fn call_times(state: App, people: [Person], call: Window) -> Text {
 }
 
 // The soonest recorded call that's still to come, or else the last.
-fn turn_line(state: App, people: [Person]) -> Text? {
+fn turn_line(state: App, people: [Person], booked_at: Minute?) -> Text? {
   if turns.next_agreed(people, state.minute()) is some(start) {
-    when = "{countdown(state, start)} · {wording.utc_time(start)}"
-    return "Agreed call in {when}: {taker_names(people, start)}"
+    if start == booked_at { return none }
+    time = "{countdown(state, start)} · {wording.utc_time(start)}"
+    return "Agreed call in {time}: {taker_names(people, start)}"
   }
 
   start = try turns.latest(people, end: state.minute() + 1)

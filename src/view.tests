@@ -255,6 +255,64 @@ test "the heading counts those in a call by their hours" {
   expect screen("2027-01-06 16:32", calls: booking).contains("2 of 6 working, 1 leaving soon")
 }
 
+test "the summary begins with the next booking of anyone selected, and all its attendees" {
+  booking = "booking 2027-01-11 12:30 UTC 120 minutes with Amara, Priya"
+  expect screen("2027-01-11 00:00", "j j j ", calls: booking).contains("""
+    ─
+    Booked in 12:30:00 · Mon 11 Jan 12:30 UTC, for 2h
+    Amara Mon 13:30-15:30, Priya Mon 18:00-20:00
+    Next shared window in 1d 12:00:00 · Tue 12 Jan 12:00 UTC, for 3h
+    """)
+  expect not screen("2027-01-11 00:00", each("j j ", ""), calls: booking).contains("Booked")
+}
+
+test "a booking that has begun counts down to its end, and then goes" {
+  booking = "booking 2027-02-15 10:00 UTC 60 minutes with Oliver, Amara"
+  expect screen("2027-02-15 10:00", "jjj ", calls: booking).contains("ends in 1:00:00")
+  expect screen("2027-02-15 10:20", "jjj ", calls: booking).contains("""
+    ─
+    Booked now, and ends in 0:40:00
+    Oliver Mon 10:00-11:00 (on holiday), Amara Mon 11:00-12:00
+    """)
+  after = screen("2027-02-15 11:00", "jjj ", calls: booking)
+  expect not after.contains("Booked") and not after.contains("Oliver Mon")
+}
+
+test "a booking that touches both sleep and a holiday says asleep" {
+  (start, times) = each(("06:59", "06:59-07:59 (asleep)\n"), ("22:01", "22:01-23:01 (asleep)\n"))
+  booking = "booking 2027-02-15 {start} UTC 60 minutes with Oliver"
+  expect screen("2027-02-15 00:00", "jj ", calls: booking).contains("Oliver Mon {times}")
+}
+
+test "the earliest booking is shown, and on a tie the first in the file" {
+  shown = pair_screen([
+    "booking 2027-01-10 23:00 UTC 60 minutes with Maya",
+    "booking 2027-01-14 12:00 UTC 10 minutes with Maya",
+    "booking 2027-01-13 12:00 UTC 30 minutes with Priya",
+    "booking 2027-01-13 12:00 UTC 20 minutes with Maya",
+    "booking 2027-01-12 12:00 UTC 40 minutes with Oliver",
+  ])
+  expect has_row(shown, ["Booked in 2d 12:00:00 · Wed 13 Jan 12:00 UTC, for 30m"])
+}
+
+test "a booking is shown even if nothing else is found, or it's the last that can be made" {
+  booking = "booking 9999-12-30 00:00 UTC 1440 minutes with Lachlan"
+  shown = screen("2027-01-11 00:00", "a", calls: booking)
+  expect has_row(shown, ["Booked in", "Thu 30 Dec 00:00 UTC, for 1d"])
+  expect shown.contains("none starting on a quarter hour avoids sleep, holidays and")
+}
+
+test "an agreed call is left out just if it starts with the booking that's shown" {
+  (start, is_shown) = each(("04:30", false), ("04:29", true))
+  shown = pair_screen([
+    "booking 2027-01-12 {start} UTC 60 minutes with Maya, Priya",
+    "call 2027-01-12 04:30 UTC late for Maya",
+    priyas_turn,
+  ])
+  expect shown.contains("Booked in") and not shown.contains("Last turn")
+  expect shown.contains("Agreed call") == is_shown
+}
+
 test "Enter turns the strips to a window that's off the screen" {
   expect not screen("2027-01-09 08:00", "j j ").contains("━")
   expect screen("2027-01-09 08:00", "j j \r").contains(" ━━━━━━  ━━\n")
@@ -321,8 +379,8 @@ fn summary_rows(edit state: App, size: (Int, Int)) -> List<Text> {
 // that has lost some ends in an ellipsis.
 fn shortened(lines: [List<Text>], columns: Size, room: Int) -> List<Text> {
   var left = copy lines
-  (window, turn, call, times) = (0, 1, 2, 3)
-  for index in [turn, times, window, call] {
+  (booking, booked_times, window, turn, call, times) = (0, 1, 2, 3, 4, 5)
+  for index in [booked_times, booking, turn, times, window, call] {
     while left.sum(rows => rows.size) > room and left[index].pop() is not none {
       if edit left[index].last() is some(row) {
         row = "{row.pad_end(columns).char_list()[..columns - 1].map(c => "{c}").join("")}…"
@@ -339,18 +397,22 @@ test "on a screen of any size, the summary's lines give way in order, and the ca
     (" jjjj ", ""),
     (" jjjj ", mayas_turn),
     (" j j j j ", "call 2027-03-02 04:30 UTC late for Maya"),
+    (" jjjj ", "{mayas_turn}\nbooking 2027-01-11 12:00 UTC 60 minutes with Lachlan, Priya"),
   )
   var state = App(team_file.parse(example_team + calls), clocks.moment_of(utc("2027-01-11 00:00")))
   _ = render(edit state, keys, (80, 24))
   for columns in [20, 30, 39, 40, 60, 61, 80, 200] {
     whole = summary_rows(edit state, (columns, 80))
     call = whole.find_where(row => row.starts_with("Least awkward")) else panic("no call")
-    times = whole.find_where(row => state.selected().any(member => row.starts_with(member.name)))
-      else panic("no local times")
+    times = call
+      + (whole[call..].find_where(
+        row => state.selected().any(member => row.starts_with(member.name))
+      ) else panic("no local times"))
+    window = whole.find_where(row => row.starts_with("No shared")) else panic("no window")
+    booked_times = whole.find_where(row => row.starts_with("Lachlan")) else 0
     turn = if calls.is_empty() { call } else { call - 1 }
-    lines = [(0, turn), (turn, call), (call, times), (times, whole.size)].map(
-      ((from, to)) => copy whole[from..to]
-    )
+    starts = [0, booked_times, window, turn, call, times, whole.size]
+    lines = List.filled_by(6, index => copy whole[starts[index]..starts[index + 1]])
 
     // The summary has a third of the rows between the heading and the keys.
     for rows in 4..=3 * whole.size + 2 {
