@@ -1,6 +1,7 @@
 // What the user is looking at. This module knows nothing about the screen or the disk.
 import time
 import ./clocks { Minute }
+import ./diary { Slot }
 import ./person { Person }
 import ./plan { Length, Plan }
 import ./team_file { Team }
@@ -86,6 +87,8 @@ pub fn App.replace_team(edit self, take team: Team) {
 pub fn App.minute(self) -> Minute { clocks.minute_of(@now) }
 
 pub fn App.selected(self) -> List<Person> { selected_people(@team, @is_selected) }
+
+pub fn App.offer(self) -> Slot? { @plan.offer(@minute(), @length) }
 
 pub fn App.set_time(edit self, now: Moment) {
   claim @now == now and @is_selected == old @is_selected and @length == old @length

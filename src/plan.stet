@@ -1,5 +1,6 @@
 // Decides what to offer some people: their next shared window, or a call outside their hours.
 import ./clocks { Minute, day, week }
+import ./diary { Slot }
 import ./person { Person }
 import ./suggestion { Call, awkwardness, can_attend }
 import ./turns
@@ -21,6 +22,28 @@ pub data Plan {
 
 // The one to act on: a call is only suggested if it's sooner than any window.
 pub fn Plan.next(self) -> Window? { @call else @window }
+
+// The time to book, given the minute and the length that the plan was made for.
+pub fn Plan.offer(self, now: Minute, length: Length) -> Slot? {
+  claim (result is none) == (@call is none and @window is none)
+  claim if result is some(slot) { slot.length == length }
+  claim if @call is some(call) { result?.start == call.start }
+
+  // A window that's open is offered from its first quarter of an hour, if that fits.
+  claim if @call is none and @window is some(found) and result is some(slot) {
+    if found.start == now and any at in now..=found.end - length { at % 15 == 0 } {
+      now <= slot.start < now + 15 and slot.start % 15 == 0 and slot.start + length <= found.end
+    } else {
+      slot.start == found.start
+    }
+  }
+
+  if @call is some(call) { return Slot { start: call.start, length } }
+  found = try @window
+  quarter = now.ceil_div(suggestion.step) * suggestion.step
+  fits_quarter = found.start == now and quarter + length <= found.end
+  Slot { start: if fits_quarter { quarter } else { found.start }, length }
+}
 
 // Each of their bookings is over by `start`, or doesn't begin before `end`.
 pub spec fn avoids_bookings(people: [Person], start: Int, end: Int) -> Bool {

@@ -90,10 +90,16 @@ fn plan_lines(state: App, people: [Person], booked_at: Minute?) -> List<Line> {
 }
 
 fn window_lines(state: App, people: [Person], found: Window) -> List<Line> {
-  [
+  var lines: List<Line> = [
     Line { topic: :window, text: window_line(state), style: good },
     Line { topic: :detail, text: people.map(member => local_hours(member, found)).join(", ") },
   ]
+
+  if people.size >= 2 and state.offer() is some(slot) {
+    lines.push(Line { topic: :offer, text: "Press r to book {when(slot.start, slot.length)}" })
+  }
+
+  lines
 }
 
 fn no_plan_lines(state: App, people: [Person], has_bookings: Bool) -> List<Line> {

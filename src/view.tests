@@ -74,6 +74,33 @@ test "an open window counts down to its end" {
   expect screen("2027-01-06 12:20", "j j ").contains("open now, and closes in 2:40:00")
 }
 
+test "a window's offer is below its local times, if two or more are selected" {
+  expect screen("2027-01-11 00:00", "j j j ").contains("""
+    Next shared window in 12:00:00 · Mon 11 Jan 12:00 UTC, for 3h
+    João Mon 09:00-12:00, Oliver Mon 12:00-15:00, Amara Mon 13:00-16:00
+    Press r to book Mon 11 Jan 12:00 UTC, for 1h
+    """)
+  expect not screen("2027-01-11 00:00", each("j ", " jjjj ")).contains("Press r")
+}
+
+test "an open window is offered from the next quarter hour if that fits, and else from now" {
+  (now, minutes, offered) = each(
+    ("12:20", 60, "12:30 UTC, for 1h"),
+    ("12:30", 60, "12:30 UTC, for 1h"),
+    ("13:46", 60, "14:00 UTC, for 1h"),
+    ("14:05", 50, "14:05 UTC, for 50m"),
+    ("00:00", 50, "12:00 UTC, for 50m"),
+  )
+  team = team_file.parse(example_team.replace("60 minutes", "{minutes} minutes"))
+  var state = App(team, clocks.moment_of(utc("2027-01-11 {now}")))
+  expect render(edit state, "j j j ", (80, 24)).contains("Press r to book Mon 11 Jan {offered}")
+}
+
+test "a window that's still to come is offered from its start, whatever minute that is" {
+  booking = "booking 2027-01-11 12:00 UTC 7 minutes with Oliver"
+  expect screen("2027-01-11 00:00", "j j j ", calls: booking).contains("book Mon 11 Jan 12:07 UTC")
+}
+
 test "without a window it suggests a call, and says who is put out" {
   shown = screen("2027-01-06 08:00", " jjjj ")
   expect shown.contains("No shared window of 1h in the next year.")
@@ -419,6 +446,17 @@ test "on a screen of any size, the summary's lines give way in order, and the ca
       expect summary_rows(edit state, (columns, rows)) == shortened(lines, columns, (rows - 2) / 3)
     }
   }
+}
+
+test "beside a window, the booking gives way first, and the offer last" {
+  starts = ["Booked in", "João Mon 09:00-10:00", "Next shared", "João Mon 10:00-12:00", "Press r"]
+  (rows, kept) = each((4, ""), (5, "4"), (8, "24"), (11, "234"), (14, "0234"), (17, "01234"))
+  var state =
+    App(team_file.parse(example_team + noon_booking), clocks.moment_of(utc("2027-01-11 00:00")))
+  _ = render(edit state, "j j j ", (80, 24))
+  shown = summary_rows(edit state, (80, rows))
+  expect shown.size == kept.size
+  for index, digit in kept.bytes { expect shown[index].starts_with(starts[digit - '0']) }
 }
 
 test "no warning or notice pushes the cursor's strip off the screen" (
