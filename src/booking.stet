@@ -1,4 +1,5 @@
 // A time that some people have set aside to talk.
+import unicode
 import ./clocks { Minute }
 import ./diary { Slot }
 import ./person { Person }
@@ -33,18 +34,19 @@ pub fn next(bookings: [Booking], people: [Person], now: Minute) -> Booking? {
 }
 
 // Why somebody can't be at a call.
-pub table Absence | label: Str {
-  asleep          | "asleep"
-  on_holiday      | "on holiday"
+pub table Obstacle | label: Str {
+  asleep           | "asleep"
+  on_holiday       | "on holiday"
+  booked           | "already booked"
 }
 
 // Whether a slot touches somebody's sleep, or else their holiday.
-pub fn absence(member: Person, slot: Slot) -> Absence? {
+pub fn absence(member: Person, slot: Slot) -> Obstacle? {
   claim (result == :asleep) == any at in slot.start..slot.end() { member.activity(at) == :asleep }
   claim (result is none)
     == every at in slot.start..slot.end() { member.activity(at) is :working | :off }
 
-  var found: Absence? = none
+  var found: Obstacle? = none
   for at in slot.start..slot.end() {
     match member.activity(at) {
       :asleep => return :asleep
@@ -54,4 +56,38 @@ pub fn absence(member: Person, slot: Slot) -> Absence? {
   }
 
   found
+}
+
+pub data Clash { name: Text, obstacle: Obstacle }
+
+// These people may come from a later version of the file, in which a name has another case.
+spec fn Booking.includes(self, member: Person) -> Bool {
+  any name in @names { unicode.name_key(name) == unicode.name_key(member.name) }
+}
+
+// No minute of it is in an attendee's sleep, holiday or other booking.
+pub spec fn Booking.suits(self, people: [Person]) -> Bool {
+  every member in people {
+    if @includes(member) {
+      every at in @slot.start..@slot.start + @slot.length {
+        member.activity(at) is :working | :off and not member.is_booked(at)
+      }
+    }
+  }
+}
+
+// The first of these people who is named in it, and can't be there.
+pub fn Booking.clash(self, people: [Person]) -> Clash? {
+  claim (result is none) == @suits(people)
+
+  keys = @names.map(name => unicode.name_key(name))
+  for member in people {
+    if not keys.has(unicode.name_key(member.name)) { continue }
+    if absence(member, @slot) is some(obstacle) { return Clash { name: member.name, obstacle } }
+    if any at in @slot.start..@slot.end() { member.is_booked(at) } {
+      return Clash { name: member.name, obstacle: :booked }
+    }
+  }
+
+  none
 }

@@ -1,13 +1,25 @@
-// Adds `call` lines to a team file's text and takes them back, leaving the rest as it was written.
+// Adds `booking` and `call` lines to a team file's text and takes them back, leaving the rest as it
+// was written.
 import time
 import zone
-import ./clocks
+import ./booking { Booking }
+import ./clocks { Minute }
 import ./turns { Taker }
 
 // `notation.turn` reads these.
 pub fn line(taker: Taker) -> Text {
-  start = clocks.moment_of(taker.turn.start)
-  "call {time.date(start)} {zone.format("%H:%M", start)} UTC {taker.turn.side.name} for {taker.name}"
+  "call {utc_text(taker.turn.start)} {taker.turn.side.name} for {taker.name}"
+}
+
+// `notation.booking` reads these.
+pub fn booking_line(wanted: Booking) -> Text {
+  names = wanted.names.map(name => name.replace(",", ",,")).join(", ")
+  "booking {utc_text(wanted.slot.start)} {wanted.slot.length} minutes with {names}"
+}
+
+fn utc_text(at: Minute) -> Text {
+  moment = clocks.moment_of(at)
+  "{time.date(moment)} {zone.format("%H:%M", moment)} UTC"
 }
 
 // All that was in the file is still there, and then come just these lines, each on its own row.

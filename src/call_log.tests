@@ -1,5 +1,7 @@
+import ./diary { Slot }
 import ./helpers { example_team, utc }
 import ./person { Side, Turn }
+import ./plan
 import ./team_file
 
 test "a recorded call reads back" {
@@ -40,4 +42,28 @@ test "a call reads back for anyone that a file can name, in any year" (
   recorded = add(contents, lines)
   expect team_file.parse(recorded).people[0].turns == [turn]
   expect remove(recorded, lines) == "{contents}\n"
+}
+
+// A name's commas, spaces and quotes matter most at its ends, so it's drawn from just these.
+type Letter = Int where 0 <= it < 5
+type Letters = List<Letter> where 1 <= it.size <= 5
+
+test "a booking reads back, whatever commas its names have" (
+  names: [Letters; 3],
+  other: Text,
+  minutes: u32,
+  length: plan.Length,
+) {
+  spelled = names.map(letters => letters.map(index => [",", " ", "\"", "\\", "a"][index]).join(""))
+  headings = Set.of(spelled.map(name => name.words().list().join(" ")).filter(name => name != ""))
+  var contents = "place P\nclock UTC\n"
+  for name in headings.keys() + ["Z{other.replace("\n", " ")}"] {
+    contents += "person {name}\nin P\nwork 9-17\nsleep 23-7\n"
+  }
+
+  everyone = team_file.parse(contents).people.map(member => member.name)
+  wanted = Booking { slot: Slot { start: minutes / 2, length }, names: everyone }
+  booked = add(contents, [booking_line(wanted)])
+  expect team_file.parse(booked).bookings == [wanted]
+  expect remove(booked, [booking_line(wanted)]) == contents
 }
