@@ -11,7 +11,7 @@ const keys: [(Str, Str); 10] = [
   ("← →  h l", "look earlier or later"),
   ("Enter", "look at the next window or the suggested call"),
   ("n", "look at the present again"),
-  ("r", "record who takes the suggested call, in the file"),
+  ("r", "book the offer in the file, with whose turn it is"),
   ("u", "undo that"),
   ("q", "quit"),
 ]

@@ -11,10 +11,10 @@ import extra/term_ui as ui
 import ./view
 import ./workspace { Workspace }
 
-// The file is only ever changed to record or undo a call, and only in the way that's proved to keep
-// the rest of it.
+// The file is only ever changed to book a call or undo that, and only in the way that's proved to
+// keep the rest of it.
 claim never uses files except [files.read, Workspace.change_file]
-claim never uses Workspace.change_file except [Workspace.record_call, Workspace.undo_call]
+claim never uses Workspace.change_file except [Workspace.book_offer, Workspace.undo_call]
 
 // Shows who is working, and when a scattered team next shares enough time.
 data Options {
@@ -42,7 +42,7 @@ fn run_on_screen(edit current: Workspace, clock_shift: Duration) -> ui.Ending {
       if ui.every("tick", tick) { draft.state.set_time(Clock.now() + clock_shift) }
       if ui.every("reload", reload_interval) { draft.reload() }
       match view.show(edit draft.state, draft.problem) {
-        some(:record_call) => draft.state.notice = draft.record_call()
+        some(:book_offer) => draft.state.notice = draft.book_offer()
         some(:undo_call) => draft.state.notice = draft.undo_call()
         none => {}
       }

@@ -117,14 +117,64 @@ test "a file that leaves out somebody's nights is refused, at the start or later
   })
 }
 
-const mayas_turn = "call 2027-01-07 04:30 UTC late for Maya\n"
+const mayas_turn = "booking 2027-01-07 04:30 UTC 60 minutes with Maya, Priya\n"
+  + "call 2027-01-07 04:30 UTC late for Maya\n"
+
+test "a window is booked, shown as taken, and given back" with scenarios {
+  scenarios.run(main, autostart: false, () => {
+    write_file("team.txt", example_team)
+    program = start_at("2027-01-11T00:00:00Z")
+    press(
+      program,
+      "j j j r",
+      """
+        Booked in 11:59:58 · Mon 11 Jan 12:00 UTC, for 1h
+        João Mon 09:00-10:00, Oliver Mon 12:00-13:00, Amara Mon 13:00-14:00
+        Next shared window in 12:59:58 · Mon 11 Jan 13:00 UTC, for 2h
+        """,
+    )
+    expect read_file("team.txt")
+      == "{example_team}booking 2027-01-11 12:00 UTC 60 minutes with João, Oliver, Amara\n"
+    press(program, "u", "Mon 11 Jan 12:00 UTC, for 3h")
+    expect read_file("team.txt") == example_team and not screen(program).contains("▓")
+  })
+}
+
+test "a suggested call is booked with its turn, and both are undone" with scenarios {
+  scenarios.run(main, autostart: false, () => {
+    write_file("team.txt", example_team)
+    program = start_at("2027-01-11T00:00:00Z")
+    press(program, " jjjj r", "Mon 11 Jan 17:00 UTC, for 1h")
+    expect read_file("team.txt") == example_team + mayas_turn.replace("01-07", "01-12")
+    press(program, "u", "no longer recorded")
+    expect read_file("team.txt") == example_team
+  })
+}
+
+test "of three copies that book somebody's hour at once, only one gets it" with scenarios {
+  set_time_limit(120s)
+  scenarios.run(main, autostart: false, () => {
+    write_file("team.txt", example_team)
+    var programs = List<HostProcess>()
+    for keys in ["j j ", "j jj ", "j j j "] {
+      programs.push(start_at("2027-01-11T00:00:00Z"))
+      press(programs[programs.size - 1], keys, "Press r to book Mon 11 Jan 12:00 UTC")
+    }
+
+    for program in programs { program.type_text("r") }
+    for program in programs { press(program, "", "Press r to book Mon 11 Jan 13:00 UTC") }
+    expect programs.count(program => screen(program).contains("Press u to undo")) == 1
+    expect programs.count(program => screen(program).contains("João is already booked then")) == 2
+    expect (read_file("team.txt") else "").count("\nbooking") == 1
+  })
+}
 
 test "a recorded call passes the turn on, even after a restart" with scenarios {
   scenarios.run(main, autostart: false, () => {
     write_file("team.txt", example_team)
     first = start_at("2027-01-06T08:00:00Z")
-    press(first, "r", "There's no suggested call to record.")
-    press(first, " jjjj r", "Recorded Thu 7 Jan 04:30 UTC as the turn of Maya.")
+    press(first, "r", "Select two or more people to book a call.")
+    press(first, " jjjj r", "Booked Thu 7 Jan 04:30 UTC as the turn of Maya.")
     expect read_file("team.txt") == example_team + mayas_turn
     first.signal(:kill)
 
@@ -147,7 +197,7 @@ test "a turn that two people shared doesn't make next week's call later" with sc
   scenarios.run(main, autostart: false, () => {
     write_file("team.txt", example_team)
     first = start_at("2027-01-04T00:00:00Z")
-    press(first, " jj jj r", "Recorded Mon 4 Jan 14:30 UTC as the turn of Maya, Priya.")
+    press(first, " jj jj r", "Booked Mon 4 Jan 14:30 UTC as the turn of Maya, Priya.")
 
     second = start_at("2027-01-11T00:00:00Z")
     press(second, " jj jj ", "3 selected")
@@ -164,12 +214,13 @@ test "two copies record and undo at once, and keep each other's lines" with scen
     press(first, " jjjj ", "Least awkward")
     press(second, "jj jjj ", "Least awkward")
     first.type_text("r")
-    press(second, "r", "Recorded")
-    press(first, "", "Recorded")
+    press(second, "r", "Press u")
+    press(first, "", "Press u")
     both = read_file("team.txt") else ""
     expect both.starts_with(example_team)
       and both.contains(mayas_turn)
       and both.count("\ncall") == 2
+      and both.count("\nbooking") == 2
 
     write_file("team.txt", both + "# a note\n")
     first.type_text("u")
@@ -215,20 +266,22 @@ test "a power cut while recording leaves the old file or the new one" with scena
 
 test "an agreed call is counted down to, and isn't recorded twice" with scenarios {
   scenarios.run(main, autostart: false, () => {
-    write_file("team.txt", example_team)
+    agreed = example_team
+      + "call 2027-01-06 16:30 UTC early for Maya\ncall 2027-01-06 16:30 UTC late for Oliver\n"
+    write_file("team.txt", agreed)
     program = start_at("2027-01-06T08:00:00Z")
     press(
       program,
-      " jj r",
+      " jj ",
       "Agreed call in 8:29:58 · Wed 6 Jan 16:30 UTC: Maya (early), Oliver (late)",
     )
-    recorded = read_file("team.txt")
-    press(program, "r", "already recorded")
-    expect read_file("team.txt") == recorded
+    press(program, "r", "Press u to undo")
+    expect read_file("team.txt")
+      == "{agreed}booking 2027-01-06 16:30 UTC 60 minutes with Maya, Oliver\n"
   })
 }
 
-test "an agreed call isn't followed by the times of the next suggestion" with scenarios {
+test "a booked call and the next suggestion each have their own times" with scenarios {
   scenarios.run(main, autostart: false, () => {
     write_file("team.txt", example_team)
     program = start_at("2027-01-04T00:00:00Z")
@@ -236,8 +289,9 @@ test "an agreed call isn't followed by the times of the next suggestion" with sc
       program,
       " jjjj r",
       """
+        Booked in 1d 4:29:58 · Tue 5 Jan 04:30 UTC, for 1h
+        Maya Mon 20:30-21:30, Priya Tue 10:00-11:00
         No shared window of 1h in the next year.
-        Agreed call in 1d 4:29:58 · Tue 5 Jan 04:30 UTC: Maya (late)
         Least awkward call in 16:59:58 · Mon 4 Jan 17:00 UTC, for 1h
         Priya Mon 22:30-23:30 (5h late), Maya Mon 09:00-10:00
         """,
@@ -255,7 +309,7 @@ test "recording a turn that many people share leaves the strips in view" with sc
 
     write_file("team.txt", team)
     program = start_at("2027-01-04T00:00:00Z")
-    press(program, "ar", "Recorded")
+    press(program, "ar", "as the turn of")
     expect screen(program).contains("›[x] Ann") and screen(program).contains("Press u to undo")
   })
 }

@@ -77,6 +77,10 @@ pub fn weights(people: [Person], end: Minute) -> List<Int> {
 
 pub data Taker { name: Text, turn: Turn }
 
+pub fn Taker.is_recorded(self, people: [Person]) -> Bool {
+  people.any(member => member.name == @name and member.turn_at(@turn.start) == @turn)
+}
+
 spec fn is_hardest_on(member: Person, people: [Person], start: Minute, length: Int) -> Bool {
   every other in people {
     suggestion.awkwardness(other, start, length) <= suggestion.awkwardness(member, start, length)

@@ -13,7 +13,7 @@ const notice_time = 8s
 const most_message_rows = 4
 
 // What a key asks to have done to the file.
-pub type Request = record_call | undo_call
+pub type Request = book_offer | undo_call
 
 // This runs again after every key or timer, so change the state only inside a handler.
 pub fn show(edit state: App, problem: Text?) -> Request? {
@@ -34,7 +34,7 @@ pub fn show(edit state: App, problem: Text?) -> Request? {
   footer(edit state)
   if state.shows_help { state.shows_help = help.show() }
   handle_keys(edit state)
-  if ui.is_pressed(:char('r')) { return :record_call }
+  if ui.is_pressed(:char('r')) { return :book_offer }
   if ui.is_pressed(:char('u')) { return :undo_call }
   none
 }
@@ -46,7 +46,7 @@ fn message(text: Str, style: Style) {
 
 fn footer(edit state: App) {
   notice = state.notice else {
-    keys = "↑↓ move  Space select  a all  +- length  ←→ look  r record  ? help  q quit"
+    keys = "↑↓ move  Space select  a all  +- length  ←→ look  r book  ? help  q quit"
     return ui.label(keys, style: Style { dim: true })
   }
 

@@ -2,6 +2,7 @@
 import file_details
 import io
 import ./app { App }
+import ./booking { Booking }
 import ./call_log { Change, Changed }
 import ./team_file { Team }
 import ./turns
@@ -64,30 +65,33 @@ fn Workspace.try_reload(edit self) {
   }
 }
 
-const already_recorded = "That call is already recorded."
-
-// Writes down who takes the suggested call, and returns what to tell the user.
-pub fn Workspace.record_call(edit self) -> Text {
-  claim before Workspace.change_file(_, change, _) { change == :add }
-
-  call = @state.plan.call else return "There's no suggested call to record."
-  takers = turns.takers(@state.selected(), call.start, @state.length)
-  is_known = takers.all(taker => {
-    @state.team.people.any(
-      member => member.name == taker.name and member.turn_at(call.start) == taker.turn
-    )
-  })
-
-  if is_known { return already_recorded }
-
-  added = @change_file(:add, takers.map(taker => call_log.line(taker))) catch e {
-    return "Couldn't record the call: {e.message}"
+// Books the offer, and writes down who takes it if it's a suggested call. Returns what to tell the
+// user.
+pub fn Workspace.book_offer(edit self) -> Text {
+  claim before Workspace.change_file(_, change, lines, wanted) {
+    change == :add and wanted is some(checked) and lines.first() == call_log.booking_line(checked)
   }
 
-  if added.lines.is_empty() { return already_recorded }
+  people = @state.selected()
+  if people.size < 2 { return "Select two or more people to book a call." }
+  slot = @state.offer() else return "There's no offer to book."
+  wanted = Booking { slot, names: people.map(member => member.name) }
+  takers = if @state.plan.call is none { [] } else { turns.takers(people, slot.start, slot.length) }
+
+  var lines: List<Text> = [call_log.booking_line(wanted)]
+  for taker in takers {
+    if not taker.is_recorded(people) { lines.push(call_log.line(taker)) }
+  }
+
+  added = @change_file(:add, lines, wanted) catch e {
+    @reload()  // If a colleague has just taken the time, this finds another.
+    return "Couldn't book the call: {e.message}"
+  }
+
   @recorded.push(Recorded { lines: added.lines })
   names = wording.names(takers.map(taker => taker.name))
-  "Recorded {wording.utc_time(call.start)} as the turn of {names}. Press u to undo.{added.warning}"
+  turn = if takers.is_empty() { "" } else { " as the turn of {names}" }
+  "Booked {wording.utc_time(slot.start)}{turn}. Press u to undo.{added.warning}"
 }
 
 // Takes back the last call that this run recorded, and returns what to tell the user.
@@ -97,7 +101,9 @@ pub fn Workspace.undo_call(edit self) -> Text {
   call = @recorded.last() else return "There's nothing to undo."
   var removed = Saved {}
   if not call.was_edited {
-    removed = @change_file(:remove, call.lines) catch e { return "Couldn't undo: {e.message}" }
+    removed = @change_file(:remove, call.lines, wanted: none) catch e {
+      return "Couldn't undo: {e.message}"
+    }
   }
 
   _ = @recorded.pop()
@@ -111,8 +117,9 @@ pub fn Workspace.undo_call(edit self) -> Text {
 // The lines that were added to the file or removed, and any sentence to add to the notice.
 data Saved { lines: List<Text> = [], warning: Text = "" }
 
-// Changes the file as it is now, which others may have edited since it was last read.
-fn Workspace.change_file(edit self, change: Change, lines: [Text]) -> Saved {
+// Changes the file as it is now, which others may have edited since it was last read. `wanted`
+// is the booking that the lines make, if they make one.
+fn Workspace.change_file(edit self, change: Change, lines: [Text], wanted: Booking?) -> Saved {
   claim never uses files except [files.read, io.update]
 
   var tried = Changed { text: "", lines: [] }, warning = ""
@@ -129,8 +136,20 @@ fn Workspace.change_file(edit self, change: Change, lines: [Text]) -> Saved {
         and result == change.apply(text, lines).text.bytes
     }
 
+    // A booking is only saved in a file in which all its people are free.
+    claim if succeeds and wanted is some(added) {
+      found is some(before)
+        and before.utf8() is some(text)
+        and added.suits(parse(@path, text).people)
+    }
+
     bytes = found else fail io.error(@path, :missing)
-    changed = change.apply(bytes.utf8() else fail io.error(@path, :not_utf8), lines)
+    contents = bytes.utf8() else fail io.error(@path, :not_utf8)
+    if wanted is some(added) and added.clash(parse(@path, contents).people) is some(clash) {
+      fail Unusable { message: "{clash.name} is {clash.obstacle.label} then." }
+    }
+
+    changed = change.apply(contents, lines)
     tried = changed
     if not changed.lines.is_empty() {
       _ = parse(@path, changed.text)  // A name in a new line may just have been removed.

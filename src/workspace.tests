@@ -1,4 +1,5 @@
 import system { FakeDisk }
+import time
 import ./clocks
 import ./helpers { example_team, utc }
 
@@ -19,29 +20,91 @@ fn open_at(at: Str, positions: [Int]) -> Workspace {
 
 const maya_and_priya = [0, 4]
 
+const trio = [1, 2, 3]
+const noon_booking = "booking 2027-01-11 12:00 UTC 60 minutes with João, Oliver, Amara\n"
+
+test "a window's offer is booked in the file's order, with no turn, and undone" {
+  io.save("team.txt", example_team)
+  var opened = open_at("2027-01-11 00:00", [3, 1, 2])
+  expect opened.book_offer() == "Booked Mon 11 Jan 12:00 UTC. Press u to undo."
+  expect team_text() == example_team + noon_booking
+  expect opened.state.plan.window?.start == utc("2027-01-11 13:00")
+  _ = opened.undo_call()
+  expect team_text() == example_team
+}
+
+test "nothing is booked for fewer than two, or without an offer" {
+  io.save("team.txt", example_team)
+  (count, notice) = each((0, "Select two"), (1, "Select two"), (6, "There's no offer"))
+  var opened = open_at("2027-01-11 00:00", List.filled_by(count, position => position))
+  expect opened.book_offer().starts_with(notice) and team_text() == example_team
+}
+
+test "an offer isn't booked over what a colleague has only just added" {
+  (from, to, obstacle, next) = each(
+    (
+      "meeting",
+      "booking 2027-01-11 12:45 UTC 30 minutes with Oliver\nmeeting",
+      "Oliver is already booked",
+      "11 13:15",
+    ),
+    ("meeting", "{noon_booking}meeting", "João is already booked", "11 13:00"),
+    ("2027-02-15 to 2027-02-26", "2027-01-11", "Oliver is on holiday", "12 12:00"),
+    ("08:30-17:00\n  sleep 23:00-07:00", "13-17\nsleep 23-12:01", "Oliver is asleep", "11 13:00"),
+  )
+  io.save("team.txt", example_team)
+  var opened = open_at("2027-01-11 00:00", trio)
+  theirs = example_team.replace(from, to)
+  io.save("team.txt", theirs)
+  expect opened.book_offer() == "Couldn't book the call: {obstacle} then."
+  expect team_text() == theirs and opened.state.offer()?.start == utc("2027-01-{next}")
+  expect opened.undo_call() == "There's nothing to undo."
+}
+
+test "a colleague's booking that's back to back, or with others, doesn't stop mine" {
+  io.save("team.txt", example_team)
+  var opened = open_at("2027-01-11 00:00", trio)
+  added = each(
+    "11:00 UTC 60 minutes with Oliver",
+    "13:00 UTC 5 minutes with João",
+    "12:00 UTC 60 minutes with Priya",
+  )
+  theirs = "{example_team}booking 2027-01-11 {added}\n"
+  io.save("team.txt", theirs)
+  expect opened.book_offer().starts_with("Booked") and team_text() == theirs + noon_booking
+}
+
+test "somebody whose name has a comma can be booked" {
+  io.save("team.txt", example_team.replace("Maya", "Maya, Jr"))
+  var opened = open_at("2027-01-11 00:00", maya_and_priya)
+  _ = opened.book_offer()
+  expect team_text().contains("\nbooking 2027-01-12 04:30 UTC 60 minutes with Maya,, Jr, Priya\n")
+  expect open_at("2027-01-11 00:00", []).state.team.bookings.map(each => each.names)
+    == [["Maya, Jr", "Priya"]]
+}
+
 test "undo leaves the same call that another copy recorded first" {
   io.save("team.txt", example_team)
   var first = open_at("2027-01-06 08:00", maya_and_priya)
   var second = open_at("2027-01-06 08:00", maya_and_priya)
-  _ = first.record_call()
-  _ = second.record_call()
-
-  // Whoever finds the call in the file twice may tidy it.
-  recorded = "{example_team}call 2027-01-07 04:30 UTC late for Maya\n"
-  io.save("team.txt", recorded)
+  _ = first.book_offer()
+  _ = second.book_offer()
   _ = second.undo_call()
-  expect team_text() == recorded
+  expect team_text()
+    == example_team
+      + "booking 2027-01-07 04:30 UTC 60 minutes with Maya, Priya\n"
+      + "call 2027-01-07 04:30 UTC late for Maya\n"
 }
 
 test "undo leaves a call that was deleted, and then recorded by somebody else" {
   io.save("team.txt", example_team)
   var mine = open_at("2027-01-06 08:00", maya_and_priya)
-  _ = mine.record_call()
+  _ = mine.book_offer()
   io.save("team.txt", example_team)
   mine.reload()
 
   var theirs = open_at("2027-01-06 08:00", maya_and_priya)
-  _ = theirs.record_call()
+  _ = theirs.book_offer()
   recorded = team_text()
   mine.reload()
   expect mine.undo_call().contains("has been edited") and team_text() == recorded
@@ -51,10 +114,14 @@ test "a call isn't recorded twice if its taker has a later one" {
   later = "call 2027-01-17 04:30 UTC late for Maya\ncall 2027-01-17 04:30 UTC late for Priya\n"
   io.save("team.txt", example_team + later)
   var opened = open_at("2027-01-11 00:00", maya_and_priya)
-  expect opened.record_call().starts_with("Recorded")
+  expect opened.book_offer().starts_with("Booked")
   once = team_text()
-  expect opened.record_call() == "That call is already recorded."
-  expect team_text() == once
+
+  // Without its booking, the same call is offered again.
+  io.save("team.txt", edited(once, :delete_last(:booking)))
+  opened.reload()
+  expect opened.book_offer().starts_with("Booked")
+  expect team_text().lines().sorted() == once.lines().sorted()
 }
 
 test "a call with a comment isn't recorded again, though its taker has one in March" {
@@ -62,7 +129,8 @@ test "a call with a comment isn't recorded again, though its taker has one in Ma
   contents = "{example_team}{calls}call 2027-03-02 04:30 UTC late for Maya\n"
   io.save("team.txt", contents)
   var opened = open_at("2027-01-04 00:00", [0, 2])
-  expect opened.record_call() == "That call is already recorded." and team_text() == contents
+  _ = opened.book_offer()
+  expect team_text() == "{contents}booking 2027-01-04 16:30 UTC 60 minutes with Maya, Oliver\n"
 }
 
 const shared_turn =
@@ -73,8 +141,9 @@ test "undo leaves the half of a shared turn that was there already" {
   var opened = open_at("2027-01-04 00:00", [0, 2, 4])
   by_hand = "{example_team}{shared_turn.lines()[0]}\n"
   io.save("team.txt", by_hand)
-  _ = opened.record_call()
-  expect team_text() == example_team + shared_turn
+  _ = opened.book_offer()
+  booked = "booking 2027-01-04 14:30 UTC 60 minutes with Maya, Oliver, Priya"
+  expect team_text() == "{by_hand}{booked}\n{shared_turn.lines()[1]}\n"
   _ = opened.undo_call()
   expect team_text() == by_hand
 }
@@ -86,13 +155,13 @@ test "who takes a call depends on how long it is" {
   (minutes, takers) = each((15, "Bo"), (30, "Ann, Bo"))
   io.save("team.txt", "meeting {minutes} minutes\nplace P\nclock UTC\n{people}")
   var opened = open_at("2027-01-04 00:00", [0, 1])
-  expect opened.record_call().contains("12:00 UTC as the turn of {takers}.")
+  expect opened.book_offer().contains("12:00 UTC as the turn of {takers}.")
 }
 
 test "a file that's gone or isn't text is left alone, and undo works once it's back" {
   io.save("team.txt", example_team)
   var opened = open_at("2027-01-06 08:00", maya_and_priya)
-  _ = opened.record_call()
+  _ = opened.book_offer()
   recorded = team_text()
   if each(true, false) {
     io.remove("team.txt")
@@ -101,7 +170,7 @@ test "a file that's gone or isn't text is left alone, and undo works once it's b
   }
 
   spoiled = copy Fs.files.get("team.txt")
-  expect opened.record_call().starts_with("Couldn't record the call")
+  expect opened.book_offer().starts_with("Couldn't book the call")
   expect opened.undo_call().starts_with("Couldn't undo")
   expect Fs.files.get("team.txt") == spoiled
 
@@ -125,6 +194,9 @@ test "a file that's edited and then put back is taken up both times" {
 // Three copies of the program. Two plan the same call, and the third one that two people share.
 type Program = first | second | third
 
+// A kind of line that `r` adds.
+type Kind = booking | call
+
 type Step =
   | record(Program)
   | undo(Program)
@@ -132,8 +204,8 @@ type Step =
   | wait_a_week(Program)
   // These are made in an editor.
   | add_note
-  | comment_on_last_call
-  | delete_last_call
+  | comment_on_last(Kind)
+  | delete_last(Kind)
   | switch_line_endings
   | drop_last_line_ending
 
@@ -141,11 +213,16 @@ type Steps = List<Step> where it.size <= 12
 
 fn edited(text: Str, step: Step) -> Text {
   var rows = text.split('\n').map(row => Text(row))
-  last_call = rows.find_last_where(row => row.starts_with("call "))
-  match (step, last_call) {
+  last = match step {
+    :comment_on_last(kind) | :delete_last(kind) =>
+      rows.find_last_where(row => row.starts_with("{kind.name} "))
+    else => none
+  }
+
+  match (step, last) {
     (:add_note, _) => rows.push("  # a note \n")
-    (:comment_on_last_call, some(at)) => rows[at] = "{rows[at].trim()} # agreed"
-    (:delete_last_call, some(at)) => _ = rows.remove(at)
+    (:comment_on_last(_), some(at)) => rows[at] = "{rows[at].trim()} # agreed"
+    (:delete_last(_), some(at)) => _ = rows.remove(at)
     (:switch_line_endings, _) => {
       return if text.has('\r') { text.replace("\r", "") } else { text.replace("\n", "\r\n") }
     }
@@ -165,25 +242,34 @@ fn has_row(text: Str, line: Str) -> Bool {
 fn expect_recorded(edit opened: Workspace) -> List<Text> {
   (before, shown) = (team_text(), opened.state.selected())
   call = opened.state.plan.call else panic("these people never have a window")
-  takers = turns.takers(shown, call.start, 60)
-  is_known = takers.all(taker => shown.any(member => {
-    member.name == taker.name and member.turns.has(taker.turn)
-  }))
-
-  lines = takers
-    .map(taker => call_log.line(taker))
-    .filter(line => { not is_known and not has_row(before, line) })
-
-  notice = opened.record_call()
-  if lines.is_empty() {
-    expect notice == "That call is already recorded." and team_text() == before
-  } else {
-    expect notice.starts_with("Recorded")
-    expect team_text() == "{before.trim_suffix("\n")}\n{lines.join("\n")}\n"
+  when = "{time.date(clocks.moment_of(call.start))} {clock_text(call.start)} UTC"
+  var lines: List<Text> = [
+    "booking {when} 60 minutes with {shown.map(member => member.name).join(", ")}",
+  ]
+  for taker in turns.takers(shown, call.start, 60) {
+    is_known = shown.any(member => member.name == taker.name and member.turns.has(taker.turn))
+    if not is_known and not has_row(before, call_log.line(taker)) {
+      lines.push(call_log.line(taker))
+    }
   }
 
+  // Maya is in every booking, and each lasts an hour.
+  is_taken = before.lines()
+    .filter(row => row.starts_with("booking "))
+    .any(row => { (utc(row[8..24]) - call.start).abs() < 60 })
+
+  notice = opened.book_offer()
+  if is_taken {
+    expect notice.ends_with("Maya is already booked then.") and team_text() == before
+    return []
+  }
+
+  expect notice.starts_with("Booked")
+  expect team_text() == "{before.trim_suffix("\n")}\n{lines.join("\n")}\n"
   lines
 }
+
+fn clock_text(at: Int) -> Text { "{(at % 1440 / 60).zero_pad(2)}:{(at % 60).zero_pad(2)}" }
 
 // Presses `u`, and checks what it does to the file, given the call to take back.
 fn expect_undone(edit opened: Workspace, recorded: Recorded?) {
@@ -227,8 +313,10 @@ test "recording and undoing change only their own lines, whatever else happens" 
       :reload(which) => {
         edit opened = copies[Int(which)]
         opened.reload()
+        team = team_file.parse(team_text())
         expect opened.state.team.people.map(member => member.turns)
-          == team_file.parse(team_text()).people.map(member => member.turns)
+          == team.people.map(member => member.turns)
+        expect opened.state.team.bookings == team.bookings
       }
       :wait_a_week(which) => {
         edit state = copies[Int(which)].state
@@ -246,7 +334,8 @@ test "recording and undoing change only their own lines, whatever else happens" 
   }
 }
 
-// These two share their turn, so a call has two rows. They have few to choose from, which is quick.
+// These two share their turn, so a call has three rows. They have few to choose from, which is
+// quick.
 fn open_pair() -> Workspace {
   people = "person Ann\nin P\nwork 9-12\nsleep 16-9\nperson Bo\nin P\nwork 16-19\nsleep 19-12\n"
   io.save("team.txt", "meeting 240 minutes\nplace P\nclock UTC\n{people}")
@@ -254,12 +343,15 @@ fn open_pair() -> Workspace {
 }
 
 fn call_rows() -> List<Text> {
-  team_text().lines().filter(row => row.starts_with("call ")).map(row => Text(row.trim()))
+  team_text()
+    .lines()
+    .filter(row => Kind.all.any(kind => row.starts_with("{kind.name} ")))
+    .map(row => Text(row.trim()))
 }
 
 type Colleague = me | you
 
-type Move = record(Colleague) | undo(Colleague) | delete_last_call | comment_on_last_call
+type Move = record(Colleague) | undo(Colleague) | delete_last(Kind) | comment_on_last_call
 
 // There are few enough to try in every order.
 fn each_move() -> Move {
@@ -268,7 +360,8 @@ fn each_move() -> Move {
     :record(:you),
     :undo(:me),
     :undo(:you),
-    :delete_last_call,
+    :delete_last(:booking),
+    :delete_last(:call),
     :comment_on_last_call,
   )
 }
@@ -278,22 +371,22 @@ test "undo only ever removes rows that the same copy wrote" {
   set_time_limit(120s)
   var copies = [open_pair(), open_pair()]
 
-  // Who wrote each `call` row that's in the file now. It's none for an editor.
+  // Who wrote each `booking` or `call` row that's in the file now. It's none for an editor.
   var authors = Map<Text, Colleague?>()
   moves: List<Move> = [:record(:me), each_move(), each_move(), each_move(), :undo(:me), :undo(:you)]
   for move in moves {
     var author: Colleague? = none
     match move {
       :record(who) => {
-        _ = copies[Int(who)].record_call()
+        _ = copies[Int(who)].book_offer()
         author = who
       }
       :undo(who) => {
         _ = copies[Int(who)].undo_call()
         expect authors.all((row, writer) => writer == who or call_rows().has(row))
       }
-      :delete_last_call => io.save("team.txt", edited(team_text(), :delete_last_call))
-      :comment_on_last_call => io.save("team.txt", edited(team_text(), :comment_on_last_call))
+      :delete_last(kind) => io.save("team.txt", edited(team_text(), :delete_last(kind)))
+      :comment_on_last_call => io.save("team.txt", edited(team_text(), :comment_on_last(:call)))
     }
 
     authors.retain((row, _) => call_rows().has(row))
@@ -308,10 +401,10 @@ test "a call that's in the file isn't said to have failed, and can be undone" {
   io.save("team.txt", example_team)
   var opened = open_at("2027-01-06 08:00", maya_and_priya)
   Fs.syncs_before_failure = 1  // The folder's sync comes second, after the file is replaced.
-  notice = opened.record_call()
+  notice = opened.book_offer()
   Fs.syncs_before_failure = none
   expect team_text() != example_team
-  expect notice.starts_with("Recorded") and notice.contains("A power cut could still lose this")
+  expect notice.starts_with("Booked") and notice.contains("A power cut could still lose this")
   expect opened.undo_call() == "The call is no longer recorded." and team_text() == example_team
 }
 
@@ -322,12 +415,12 @@ test "whichever call to the disk fails, the notice says what became of the file"
   set_time_limit(120s)
   var opened = open_pair()
   (before, is_undo) = (team_text(), each(false, true))
-  if is_undo { _ = opened.record_call() }
+  if is_undo { _ = opened.book_offer() }
   start = team_text()
 
   failing = each(0..=disk_calls)
   Fs.failing_calls = [failing]
-  notice = if is_undo { opened.undo_call() } else { opened.record_call() }
+  notice = if is_undo { opened.undo_call() } else { opened.book_offer() }
   if failing == disk_calls { expect not Fs.failing_calls.is_empty() }  // So none was left out.
   Fs.failing_calls = []
   expect notice.starts_with("Couldn't") == (team_text() == start)
@@ -341,14 +434,14 @@ test "wherever the power is cut, the file is whole, and a save that was promised
   set_time_limit(120s)
   var opened = open_pair()
   (before, is_undo) = (team_text(), each(false, true))
-  _ = opened.record_call()
+  _ = opened.book_offer()
   recorded = team_text()
   if not is_undo { _ = opened.undo_call() }
   (start, wanted) = if is_undo { (recorded, before) } else { (before, recorded) }
 
   changes = each(0..=10)
   Disk.power_loss_after = changes
-  notice = if is_undo { opened.undo_call() } else { opened.record_call() }
+  notice = if is_undo { opened.undo_call() } else { opened.book_offer() }
   Disk.restart(each(0..4))
   is_promised = not notice.starts_with("Couldn't") and not notice.contains("power cut")
   if changes == 10 { expect is_promised }  // So no change was left out.

@@ -68,11 +68,13 @@ fn large_team(size: Int) -> Text {
 
 fn main() {
   // Maya and Priya never share working hours.
-  play(example_team, [(" jjjj ", "Least awkward call"), ("r", "Recorded")])
+  play(example_team, [(" jjjj ", "Least awkward call"), ("r", "Press u to undo")])
   saved = io.read_text("team.txt")
-  if not saved.starts_with("{example_team}call ") { panic("the call wasn't added to {saved}") }
+  if not saved.starts_with("{example_team}booking ") or not saved.contains("\ncall ") {
+    panic("the call wasn't added to {saved}")
+  }
 
-  play(example_team, [(" jjjj r", "Recorded"), ("u", "no longer recorded")])
+  play(example_team, [(" jjjj r", "Press u to undo"), ("u", "no longer recorded")])
   if io.read_text("team.txt") != example_team { panic("undo didn't put the file back") }
 
   play(large_team(500), [("a", "Least awkward call")])
@@ -83,9 +85,9 @@ fn main() {
     history += "call {year.zero_pad(4)}-01-05 04:30 UTC late for Maya\n"
   }
 
-  play(example_team + history, [(" jjjj ", "Agreed call"), ("r", "Recorded")])
+  play(example_team + history, [(" jjjj ", "Agreed call"), ("r", "Press u to undo")])
 
   // Nobody writes to the pipe, so a read of it would never end.
-  steps = [("", "it's a pipe"), (" jjjj r", "Couldn't record")]
+  steps = [("", "it's a pipe"), (" jjjj r", "Couldn't book")]
   play(example_team, steps, becomes_pipe: true)
 }
