@@ -19,8 +19,8 @@ type Topic = offer | window | detail | turn | booking
 
 data Line { topic: Topic, text: Text, style: Style = Style {} }
 
-// It has `columns` by `rows` to itself.
-pub fn show(state: App, columns: Size, rows: Size) {
+// It has `columns` by `rows` to itself. Returns whether any of the offer's line had to be cut.
+pub fn show(state: App, columns: Size, rows: Size) -> Bool {
   people = state.selected()
   next_booking = booking.next(state.team.bookings, people, state.minute())
   var lines = if next_booking is some(found) { booking_lines(state, found) } else { [] }
@@ -31,6 +31,9 @@ pub fn show(state: App, columns: Size, rows: Size) {
       if line.topic == :turn { ui.label(line.text) } else { ui.text(line.text, style: line.style) }
     })
   }
+
+  offer = lines.find_where(line => line.topic == :offer) else return false
+  heights[offer] < lines[offer].rows_needed(columns)
 }
 
 fn Line.rows_needed(self, columns: Size) -> Size {

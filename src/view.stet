@@ -22,19 +22,24 @@ pub fn show(edit state: App, problem: Text?) -> Request? {
     message("Showing the last good version. {reason}", style: Style { color: :red, bold: true })
   }
 
+  var is_offer_cut = false
   ui.with_size((columns, rows) => {
     ui.canvas((edit frame) => board.draw(edit frame, state))
     ui.separator()
 
     // The summary of a large selection mustn't push the strips off a small screen.
     room = rows / 3
-    ui.column(height: :at_most(room), () => summary.show(state, columns, room))
+    ui.column(height: :at_most(room), () => { is_offer_cut = summary.show(state, columns, room) })
   })
 
   footer(edit state)
   if state.shows_help { state.shows_help = help.show() }
   handle_keys(edit state)
-  if ui.is_pressed(:char('r')) { return :book_offer }
+  if ui.is_pressed(:char('r')) {
+    if not is_offer_cut { return :book_offer }
+    state.notice = "Not booked: the screen is too short to show the offer."
+  }
+
   if ui.is_pressed(:char('u')) { return :undo_call }
   none
 }

@@ -459,6 +459,36 @@ test "beside a window, the booking gives way first, and the offer last" {
   for index, digit in kept.bytes { expect shown[index].starts_with(starts[digit - '0']) }
 }
 
+test "r asks to book just when the whole of the offer is on the screen" {
+  set_time_limit(120s)
+  (keys, offer) = each(
+    ("j j j ", "Press r to book Mon 11 Jan 13:00 UTC, for 1h"),
+    (" jjjj ", "Least awkward call in 1d 4:30:00 · Tue 12 Jan 04:30 UTC, for 1h"),
+  )
+  warning = each(none, some("a warning ".repeat(40)))
+  var state =
+    App(team_file.parse(example_team + noon_booking), clocks.moment_of(utc("2027-01-11 00:00")))
+  _ = render(edit state, keys, (80, 24))
+  for columns in [30, 44, 62, 80] {
+    for rows in 0..=16 {
+      state.notice = none
+      var session = ui.Session.new((columns, rows)), request: Request? = none
+      shown = session.render((edit provider) => with ui.View = edit provider {
+        _ = show(edit state, warning)
+      })
+
+      session.send_keys("r")
+      _ = session.render((edit provider) => with ui.View = edit provider {
+        request = show(edit state, warning) else request
+      })
+
+      is_whole = shown.text().words().list().join(" ").contains(offer)
+      expect (request == :book_offer) == is_whole
+      expect (state.notice is some(text) and text.contains("too short")) == not is_whole
+    }
+  }
+}
+
 test "no warning or notice pushes the cursor's strip off the screen" (
   warning_words: u8,
   notice_words: u8,
