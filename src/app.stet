@@ -12,6 +12,9 @@ const length_step = 15
 const earliest_look = start_of_year(1)
 const latest_look = start_of_year(9999)
 
+// A search looks a year past its step.
+const latest_step = start_of_year(9998)
+
 fn start_of_year(year: time.Year) -> Minute {
   time.Date { year, month: 1, day: 1 }.day_number() * clocks.day
 }
@@ -25,21 +28,31 @@ pub type App {
   pub readonly ahead: Int = 0,
   pub readonly is_selected: List<Bool>,
   pub readonly length: Length,
+  // The end of each offer that the user has stepped past. The plan is searched for from the last.
+  pub readonly steps: List<Minute> = [],
   pub readonly plan: Plan,
-  // What came of the last key that used the file.
+  // What came of the last key that used the file, or that couldn't do its job.
   pub notice: Text? = none,
   pub shows_help: Bool = false,
 }
   claim @cursor < @team.people.size and @is_selected.size == @team.people.size
 
-  // The plan is always the one for the present minute, and the people who are selected now.
-  claim @plan == plan_for(@team, @is_selected, clocks.minute_of(@now), @length)
+  // The plan is always the one for the present minute or the last step, and the people who are
+  // selected now.
+  claim @plan == plan_for(@team, @is_selected, clocks.minute_of(@now), @steps.last(), @length)
+  claim every step in @steps { clocks.minute_of(@now) < step }
 
-fn plan_for(team: Team, is_selected: [Bool], now: Minute, length: Length) -> Plan {
+fn plan_for(team: Team, is_selected: [Bool], now: Minute, step: Minute?, length: Length) -> Plan {
   // It looks a whole year ahead, even a leap year.
-  claim result == plan.make(selected_people(team, is_selected), now, length, horizon: 366 * 24 * 60)
+  claim result == plan.make(
+    selected_people(team, is_selected),
+    step else now,
+    length,
+    horizon: 366 * 24 * 60,
+    has_begun: step is none,
+  )
 
-  plan.make(selected_people(team, is_selected), now, length)
+  plan.make(selected_people(team, is_selected), step else now, length, has_begun: step is none)
 }
 
 fn selected_people(team: Team, is_selected: [Bool]) -> List<Person> {
@@ -62,7 +75,7 @@ pub fn App.new(take team: Team, now: Moment) -> App {
 
   is_selected = List.filled(team.people.size, false)
   length = team.meeting
-  first_plan = plan_for(team, is_selected, clocks.minute_of(now), length)
+  first_plan = plan_for(team, is_selected, clocks.minute_of(now), none, length)
   App { team: Frozen.of(team), now, is_selected, length, plan: first_plan }
 }
 
@@ -80,21 +93,61 @@ pub fn App.replace_team(edit self, take team: Team) {
   is_selected = team.people.map(member => names.has(member.name))
   cursor = team.people.find_where(member => member.name == @team.people[@cursor].name) else 0
   length = if team.meeting == @team.meeting { @length } else { team.meeting }
-  new_plan = plan_for(team, is_selected, @minute(), length)
-  self = App { ..self, team: Frozen.of(team), cursor, is_selected, length, plan: new_plan }
+  is_same_search = length == @length and is_selected.count(is_in => is_in) == names.size
+  steps = if is_same_search { copy @steps } else { [] }
+  new_plan = plan_for(team, is_selected, @minute(), steps.last(), length)
+  self = App { ..self, team: Frozen.of(team), cursor, is_selected, length, steps, plan: new_plan }
+  if @plan.next() is none { @return_to_first_offer() }
 }
 
 pub fn App.minute(self) -> Minute { clocks.minute_of(@now) }
 
 pub fn App.selected(self) -> List<Person> { selected_people(@team, @is_selected) }
 
-pub fn App.offer(self) -> Slot? { @plan.offer(@minute(), @length) }
+pub fn App.offer(self) -> Slot? { @plan.offer(@steps.last() else @minute(), @length) }
+
+// Searches again from the end of the offer. Returns false if that finds nothing.
+pub fn App.step_forward(edit self) -> Bool {
+  claim if result {
+    (old self).offer() is some(passed)
+      and @steps == old @steps + [passed.end()]
+      and @plan.next() is not none
+  } else {
+    identical(self, old self)
+  }
+
+  step = @offer()?.end() else return false
+  if step > latest_step { return false }
+  later = plan_for(@team, @is_selected, @minute(), step, @length)
+  if later.next() is none { return false }
+  @steps.push(step)
+  @plan = later
+  true
+}
+
+pub fn App.step_back(edit self) {
+  if @steps.pop() is none { return }
+  @plan = plan_for(@team, @is_selected, clocks.minute_of(@now), @steps.last(), @length)
+}
+
+pub fn App.return_to_first_offer(edit self) {
+  claim @steps.is_empty()
+  claim identical(self, App { ..old self, steps: @steps, plan: @plan })
+
+  if @steps.is_empty() { return }
+  @plan = plan_for(@team, @is_selected, @minute(), none, @length)
+  @steps.clear()
+}
 
 pub fn App.set_time(edit self, now: Moment) {
   claim @now == now and @is_selected == old @is_selected and @length == old @length
 
   minute = clocks.minute_of(now)
-  if minute != @minute() { @plan = plan_for(@team, @is_selected, minute, @length) }
+  if minute != @minute() {
+    @steps.retain(step => minute < step)
+    @plan = plan_for(@team, @is_selected, minute, @steps.last(), @length)
+  }
+
   @now = now
 }
 
@@ -116,7 +169,10 @@ pub fn App.toggle_all(edit self) {
 fn App.select(edit self, take is_selected: List<Bool>) {
   require is_selected.size == @is_selected.size
 
-  @plan = plan_for(@team, is_selected, @minute(), @length)
+  claim @steps.is_empty()
+
+  @plan = plan_for(@team, is_selected, @minute(), none, @length)
+  @steps.clear()
   @is_selected = is_selected
 }
 
@@ -127,7 +183,8 @@ pub fn App.shorten(edit self) { @try_length((@length - 1) / length_step * length
 // At either end of the range, the key does nothing.
 fn App.try_length(edit self, minutes: Int) {
   length = Length.of(minutes) else return
-  @plan = plan_for(@team, @is_selected, @minute(), length)
+  @plan = plan_for(@team, @is_selected, @minute(), none, length)
+  @steps.clear()
   @length = length
 }
 

@@ -3,7 +3,7 @@ import extra/term_ui as ui
 import extra/tui { Run, Style }
 import ./strip { Look }
 
-const keys: [(Str, Str); 10] = [
+const keys: [(Str, Str); 11] = [
   ("↑ ↓  k j", "move between people, or by ten with Page Up and Down"),
   ("Space", "select or deselect a person"),
   ("a", "select everyone, or nobody"),
@@ -11,6 +11,7 @@ const keys: [(Str, Str); 10] = [
   ("← →  h l", "look earlier or later"),
   ("Enter", "look at the next window or the suggested call"),
   ("n", "look at the present again"),
+  ("] [", "step on to the next offer, or back"),
   ("r", "book the offer in the file, with whose turn it is"),
   ("u", "undo that"),
   ("q", "quit"),

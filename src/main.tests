@@ -140,6 +140,16 @@ test "a window is booked, shown as taken, and given back" with scenarios {
   })
 }
 
+test "a later offer is booked, and the first is then shown again" with scenarios {
+  scenarios.run(main, autostart: false, () => {
+    write_file("team.txt", example_team)
+    program = start_at("2027-01-11T00:00:00Z")
+    press(program, "j j j ]]][r", "Mon 11 Jan 12:00 UTC, for 2h")
+    expect read_file("team.txt")
+      == "{example_team}booking 2027-01-11 14:00 UTC 60 minutes with João, Oliver, Amara\n"
+  })
+}
+
 test "a suggested call is booked with its turn, and both are undone" with scenarios {
   scenarios.run(main, autostart: false, () => {
     write_file("team.txt", example_team)

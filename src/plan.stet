@@ -53,14 +53,19 @@ pub spec fn avoids_bookings(people: [Person], start: Int, end: Int) -> Bool {
 }
 
 // Every call that's possible within a week of the first that is, with each person's score.
-spec fn first_week_of_calls(people: [Person], now: Minute, length: Length, horizon: Int) -> [Call] {
-  first = suggestion.first_possible(people, now + 1, now + horizon, length) else return []
-  suggestion.possible_calls(people, first, min(first + week, now + horizon - length + 1), length)
+spec fn first_week_of_calls(
+  people: [Person],
+  from: Minute,
+  until: Minute,
+  length: Length,
+) -> [Call] {
+  first = suggestion.first_possible(people, from, until, length) else return []
+  suggestion.possible_calls(people, first, min(first + week, until - length + 1), length)
 }
 
 // The start of the call that would be suggested if no call had ever been recorded.
-spec fn plain_start(people: [Person], now: Minute, length: Length, horizon: Int) -> Minute? {
-  suggestion.plain_call(first_week_of_calls(people, now, length, horizon))?.start
+spec fn plain_start(people: [Person], from: Minute, until: Minute, length: Length) -> Minute? {
+  suggestion.plain_call(first_week_of_calls(people, from, until, length))?.start
 }
 
 // Whether nobody who took the last call before `end` scores more than they do in the plain call.
@@ -108,7 +113,17 @@ fn choose(people: [Person], end: Minute, calls: [Call]) -> Minute? {
   suggestion.least_awkward(calls, weights, turns.took_last(people, end))?.start
 }
 
-pub fn make(people: [Person], now: Minute, length: Length, horizon: Int = year) -> Plan {
+// A call can't start in a minute that has begun. `now` hasn't, if it's a time that the user has
+// stepped on to.
+pub fn make(
+  people: [Person],
+  now: Minute,
+  length: Length,
+  horizon: Int = year,
+  has_begun: Bool = true,
+) -> Plan {
+  spec soonest = if has_begun { now + 1 } else { now }
+
   // Nobody is shown a window that isn't wholly in their working hours.
   claim if result.window is some(found) {
     now <= found.start
@@ -129,7 +144,7 @@ pub fn make(people: [Person], now: Minute, length: Length, horizon: Int = year) 
 
   // Nobody is asked to take a call while they're asleep, on holiday or booked.
   claim if result.call is some(call) {
-    now < call.start
+    soonest <= call.start
       and call.end == call.start + length
       and can_attend(people, call.start, call.end)
   }
@@ -143,12 +158,12 @@ pub fn make(people: [Person], now: Minute, length: Length, horizon: Int = year) 
   claim if not result.could_sit_out.is_empty() { people.size >= 3 }
 
   // The week that's searched starts here, and recorded calls count if they start before it ends.
-  spec earliest = suggestion.first_possible(people, now + 1, now + horizon, length)
+  spec earliest = suggestion.first_possible(people, soonest, now + horizon, length)
 
   // Having taken the last call never makes anyone's next one worse than if nobody had taken one.
   claim if result.call is some(call) {
     earliest is some(opening)
-      and plain_start(people, now, length, horizon) is some(plain)
+      and plain_start(people, soonest, now + horizon, length) is some(plain)
       and every member in people {
         if turns.took_the_last_call(member, people, opening + week) {
           awkwardness(member, call.start, length) <= awkwardness(member, plain, length)
@@ -159,7 +174,7 @@ pub fn make(people: [Person], now: Minute, length: Length, horizon: Int = year) 
   // The plain call really is what they get if nobody has taken one that counts.
   claim if result.call is some(call) and earliest is some(opening) {
     if every member in people { member.last_turn_before(opening + week) is none } {
-      call.start == plain_start(people, now, length, horizon)
+      call.start == plain_start(people, soonest, now + horizon, length)
     }
   }
 
@@ -170,7 +185,7 @@ pub fn make(people: [Person], now: Minute, length: Length, horizon: Int = year) 
       and not (result.window is some(found) and found.start < opening + week))
 
   // So people who could start a call on a quarter of an hour are never left with nothing.
-  claim every start in now + 1..=now + horizon - length {
+  claim every start in soonest..=now + horizon - length {
     if people.size >= 2 and start % 15 == 0 and can_attend(people, start, start + length) {
       result.window is not none or result.call is not none
     }
@@ -192,14 +207,14 @@ pub fn make(people: [Person], now: Minute, length: Length, horizon: Int = year) 
       and is_least_awkward(
         people,
         opening + week,
-        first_week_of_calls(people, now, length, horizon),
+        first_week_of_calls(people, soonest, now + horizon, length),
         call.start,
       )
   }
 
   // If a group is offered nothing, it's told just who alone stands in the way of a call this week.
   claim if result.window is none and result.call is none and people.size >= 3 {
-    result.could_sit_out == suggestion.could_sit_out(people, now + 1, now + week, length)
+    result.could_sit_out == suggestion.could_sit_out(people, soonest, now + week, length)
   } else {
     result.could_sit_out.is_empty()
   }
@@ -209,11 +224,12 @@ pub fn make(people: [Person], now: Minute, length: Length, horizon: Int = year) 
   shared_time = window.next_window(people, now, until, length)
   if people.size == 1 { return Plan { window: shared_time } }
 
-  // The present minute has already begun. After it, the search covers the first week in which a
-  // call is possible at all, which may follow somebody's holiday.
-  first = suggestion.first_possible(people, now + 1, until, length) else {
+  // The search covers the first week in which a call is possible at all, which may follow
+  // somebody's holiday.
+  from = if has_begun { now + 1 } else { now }
+  first = suggestion.first_possible(people, from, until, length) else {
     if shared_time is not none or people.size == 2 { return Plan { window: shared_time } }
-    return Plan { could_sit_out: suggestion.could_sit_out(people, now + 1, now + week, length) }
+    return Plan { could_sit_out: suggestion.could_sit_out(people, from, now + week, length) }
   }
 
   before = min(first + week, until - length + 1)

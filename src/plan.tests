@@ -261,7 +261,13 @@ fn model_could_sit_out(team: [DrawnPerson], period: Period, now: Int, length: In
 }
 
 // `now` counts from the start of the period, whose end is the horizon.
-fn model(team: [DrawnPerson], period: Period, now: Int, length: Int) -> Plan {
+fn model(
+  team: [DrawnPerson],
+  period: Period,
+  now: Int,
+  length: Int,
+  is_step: Bool = false,
+) -> Plan {
   everyone = team.map(member => member.awkward_minutes())
   is_shared_at = List.filled_by(period.minutes, at => everyone.all(minutes => minutes[at] == 0))
   var expected = Plan {}, calls = List<ModelCall>()
@@ -273,7 +279,7 @@ fn model(team: [DrawnPerson], period: Period, now: Int, length: Int) -> Plan {
     }
 
     is_in_first_week = calls.is_empty() or at < calls[0].start + 10_080
-    if start == now or at % 15 != 0 or not is_in_first_week { continue }
+    if (start == now and not is_step) or at % 15 != 0 or not is_in_first_week { continue }
     if everyone.any(minutes => minutes[start..start + length].has(none)) { continue }
     own = everyone.map(minutes => minutes[start..start + length].sum(score => score else 0))
     calls.push(ModelCall { start: at, own })
@@ -317,6 +323,15 @@ fn expect_models_plan(seed: Int) -> Plan {
   actual = make(people, period.start, length, period.minutes)
   expect actual == model(drawn.people, period, 0, length)
   if actual.call is some(call) { expect_models_takers(people, drawn.people, period, call) }
+
+  // So is the one that's found after stepping past its offer.
+  step = actual.offer(period.start, length)?.end() else return actual
+  if step + week + length <= period.end() {
+    later = make(people, step, length, period.end() - step, has_begun: false)
+    expected = model(drawn.people, period, step - period.start, length, is_step: true)
+    expect (later.window, later.call) == (expected.window, expected.call)
+  }
+
   actual
 }
 

@@ -51,7 +51,7 @@ fn message(text: Str, style: Style) {
 
 fn footer(edit state: App) {
   notice = state.notice else {
-    keys = "↑↓ move  Space select  a all  +- length  ←→ look  r book  ? help  q quit"
+    keys = "↑↓ move  Space select  a all  +- mins  ←→ look  [] offer  r book  ? help  q quit"
     return ui.label(keys, style: Style { dim: true })
   }
 
@@ -81,6 +81,11 @@ fn handle_keys(edit state: App) {
   if ui.is_pressed(:char('a')) { state.toggle_all() }
   if ui.is_pressed(:char('+')) or ui.is_pressed(:char('=')) { state.lengthen() }
   if ui.is_pressed(:char('-')) { state.shorten() }
+  if ui.is_pressed(:char(']')) and not state.step_forward() {
+    state.notice = "There's nothing later to offer."
+  }
+
+  if ui.is_pressed(:char('[')) { state.step_back() }
   if ui.is_pressed(:left) or ui.is_pressed(:char('h')) { state.look_ahead(-3 * hour) }
   if ui.is_pressed(:right) or ui.is_pressed(:char('l')) { state.look_ahead(3 * hour) }
   if ui.is_pressed(:enter) { state.look_at_plan() }

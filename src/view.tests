@@ -101,6 +101,60 @@ test "a window that's still to come is offered from its start, whatever minute t
   expect screen("2027-01-11 00:00", "j j j ", calls: booking).contains("book Mon 11 Jan 12:07 UTC")
 }
 
+test "] steps through the offers, and [ goes back" {
+  (keys, offered) = each(
+    ("]", "Mon 11 Jan 13:00"),
+    ("]]", "Mon 11 Jan 14:00"),
+    ("]]]", "Tue 12 Jan 12:00"),
+    ("]]][", "Mon 11 Jan 14:00"),
+    ("][[]", "Mon 11 Jan 13:00"),
+    ("]]  ", "Mon 11 Jan 12:00"),
+    ("]]+-", "Mon 11 Jan 12:00"),
+  )
+  expect screen("2027-01-11 00:00", "j j j {keys}").contains("Press r to book {offered} UTC")
+}
+
+test "] steps through suggested calls too" {
+  (presses, offered) = each((1, "Wed 13"), (2, "Thu 14"), (3, "Fri 15"), (4, "Tue 19"))
+  shown = screen("2027-01-11 00:00", " jjjj " + "]".repeat(presses))
+  expect has_row(shown, ["Least awkward call", "{offered} Jan 04:30 UTC"])
+}
+
+test "a step into a window is offered from a quarter hour, and counted down to from now" {
+  team = team_file.parse(example_team.replace("60 minutes", "50 minutes"))
+  var state = App(team, clocks.moment_of(utc("2027-01-11 00:00")))
+  shown = render(edit state, "j j j ]", (80, 24))
+  expect shown.contains("Next shared window in 12:50:00 · Mon 11 Jan 12:50 UTC, for 2h 10m")
+  expect shown.contains("Press r to book Mon 11 Jan 13:00 UTC, for 50m")
+}
+
+test "a suggested call can start just as the last offer ends" {
+  // They're only both awake for the half hour between Ann's work and Bo's.
+  people =
+    "person Ann\nin P\nwork 9-12\nsleep 12:30-9\nperson Bo\nin P\nwork 12:30-17\nsleep 17-12\n"
+  team = team_file.parse("meeting 15 minutes\nplace P\nclock UTC\n{people}")
+  var state = App(team, clocks.moment_of(utc("2027-01-11 00:00")))
+  expect has_row(render(edit state, "a]", (80, 24)), ["Least awkward call", "Mon 11 Jan 12:15"])
+
+  // Once that minute has begun, it's too late.
+  state.set_time(clocks.moment_of(utc("2027-01-11 12:15")))
+  expect has_row(render(edit state, "", (80, 24)), ["Least awkward call", "Tue 12 Jan 12:00"])
+}
+
+test "if there's nothing later, the offer stays" {
+  away = "person Zed\nin London\nwork 9-10\nsleep 10-9\nholiday 2027-01-12 to 2028-06-01"
+  shown = screen("2027-01-11 00:00", "jj jjjj ]", calls: away)
+  expect shown.contains("Press r to book Mon 11 Jan 09:00 UTC") and shown.contains("nothing later")
+  expect screen("2027-01-11 00:00", each("]", "a]")).contains("nothing later")
+}
+
+test "stepping stops before the calendar does" {
+  yearly = "person Zed\nin London\nwork 9-10\nsleep 23-7\n"
+    + List.filled_by(10, nth => "holiday {9990 + nth}-01-02 to {9990 + nth}-12-31\n").join("")
+  shown = screen("9990-12-31 00:00", "jjjjjj " + "]".repeat(12), calls: yearly)
+  expect shown.contains("nothing later") and shown.contains("1 Jan 09:00 UTC")
+}
+
 test "without a window it suggests a call, and says who is put out" {
   shown = screen("2027-01-06 08:00", " jjjj ")
   expect shown.contains("No shared window of 1h in the next year.")
@@ -355,6 +409,8 @@ test "+ and - change how much time is enough" {
 test "? opens the help, which takes the keys until it's closed" {
   expect has_row(screen("2027-01-06 12:00", "?"), ["███ working", "··· asleep"])
   expect screen("2027-01-06 12:00", "?").contains("▓▓▓ booked")
+  expect has_row(screen("2027-01-06 12:00", "?"), ["] [", "next offer"])
+  expect has_row(screen("2027-01-06 12:00"), ["[] offer", "r book", "q quit"])
   expect screen("2027-01-06 12:00", "? a?") == screen("2027-01-06 12:00")
 }
 

@@ -88,6 +88,7 @@ pub fn Workspace.book_offer(edit self) -> Text {
     return "Couldn't book the call: {e.message}"
   }
 
+  @state.return_to_first_offer()
   @recorded.push(Recorded { lines: added.lines })
   names = wording.names(takers.map(taker => taker.name))
   turn = if takers.is_empty() { "" } else { " as the turn of {names}" }
