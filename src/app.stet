@@ -41,6 +41,7 @@ pub type App {
   // selected now.
   claim @plan == plan_for(@team, @is_selected, clocks.minute_of(@now), @steps.last(), @length)
   claim every step in @steps { clocks.minute_of(@now) < step }
+  claim if @plan.next() is some(next) { clocks.minute_of(@now) <= next.start }
 
 fn plan_for(team: Team, is_selected: [Bool], now: Minute, step: Minute?, length: Length) -> Plan {
   // It looks a whole year ahead, even a leap year.
@@ -104,7 +105,12 @@ pub fn App.minute(self) -> Minute { clocks.minute_of(@now) }
 
 pub fn App.selected(self) -> List<Person> { selected_people(@team, @is_selected) }
 
-pub fn App.offer(self) -> Slot? { @plan.offer(@steps.last() else @minute(), @length) }
+pub fn App.offer(self) -> Slot? {
+  // It never starts before the present minute.
+  claim if result is some(slot) { @minute() <= slot.start }
+
+  @plan.offer(@steps.last() else @minute(), @length)
+}
 
 // Searches again from the end of the offer. Returns false if that finds nothing.
 pub fn App.step_forward(edit self) -> Bool {

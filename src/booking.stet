@@ -20,6 +20,14 @@ pub fn next(bookings: [Booking], people: [Person], now: Minute) -> Booking? {
     }
   }
 
+  claim if result is some(found) {
+    any index, each in bookings {
+      each == found and every earlier in bookings[..index] {
+        not earlier.awaits(people, now) or found.slot.start < earlier.slot.start
+      }
+    }
+  }
+
   names = Set.of(people.map(member => member.name))
   var earliest: Booking? = none
   for each in bookings {

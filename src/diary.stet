@@ -2,7 +2,7 @@
 import ./clocks { Minute, day }
 
 // The time that a booking takes.
-pub data Slot { start: Minute, length: Int where 1 <= it <= day }
+pub data Slot { start: Minute where it <= Int.max_value() - day, length: Int where 1 <= it <= day }
 
 // The first minute that's outside it.
 pub fn Slot.end(self) -> Minute { @start + @length }

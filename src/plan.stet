@@ -31,11 +31,9 @@ pub fn Plan.offer(self, now: Minute, length: Length) -> Slot? {
 
   // A window that's open is offered from its first quarter of an hour, if that fits.
   claim if @call is none and @window is some(found) and result is some(slot) {
-    if found.start == now and any at in now..=found.end - length { at % 15 == 0 } {
-      now <= slot.start < now + 15 and slot.start % 15 == 0 and slot.start + length <= found.end
-    } else {
-      slot.start == found.start
-    }
+    quarter = now + (-now).floor_mod(15)
+    slot.start
+      == if found.start == now and quarter + length <= found.end { quarter } else { found.start }
   }
 
   if @call is some(call) { return Slot { start: call.start, length } }
@@ -49,6 +47,21 @@ pub fn Plan.offer(self, now: Minute, length: Length) -> Slot? {
 pub spec fn avoids_bookings(people: [Person], start: Int, end: Int) -> Bool {
   every member in people {
     every slot in member.diary.slots { slot.start + slot.length <= start or end <= slot.start }
+  }
+}
+
+// A booking that overlapped would have either its own first minute in there, or `start`.
+proof fn unbooked_minutes(people: [Person], start: Minute, end: Minute) {
+  require start < end and (is_shared(people, start, end) or can_attend(people, start, end))
+
+  claim avoids_bookings(people, start, end)
+
+  prove every member in people {
+    every slot in member.diary.slots { slot.start + slot.length <= start or end <= slot.start }
+  } by {
+    spec at = max(start, slot.start)
+    prove if at < end and is_shared(people, start, end) { window.all_free(people, at) }
+    prove if at < end and can_attend(people, start, end) { suggestion.all_reachable(people, at) }
   }
 }
 
@@ -150,8 +163,13 @@ pub fn make(
   }
 
   // Neither of them overlaps anyone's booking.
-  claim if result.window is some(found) { avoids_bookings(people, found.start, found.end) }
-  claim if result.call is some(call) { avoids_bookings(people, call.start, call.end) }
+  claim if result.window is some(found) { avoids_bookings(people, found.start, found.end) } by {
+    if result.window is some(found) { unbooked_minutes(people, found.start, found.end) }
+  }
+
+  claim if result.call is some(call) { avoids_bookings(people, call.start, call.end) } by {
+    if result.call is some(call) { unbooked_minutes(people, call.start, call.end) }
+  }
 
   // It takes two to talk, even once somebody has sat out.
   claim if result.call is not none { people.size >= 2 }
@@ -239,6 +257,25 @@ pub fn make(
   prove not calls.is_empty()  // Claims say nothing of a call that panics, so rule that one out.
   start = choose(people, first + week, calls) else panic("a call is possible at `first`")
   Plan { window: shared_time, call: Window { start, end: start + length } }
+}
+
+// An offer never starts before the minute that's searched from, or overlaps anyone's booking. It's
+// within the window or the call.
+pub proof fn offers_are_free(
+  people: [Person],
+  now: Minute,
+  length: Length,
+  horizon: Int,
+  has_begun: Bool,
+) {
+  spec found = make(people, now, length, horizon, has_begun)
+  claim if found.offer(now, length) is some(slot) {
+    now <= slot.start
+      and avoids_bookings(people, slot.start, slot.start + length)
+      and found.next() is some(whole)
+      and whole.start <= slot.start
+      and slot.start + length <= whole.end
+  }
 }
 
 // Whether each person's calls that start before `end` are all in `others` too.

@@ -69,7 +69,11 @@ fn Workspace.try_reload(edit self) {
 // user.
 pub fn Workspace.book_offer(edit self) -> Text {
   claim before Workspace.change_file(_, change, lines, wanted) {
-    change == :add and wanted is some(checked) and lines.first() == call_log.booking_line(checked)
+    change == :add
+      and wanted is some(checked)
+      and checked.slot == (old self).state.offer()
+      and checked.names == (old self).state.selected().map(member => member.name)
+      and lines.first() == call_log.booking_line(checked)
   }
 
   people = @state.selected()
