@@ -1,6 +1,9 @@
+import random
 import system { FakeDisk }
 import time
 import ./clocks
+import ./drawn_places { draw_period }
+import ./drawn_teams { draw_team }
 import ./helpers { example_team, utc }
 
 with Fs, Disk, FileInfo, FileControl = FakeDisk.new()
@@ -332,6 +335,55 @@ test "recording and undoing change only their own lines, whatever else happens" 
       }
     }
   }
+}
+
+// Two copies book for a drawn team, and neither reads the file between its own presses of `r`. The
+// slow model judges each line that's added. Returns how many were saved, and how many clashed.
+fn expect_nobody_is_overbooked(seed: Int) -> (Int, Int) {
+  var rng = random.new(seed)
+  period = draw_period(edit rng, days: 15)
+  var drawn = draw_team(edit rng, period), saved = 0, clashed = 0
+  if drawn.people.size < 2 { return (0, 0) }
+  io.save("team.txt", drawn.text)
+  var copies = List.filled_by(2, _ => Workspace.open("team.txt", clocks.moment_of(period.start)))
+  for edit opened in copies {
+    opened.state.toggle()
+    opened.state.move_cursor(1 + rng.below(drawn.people.size - 1))
+    opened.state.toggle()
+  }
+
+  for _ in 0..5 {
+    edit opened = copies[rng.below(2)]
+    if rng.below(3) == 0 { _ = opened.state.step_forward() }
+    (before, notice) = (team_text(), opened.book_offer())
+    if notice.contains("already booked") { clashed += 1 }
+    row = (team_text().strip_prefix(before) else panic("the file was changed")).lines().first()
+      else continue
+    start = utc(row[8..24]) - period.start
+    expect start >= 0
+    saved += 1
+    for edit member in drawn.people {
+      if not row.contains(member.name) { continue }
+      for at in start..min(start + 60, period.minutes) {
+        expect member.doing[at] is :working | :off and not member.is_booked[at]
+        member.is_booked[at] = true
+      }
+    }
+  }
+
+  (saved, clashed)
+}
+
+test "nobody is booked twice for a minute, or into their sleep or holiday" (seed: u32) {
+  set_time_limit(120s)
+  _ = expect_nobody_is_overbooked(seed)
+}
+
+test "drawn bookings are saved, and clash" {
+  run_as_written()  // Shorter tests run the same code on damaged files.
+  set_time_limit(120s)
+  counts = List.filled_by(8, seed => expect_nobody_is_overbooked(seed))
+  expect counts.sum(each => each.0) >= 10 and counts.sum(each => each.1) >= 2
 }
 
 // These two share their turn, so a call has three rows. They have few to choose from, which is

@@ -77,7 +77,7 @@ fn main() {
   play(example_team, [(" jjjj r", "Press u to undo"), ("u", "no longer recorded")])
   if io.read_text("team.txt") != example_team { panic("undo didn't put the file back") }
 
-  play(large_team(500), [("a", "Least awkward call")])
+  play(large_team(500), [("a", "Least awkward call"), ("r", "Press u to undo")])
 
   // Every call in the file is kept, however long its history is.
   var history = ""
@@ -86,6 +86,10 @@ fn main() {
   }
 
   play(example_team + history, [(" jjjj ", "Agreed call"), ("r", "Press u to undo")])
+
+  // Thousands of bookings, past and to come, don't hold up a search or a save.
+  bookings = history.replace("call", "booking").replace("late for", "60 minutes with Priya,")
+  play(example_team + bookings, [(" jjjj ", "Booked"), ("]r", "Press u to undo")])
 
   // Nobody writes to the pipe, so a read of it would never end.
   steps = [("", "it's a pipe"), (" jjjj r", "Couldn't book")]
