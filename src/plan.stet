@@ -167,9 +167,7 @@ pub fn make(
     if result.window is some(found) { unbooked_minutes(people, found.start, found.end) }
   }
 
-  claim if result.call is some(call) { avoids_bookings(people, call.start, call.end) } by {
-    if result.call is some(call) { unbooked_minutes(people, call.start, call.end) }
-  }
+  claim if result.call is some(call) { avoids_bookings(people, call.start, call.end) }
 
   // It takes two to talk, even once somebody has sat out.
   claim if result.call is not none { people.size >= 2 }
