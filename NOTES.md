@@ -35,6 +35,7 @@
 - A booking's local times are in the order of its line. Somebody whose sleep and holiday it both touches is only marked "(asleep)".
 - If "Agreed call" is left out because it starts with the booking that's shown, nothing takes its place.
 - `▓` is drawn over sleep and holidays too. A booking that falls between the starts of two cells still gets the cell that it's in.
+- `r` still books an offer that a colleague's last-moment edit has only put outside somebody's working hours.
 - Somebody who is selected alone can step through their windows with `]`, but can't book.
 - After `]`, "the next year" and the searched week count from where I've stepped to. A step is forgotten once the present reaches it. `u` and a refused `r` leave the steps as they are.
 - My turn is my latest call that counts, even if it's still to come or was with other people.

@@ -1,6 +1,6 @@
 # Team World Clock
 
-A full-screen terminal program that slides each colleague's day past a line marking the present. It shows who is working and who leaves soon. Select some people, and it counts down to their next shared window. If they have none, it suggests the least awkward call, going easy on whoever took the last early or late one.
+A full-screen terminal program that slides each colleague's day past a line marking the present. It shows who is working and who leaves soon. Select some people, and it counts down to their next shared window. If they have none, it suggests the least awkward call, going easy on whoever took the last early or late one. One key books the time, and keeps it free of other offers.
 
 ```
 Team World Clock  4 of 6 working, 1 leaving soon          Wed 6 Jan 12:20:01 UTC
@@ -22,10 +22,11 @@ Team World Clock  4 of 6 working, 1 leaving soon          Wed 6 Jan 12:20:01 UTC
 ────────────────────────────────────────────────────────────────────────────────
 Shared window open now, and closes in 2:39:59
 João Wed 09:20-12:00, Oliver Wed 12:20-15:00, Amara Wed 13:20-16:00
-↑↓ move  Space select  a all  +- length  ←→ look  r record  ? help  q quit
+Press r to book Wed 6 Jan 12:30 UTC, for 1h
+↑↓ move  Space select  a all  +- mins  ←→ look  [] offer  r book  ? help  q quit
 ```
 
-`█` is work, `░` is time off, `·` is sleep and `~` is a holiday. Above the strips, `━` marks shared time and `◆` a suggested call.
+`█` is work, `░` is time off, `·` is sleep, `~` is a holiday and `▓` is booked. Above the strips, `━` marks free shared time and `◆` a suggested call.
 
 ## Running it
 
@@ -43,7 +44,8 @@ To see another day, such as one between two places' clock changes:
 | Space, a | Select one person, or everyone |
 | + - | Ask for more or less time together |
 | ← → or h l, Enter, n | Look earlier or later, at the window or call, or at the present |
-| r, u | Record who takes the suggested call in the file, or undo that |
+| ] [ | Step on to the next offer, or back |
+| r, u | Book the offer in the file, along with who takes a suggested call, or undo that |
 | ?, q | Help, quit |
 
 ## The team file
@@ -73,51 +75,69 @@ person Mei Lin
   work Sun-Tue, Thu 22:00-06:00     # runs on into the next day
   sleep 08:00-15:00
 
-call 2027-01-05 19:00 UTC late for Jonas  # r adds these, and so can you
+# r adds these two kinds of line, and so can you
+booking 2027-01-05 19:00 UTC 45 minutes with Jonas, Mei Lin
+call 2027-01-05 19:00 UTC late for Jonas
 ```
 
 A place needs `clock`, and a person needs `in`, `work` and `sleep`. Zone names come from a copy of the tz database that's built in, so use `change` if a government changes its rules after that. Name a city, since `EST` and `MST` have no summer time, and `Etc/GMT+8` is eight hours behind UTC.
 
 Only the nights that `sleep` lists are protected, by the day on which they start. A file is refused if anyone's usual week has more than 30 hours on end without sleep, by the wall clock and counting round from Sunday into Monday. So `sleep Mon-Fri 23:00-07:00` needs another line for the weekend. The message gives the person's line and name, and their longest stretch.
 
+A booking lasts from 1 to 1440 minutes, and names one or more people, once each. If a name has a comma, write that comma twice: `with Maya,, Jr, Priya` books "Maya, Jr" and Priya. A booking that you write by hand may overlap anything. Only `booking` lines take up time, and only `call` lines count as turns.
+
+## Booking
+
+No window or suggested call overlaps a selected person's booking, whoever it's with. Back to back is fine.
+
+The *offer* is the suggested call, or else the start of the window, for the chosen length. If the window is open now, it's the first quarter hour from the present minute on if that fits, and else the present minute. `]` searches again from the end of the offer, and `[` goes back a step. Changing the selection or the length, or booking, returns to the first offer.
+
+`r` books the offer for the selected people, and for a suggested call it also records whose turn it is. `u` takes back those lines together. `r` changes nothing, and says why, if fewer than two are selected, there's no offer or the screen is too short to show it. The same goes if the offer overlaps an attendee's booking, sleep or holiday in the file as it is when saving.
+
+Somebody who is booked is "in a call", unless they're asleep or on holiday. The summary begins with the earliest unfinished booking of anyone selected, and all its attendees' local times.
+
 ## How a call is chosen
 
-A call is suggested to two or more people if there's no shared window in the first week in which everyone could attend one. It starts on a quarter of an hour, and never touches anyone's sleep or holiday. Each minute outside somebody's working hours scores 60, plus its distance in minutes from the nearest of them in their usual week, even if those fall on a holiday.
+A call is suggested to two or more people if there's no shared window in the first week in which everyone could attend one. It starts on a quarter of an hour, and never touches anyone's sleep, holiday or booking. Each minute outside somebody's working hours scores 60, plus its distance in minutes from the nearest of them in their usual week, even if those fall on a holiday.
 
-A recorded call counts as a turn if it starts before that week ends, which is seven days after the first possible call. So one that `r` has just recorded counts, and one that's agreed for next month doesn't yet. Each person's turn is their latest call that counts. "Agreed call" shows the soonest recorded call still to come of anyone selected, whether or not it counts. If there's none, "Last turn" shows the latest.
+A recorded call counts as a turn if it starts before that week ends, which is seven days after the first possible call. So one that `r` has just recorded counts, and one that's agreed for next month doesn't yet. Each person's turn is their latest call that counts. "Agreed call" shows the soonest recorded call still to come of anyone selected, whether or not it counts, unless it starts with the booking that's shown. If there's none, "Last turn" shows the latest.
 
 The *plain call* is the one with the lowest total score, and then the earliest. It's what is suggested if no recorded call counts. Otherwise a call is only considered if each person who took the group's last early or late call scores no more in it than in the plain call. Their scores then count four times, and those of whoever else took one most recently count twice. The lowest total wins, and then the earliest.
 
 ## What's proved, and what's tested
 
-The proofs start from the hours, holidays and calls as they were read from the file, and from each zone's offset from UTC at each moment. They end at the plan and the bytes to save, and don't rule out a panic.
+The proofs start from the hours, holidays, calls and each person's bookings as they were read from the file, and from each zone's offset from UTC at each moment. They end at the plan and the bytes to save, and don't rule out a panic.
 
 Proved:
 - No team is used in which somebody's usual week has more than 30 hours on end without sleep. The stretch that's measured is their longest.
 - A place's date and time follow from its own rules that are in force then. A holiday covers just its dates, on the local calendar.
 - Every minute of a window is within every selected person's working hours on their own clock and date, and isn't on one of their holidays.
-- No earlier window that's long enough is missed, and a window lasts until somebody stops working, up to a year ahead.
+- No window, suggested call or offer overlaps a selected person's booking. The offer is the one described above, lies within its window or call, and doesn't start before the present minute.
+- No earlier free window that's long enough is missed, from the present or the last step on. A window lasts until somebody stops working or is booked, up to a year ahead.
 - A call is suggested just when two or more people are selected, one is possible within that year, and no window starts before the end of the first week in which one is. So people who could start a call on a quarter of an hour are always offered something.
 - No minute of a suggested call is in anyone's sleeping hours or on their holiday, and no window would come as soon.
 - Scores, weights and the plain call are as described above, and turns don't affect anyone's score.
 - Each person's turn is their latest call that starts before the searched week ends. Calls recorded for after that never change which of the week's possible calls is chosen.
 - Nobody who took the group's last call that counts, alone or with others, scores more in the suggested call than in the plain call.
 - No possible call in that week that keeps that promise has a lower weighted total than the suggested one, or the same total and an earlier start.
-- If three or more people are offered nothing, those named to sit out are just those who'd be the only one asleep or on holiday in some call in the next week.
+- If three or more people are offered nothing, those named to sit out are just those who'd be the only one asleep, on holiday or booked in some call in the next week.
 - Those who take a call are just those whom it's hardest on, if it goes outside their hours. It's early or late as their furthest minute from work is.
 - The search behind "Agreed call" finds the soonest call that's still to come. Giving it the selected people and the time, and showing its answer, are only tested.
-- The plan is for just the selected people, and is never left over from an earlier minute, selection, length or team than the screen shows.
-- Only recording and undoing change the file. Recording saves all that it finds there, followed by those of the call's lines that it lacks. It ends the last line first, if that has no ending. Undoing removes one copy of each of the call's lines, and keeps every other line as it was, or else changes nothing.
+- The search behind "Booked" finds the earliest unfinished booking of anyone selected, and the first in the file on a tie. Giving it the people and the time, and showing its answer, are only tested.
+- The plan is for just the selected people, and is never left over from an earlier minute, step, selection, length or team than the screen shows. `]` either steps to the end of the offer and finds another, or leaves the offer as it was.
+- The booking that `r` asks to save is the offer, for the selected people. The check before a save passes just if no minute of it is in an attendee's sleep, holiday or other booking.
+- Only booking and undoing change the file. Booking saves all that it finds there, followed by those of its lines that the file lacks. It ends the last line first, if that has no ending. Undoing removes one copy of each of those lines, and keeps every other line as it was, or else changes nothing.
 
 Only tested:
-- Reading the file, the offsets that a zone's name or yearly rules give, and the moment at which a `change` takes effect. Generated files are compared minute by minute with a separate slow model, which has its own calendar and the rules of twelve named zones. They have yearly rules, changes, each kind of holiday, split days and sleep that differs by day.
-- The same files are followed through to the window, the call, who takes it and who could sit out, in a model that looks 15 days ahead.
+- Reading the file, the offsets that a zone's name or yearly rules give, and the moment at which a `change` takes effect. Generated files are compared minute by minute with a separate slow model, which has its own calendar and the rules of twelve named zones. They have yearly rules, changes, each kind of holiday, bookings, split days and sleep that differs by day.
+- The same files are followed through to the window, the call, who takes it and who could sit out, in a model that looks 15 days ahead. The window and the call are compared again after a step.
 - That a file within the 30 hours is accepted, and what the message says of one that isn't. Generated `sleep` lines are compared with a count of their minutes.
-- That `r` writes the takers' lines so that they read back, and that `u` is given the lines that `r` added. Three copies of the program take generated turns at that, among edits to the file. That `u` leaves a line that somebody else wrote is tried with every order of three moves by two copies and an editor.
+- That `r` writes the booking and the takers' lines so that they read back, whatever commas a name has, and that `u` is given the lines that `r` added. Three copies of the program take generated turns at that, among edits to the file. That `u` leaves a line that somebody else wrote is tried with every order of three moves by two copies and an editor.
+- That copies which haven't seen each other's bookings never book anyone twice. Two take generated turns on generated teams, judged by the slow model, and three press `r` at once.
 - That a save reaches the disk whole, including two copies at once, a full disk and a power cut. Each call to the disk is failed in turn, and the notice has to match the file. An editor's save in the instant before ours would be lost, since editors don't wait their turn.
 - That adding calls after the searched week to a generated file leaves its whole plan as it was.
-- Taking up edits to the file, reading the clock, the screen and the keys. That includes the names beside "Agreed call" and "Last turn", and which of the summary's rows are kept, at every height of screen for eight widths.
+- Taking up edits to the file, reading the clock, the screen and the keys. That includes `▓`, "in a call", `[`, when the steps are forgotten, refusing `r` on a short screen, the names beside "Agreed call" and "Last turn", and which of the summary's rows are kept, at every height of screen for eight widths.
 
-Checked on every save: the changed file has to be valid, or it isn't written.
+Checked on every save: the changed file has to be valid, and a new booking has to pass that check against the file as it is then, or nothing is written.
 
-The search runs when the selection or the length changes, and once a minute, and the screen waits for it. For an hour's call it takes about 0.1 s with 20 people selected, and 1 s with 200. With 200, a one-minute call takes about 3 s and a ten-hour one 5 s. Hundreds of holiday lines make it a few times slower.
+The search runs when the selection, the length, the step or the file changes, and once a minute, and the screen waits for it. For an hour's call it takes about 0.1 s with 20 people selected, and 1 s with 200. With 200, a one-minute call takes about 3 s and a ten-hour one 5 s. Hundreds of holiday lines make it a few times slower. 200,000 bookings add about 0.3 s to each read of the file, and next to nothing to a search.
