@@ -100,7 +100,7 @@ Somebody who is booked is "in a call", unless they're asleep or on holiday. The 
 
 A call is suggested to two or more people if there's no shared window in the first week in which everyone could attend one. It starts on a quarter of an hour, and never touches anyone's sleep, holiday or booking. Each minute outside somebody's working hours scores 60, plus its distance in minutes from the nearest of them in their usual week, even if those fall on a holiday.
 
-A recorded call counts as a turn if it starts before that week ends, which is seven days after the first possible call. So one that `r` has just recorded counts, and one that's agreed for next month doesn't yet. Each person's turn is their latest call that counts. "Agreed call" shows the soonest recorded call still to come of anyone selected, whether or not it counts, unless it starts with the booking that's shown. If there's none, "Last turn" shows the latest.
+A recorded call counts as a turn if it starts before that week ends, which is seven days after the first possible call. So a first offer that `r` has just booked counts, and one that's agreed for next month doesn't yet, even if you stepped to it with `]`. Each person's turn is their latest call that counts. "Agreed call" shows the soonest recorded call still to come of anyone selected, whether or not it counts, unless it starts with the booking that's shown. If there's none, "Last turn" shows the latest.
 
 The *plain call* is the one with the lowest total score, and then the earliest. It's what is suggested if no recorded call counts. Otherwise a call is only considered if each person who took the group's last early or late call scores no more in it than in the plain call. Their scores then count four times, and those of whoever else took one most recently count twice. The lowest total wins, and then the earliest.
 

@@ -212,7 +212,7 @@ pub fn make(
     every start in now..=call.start { not is_shared(people, start, start + length) }
   }
 
-  // The call is on a quarter of an hour in that week, so it counts as soon as it's recorded.
+  // The call is on a quarter of an hour in that week, so this search counts it once it's recorded.
   claim if result.call is some(call) {
     earliest is some(opening) and call.start % 15 == 0 and call.start < opening + week
   }
