@@ -1,8 +1,8 @@
 # Notes
 
 ## Open questions for the owner
-1. **Should `━` still mark shared hours that are booked?** It doesn't, since they're no longer a window.
-2. **Should a colleague's edit return me to the first offer?** It only does if it changes my selection or length, or leaves nothing to offer where I've stepped to.
+1. **What should `r` do if a later week falls in somebody's booking, sleep or holiday?** The ticket says to repeat the offer, but rule 11 forbids that week. So `r` books none of the weeks, and says which one is in the way. It could skip that week instead.
+2. **Should a later week be booked if a clock change puts it outside somebody's working hours?** It is, with no warning and as nobody's turn, since the ticket keeps the time in UTC.
 
 ## Rules that must always hold
 1. A shared window lies entirely within every selected person's working hours on their own local date, and never on one of their holidays.
@@ -15,8 +15,11 @@
 8. A recorded call that starts after the week being searched never changes which call is suggested.
 9. No file is used in which somebody goes more than 30 hours without protected sleep, in their usual week and by the wall clock.
 10. No window or suggested call overlaps a selected person's booking, whoever it's with. Back to back is fine.
-11. `r` never books anybody twice for the same minute, or into their sleep or holiday, even if a colleague has only just changed the file.
+11. `r` never books anybody twice for the same minute, or into their sleep or holiday, in any of the weeks that it books, even if a colleague has only just changed the file.
 12. No offer starts before the present minute.
+13. `u` takes back all of the lines that one `r` added, or none of them.
+14. A suggested call is only booked once, whatever the number of weeks.
+15. With the number of weeks at 1, nothing is repeated, and no offer or notice mentions weeks.
 
 ## Other rules
 - We look a year ahead for a shared window. A call is suggested as well if there's no window in the first week in which a call is possible at all.
@@ -34,10 +37,14 @@
 - The summary has at most a third of the rows between the heading and the keys. If it doesn't fit, the booking's local times are cut first, then the booking, then "Last turn" or "Agreed call", then the other local times, and then the line about the window. The offer's line goes last, and `r` is refused unless all of it is shown.
 - A booking's local times are in the order of its line. Somebody whose sleep and holiday it both touches is only marked "(asleep)".
 - If "Agreed call" is left out because it starts with the booking that's shown, nothing takes its place.
+- `━` doesn't mark shared hours that are booked.
 - `▓` is drawn over sleep and holidays too. A booking that falls between the starts of two cells still gets the cell that it's in.
 - `r` still books an offer that a colleague's last-moment edit has only put outside somebody's working hours.
 - Somebody who is selected alone can step through their windows with `]`, but can't book.
 - After `]`, "the next year" and the searched week count from where I've stepped to. A step is forgotten once the present reaches it. `u` and a refused `r` leave the steps as they are.
+- A colleague's edit only returns me to the first offer if it changes my selection or length, or leaves nothing to offer where I've stepped to.
+- The number of weeks outlasts a refused `r`, `u` and edits to the file. Booking a suggested call puts it back to 1, as any booking does.
+- The offer's line says "weekly" without looking at the later weeks. They're checked when `r` is pressed.
 - My turn is my latest call that counts, even if it's still to come or was with other people.
 - "Agreed call" and "Last turn" are only shown along with a suggested call, and not with a window alone. A call stops being agreed, and becomes a past turn, in the minute that it starts.
 - A file is refused if somebody's work and sleep overlap, a name is used twice (ignoring case), or a `call` line names nobody in it.
@@ -46,9 +53,9 @@
 - If several people go too long without sleep, the message is about the first in the file. Of their equally long stretches, it gives the first to start from Monday on.
 - If the file becomes unusable while the program runs, the last good team stays on the screen with a warning. A pipe is only read once, and gets that warning too.
 - `r` never adds a line that the file already has, even if another copy of the program has only just added it. If a turn is recorded already, `r` books the call without it, and `u` leaves that turn.
-- If the offer clashes for several people when it's saved, the notice names the first in the file.
+- If the offer clashes for several people when it's saved, the notice names the first in the file. If several weeks clash, it's about the earliest.
 - If a save fails after the file has been replaced, it counts as done, with a warning that a power cut could lose it.
-- `u` only removes lines that this run added, and leaves a booking and its turns if one of their lines has been edited. It knows them by their text, apart from any spaces at either end. Once it has read the file without one, it leaves them all for good, even if the line comes back.
+- `u` only removes lines that this run added, and leaves all that one `r` added if one of those lines has been edited. It knows them by their text, apart from any spaces at either end. Once it has read the file without one, it leaves them all for good, even if the line comes back.
 - `r` puts no mark on its lines. So `u` can remove a colleague's identical line, if mine was deleted and theirs written between two of my reads of the file. Those are two seconds apart, unless the program is suspended.
 - Bookings and calls are kept in the team file, and editors don't wait their turn. A save from one in the instant before `r` or `u` saves is lost.
 - A team can be of any size. The screen waits for each search, which takes seconds with hundreds selected.
