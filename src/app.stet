@@ -19,6 +19,8 @@ fn start_of_year(year: time.Year) -> Minute {
   time.Date { year, month: 1, day: 1 }.day_number() * clocks.day
 }
 
+pub type Weeks = Int where 1 <= it <= 9
+
 pub type App {
   pub readonly team: Frozen<Team>,
   pub readonly now: Moment,
@@ -31,6 +33,8 @@ pub type App {
   // The end of each offer that the user has stepped past. The plan is searched for from the last.
   pub readonly steps: List<Minute> = [],
   pub readonly plan: Plan,
+  // How many weeks running the user wants a window to be booked for. The plan doesn't depend on it.
+  pub weeks: Weeks = 1,
   // What came of the last key that used the file, or that couldn't do its job.
   pub notice: Text? = none,
   pub shows_help: Bool = false,
@@ -110,6 +114,11 @@ pub fn App.offer(self) -> Slot? {
   claim if result is some(slot) { @minute() <= slot.start }
 
   @plan.offer(@steps.last() else @minute(), @length)
+}
+
+// Awkward calls go by turns, so a suggested call is never repeated.
+pub fn App.weeks_to_book(self) -> Weeks {
+  if @plan.call is none { @weeks } else { 1 }
 }
 
 // Searches again from the end of the offer. Returns false if that finds nothing.

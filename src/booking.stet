@@ -1,11 +1,19 @@
 // A time that some people have set aside to talk.
 import unicode
-import ./clocks { Minute }
+import ./clocks { Minute, week }
 import ./diary { Slot }
 import ./person { Person }
 
 // Each name is spelled as in its `person` line.
 pub data Booking { slot: Slot, names: List<Text> }
+
+// This booking, and then the same time in UTC in each of the following weeks.
+pub fn Booking.weekly(self, times: Size) -> List<Booking> {
+  List.filled_by(times, nth => Booking {
+    ..self,
+    slot: Slot { ..@slot, start: @slot.start + nth * week },
+  })
+}
 
 spec fn Booking.awaits(self, people: [Person], now: Minute) -> Bool {
   now < @slot.start + @slot.length and any member in people { @names.has(member.name) }

@@ -62,6 +62,11 @@ pub fn local_time(local: Local, pattern: Str = "%a %H:%M") -> Text {
 
 pub fn utc_time(at: Minute) -> Text { zone.format("%a %-d %b %H:%M UTC", clocks.moment_of(at)) }
 
+// What follows the time of a booking that's repeated.
+pub fn repeats(weeks: Int) -> Text {
+  if weeks == 1 { "" } else { ", weekly {weeks} times" }
+}
+
 // Such as 2:05:09 or 3d 2:05:09. It rounds up, so that it reaches zero on time.
 pub fn countdown(left: Duration) -> Text {
   seconds = left.micros().ceil_div(1_000_000)

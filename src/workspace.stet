@@ -4,6 +4,7 @@ import io
 import ./app { App }
 import ./booking { Booking }
 import ./call_log { Change, Changed }
+import ./person { Person }
 import ./team_file { Team }
 import ./turns
 import ./wording
@@ -13,8 +14,8 @@ const longest_wait = 2s
 
 pub data Unusable { message: Text }
 
-// The lines that this run added for one call. Once one of them has been seen to go, a line with the
-// same text is somebody else's.
+// The lines that one press of `r` added. Once one of them has been seen to go, a line with the same
+// text is somebody else's.
 data Recorded { lines: List<Text>, was_edited: Bool = false }
 
 pub type Workspace {
@@ -65,12 +66,12 @@ fn Workspace.try_reload(edit self) {
   }
 }
 
-// Books the offer, and writes down who takes it if it's a suggested call. Returns what to tell the
-// user.
+// Books the offer in all of its weeks or in none, and writes down who takes it if it's a suggested
+// call. Returns what to tell the user.
 pub fn Workspace.book_offer(edit self) -> Text {
   claim before Workspace.change_file(_, change, lines, wanted) {
     change == :add
-      and wanted is some(checked)
+      and wanted.first() is some(checked)
       and checked.slot == (old self).state.offer()
       and checked.names == (old self).state.selected().map(member => member.name)
       and lines.first() == call_log.booking_line(checked)
@@ -79,10 +80,10 @@ pub fn Workspace.book_offer(edit self) -> Text {
   people = @state.selected()
   if people.size < 2 { return "Select two or more people to book a call." }
   slot = @state.offer() else return "There's no offer to book."
-  wanted = Booking { slot, names: people.map(member => member.name) }
+  wanted = Booking { slot, names: people.map(member => member.name) }.weekly(@state.weeks_to_book())
   takers = if @state.plan.call is none { [] } else { turns.takers(people, slot.start, slot.length) }
 
-  var lines: List<Text> = [call_log.booking_line(wanted)]
+  var lines = wanted.map(each => call_log.booking_line(each))
   for taker in takers {
     if not taker.is_recorded(people) { lines.push(call_log.line(taker)) }
   }
@@ -93,10 +94,12 @@ pub fn Workspace.book_offer(edit self) -> Text {
   }
 
   @state.return_to_first_offer()
+  @state.weeks = 1
   @recorded.push(Recorded { lines: added.lines })
   names = wording.names(takers.map(taker => taker.name))
   turn = if takers.is_empty() { "" } else { " as the turn of {names}" }
-  "Booked {wording.utc_time(slot.start)}{turn}. Press u to undo.{added.warning}"
+  when = wording.utc_time(slot.start) + wording.repeats(wanted.size)
+  "Booked {when}{turn}. Press u to undo.{added.warning}"
 }
 
 // Takes back the last call that this run recorded, and returns what to tell the user.
@@ -106,7 +109,7 @@ pub fn Workspace.undo_call(edit self) -> Text {
   call = @recorded.last() else return "There's nothing to undo."
   var removed = Saved {}
   if not call.was_edited {
-    removed = @change_file(:remove, call.lines, wanted: none) catch e {
+    removed = @change_file(:remove, call.lines, wanted: []) catch e {
       return "Couldn't undo: {e.message}"
     }
   }
@@ -119,12 +122,26 @@ pub fn Workspace.undo_call(edit self) -> Text {
   "The call is no longer recorded.{removed.warning}"
 }
 
+// Fails at the first week in which somebody can't be there.
+fn check_free(wanted: [Booking], people: [Person]) {
+  for nth, each in wanted {
+    clash = each.clash(people) else continue
+    when = if wanted.size == 1 {
+      "then"
+    } else {
+      "in week {nth + 1}, {wording.utc_time(each.slot.start)}"
+    }
+
+    fail Unusable { message: "{clash.name} is {clash.obstacle.label} {when}." }
+  }
+}
+
 // The lines that were added to the file or removed, and any sentence to add to the notice.
 data Saved { lines: List<Text> = [], warning: Text = "" }
 
 // Changes the file as it is now, which others may have edited since it was last read. `wanted`
-// is the booking that the lines make, if they make one.
-fn Workspace.change_file(edit self, change: Change, lines: [Text], wanted: Booking?) -> Saved {
+// has the bookings that the lines make, one for each week.
+fn Workspace.change_file(edit self, change: Change, lines: [Text], wanted: [Booking]) -> Saved {
   claim never uses files except [files.read, io.update]
 
   var tried = Changed { text: "", lines: [] }, warning = ""
@@ -141,18 +158,16 @@ fn Workspace.change_file(edit self, change: Change, lines: [Text], wanted: Booki
         and result == change.apply(text, lines).text.bytes
     }
 
-    // A booking is only saved in a file in which all its people are free.
-    claim if succeeds and wanted is some(added) {
+    // Bookings are only saved in a file in which all their people are free, in every week.
+    claim if succeeds and not wanted.is_empty() {
       found is some(before)
         and before.utf8() is some(text)
-        and added.suits(parse(@path, text).people)
+        and every added in wanted { added.suits(parse(@path, text).people) }
     }
 
     bytes = found else fail io.error(@path, :missing)
     contents = bytes.utf8() else fail io.error(@path, :not_utf8)
-    if wanted is some(added) and added.clash(parse(@path, contents).people) is some(clash) {
-      fail Unusable { message: "{clash.name} is {clash.obstacle.label} then." }
-    }
+    if not wanted.is_empty() { check_free(wanted, parse(@path, contents).people) }
 
     changed = change.apply(contents, lines)
     tried = changed

@@ -77,6 +77,87 @@ test "a colleague's booking that's back to back, or with others, doesn't stop mi
   expect opened.book_offer().starts_with("Booked") and team_text() == theirs + noon_booking
 }
 
+// The trio's bookings at noon on these days of 2027.
+fn noon_bookings(days: [Str]) -> Text {
+  days.map(day => noon_booking.replace("01-11", day)).join("")
+}
+
+fn open_weekly(at: Str, weeks: app.Weeks) -> Workspace {
+  io.save("team.txt", example_team)
+  var opened = open_at(at, trio)
+  opened.state.weeks = weeks
+  opened
+}
+
+test "a window is booked for several weeks, which are undone together" {
+  var opened = open_weekly("2027-01-11 00:00", 4)
+  expect opened.book_offer() == "Booked Mon 11 Jan 12:00 UTC, weekly 4 times. Press u to undo."
+  expect team_text() == example_team + noon_bookings(["01-11", "01-18", "01-25", "02-01"])
+  expect opened.state.weeks == 1
+  expect opened.undo_call() == "The call is no longer recorded." and team_text() == example_team
+}
+
+test "no week is booked if one runs into a holiday, and fewer can then be" {
+  var opened = open_weekly("2027-01-11 00:00", each(6, 9))
+  weeks = opened.state.weeks
+  expect opened.book_offer()
+    == "Couldn't book the call: Oliver is on holiday in week 6, Mon 15 Feb 12:00 UTC."
+  expect team_text() == example_team and opened.state.weeks == weeks
+  expect opened.undo_call() == "There's nothing to undo."
+
+  opened.state.weeks = 5
+  expect opened.book_offer().starts_with("Booked") and team_text().count("\nbooking") == 5
+}
+
+test "no week is booked if a colleague has only just taken a minute of any of them" {
+  (number, day, when) = each((1, "01-11", "11 Jan"), (2, "01-18", "18 Jan"), (3, "01-25", "25 Jan"))
+  var opened = open_weekly("2027-01-11 00:00", 3)
+  theirs = "{example_team}booking 2027-{day} 12:59 UTC 30 minutes with Priya, Amara\n"
+  io.save("team.txt", theirs)
+  expect opened.book_offer()
+    == "Couldn't book the call: Amara is already booked in week {number}, Mon {when} 12:00 UTC."
+  expect team_text() == theirs
+}
+
+test "a week keeps its time in UTC across a clock change, unless somebody is then asleep" {
+  // London's clocks go back on 31 October, so 08:00 UTC becomes an hour before their work.
+  waking = each("8", "8:01")
+  people = ["Ann", "Bo"].map(name => "person {name}\nin P\nwork 9-17\nsleep 23-{waking}\n")
+  contents = "place P\nclock Europe/London\n{people.join("")}"
+  io.save("team.txt", contents)
+  var opened = open_at("2027-10-25 00:00", [0, 1])
+  opened.state.weeks = 2
+  notice = opened.book_offer()
+  if waking == "8" {
+    rest = "08:00 UTC 60 minutes with Ann, Bo\n"
+    expect team_text() == "{contents}booking 2027-10-25 {rest}booking 2027-11-01 {rest}"
+  } else {
+    expect notice == "Couldn't book the call: Ann is asleep in week 2, Mon 1 Nov 08:00 UTC."
+    expect team_text() == contents
+  }
+}
+
+test "undo leaves every week if any one of them has been edited or deleted" {
+  var opened = open_weekly("2027-01-11 00:00", 3)
+  _ = opened.book_offer()
+  line = noon_bookings([each("01-11", "01-18", "01-25")])
+  by_hand = team_text().replace(line, each("", line.replace("60", "45")))
+  io.save("team.txt", by_hand)
+  if each(true, false) { opened.reload() }
+  expect opened.undo_call().contains("has been edited") and team_text() == by_hand
+}
+
+test "a suggested call is booked once, even if a window follows it" {
+  // They share hours in summer, from 29 March on.
+  people = "person Ann\nin P\nwork 9-17\nsleep 23-7\nperson Bo\nin Q\nwork 5-9\nsleep 21-4\n"
+  io.save("team.txt", "place P\nclock Europe/London\nplace Q\nclock UTC\n{people}")
+  var opened = open_at("2027-01-11 00:00", [0, 1])
+  opened.state.weeks = 3
+  expect opened.state.plan.window is not none
+  expect opened.book_offer().contains(" UTC as the turn of")
+  expect team_text().count("\nbooking") == 1 and opened.state.weeks == 1
+}
+
 test "somebody whose name has a comma can be booked" {
   io.save("team.txt", example_team.replace("Maya", "Maya, Jr"))
   var opened = open_at("2027-01-11 00:00", maya_and_priya)
