@@ -19,7 +19,10 @@ fn start_of_year(year: time.Year) -> Minute {
   time.Date { year, month: 1, day: 1 }.day_number() * clocks.day
 }
 
-pub type Weeks = Int where 1 <= it <= 9
+// Each number of weeks has a digit's key.
+pub const most_weeks = 9
+
+pub type Weeks = Int where 1 <= it <= most_weeks
 
 pub type App {
   pub readonly team: Frozen<Team>,

@@ -26,6 +26,14 @@ test "a step lasts until the present reaches it" {
   expect state.offer()?.start == utc("2027-01-{before}")
 }
 
+test "the number of weeks outlasts an edit, and the passing of time" {
+  var state = stepped_twice()
+  state.weeks = 4
+  state.replace_team(team_file.parse(example_team.replace("60 minutes", "30 minutes")))
+  state.set_time(clocks.moment_of(utc("2027-01-12 00:00")))
+  expect state.weeks_to_book() == 4
+}
+
 test "an edit keeps the steps, unless it changes the search or leaves nothing there" {
   (from, to, offered) = each(
     ("Maya", "Maia", "14:00"),

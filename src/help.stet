@@ -3,7 +3,7 @@ import extra/term_ui as ui
 import extra/tui { Run, Style }
 import ./strip { Look }
 
-const keys: [(Str, Str); 11] = [
+const keys: [(Str, Str); 12] = [
   ("↑ ↓  k j", "move between people, or by ten with Page Up and Down"),
   ("Space", "select or deselect a person"),
   ("a", "select everyone, or nobody"),
@@ -12,8 +12,9 @@ const keys: [(Str, Str); 11] = [
   ("Enter", "look at the next window or the suggested call"),
   ("n", "look at the present again"),
   ("] [", "step on to the next offer, or back"),
+  ("1-9", "say how many weeks r books a window for"),
   ("r", "book the offer in the file, with whose turn it is"),
-  ("u", "undo that"),
+  ("u", "undo that, with all its weeks"),
   ("q", "quit"),
 ]
 

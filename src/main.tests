@@ -161,6 +161,90 @@ test "a suggested call is booked with its turn, and both are undone" with scenar
   })
 }
 
+// The lines that book João, Oliver and Amara at each of these times.
+fn trio_bookings(starts: [Str], minutes: Int = 60) -> Text {
+  starts.map(start => "booking {start} UTC {minutes} minutes with João, Oliver, Amara\n").join("")
+}
+
+test "4 books four Mondays, and one u takes them all back" with scenarios {
+  scenarios.run(main, autostart: false, () => {
+    write_file("team.txt", example_team)
+    program = start_at("2027-01-11T00:00:00Z")
+    press(program, "j j j 4", "Press r to book Mon 11 Jan 12:00 UTC, for 1h, weekly 4 times\n")
+    press(program, "r", "Booked Mon 11 Jan 12:00 UTC, weekly 4 times. Press u to undo.")
+    mondays = ["2027-01-11 12:00", "2027-01-18 12:00", "2027-01-25 12:00", "2027-02-01 12:00"]
+    expect read_file("team.txt") == example_team + trio_bookings(mondays)
+    expect screen(program).contains("Press r to book Mon 11 Jan 13:00 UTC, for 1h\n")
+    press(program, "u", "no longer recorded")
+    expect read_file("team.txt") == example_team
+  })
+}
+
+test "a later offer is booked weekly, the next only once, and each u undoes one r" with scenarios {
+  scenarios.run(main, autostart: false, () => {
+    write_file("team.txt", example_team)
+    program = start_at("2027-01-11T00:00:00Z")
+    press(program, "j j j 2]", "Press r to book Mon 11 Jan 13:00 UTC, for 1h, weekly 2 times\n")
+    press(program, "r", "Booked Mon 11 Jan 13:00 UTC, weekly 2 times.")
+    weekly = example_team + trio_bookings(["2027-01-11 13:00", "2027-01-18 13:00"])
+    expect read_file("team.txt") == weekly
+    press(program, "r", "Booked Mon 11 Jan 12:00 UTC. Press u")
+    expect read_file("team.txt") == weekly + trio_bookings(["2027-01-11 12:00"])
+    press(program, "u", "no longer recorded")
+    expect read_file("team.txt") == weekly
+    press(program, "u", "Mon 11 Jan 12:00 UTC, for 3h")
+    expect read_file("team.txt") == example_team
+  })
+}
+
+test "0 leaves the number of weeks, and 1 goes back to a single booking" with scenarios {
+  scenarios.run(main, autostart: false, () => {
+    write_file("team.txt", example_team)
+    program = start_at("2027-01-11T00:00:00Z")
+    press(program, "j j j 90", "weekly 9 times\n")
+    press(program, "1", "Press r to book Mon 11 Jan 12:00 UTC, for 1h\n")
+    press(program, "r", "Booked Mon 11 Jan 12:00 UTC. Press u to undo.")
+    expect read_file("team.txt") == example_team + trio_bookings(["2027-01-11 12:00"])
+  })
+}
+
+test "a suggested call is booked once, whatever the number of weeks" with scenarios {
+  scenarios.run(main, autostart: false, () => {
+    write_file("team.txt", example_team)
+    program = start_at("2027-01-11T00:00:00Z")
+    press(program, " jjjj 3", "Least awkward call")
+    expect not screen(program).contains("weekly")
+    press(program, "r", "Booked Tue 12 Jan 04:30 UTC as the turn of Maya. Press u to undo.")
+    expect read_file("team.txt") == example_team + mayas_turn.replace("01-07", "01-12")
+  })
+}
+
+test "the number can come before the selection, and the weeks run into a new year" with scenarios {
+  scenarios.run(main, autostart: false, () => {
+    write_file("team.txt", example_team)
+    program = start_at("2027-12-20T00:00:00Z")
+    press(program, "3j jj r", "weekly 3 times. Press u")
+    booked = trio_bookings(["2027-12-20 12:00", "2027-12-27 12:00", "2028-01-03 12:00"])
+    expect read_file("team.txt") == example_team + booked.replace("Oliver, ", "")
+  })
+}
+
+test "an open window is booked weekly, and left whole once a week is edited" with scenarios {
+  scenarios.run(main, autostart: false, () => {
+    write_file("team.txt", example_team)
+    program = start_at("2027-01-11T12:20:00Z")
+    press(program, "j j j 2--", "Press r to book Mon 11 Jan 12:30 UTC, for 30m, weekly 2 times\n")
+    press(program, "r", "Press u to undo")
+    first = example_team + trio_bookings(["2027-01-11 12:30"], 30)
+    expect read_file("team.txt") == first + trio_bookings(["2027-01-18 12:30"], 30)
+
+    by_hand = first + trio_bookings(["2027-01-18 12:30"], 45)
+    write_file("team.txt", by_hand)
+    press(program, "u", "That call has been edited")
+    expect read_file("team.txt") == by_hand
+  })
+}
+
 test "of three copies that book somebody's hour at once, only one gets it" with scenarios {
   set_time_limit(120s)
   scenarios.run(main, autostart: false, () => {

@@ -99,7 +99,8 @@ fn window_lines(state: App, people: [Person], found: Window) -> List<Line> {
   ]
 
   if people.size >= 2 and state.offer() is some(slot) {
-    lines.push(Line { topic: :offer, text: "Press r to book {when(slot.start, slot.length)}" })
+    offer = when(slot.start, slot.length) + wording.repeats(state.weeks_to_book())
+    lines.push(Line { topic: :offer, text: "Press r to book {offer}" })
   }
 
   lines

@@ -86,6 +86,10 @@ fn handle_keys(edit state: App) {
   }
 
   if ui.is_pressed(:char('[')) { state.step_back() }
+  for weeks in 1..=app.most_weeks {
+    if ui.is_pressed(:char(Char(u8('0' + weeks)))) { state.weeks = weeks }
+  }
+
   if ui.is_pressed(:left) or ui.is_pressed(:char('h')) { state.look_ahead(-3 * hour) }
   if ui.is_pressed(:right) or ui.is_pressed(:char('l')) { state.look_ahead(3 * hour) }
   if ui.is_pressed(:enter) { state.look_at_plan() }

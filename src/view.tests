@@ -114,6 +114,26 @@ test "] steps through the offers, and [ goes back" {
   expect screen("2027-01-11 00:00", "j j j {keys}").contains("Press r to book {offered} UTC")
 }
 
+test "a digit says how many weeks the offer is for, and 0 does nothing" {
+  weeks = each(2..=9)
+  once = screen("2027-01-11 00:00", "j j j ")
+  expect screen("2027-01-11 00:00", "j j j {weeks}{each("", "0")}")
+    == once.replace("for 1h\n↑", "for 1h, weekly {weeks} times\n↑")
+  expect screen("2027-01-11 00:00", "j j j {weeks}1") == once
+}
+
+test "the number of weeks stays through a step, or a change of selection or length" {
+  keys = each("]", "]][", "  ", "aa kk ", "+", "-")
+  once = screen("2027-01-11 00:00", "j j j {keys}")
+  expect screen("2027-01-11 00:00", "j j j 3{keys}") == once.replace("\n↑", ", weekly 3 times\n↑")
+}
+
+test "the number of weeks isn't shown without a window to book, or changed from the help" {
+  (before, after) = each((" jjjj ", ""), ("j ", ""), ("a", ""), ("j j j ?", "?"))
+  expect screen("2027-01-11 00:00", "{before}3{after}")
+    == screen("2027-01-11 00:00", before + after)
+}
+
 test "] steps through suggested calls too" {
   (presses, offered) = each((1, "Wed 13"), (2, "Thu 14"), (3, "Fri 15"), (4, "Tue 19"))
   shown = screen("2027-01-11 00:00", " jjjj " + "]".repeat(presses))
@@ -410,6 +430,7 @@ test "? opens the help, which takes the keys until it's closed" {
   expect has_row(screen("2027-01-06 12:00", "?"), ["███ working", "··· asleep"])
   expect screen("2027-01-06 12:00", "?").contains("▓▓▓ booked")
   expect has_row(screen("2027-01-06 12:00", "?"), ["] [", "next offer"])
+  expect has_row(screen("2027-01-06 12:00", "?"), ["1-9", "how many weeks"])
   expect has_row(screen("2027-01-06 12:00"), ["[] offer", "r book", "q quit"])
   expect screen("2027-01-06 12:00", "? a?") == screen("2027-01-06 12:00")
 }
@@ -519,6 +540,7 @@ test "r asks to book just when the whole of the offer is on the screen" {
   set_time_limit(120s)
   (keys, offer) = each(
     ("j j j ", "Press r to book Mon 11 Jan 13:00 UTC, for 1h"),
+    ("j j j 4", "Press r to book Mon 11 Jan 13:00 UTC, for 1h, weekly 4 times"),
     (" jjjj ", "Least awkward call in 1d 4:30:00 · Tue 12 Jan 04:30 UTC, for 1h"),
   )
   warning = each(none, some("a warning ".repeat(40)))
