@@ -263,6 +263,21 @@ test "of three copies that book somebody's hour at once, only one gets it" with 
   })
 }
 
+test "of two copies whose weeks overlap, one gets all of its own and one none" with scenarios {
+  scenarios.run(main, autostart: false, () => {
+    write_file("team.txt", example_team)
+    programs = [start_at("2027-01-11T00:00:00Z"), start_at("2027-01-18T00:00:00Z")]
+    for program in programs { press(program, "j j j 2", "weekly 2 times") }
+    first = each(0, 1)
+    programs[first].type_text("r")
+    programs[1 - first].type_text("r")
+    expect becomes_true(5s, () => programs.any(each => screen(each).contains("already booked in")))
+    winner = programs.find_where(each => screen(each).contains("Press u")) else panic("none won")
+    mondays = ["2027-01-11 12:00", "2027-01-18 12:00", "2027-01-25 12:00"]
+    expect read_file("team.txt") == example_team + trio_bookings(mondays[winner..winner + 2])
+  })
+}
+
 test "a recorded call passes the turn on, even after a restart" with scenarios {
   scenarios.run(main, autostart: false, () => {
     write_file("team.txt", example_team)

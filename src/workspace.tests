@@ -2,7 +2,7 @@ import random
 import system { FakeDisk }
 import time
 import ./clocks
-import ./drawn_places { draw_period }
+import ./drawn_places { day_of, draw_period }
 import ./drawn_teams { draw_team }
 import ./helpers { example_team, utc }
 
@@ -465,6 +465,71 @@ test "drawn bookings are saved, and clash" {
   set_time_limit(120s)
   counts = List.filled_by(8, seed => expect_nobody_is_overbooked(seed))
   expect counts.sum(each => each.0) >= 10 and counts.sum(each => each.1) >= 2
+}
+
+// Two copies book drawn numbers of weeks for a drawn team, without reading the file in between. By
+// the slow model, `r` has to add every week if all are free, and else nothing. Returns how many
+// series were saved, and how many were refused for a later week.
+fn expect_all_weeks_or_none(seed: Int) -> (Int, Int) {
+  var rng = random.new(seed)
+  period = draw_period(edit rng, days: 70)
+  var drawn = draw_team(edit rng, period), saved = 0, refused = 0
+  if drawn.people.size < 2 { return (0, 0) }
+  io.save("team.txt", drawn.text)
+  var copies = List.filled_by(2, _ => Workspace.open("team.txt", clocks.moment_of(period.start)))
+  for edit opened in copies {
+    opened.state.toggle()
+    opened.state.move_cursor(1)
+    opened.state.toggle()
+  }
+
+  for _ in 0..4 {
+    edit opened = copies[rng.below(2)]
+    if rng.below(3) == 0 { _ = opened.state.step_forward() }
+    opened.state.weeks = rng.between(2, 9)
+    first = opened.state.offer()?.start else continue
+    times = if opened.state.plan.call is none { opened.state.weeks } else { 1 }
+    starts = List.filled_by(times, nth => first + nth * 7 * 1440)
+    minutes = starts.flat_map(start => List.filled_by(60, nth => start + nth - period.start))
+    if minutes.any(at => at >= period.minutes) { continue }  // The model ends there.
+    blocked = minutes.find_where(at => drawn.people[..2].any(member => {
+      member.doing[at] is :asleep | :on_holiday or member.is_booked[at]
+    }))
+
+    (before, notice) = (team_text(), opened.book_offer())
+    if blocked is some(position) {
+      expect notice.starts_with("Couldn't book") and team_text() == before
+      expect times == 1 or notice.contains(" in week {position / 60 + 1}, ")
+      if position >= 60 { refused += 1 }
+      continue
+    }
+
+    added = team_text().strip_prefix(before) else panic("the file was changed")
+    expect added.lines().filter(row => not row.starts_with("call ")).map(row => Text(row))
+      == starts.map(start => {
+        when = "{day_of(start).text()} {clock_text(start)} UTC"
+        "booking {when} 60 minutes with Person 0, Person 1"
+      })
+
+    if times > 1 { saved += 1 }
+    for edit member in drawn.people[..2] {
+      for at in minutes { member.is_booked[at] = true }
+    }
+  }
+
+  (saved, refused)
+}
+
+test "every week is booked if all of them are free, and otherwise none is" (seed: u32) {
+  set_time_limit(120s)
+  _ = expect_all_weeks_or_none(seed)
+}
+
+test "drawn weeks are saved, and refused" {
+  run_as_written()  // Shorter tests run the same code on damaged files.
+  set_time_limit(120s)
+  counts = List.filled_by(12, seed => expect_all_weeks_or_none(seed))
+  expect counts.sum(each => each.0) >= 5 and counts.sum(each => each.1) >= 2
 }
 
 // These two share their turn, so a call has three rows. They have few to choose from, which is

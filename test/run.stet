@@ -91,6 +91,15 @@ fn main() {
   bookings = history.replace("call", "booking").replace("late for", "60 minutes with Priya,")
   play(example_team + bookings, [(" jjjj ", "Booked"), ("]r", "Press u to undo")])
 
+  // Nine weeks are checked for everyone in a large team, and are taken back together.
+  near = large_team(500).replace("in Far", "in Near")
+  play(near, [("a9", "weekly 9 times"), ("r", "Press u to undo")])
+  if io.read_text("team.txt").count("\nbooking ") != 9 { panic("nine weeks weren't booked") }
+
+  crowded = near + bookings.replace("Priya, Maya", "P1")
+  play(crowded, [("a9r", "Press u to undo"), ("u", "no longer recorded")])
+  if io.read_text("team.txt") != crowded { panic("undo didn't take back all nine weeks") }
+
   // Nobody writes to the pipe, so a read of it would never end.
   steps = [("", "it's a pipe"), (" jjjj r", "Couldn't book")]
   play(example_team, steps, becomes_pipe: true)
