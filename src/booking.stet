@@ -9,6 +9,18 @@ pub data Booking { slot: Slot, names: List<Text> }
 
 // This booking, and then the same time in UTC in each of the following weeks.
 pub fn Booking.weekly(self, times: Size) -> List<Booking> {
+  claim result.size == times
+  claim every nth, each in result {
+    each.slot.start == @slot.start + nth * 7 * 24 * 60
+      and each.slot.length == @slot.length
+      and each.names == @names
+  }
+
+  // They're only checked against the file, so they mustn't overlap each other.
+  claim every nth, each in result {
+    every earlier in result[..nth] { earlier.slot.start + earlier.slot.length <= each.slot.start }
+  }
+
   List.filled_by(times, nth => Booking {
     ..self,
     slot: Slot { ..@slot, start: @slot.start + nth * week },

@@ -71,11 +71,27 @@ fn Workspace.try_reload(edit self) {
 pub fn Workspace.book_offer(edit self) -> Text {
   claim before Workspace.change_file(_, change, lines, wanted) {
     change == :add
-      and wanted.first() is some(checked)
-      and checked.slot == (old self).state.offer()
-      and checked.names == (old self).state.selected().map(member => member.name)
-      and lines.first() == call_log.booking_line(checked)
+      and (old self).state.offer() is some(offered)
+      and wanted
+        == Booking {
+          slot: offered,
+          names: (old self).state.selected().map(member => member.name),
+        }.weekly(wanted.size)
+      and wanted.size <= lines.size
+      and every nth, checked in wanted { lines[nth] == call_log.booking_line(checked) }
   }
+
+  // A window gets a line for each week, and no other. A suggested call is booked once.
+  claim before Workspace.change_file(_, _, lines, wanted) {
+    if (old self).state.plan.call is none {
+      wanted.size == (old self).state.weeks and lines.size == wanted.size
+    } else {
+      wanted.size == 1
+    }
+  }
+
+  // The weeks are saved together, so no failure can leave just some of them.
+  claim Workspace.change_file.calls.size <= 1
 
   people = @state.selected()
   if people.size < 2 { return "Select two or more people to book a call." }
@@ -104,7 +120,9 @@ pub fn Workspace.book_offer(edit self) -> Text {
 
 // Takes back the last call that this run recorded, and returns what to tell the user.
 pub fn Workspace.undo_call(edit self) -> Text {
-  claim before Workspace.change_file(_, change, _) { change == :remove }
+  claim before Workspace.change_file(_, change, lines) {
+    change == :remove and (old @recorded).last() is some(last) and lines == last.lines
+  }
 
   call = @recorded.last() else return "There's nothing to undo."
   var removed = Saved {}
@@ -124,6 +142,8 @@ pub fn Workspace.undo_call(edit self) -> Text {
 
 // Fails at the first week in which somebody can't be there.
 fn check_free(wanted: [Booking], people: [Person]) {
+  claim succeeds == every each in wanted { each.suits(people) }
+
   for nth, each in wanted {
     clash = each.clash(people) else continue
     when = if wanted.size == 1 {
