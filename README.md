@@ -1,6 +1,6 @@
 # Team World Clock
 
-A full-screen terminal program that slides each colleague's day past a line marking the present. It shows who is working and who leaves soon. Select some people, and it counts down to their next shared window. If they have none, it suggests the least awkward call, going easy on whoever took the last early or late one. One key books the time, and keeps it free of other offers.
+A full-screen terminal program that slides each colleague's day past a line marking the present. It shows who is working and who leaves soon. Select some people, and it counts down to their next shared window. If they have none, it suggests the least awkward call, going easy on whoever took the last early or late one. One key books the time, once or weekly, and keeps it free of other offers.
 
 ```
 Team World Clock  4 of 6 working, 1 leaving soon          Wed 6 Jan 12:20:01 UTC
@@ -45,6 +45,7 @@ To see another day, such as one between two places' clock changes:
 | + - | Ask for more or less time together |
 | ← → or h l, Enter, n | Look earlier or later, at the window or call, or at the present |
 | ] [ | Step on to the next offer, or back |
+| 1 to 9 | Say how many weeks `r` books a window for |
 | r, u | Book the offer in the file, along with who takes a suggested call, or undo that |
 | ?, q | Help, quit |
 
@@ -94,6 +95,10 @@ The *offer* is the suggested call, or else the start of the window, for the chos
 
 `r` books the offer for the selected people, and for a suggested call it also records whose turn it is. `u` takes back those lines together. `r` changes nothing, and says why, if fewer than two are selected, there's no offer or the screen is too short to show it. The same goes if the offer overlaps an attendee's booking, sleep or holiday in the file as it is when saving.
 
+For a weekly meeting, press a digit from `2` to `9` first. A window's offer then reads "Press r to book Mon 11 Jan 12:00 UTC, for 1h, weekly 4 times". `r` adds an ordinary `booking` line for each week, earliest first, and one `u` takes them all back, or none if one has been edited. The number stays while you step or change the selection or length, and goes back to 1 once `r` has booked anything. It has no effect on which offer is found, and a suggested call is only ever booked once.
+
+If any of the weeks overlaps an attendee's booking, sleep or holiday, none is booked, and the notice says which: "Oliver is on holiday in week 6, Mon 15 Feb 12:00 UTC." Every week is at the same time in UTC, so a clock change moves the later ones on somebody's own clock. They're booked even if that's outside their working hours.
+
 Somebody who is booked is "in a call", unless they're asleep or on holiday. The summary begins with the earliest unfinished booking of anyone selected, and all its attendees' local times.
 
 ## How a call is chosen
@@ -125,7 +130,7 @@ Proved:
 - The search behind "Agreed call" finds the soonest call that's still to come. Giving it the selected people and the time, and showing its answer, are only tested.
 - The search behind "Booked" finds the earliest unfinished booking of anyone selected, and the first in the file on a tie. Giving it the people and the time, and showing its answer, are only tested.
 - The plan is for just the selected people, and is never left over from an earlier minute, step, selection, length or team than the screen shows. `]` either steps to the end of the offer and finds another, or leaves the offer as it was.
-- The booking that `r` asks to save is the offer, for the selected people. The check before a save passes just if no minute of it is in an attendee's sleep, holiday or other booking.
+- The bookings that `r` asks to save are the offer, for the selected people, and then its repeats, each exactly a week after the last. There are as many as the chosen number for a window, and one for a suggested call. They don't overlap each other, and go in a single save. The check before a save passes just if no minute of any of them is in an attendee's sleep, holiday or other booking.
 - Only booking and undoing change the file. Booking saves all that it finds there, followed by those of its lines that the file lacks. It ends the last line first, if that has no ending. Undoing removes one copy of each of those lines, and keeps every other line as it was, or else changes nothing.
 
 Only tested:
@@ -134,10 +139,11 @@ Only tested:
 - That a file within the 30 hours is accepted, and what the message says of one that isn't. Generated `sleep` lines are compared with a count of their minutes.
 - That `r` writes the booking and the takers' lines so that they read back, whatever commas a name has, and that `u` is given the lines that `r` added. Three copies of the program take generated turns at that, among edits to the file. That `u` leaves a line that somebody else wrote is tried with every order of three moves by two copies and an editor.
 - That copies which haven't seen each other's bookings never book anyone twice. Two take generated turns on generated teams, judged by the slow model, and three press `r` at once.
+- That a whole series is saved if every week is free, and otherwise none of it. Two copies book generated numbers of weeks, judged by the slow model over 70 days, and two press `r` at once.
 - That a save reaches the disk whole, including two copies at once, a full disk and a power cut. Each call to the disk is failed in turn, and the notice has to match the file. An editor's save in the instant before ours would be lost, since editors don't wait their turn.
 - That adding calls after the searched week to a generated file leaves its whole plan as it was.
-- Taking up edits to the file, reading the clock, the screen and the keys. That includes `▓`, "in a call", `[`, when the steps are forgotten, refusing `r` on a short screen, the names beside "Agreed call" and "Last turn", and which of the summary's rows are kept, at every height of screen for eight widths.
+- Taking up edits to the file, reading the clock, the screen and the keys. That includes `▓`, "in a call", `[`, the digits, when the steps and the number of weeks are forgotten, refusing `r` on a short screen, the names beside "Agreed call" and "Last turn", and which of the summary's rows are kept, at every height of screen for eight widths.
 
-Checked on every save: the changed file has to be valid, and a new booking has to pass that check against the file as it is then, or nothing is written.
+Checked on every save: the changed file has to be valid, and each new booking has to pass that check against the file as it is then, or nothing is written.
 
 The search runs when the selection, the length, the step or the file changes, and once a minute, and the screen waits for it. For an hour's call it takes about 0.1 s with 20 people selected, and 1 s with 200. With 200, a one-minute call takes about 3 s and a ten-hour one 5 s. Hundreds of holiday lines make it a few times slower. 200,000 bookings add about 0.3 s to each read of the file, and next to nothing to a search.
