@@ -111,27 +111,41 @@ The *plain call* is the one with the lowest total score, and then the earliest. 
 
 ## What's proved, and what's tested
 
-The proofs start from the hours, holidays, calls and each person's bookings as they were read from the file, and from each zone's offset from UTC at each moment. They end at the plan and the bytes to save, and don't rule out a panic.
+The proofs start from the hours, holidays, calls and bookings as they were read from the file, and from each zone's offset from UTC at each moment. They don't rule out a panic.
 
-Proved:
+Proved, about people's days:
 - No team is used in which somebody's usual week has more than 30 hours on end without sleep. The stretch that's measured is their longest.
 - A place's date and time follow from its own rules that are in force then. A holiday covers just its dates, on the local calendar.
-- Every minute of a window is within every selected person's working hours on their own clock and date, and isn't on one of their holidays.
-- No window, suggested call or offer overlaps a selected person's booking. The offer is the one described above, lies within its window or call, and doesn't start before the present minute.
+
+Proved, about windows and suggested calls:
+- The search is for just the selected people. Its answer is never left over from an earlier minute, step, selection, length or team.
+- Every minute of a window is within every selected person's working hours on their own clock and date, and isn't on one of their holidays. This doesn't extend to the later weeks of a weekly booking, which may be outside working hours.
 - No earlier free window that's long enough is missed, from the present or the last step on. A window lasts until somebody stops working or is booked, up to a year ahead.
-- A call is suggested just when two or more people are selected, one is possible within that year, and no window starts before the end of the first week in which one is. So people who could start a call on a quarter of an hour are always offered something.
+- No window or suggested call overlaps a selected person's booking.
 - No minute of a suggested call is in anyone's sleeping hours or on their holiday, and no window would come as soon.
-- Scores, weights and the plain call are as described above, and turns don't affect anyone's score.
+- Two or more people who could start a call on a quarter of an hour within the year always get a window or a call. They get a call just when no window starts before the end of the *searched week*, which is the seven days from the first possible call.
+- If three or more people are offered nothing, somebody is named to sit out just when they'd be the only one asleep, on holiday or booked in some call in the next week.
+
+Proved, about turns:
+- Scores, weights and the plain call are as "How a call is chosen" describes, and turns don't affect anyone's score.
 - Each person's turn is their latest call that starts before the searched week ends. Calls recorded for after that never change which of the week's possible calls is chosen.
 - Nobody who took the group's last call that counts, alone or with others, scores more in the suggested call than in the plain call.
-- No possible call in that week that keeps that promise has a lower weighted total than the suggested one, or the same total and an earlier start.
-- If three or more people are offered nothing, those named to sit out are just those who'd be the only one asleep, on holiday or booked in some call in the next week.
-- Those who take a call are just those whom it's hardest on, if it goes outside their hours. It's early or late as their furthest minute from work is.
-- The search behind "Agreed call" finds the soonest call that's still to come. Giving it the selected people and the time, and showing its answer, are only tested.
-- The search behind "Booked" finds the earliest unfinished booking of anyone selected, and the first in the file on a tie. Giving it the people and the time, and showing its answer, are only tested.
-- The plan is for just the selected people, and is never left over from an earlier minute, step, selection, length or team than the screen shows. `]` either steps to the end of the offer and finds another, or leaves the offer as it was.
-- The bookings that `r` asks to save are the offer, for the selected people, and then its repeats, each exactly a week after the last. There are as many as the chosen number for a window, and one for a suggested call. They don't overlap each other, and go in a single save. The check before a save passes just if no minute of any of them is in an attendee's sleep, holiday or other booking.
-- Only booking and undoing change the file. Booking saves all that it finds there, followed by those of its lines that the file lacks. It ends the last line first, if that has no ending. Undoing removes one copy of each of those lines, and keeps every other line as it was, or else changes nothing.
+- Of the week's possible calls that spare them in that way, the suggested one has the lowest weighted total, and is the earliest on a tie.
+
+Proved, about booking:
+- No offer starts before the present minute. If `]` moves at all, it searches from the end of the offer, and has found another.
+- For a window, `r` only ever asks to save the offer and its repeats, for the selected people. There are as many as the chosen number, exactly a week apart, in a single save.
+- For a suggested call, the first line that `r` asks to save is the offer, for the selected people. That the rest are just `call` lines, so that it's booked only once, is only tested.
+- Only booking and undoing change the file. Booking keeps all that's there, ends the last line if it has no ending, and adds those of its lines that the file lacks.
+- Undoing removes one copy of each line that it's given and keeps every other line, or else changes nothing. That those are the lines that `r` added is only tested, and REVIEWS.md has a case in which `u` removes a colleague's identical line.
+
+These four answers are proved right for the people, time and length that they're given. Giving them the right ones, and showing or saving the answer, are only tested:
+- The offer is the one that "Booking" describes. It lies within its window or call, and overlaps no selected person's booking.
+- A call is taken by just those whom it's hardest on, if it goes outside their hours. It's early or late as their furthest minute from work is.
+- "Agreed call" is the soonest recorded call that's still to come.
+- "Booked" is the earliest unfinished booking of any of the people, and the first in the file on a tie.
+
+Checked on every save, against the file as it is then: the changed file has to be valid, and every week that's being booked has to be free, or nothing is written. It's proved that a week counts as free just if no minute of it is in an attendee's sleep, holiday or other booking.
 
 Only tested:
 - Reading the file, the offsets that a zone's name or yearly rules give, and the moment at which a `change` takes effect. Generated files are compared minute by minute with a separate slow model, which has its own calendar and the rules of twelve named zones. They have yearly rules, changes, each kind of holiday, bookings, split days and sleep that differs by day.
@@ -142,8 +156,6 @@ Only tested:
 - That a whole series is saved if every week is free, and otherwise none of it. Two copies book generated numbers of weeks, judged by the slow model over 70 days, and two press `r` at once.
 - That a save reaches the disk whole, including two copies at once, a full disk and a power cut. Each call to the disk is failed in turn, and the notice has to match the file. An editor's save in the instant before ours would be lost, since editors don't wait their turn.
 - That adding calls after the searched week to a generated file leaves its whole plan as it was.
-- Taking up edits to the file, reading the clock, the screen and the keys. That includes `▓`, "in a call", `[`, the digits, when the steps and the number of weeks are forgotten, refusing `r` on a short screen, the names beside "Agreed call" and "Last turn", and which of the summary's rows are kept, at every height of screen for eight widths.
-
-Checked on every save: the changed file has to be valid, and each new booking has to pass that check against the file as it is then, or nothing is written.
+- Taking up edits to the file, reading the clock, the screen and the keys. That includes `▓`, "in a call", that `]` moves whenever there's a later offer, `[`, the digits, when the steps and the number of weeks are forgotten, refusing `r` on a short screen, the names beside "Agreed call" and "Last turn", and which of the summary's rows are kept, at every height of screen for eight widths.
 
 The search runs when the selection, the length, the step or the file changes, and once a minute, and the screen waits for it. For an hour's call it takes about 0.1 s with 20 people selected, and 1 s with 200. With 200, a one-minute call takes about 3 s and a ten-hour one 5 s. Hundreds of holiday lines make it a few times slower. 200,000 bookings add about 0.3 s to each read of the file, and next to nothing to a search.
