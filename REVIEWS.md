@@ -40,3 +40,42 @@ In a scratch copy, the claims of `App.offer`, `App.step_forward` and `Workspace.
 - For a suggested call, `r` writes further `booking` lines, which are never checked, in place of the `call` lines.
 
 The claims would also allow a `]` that never steps, and an `r` that never saves. The program as it's committed has none of these faults.
+
+## 2027-01-07, at d129585
+
+The code is as it was for the review above, whose bug and questions still stand, so I looked elsewhere. I found two small bugs, and no wrong window, call, status or strip. The examples use example.txt, with `--at 2027-01-11T00:00:00Z` unless they say otherwise.
+
+### Bug: `r` books a time that I haven't seen, if it's pressed while the screen is waiting
+1. Select João, Oliver and Amara. The screen says "Press r to book Mon 11 Jan 12:00 UTC, for 1h".
+2. Hold the program up with `kill -STOP`, which stands in for a slow search.
+3. As a colleague, add `booking 2027-01-11 12:00 UTC 180 minutes with Amara`. Wait three seconds.
+4. Press `r`, with Monday's offer still on the screen, and then send `kill -CONT`.
+
+**The right answer:** nothing is booked, and the notice is "Couldn't book the call: Amara is already booked then." That's what happens if `r` comes straight after the edit, with no stop. README.md says that `r` changes nothing if the offer overlaps a booking in the file as it is when saving, and NOTES.md that it's refused unless the offer is shown.
+
+**What it did:** it booked Tuesday 12 January at 12:00. From 2027-02-11, the same steps with the number at 2 turned "12:00 UTC, for 1h, weekly 2 times" into one early call at 11:00, as João's turn. The notice does give the time that was booked, and `u` is there to take it back.
+
+It needs no signal. With 20 or 200 copies of Maya and Priya selected, I pressed `r` during the search that follows a colleague's booking. In six tries of six, the screen showed Tuesday's call and Wednesday's was booked. That search takes about 0.1 s for 20 people and 0.7 s for 200, so it's rare in a small team.
+
+### Bug: the hours under a strip run together when the clocks go forward
+Start with `--at 2027-03-27T22:00:00Z`, on a screen 100 columns wide. Oliver's hours should read `Sun` and then `2`, but read `Sun2`. With his place on `clock Pacific/Chatham`, at 2027-09-25T11:00:00Z and 120 columns, `3` and `4` make an hour `34`. Yearly rules that change near midnight gave `Sa3` and `We1`. The strips themselves are right.
+
+### For the owner to decide
+Each of these was seen.
+1. **Should `r` refuse a file that has shrunk since it was read?** It can lose more than the editor's save that README.md and NOTES.md warn of. I rewrote the file in place, as a slow copy does, and paused just above `person Priya`. Then I pressed `r` for João, Oliver and Amara, and wrote the rest. Priya, Lachlan and an existing booking were gone from the file for good, though the writer hadn't changed them. The notice only said "Booked", and `u` didn't bring them back.
+2. **Should old bookings stop somebody from leaving the team?** Book João, Oliver and Amara, and then delete Amara's section. The file is refused, with "there's no person called", and nobody can book. A finished booking from 2020 does the same, so every line that names a leaver has to be edited by hand.
+3. **Should an unindented `holiday` be accepted?** Add `holiday 2027-01-11` at the end of the file, after a blank line and at the margin, as `meeting` and `booking` are written. It looks like a day off for the team, but goes to Lachlan alone, with no warning.
+4. **Should `r` save under `--at`?** README.md offers that as a way "to see another day". With `--at 2026-06-01T00:00:00Z`, `r` for Maya and Priya wrote a booking in the real past, and a turn for Priya. The heading shows the date, but doesn't say that it's not the present.
+5. **Should Ctrl-C wait behind other keys?** Each `+` is a search of its own. Thirty, as from holding it for a second, froze the screen for 4 s with 20 people selected and 35 s with 200. With 200, Ctrl-C after twenty took 18 s to quit.
+
+### What I tried
+All of it was in the built program, on a terminal.
+- 600 generated teams, with every status, local time, strip cell and hour label compared with a model of my own, at six widths and after `←` and `→`. They were near clock changes in years up to 2400. They had changes at midnight and New Year, of half an hour and two hours, and backwards in summer. All matched, though 37 had labels that ran together.
+- Leaving it running while a window became too short, a call or a booking began, the clocks changed and the year ended.
+- A call a week for six weeks, for each pair and trio that has no window. In four trios one person took, or shared, at least the last four calls, as Oliver did with Maya and Lachlan. "How a call is chosen" allows that.
+- Thirty kills at random moments around a save, which left the file whole each time, and a second copy while the first was stopped in its save. A link pointed elsewhere, the folder replaced, and a file with an ACL.
+- Signals, Ctrl-Z with a resize, closing the terminal, and function, Alt and mouse sequences. Chinese characters, Arabic, Hindi and emoji in names. Other values of `TZ`, `LANG` and `TERM`, and options in other orders.
+- UTF-16, Latin-1, CR line endings, no-break spaces, en dashes and a merge conflict, each of which was refused.
+- 200,000 `call` lines, 1,000 `change` lines, and three years' leave in a team of 50, each under half a second a key. Memory stayed under 5 MB through 120 bookings and undos.
+
+I ran as root, so I couldn't try a file that the user may not write.
