@@ -72,7 +72,7 @@ Each of these was seen.
 All of it was in the built program, on a terminal.
 - 600 generated teams, with every status, local time, strip cell and hour label compared with a model of my own, at six widths and after `←` and `→`. They were near clock changes in years up to 2400. They had changes at midnight and New Year, of half an hour and two hours, and backwards in summer. All matched, though 37 had labels that ran together.
 - Leaving it running while a window became too short, a call or a booking began, the clocks changed and the year ended.
-- A call a week for six weeks, for each pair and trio that has no window. In four trios one person took, or shared, at least the last four calls, as Oliver did with Maya and Lachlan. "How a call is chosen" allows that.
+- A call a week for six weeks, for each pair and trio that has no window. In three trios one person alone took at least the last four, as Oliver did with Maya and Lachlan. "How a call is chosen" allows that.
 - Thirty kills at random moments around a save, which left the file whole each time, and a second copy while the first was stopped in its save. A link pointed elsewhere, the folder replaced, and a file with an ACL.
 - Signals, Ctrl-Z with a resize, closing the terminal, and function, Alt and mouse sequences. Chinese characters, Arabic, Hindi and emoji in names. Other values of `TZ`, `LANG` and `TERM`, and options in other orders.
 - UTF-16, Latin-1, CR line endings, no-break spaces, en dashes and a merge conflict, each of which was refused.
