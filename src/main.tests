@@ -422,3 +422,46 @@ test "recording a turn that many people share leaves the strips in view" with sc
     expect screen(program).contains("›[x] Ann") and screen(program).contains("Press u to undo")
   })
 }
+
+const my_line = "booking 2027-01-11 12:00 UTC 60 minutes with João, Oliver, Amara\n"
+const their_line = "booking 2027-01-12 04:00 UTC 60 minutes with Priya, Lachlan\n"
+const half_written = "The file may be half written, so nothing was changed. Try again."
+
+// Selects João, Oliver and Amara as Monday 11 January 2027 begins.
+fn start_with_trio(contents: Str) -> HostProcess {
+  write_file("team.txt", contents)
+  program = start_at("2027-01-11T00:00:00Z")
+  press(program, "j j j ", "Press r to book Mon 11 Jan 12:00 UTC, for 1h")
+  program
+}
+
+test "r leaves a file that's half written, and books once it's whole" with scenarios {
+  scenarios.run(main, autostart: false, () => {
+    whole = example_team + their_line
+    program = start_with_trio(whole)
+    half = whole.cut_text("person Priya").0
+    write_file("team.txt", half)
+    press(program, "r", half_written)
+    expect read_file("team.txt") == half
+
+    write_file("team.txt", whole)
+    press(program, "r", "Booked Mon 11 Jan 12:00 UTC. Press u to undo.")
+    expect read_file("team.txt") == whole + my_line
+  })
+}
+
+test "u leaves a file that's half written, and undoes once it's whole" with scenarios {
+  scenarios.run(main, autostart: false, () => {
+    program = start_with_trio(example_team)
+    press(program, "r", "Press u to undo")
+    write_file("team.txt", example_team + my_line + their_line)
+    scenarios.wait(3s)
+    write_file("team.txt", example_team + my_line)
+    press(program, "u", half_written)
+    expect read_file("team.txt") == example_team + my_line
+
+    write_file("team.txt", example_team + my_line + their_line)
+    press(program, "u", "no longer recorded")
+    expect read_file("team.txt") == example_team + their_line
+  })
+}
