@@ -645,3 +645,40 @@ test "wherever the power is cut, the file is whole, and a save that was promised
   if changes == 10 { expect is_promised }  // So no change was left out.
   expect team_text() == wanted or (team_text() == start and not is_promised)
 }
+
+// What a colleague adds to the end of the file.
+type Addition = note | typo | not_text
+
+fn Addition.bytes(self) -> List<u8> {
+  note = "# Zoë's note\n"
+  match self {
+    :note => concat([note])
+    :typo => concat([note, "holday 2027-03-01\n"])
+    :not_text => concat([note, [0xff]])
+  }
+}
+
+test "wherever a slow writer has paused, r and u lose nothing that it's writing" (
+  is_undo: Bool,
+  addition: Addition?,
+  unwritten: u8,
+) {
+  set_time_limit(120s)
+  var opened = open_pair()
+  _ = opened.book_offer()
+
+  // The file is as the program last saved it, or as it last read it, usable or not.
+  if addition is some(added) {
+    io.save("team.txt", concat([team_text(), added.bytes()]))
+    opened.reload()
+  }
+
+  whole = io.read("team.txt")
+  pause = whole.size - 1 - unwritten % whole.size
+  writer = io.open_to_write("team.txt")
+  writer.resize(0)
+  writer.add(whole[..pause])
+  _ = if is_undo { opened.undo_call() } else { opened.book_offer() }
+  writer.add(whole[pause..])
+  expect io.read("team.txt") == whole
+}
