@@ -20,6 +20,7 @@
 13. `u` takes back all of the lines that one `r` added, or none of them.
 14. A suggested call is only booked once, whatever the number of weeks.
 15. With the number of weeks at 1, nothing is repeated, and no offer or notice mentions weeks.
+16. `r` and `u` never save over a file that has got shorter since the program last read or saved it.
 
 ## Other rules
 - We look a year ahead for a shared window. A call is suggested as well if there's no window in the first week in which a call is possible at all.
@@ -54,6 +55,8 @@
 - If the file becomes unusable while the program runs, the last good team stays on the screen with a warning. A pipe is only read once, and gets that warning too.
 - `r` never adds a line that the file already has, even if another copy of the program has only just added it. If a turn is recorded already, `r` books the call without it, and `u` leaves that turn.
 - If the offer clashes for several people when it's saved, the notice names the first in the file. If several weeks clash, it's about the earliest.
+- The "half written" notice is only given where `r` or `u` would have saved. Any other reason to refuse comes first, so `u` is used up by a half-written file that stops before my lines.
+- The look that gives that notice doesn't count as a read, so the key is refused again until the file has grown back or been read. A read of an unusable file does count.
 - If a save fails after the file has been replaced, it counts as done, with a warning that a power cut could lose it.
 - `u` only removes lines that this run added, and leaves all that one `r` added if one of those lines has been edited. It knows them by their text, apart from any spaces at either end. Once it has read the file without one, it leaves them all for good, even if the line comes back.
 - `r` puts no mark on its lines. So `u` can remove a colleague's identical line, if mine was deleted and theirs written between two of my reads of the file. Those are two seconds apart, unless the program is suspended.

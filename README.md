@@ -95,6 +95,8 @@ The *offer* is the suggested call, or else the start of the window, for the chos
 
 `r` books the offer for the selected people, and for a suggested call it also records whose turn it is. `u` takes back those lines together. `r` changes nothing, and says why, if fewer than two are selected, there's no offer or the screen is too short to show it. The same goes if the offer overlaps an attendee's booking, sleep or holiday in the file as it is when saving.
 
+If the file has fewer bytes than when the program last read or saved it, `r` and `u` don't save, and say "The file may be half written, so nothing was changed. Try again." Nobody can tell half a file from a shortened one, so that has a limit. The file is read every two seconds, and once the shorter one has been read, it counts as any edit does. If its writer is still going then, or has already passed the old size, `r` or `u` loses the rest of what it writes.
+
 For a weekly meeting, press a digit from `2` to `9` first. A window's offer then reads "Press r to book Mon 11 Jan 12:00 UTC, for 1h, weekly 4 times". `r` adds an ordinary `booking` line for each week, earliest first, and one `u` takes them all back, or none if one has been edited. The number stays while you step or change the selection or length, and goes back to 1 once `r` has booked anything. It has no effect on which offer is found, and a suggested call is only ever booked once.
 
 If any of the weeks overlaps an attendee's booking, sleep or holiday, none is booked, and the notice says which: "Oliver is on holiday in week 6, Mon 15 Feb 12:00 UTC." Every week is at the same time in UTC, so a clock change moves the later ones on somebody's own clock. They're booked even if that's outside their working hours.
@@ -137,6 +139,7 @@ Proved, about booking:
 - For a window, `r` only ever asks to save the offer and its repeats, for the selected people. There are as many as the chosen number, exactly a week apart, in a single save.
 - For a suggested call, the first line that `r` asks to save is the offer, for the selected people. That the rest are just `call` lines, so that it's booked only once, is only tested.
 - Only booking and undoing change the file. Booking keeps all that's there, ends the last line if it has no ending, and adds those of its lines that the file lacks.
+- Neither changes a file that has fewer bytes than the size that the program has noted. That it notes the size at each read and save is only tested, with a writer that pauses at generated bytes.
 - Undoing removes one copy of each line that it's given and keeps every other line, or else changes nothing. That those are the lines that `r` added is only tested, and REVIEWS.md has a case in which `u` removes a colleague's identical line.
 
 These four answers are proved right for the people, time and length that they're given. Giving them the right ones, and showing or saving the answer, are only tested:

@@ -332,9 +332,20 @@ test "two copies record and undo at once, and keep each other's lines" with scen
       and both.count("\nbooking") == 2
 
     write_file("team.txt", both + "# a note\n")
+    scenarios.wait(3s)
     first.type_text("u")
-    press(second, "u", "no longer recorded")
-    press(first, "", "no longer recorded")
+    second.type_text("u")
+
+    // The later of the two finds a shorter file, and has to read that before it can undo.
+    scenarios.wait(3s)
+    (earlier, later) = if screen(first).contains(half_written) {
+      (second, first)
+    } else {
+      (first, second)
+    }
+
+    expect screen(earlier).contains("no longer recorded") and screen(later).contains(half_written)
+    press(later, "u", "no longer recorded")
     expect read_file("team.txt") == example_team + "# a note\n"
     press(first, "u", "nothing to undo")
   })

@@ -14,6 +14,11 @@ const longest_wait = 2s
 
 pub data Unusable { message: Text }
 
+// The file has got shorter, so somebody may still be writing it. A save would lose the rest.
+data HalfWritten {}
+
+const half_written = "The file may be half written, so nothing was changed. Try again."
+
 // The lines that one press of `r` added. Once one of them has been seen to go, a line with the same
 // text is somebody else's.
 data Recorded { lines: List<Text>, was_edited: Bool = false }
@@ -23,20 +28,26 @@ pub type Workspace {
   path: Path,
   // The text that `state` was read from.
   contents: Frozen<Text>,
+  // How many bytes the file had when it was last read, usable or not, or saved.
+  last_size: Size,
   // Why the file as it is now can't be shown.
   pub readonly problem: Text? = none,
   // The calls that this run has recorded, so that it can take them back.
   recorded: List<Recorded> = [],
 }
 
-fn read(path: Path) -> Text {
-  io.read_text(path) catch e { fail Unusable { message: e.unquoted() } }
+fn read(path: Path) -> List<u8> {
+  io.read(path) catch e { fail Unusable { message: e.unquoted() } }
 }
 
 // A pipe can only be read once, and to try again could freeze the screen for good.
-fn read_again(path: Path) -> Text {
+fn read_again(path: Path) -> List<u8> {
   _ = file_details.open_regular_file(path) catch e { fail Unusable { message: e.unquoted() } }
   read(path)
+}
+
+fn decode(path: Path, bytes: [u8]) -> Str {
+  bytes.utf8() else fail Unusable { message: io.error(path, :not_utf8).unquoted() }
 }
 
 fn parse(path: Path, contents: Str) -> Team {
@@ -44,8 +55,10 @@ fn parse(path: Path, contents: Str) -> Team {
 }
 
 pub fn Workspace.open(take path: Path, now: Moment) -> Workspace {
-  contents = read(path)
-  Workspace { state: App(parse(path, contents), now), path, contents: Frozen.of(contents) }
+  bytes = read(path)
+  contents = Text(decode(path, bytes))
+  state = App(parse(path, contents), now)
+  Workspace { state, path, contents: Frozen.of(contents), last_size: bytes.size }
 }
 
 // Takes up any edits. If the file is unusable, as it may be halfway through one, the team stays.
@@ -55,10 +68,12 @@ pub fn Workspace.reload(edit self) {
 }
 
 fn Workspace.try_reload(edit self) {
-  contents = read_again(@path)
+  bytes = read_again(@path)
+  @last_size = bytes.size
+  contents = decode(@path, bytes)
   if contents != @contents.value {
     @state.replace_team(parse(@path, contents))
-    @contents = Frozen.of(contents)
+    @contents = Frozen.of(Text(contents))
   }
 
   for edit call in @recorded {
@@ -105,8 +120,9 @@ pub fn Workspace.book_offer(edit self) -> Text {
   }
 
   added = @change_file(:add, lines, wanted) catch e {
+    Unusable(reason) = e else return half_written
     @reload()  // If a colleague has just taken the time, this finds another.
-    return "Couldn't book the call: {e.message}"
+    return "Couldn't book the call: {reason.message}"
   }
 
   @state.return_to_first_offer()
@@ -128,7 +144,8 @@ pub fn Workspace.undo_call(edit self) -> Text {
   var removed = Saved {}
   if not call.was_edited {
     removed = @change_file(:remove, call.lines, wanted: []) catch e {
-      return "Couldn't undo: {e.message}"
+      Unusable(reason) = e else return half_written
+      return "Couldn't undo: {reason.message}"
     }
   }
 
@@ -185,26 +202,33 @@ fn Workspace.change_file(edit self, change: Change, lines: [Text], wanted: [Book
         and every added in wanted { added.suits(parse(@path, text).people) }
     }
 
+    // A file that has got shorter since it was last read or saved is never changed.
+    claim if succeeds {
+      found is some(before) and (result == before or before.size >= @last_size)
+    }
+
     bytes = found else fail io.error(@path, :missing)
     contents = bytes.utf8() else fail io.error(@path, :not_utf8)
     if not wanted.is_empty() { check_free(wanted, parse(@path, contents).people) }
 
     changed = change.apply(contents, lines)
     tried = changed
-    if not changed.lines.is_empty() {
+    if changed.text != contents {
       _ = parse(@path, changed.text)  // A name in a new line may just have been removed.
+      if bytes.size < @last_size { fail HalfWritten {} }
     }
 
     changed.text.into_bytes()
   }) catch io.Error(e) {
     // A save's last step can fail after the new file has taken the old one's place.
-    if tried.lines.is_empty() or read_again(@path) != tried.text {
+    if tried.lines.is_empty() or read_again(@path) != tried.text.bytes {
       fail Unusable { message: e.unquoted() }
     }
 
     warning = " A power cut could still lose this: {e.unquoted()}"
   }
 
+  @last_size = tried.text.size
   @reload()
   Saved { lines: tried.lines, warning }
 }

@@ -259,6 +259,7 @@ test "a file that's gone or isn't text is left alone, and undo works once it's b
   expect Fs.files.get("team.txt") == spoiled
 
   io.save("team.txt", recorded)
+  opened.reload()
   expect opened.undo_call() == "The call is no longer recorded." and team_text() == example_team
 }
 
@@ -342,9 +343,15 @@ fn expect_recorded(edit opened: Workspace) -> List<Text> {
     .filter(row => row.starts_with("booking "))
     .any(row => { (utc(row[8..24]) - call.start).abs() < 60 })
 
+  is_shorter = before.size < opened.contents.size
   notice = opened.book_offer()
   if is_taken {
     expect notice.ends_with("Maya is already booked then.") and team_text() == before
+    return []
+  }
+
+  if is_shorter {
+    expect notice == half_written and team_text() == before
     return []
   }
 
@@ -355,16 +362,22 @@ fn expect_recorded(edit opened: Workspace) -> List<Text> {
 
 fn clock_text(at: Int) -> Text { "{(at % 1440 / 60).zero_pad(2)}:{(at % 60).zero_pad(2)}" }
 
-// Presses `u`, and checks what it does to the file, given the call to take back.
-fn expect_undone(edit opened: Workspace, recorded: Recorded?) {
+// Presses `u`, and checks what it does to the file, given the calls that are left to take back.
+fn expect_undone(edit opened: Workspace, edit recorded: List<Recorded>) {
   before = team_text()
+  is_shorter = before.size < opened.contents.size
   notice = opened.undo_call()
-  some(Recorded { lines, was_edited }) = recorded else {
+  some(Recorded { lines, was_edited }) = recorded.pop() else {
     expect notice == "There's nothing to undo." and team_text() == before
     return
   }
 
-  if not was_edited and lines.all(line => has_row(before, line)) {
+  if was_edited or not lines.all(line => has_row(before, line)) {
+    expect notice.contains("has been edited") and team_text() == before
+  } else if is_shorter {
+    expect notice == half_written and team_text() == before
+    recorded.push(Recorded { lines })
+  } else {
     var rest = Text(before)
     for line in lines {
       rest = rest.replace("{line}\r\n", "").replace("{line}\n", "")
@@ -372,8 +385,6 @@ fn expect_undone(edit opened: Workspace, recorded: Recorded?) {
     }
 
     expect notice == "The call is no longer recorded." and team_text() == rest
-  } else {
-    expect notice.contains("has been edited") and team_text() == before
   }
 }
 
@@ -393,7 +404,7 @@ test "recording and undoing change only their own lines, whatever else happens" 
         lines = expect_recorded(edit copies[Int(which)])
         if not lines.is_empty() { recorded[Int(which)].push(Recorded { lines }) }
       }
-      :undo(which) => expect_undone(edit copies[Int(which)], recorded[Int(which)].pop())
+      :undo(which) => expect_undone(edit copies[Int(which)], edit recorded[Int(which)])
       :reload(which) => {
         edit opened = copies[Int(which)]
         opened.reload()
@@ -681,4 +692,26 @@ test "wherever a slow writer has paused, r and u lose nothing that it's writing"
   _ = if is_undo { opened.undo_call() } else { opened.book_offer() }
   writer.add(whole[pause..])
   expect io.read("team.txt") == whole
+}
+
+test "a shorter file is refused until it has been read, and then counts as any edit does" {
+  var opened = open_pair()
+  (start, is_undo) = (team_text(), each(false, true))
+  io.save("team.txt", "\n{start}")
+  _ = opened.book_offer()
+  shorter = team_text().trim_prefix("\n")
+  io.save("team.txt", shorter)
+  for _ in 0..2 {
+    notice = if is_undo { opened.undo_call() } else { opened.book_offer() }
+    expect notice == half_written and team_text() == shorter
+  }
+
+  opened.reload()
+  if not is_undo {
+    expect opened.book_offer().starts_with("Booked")
+    _ = opened.undo_call()
+  }
+
+  _ = opened.undo_call()
+  expect team_text() == start
 }
