@@ -476,3 +476,48 @@ test "u leaves a file that's half written, and undoes once it's whole" with scen
     expect read_file("team.txt") == example_team + their_line
   })
 }
+
+const offer_changed = "Not booked: the offer has just changed. Check it, and press r again."
+
+// Stops the program while the file is rewritten, some time passes, and then the keys are typed.
+fn hold_up(program: HostProcess, contents: Str, time: Duration, keys: Str) {
+  program.signal(:stop)
+  write_file("team.txt", contents)
+  scenarios.wait(time)
+  program.type_text(keys)
+  program.signal(:cont)
+  scenarios.wait(1s)
+}
+
+test "r doesn't book the offer that an edit has put in the place of the one I saw" with scenarios {
+  scenarios.run(main, autostart: false, () => {
+    program = start_with_trio(example_team)
+    taken = "{example_team}booking 2027-01-11 12:00 UTC 180 minutes with Amara\n"
+    hold_up(program, taken, 3s, each("r", "rr"))
+    expect read_file("team.txt") == taken and screen(program).contains(offer_changed)
+
+    expect screen(program).contains("Press r to book Tue 12 Jan 12:00 UTC, for 1h")
+    press(program, "r", "Booked Tue 12 Jan 12:00 UTC.")
+    expect read_file("team.txt") == taken + trio_bookings(["2027-01-12 12:00"])
+  })
+}
+
+test "a weekly offer doesn't turn into one early call that I haven't seen" with scenarios {
+  scenarios.run(main, autostart: false, () => {
+    write_file("team.txt", example_team)
+    program = start_at("2027-02-11T00:00:00Z")
+    press(program, "j j j 2", "Press r to book Thu 11 Feb 12:00 UTC, for 1h, weekly 2 times")
+    taken = "{example_team}booking 2027-02-11 12:00 UTC 180 minutes with Amara\n"
+    hold_up(program, taken, 3s, "r")
+    expect read_file("team.txt") == taken and screen(program).contains(offer_changed)
+  })
+}
+
+test "keys that are typed ahead book the offer that they lead to" with scenarios {
+  scenarios.run(main, autostart: false, () => {
+    program = start_with_trio(example_team)
+    contents = example_team + each("", their_line)
+    hold_up(program, contents, each(0s, 3s, 90s), "]r")
+    expect read_file("team.txt") == contents + trio_bookings(["2027-01-11 13:00"])
+  })
+}
