@@ -521,3 +521,72 @@ test "keys that are typed ahead book the offer that they lead to" with scenarios
     expect read_file("team.txt") == contents + trio_bookings(["2027-01-11 13:00"])
   })
 }
+
+// Each of these changes the time, the length or the people of an offer that's a key or two away.
+table Edit     | from: Str      | to: Str {
+  takes_first  | "meeting"      | "booking 2027-01-11 12:30 UTC 60 minutes with Amara\nmeeting"
+  takes_second | "meeting"      | "booking 2027-01-11 13:30 UTC 15 minutes with Oliver\nmeeting"
+  takes_priya  | "meeting"      | "booking 2027-01-12 12:00 UTC 60 minutes with Priya\nmeeting"
+  shortens     | "60 minutes"   | "30 minutes"
+  renames      | "Amara"        | "Amina"
+  adds_person  | "person Priya" | "person Zed\nin Lagos\nwork 9-17\nsleep 23-7\nperson Priya"
+  cuts_hours   | "08:00-16:30"  | "08:00-13:30"
+}
+
+table Press    | keys: Str {
+  later        | "]"
+  earlier      | "["
+  longer       | "+"
+  shorter      | "-"
+  weekly       | "2"
+  next_person  | "j "
+  person_above | "k "
+}
+
+type Presses = List<Press> where it.size <= 3
+
+fn booking_rows(path: Str) -> List<Text> {
+  contents = read_file(path) else panic("{path} has gone")
+  contents.lines().filter(row => row.starts_with("booking ")).map(row => Text(row))
+}
+
+// A second copy shows the same screen and gets the same keys at once, with nothing in between.
+test "whatever changes unseen, r books what my keys would have booked, or says why not" (
+  change: Edit?,
+  presses: Presses,
+  is_long: Bool,
+) with scenarios {
+  set_time_limit(120s)
+  scenarios.run(main, autostart: false, () => {
+    programs = ["team.txt", "calm.txt"].map(path => {
+      write_file(path, example_team)
+      start_command("{path} --at 2027-01-11T12:29:00Z", has_terminal: true)
+    })
+
+    for program in programs {
+      press(program, "j j j ", "Press r to book Mon 11 Jan 12:30 UTC")
+    }
+
+    keys = presses.map(each => each.keys).join("") + "r"
+    programs[1].type_text(keys)
+    scenarios.wait(1s)
+    programs[1].type_text("q")
+
+    edited = if change is some(made) {
+      example_team.replace(made.from, made.to)
+    } else {
+      Text(example_team)
+    }
+
+    hold_up(programs[0], edited, if is_long { 2m } else { 3s }, keys)
+    if read_file("team.txt") == edited {
+      notice = screen(programs[0]).lines()[23]
+      expect ["Not booked", "Couldn't book", "no offer", "Select two"].any(
+        why => notice.contains(why)
+      )
+      expect change is not none or is_long or booking_rows("calm.txt").is_empty()
+    } else {
+      expect booking_rows("team.txt")[edited.count("\nbooking ")..] == booking_rows("calm.txt")
+    }
+  })
+}
