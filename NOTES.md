@@ -21,6 +21,7 @@
 14. A suggested call is only booked once, whatever the number of weeks.
 15. With the number of weeks at 1, nothing is repeated, and no offer or notice mentions weeks.
 16. `r` and `u` never save over a file that has got shorter since the program last read or saved it.
+17. `r` books the offer that I saw, as changed by my own keys, or nothing.
 
 ## Other rules
 - We look a year ahead for a shared window. A call is suggested as well if there's no window in the first week in which a call is possible at all.
@@ -40,6 +41,8 @@
 - If "Agreed call" is left out because it starts with the booking that's shown, nothing takes its place.
 - `━` doesn't mark shared hours that are booked.
 - `▓` is drawn over sleep and holidays too. A booking that falls between the starts of two cells still gets the cell that it's in.
+- A changed offer counts as shown about 10 ms after it has been sent to the terminal, once no keys are waiting. It doesn't count while the help is open or the screen is too short for it. The program can't tell how long a slow connection takes to show it, or I take to read it.
+- An `r` that's typed ahead is refused after an earlier `r` or `u` that saved along with an edit or a new minute that hadn't been shown, even if that made no difference to the offer.
 - `r` still books an offer that a colleague's last-moment edit has only put outside somebody's working hours.
 - Somebody who is selected alone can step through their windows with `]`, but can't book.
 - After `]`, "the next year" and the searched week count from where I've stepped to. A step is forgotten once the present reaches it. `u` and a refused `r` leave the steps as they are.

@@ -95,6 +95,8 @@ The *offer* is the suggested call, or else the start of the window, for the chos
 
 `r` books the offer for the selected people, and for a suggested call it also records whose turn it is. `u` takes back those lines together. `r` changes nothing, and says why, if fewer than two are selected, there's no offer or the screen is too short to show it. The same goes if the offer overlaps an attendee's booking, sleep or holiday in the file as it is when saving.
 
+`r` only books the offer that you saw, as changed by your own keys, so you can type ahead. If an edit or the clock changed its time, length, people or weeks before the screen had shown that, nothing is booked, and the notice says so.
+
 If the file has fewer bytes than when the program last read or saved it, `r` and `u` don't save, and say "The file may be half written, so nothing was changed. Try again." Nobody can tell half a file from a shortened one, so that has a limit. The file is read every two seconds, and once the shorter one has been read, it counts as any edit does. If its writer is still going then, or has already passed the old size, `r` or `u` loses the rest of what it writes.
 
 For a weekly meeting, press a digit from `2` to `9` first. A window's offer then reads "Press r to book Mon 11 Jan 12:00 UTC, for 1h, weekly 4 times". `r` adds an ordinary `booking` line for each week, earliest first, and one `u` takes them all back, or none if one has been edited. The number stays while you step or change the selection or length, and goes back to 1 once `r` has booked anything. It has no effect on which offer is found, and a suggested call is only ever booked once.
@@ -155,6 +157,7 @@ Only tested:
 - The same files are followed through to the window, the call, who takes it and who could sit out, in a model that looks 15 days ahead. The window and the call are compared again after a step.
 - That a file within the 30 hours is accepted, and what the message says of one that isn't. Generated `sleep` lines are compared with a count of their minutes.
 - That `r` writes the booking and the takers' lines so that they read back, whatever commas a name has, and that `u` is given the lines that `r` added. Three copies of the program take generated turns at that, among edits to the file. That `u` leaves a line that somebody else wrote is tried with every order of three moves by two copies and an editor.
+- That `r` books only what you saw. One copy is held up through generated edits, waits and keys, and has to book what an undisturbed copy does, or nothing.
 - That copies which haven't seen each other's bookings never book anyone twice. Two take generated turns on generated teams, judged by the slow model, and three press `r` at once.
 - That a whole series is saved if every week is free, and otherwise none of it. Two copies book generated numbers of weeks, judged by the slow model over 70 days, and two press `r` at once.
 - That a save reaches the disk whole, including two copies at once, a full disk and a power cut. Each call to the disk is failed in turn, and the notice has to match the file. An editor's save in the instant before ours would be lost, since editors don't wait their turn.

@@ -169,6 +169,30 @@ pub fn App.set_time(edit self, now: Moment) {
   @now = now
 }
 
+// What the keys do that can lead to another offer.
+pub type Choice =
+  | move_cursor(rows: Int)
+  | toggle
+  | toggle_all
+  | lengthen
+  | shorten
+  | step_forward
+  | step_back
+  | weeks(Weeks)
+
+pub fn App.choose(edit self, choice: Choice) {
+  match choice {
+    :move_cursor(rows) => @move_cursor(rows)
+    :toggle => @toggle()
+    :toggle_all => @toggle_all()
+    :lengthen => @lengthen()
+    :shorten => @shorten()
+    :step_forward => if not @step_forward() { @notice = "There's nothing later to offer." }
+    :step_back => @step_back()
+    :weeks(weeks) => @weeks = weeks
+  }
+}
+
 pub fn App.move_cursor(edit self, rows: Int) {
   @cursor = (@cursor + rows).clamp(0, @team.people.size - 1)
 }

@@ -39,9 +39,9 @@ fn parse_start(text: Str) -> Moment? {
 fn run_on_screen(edit current: Workspace, clock_shift: Duration) -> ui.Ending {
   (ending, received) = terminal.full_screen(time_to_stop, screen => with ScreenIo = screen.io() {
     ui.run(edit current, (edit draft, edit provider) => with ui.View = edit provider {
-      if ui.every("tick", tick) { draft.state.set_time(Clock.now() + clock_shift) }
+      if ui.every("tick", tick) { draft.set_time(Clock.now() + clock_shift) }
       if ui.every("reload", reload_interval) { draft.reload() }
-      match view.show(edit draft.state, draft.problem) {
+      match view.show(edit draft.state, edit draft.sight, draft.problem) {
         some(:book_offer) => draft.state.notice = draft.book_offer()
         some(:undo_call) => draft.state.notice = draft.undo_call()
         none => {}

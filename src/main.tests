@@ -590,3 +590,41 @@ test "whatever changes unseen, r books what my keys would have booked, or says w
     }
   })
 }
+
+test "a second r that's typed ahead books the next offer, unless an edit got in" with scenarios {
+  scenarios.run(main, autostart: false, () => {
+    program = start_with_trio(example_team)
+    (taken, booked) = each(("", ["12:00", "13:00"]), ("13:00", ["12:00"]), ("12:00", []))
+    theirs = if taken == "" { "" } else { "booking 2027-01-11 {taken} UTC 5 minutes with João\n" }
+    write_file("team.txt", example_team + theirs)
+    press(program, "rr", if taken == "" { "Booked Mon 11 Jan 13:00" } else { offer_changed })
+    lines = booked.map(start => my_line.replace("12:00", start)).join("")
+    expect read_file("team.txt") == example_team + theirs + lines
+  })
+}
+
+test "an offer that changed while it was hidden isn't booked as it comes into view" with scenarios {
+  scenarios.run(main, autostart: false, () => {
+    program = start_with_trio(example_team)
+    is_help = each(true, false)
+    if is_help { program.type_text("?") } else { program.resize(80, 4) }
+    taken = "{example_team}booking 2027-01-11 12:00 UTC 180 minutes with Amara\n"
+    write_file("team.txt", taken)
+    scenarios.wait(3s)
+
+    program.resize(80, 24)
+    press(program, if is_help { "?r" } else { "r" }, "Not booked")
+    expect read_file("team.txt") == taken
+    press(program, "r", "Booked Tue 12 Jan 12:00 UTC.")
+  })
+}
+
+test "r is refused behind any number of keys that waited with it" with scenarios {
+  scenarios.run(main, autostart: false, () => {
+    program = start_with_trio(example_team)
+    taken = "{example_team}booking 2027-01-11 12:00 UTC 180 minutes with Amara\n"
+    wheel = "\x1b[<64;10;10M"
+    hold_up(program, taken, 3s, each(wheel, "\x1b[1;5P\x1b[1;5Q").repeat(800) + "r")
+    expect read_file("team.txt") == taken and screen(program).contains(offer_changed)
+  })
+}

@@ -2,21 +2,25 @@
 import zone
 import extra/term_ui as ui
 import extra/tui { Style }
-import ./app { App }
+import ./app { App, Choice }
 import ./board
 import ./clocks { hour }
 import ./help
+import ./sight { Sight }
 import ./summary
 import ./wording
 
 const notice_time = 8s
 const most_message_rows = 4
 
+// It's long enough to read a key that's waiting, and too short for anyone to read the screen.
+const beat_time = 5ms
+
 // What a key asks to have done to the file.
 pub type Request = book_offer | undo_call
 
 // This runs again after every key or timer, so change the state only inside a handler.
-pub fn show(edit state: App, problem: Text?) -> Request? {
+pub fn show(edit state: App, edit sight: Sight, problem: Text?) -> Request? {
   heading(state)
   if problem is some(reason) {
     message("Showing the last good version. {reason}", style: Style { color: :red, bold: true })
@@ -34,10 +38,16 @@ pub fn show(edit state: App, problem: Text?) -> Request? {
 
   footer(edit state)
   if state.shows_help { state.shows_help = help.show() }
-  handle_keys(edit state)
+  if not is_offer_cut and not state.shows_help { catch_up(edit sight) }
+  handle_keys(edit state, edit sight)
   if ui.is_pressed(:char('r')) {
-    if not is_offer_cut { return :book_offer }
-    state.notice = "Not booked: the screen is too short to show the offer."
+    if is_offer_cut {
+      state.notice = "Not booked: the screen is too short to show the offer."
+    } else if not sight.has_seen(state) {
+      state.notice = "Not booked: the offer has just changed. Check it, and press r again."
+    } else {
+      return :book_offer
+    }
   }
 
   if ui.is_pressed(:char('u')) { return :undo_call }
@@ -72,22 +82,40 @@ fn heading(state: App) {
   })
 }
 
-fn handle_keys(edit state: App) {
-  if ui.is_pressed(:up) or ui.is_pressed(:char('k')) { state.move_cursor(-1) }
-  if ui.is_pressed(:down) or ui.is_pressed(:char('j')) { state.move_cursor(1) }
-  if ui.is_pressed(:page_up) { state.move_cursor(-10) }
-  if ui.is_pressed(:page_down) { state.move_cursor(10) }
-  if ui.is_pressed(:char(' ')) { state.toggle() }
-  if ui.is_pressed(:char('a')) { state.toggle_all() }
-  if ui.is_pressed(:char('+')) or ui.is_pressed(:char('=')) { state.lengthen() }
-  if ui.is_pressed(:char('-')) { state.shorten() }
-  if ui.is_pressed(:char(']')) and not state.step_forward() {
-    state.notice = "There's nothing later to offer."
+// A timer that's due runs before the keys that are waiting, so one beat doesn't show that there are
+// none. Two with no input between them do.
+fn catch_up(edit sight: Sight) {
+  if not sight.is_behind() { return }
+  if ui.after("beat {sight.wait}", beat_time) { sight.beat() }
+  ui.on_event(_ => {
+    sight.start_waiting()
+    false
+  })
+}
+
+fn pressed_choice() -> Choice? {
+  var choice: Choice? = none
+  if ui.is_pressed(:up) or ui.is_pressed(:char('k')) { choice = :move_cursor(-1) }
+  if ui.is_pressed(:down) or ui.is_pressed(:char('j')) { choice = :move_cursor(1) }
+  if ui.is_pressed(:page_up) { choice = :move_cursor(-10) }
+  if ui.is_pressed(:page_down) { choice = :move_cursor(10) }
+  if ui.is_pressed(:char(' ')) { choice = :toggle }
+  if ui.is_pressed(:char('a')) { choice = :toggle_all }
+  if ui.is_pressed(:char('+')) or ui.is_pressed(:char('=')) { choice = :lengthen }
+  if ui.is_pressed(:char('-')) { choice = :shorten }
+  if ui.is_pressed(:char(']')) { choice = :step_forward }
+  if ui.is_pressed(:char('[')) { choice = :step_back }
+  for weeks in 1..=app.most_weeks {
+    if ui.is_pressed(:char(Char(u8('0' + weeks)))) { choice = :weeks(weeks) }
   }
 
-  if ui.is_pressed(:char('[')) { state.step_back() }
-  for weeks in 1..=app.most_weeks {
-    if ui.is_pressed(:char(Char(u8('0' + weeks)))) { state.weeks = weeks }
+  choice
+}
+
+fn handle_keys(edit state: App, edit sight: Sight) {
+  if pressed_choice() is some(choice) {
+    state.choose(choice)
+    sight.follow(choice)
   }
 
   if ui.is_pressed(:left) or ui.is_pressed(:char('h')) { state.look_ahead(-3 * hour) }

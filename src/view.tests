@@ -12,11 +12,17 @@ fn screen(at: Str, keys: Str = "", size: (Int, Int) = (80, 24), calls: Str = "")
   render(edit state, keys, size)
 }
 
+// Runs the view for a user who has missed nothing.
+fn show_seen(edit state: App, problem: Text?) -> Request? {
+  var sight = Sight()
+  show(edit state, edit sight, problem)
+}
+
 fn render(edit state: App, keys: Str, size: (Int, Int)) -> Text {
   var session = ui.Session.new(size)
   session.send_keys(keys)
   session
-    .render((edit provider) => with ui.View = edit provider { _ = show(edit state, none) })
+    .render((edit provider) => with ui.View = edit provider { _ = show_seen(edit state, none) })
     .text()
 }
 
@@ -446,7 +452,7 @@ test "any keys can be drawn on a screen of any size" (
   var session = ui.Session.new((columns, rows % 50))
   for choice in choices.first_items(20) {
     _ = session.render((edit provider) => with ui.View = edit provider {
-      _ = show(edit state, none)
+      _ = show_seen(edit state, none)
     })
 
     events = session.active_events()
@@ -552,12 +558,12 @@ test "r asks to book just when the whole of the offer is on the screen" {
       state.notice = none
       var session = ui.Session.new((columns, rows)), request: Request? = none
       shown = session.render((edit provider) => with ui.View = edit provider {
-        _ = show(edit state, warning)
+        _ = show_seen(edit state, warning)
       })
 
       session.send_keys("r")
       _ = session.render((edit provider) => with ui.View = edit provider {
-        request = show(edit state, warning) else request
+        request = show_seen(edit state, warning) else request
       })
 
       is_whole = shown.text().words().list().join(" ").contains(offer)
@@ -577,7 +583,7 @@ test "no warning or notice pushes the cursor's strip off the screen" (
   warning = "a warning ".repeat(warning_words)
   var session = ui.Session.new((80, 16 + extra_rows % 20))
   frame = session.render((edit provider) => with ui.View = edit provider {
-    _ = show(edit state, warning)
+    _ = show_seen(edit state, warning)
   })
 
   expect has_row(frame.text(), ["›", "Maya", "│"])

@@ -4,7 +4,9 @@ import io
 import ./app { App }
 import ./booking { Booking }
 import ./call_log { Change, Changed }
+import ./clocks
 import ./person { Person }
+import ./sight { Sight }
 import ./team_file { Team }
 import ./turns
 import ./wording
@@ -25,6 +27,7 @@ data Recorded { lines: List<Text>, was_edited: Bool = false }
 
 pub type Workspace {
   pub state: App,
+  pub sight: Sight = Sight(),
   path: Path,
   // The text that `state` was read from.
   contents: Frozen<Text>,
@@ -61,6 +64,11 @@ pub fn Workspace.open(take path: Path, now: Moment) -> Workspace {
   Workspace { state, path, contents: Frozen.of(contents), last_size: bytes.size }
 }
 
+pub fn Workspace.set_time(edit self, now: Moment) {
+  if clocks.minute_of(now) != @state.minute() { @sight.fall_behind(@state) }
+  @state.set_time(now)
+}
+
 // Takes up any edits. If the file is unusable, as it may be halfway through one, the team stays.
 pub fn Workspace.reload(edit self) {
   @problem = none
@@ -72,7 +80,9 @@ fn Workspace.try_reload(edit self) {
   @last_size = bytes.size
   contents = decode(@path, bytes)
   if contents != @contents.value {
-    @state.replace_team(parse(@path, contents))
+    team = parse(@path, contents)
+    @sight.fall_behind(@state)
+    @state.replace_team(team)
     @contents = Frozen.of(Text(contents))
   }
 
@@ -182,6 +192,7 @@ fn Workspace.change_file(edit self, change: Change, lines: [Text], wanted: [Book
   claim never uses files except [files.read, io.update]
 
   var tried = Changed { text: "", lines: [] }, warning = ""
+  var saved_team: Team? = none, has_unread_edits = false
   io.update(@path, wait: longest_wait, f: found => {
     // What's saved is what was found, apart from the call's lines.
     claim if succeeds {
@@ -212,9 +223,9 @@ fn Workspace.change_file(edit self, change: Change, lines: [Text], wanted: [Book
     if not wanted.is_empty() { check_free(wanted, parse(@path, contents).people) }
 
     changed = change.apply(contents, lines)
-    tried = changed
+    (tried, saved_team, has_unread_edits) = (changed, none, contents != @contents.value)
     if changed.text != contents {
-      _ = parse(@path, changed.text)  // A name in a new line may just have been removed.
+      saved_team = parse(@path, changed.text)  // A name in a new line may just have been removed.
       if bytes.size < @last_size { fail HalfWritten {} }
     }
 
@@ -228,7 +239,13 @@ fn Workspace.change_file(edit self, change: Change, lines: [Text], wanted: [Book
     warning = " A power cut could still lose this: {e.unquoted()}"
   }
 
-  @last_size = tried.text.size
+  if take saved_team is some(team) {
+    // The user knows what their own key does to the offer, but not along with somebody else's edit.
+    if has_unread_edits or @sight.is_behind() { @sight.lose_track() }
+    @state.replace_team(team)
+    (@contents, @last_size) = (Frozen.of(tried.text), tried.text.size)
+  }
+
   @reload()
   Saved { lines: tried.lines, warning }
 }

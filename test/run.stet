@@ -6,6 +6,7 @@ import io
 import net
 import settings
 import tasks
+import time
 import extra/tui
 
 const example_team: Str = embed "../example.txt"
@@ -21,9 +22,15 @@ fn wait_for(terminal: net.Conn, edit screen: tui.Pane, text: Str) {
   }
 }
 
-// Runs the program on `team`, and for each step types its keys and waits for its text. With
-// `becomes_pipe`, the file is swapped for a named pipe once the program has started.
-fn play(team: Str, steps: [(Str, Str)], becomes_pipe: Bool = false) {
+// What happens once the first step is over.
+type Upset =
+  | nothing
+  | becomes_pipe
+  // The program is stopped, and gets the second step's keys three seconds after this is saved.
+  | unseen_edit(Text)
+
+// Runs the program on `team`, and for each step types its keys and waits for its text.
+fn play(team: Str, steps: [(Str, Str)], upset: Upset = :nothing) {
   program = settings.program("PROGRAM") else panic("PROGRAM isn't set")
   options = exec.Start {
     input: :terminal,
@@ -38,13 +45,23 @@ fn play(team: Str, steps: [(Str, Str)], becomes_pipe: Bool = false) {
   terminal = Exec.stream(child, :input) else panic("it has no terminal")
   var screen = tui.Pane.new(80, 24, 0)
   wait_for(terminal, edit screen, "Team World Clock")
-  if becomes_pipe {
-    io.remove("team.txt")
-    file_details.make_pipe("team.txt", 0x180)
-  }
+  for nth, (keys, expected) in steps {
+    match upset {
+      :becomes_pipe if nth == 1 => {
+        io.remove("team.txt")
+        file_details.make_pipe("team.txt", 0x180)
+        terminal.add(keys.bytes)
+      }
+      :unseen_edit(edited) if nth == 1 => {
+        :done = Exec.signal(child, :stop, false) else panic("it wasn't stopped")
+        io.save("team.txt", edited)
+        _ = tasks.sleep(3s)
+        terminal.add(keys.bytes)
+        :done = Exec.signal(child, :cont, false) else panic("it didn't go on")
+      }
+      else => terminal.add(keys.bytes)
+    }
 
-  for (keys, expected) in steps {
-    terminal.add(keys.bytes)
     wait_for(terminal, edit screen, expected)
   }
 
@@ -57,7 +74,9 @@ fn play(team: Str, steps: [(Str, Str)], becomes_pipe: Bool = false) {
 
 // Only the last person is far away, so every search has to ask all of the others first.
 fn large_team(size: Int) -> Text {
-  var text = "place Near\nclock Europe/Berlin\nplace Far\nclock America/Los_Angeles\n"
+  // The offer is days away, since `r` is refused if the clock moves it during a long search.
+  holiday = "holiday {time.date(Clock.now() - 24h)} to {time.date(Clock.now() + 48h)}"
+  var text = "place Near\nclock Europe/Berlin\n{holiday}\nplace Far\nclock America/Los_Angeles\n"
   for number in 1..=size {
     place = if number == size { "Far" } else { "Near" }
     text += "person P{number}\nin {place}\nwork Mon-Fri 9-17\nsleep 23-7\n"
@@ -100,7 +119,13 @@ fn main() {
   play(crowded, [("a9r", "Press u to undo"), ("u", "no longer recorded")])
   if io.read_text("team.txt") != crowded { panic("undo didn't take back all nine weeks") }
 
+  // This depends on the order in which real timers and keys are handled.
+  shorter = example_team.replace("60 minutes", "30 minutes")
+  unseen = [(" jjjj ", "Least awkward call"), ("r", "the offer has just changed")]
+  play(example_team, unseen, :unseen_edit(shorter))
+  if io.read_text("team.txt") != shorter { panic("an offer that wasn't seen was booked") }
+
   // Nobody writes to the pipe, so a read of it would never end.
-  steps = [("", "it's a pipe"), (" jjjj r", "Couldn't book")]
-  play(example_team, steps, becomes_pipe: true)
+  steps = [("", "Maya"), ("", "it's a pipe"), (" jjjj r", "Couldn't book")]
+  play(example_team, steps, :becomes_pipe)
 }

@@ -1,0 +1,18 @@
+import ./clocks
+import ./helpers { example_team, utc }
+import ./team_file
+
+test "an offer that went and came back isn't trusted, since the other may have been shown" {
+  var state = App(team_file.parse(example_team), clocks.moment_of(utc("2027-01-11 00:00")))
+  var sight = Sight()
+  state.toggle()
+  for contents in [example_team.replace("60 minutes", "30 minutes"), Text(example_team)] {
+    sight.fall_behind(state)
+    state.replace_team(team_file.parse(contents))
+    sight.beat()
+    expect not sight.has_seen(state)
+  }
+
+  sight.beat()
+  expect sight.has_seen(state)
+}
