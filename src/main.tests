@@ -628,3 +628,46 @@ test "r is refused behind any number of keys that waited with it" with scenarios
     expect read_file("team.txt") == taken and screen(program).contains(offer_changed)
   })
 }
+
+test "a series that leaves somebody's working hours is booked, and says so" with scenarios {
+  scenarios.run(main, autostart: false, () => {
+    (start, keys, rest, weeks, notice) = each(
+      (
+        "03-15",
+        " jj ",
+        "16:00 UTC 60 minutes with Maya, Oliver",
+        4,
+        "4 weeks. Week 3 is the first outside Oliver's hours",
+      ),
+      (
+        "03-15",
+        " jj ",
+        "16:00 UTC 60 minutes with Maya, Oliver",
+        2,
+        "Mon 15 Mar 16:00 UTC, weekly 2 times",
+      ),
+      (
+        "03-15",
+        "j j j ",
+        "12:00 UTC 60 minutes with João, Oliver, Amara",
+        4,
+        "Mon 15 Mar 12:00 UTC, weekly 4 times",
+      ),
+      (
+        "03-01",
+        " jjjjj ",
+        "21:00 UTC 60 minutes with Maya, Lachlan",
+        9,
+        "9 weeks. Week 6 is the first outside Lachlan's hours",
+      ),
+    )
+    write_file("team.txt", example_team)
+    program = start_at("2027-{start}T00:00:00Z")
+    press(program, "{keys}{weeks}r", "\nBooked {notice}. Press u to undo.")
+    mondays = ["03-01", "03-08", "03-15", "03-22", "03-29", "04-05", "04-12", "04-19", "04-26"]
+    lines = mondays.filter(day => day >= start)[..weeks].map(day => "booking 2027-{day} {rest}\n")
+    expect read_file("team.txt") == example_team + lines.join("")
+    press(program, "u", "no longer recorded")
+    expect read_file("team.txt") == example_team
+  })
+}
