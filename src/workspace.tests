@@ -137,6 +137,24 @@ test "a week keeps its time in UTC across a clock change, unless somebody is the
   }
 }
 
+test "the hours that a series leaves are those in the file as it's saved" {
+  (edits, sentence) = each(
+    ([("08:00-16:30", "08:00-13:59")], "2 is the first outside Amara"),
+    ([("08:00-16:30", "13:01-16:30"), ("Amara", "AMARA")], "2 is the first outside AMARA"),
+    ([("08:00-16:30", "08:00-13:59"), ("08:30-17", "12:01-17")], "2 is the first outside Oliver"),
+    (
+      [
+        ("Lagos\n  holiday", "Lagos\nchange 2027-01-16 00:00 to UTC+4\n holiday"),
+        ("UTC-3", "UTC-3\nchange 2027-01-23 00:00 to UTC-4"),
+      ],
+      "2 is the first outside Amara",
+    ),
+  )
+  var opened = open_weekly("2027-01-11 00:00", 3)
+  for (from, to) in edits { io.save("team.txt", team_text().replace(from, to)) }
+  expect opened.book_offer() == "Booked 3 weeks. Week {sentence}'s hours. Press u to undo."
+}
+
 test "undo leaves every week if any one of them has been edited or deleted" {
   var opened = open_weekly("2027-01-11 00:00", 3)
   _ = opened.book_offer()
@@ -479,13 +497,14 @@ test "drawn bookings are saved, and clash" {
 }
 
 // Two copies book drawn numbers of weeks for a drawn team, without reading the file in between. By
-// the slow model, `r` has to add every week if all are free, and else nothing. Returns how many
-// series were saved, and how many were refused for a later week.
-fn expect_all_weeks_or_none(seed: Int) -> (Int, Int) {
+// the slow model, `r` has to add every week if all are free, and else nothing. It has to name the
+// first later week that's outside somebody's hours. Returns how many series were saved, how many
+// were refused for a later week, and how many left somebody's hours.
+fn expect_all_weeks_or_none(seed: Int) -> (Int, Int, Int) {
   var rng = random.new(seed)
   period = draw_period(edit rng, days: 70)
-  var drawn = draw_team(edit rng, period), saved = 0, refused = 0
-  if drawn.people.size < 2 { return (0, 0) }
+  var drawn = draw_team(edit rng, period), saved = 0, refused = 0, warned = 0
+  if drawn.people.size < 2 { return (0, 0, 0) }
   io.save("team.txt", drawn.text)
   var copies = List.filled_by(2, _ => Workspace.open("team.txt", clocks.moment_of(period.start)))
   for edit opened in copies {
@@ -522,13 +541,29 @@ fn expect_all_weeks_or_none(seed: Int) -> (Int, Int) {
         "booking {when} 60 minutes with Person 0, Person 1"
       })
 
+    var outside = List<Text>()
+    for nth in 1..times {
+      for member in drawn.people[..2] {
+        if minutes[nth * 60..nth * 60 + 60].any(at => member.doing[at] != :working) {
+          outside.push("Week {nth + 1} is the first outside {member.name}'s hours")
+        }
+      }
+    }
+
+    if outside.first() is some(sentence) {
+      expect notice == "Booked {times} weeks. {sentence}. Press u to undo."
+      warned += 1
+    } else {
+      expect notice.starts_with("Booked") and not notice.contains("outside")
+    }
+
     if times > 1 { saved += 1 }
     for edit member in drawn.people[..2] {
       for at in minutes { member.is_booked[at] = true }
     }
   }
 
-  (saved, refused)
+  (saved, refused, warned)
 }
 
 test "every week is booked if all of them are free, and otherwise none is" (seed: u32) {
@@ -541,6 +576,7 @@ test "drawn weeks are saved, and refused" {
   set_time_limit(120s)
   counts = List.filled_by(12, seed => expect_all_weeks_or_none(seed))
   expect counts.sum(each => each.0) >= 5 and counts.sum(each => each.1) >= 2
+  expect counts.sum(each => each.2) >= 1
 }
 
 // These two share their turn, so a call has three rows. They have few to choose from, which is
