@@ -1,8 +1,7 @@
 # Notes
 
 ## Open questions for the owner
-1. **What should `r` do if a later week falls in somebody's booking, sleep or holiday?** The ticket says to repeat the offer, but rule 11 forbids that week. So `r` books none of the weeks, and says which one is in the way. It could skip that week instead.
-2. **Should a later week be booked if a clock change puts it outside somebody's working hours?** It is, with no warning and as nobody's turn, since the ticket keeps the time in UTC.
+None.
 
 ## Rules that must always hold
 1. A shared window lies entirely within every selected person's working hours on their own local date, and never on one of their holidays.
@@ -22,6 +21,7 @@
 15. With the number of weeks at 1, nothing is repeated, and no offer or notice mentions weeks.
 16. `r` and `u` never save over a file that has got shorter since the program last read or saved it.
 17. `r` books the offer that I saw, as changed by my own keys, or nothing.
+18. When `r` books a later week outside somebody's working hours, it says so.
 
 ## Other rules
 - We look a year ahead for a shared window. A call is suggested as well if there's no window in the first week in which a call is possible at all.
@@ -43,7 +43,7 @@
 - `▓` is drawn over sleep and holidays too. A booking that falls between the starts of two cells still gets the cell that it's in.
 - A changed offer counts as shown about 10 ms after it has been sent to the terminal, once no keys are waiting. It doesn't count while the help is open or the screen is too short for it. The program can't tell how long a slow connection takes to show it, or I take to read it.
 - An `r` that's typed ahead is refused after an earlier `r` or `u` that saved along with an edit or a new minute that hadn't been shown, even if that made no difference to the offer.
-- `r` still books an offer that a colleague's last-moment edit has only put outside somebody's working hours.
+- `r` still books an offer that a colleague's last-moment edit has only put outside somebody's working hours. The notice never mentions that of the first week.
 - Somebody who is selected alone can step through their windows with `]`, but can't book.
 - After `]`, "the next year" and the searched week count from where I've stepped to. A step is forgotten once the present reaches it. `u` and a refused `r` leave the steps as they are.
 - A colleague's edit only returns me to the first offer if it changes my selection or length, or leaves nothing to offer where I've stepped to.

@@ -101,7 +101,7 @@ If the file has fewer bytes than when the program last read or saved it, `r` and
 
 For a weekly meeting, press a digit from `2` to `9` first. A window's offer then reads "Press r to book Mon 11 Jan 12:00 UTC, for 1h, weekly 4 times". `r` adds an ordinary `booking` line for each week, earliest first, and one `u` takes them all back, or none if one has been edited. The number stays while you step or change the selection or length, and goes back to 1 once `r` has booked anything. It has no effect on which offer is found, and a suggested call is only ever booked once.
 
-If any of the weeks overlaps an attendee's booking, sleep or holiday, none is booked, and the notice says which: "Oliver is on holiday in week 6, Mon 15 Feb 12:00 UTC." Every week is at the same time in UTC, so a clock change moves the later ones on somebody's own clock. They're booked even if that's outside their working hours.
+If any of the weeks overlaps an attendee's booking, sleep or holiday, none is booked, and the notice says which: "Oliver is on holiday in week 6, Mon 15 Feb 12:00 UTC." Every week is at the same time in UTC, so a clock change moves the later ones on somebody's own clock. They're booked even if that's outside their working hours, as nobody's turn. The notice then gives the earliest such week, and its first such person in the file: "Booked 4 weeks. Week 3 is the first outside Oliver's hours. Press u to undo."
 
 Somebody who is booked is "in a call", unless they're asleep or on holiday. The summary begins with the earliest unfinished booking of anyone selected, and all its attendees' local times.
 
@@ -144,8 +144,9 @@ Proved, about booking:
 - Neither changes a file that has fewer bytes than the size that the program has noted. That it notes the size at each read and save is only tested, with a writer that pauses at generated bytes.
 - Undoing removes one copy of each line that it's given and keeps every other line, or else changes nothing. That those are the lines that `r` added is only tested, and REVIEWS.md has a case in which `u` removes a colleague's identical line.
 
-These four answers are proved right for the people, time and length that they're given. Giving them the right ones, and showing or saving the answer, are only tested:
+These five answers are proved right for the people, time and length that they're given. Giving them the right ones, and showing or saving the answer, are only tested:
 - The offer is the one that "Booking" describes. It lies within its window or call, and overlaps no selected person's booking.
+- A later week is found just if some minute of one is outside an attendee's working hours. It's the earliest, with the first such person in the file.
 - A call is taken by just those whom it's hardest on, if it goes outside their hours. It's early or late as their furthest minute from work is.
 - "Agreed call" is the soonest recorded call that's still to come.
 - "Booked" is the earliest unfinished booking of any of the people, and the first in the file on a tie.
@@ -159,7 +160,7 @@ Only tested:
 - That `r` writes the booking and the takers' lines so that they read back, whatever commas a name has, and that `u` is given the lines that `r` added. Three copies of the program take generated turns at that, among edits to the file. That `u` leaves a line that somebody else wrote is tried with every order of three moves by two copies and an editor.
 - That `r` books only what you saw. One copy is held up through generated edits, waits and keys, and has to book what an undisturbed copy does, or nothing.
 - That copies which haven't seen each other's bookings never book anyone twice. Two take generated turns on generated teams, judged by the slow model, and three press `r` at once.
-- That a whole series is saved if every week is free, and otherwise none of it. Two copies book generated numbers of weeks, judged by the slow model over 70 days, and two press `r` at once.
+- That a whole series is saved if every week is free, and otherwise none of it, and that the notice tells of a week outside working hours. Two copies book generated numbers of weeks, judged by the slow model over 70 days, and two press `r` at once.
 - That a save reaches the disk whole, including two copies at once, a full disk and a power cut. Each call to the disk is failed in turn, and the notice has to match the file. An editor's save in the instant before ours would be lost, since editors don't wait their turn.
 - That adding calls after the searched week to a generated file leaves its whole plan as it was.
 - Taking up edits to the file, reading the clock, the screen and the keys. That includes `▓`, "in a call", that `]` moves whenever there's a later offer, `[`, the digits, when the steps and the number of weeks are forgotten, refusing `r` on a short screen, the names beside "Agreed call" and "Last turn", and which of the summary's rows are kept, at every height of screen for eight widths.

@@ -119,3 +119,49 @@ pub fn Booking.clash(self, people: [Person]) -> Clash? {
 
   none
 }
+
+// Some minute of it is outside this attendee's working hours.
+spec fn Booking.puts_out(self, member: Person) -> Bool {
+  @includes(member)
+    and any at in @slot.start..@slot.start + @slot.length { member.activity(at) != :working }
+}
+
+fn Booking.first_put_out(self, people: [Person]) -> Size? {
+  claim if result is some(index) { index < people.size and @puts_out(people[index]) }
+  claim every index in 0..(result else people.size) { not @puts_out(people[index]) }
+
+  keys = @names.map(name => unicode.name_key(name))
+  for index, member in people {
+    if not keys.has(unicode.name_key(member.name)) { continue }
+    if any at in @slot.start..@slot.end() { not member.is_working(at) } { return index }
+  }
+
+  none
+}
+
+// A week of a series, counted from 1, that's outside somebody's working hours.
+pub data Overtime { week: Int, name: Text }
+
+// The earliest after the first week, and the first of these people in that week.
+pub fn first_overtime(series: [Booking], people: [Person]) -> Overtime? {
+  claim every nth in 1..series.size {
+    every member in people {
+      if series[nth].puts_out(member) { result is some(found) and found.week <= nth + 1 }
+    }
+  }
+
+  claim if result is some(found) {
+    2 <= found.week <= series.size and any index, member in people {
+      member.name == found.name
+        and series[found.week - 1].puts_out(member)
+        and every earlier in people[..index] { not series[found.week - 1].puts_out(earlier) }
+    }
+  }
+
+  for nth in 1..series.size {
+    index = series[nth].first_put_out(people) else continue
+    return Overtime { week: nth + 1, name: people[index].name }
+  }
+
+  none
+}

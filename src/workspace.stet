@@ -2,7 +2,7 @@
 import file_details
 import io
 import ./app { App }
-import ./booking { Booking }
+import ./booking { Booking, Overtime }
 import ./call_log { Change, Changed }
 import ./clocks
 import ./person { Person }
@@ -138,6 +138,11 @@ pub fn Workspace.book_offer(edit self) -> Text {
   @state.return_to_first_offer()
   @state.weeks = 1
   @recorded.push(Recorded { lines: added.lines })
+  if added.overtime is some(Overtime { week, name }) {
+    outside = "Week {week} is the first outside {name}'s hours"
+    return "Booked {wanted.size} weeks. {outside}. Press u to undo.{added.warning}"
+  }
+
   names = wording.names(takers.map(taker => taker.name))
   turn = if takers.is_empty() { "" } else { " as the turn of {names}" }
   when = wording.utc_time(slot.start) + wording.repeats(wanted.size)
@@ -183,8 +188,14 @@ fn check_free(wanted: [Booking], people: [Person]) {
   }
 }
 
-// The lines that were added to the file or removed, and any sentence to add to the notice.
-data Saved { lines: List<Text> = [], warning: Text = "" }
+data Saved {
+  // Those that were added to the file or removed.
+  lines: List<Text> = [],
+  // It goes by the working hours in the file as it was saved.
+  overtime: Overtime? = none,
+  // Any sentence to add to the notice.
+  warning: Text = "",
+}
 
 // Changes the file as it is now, which others may have edited since it was last read. `wanted`
 // has the bookings that the lines make, one for each week.
@@ -239,7 +250,10 @@ fn Workspace.change_file(edit self, change: Change, lines: [Text], wanted: [Book
     warning = " A power cut could still lose this: {e.unquoted()}"
   }
 
+  var saved = Saved { lines: tried.lines, warning }
   if take saved_team is some(team) {
+    saved.overtime = booking.first_overtime(wanted, team.people)
+
     // The user knows what their own key does to the offer, but not along with somebody else's edit.
     if has_unread_edits or @sight.is_behind() { @sight.lose_track() }
     @state.replace_team(team)
@@ -247,5 +261,5 @@ fn Workspace.change_file(edit self, change: Change, lines: [Text], wanted: [Book
   }
 
   @reload()
-  Saved { lines: tried.lines, warning }
+  saved
 }
