@@ -671,3 +671,16 @@ test "a series that leaves somebody's working hours is booked, and says so" with
     expect read_file("team.txt") == example_team
   })
 }
+
+test "u leaves a colleague's line, if mine went while the file had a typo" with scenarios {
+  scenarios.run(main, autostart: false, () => {
+    program = start_with_trio(example_team)
+    press(program, "r", "Press u to undo")
+    write_file("team.txt", "{example_team}holday 2027-03-01\n")
+    press(program, "", "Showing the last good version")
+    write_file("team.txt", example_team + my_line)
+    expect becomes_true(5s, () => not screen(program).contains("last good version"))
+    press(program, "u", "That call has been edited")
+    expect read_file("team.txt") == example_team + my_line
+  })
+}
