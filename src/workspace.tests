@@ -751,3 +751,41 @@ test "a shorter file is refused until it has been read, and then counts as any e
   _ = opened.undo_call()
   expect team_text() == start
 }
+
+// Everything that makes the program read the file.
+type Reading = reload | book | undo
+
+test "u leaves a call for good once the file has been read without a line of it" {
+  run_as_written()  // Shorter tests run the same code on damaged files.
+  set_time_limit(120s)
+  var opened = open_pair()
+  for _ in 0..2 { _ = opened.book_offer() }
+  (whole, rows) = (team_text(), call_rows())
+  gone = each(0..rows.size)
+  without = whole.replace(rows[gone], "# {rows[gone]}")
+  io.save("team.txt", concat([without, each(Addition.all).bytes()]))
+  match each(Reading.all) {
+    :reload => opened.reload()
+    :book => _ = opened.book_offer()
+    :undo => _ = opened.undo_call()
+  }
+
+  // A colleague mends the file, and writes the same line.
+  io.save("team.txt", whole)
+  opened.reload()
+  for _ in 0..3 { _ = opened.undo_call() }
+  first = gone / 3 * 3
+  expect rows[first..first + 3].all(row => call_rows().has(row))
+}
+
+test "a call can still be undone after an unusable file that had all of its lines" {
+  var opened = open_pair()
+  start = team_text()
+  _ = opened.book_offer()
+  whole = team_text()
+  io.save("team.txt", concat([whole, each(Addition.typo, Addition.not_text).bytes()]))
+  opened.reload()
+  io.save("team.txt", whole)
+  opened.reload()
+  expect opened.undo_call() == "The call is no longer recorded." and team_text() == start
+}
