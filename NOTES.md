@@ -59,9 +59,9 @@ None.
 - `r` never adds a line that the file already has, even if another copy of the program has only just added it. If a turn is recorded already, `r` books the call without it, and `u` leaves that turn.
 - If the offer clashes for several people when it's saved, the notice names the first in the file. If several weeks clash, it's about the earliest.
 - The "half written" notice is only given where `r` or `u` would have saved. Any other reason to refuse comes first, so `u` is used up by a half-written file that stops before my lines.
-- The look that gives that notice doesn't count as a read, so the key is refused again until the file has grown back or been read. A read of an unusable file does count.
+- The look that gives that notice doesn't count as a read, so the key is refused again until the file has grown back or been read. Any other attempt to save is followed by a read, which counts even if the file is unusable.
 - If a save fails after the file has been replaced, it counts as done, with a warning that a power cut could lose it.
-- `u` only removes lines that this run added, and leaves all that one `r` added if one of those lines has been edited. It knows them by their text, apart from any spaces at either end. Once it has read the file without one, it leaves them all for good, even if the line comes back.
+- `u` only removes lines that this run added, and leaves all that one `r` added if one of those lines has been edited. It knows them by their text, apart from any spaces at either end. Once it has read the file without one, usable or not, it leaves them all for good, even if the line comes back.
 - `r` puts no mark on its lines. So `u` can remove a colleague's identical line, if mine was deleted and theirs written between two of my reads of the file. Those are two seconds apart, unless the program is suspended.
 - Bookings and calls are kept in the team file, and editors don't wait their turn. A save from one in the instant before `r` or `u` saves is lost.
 - A team can be of any size. The screen waits for each search, which takes seconds with hundreds selected.

@@ -142,7 +142,7 @@ Proved, about booking:
 - For a suggested call, the first line that `r` asks to save is the offer, for the selected people. That the rest are just `call` lines, so that it's booked only once, is only tested.
 - Only booking and undoing change the file. Booking keeps all that's there, ends the last line if it has no ending, and adds those of its lines that the file lacks.
 - Neither changes a file that has fewer bytes than the size that the program has noted. That it notes the size at each read and save is only tested, with a writer that pauses at generated bytes.
-- Undoing removes one copy of each line that it's given and keeps every other line, or else changes nothing. That those are the lines that `r` added is only tested, and REVIEWS.md has a case in which `u` removes a colleague's identical line.
+- Undoing removes one copy of each line that it's given and keeps every other line, or else changes nothing. That those are the lines that `r` added is only tested.
 
 These five answers are proved right for the people, time and length that they're given. Giving them the right ones, and showing or saving the answer, are only tested:
 - The offer is the one that "Booking" describes. It lies within its window or call, and overlaps no selected person's booking.
@@ -157,7 +157,7 @@ Only tested:
 - Reading the file, the offsets that a zone's name or yearly rules give, and the moment at which a `change` takes effect. Generated files are compared minute by minute with a separate slow model, which has its own calendar and the rules of twelve named zones. They have yearly rules, changes, each kind of holiday, bookings, split days and sleep that differs by day.
 - The same files are followed through to the window, the call, who takes it and who could sit out, in a model that looks 15 days ahead. The window and the call are compared again after a step.
 - That a file within the 30 hours is accepted, and what the message says of one that isn't. Generated `sleep` lines are compared with a count of their minutes.
-- That `r` writes the booking and the takers' lines so that they read back, whatever commas a name has, and that `u` is given the lines that `r` added. Three copies of the program take generated turns at that, among edits to the file. That `u` leaves a line that somebody else wrote is tried with every order of three moves by two copies and an editor.
+- That `r` writes the booking and the takers' lines so that they read back, whatever commas a name has, and that `u` is given the lines that `r` added. Three copies of the program take generated turns at that, among edits to the file. That `u` leaves a line that somebody else wrote is tried with every order of three moves by two copies and an editor, and after each kind of read of a file that's unusable.
 - That `r` books only what you saw. One copy is held up through generated edits, waits and keys, and has to book what an undisturbed copy does, or nothing.
 - That copies which haven't seen each other's bookings never book anyone twice. Two take generated turns on generated teams, judged by the slow model, and three press `r` at once.
 - That a whole series is saved if every week is free, and otherwise none of it, and that the notice tells of a week outside working hours. Two copies book generated numbers of weeks, judged by the slow model over 70 days, and two press `r` at once.

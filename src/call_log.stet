@@ -98,7 +98,7 @@ spec fn missing(contents: [u8], lines: [Text]) -> [Text] {
   lines.filter(each => copies(contents.parts('\n'), each) == 0)
 }
 
-pub fn has_line(contents: Str, wanted: Str) -> Bool {
+pub fn has_line(contents: [u8], wanted: Str) -> Bool {
   claim result == (copies(contents.parts('\n'), wanted) != 0)
 
   contents.split('\n').list().any(row => row.trim() == wanted)

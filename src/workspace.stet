@@ -77,17 +77,19 @@ pub fn Workspace.reload(edit self) {
 
 fn Workspace.try_reload(edit self) {
   bytes = read_again(@path)
+
+  // These go by every read, even if the file turns out to be unusable.
   @last_size = bytes.size
+  for edit call in @recorded {
+    if not call.lines.all(line => call_log.has_line(bytes, line)) { call.was_edited = true }
+  }
+
   contents = decode(@path, bytes)
   if contents != @contents.value {
     team = parse(@path, contents)
     @sight.fall_behind(@state)
     @state.replace_team(team)
     @contents = Frozen.of(Text(contents))
-  }
-
-  for edit call in @recorded {
-    if not call.lines.all(line => call_log.has_line(@contents, line)) { call.was_edited = true }
   }
 }
 
@@ -160,6 +162,7 @@ pub fn Workspace.undo_call(edit self) -> Text {
   if not call.was_edited {
     removed = @change_file(:remove, call.lines, wanted: []) catch e {
       Unusable(reason) = e else return half_written
+      @reload()  // The file that it couldn't use may lack a recorded line.
       return "Couldn't undo: {reason.message}"
     }
   }
