@@ -61,6 +61,15 @@ test "the hours below a strip skip where that place's clocks do" {
   expect has_row(shown, ["São Paulo", "Sun 1   2   │3   4"])
 }
 
+test "the hours below a strip stay apart when the clocks go forward" {
+  london = screen("2027-03-27 22:00", size: (100, 24))
+  expect has_row(london, ["London", "22    Sun", " 4     6 "]) and not london.contains("Sun2")
+
+  team = team_file.parse(example_team.replace("Europe/London", "Pacific/Chatham"))
+  var state = App(team, clocks.moment_of(utc("2027-09-25 11:00")))
+  expect not render(edit state, "", (120, 24)).contains("34")
+}
+
 test "the strips can be turned away from the present, and back" {
   expect has_row(screen("2027-01-06 12:00", "llll"), ["◂ now", "+1d"])
   expect screen("2027-01-06 12:00", "hhhhhhhh").contains("now ▸")
