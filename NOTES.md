@@ -39,6 +39,7 @@ None.
 - The summary has at most a third of the rows between the heading and the keys. If it doesn't fit, the booking's local times are cut first, then the booking, then "Last turn" or "Agreed call", then the other local times, and then the line about the window. The offer's line goes last, and `r` is refused unless all of it is shown.
 - A booking's local times are in the order of its line. Somebody whose sleep and holiday it both touches is only marked "(asleep)".
 - If "Agreed call" is left out because it starts with the booking that's shown, nothing takes its place.
+- Each label above or below the strips is whole, and apart from the next. An hour gives way to a day's name or a later hour. A day's name that would touch the one before moves right, and is only left out at the screen's edge.
 - `━` doesn't mark shared hours that are booked.
 - `▓` is drawn over sleep and holidays too. A booking that falls between the starts of two cells still gets the cell that it's in.
 - A changed offer counts as shown about 10 ms after it has been sent to the terminal, once no keys are waiting. It doesn't count while the help is open or the screen is too short for it. The program can't tell how long a slow connection takes to show it, or I take to read it.

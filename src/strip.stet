@@ -77,14 +77,17 @@ pub fn Axis.draw_ruler(self, edit frame: Frame, row: Int) {
 
   frame.put(column, row, marker, line_style)
 
+  var labels = List<Label>()
   for cell in @cells() {
     distance = cell.start - @now
     if distance == 0 or distance % (12 * @scale.cell) != 0 { continue }
     label = "{if distance < 0 { "-" } else { "+" }}{wording.length(distance.abs())}"
     if cell.column + label.size < column or cell.column > column + marker.char_count() {
-      @put_whole(edit frame, cell.column, row, label, Style { dim: true })
+      labels.push(Label { column: cell.column, text: label })
     }
   }
+
+  @put_labels(edit frame, row, labels)
 }
 
 pub const shared_look = Look { glyph: "━", color: :cyan }
@@ -121,6 +124,7 @@ fn Cell.is_booked(self, member: Person) -> Bool {
 pub fn Axis.draw_day(self, edit frame: Frame, row: Int, member: Person, highlight: Window?) {
   @draw_line(edit frame, row)
   @draw_line(edit frame, row + 1)
+  var days = List<Label>(), hours = List<Label>()
   for cell in @cells() {
     Look { glyph, color } = if cell.is_booked(member) {
       booked_look
@@ -134,16 +138,41 @@ pub fn Axis.draw_day(self, edit frame: Frame, row: Int, member: Person, highligh
 
     (before, local) = (member.local(cell.start - @scale.cell), member.local(cell.start))
     if local.date != before.date {
-      @put_whole(edit frame, cell.column, row + 1, wording.local_time(local, "%a"), Style {
-        bold: true,
+      // If the clocks go back over midnight, a day's name moves along to clear the last one.
+      column = if days.last() is some(last) {
+        max(cell.column, last.end() + 1)
+      } else {
+        cell.column
+      }
+
+      days.push(Label {
+        column,
+        text: wording.local_time(local, "%a"),
+        style: Style { bold: true },
       })
     } else if local.minute / @scale.label != before.minute / @scale.label {
-      @put_whole(edit frame, cell.column, row + 1, "{local.minute / hour}", Style { dim: true })
+      hours.push(Label { column: cell.column, text: "{local.minute / hour}" })
     }
   }
+
+  // Of two hours that touch, the earlier is the one that the clocks jumped into partway.
+  @put_labels(edit frame, row + 1, days + hours.reversed())
 }
 
-// Leaves out a label that doesn't fit, since half of 18 would read as 1.
-fn Axis.put_whole(self, edit frame: Frame, column: Int, row: Int, label: Str, style: Style) {
-  if column + label.size <= @right { frame.put(column, row, label, style) }
+data Label { column: Int, text: Text, style: Style = Style { dim: true } }
+
+// The first column after it.
+fn Label.end(self) -> Int { @column + @text.size }
+
+fn Label.touches(self, other: Label) -> Bool { @column <= other.end() and other.column <= @end() }
+
+// Leaves out a label that doesn't fit, since half of 18 would read as 1. It does the same with one
+// that touches an earlier one in the list, since 3 and 4 would read as 34.
+fn Axis.put_labels(self, edit frame: Frame, row: Int, labels: [Label]) {
+  var shown = List<Label>()
+  for label in labels {
+    if label.end() > @right or shown.any(other => label.touches(other)) { continue }
+    frame.put(label.column, row, label.text, label.style)
+    shown.push(label)
+  }
 }
