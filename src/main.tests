@@ -684,3 +684,16 @@ test "u leaves a colleague's line, if mine went while the file had a typo" with 
     expect read_file("team.txt") == example_team + my_line
   })
 }
+
+test "r ends its lines as the file does, and u puts the file back" with scenarios {
+  scenarios.run(main, autostart: false, () => {
+    ending = each("\r\n", "\n")
+    whole = example_team.replace("\n", ending)
+    program = start_with_trio(each(whole, Text(whole.trim_end())))
+    press(program, "2r", "Press u to undo")
+    lines = trio_bookings(["2027-01-11 12:00", "2027-01-18 12:00"])
+    expect read_file("team.txt") == whole + lines.replace("\n", ending)
+    press(program, "u", "no longer recorded")
+    expect read_file("team.txt") == whole
+  })
+}
