@@ -22,12 +22,20 @@ fn utc_text(at: Minute) -> Text {
   "{time.date(moment)} {zone.format("%H:%M", moment)} UTC"
 }
 
+spec fn first_ending(contents: [u8]) -> [u8] {
+  if contents.find('\n') is some(at) and at > 0 and contents[at - 1] == '\r' {
+    "\r\n"
+  } else {
+    "\n"
+  }
+}
+
 // All that was in the file is still there, and then come just these lines, each on its own row.
+// Every new ending is like the first line's, and a last line's lone CR is the start of one.
 spec fn only_adds(before: [u8], after: [u8], lines: [Text]) -> Bool {
-  after
-    == before
-      + (if before.ends_with("\n") { "" } else { "\n" })
-      + lines.flat_map(each => each + "\n")
+  ending = first_ending(before)
+  closing = if before.ends_with("\n") { "" } else if before.ends_with("\r") { "\n" } else { ending }
+  after == before + closing + lines.flat_map(each => each + ending)
 }
 
 fn add(contents: Str, lines: [Text]) -> Text {
