@@ -57,6 +57,7 @@ None.
 - `clock EST` and `clock MST` are accepted, as the tz database has them, with no summer time.
 - If several people go too long without sleep, the message is about the first in the file. Of their equally long stretches, it gives the first to start from Monday on.
 - If the file becomes unusable while the program runs, the last good team stays on the screen with a warning. A pipe is only read once, and gets that warning too.
+- If the file stops at a lone CR, `r` adds only an LF to end that line.
 - `r` never adds a line that the file already has, even if another copy of the program has only just added it. If a turn is recorded already, `r` books the call without it, and `u` leaves that turn.
 - If the offer clashes for several people when it's saved, the notice names the first in the file. If several weeks clash, it's about the earliest.
 - The "half written" notice is only given where `r` or `u` would have saved. Any other reason to refuse comes first, so `u` is used up by a half-written file that stops before my lines.

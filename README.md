@@ -140,7 +140,7 @@ Proved, about booking:
 - No offer starts before the present minute. If `]` moves at all, it searches from the end of the offer, and has found another.
 - For a window, `r` only ever asks to save the offer and its repeats, for the selected people. There are as many as the chosen number, exactly a week apart, in a single save.
 - For a suggested call, the first line that `r` asks to save is the offer, for the selected people. That the rest are just `call` lines, so that it's booked only once, is only tested.
-- Only booking and undoing change the file. Booking keeps all that's there, ends the last line if it has no ending, and adds those of its lines that the file lacks.
+- Only booking and undoing change the file. Booking keeps all that's there, ends the last line if it has no ending, and adds those of its lines that the file lacks. Each ending that it adds is LF or CR LF, as the file's first line's is.
 - Neither changes a file that has fewer bytes than the size that the program has noted. That it notes the size at each read and save is only tested, with a writer that pauses at generated bytes.
 - Undoing removes one copy of each line that it's given and keeps every other line, or else changes nothing. That those are the lines that `r` added is only tested.
 

@@ -42,8 +42,14 @@ fn add(contents: Str, lines: [Text]) -> Text {
   claim result.starts_with(contents)
   claim only_adds(contents, result, lines)
 
-  var added = if contents.ends_with("\n") { "" } else { "\n" }
-  for each in lines { added += "{each}\n" }
+  (first_line, rest) = contents.cut('\n')
+  ending = if rest is not none and first_line.ends_with("\r") { "\r\n" } else { "\n" }
+  var added = ""
+  if not contents.ends_with("\n") {
+    added += if contents.ends_with("\r") { "\n" } else { ending }
+  }
+
+  for each in lines { added += "{each}{ending}" }
   contents + added
 }
 

@@ -67,3 +67,14 @@ test "a booking reads back, whatever commas its names have" (
   expect team_file.parse(booked).bookings == [wanted]
   expect remove(booked, [booking_line(wanted)]) == contents
 }
+
+test "new endings are like the first line's, whatever the others are" {
+  (contents, added) = each(
+    ("a\r\nb\n", "c\r\n"),
+    ("a\nb\r\n", "c\n"),
+    ("\r\nb", "\r\nc\r\n"),
+    ("a\r\nb\r", "\nc\r\n"),
+    ("a", "\nc\n"),
+  )
+  expect add(contents, ["c"]) == contents + added
+}

@@ -374,7 +374,9 @@ fn expect_recorded(edit opened: Workspace) -> List<Text> {
   }
 
   expect notice.starts_with("Booked")
-  expect team_text() == "{before.trim_suffix("\n")}\n{lines.join("\n")}\n"
+  ending = if before.cut('\n').0.ends_with("\r") { "\r\n" } else { "\n" }
+  kept = if before.ends_with("\n") { Text(before) } else { before.trim_suffix("\r") + ending }
+  expect team_text() == "{kept}{lines.join(ending)}{ending}"
   lines
 }
 
