@@ -1,7 +1,8 @@
 # Notes
 
 ## Open questions for the owner
-None.
+1. **Should `r` wait for me to read a changed offer?** The ticket only covers a key that comes before the screen has shown the change. So an `r` that comes a moment after it books the new offer, though I can't have read it yet. A longer wait would also refuse somebody who is quick.
+2. **Does the look that gives the "half written" notice count as a read?** It doesn't, so that a second press can't lose the file, and the undo isn't used up. But if my line was really deleted, and a colleague writes the same one before the next read, `u` removes theirs.
 
 ## Rules that must always hold
 1. A shared window lies entirely within every selected person's working hours on their own local date, and never on one of their holidays.
@@ -61,7 +62,7 @@ None.
 - `r` never adds a line that the file already has, even if another copy of the program has only just added it. If a turn is recorded already, `r` books the call without it, and `u` leaves that turn.
 - If the offer clashes for several people when it's saved, the notice names the first in the file. If several weeks clash, it's about the earliest.
 - The "half written" notice is only given where `r` or `u` would have saved. Any other reason to refuse comes first, so `u` is used up by a half-written file that stops before my lines.
-- The look that gives that notice doesn't count as a read, so the key is refused again until the file has grown back or been read. Any other attempt to save is followed by a read, which counts even if the file is unusable.
+- After that notice, the key is refused again until the file has grown back or been read. A read counts even if the file is unusable. A colleague's `u` makes the file shorter too, so it can bring that notice.
 - If a save fails after the file has been replaced, it counts as done, with a warning that a power cut could lose it.
 - `u` only removes lines that this run added, and leaves all that one `r` added if one of those lines has been edited. It knows them by their text, apart from any spaces at either end. Once it has read the file without one, usable or not, it leaves them all for good, even if the line comes back.
 - `r` puts no mark on its lines. So `u` can remove a colleague's identical line, if mine was deleted and theirs written between two of my reads of the file. Those are two seconds apart, unless the program is suspended.

@@ -97,7 +97,7 @@ The *offer* is the suggested call, or else the start of the window, for the chos
 
 `r` only books the offer that you saw, as changed by your own keys, so you can type ahead. If an edit or the clock changed its time, length, people or weeks before the screen had shown that, nothing is booked, and the notice says so.
 
-If the file has fewer bytes than when the program last read or saved it, `r` and `u` don't save, and say "The file may be half written, so nothing was changed. Try again." Nobody can tell half a file from a shortened one, so that has a limit. The file is read every two seconds, and once the shorter one has been read, it counts as any edit does. If its writer is still going then, or has already passed the old size, `r` or `u` loses the rest of what it writes.
+If the file has fewer bytes than when the program last read or saved it, `r` and `u` don't save, and say "The file may be half written, so nothing was changed. Try again." Nobody can tell half a file from a shortened one, so that has a limit. Once the shorter file has been read, it counts as any edit does. It's read every two seconds, and whenever `r` or `u` looks at it and gives another notice. If its writer is still going then, or has already reached the old size, `r` or `u` can lose the rest of what it writes.
 
 For a weekly meeting, press a digit from `2` to `9` first. A window's offer then reads "Press r to book Mon 11 Jan 12:00 UTC, for 1h, weekly 4 times". `r` adds an ordinary `booking` line for each week, earliest first, and one `u` takes them all back, or none if one has been edited. The number stays while you step or change the selection or length, and goes back to 1 once `r` has booked anything. It has no effect on which offer is found, and a suggested call is only ever booked once.
 
@@ -146,7 +146,7 @@ Proved, about booking:
 
 These five answers are proved right for the people, time and length that they're given. Giving them the right ones, and showing or saving the answer, are only tested:
 - The offer is the one that "Booking" describes. It lies within its window or call, and overlaps no selected person's booking.
-- A later week is found just if some minute of one is outside an attendee's working hours. It's the earliest, with the first such person in the file.
+- If any minute of a later week is outside an attendee's working hours, the earliest such week is found, with its first such person in the file. Otherwise none is.
 - A call is taken by just those whom it's hardest on, if it goes outside their hours. It's early or late as their furthest minute from work is.
 - "Agreed call" is the soonest recorded call that's still to come.
 - "Booked" is the earliest unfinished booking of any of the people, and the first in the file on a tie.
@@ -163,6 +163,6 @@ Only tested:
 - That a whole series is saved if every week is free, and otherwise none of it, and that the notice tells of a week outside working hours. Two copies book generated numbers of weeks, judged by the slow model over 70 days, and two press `r` at once.
 - That a save reaches the disk whole, including two copies at once, a full disk and a power cut. Each call to the disk is failed in turn, and the notice has to match the file. An editor's save in the instant before ours would be lost, since editors don't wait their turn.
 - That adding calls after the searched week to a generated file leaves its whole plan as it was.
-- Taking up edits to the file, reading the clock, the screen and the keys. That includes `▓`, "in a call", that `]` moves whenever there's a later offer, `[`, the digits, when the steps and the number of weeks are forgotten, refusing `r` on a short screen, the names beside "Agreed call" and "Last turn", and which of the summary's rows are kept, at every height of screen for eight widths.
+- Taking up edits to the file, reading the clock, the screen and the keys. That includes the labels under a strip, around generated clock changes, `▓`, "in a call", that `]` moves whenever there's a later offer, `[`, the digits, when the steps and the number of weeks are forgotten, refusing `r` on a short screen, the names beside "Agreed call" and "Last turn", and which of the summary's rows are kept, at every height of screen for eight widths.
 
 The search runs when the selection, the length, the step or the file changes, and once a minute, and the screen waits for it. For an hour's call it takes about 0.1 s with 20 people selected, and 1 s with 200. With 200, a one-minute call takes about 3 s and a ten-hour one 5 s. Hundreds of holiday lines make it a few times slower. 200,000 bookings add about 0.3 s to each read of the file, and next to nothing to a search.
