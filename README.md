@@ -38,6 +38,8 @@ To see another day, such as one between two places' clock changes:
 
     tmp/main team.txt --at 2027-03-15T15:30:00Z
 
+`r` really saves under `--at`, so try it on a copy of the file.
+
 | Key | What it does |
 |-|-|
 | ↑ ↓ or k j, Page Up, Page Down | Move between people |
