@@ -697,3 +697,79 @@ test "r ends its lines as the file does, and u puts the file back" with scenario
     expect read_file("team.txt") == whole
   })
 }
+
+test "a length that the keys set lasts until the file's own is changed" with scenarios {
+  scenarios.run(main, autostart: false, () => {
+    program = start_with_trio(example_team)
+    offer = "Press r to book Mon 11 Jan 12:00 UTC, for"
+    press(program, "+", "{offer} 1h 15m\n")
+    write_file("team.txt", "{example_team}# a comment\n")
+    scenarios.wait(3s)
+    expect screen(program).contains("{offer} 1h 15m\n")
+    write_file("team.txt", example_team.replace("60 minutes", "30 minutes"))
+    press(program, "", "{offer} 30m\n")
+  })
+}
+
+test "a notice takes the place of the keys for eight seconds" with scenarios {
+  scenarios.run(main, autostart: false, () => {
+    write_file("team.txt", example_team)
+    program = start_at("2027-01-11T00:00:00Z")
+    program.type_text("u")
+    scenarios.wait(7s)
+    expect screen(program).lines()[23] == "There's nothing to undo."
+    scenarios.wait(2s)
+    expect screen(program).lines()[23].starts_with("↑↓ move")
+  })
+}
+
+test "r does nothing in the help, which Esc closes and q quits from" with scenarios {
+  scenarios.run(main, autostart: false, () => {
+    program = start_with_trio(example_team)
+    press(program, "?r", "Help (Esc closes it)")
+    program.type_text("\x1b")
+    expect becomes_true(5s, () => not screen(program).contains("Help"))
+    expect screen(program).contains("Press r to book Mon 11 Jan 12:00 UTC")
+    program.type_text("?q")
+    expect program.wait_for_exit(1s) == 0 and read_file("team.txt") == example_team
+  })
+}
+
+test "somebody who is renamed, even in case, loses their tick and the cursor" with scenarios {
+  scenarios.run(main, autostart: false, () => {
+    program = start_with_trio(example_team)
+    expect screen(program).contains("›[x] Amara")
+    renamed = example_team.replace("person Amara", "person AMARA")
+    write_file("team.txt", renamed)
+    scenarios.wait(3s)
+    expect ["›[ ] Maya", "[ ] AMARA", "2 selected"].all(text => screen(program).contains(text))
+    press(program, "r", "Press u to undo")
+    expect read_file("team.txt")
+      == "{renamed}booking 2027-01-11 12:00 UTC 60 minutes with João, Oliver\n"
+  })
+}
+
+test "a turn that's booked for Friday is the last one for a call on Monday" with scenarios {
+  scenarios.run(main, autostart: false, () => {
+    write_file("team.txt", example_team)
+    program = start_at("2027-01-11T00:00:00Z")
+    press(program, " jjjj ]]]rr", "as the turn of Priya")
+    expect read_file("team.txt") == example_team + """
+      booking 2027-01-15 04:30 UTC 60 minutes with Maya, Priya
+      call 2027-01-15 04:30 UTC late for Maya
+      booking 2027-01-11 17:00 UTC 60 minutes with Maya, Priya
+      call 2027-01-11 17:00 UTC late for Priya
+
+      """
+  })
+}
+
+test "a holiday at the margin goes to the last person above it" with scenarios {
+  scenarios.run(main, autostart: false, () => {
+    program = start_with_trio(example_team)
+    write_file("team.txt", "{example_team}holiday 2027-01-11\n")
+    press(program, "", "Lachlan      on holiday")
+    expect screen(program).contains("Press r to book Mon 11 Jan 12:00 UTC")
+    expect not screen(program).contains("last good version")
+  })
+}

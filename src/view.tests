@@ -48,6 +48,21 @@ test "the list scrolls with the cursor, which stops at each end" {
   expect has_row(bottom, ["›", "Lachlan"]) and not bottom.contains("Maya")
 }
 
+test "Page Down and Page Up go as far as the list does, and the arrows go by one" {
+  (page_down, page_up, up, down) = ("\x1b[6~", "\x1b[5~", "\x1b[A", "\x1b[B")
+  var state = App(team_file.parse(example_team), clocks.moment_of(utc("2027-01-11 00:00")))
+  for (key, name, visible) in [
+    ("", "Maya", "1-4 of 6"),
+    (page_down, "Lachlan", "3-6 of 6"),
+    (up, "Priya", "3-6 of 6"),
+    (page_up, "Maya", "1-4 of 6"),
+    (down, "João", "1-4 of 6"),
+  ] {
+    shown = render(edit state, key, (80, 14))
+    expect shown.contains("›[ ] {name}") and shown.contains(visible)
+  }
+}
+
 // At this width a cell is half an hour. Oliver wakes at 7, and works from 08:30 to 17:00.
 test "a day slides left past the line" {
   expect has_row(screen("2027-01-06 12:00"), ["Oliver", "·░░░███████│██████████░"])
@@ -439,6 +454,13 @@ test "+ and - change how much time is enough" {
   expect screen("2027-01-06 14:15", "j j -").contains("open now, and closes in 0:45:00")
   expect screen("2027-01-06 14:15", "j j +").contains("Thu 7 Jan 12:00 UTC")
   expect screen("2027-01-06 14:15", "------").contains("selected, for 15m")
+}
+
+test "= is +, and both it and - go to the next quarter hour, up to a day" {
+  (keys, length) = each(("=", "1h"), ("+", "1h"), ("-", "45m"), ("=".repeat(100), "1d"))
+  team = team_file.parse(example_team.replace("60 minutes", "50 minutes"))
+  var state = App(team, clocks.moment_of(utc("2027-01-11 00:00")))
+  expect render(edit state, keys, (80, 24)).contains("0 selected, for {length}  ")
 }
 
 test "? opens the help, which takes the keys until it's closed" {
