@@ -13,8 +13,8 @@ import ./workspace { Workspace }
 
 // The file is only ever changed to book a call or undo that, and only in the way that's proved to
 // keep the rest of it.
-claim never uses files except [files.read, Workspace.change_file]
-claim never uses Workspace.change_file except [Workspace.book_offer, Workspace.undo_call]
+claim never uses files except [files.read, Workspace.save]
+claim never uses Workspace.save except [Workspace.book_offer, Workspace.undo_call]
 
 // Shows who is working, and when a scattered team next shares enough time.
 data Options {

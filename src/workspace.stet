@@ -14,12 +14,25 @@ import ./wording
 // The screen is frozen while this waits for another copy of the program to finish saving.
 const longest_wait = 2s
 
+// The file can't be read, understood or saved.
 pub data Unusable { message: Text }
+
+// The file is fine, but somebody can't be there in one of the weeks.
+data NotFree { message: Text }
 
 // The file has got shorter, so somebody may still be writing it. A save would lose the rest.
 data HalfWritten {}
 
 const half_written = "The file may be half written, so nothing was changed. Try again."
+
+// `r` or `u` left the file as it was, for any of those reasons.
+data NotSaved { notice: Text }
+
+// Who made the difference between a new text and the last one.
+type Author = others | me | both
+
+// A usable text of the file, and the team that it describes.
+data Version { text: Text, team: Team, author: Author }
 
 // The lines that one press of `r` added. Once one of them has been seen to go, a line with the same
 // text is somebody else's.
@@ -86,18 +99,30 @@ fn Workspace.try_reload(edit self) {
 
   contents = decode(@path, bytes)
   if contents != @contents.value {
-    team = parse(@path, contents)
-    @sight.fall_behind(@state)
-    @state.replace_team(team)
-    @contents = Frozen.of(Text(contents))
+    @take_up(Version { text: contents, team: parse(@path, contents), author: :others })
   }
+}
+
+// Shows a new version of the file, whether it has just been read or saved.
+fn Workspace.take_up(edit self, take version: Version) {
+  match version.author {
+    :others => @sight.fall_behind(@state)
+
+    // The user knows what their own key does to the offer, but not along with another change.
+    :me => if @sight.is_behind() { @sight.lose_track() }
+    :both => @sight.lose_track()
+  }
+
+  @last_size = version.text.size
+  @state.replace_team(take version.team)
+  @contents = Frozen.of(take version.text)
 }
 
 // Books the offer in all of its weeks or in none, and writes down who takes it if it's a suggested
 // call. Returns what to tell the user.
 pub fn Workspace.book_offer(edit self) -> Text {
-  claim before Workspace.change_file(_, change, lines, wanted) {
-    change == :add
+  claim before Workspace.save(_, update) {
+    update is :book(wanted, lines)
       and (old self).state.offer() is some(offered)
       and wanted
         == Booking {
@@ -109,16 +134,17 @@ pub fn Workspace.book_offer(edit self) -> Text {
   }
 
   // A window gets a line for each week, and no other. A suggested call is booked once.
-  claim before Workspace.change_file(_, _, lines, wanted) {
-    if (old self).state.plan.call is none {
-      wanted.size == (old self).state.weeks and lines.size == wanted.size
-    } else {
-      wanted.size == 1
-    }
+  claim before Workspace.save(_, update) {
+    update is :book(wanted, lines)
+      and if (old self).state.plan.call is none {
+        wanted.size == (old self).state.weeks and lines.size == wanted.size
+      } else {
+        wanted.size == 1
+      }
   }
 
   // The weeks are saved together, so no failure can leave just some of them.
-  claim Workspace.change_file.calls.size <= 1
+  claim Workspace.save.calls.size <= 1
 
   people = @state.selected()
   if people.size < 2 { return "Select two or more people to book a call." }
@@ -131,16 +157,15 @@ pub fn Workspace.book_offer(edit self) -> Text {
     if not taker.is_recorded(people) { lines.push(call_log.line(taker)) }
   }
 
-  added = @change_file(:add, lines, wanted) catch e {
-    Unusable(reason) = e else return half_written
-    @reload()  // If a colleague has just taken the time, this finds another.
-    return "Couldn't book the call: {reason.message}"
-  }
+  added = @change_file(:book(wanted, lines)) catch e { return e.notice }
 
+  // This goes by the working hours in the file as it was saved, so it comes before the next read.
+  overtime = booking.first_overtime(wanted, @state.team.people)
+  @reload()
   @state.return_to_first_offer()
   @state.weeks = 1
   @recorded.push(Recorded { lines: added.lines })
-  if added.overtime is some(Overtime { week, name }) {
+  if overtime is some(Overtime { week, name }) {
     outside = "Week {week} is the first outside {name}'s hours"
     return "Booked {wanted.size} weeks. {outside}. Press u to undo.{added.warning}"
   }
@@ -153,18 +178,15 @@ pub fn Workspace.book_offer(edit self) -> Text {
 
 // Takes back the last call that this run recorded, and returns what to tell the user.
 pub fn Workspace.undo_call(edit self) -> Text {
-  claim before Workspace.change_file(_, change, lines) {
-    change == :remove and (old @recorded).last() is some(last) and lines == last.lines
+  claim before Workspace.save(_, update) {
+    (old @recorded).last() is some(last) and update == :undo(last.lines)
   }
 
   call = @recorded.last() else return "There's nothing to undo."
   var removed = Saved {}
   if not call.was_edited {
-    removed = @change_file(:remove, call.lines, wanted: []) catch e {
-      Unusable(reason) = e else return half_written
-      @reload()  // The file that it couldn't use may lack a recorded line.
-      return "Couldn't undo: {reason.message}"
-    }
+    removed = @change_file(:undo(call.lines)) catch e { return e.notice }
+    @reload()
   }
 
   _ = @recorded.pop()
@@ -173,6 +195,115 @@ pub fn Workspace.undo_call(edit self) -> Text {
   }
 
   "The call is no longer recorded.{removed.warning}"
+}
+
+// What `r` or `u` asks to have saved. `series` has the booking that the lines make in each week.
+type Update = book(series: List<Booking>, lines: List<Text>) | undo(lines: List<Text>)
+
+fn Update.apply(self, contents: Str) -> Changed {
+  match self {
+    :book(_, lines) => Change.add.apply(contents, lines)
+    :undo(lines) => Change.remove.apply(contents, lines)
+  }
+}
+
+// The lines that were added to the file or removed, and any sentence to add to the notice.
+data Saved { lines: List<Text> = [], warning: Text = "" }
+
+// Saves the update and shows the result, or else fails with what to tell the user.
+fn Workspace.change_file(edit self, update: Update) -> Saved {
+  (draft, warning) = @save(update) catch e {
+    reason = match e {
+      Unusable(problem) => problem.message
+      NotFree(clash) => clash.message
+
+      // This has to skip the reload, which would note the shorter size. A second press would then
+      // save over the file while it's still being written.
+      HalfWritten(_) => fail NotSaved { notice: half_written }
+    }
+
+    // This finds another offer if the time has just been taken, and sees if a line of ours has
+    // gone.
+    @reload()
+    fail NotSaved {
+      notice: match update {
+        :book(_, _) => "Couldn't book the call: {reason}"
+        :undo(_) => "Couldn't undo: {reason}"
+      },
+    }
+  }
+
+  some(Draft { lines, version }) = take draft else return Saved {}
+  @take_up(version)
+  Saved { lines, warning }
+}
+
+// Changes the file as it is now, which others may have edited since it was last read. Returns the
+// draft that was saved, if there was anything to change, and any warning.
+fn Workspace.save(self, update: Update) -> (Draft?, Text) {
+  claim never uses files except [files.read, io.update]
+
+  var draft: Draft? = none
+  io.update(@path, wait: longest_wait, f: found => {
+    // What's saved is what was found, apart from the update's lines.
+    claim if succeeds {
+      found is some(before) and match update {
+        :book(_, lines) => Change.add.keeps_the_rest(before, result, lines)
+        :undo(lines) => Change.remove.keeps_the_rest(before, result, lines)
+      }
+    }
+
+    // That would allow saving it unchanged, but the change is really made.
+    claim if succeeds {
+      found is some(before)
+        and before.utf8() is some(text)
+        and result == match update {
+          :book(_, lines) => Change.add.apply(text, lines).text.bytes
+          :undo(lines) => Change.remove.apply(text, lines).text.bytes
+        }
+    }
+
+    // Bookings are only saved in a file in which all their people are free, in every week.
+    claim if succeeds and update is :book(series, _) {
+      found is some(before)
+        and before.utf8() is some(text)
+        and every added in series { added.suits(parse(@path, text).people) }
+    }
+
+    // A file that has got shorter since it was last read or saved is never changed.
+    claim if succeeds {
+      found is some(before) and (result == before or before.size >= @last_size)
+    }
+
+    bytes = found else fail io.error(@path, :missing)
+    draft = @draft(update, bytes.utf8() else fail io.error(@path, :not_utf8))
+    if draft is some(made) { copy made.version.text.bytes } else { copy bytes }
+  }) catch io.Error(e) {
+    // A save can still fail once the new file has taken the old one's place.
+    if draft is some(made) and read_again(@path) == made.version.text.bytes {
+      return (draft, " A power cut could still lose this: {e.unquoted()}")
+    }
+
+    fail Unusable { message: e.unquoted() }
+  }
+
+  (draft, "")
+}
+
+// A version that's ready to be saved, and the lines that it adds or removes.
+data Draft { lines: List<Text>, version: Version }
+
+// Applies the update to the text that was found, and fails if the result mustn't be saved. Returns
+// none if it changes nothing.
+fn Workspace.draft(self, update: Update, found: Str) -> Draft? {
+  if update is :book(series, _) { check_free(series, parse(@path, found).people) }
+
+  Changed { text, lines } = take update.apply(found)
+  if text == found { return none }
+  team = parse(@path, text)  // A name in a new line may just have been removed.
+  if found.size < @last_size { fail HalfWritten {} }
+  author = if found == @contents.value { Author.me } else { Author.both }
+  Draft { lines, version: Version { text, team, author } }
 }
 
 // Fails at the first week in which somebody can't be there.
@@ -187,82 +318,6 @@ fn check_free(wanted: [Booking], people: [Person]) {
       "in week {nth + 1}, {wording.utc_time(each.slot.start)}"
     }
 
-    fail Unusable { message: "{clash.name} is {clash.obstacle.label} {when}." }
+    fail NotFree { message: "{clash.name} is {clash.obstacle.label} {when}." }
   }
-}
-
-data Saved {
-  // Those that were added to the file or removed.
-  lines: List<Text> = [],
-  // It goes by the working hours in the file as it was saved.
-  overtime: Overtime? = none,
-  // Any sentence to add to the notice.
-  warning: Text = "",
-}
-
-// Changes the file as it is now, which others may have edited since it was last read. `wanted`
-// has the bookings that the lines make, one for each week.
-fn Workspace.change_file(edit self, change: Change, lines: [Text], wanted: [Booking]) -> Saved {
-  claim never uses files except [files.read, io.update]
-
-  var tried = Changed { text: "", lines: [] }, warning = ""
-  var saved_team: Team? = none, has_unread_edits = false
-  io.update(@path, wait: longest_wait, f: found => {
-    // What's saved is what was found, apart from the call's lines.
-    claim if succeeds {
-      found is some(before) and change.keeps_the_rest(before, result, lines)
-    }
-
-    // That would allow saving it unchanged, but the change is really made.
-    claim if succeeds {
-      found is some(before)
-        and before.utf8() is some(text)
-        and result == change.apply(text, lines).text.bytes
-    }
-
-    // Bookings are only saved in a file in which all their people are free, in every week.
-    claim if succeeds and not wanted.is_empty() {
-      found is some(before)
-        and before.utf8() is some(text)
-        and every added in wanted { added.suits(parse(@path, text).people) }
-    }
-
-    // A file that has got shorter since it was last read or saved is never changed.
-    claim if succeeds {
-      found is some(before) and (result == before or before.size >= @last_size)
-    }
-
-    bytes = found else fail io.error(@path, :missing)
-    contents = bytes.utf8() else fail io.error(@path, :not_utf8)
-    if not wanted.is_empty() { check_free(wanted, parse(@path, contents).people) }
-
-    changed = change.apply(contents, lines)
-    (tried, saved_team, has_unread_edits) = (changed, none, contents != @contents.value)
-    if changed.text != contents {
-      saved_team = parse(@path, changed.text)  // A name in a new line may just have been removed.
-      if bytes.size < @last_size { fail HalfWritten {} }
-    }
-
-    changed.text.into_bytes()
-  }) catch io.Error(e) {
-    // A save's last step can fail after the new file has taken the old one's place.
-    if tried.lines.is_empty() or read_again(@path) != tried.text.bytes {
-      fail Unusable { message: e.unquoted() }
-    }
-
-    warning = " A power cut could still lose this: {e.unquoted()}"
-  }
-
-  var saved = Saved { lines: tried.lines, warning }
-  if take saved_team is some(team) {
-    saved.overtime = booking.first_overtime(wanted, team.people)
-
-    // The user knows what their own key does to the offer, but not along with somebody else's edit.
-    if has_unread_edits or @sight.is_behind() { @sight.lose_track() }
-    @state.replace_team(team)
-    (@contents, @last_size) = (Frozen.of(tried.text), tried.text.size)
-  }
-
-  @reload()
-  saved
 }
