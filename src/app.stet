@@ -1,7 +1,7 @@
 // What the user is looking at. This module knows nothing about the screen or the disk.
 import time
 import ./clocks { Minute }
-import ./diary { Slot }
+import ./offer { Offer, Weeks }
 import ./person { Person }
 import ./plan { Length, Plan }
 import ./team_file { Team }
@@ -18,11 +18,6 @@ const latest_step = start_of_year(9998)
 fn start_of_year(year: time.Year) -> Minute {
   time.Date { year, month: 1, day: 1 }.day_number() * clocks.day
 }
-
-// Each number of weeks has a digit's key.
-pub const most_weeks = 9
-
-pub type Weeks = Int where 1 <= it <= most_weeks
 
 pub type App {
   pub readonly team: Frozen<Team>,
@@ -112,29 +107,45 @@ pub fn App.minute(self) -> Minute { clocks.minute_of(@now) }
 
 pub fn App.selected(self) -> List<Person> { selected_people(@team, @is_selected) }
 
-pub fn App.offer(self) -> Slot? {
+pub fn App.offer(self) -> Offer {
   // It never starts before the present minute.
-  claim if result is some(slot) { @minute() <= slot.start }
+  claim if result.slot is some(slot) { @minute() <= slot.start }
+  claim result.names == @selected().map(member => member.name)
 
-  @plan.offer(@steps.last() else @minute(), @length)
-}
+  // This runs for every frame, so it doesn't copy whole people as `selected` does.
+  var names = List<Text>()
+  for index, member in @team.people {
+    invariant names
+      == range_list(0, index)
+        .filter(at => @is_selected[at])
+        .map(at => @team.people[at])
+        .map(each => each.name)
 
-// Awkward calls go by turns, so a suggested call is never repeated.
-pub fn App.weeks_to_book(self) -> Weeks {
-  if @plan.call is none { @weeks } else { 1 }
+    if @is_selected[index] { names.push(member.name) }
+  }
+
+  // Awkward calls go by turns, so a suggested call is never repeated.
+  is_suggested_call = @plan.call is not none
+  weeks = if is_suggested_call { 1 } else { @weeks }
+  Offer {
+    slot: @plan.offer(@steps.last() else @minute(), @length),
+    names,
+    weeks,
+    is_suggested_call,
+  }
 }
 
 // Searches again from the end of the offer. Returns false if that finds nothing.
 pub fn App.step_forward(edit self) -> Bool {
   claim if result {
-    (old self).offer() is some(passed)
+    (old self).offer().slot is some(passed)
       and @steps == old @steps + [passed.end()]
       and @plan.next() is not none
   } else {
     identical(self, old self)
   }
 
-  step = @offer()?.end() else return false
+  step = @offer().slot?.end() else return false
   if step > latest_step { return false }
   later = plan_for(@team, @is_selected, @minute(), step, @length)
   if later.next() is none { return false }

@@ -21,9 +21,9 @@ test "a step lasts until the present reaches it" {
   )
   var state = stepped_twice()
   state.set_time(clocks.moment_of(utc("2027-01-11 {now}")))
-  expect state.offer()?.start == utc("2027-01-{offered}")
+  expect state.offer().slot?.start == utc("2027-01-{offered}")
   state.step_back()
-  expect state.offer()?.start == utc("2027-01-{before}")
+  expect state.offer().slot?.start == utc("2027-01-{before}")
 }
 
 test "the number of weeks outlasts an edit, and the passing of time" {
@@ -31,7 +31,7 @@ test "the number of weeks outlasts an edit, and the passing of time" {
   state.weeks = 4
   state.replace_team(team_file.parse(example_team.replace("60 minutes", "30 minutes")))
   state.set_time(clocks.moment_of(utc("2027-01-12 00:00")))
-  expect state.weeks_to_book() == 4
+  expect state.offer().weeks == 4
 }
 
 test "an edit keeps the steps, unless it changes the search or leaves nothing there" {
@@ -47,5 +47,5 @@ test "an edit keeps the steps, unless it changes the search or leaves nothing th
   )
   var state = stepped_twice()
   state.replace_team(team_file.parse(example_team.replace(from, to)))
-  expect state.offer()?.start == utc("2027-01-11 {offered}")
+  expect state.offer().slot?.start == utc("2027-01-11 {offered}")
 }

@@ -21,18 +21,11 @@ pub type Sight {
 
 pub fn Sight.new() -> Sight { Sight {} }
 
-fn has_same_offer(one: App, other: App) -> Bool {
-  one.offer() == other.offer()
-    and one.selected().map(member => member.name) == other.selected().map(member => member.name)
-    and one.weeks_to_book() == other.weeks_to_book()
-    and (one.plan.call is none) == (other.plan.call is none)
-}
-
 // Whether this state's offer is sure to be the one that they saw, as changed by their own keys.
 pub fn Sight.has_seen(self, state: App) -> Bool {
   match @seen {
     :present => true
-    :earlier(before) => has_same_offer(before, state)
+    :earlier(before) => before.offer() == state.offer()
     :unknown => false
   }
 }

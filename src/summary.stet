@@ -98,9 +98,10 @@ fn window_lines(state: App, people: [Person], found: Window) -> List<Line> {
     Line { topic: :detail, text: people.map(member => local_hours(member, found)).join(", ") },
   ]
 
-  if people.size >= 2 and state.offer() is some(slot) {
-    offer = when(slot.start, slot.length) + wording.repeats(state.weeks_to_book())
-    lines.push(Line { topic: :offer, text: "Press r to book {offer}" })
+  offer = state.offer()
+  if offer.has_enough_people() and offer.slot is some(slot) {
+    text = "Press r to book {when(slot.start, slot.length)}{wording.repeats(offer.weeks)}"
+    lines.push(Line { topic: :offer, text })
   }
 
   lines

@@ -6,6 +6,7 @@ import ./app { App, Choice }
 import ./board
 import ./clocks { hour }
 import ./help
+import ./offer
 import ./sight { Sight }
 import ./summary
 import ./wording
@@ -105,7 +106,7 @@ fn pressed_choice() -> Choice? {
   if ui.is_pressed(:char('-')) { choice = :shorten }
   if ui.is_pressed(:char(']')) { choice = :step_forward }
   if ui.is_pressed(:char('[')) { choice = :step_back }
-  for weeks in 1..=app.most_weeks {
+  for weeks in 1..=offer.most_weeks {
     if ui.is_pressed(:char(Char(u8('0' + weeks)))) { choice = :weeks(weeks) }
   }
 

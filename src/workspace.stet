@@ -8,7 +8,6 @@ import ./clocks
 import ./person { Person }
 import ./sight { Sight }
 import ./team_file { Team }
-import ./turns
 import ./wording
 
 // The screen is frozen while this waits for another copy of the program to finish saving.
@@ -123,7 +122,7 @@ fn Workspace.take_up(edit self, take version: Version) {
 pub fn Workspace.book_offer(edit self) -> Text {
   claim before Workspace.save(_, update) {
     update is :book(wanted, lines)
-      and (old self).state.offer() is some(offered)
+      and (old self).state.offer().slot is some(offered)
       and wanted
         == Booking {
           slot: offered,
@@ -146,11 +145,10 @@ pub fn Workspace.book_offer(edit self) -> Text {
   // The weeks are saved together, so no failure can leave just some of them.
   claim Workspace.save.calls.size <= 1
 
-  people = @state.selected()
-  if people.size < 2 { return "Select two or more people to book a call." }
-  slot = @state.offer() else return "There's no offer to book."
-  wanted = Booking { slot, names: people.map(member => member.name) }.weekly(@state.weeks_to_book())
-  takers = if @state.plan.call is none { [] } else { turns.takers(people, slot.start, slot.length) }
+  (offer, people) = (@state.offer(), @state.selected())
+  if not offer.has_enough_people() { return "Select two or more people to book a call." }
+  slot = offer.slot else return "There's no offer to book."
+  (wanted, takers) = (offer.series(), offer.takers(people))
 
   var lines = wanted.map(each => call_log.booking_line(each))
   for taker in takers {

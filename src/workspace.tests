@@ -5,6 +5,8 @@ import ./clocks
 import ./drawn_places { day_of, draw_period }
 import ./drawn_teams { draw_team }
 import ./helpers { example_team, utc }
+import ./offer { Weeks }
+import ./turns
 
 with Fs, Disk, FileInfo, FileControl = FakeDisk.new()
 
@@ -60,7 +62,7 @@ test "an offer isn't booked over what a colleague has only just added" {
   theirs = example_team.replace(from, to)
   io.save("team.txt", theirs)
   expect opened.book_offer() == "Couldn't book the call: {obstacle} then."
-  expect team_text() == theirs and opened.state.offer()?.start == utc("2027-01-{next}")
+  expect team_text() == theirs and opened.state.offer().slot?.start == utc("2027-01-{next}")
   expect opened.undo_call() == "There's nothing to undo."
 }
 
@@ -82,7 +84,7 @@ fn noon_bookings(days: [Str]) -> Text {
   days.map(day => noon_booking.replace("01-11", day)).join("")
 }
 
-fn open_weekly(at: Str, weeks: app.Weeks) -> Workspace {
+fn open_weekly(at: Str, weeks: Weeks) -> Workspace {
   io.save("team.txt", example_team)
   var opened = open_at(at, trio)
   opened.state.weeks = weeks
@@ -519,7 +521,7 @@ fn expect_all_weeks_or_none(seed: Int) -> (Int, Int, Int) {
     edit opened = copies[rng.below(2)]
     if rng.below(3) == 0 { _ = opened.state.step_forward() }
     opened.state.weeks = rng.between(2, 9)
-    first = opened.state.offer()?.start else continue
+    first = opened.state.offer().slot?.start else continue
     times = if opened.state.plan.call is none { opened.state.weeks } else { 1 }
     starts = List.filled_by(times, nth => first + nth * 7 * 1440)
     minutes = starts.flat_map(start => List.filled_by(60, nth => start + nth - period.start))
