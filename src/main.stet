@@ -42,7 +42,7 @@ fn run_on_screen(edit current: Workspace, clock_shift: Duration) -> ui.Ending {
       if ui.every("tick", tick) { draft.set_time(Clock.now() + clock_shift) }
       if ui.every("reload", reload_interval) { draft.reload() }
       match view.show(edit draft.state, edit draft.sight, draft.problem) {
-        some(:book_offer) => draft.state.notice = draft.book_offer()
+        some(:book_offer(is_cut)) => draft.state.notice = draft.book_offer(is_cut)
         some(:undo_call) => draft.state.notice = draft.undo_call()
         none => {}
       }

@@ -619,6 +619,16 @@ test "an offer that changed while it was hidden isn't booked as it comes into vi
   })
 }
 
+test "r is refused on a screen that's too short for the offer" with scenarios {
+  scenarios.run(main, autostart: false, () => {
+    program = start_with_trio(example_team)
+    program.resize(80, 4)
+    scenarios.wait(1s)
+    press(program, "r", "Not booked: the screen is too short to show the offer.")
+    expect read_file("team.txt") == example_team
+  })
+}
+
 test "r is refused behind any number of keys that waited with it" with scenarios {
   scenarios.run(main, autostart: false, () => {
     program = start_with_trio(example_team)

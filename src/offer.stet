@@ -21,6 +21,22 @@ pub data Offer {
 
 pub fn Offer.has_enough_people(self) -> Bool { @names.size >= 2 }
 
+// Why `r` books nothing, without even looking at the file.
+pub table Refusal | notice: Str {
+  cut             | "Not booked: the screen is too short to show the offer."
+  unseen          | "Not booked: the offer has just changed. Check it, and press r again."
+  too_few         | "Select two or more people to book a call."
+  no_slot         | "There's no offer to book."
+}
+
+// `is_cut` says that some of its line is off the screen.
+pub fn Offer.refusal(self, is_cut: Bool, is_seen: Bool) -> Refusal? {
+  if is_cut { return :cut }
+  if not is_seen { return :unseen }
+  if not @has_enough_people() { return :too_few }
+  if @slot is none { :no_slot } else { none }
+}
+
 // Its booking in each week.
 pub fn Offer.series(self) -> List<Booking> {
   slot = @slot else return []

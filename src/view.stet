@@ -18,7 +18,7 @@ const most_message_rows = 4
 const beat_time = 5ms
 
 // What a key asks to have done to the file.
-pub type Request = book_offer | undo_call
+pub type Request = book_offer(is_cut: Bool) | undo_call
 
 // This runs again after every key or timer, so change the state only inside a handler.
 pub fn show(edit state: App, edit sight: Sight, problem: Text?) -> Request? {
@@ -41,16 +41,7 @@ pub fn show(edit state: App, edit sight: Sight, problem: Text?) -> Request? {
   if state.shows_help { state.shows_help = help.show() }
   if not is_offer_cut and not state.shows_help { catch_up(edit sight) }
   handle_keys(edit state, edit sight)
-  if ui.is_pressed(:char('r')) {
-    if is_offer_cut {
-      state.notice = "Not booked: the screen is too short to show the offer."
-    } else if not sight.has_seen(state) {
-      state.notice = "Not booked: the offer has just changed. Check it, and press r again."
-    } else {
-      return :book_offer
-    }
-  }
-
+  if ui.is_pressed(:char('r')) { return :book_offer(is_offer_cut) }
   if ui.is_pressed(:char('u')) { return :undo_call }
   none
 }

@@ -2,6 +2,7 @@ import ./helpers { example_team, utc }
 import ./team_file
 import ./clocks
 import ./call_log
+import ./offer { Refusal }
 import ./person { Side, Turn }
 import ./turns { Taker }
 
@@ -573,7 +574,7 @@ test "beside a window, the booking gives way first, and the offer last" {
   for index, digit in kept.bytes { expect shown[index].starts_with(starts[digit - '0']) }
 }
 
-test "r asks to book just when the whole of the offer is on the screen" {
+test "r can book just when the whole of the offer is on the screen" {
   set_time_limit(120s)
   (keys, offer) = each(
     ("j j j ", "Press r to book Mon 11 Jan 13:00 UTC, for 1h"),
@@ -586,7 +587,6 @@ test "r asks to book just when the whole of the offer is on the screen" {
   _ = render(edit state, keys, (80, 24))
   for columns in [30, 44, 62, 80] {
     for rows in 0..=16 {
-      state.notice = none
       var session = ui.Session.new((columns, rows)), request: Request? = none
       shown = session.render((edit provider) => with ui.View = edit provider {
         _ = show_seen(edit state, warning)
@@ -598,8 +598,9 @@ test "r asks to book just when the whole of the offer is on the screen" {
       })
 
       is_whole = shown.text().words().list().join(" ").contains(offer)
-      expect (request == :book_offer) == is_whole
-      expect (state.notice is some(text) and text.contains("too short")) == not is_whole
+      some(:book_offer(is_cut)) = request else panic("r wasn't passed on")
+      expect state.offer().refusal(is_cut, is_seen: true)
+        == if is_whole { none } else { some(Refusal.cut) }
     }
   }
 }

@@ -118,8 +118,8 @@ fn Workspace.take_up(edit self, take version: Version) {
 }
 
 // Books the offer in all of its weeks or in none, and writes down who takes it if it's a suggested
-// call. Returns what to tell the user.
-pub fn Workspace.book_offer(edit self) -> Text {
+// call. `is_cut` says that some of its line is off the screen. Returns what to tell the user.
+pub fn Workspace.book_offer(edit self, is_cut: Bool) -> Text {
   claim before Workspace.save(_, update) {
     update is :book(wanted, lines)
       and (old self).state.offer().slot is some(offered)
@@ -145,11 +145,11 @@ pub fn Workspace.book_offer(edit self) -> Text {
   // The weeks are saved together, so no failure can leave just some of them.
   claim Workspace.save.calls.size <= 1
 
-  (offer, people) = (@state.offer(), @state.selected())
-  if not offer.has_enough_people() { return "Select two or more people to book a call." }
-  slot = offer.slot else return "There's no offer to book."
-  (wanted, takers) = (offer.series(), offer.takers(people))
+  offer = @state.offer()
+  if offer.refusal(is_cut, is_seen: @sight.has_seen(@state)) is some(why) { return why.notice }
 
+  people = @state.selected()
+  (wanted, takers) = (offer.series(), offer.takers(people))
   var lines = wanted.map(each => call_log.booking_line(each))
   for taker in takers {
     if not taker.is_recorded(people) { lines.push(call_log.line(taker)) }
@@ -170,7 +170,7 @@ pub fn Workspace.book_offer(edit self) -> Text {
 
   names = wording.names(takers.map(taker => taker.name))
   turn = if takers.is_empty() { "" } else { " as the turn of {names}" }
-  when = wording.utc_time(slot.start) + wording.repeats(wanted.size)
+  when = wording.utc_time(wanted[0].slot.start) + wording.repeats(wanted.size)
   "Booked {when}{turn}. Press u to undo.{added.warning}"
 }
 

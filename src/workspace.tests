@@ -23,6 +23,12 @@ fn open_at(at: Str, positions: [Int]) -> Workspace {
   opened
 }
 
+// Books as a user does who has had time to see the whole offer.
+fn Workspace.press_r(edit self) -> Text {
+  @sight = Sight()
+  @book_offer(is_cut: false)
+}
+
 const maya_and_priya = [0, 4]
 
 const trio = [1, 2, 3]
@@ -31,7 +37,7 @@ const noon_booking = "booking 2027-01-11 12:00 UTC 60 minutes with João, Oliver
 test "a window's offer is booked in the file's order, with no turn, and undone" {
   io.save("team.txt", example_team)
   var opened = open_at("2027-01-11 00:00", [3, 1, 2])
-  expect opened.book_offer() == "Booked Mon 11 Jan 12:00 UTC. Press u to undo."
+  expect opened.press_r() == "Booked Mon 11 Jan 12:00 UTC. Press u to undo."
   expect team_text() == example_team + noon_booking
   expect opened.state.plan.window?.start == utc("2027-01-11 13:00")
   _ = opened.undo_call()
@@ -42,7 +48,7 @@ test "nothing is booked for fewer than two, or without an offer" {
   io.save("team.txt", example_team)
   (count, notice) = each((0, "Select two"), (1, "Select two"), (6, "There's no offer"))
   var opened = open_at("2027-01-11 00:00", List.filled_by(count, position => position))
-  expect opened.book_offer().starts_with(notice) and team_text() == example_team
+  expect opened.press_r().starts_with(notice) and team_text() == example_team
 }
 
 test "an offer isn't booked over what a colleague has only just added" {
@@ -61,7 +67,7 @@ test "an offer isn't booked over what a colleague has only just added" {
   var opened = open_at("2027-01-11 00:00", trio)
   theirs = example_team.replace(from, to)
   io.save("team.txt", theirs)
-  expect opened.book_offer() == "Couldn't book the call: {obstacle} then."
+  expect opened.press_r() == "Couldn't book the call: {obstacle} then."
   expect team_text() == theirs and opened.state.offer().slot?.start == utc("2027-01-{next}")
   expect opened.undo_call() == "There's nothing to undo."
 }
@@ -76,7 +82,7 @@ test "a colleague's booking that's back to back, or with others, doesn't stop mi
   )
   theirs = "{example_team}booking 2027-01-11 {added}\n"
   io.save("team.txt", theirs)
-  expect opened.book_offer().starts_with("Booked") and team_text() == theirs + noon_booking
+  expect opened.press_r().starts_with("Booked") and team_text() == theirs + noon_booking
 }
 
 // The trio's bookings at noon on these days of 2027.
@@ -93,7 +99,7 @@ fn open_weekly(at: Str, weeks: Weeks) -> Workspace {
 
 test "a window is booked for several weeks, which are undone together" {
   var opened = open_weekly("2027-01-11 00:00", 4)
-  expect opened.book_offer() == "Booked Mon 11 Jan 12:00 UTC, weekly 4 times. Press u to undo."
+  expect opened.press_r() == "Booked Mon 11 Jan 12:00 UTC, weekly 4 times. Press u to undo."
   expect team_text() == example_team + noon_bookings(["01-11", "01-18", "01-25", "02-01"])
   expect opened.state.weeks == 1
   expect opened.undo_call() == "The call is no longer recorded." and team_text() == example_team
@@ -102,13 +108,13 @@ test "a window is booked for several weeks, which are undone together" {
 test "no week is booked if one runs into a holiday, and fewer can then be" {
   var opened = open_weekly("2027-01-11 00:00", each(6, 9))
   weeks = opened.state.weeks
-  expect opened.book_offer()
+  expect opened.press_r()
     == "Couldn't book the call: Oliver is on holiday in week 6, Mon 15 Feb 12:00 UTC."
   expect team_text() == example_team and opened.state.weeks == weeks
   expect opened.undo_call() == "There's nothing to undo."
 
   opened.state.weeks = 5
-  expect opened.book_offer().starts_with("Booked") and team_text().count("\nbooking") == 5
+  expect opened.press_r().starts_with("Booked") and team_text().count("\nbooking") == 5
 }
 
 test "no week is booked if a colleague has only just taken a minute of any of them" {
@@ -116,7 +122,7 @@ test "no week is booked if a colleague has only just taken a minute of any of th
   var opened = open_weekly("2027-01-11 00:00", 3)
   theirs = "{example_team}booking 2027-{day} 12:59 UTC 30 minutes with Priya, Amara\n"
   io.save("team.txt", theirs)
-  expect opened.book_offer()
+  expect opened.press_r()
     == "Couldn't book the call: Amara is already booked in week {number}, Mon {when} 12:00 UTC."
   expect team_text() == theirs
 }
@@ -129,7 +135,7 @@ test "a week keeps its time in UTC across a clock change, unless somebody is the
   io.save("team.txt", contents)
   var opened = open_at("2027-10-25 00:00", [0, 1])
   opened.state.weeks = 2
-  notice = opened.book_offer()
+  notice = opened.press_r()
   if waking == "8" {
     rest = "08:00 UTC 60 minutes with Ann, Bo\n"
     expect team_text() == "{contents}booking 2027-10-25 {rest}booking 2027-11-01 {rest}"
@@ -154,12 +160,12 @@ test "the hours that a series leaves are those in the file as it's saved" {
   )
   var opened = open_weekly("2027-01-11 00:00", 3)
   for (from, to) in edits { io.save("team.txt", team_text().replace(from, to)) }
-  expect opened.book_offer() == "Booked 3 weeks. Week {sentence}'s hours. Press u to undo."
+  expect opened.press_r() == "Booked 3 weeks. Week {sentence}'s hours. Press u to undo."
 }
 
 test "undo leaves every week if any one of them has been edited or deleted" {
   var opened = open_weekly("2027-01-11 00:00", 3)
-  _ = opened.book_offer()
+  _ = opened.press_r()
   line = noon_bookings([each("01-11", "01-18", "01-25")])
   by_hand = team_text().replace(line, each("", line.replace("60", "45")))
   io.save("team.txt", by_hand)
@@ -174,14 +180,14 @@ test "a suggested call is booked once, even if a window follows it" {
   var opened = open_at("2027-01-11 00:00", [0, 1])
   opened.state.weeks = 3
   expect opened.state.plan.window is not none
-  expect opened.book_offer().contains(" UTC as the turn of")
+  expect opened.press_r().contains(" UTC as the turn of")
   expect team_text().count("\nbooking") == 1 and opened.state.weeks == 1
 }
 
 test "somebody whose name has a comma can be booked" {
   io.save("team.txt", example_team.replace("Maya", "Maya, Jr"))
   var opened = open_at("2027-01-11 00:00", maya_and_priya)
-  _ = opened.book_offer()
+  _ = opened.press_r()
   expect team_text().contains("\nbooking 2027-01-12 04:30 UTC 60 minutes with Maya,, Jr, Priya\n")
   expect open_at("2027-01-11 00:00", []).state.team.bookings.map(each => each.names)
     == [["Maya, Jr", "Priya"]]
@@ -191,8 +197,8 @@ test "undo leaves the same call that another copy recorded first" {
   io.save("team.txt", example_team)
   var first = open_at("2027-01-06 08:00", maya_and_priya)
   var second = open_at("2027-01-06 08:00", maya_and_priya)
-  _ = first.book_offer()
-  _ = second.book_offer()
+  _ = first.press_r()
+  _ = second.press_r()
   _ = second.undo_call()
   expect team_text()
     == example_team
@@ -203,12 +209,12 @@ test "undo leaves the same call that another copy recorded first" {
 test "undo leaves a call that was deleted, and then recorded by somebody else" {
   io.save("team.txt", example_team)
   var mine = open_at("2027-01-06 08:00", maya_and_priya)
-  _ = mine.book_offer()
+  _ = mine.press_r()
   io.save("team.txt", example_team)
   mine.reload()
 
   var theirs = open_at("2027-01-06 08:00", maya_and_priya)
-  _ = theirs.book_offer()
+  _ = theirs.press_r()
   recorded = team_text()
   mine.reload()
   expect mine.undo_call().contains("has been edited") and team_text() == recorded
@@ -218,13 +224,13 @@ test "a call isn't recorded twice if its taker has a later one" {
   later = "call 2027-01-17 04:30 UTC late for Maya\ncall 2027-01-17 04:30 UTC late for Priya\n"
   io.save("team.txt", example_team + later)
   var opened = open_at("2027-01-11 00:00", maya_and_priya)
-  expect opened.book_offer().starts_with("Booked")
+  expect opened.press_r().starts_with("Booked")
   once = team_text()
 
   // Without its booking, the same call is offered again.
   io.save("team.txt", edited(once, :delete_last(:booking)))
   opened.reload()
-  expect opened.book_offer().starts_with("Booked")
+  expect opened.press_r().starts_with("Booked")
   expect team_text().lines().sorted() == once.lines().sorted()
 }
 
@@ -233,7 +239,7 @@ test "a call with a comment isn't recorded again, though its taker has one in Ma
   contents = "{example_team}{calls}call 2027-03-02 04:30 UTC late for Maya\n"
   io.save("team.txt", contents)
   var opened = open_at("2027-01-04 00:00", [0, 2])
-  _ = opened.book_offer()
+  _ = opened.press_r()
   expect team_text() == "{contents}booking 2027-01-04 16:30 UTC 60 minutes with Maya, Oliver\n"
 }
 
@@ -245,7 +251,7 @@ test "undo leaves the half of a shared turn that was there already" {
   var opened = open_at("2027-01-04 00:00", [0, 2, 4])
   by_hand = "{example_team}{shared_turn.lines()[0]}\n"
   io.save("team.txt", by_hand)
-  _ = opened.book_offer()
+  _ = opened.press_r()
   booked = "booking 2027-01-04 14:30 UTC 60 minutes with Maya, Oliver, Priya"
   expect team_text() == "{by_hand}{booked}\n{shared_turn.lines()[1]}\n"
   _ = opened.undo_call()
@@ -259,13 +265,13 @@ test "who takes a call depends on how long it is" {
   (minutes, takers) = each((15, "Bo"), (30, "Ann, Bo"))
   io.save("team.txt", "meeting {minutes} minutes\nplace P\nclock UTC\n{people}")
   var opened = open_at("2027-01-04 00:00", [0, 1])
-  expect opened.book_offer().contains("12:00 UTC as the turn of {takers}.")
+  expect opened.press_r().contains("12:00 UTC as the turn of {takers}.")
 }
 
 test "a file that's gone or isn't text is left alone, and undo works once it's back" {
   io.save("team.txt", example_team)
   var opened = open_at("2027-01-06 08:00", maya_and_priya)
-  _ = opened.book_offer()
+  _ = opened.press_r()
   recorded = team_text()
   if each(true, false) {
     io.remove("team.txt")
@@ -274,7 +280,7 @@ test "a file that's gone or isn't text is left alone, and undo works once it's b
   }
 
   spoiled = copy Fs.files.get("team.txt")
-  expect opened.book_offer().starts_with("Couldn't book the call")
+  expect opened.press_r().starts_with("Couldn't book the call")
   expect opened.undo_call().starts_with("Couldn't undo")
   expect Fs.files.get("team.txt") == spoiled
 
@@ -364,7 +370,7 @@ fn expect_recorded(edit opened: Workspace) -> List<Text> {
     .any(row => { (utc(row[8..24]) - call.start).abs() < 60 })
 
   is_shorter = before.size < opened.contents.size
-  notice = opened.book_offer()
+  notice = opened.press_r()
   if is_taken {
     expect notice.ends_with("Maya is already booked then.") and team_text() == before
     return []
@@ -469,7 +475,7 @@ fn expect_nobody_is_overbooked(seed: Int) -> (Int, Int) {
   for _ in 0..5 {
     edit opened = copies[rng.below(2)]
     if rng.below(3) == 0 { _ = opened.state.step_forward() }
-    (before, notice) = (team_text(), opened.book_offer())
+    (before, notice) = (team_text(), opened.press_r())
     if notice.contains("already booked") { clashed += 1 }
     row = (team_text().strip_prefix(before) else panic("the file was changed")).lines().first()
       else continue
@@ -530,7 +536,7 @@ fn expect_all_weeks_or_none(seed: Int) -> (Int, Int, Int) {
       member.doing[at] is :asleep | :on_holiday or member.is_booked[at]
     }))
 
-    (before, notice) = (team_text(), opened.book_offer())
+    (before, notice) = (team_text(), opened.press_r())
     if blocked is some(position) {
       expect notice.starts_with("Couldn't book") and team_text() == before
       expect times == 1 or notice.contains(" in week {position / 60 + 1}, ")
@@ -627,7 +633,7 @@ test "undo only ever removes rows that the same copy wrote" {
     var author: Colleague? = none
     match move {
       :record(who) => {
-        _ = copies[Int(who)].book_offer()
+        _ = copies[Int(who)].press_r()
         author = who
       }
       :undo(who) => {
@@ -650,7 +656,7 @@ test "a call that's in the file isn't said to have failed, and can be undone" {
   io.save("team.txt", example_team)
   var opened = open_at("2027-01-06 08:00", maya_and_priya)
   Fs.syncs_before_failure = 1  // The folder's sync comes second, after the file is replaced.
-  notice = opened.book_offer()
+  notice = opened.press_r()
   Fs.syncs_before_failure = none
   expect team_text() != example_team
   expect notice.starts_with("Booked") and notice.contains("A power cut could still lose this")
@@ -664,12 +670,12 @@ test "whichever call to the disk fails, the notice says what became of the file"
   set_time_limit(120s)
   var opened = open_pair()
   (before, is_undo) = (team_text(), each(false, true))
-  if is_undo { _ = opened.book_offer() }
+  if is_undo { _ = opened.press_r() }
   start = team_text()
 
   failing = each(0..=disk_calls)
   Fs.failing_calls = [failing]
-  notice = if is_undo { opened.undo_call() } else { opened.book_offer() }
+  notice = if is_undo { opened.undo_call() } else { opened.press_r() }
   if failing == disk_calls { expect not Fs.failing_calls.is_empty() }  // So none was left out.
   Fs.failing_calls = []
   expect notice.starts_with("Couldn't") == (team_text() == start)
@@ -683,14 +689,14 @@ test "wherever the power is cut, the file is whole, and a save that was promised
   set_time_limit(120s)
   var opened = open_pair()
   (before, is_undo) = (team_text(), each(false, true))
-  _ = opened.book_offer()
+  _ = opened.press_r()
   recorded = team_text()
   if not is_undo { _ = opened.undo_call() }
   (start, wanted) = if is_undo { (recorded, before) } else { (before, recorded) }
 
   changes = each(0..=10)
   Disk.power_loss_after = changes
-  notice = if is_undo { opened.undo_call() } else { opened.book_offer() }
+  notice = if is_undo { opened.undo_call() } else { opened.press_r() }
   Disk.restart(each(0..4))
   is_promised = not notice.starts_with("Couldn't") and not notice.contains("power cut")
   if changes == 10 { expect is_promised }  // So no change was left out.
@@ -716,7 +722,7 @@ test "wherever a slow writer has paused, r and u lose nothing that it's writing"
 ) {
   set_time_limit(120s)
   var opened = open_pair()
-  _ = opened.book_offer()
+  _ = opened.press_r()
 
   // The file is as the program last saved it, or as it last read it, usable or not.
   if addition is some(added) {
@@ -729,7 +735,7 @@ test "wherever a slow writer has paused, r and u lose nothing that it's writing"
   writer = io.open_to_write("team.txt")
   writer.resize(0)
   writer.add(whole[..pause])
-  _ = if is_undo { opened.undo_call() } else { opened.book_offer() }
+  _ = if is_undo { opened.undo_call() } else { opened.press_r() }
   writer.add(whole[pause..])
   expect io.read("team.txt") == whole
 }
@@ -738,17 +744,17 @@ test "a shorter file is refused until it has been read, and then counts as any e
   var opened = open_pair()
   (start, is_undo) = (team_text(), each(false, true))
   io.save("team.txt", "\n{start}")
-  _ = opened.book_offer()
+  _ = opened.press_r()
   shorter = team_text().trim_prefix("\n")
   io.save("team.txt", shorter)
   for _ in 0..2 {
-    notice = if is_undo { opened.undo_call() } else { opened.book_offer() }
+    notice = if is_undo { opened.undo_call() } else { opened.press_r() }
     expect notice == half_written and team_text() == shorter
   }
 
   opened.reload()
   if not is_undo {
-    expect opened.book_offer().starts_with("Booked")
+    expect opened.press_r().starts_with("Booked")
     _ = opened.undo_call()
   }
 
@@ -763,14 +769,14 @@ test "u leaves a call for good once the file has been read without a line of it"
   run_as_written()  // Shorter tests run the same code on damaged files.
   set_time_limit(120s)
   var opened = open_pair()
-  for _ in 0..2 { _ = opened.book_offer() }
+  for _ in 0..2 { _ = opened.press_r() }
   (whole, rows) = (team_text(), call_rows())
   gone = each(0..rows.size)
   without = whole.replace(rows[gone], "# {rows[gone]}")
   io.save("team.txt", concat([without, each(Addition.all).bytes()]))
   match each(Reading.all) {
     :reload => opened.reload()
-    :book => _ = opened.book_offer()
+    :book => _ = opened.press_r()
     :undo => _ = opened.undo_call()
   }
 
@@ -785,7 +791,7 @@ test "u leaves a call for good once the file has been read without a line of it"
 test "a call can still be undone after an unusable file that had all of its lines" {
   var opened = open_pair()
   start = team_text()
-  _ = opened.book_offer()
+  _ = opened.press_r()
   whole = team_text()
   io.save("team.txt", concat([whole, each(Addition.typo, Addition.not_text).bytes()]))
   opened.reload()
