@@ -1,5 +1,6 @@
 // Keeps track of which offer the user can have seen. A key may have waited since before an edit or
 // a new minute, and was then meant for the screen as it was.
+import extra/term_ui as ui
 import ./app { App, Choice }
 
 type Seen =
@@ -8,15 +9,19 @@ type Seen =
   | earlier(App)
   | unknown
 
-// Between one beat and the next, the screen is drawn and any keys that are waiting are handled.
-const beats_to_catch_up = 2
+// It's long enough to read a key that's waiting, and too short for anyone to read the screen.
+const pause = 5ms
+
+// A timer that's due runs before the keys that are waiting, so one pause doesn't show that there
+// are none. Between two, the screen is drawn and any such keys are handled.
+const pauses_to_catch_up = 2
 
 pub type Sight {
   seen: Seen = :present,
-  // How many beats there have been since the last change or key.
-  quiet_beats: Int = 0,
-  // It's new for each beat that's waited for, so that it can name a timer.
-  pub readonly wait: Int = 0,
+  // How many pauses have ended since the last change or input.
+  quiet_pauses: Int = 0,
+  // It's part of the name of the pause's timer, so a new number starts a new pause.
+  timer_number: Int = 0,
 }
 
 pub fn Sight.new() -> Sight { Sight {} }
@@ -49,13 +54,24 @@ pub fn Sight.follow(edit self, choice: Choice) {
   if edit @seen is :earlier(before) { before.choose(choice) }
 }
 
-pub fn Sight.start_waiting(edit self) {
-  @quiet_beats = 0
-  @wait += 1
+// Call this from the view whenever it shows the whole offer. That counts as seen once there has
+// been no change or input for a moment.
+pub fn Sight.catch_up(edit self) {
+  if not @is_behind() { return }
+  if ui.after("pause {@timer_number}", pause) { @end_pause() }
+  ui.on_event(_ => {
+    @start_waiting()
+    false
+  })
 }
 
-pub fn Sight.beat(edit self) {
-  @quiet_beats += 1
-  @wait += 1
-  if @quiet_beats == beats_to_catch_up { @seen = :present }
+fn Sight.start_waiting(edit self) {
+  @quiet_pauses = 0
+  @timer_number += 1
+}
+
+fn Sight.end_pause(edit self) {
+  @quiet_pauses += 1
+  @timer_number += 1
+  if @quiet_pauses == pauses_to_catch_up { @seen = :present }
 }

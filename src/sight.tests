@@ -9,10 +9,10 @@ test "an offer that went and came back isn't trusted, since the other may have b
   for contents in [example_team.replace("60 minutes", "30 minutes"), Text(example_team)] {
     sight.fall_behind(state)
     state.replace_team(team_file.parse(contents))
-    sight.beat()
+    sight.end_pause()
     expect not sight.has_seen(state)
   }
 
-  sight.beat()
+  sight.end_pause()
   expect sight.has_seen(state)
 }

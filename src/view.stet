@@ -14,9 +14,6 @@ import ./wording
 const notice_time = 8s
 const most_message_rows = 4
 
-// It's long enough to read a key that's waiting, and too short for anyone to read the screen.
-const beat_time = 5ms
-
 // What a key asks to have done to the file.
 pub type Request = book_offer(is_cut: Bool) | undo_call
 
@@ -39,7 +36,7 @@ pub fn show(edit state: App, edit sight: Sight, problem: Text?) -> Request? {
 
   footer(edit state)
   if state.shows_help { state.shows_help = help.show() }
-  if not is_offer_cut and not state.shows_help { catch_up(edit sight) }
+  if not is_offer_cut and not state.shows_help { sight.catch_up() }
   handle_keys(edit state, edit sight)
   if ui.is_pressed(:char('r')) { return :book_offer(is_offer_cut) }
   if ui.is_pressed(:char('u')) { return :undo_call }
@@ -71,17 +68,6 @@ fn heading(state: App) {
     ui.label("Team World Clock", style: Style { bold: true })
     ui.label("{working} of {statuses.size} working, {leaving} leaving soon", width: :fill)
     ui.label(zone.format("%a %-d %b %H:%M:%S UTC", state.now))
-  })
-}
-
-// A timer that's due runs before the keys that are waiting, so one beat doesn't show that there are
-// none. Two with no input between them do.
-fn catch_up(edit sight: Sight) {
-  if not sight.is_behind() { return }
-  if ui.after("beat {sight.wait}", beat_time) { sight.beat() }
-  ui.on_event(_ => {
-    sight.start_waiting()
-    false
   })
 }
 
