@@ -1,8 +1,8 @@
-import ./helpers { example_team, utc }
+import ./helpers { app_at, example_team, utc }
 
 // João, Oliver and Amara have stepped on to Monday 11 January 2027 at 14:00 UTC.
 fn stepped_twice() -> App {
-  var state = App(team_file.parse(example_team), clocks.moment_of(utc("2027-01-11 00:00")))
+  var state = app_at("2027-01-11 00:00")
   for _ in 0..3 {
     state.move_cursor(1)
     state.toggle()

@@ -39,7 +39,12 @@ pub const month_names: List<Text> =
 
 pub fn time_text(minutes: Int) -> Text { "{minutes / 60}:{(minutes % 60).zero_pad(2)}" }
 
-fn offset_text(minutes: Int) -> Text {
+// Such as 2027-01-04 04:30 UTC, which is how `r` writes a time.
+pub fn utc_text(at: Int) -> Text {
+  "{day_of(at).text()} {time_text(at % 1440).pad_start(5, '0')} UTC"
+}
+
+pub fn offset_text(minutes: Int) -> Text {
   "UTC{if minutes < 0 { "-" } else { "+" }}{time_text(minutes.abs())}"
 }
 

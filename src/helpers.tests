@@ -1,9 +1,26 @@
 import time { Date }
 import tzdata
+import ./app { App }
 import ./clocks { Clocks, Minute, day, hour }
 import ./person { Person, Place, Span }
+import ./team_file
 
 pub const example_team: Str = embed "../example.txt"
+
+// What `r` adds for João, Oliver and Amara, the trio, at each of these times.
+pub fn trio_bookings(starts: [Str], minutes: Int = 60) -> Text {
+  starts.map(start => "booking {start} UTC {minutes} minutes with João, Oliver, Amara\n").join("")
+}
+
+// That's their first offer as Monday 11 January 2027 begins.
+pub const noon_booking: Text = trio_bookings(["2027-01-11 12:00"])
+
+// What `r` adds for Maya and Priya, the pair, if Maya takes their call on this date.
+pub fn pair_booking(on: Str) -> Text {
+  "booking {on} 04:30 UTC 60 minutes with Maya, Priya\ncall {on} 04:30 UTC late for Maya\n"
+}
+
+pub const half_written_notice = "The file may be half written, so nothing was changed. Try again."
 
 // Reads a time in UTC, such as "2027-01-06 09:30".
 pub fn utc(text: Str) -> Minute {
@@ -11,6 +28,11 @@ pub fn utc(text: Str) -> Minute {
 }
 
 pub fn date(text: Str) -> Date { Date.parse(text) else panic("not a date: {text}") }
+
+// The program's state as it starts, at this time in UTC.
+pub fn app_at(at: Str, team: Str = example_team, minutes_later: Int = 0) -> App {
+  App(team_file.parse(team), clocks.moment_of(utc(at) + minutes_later))
+}
 
 // The same hours on each of the first `days` days of the week.
 pub fn daily(days: Int, from_hour: Int, hours: Int) -> List<Span> {

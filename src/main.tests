@@ -3,7 +3,7 @@ import extra/tui
 import server/scenarios {
   HostProcess, becomes_true, read_file, run_command, start_command, write_file,
 }
-import ./helpers { example_team }
+import ./helpers { example_team, half_written_notice, noon_booking, pair_booking, trio_bookings }
 
 fn screen(program: HostProcess) -> Text {
   var pane = tui.Pane.new(80, 24, 0)
@@ -117,9 +117,6 @@ test "a file that leaves out somebody's nights is refused, at the start or later
   })
 }
 
-const mayas_turn = "booking 2027-01-07 04:30 UTC 60 minutes with Maya, Priya\n"
-  + "call 2027-01-07 04:30 UTC late for Maya\n"
-
 test "a window is booked, shown as taken, and given back" with scenarios {
   scenarios.run(main, autostart: false, () => {
     write_file("team.txt", example_team)
@@ -133,8 +130,7 @@ test "a window is booked, shown as taken, and given back" with scenarios {
         Next shared window in 12:59:58 · Mon 11 Jan 13:00 UTC, for 2h
         """,
     )
-    expect read_file("team.txt")
-      == "{example_team}booking 2027-01-11 12:00 UTC 60 minutes with João, Oliver, Amara\n"
+    expect read_file("team.txt") == example_team + noon_booking
     press(program, "u", "Mon 11 Jan 12:00 UTC, for 3h")
     expect read_file("team.txt") == example_team and not screen(program).contains("▓")
   })
@@ -145,8 +141,7 @@ test "a later offer is booked, and the first is then shown again" with scenarios
     write_file("team.txt", example_team)
     program = start_at("2027-01-11T00:00:00Z")
     press(program, "j j j ]]][r", "Mon 11 Jan 12:00 UTC, for 2h")
-    expect read_file("team.txt")
-      == "{example_team}booking 2027-01-11 14:00 UTC 60 minutes with João, Oliver, Amara\n"
+    expect read_file("team.txt") == example_team + trio_bookings(["2027-01-11 14:00"])
   })
 }
 
@@ -155,15 +150,10 @@ test "a suggested call is booked with its turn, and both are undone" with scenar
     write_file("team.txt", example_team)
     program = start_at("2027-01-11T00:00:00Z")
     press(program, " jjjj r", "Mon 11 Jan 17:00 UTC, for 1h")
-    expect read_file("team.txt") == example_team + mayas_turn.replace("01-07", "01-12")
+    expect read_file("team.txt") == example_team + pair_booking("2027-01-12")
     press(program, "u", "no longer recorded")
     expect read_file("team.txt") == example_team
   })
-}
-
-// The lines that book João, Oliver and Amara at each of these times.
-fn trio_bookings(starts: [Str], minutes: Int = 60) -> Text {
-  starts.map(start => "booking {start} UTC {minutes} minutes with João, Oliver, Amara\n").join("")
 }
 
 test "4 books four Mondays, and one u takes them all back" with scenarios {
@@ -189,7 +179,7 @@ test "a later offer is booked weekly, the next only once, and each u undoes one 
     weekly = example_team + trio_bookings(["2027-01-11 13:00", "2027-01-18 13:00"])
     expect read_file("team.txt") == weekly
     press(program, "r", "Booked Mon 11 Jan 12:00 UTC. Press u")
-    expect read_file("team.txt") == weekly + trio_bookings(["2027-01-11 12:00"])
+    expect read_file("team.txt") == weekly + noon_booking
     press(program, "u", "no longer recorded")
     expect read_file("team.txt") == weekly
     press(program, "u", "Mon 11 Jan 12:00 UTC, for 3h")
@@ -204,7 +194,7 @@ test "0 leaves the number of weeks, and 1 goes back to a single booking" with sc
     press(program, "j j j 90", "weekly 9 times\n")
     press(program, "1", "Press r to book Mon 11 Jan 12:00 UTC, for 1h\n")
     press(program, "r", "Booked Mon 11 Jan 12:00 UTC. Press u to undo.")
-    expect read_file("team.txt") == example_team + trio_bookings(["2027-01-11 12:00"])
+    expect read_file("team.txt") == example_team + noon_booking
   })
 }
 
@@ -215,7 +205,7 @@ test "a suggested call is booked once, whatever the number of weeks" with scenar
     press(program, " jjjj 3", "Least awkward call")
     expect not screen(program).contains("weekly")
     press(program, "r", "Booked Tue 12 Jan 04:30 UTC as the turn of Maya. Press u to undo.")
-    expect read_file("team.txt") == example_team + mayas_turn.replace("01-07", "01-12")
+    expect read_file("team.txt") == example_team + pair_booking("2027-01-12")
   })
 }
 
@@ -284,7 +274,7 @@ test "a recorded call passes the turn on, even after a restart" with scenarios {
     first = start_at("2027-01-06T08:00:00Z")
     press(first, "r", "Select two or more people to book a call.")
     press(first, " jjjj r", "Booked Thu 7 Jan 04:30 UTC as the turn of Maya.")
-    expect read_file("team.txt") == example_team + mayas_turn
+    expect read_file("team.txt") == example_team + pair_booking("2027-01-07")
     first.signal(:kill)
 
     second = start_at("2027-01-11T08:00:00Z")
@@ -327,7 +317,7 @@ test "two copies record and undo at once, and keep each other's lines" with scen
     press(first, "", "Press u")
     both = read_file("team.txt") else ""
     expect both.starts_with(example_team)
-      and both.contains(mayas_turn)
+      and both.contains(pair_booking("2027-01-07"))
       and both.count("\ncall") == 2
       and both.count("\nbooking") == 2
 
@@ -338,13 +328,14 @@ test "two copies record and undo at once, and keep each other's lines" with scen
 
     // The later of the two finds a shorter file, and has to read that before it can undo.
     scenarios.wait(3s)
-    (earlier, later) = if screen(first).contains(half_written) {
+    (earlier, later) = if screen(first).contains(half_written_notice) {
       (second, first)
     } else {
       (first, second)
     }
 
-    expect screen(earlier).contains("no longer recorded") and screen(later).contains(half_written)
+    expect screen(earlier).contains("no longer recorded")
+      and screen(later).contains(half_written_notice)
     press(later, "u", "no longer recorded")
     expect read_file("team.txt") == example_team + "# a note\n"
     press(first, "u", "nothing to undo")
@@ -380,7 +371,7 @@ test "a power cut while recording leaves the old file or the new one" with scena
 
     scenarios.power_loss()
     contents = read_file("team.txt")
-    expect contents == example_team or contents == example_team + mayas_turn
+    expect contents == example_team or contents == example_team + pair_booking("2027-01-07")
   })
 }
 
@@ -434,9 +425,7 @@ test "recording a turn that many people share leaves the strips in view" with sc
   })
 }
 
-const my_line = "booking 2027-01-11 12:00 UTC 60 minutes with João, Oliver, Amara\n"
 const their_line = "booking 2027-01-12 04:00 UTC 60 minutes with Priya, Lachlan\n"
-const half_written = "The file may be half written, so nothing was changed. Try again."
 
 // Selects João, Oliver and Amara as Monday 11 January 2027 begins.
 fn start_with_trio(contents: Str) -> HostProcess {
@@ -452,12 +441,12 @@ test "r leaves a file that's half written, and books once it's whole" with scena
     program = start_with_trio(whole)
     half = whole.cut_text("person Priya").0
     write_file("team.txt", half)
-    press(program, "r", half_written)
+    press(program, "r", half_written_notice)
     expect read_file("team.txt") == half
 
     write_file("team.txt", whole)
     press(program, "r", "Booked Mon 11 Jan 12:00 UTC. Press u to undo.")
-    expect read_file("team.txt") == whole + my_line
+    expect read_file("team.txt") == whole + noon_booking
   })
 }
 
@@ -465,13 +454,13 @@ test "u leaves a file that's half written, and undoes once it's whole" with scen
   scenarios.run(main, autostart: false, () => {
     program = start_with_trio(example_team)
     press(program, "r", "Press u to undo")
-    write_file("team.txt", example_team + my_line + their_line)
+    write_file("team.txt", example_team + noon_booking + their_line)
     scenarios.wait(3s)
-    write_file("team.txt", example_team + my_line)
-    press(program, "u", half_written)
-    expect read_file("team.txt") == example_team + my_line
+    write_file("team.txt", example_team + noon_booking)
+    press(program, "u", half_written_notice)
+    expect read_file("team.txt") == example_team + noon_booking
 
-    write_file("team.txt", example_team + my_line + their_line)
+    write_file("team.txt", example_team + noon_booking + their_line)
     press(program, "u", "no longer recorded")
     expect read_file("team.txt") == example_team + their_line
   })
@@ -598,7 +587,7 @@ test "a second r that's typed ahead books the next offer, unless an edit got in"
     theirs = if taken == "" { "" } else { "booking 2027-01-11 {taken} UTC 5 minutes with João\n" }
     write_file("team.txt", example_team + theirs)
     press(program, "rr", if taken == "" { "Booked Mon 11 Jan 13:00" } else { offer_changed })
-    lines = booked.map(start => my_line.replace("12:00", start)).join("")
+    lines = booked.map(start => trio_bookings(["2027-01-11 {start}"])).join("")
     expect read_file("team.txt") == example_team + theirs + lines
   })
 }
@@ -688,10 +677,10 @@ test "u leaves a colleague's line, if mine went while the file had a typo" with 
     press(program, "r", "Press u to undo")
     write_file("team.txt", "{example_team}holday 2027-03-01\n")
     press(program, "", "Showing the last good version")
-    write_file("team.txt", example_team + my_line)
+    write_file("team.txt", example_team + noon_booking)
     expect becomes_true(5s, () => not screen(program).contains("last good version"))
     press(program, "u", "That call has been edited")
-    expect read_file("team.txt") == example_team + my_line
+    expect read_file("team.txt") == example_team + noon_booking
   })
 }
 

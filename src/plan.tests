@@ -1,5 +1,5 @@
 import random
-import ./drawn_places { Period, day_of, draw_period, time_text }
+import ./drawn_places { Period, day_of, draw_period, offset_text, time_text }
 import ./drawn_teams { Doing, DrawnPerson, draw_team }
 import ./helpers { date, example_team, office_worker, utc }
 import ./team_file
@@ -127,12 +127,6 @@ data Colleague {
   agreed_day: Int where 0 <= it <= 14,     // 0 is never.
 }
 
-fn clock_text(minutes: Int) -> Text { "{minutes / 60 % 24}:{(minutes % 60).zero_pad(2)}" }
-
-fn offset_text(minutes: Int) -> Text {
-  "UTC{if minutes < 0 { "-" } else { "+" }}{clock_text(minutes.abs())}"
-}
-
 fn Colleague.bedtime(self) -> Int { @start + @work_minutes + @evening_minutes }
 
 fn Colleague.file_text(self, name: Str) -> Text {
@@ -156,8 +150,8 @@ fn Colleague.file_text(self, name: Str) -> Text {
     change 1970-01-{(5 + @change_day).zero_pad(2)} 02:00 to {offset_text(@offset_quarters * 15 + @change * 30)}
     person {name}
     in {name}
-    work {work_days} {clock_text(@start)}-{clock_text(@start + @work_minutes)}
-    sleep {clock_text(@bedtime())}-{clock_text(@bedtime() + @sleep_minutes)}
+    work {work_days} {time_text(@start)}-{time_text((@start + @work_minutes) % 1440)}
+    sleep {time_text(@bedtime() % 1440)}-{time_text((@bedtime() + @sleep_minutes) % 1440)}
     holiday 1970-01-{(5 + @holiday).zero_pad(2)}
     {call}
     {agreed_call}

@@ -1,9 +1,8 @@
-import ./clocks
-import ./helpers { example_team, utc }
+import ./helpers { app_at, example_team }
 import ./team_file
 
 test "an offer that went and came back isn't trusted, since the other may have been shown" {
-  var state = App(team_file.parse(example_team), clocks.moment_of(utc("2027-01-11 00:00")))
+  var state = app_at("2027-01-11 00:00")
   var sight = Sight()
   state.toggle()
   for contents in [example_team.replace("60 minutes", "30 minutes"), Text(example_team)] {

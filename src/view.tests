@@ -1,4 +1,4 @@
-import ./helpers { example_team, utc }
+import ./helpers { app_at, example_team, noon_booking, utc }
 import ./team_file
 import ./clocks
 import ./call_log
@@ -9,7 +9,7 @@ import ./turns { Taker }
 // Returns the example team's screen at this time in UTC, after these keys are typed. `calls` has
 // lines to add to the team file.
 fn screen(at: Str, keys: Str = "", size: (Int, Int) = (80, 24), calls: Str = "") -> Text {
-  var state = App(team_file.parse(example_team + calls), clocks.moment_of(utc(at)))
+  var state = app_at(at, example_team + calls)
   render(edit state, keys, size)
 }
 
@@ -51,7 +51,7 @@ test "the list scrolls with the cursor, which stops at each end" {
 
 test "Page Down and Page Up go as far as the list does, and the arrows go by one" {
   (page_down, page_up, up, down) = ("\x1b[6~", "\x1b[5~", "\x1b[A", "\x1b[B")
-  var state = App(team_file.parse(example_team), clocks.moment_of(utc("2027-01-11 00:00")))
+  var state = app_at("2027-01-11 00:00")
   for (key, name, visible) in [
     ("", "Maya", "1-4 of 6"),
     (page_down, "Lachlan", "3-6 of 6"),
@@ -81,8 +81,7 @@ test "the hours below a strip stay apart when the clocks go forward" {
   london = screen("2027-03-27 22:00", size: (100, 24))
   expect has_row(london, ["London", "22    Sun", " 4     6 "]) and not london.contains("Sun2")
 
-  team = team_file.parse(example_team.replace("Europe/London", "Pacific/Chatham"))
-  var state = App(team, clocks.moment_of(utc("2027-09-25 11:00")))
+  var state = app_at("2027-09-25 11:00", example_team.replace("Europe/London", "Pacific/Chatham"))
   expect not render(edit state, "", (120, 24)).contains("34")
 }
 
@@ -122,8 +121,7 @@ test "an open window is offered from the next quarter hour if that fits, and els
     ("14:05", 50, "14:05 UTC, for 50m"),
     ("00:00", 50, "12:00 UTC, for 50m"),
   )
-  team = team_file.parse(example_team.replace("60 minutes", "{minutes} minutes"))
-  var state = App(team, clocks.moment_of(utc("2027-01-11 {now}")))
+  var state = app_at("2027-01-11 {now}", example_team.replace("60 minutes", "{minutes} minutes"))
   expect render(edit state, "j j j ", (80, 24)).contains("Press r to book Mon 11 Jan {offered}")
 }
 
@@ -172,8 +170,7 @@ test "] steps through suggested calls too" {
 }
 
 test "a step into a window is offered from a quarter hour, and counted down to from now" {
-  team = team_file.parse(example_team.replace("60 minutes", "50 minutes"))
-  var state = App(team, clocks.moment_of(utc("2027-01-11 00:00")))
+  var state = app_at("2027-01-11 00:00", example_team.replace("60 minutes", "50 minutes"))
   shown = render(edit state, "j j j ]", (80, 24))
   expect shown.contains("Next shared window in 12:50:00 · Mon 11 Jan 12:50 UTC, for 2h 10m")
   expect shown.contains("Press r to book Mon 11 Jan 13:00 UTC, for 50m")
@@ -183,8 +180,7 @@ test "a suggested call can start just as the last offer ends" {
   // They're only both awake for the half hour between Ann's work and Bo's.
   people =
     "person Ann\nin P\nwork 9-12\nsleep 12:30-9\nperson Bo\nin P\nwork 12:30-17\nsleep 17-12\n"
-  team = team_file.parse("meeting 15 minutes\nplace P\nclock UTC\n{people}")
-  var state = App(team, clocks.moment_of(utc("2027-01-11 00:00")))
+  var state = app_at("2027-01-11 00:00", "meeting 15 minutes\nplace P\nclock UTC\n{people}")
   expect has_row(render(edit state, "a]", (80, 24)), ["Least awkward call", "Mon 11 Jan 12:15"])
 
   // Once that minute has begun, it's too late.
@@ -316,7 +312,7 @@ test "local times always come straight after the line of the call or window that
     call_log.line(Taker { name: people[pick.position].name, turn })
   })
 
-  var state = App(team_file.parse(example_team + calls.join("\n")), clocks.moment_of(now))
+  var state = app_at("2027-01-01 00:00", example_team + calls.join("\n"), Int(hours) * hour)
   keys = List.filled_by(6, row => if picks.any(pick => pick.position == row) { " j" } else { "j" })
   lines = render(edit state, keys.join(""), (200, 40)).lines().map(line => "{line}")
   start = state.plan.next()?.start else return
@@ -342,8 +338,7 @@ test "it suggests nothing if somebody is always asleep" {
 
 test "it doesn't say that somebody is always asleep if they're both awake from 07:10 to 08:10" {
   people = "person A\nin P\nwork 9-16\nsleep 23-7:10\nperson B\nin P\nwork 0-7\nsleep 8:10-23\n"
-  team = team_file.parse("place P\nclock UTC\n{people}")
-  var state = App(team, clocks.moment_of(utc("2027-01-06 08:00")))
+  var state = app_at("2027-01-06 08:00", "place P\nclock UTC\n{people}")
   expect render(edit state, "a", (80, 24))
     .contains("No call to suggest: none starting on a quarter hour avoids sleep and holidays.")
 }
@@ -358,8 +353,6 @@ test "shared time and a suggested call are marked above the strips" {
   expect has_row(screen("2027-01-06 11:00", "j j "), ["2 selected", " │  ━━━━━━  ━━"])
   expect has_row(screen("2027-01-07 03:00", " jjjj "), ["2 selected", " │   ◆◆"])
 }
-
-const noon_booking = "booking 2027-01-11 12:00 UTC 60 minutes with João, Oliver, Amara"
 
 test "booked time is marked on each attendee's strip, and isn't shared time" {
   shown = screen("2027-01-11 00:00", "j j j ", calls: noon_booking)
@@ -459,8 +452,7 @@ test "+ and - change how much time is enough" {
 
 test "= is +, and both it and - go to the next quarter hour, up to a day" {
   (keys, length) = each(("=", "1h"), ("+", "1h"), ("-", "45m"), ("=".repeat(100), "1d"))
-  team = team_file.parse(example_team.replace("60 minutes", "50 minutes"))
-  var state = App(team, clocks.moment_of(utc("2027-01-11 00:00")))
+  var state = app_at("2027-01-11 00:00", example_team.replace("60 minutes", "50 minutes"))
   expect render(edit state, keys, (80, 24)).contains("0 selected, for {length}  ")
 }
 
@@ -480,7 +472,7 @@ test "any keys can be drawn on a screen of any size" (
   at: u16,
 ) {
   set_time_limit(120s)
-  var state = App(team_file.parse(example_team), clocks.moment_of(utc("2027-03-01 00:00") + at))
+  var state = app_at("2027-03-01 00:00", minutes_later: at)
   var session = ui.Session.new((columns, rows % 50))
   for choice in choices.first_items(20) {
     _ = session.render((edit provider) => with ui.View = edit provider {
@@ -541,7 +533,7 @@ test "on a screen of any size, the summary's lines give way in order, and the ca
     (" j j j j ", "call 2027-03-02 04:30 UTC late for Maya"),
     (" jjjj ", "{mayas_turn}\nbooking 2027-01-11 12:00 UTC 60 minutes with Lachlan, Priya"),
   )
-  var state = App(team_file.parse(example_team + calls), clocks.moment_of(utc("2027-01-11 00:00")))
+  var state = app_at("2027-01-11 00:00", example_team + calls)
   _ = render(edit state, keys, (80, 24))
   for columns in [20, 30, 39, 40, 60, 61, 80, 200] {
     whole = summary_rows(edit state, (columns, 80))
@@ -566,8 +558,7 @@ test "on a screen of any size, the summary's lines give way in order, and the ca
 test "beside a window, the booking gives way first, and the offer last" {
   starts = ["Booked in", "João Mon 09:00-10:00", "Next shared", "João Mon 10:00-12:00", "Press r"]
   (rows, kept) = each((4, ""), (5, "4"), (8, "24"), (11, "234"), (14, "0234"), (17, "01234"))
-  var state =
-    App(team_file.parse(example_team + noon_booking), clocks.moment_of(utc("2027-01-11 00:00")))
+  var state = app_at("2027-01-11 00:00", example_team + noon_booking)
   _ = render(edit state, "j j j ", (80, 24))
   shown = summary_rows(edit state, (80, rows))
   expect shown.size == kept.size
@@ -582,8 +573,7 @@ test "r can book just when the whole of the offer is on the screen" {
     (" jjjj ", "Least awkward call in 1d 4:30:00 · Tue 12 Jan 04:30 UTC, for 1h"),
   )
   warning = each(none, some("a warning ".repeat(40)))
-  var state =
-    App(team_file.parse(example_team + noon_booking), clocks.moment_of(utc("2027-01-11 00:00")))
+  var state = app_at("2027-01-11 00:00", example_team + noon_booking)
   _ = render(edit state, keys, (80, 24))
   for columns in [30, 44, 62, 80] {
     for rows in 0..=16 {
@@ -610,7 +600,7 @@ test "no warning or notice pushes the cursor's strip off the screen" (
   notice_words: u8,
   extra_rows: u8,
 ) {
-  var state = App(team_file.parse(example_team), clocks.moment_of(utc("2027-01-06 08:00")))
+  var state = app_at("2027-01-06 08:00")
   state.notice = "a notice ".repeat(notice_words)
   warning = "a warning ".repeat(warning_words)
   var session = ui.Session.new((80, 16 + extra_rows % 20))
@@ -622,14 +612,13 @@ test "no warning or notice pushes the cursor's strip off the screen" (
 }
 
 test "looking back stops at the start of the calendar" {
-  var state = App(team_file.parse(example_team), clocks.moment_of(utc("0001-01-01 00:00")))
+  var state = app_at("0001-01-01 00:00")
   for _ in 0..3000 { state.look_ahead(-3 * hour) }
   expect render(edit state, "h", (80, 24)) == screen("0001-01-01 00:00")
 }
 
 test "the strips can be drawn however far they're turned, from any start" (presses: i32) {
-  start = utc(each("0001-01-01 00:00", "2027-01-06 08:00", "9990-12-31 23:59"))
-  var state = App(team_file.parse(example_team), clocks.moment_of(start))
+  var state = app_at(each("0001-01-01 00:00", "2027-01-06 08:00", "9990-12-31 23:59"))
   state.look_ahead(Int(presses) * 3 * hour)
   expect has_row(render(edit state, "", (80, 24)), ["›", "Maya"])
 }

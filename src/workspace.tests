@@ -1,10 +1,11 @@
 import random
 import system { FakeDisk }
-import time
 import ./clocks
-import ./drawn_places { day_of, draw_period }
+import ./drawn_places { draw_period, utc_text }
 import ./drawn_teams { draw_team }
-import ./helpers { example_team, utc }
+import ./helpers {
+  example_team, half_written_notice, noon_booking, pair_booking, trio_bookings, utc,
+}
 import ./offer { Weeks }
 import ./turns
 
@@ -32,7 +33,6 @@ fn Workspace.press_r(edit self) -> Text {
 const maya_and_priya = [0, 4]
 
 const trio = [1, 2, 3]
-const noon_booking = "booking 2027-01-11 12:00 UTC 60 minutes with João, Oliver, Amara\n"
 
 test "a window's offer is booked in the file's order, with no turn, and undone" {
   io.save("team.txt", example_team)
@@ -85,11 +85,6 @@ test "a colleague's booking that's back to back, or with others, doesn't stop mi
   expect opened.press_r().starts_with("Booked") and team_text() == theirs + noon_booking
 }
 
-// The trio's bookings at noon on these days of 2027.
-fn noon_bookings(days: [Str]) -> Text {
-  days.map(day => noon_booking.replace("01-11", day)).join("")
-}
-
 fn open_weekly(at: Str, weeks: Weeks) -> Workspace {
   io.save("team.txt", example_team)
   var opened = open_at(at, trio)
@@ -100,7 +95,8 @@ fn open_weekly(at: Str, weeks: Weeks) -> Workspace {
 test "a window is booked for several weeks, which are undone together" {
   var opened = open_weekly("2027-01-11 00:00", 4)
   expect opened.press_r() == "Booked Mon 11 Jan 12:00 UTC, weekly 4 times. Press u to undo."
-  expect team_text() == example_team + noon_bookings(["01-11", "01-18", "01-25", "02-01"])
+  mondays = ["2027-01-11 12:00", "2027-01-18 12:00", "2027-01-25 12:00", "2027-02-01 12:00"]
+  expect team_text() == example_team + trio_bookings(mondays)
   expect opened.state.weeks == 1
   expect opened.undo_call() == "The call is no longer recorded." and team_text() == example_team
 }
@@ -166,7 +162,7 @@ test "the hours that a series leaves are those in the file as it's saved" {
 test "undo leaves every week if any one of them has been edited or deleted" {
   var opened = open_weekly("2027-01-11 00:00", 3)
   _ = opened.press_r()
-  line = noon_bookings([each("01-11", "01-18", "01-25")])
+  line = trio_bookings(["2027-01-{each(11, 18, 25)} 12:00"])
   by_hand = team_text().replace(line, each("", line.replace("60", "45")))
   io.save("team.txt", by_hand)
   if each(true, false) { opened.reload() }
@@ -200,10 +196,7 @@ test "undo leaves the same call that another copy recorded first" {
   _ = first.press_r()
   _ = second.press_r()
   _ = second.undo_call()
-  expect team_text()
-    == example_team
-      + "booking 2027-01-07 04:30 UTC 60 minutes with Maya, Priya\n"
-      + "call 2027-01-07 04:30 UTC late for Maya\n"
+  expect team_text() == example_team + pair_booking("2027-01-07")
 }
 
 test "undo leaves a call that was deleted, and then recorded by somebody else" {
@@ -345,7 +338,7 @@ fn edited(text: Str, step: Step) -> Text {
 }
 
 // Deleting the last row can leave the one above with only the CR of its ending.
-fn has_row(text: Str, line: Str) -> Bool {
+fn holds_line(text: Str, line: Str) -> Bool {
   text.split('\n').any(row => row.trim_suffix("\r") == line)
 }
 
@@ -353,13 +346,12 @@ fn has_row(text: Str, line: Str) -> Bool {
 fn expect_recorded(edit opened: Workspace) -> List<Text> {
   (before, shown) = (team_text(), opened.state.selected())
   call = opened.state.plan.call else panic("these people never have a window")
-  when = "{time.date(clocks.moment_of(call.start))} {clock_text(call.start)} UTC"
   var lines: List<Text> = [
-    "booking {when} 60 minutes with {shown.map(member => member.name).join(", ")}",
+    "booking {utc_text(call.start)} 60 minutes with {shown.map(member => member.name).join(", ")}",
   ]
   for taker in turns.takers(shown, call.start, 60) {
     is_known = shown.any(member => member.name == taker.name and member.turns.has(taker.turn))
-    if not is_known and not has_row(before, call_log.line(taker)) {
+    if not is_known and not holds_line(before, call_log.line(taker)) {
       lines.push(call_log.line(taker))
     }
   }
@@ -377,7 +369,7 @@ fn expect_recorded(edit opened: Workspace) -> List<Text> {
   }
 
   if is_shorter {
-    expect notice == half_written and team_text() == before
+    expect notice == half_written_notice and team_text() == before
     return []
   }
 
@@ -387,8 +379,6 @@ fn expect_recorded(edit opened: Workspace) -> List<Text> {
   expect team_text() == "{kept}{lines.join(ending)}{ending}"
   lines
 }
-
-fn clock_text(at: Int) -> Text { "{(at % 1440 / 60).zero_pad(2)}:{(at % 60).zero_pad(2)}" }
 
 // Presses `u`, and checks what it does to the file, given the calls that are left to take back.
 fn expect_undone(edit opened: Workspace, edit recorded: List<Recorded>) {
@@ -400,10 +390,10 @@ fn expect_undone(edit opened: Workspace, edit recorded: List<Recorded>) {
     return
   }
 
-  if was_edited or not lines.all(line => has_row(before, line)) {
+  if was_edited or not lines.all(line => holds_line(before, line)) {
     expect notice.contains("has been edited") and team_text() == before
   } else if is_shorter {
-    expect notice == half_written and team_text() == before
+    expect notice == half_written_notice and team_text() == before
     recorded.push(Recorded { lines })
   } else {
     var rest = Text(before)
@@ -451,7 +441,7 @@ test "recording and undoing change only their own lines, whatever else happens" 
     // A copy gives up its claim to a call once it has read the file without it.
     for index, opened in copies {
       for edit call in recorded[index] {
-        if call.lines.any(line => not has_row(opened.contents, line)) { call.was_edited = true }
+        if call.lines.any(line => not holds_line(opened.contents, line)) { call.was_edited = true }
       }
     }
   }
@@ -546,10 +536,7 @@ fn expect_all_weeks_or_none(seed: Int) -> (Int, Int, Int) {
 
     added = team_text().strip_prefix(before) else panic("the file was changed")
     expect added.lines().filter(row => not row.starts_with("call ")).map(row => Text(row))
-      == starts.map(start => {
-        when = "{day_of(start).text()} {clock_text(start)} UTC"
-        "booking {when} 60 minutes with Person 0, Person 1"
-      })
+      == starts.map(start => "booking {utc_text(start)} 60 minutes with Person 0, Person 1")
 
     var outside = List<Text>()
     for nth in 1..times {
@@ -749,7 +736,7 @@ test "a shorter file is refused until it has been read, and then counts as any e
   io.save("team.txt", shorter)
   for _ in 0..2 {
     notice = if is_undo { opened.undo_call() } else { opened.press_r() }
-    expect notice == half_written and team_text() == shorter
+    expect notice == half_written_notice and team_text() == shorter
   }
 
   opened.reload()
