@@ -5,6 +5,8 @@ import server/scenarios {
 }
 import ./helpers { example_team, half_written_notice, noon_booking, pair_booking, trio_bookings }
 
+with scenarios
+
 fn screen(program: HostProcess) -> Text {
   var pane = tui.Pane.new(80, 24, 0)
   _ = pane.push(program.terminal_output().bytes)
@@ -23,10 +25,29 @@ fn start_at(moment: Str) -> HostProcess {
   program
 }
 
-test "the clock runs until q is pressed" with scenarios {
+// Runs the scene on a machine whose team.txt has this text.
+fn on_machine(team: Str = example_team, scene: fn()) {
   scenarios.run(main, autostart: false, () => {
-    write_file("team.txt", example_team)
-    program = start_at("2027-01-06T16:31:57Z")
+    write_file("team.txt", team)
+    scene()
+  })
+}
+
+// The same, with one copy of the program already started at this moment.
+fn run_at(moment: Str, team: Str = example_team, scene: fn(HostProcess)) {
+  on_machine(team, () => scene(start_at(moment)))
+}
+
+// The same, with João, Oliver and Amara selected as Monday 11 January 2027 begins.
+fn run_with_trio(team: Str = example_team, scene: fn(HostProcess)) {
+  run_at("2027-01-11T00:00:00Z", team, program => {
+    press(program, "j j j ", "Press r to book Mon 11 Jan 12:00 UTC, for 1h")
+    scene(program)
+  })
+}
+
+test "the clock runs until q is pressed" {
+  run_at("2027-01-06T16:31:57Z", program => {
     press(program, "", "leaves in 29m")
     press(program, "", "leaves in 28m")
     program.type_text("q")
@@ -34,19 +55,15 @@ test "the clock runs until q is pressed" with scenarios {
   })
 }
 
-test "Ctrl-C isn't a success" with scenarios {
-  scenarios.run(main, autostart: false, () => {
-    write_file("team.txt", example_team)
-    program = start_at("2027-01-06T12:00:00Z")
+test "Ctrl-C isn't a success" {
+  run_at("2027-01-06T12:00:00Z", program => {
     program.type_text("\x03")
     expect program.wait_for_exit(1s) == 130
   })
 }
 
-test "the terminal is put back after q, and after SIGTERM" with scenarios {
-  scenarios.run(main, autostart: false, () => {
-    write_file("team.txt", example_team)
-    program = start_at("2027-01-06T12:00:00Z")
+test "the terminal is put back after q, and after SIGTERM" {
+  run_at("2027-01-06T12:00:00Z", program => {
     if each(true, false) { program.type_text("q") } else { program.signal(:term) }
     _ = program.wait_for_exit(10s)
     leave_full_screen = "\x1b[?1049l"
@@ -54,9 +71,8 @@ test "the terminal is put back after q, and after SIGTERM" with scenarios {
   })
 }
 
-test "it says why it can't start" with scenarios {
-  scenarios.run(main, autostart: false, () => {
-    write_file("team.txt", example_team)
+test "it says why it can't start" {
+  on_machine(() => {
     write_file("bad.txt", "place Atlantis\n  clock wet\n")
     (arguments, code, message) = each(
       ("missing.txt", 1, "no such file"),
@@ -74,19 +90,15 @@ test "it says why it can't start" with scenarios {
   })
 }
 
-test "the countdown runs, and the window opens on time" with scenarios {
-  scenarios.run(main, autostart: false, () => {
-    write_file("team.txt", example_team)
-    program = start_at("2027-01-06T11:59:55Z")
+test "the countdown runs, and the window opens on time" {
+  run_at("2027-01-06T11:59:55Z", program => {
     press(program, "j j ", "Next shared window in 0:00:03")
     press(program, "", "open now, and closes in 2:59:59")
   })
 }
 
-test "edits to the file are taken up, and the selection stays with its people" with scenarios {
-  scenarios.run(main, autostart: false, () => {
-    write_file("team.txt", example_team)
-    program = start_at("2027-01-06T08:00:00Z")
+test "edits to the file are taken up, and the selection stays with its people" {
+  run_at("2027-01-06T08:00:00Z", program => {
     press(program, "j j ", "João Wed 09:00-12:00, Oliver Wed 12:00-15:00")
 
     write_file("team.txt", "person Zed\n{example_team}")
@@ -100,11 +112,10 @@ test "edits to the file are taken up, and the selection stays with its people" w
   })
 }
 
-test "a file that leaves out somebody's nights is refused, at the start or later" with scenarios {
-  scenarios.run(main, autostart: false, () => {
-    weeknights = example_team.replace("sleep 23:00-06:30", "sleep Mon-Fri 23:00-06:30")
-    (who, when) = ("team.txt: line 29: Maya goes more than 30 hours", "from Sat 06:30 to Mon 23:00")
-    write_file("team.txt", weeknights)
+test "a file that leaves out somebody's nights is refused, at the start or later" {
+  weeknights = example_team.replace("sleep 23:00-06:30", "sleep Mon-Fri 23:00-06:30")
+  (who, when) = ("team.txt: line 29: Maya goes more than 30 hours", "from Sat 06:30 to Mon 23:00")
+  on_machine(weeknights, () => {
     outcome = run_command("team.txt")
     expect outcome.exit_code == 1 and outcome.stderr.contains(who) and outcome.stderr.contains(when)
 
@@ -117,10 +128,8 @@ test "a file that leaves out somebody's nights is refused, at the start or later
   })
 }
 
-test "a window is booked, shown as taken, and given back" with scenarios {
-  scenarios.run(main, autostart: false, () => {
-    write_file("team.txt", example_team)
-    program = start_at("2027-01-11T00:00:00Z")
+test "a window is booked, shown as taken, and given back" {
+  run_at("2027-01-11T00:00:00Z", program => {
     press(
       program,
       "j j j r",
@@ -136,19 +145,15 @@ test "a window is booked, shown as taken, and given back" with scenarios {
   })
 }
 
-test "a later offer is booked, and the first is then shown again" with scenarios {
-  scenarios.run(main, autostart: false, () => {
-    write_file("team.txt", example_team)
-    program = start_at("2027-01-11T00:00:00Z")
+test "a later offer is booked, and the first is then shown again" {
+  run_at("2027-01-11T00:00:00Z", program => {
     press(program, "j j j ]]][r", "Mon 11 Jan 12:00 UTC, for 2h")
     expect read_file("team.txt") == example_team + trio_bookings(["2027-01-11 14:00"])
   })
 }
 
-test "a suggested call is booked with its turn, and both are undone" with scenarios {
-  scenarios.run(main, autostart: false, () => {
-    write_file("team.txt", example_team)
-    program = start_at("2027-01-11T00:00:00Z")
+test "a suggested call is booked with its turn, and both are undone" {
+  run_at("2027-01-11T00:00:00Z", program => {
     press(program, " jjjj r", "Mon 11 Jan 17:00 UTC, for 1h")
     expect read_file("team.txt") == example_team + pair_booking("2027-01-12")
     press(program, "u", "no longer recorded")
@@ -156,10 +161,8 @@ test "a suggested call is booked with its turn, and both are undone" with scenar
   })
 }
 
-test "4 books four Mondays, and one u takes them all back" with scenarios {
-  scenarios.run(main, autostart: false, () => {
-    write_file("team.txt", example_team)
-    program = start_at("2027-01-11T00:00:00Z")
+test "4 books four Mondays, and one u takes them all back" {
+  run_at("2027-01-11T00:00:00Z", program => {
     press(program, "j j j 4", "Press r to book Mon 11 Jan 12:00 UTC, for 1h, weekly 4 times\n")
     press(program, "r", "Booked Mon 11 Jan 12:00 UTC, weekly 4 times. Press u to undo.")
     mondays = ["2027-01-11 12:00", "2027-01-18 12:00", "2027-01-25 12:00", "2027-02-01 12:00"]
@@ -170,10 +173,8 @@ test "4 books four Mondays, and one u takes them all back" with scenarios {
   })
 }
 
-test "a later offer is booked weekly, the next only once, and each u undoes one r" with scenarios {
-  scenarios.run(main, autostart: false, () => {
-    write_file("team.txt", example_team)
-    program = start_at("2027-01-11T00:00:00Z")
+test "a later offer is booked weekly, the next only once, and each u undoes one r" {
+  run_at("2027-01-11T00:00:00Z", program => {
     press(program, "j j j 2]", "Press r to book Mon 11 Jan 13:00 UTC, for 1h, weekly 2 times\n")
     press(program, "r", "Booked Mon 11 Jan 13:00 UTC, weekly 2 times.")
     weekly = example_team + trio_bookings(["2027-01-11 13:00", "2027-01-18 13:00"])
@@ -187,10 +188,8 @@ test "a later offer is booked weekly, the next only once, and each u undoes one 
   })
 }
 
-test "0 leaves the number of weeks, and 1 goes back to a single booking" with scenarios {
-  scenarios.run(main, autostart: false, () => {
-    write_file("team.txt", example_team)
-    program = start_at("2027-01-11T00:00:00Z")
+test "0 leaves the number of weeks, and 1 goes back to a single booking" {
+  run_at("2027-01-11T00:00:00Z", program => {
     press(program, "j j j 90", "weekly 9 times\n")
     press(program, "1", "Press r to book Mon 11 Jan 12:00 UTC, for 1h\n")
     press(program, "r", "Booked Mon 11 Jan 12:00 UTC. Press u to undo.")
@@ -198,10 +197,8 @@ test "0 leaves the number of weeks, and 1 goes back to a single booking" with sc
   })
 }
 
-test "a suggested call is booked once, whatever the number of weeks" with scenarios {
-  scenarios.run(main, autostart: false, () => {
-    write_file("team.txt", example_team)
-    program = start_at("2027-01-11T00:00:00Z")
+test "a suggested call is booked once, whatever the number of weeks" {
+  run_at("2027-01-11T00:00:00Z", program => {
     press(program, " jjjj 3", "Least awkward call")
     expect not screen(program).contains("weekly")
     press(program, "r", "Booked Tue 12 Jan 04:30 UTC as the turn of Maya. Press u to undo.")
@@ -209,20 +206,16 @@ test "a suggested call is booked once, whatever the number of weeks" with scenar
   })
 }
 
-test "the number can come before the selection, and the weeks run into a new year" with scenarios {
-  scenarios.run(main, autostart: false, () => {
-    write_file("team.txt", example_team)
-    program = start_at("2027-12-20T00:00:00Z")
+test "the number can come before the selection, and the weeks run into a new year" {
+  run_at("2027-12-20T00:00:00Z", program => {
     press(program, "3j jj r", "weekly 3 times. Press u")
     booked = trio_bookings(["2027-12-20 12:00", "2027-12-27 12:00", "2028-01-03 12:00"])
     expect read_file("team.txt") == example_team + booked.replace("Oliver, ", "")
   })
 }
 
-test "an open window is booked weekly, and left whole once a week is edited" with scenarios {
-  scenarios.run(main, autostart: false, () => {
-    write_file("team.txt", example_team)
-    program = start_at("2027-01-11T12:20:00Z")
+test "an open window is booked weekly, and left whole once a week is edited" {
+  run_at("2027-01-11T12:20:00Z", program => {
     press(program, "j j j 2--", "Press r to book Mon 11 Jan 12:30 UTC, for 30m, weekly 2 times\n")
     press(program, "r", "Press u to undo")
     first = example_team + trio_bookings(["2027-01-11 12:30"], 30)
@@ -235,10 +228,9 @@ test "an open window is booked weekly, and left whole once a week is edited" wit
   })
 }
 
-test "of three copies that book somebody's hour at once, only one gets it" with scenarios {
+test "of three copies that book somebody's hour at once, only one gets it" {
   set_time_limit(120s)
-  scenarios.run(main, autostart: false, () => {
-    write_file("team.txt", example_team)
+  on_machine(() => {
     var programs = List<HostProcess>()
     for keys in ["j j ", "j jj ", "j j j "] {
       programs.push(start_at("2027-01-11T00:00:00Z"))
@@ -253,9 +245,8 @@ test "of three copies that book somebody's hour at once, only one gets it" with 
   })
 }
 
-test "of two copies whose weeks overlap, one gets all of its own and one none" with scenarios {
-  scenarios.run(main, autostart: false, () => {
-    write_file("team.txt", example_team)
+test "of two copies whose weeks overlap, one gets all of its own and one none" {
+  on_machine(() => {
     programs = [start_at("2027-01-11T00:00:00Z"), start_at("2027-01-18T00:00:00Z")]
     for program in programs { press(program, "j j j 2", "weekly 2 times") }
     first = each(0, 1)
@@ -268,10 +259,8 @@ test "of two copies whose weeks overlap, one gets all of its own and one none" w
   })
 }
 
-test "a recorded call passes the turn on, even after a restart" with scenarios {
-  scenarios.run(main, autostart: false, () => {
-    write_file("team.txt", example_team)
-    first = start_at("2027-01-06T08:00:00Z")
+test "a recorded call passes the turn on, even after a restart" {
+  run_at("2027-01-06T08:00:00Z", first => {
     press(first, "r", "Select two or more people to book a call.")
     press(first, " jjjj r", "Booked Thu 7 Jan 04:30 UTC as the turn of Maya.")
     expect read_file("team.txt") == example_team + pair_booking("2027-01-07")
@@ -283,19 +272,15 @@ test "a recorded call passes the turn on, even after a restart" with scenarios {
   })
 }
 
-test "a call that's just been recorded counts, even if it follows a long holiday" with scenarios {
-  scenarios.run(main, autostart: false, () => {
-    write_file("team.txt", example_team)
-    program = start_at("2027-02-15T00:00:00Z")
+test "a call that's just been recorded counts, even if it follows a long holiday" {
+  run_at("2027-02-15T00:00:00Z", program => {
     press(program, "jj jjj ", "Mon 1 Mar 08:30 UTC, for 1h")
     press(program, "r", "Mon 1 Mar 21:00 UTC, for 1h")
   })
 }
 
-test "a turn that two people shared doesn't make next week's call later" with scenarios {
-  scenarios.run(main, autostart: false, () => {
-    write_file("team.txt", example_team)
-    first = start_at("2027-01-04T00:00:00Z")
+test "a turn that two people shared doesn't make next week's call later" {
+  run_at("2027-01-04T00:00:00Z", first => {
     press(first, " jj jj r", "Booked Mon 4 Jan 14:30 UTC as the turn of Maya, Priya.")
 
     second = start_at("2027-01-11T00:00:00Z")
@@ -306,9 +291,8 @@ test "a turn that two people shared doesn't make next week's call later" with sc
   })
 }
 
-test "two copies record and undo at once, and keep each other's lines" with scenarios {
-  scenarios.run(main, autostart: false, () => {
-    write_file("team.txt", example_team)
+test "two copies record and undo at once, and keep each other's lines" {
+  on_machine(() => {
     (first, second) = (start_at("2027-01-06T08:00:00Z"), start_at("2027-01-06T08:00:00Z"))
     press(first, " jjjj ", "Least awkward")
     press(second, "jj jjj ", "Least awkward")
@@ -342,10 +326,8 @@ test "two copies record and undo at once, and keep each other's lines" with scen
   })
 }
 
-test "a call isn't recorded if that would spoil the file, or the disk is full" with scenarios {
-  scenarios.run(main, autostart: false, () => {
-    write_file("team.txt", example_team)
-    program = start_at("2027-01-06T08:00:00Z")
+test "a call isn't recorded if that would spoil the file, or the disk is full" {
+  run_at("2027-01-06T08:00:00Z", program => {
     press(program, " jjjj ", "Least awkward")
     renamed = example_team.replace("Maya", "Maia")
     write_file("team.txt", renamed)
@@ -359,10 +341,8 @@ test "a call isn't recorded if that would spoil the file, or the disk is full" w
   })
 }
 
-test "a power cut while recording leaves the old file or the new one" with scenarios {
-  scenarios.run(main, autostart: false, () => {
-    write_file("team.txt", example_team)
-    program = start_at("2027-01-06T08:00:00Z")
+test "a power cut while recording leaves the old file or the new one" {
+  run_at("2027-01-06T08:00:00Z", program => {
     press(program, " jjjj ", "Least awkward")
     simulate(() => {
       program.type_text("r")
@@ -375,12 +355,10 @@ test "a power cut while recording leaves the old file or the new one" with scena
   })
 }
 
-test "an agreed call is counted down to, and isn't recorded twice" with scenarios {
-  scenarios.run(main, autostart: false, () => {
-    agreed = example_team
-      + "call 2027-01-06 16:30 UTC early for Maya\ncall 2027-01-06 16:30 UTC late for Oliver\n"
-    write_file("team.txt", agreed)
-    program = start_at("2027-01-06T08:00:00Z")
+test "an agreed call is counted down to, and isn't recorded twice" {
+  agreed = example_team
+    + "call 2027-01-06 16:30 UTC early for Maya\ncall 2027-01-06 16:30 UTC late for Oliver\n"
+  run_at("2027-01-06T08:00:00Z", agreed, program => {
     press(
       program,
       " jj ",
@@ -392,10 +370,8 @@ test "an agreed call is counted down to, and isn't recorded twice" with scenario
   })
 }
 
-test "a booked call and the next suggestion each have their own times" with scenarios {
-  scenarios.run(main, autostart: false, () => {
-    write_file("team.txt", example_team)
-    program = start_at("2027-01-04T00:00:00Z")
+test "a booked call and the next suggestion each have their own times" {
+  run_at("2027-01-04T00:00:00Z", program => {
     press(
       program,
       " jjjj r",
@@ -410,16 +386,14 @@ test "a booked call and the next suggestion each have their own times" with scen
   })
 }
 
-test "recording a turn that many people share leaves the strips in view" with scenarios {
-  scenarios.run(main, autostart: false, () => {
-    var team = "meeting 30 minutes\nplace P\nclock UTC\n"
-    for number in 1..=50 {
-      team += "person Ann Andersson {number}\nin P\nwork 9-12\nsleep 12:30-9\n"
-      team += "person Bo Bergstrom {number}\nin P\nwork 12:30-17\nsleep 17-12\n"
-    }
+test "recording a turn that many people share leaves the strips in view" {
+  var team = "meeting 30 minutes\nplace P\nclock UTC\n"
+  for number in 1..=50 {
+    team += "person Ann Andersson {number}\nin P\nwork 9-12\nsleep 12:30-9\n"
+    team += "person Bo Bergstrom {number}\nin P\nwork 12:30-17\nsleep 17-12\n"
+  }
 
-    write_file("team.txt", team)
-    program = start_at("2027-01-04T00:00:00Z")
+  run_at("2027-01-04T00:00:00Z", team, program => {
     press(program, "ar", "as the turn of")
     expect screen(program).contains("›[x] Ann") and screen(program).contains("Press u to undo")
   })
@@ -427,18 +401,9 @@ test "recording a turn that many people share leaves the strips in view" with sc
 
 const their_line = "booking 2027-01-12 04:00 UTC 60 minutes with Priya, Lachlan\n"
 
-// Selects João, Oliver and Amara as Monday 11 January 2027 begins.
-fn start_with_trio(contents: Str) -> HostProcess {
-  write_file("team.txt", contents)
-  program = start_at("2027-01-11T00:00:00Z")
-  press(program, "j j j ", "Press r to book Mon 11 Jan 12:00 UTC, for 1h")
-  program
-}
-
-test "r leaves a file that's half written, and books once it's whole" with scenarios {
-  scenarios.run(main, autostart: false, () => {
-    whole = example_team + their_line
-    program = start_with_trio(whole)
+test "r leaves a file that's half written, and books once it's whole" {
+  whole = example_team + their_line
+  run_with_trio(whole, program => {
     half = whole.cut_text("person Priya").0
     write_file("team.txt", half)
     press(program, "r", half_written_notice)
@@ -450,9 +415,8 @@ test "r leaves a file that's half written, and books once it's whole" with scena
   })
 }
 
-test "u leaves a file that's half written, and undoes once it's whole" with scenarios {
-  scenarios.run(main, autostart: false, () => {
-    program = start_with_trio(example_team)
+test "u leaves a file that's half written, and undoes once it's whole" {
+  run_with_trio(program => {
     press(program, "r", "Press u to undo")
     write_file("team.txt", example_team + noon_booking + their_line)
     scenarios.wait(3s)
@@ -478,9 +442,8 @@ fn hold_up(program: HostProcess, contents: Str, time: Duration, keys: Str) {
   scenarios.wait(1s)
 }
 
-test "r doesn't book the offer that an edit has put in the place of the one I saw" with scenarios {
-  scenarios.run(main, autostart: false, () => {
-    program = start_with_trio(example_team)
+test "r doesn't book the offer that an edit has put in the place of the one I saw" {
+  run_with_trio(program => {
     taken = "{example_team}booking 2027-01-11 12:00 UTC 180 minutes with Amara\n"
     hold_up(program, taken, 3s, each("r", "rr"))
     expect read_file("team.txt") == taken and screen(program).contains(offer_changed)
@@ -491,10 +454,8 @@ test "r doesn't book the offer that an edit has put in the place of the one I sa
   })
 }
 
-test "a weekly offer doesn't turn into one early call that I haven't seen" with scenarios {
-  scenarios.run(main, autostart: false, () => {
-    write_file("team.txt", example_team)
-    program = start_at("2027-02-11T00:00:00Z")
+test "a weekly offer doesn't turn into one early call that I haven't seen" {
+  run_at("2027-02-11T00:00:00Z", program => {
     press(program, "j j j 2", "Press r to book Thu 11 Feb 12:00 UTC, for 1h, weekly 2 times")
     taken = "{example_team}booking 2027-02-11 12:00 UTC 180 minutes with Amara\n"
     hold_up(program, taken, 3s, "r")
@@ -502,9 +463,8 @@ test "a weekly offer doesn't turn into one early call that I haven't seen" with 
   })
 }
 
-test "keys that are typed ahead book the offer that they lead to" with scenarios {
-  scenarios.run(main, autostart: false, () => {
-    program = start_with_trio(example_team)
+test "keys that are typed ahead book the offer that they lead to" {
+  run_with_trio(program => {
     contents = example_team + each("", their_line)
     hold_up(program, contents, each(0s, 3s, 90s), "]r")
     expect read_file("team.txt") == contents + trio_bookings(["2027-01-11 13:00"])
@@ -544,11 +504,11 @@ test "whatever changes unseen, r books what my keys would have booked, or says w
   change: Edit?,
   presses: Presses,
   is_long: Bool,
-) with scenarios {
+) {
   set_time_limit(120s)
-  scenarios.run(main, autostart: false, () => {
+  on_machine(() => {
+    write_file("calm.txt", example_team)
     programs = ["team.txt", "calm.txt"].map(path => {
-      write_file(path, example_team)
       start_command("{path} --at 2027-01-11T12:29:00Z", has_terminal: true)
     })
 
@@ -580,9 +540,8 @@ test "whatever changes unseen, r books what my keys would have booked, or says w
   })
 }
 
-test "a second r that's typed ahead books the next offer, unless an edit got in" with scenarios {
-  scenarios.run(main, autostart: false, () => {
-    program = start_with_trio(example_team)
+test "a second r that's typed ahead books the next offer, unless an edit got in" {
+  run_with_trio(program => {
     (taken, booked) = each(("", ["12:00", "13:00"]), ("13:00", ["12:00"]), ("12:00", []))
     theirs = if taken == "" { "" } else { "booking 2027-01-11 {taken} UTC 5 minutes with João\n" }
     write_file("team.txt", example_team + theirs)
@@ -592,9 +551,8 @@ test "a second r that's typed ahead books the next offer, unless an edit got in"
   })
 }
 
-test "an offer that changed while it was hidden isn't booked as it comes into view" with scenarios {
-  scenarios.run(main, autostart: false, () => {
-    program = start_with_trio(example_team)
+test "an offer that changed while it was hidden isn't booked as it comes into view" {
+  run_with_trio(program => {
     is_help = each(true, false)
     if is_help { program.type_text("?") } else { program.resize(80, 4) }
     taken = "{example_team}booking 2027-01-11 12:00 UTC 180 minutes with Amara\n"
@@ -608,9 +566,8 @@ test "an offer that changed while it was hidden isn't booked as it comes into vi
   })
 }
 
-test "r is refused on a screen that's too short for the offer" with scenarios {
-  scenarios.run(main, autostart: false, () => {
-    program = start_with_trio(example_team)
+test "r is refused on a screen that's too short for the offer" {
+  run_with_trio(program => {
     program.resize(80, 4)
     scenarios.wait(1s)
     press(program, "r", "Not booked: the screen is too short to show the offer.")
@@ -618,9 +575,8 @@ test "r is refused on a screen that's too short for the offer" with scenarios {
   })
 }
 
-test "r is refused behind any number of keys that waited with it" with scenarios {
-  scenarios.run(main, autostart: false, () => {
-    program = start_with_trio(example_team)
+test "r is refused behind any number of keys that waited with it" {
+  run_with_trio(program => {
     taken = "{example_team}booking 2027-01-11 12:00 UTC 180 minutes with Amara\n"
     wheel = "\x1b[<64;10;10M"
     hold_up(program, taken, 3s, each(wheel, "\x1b[1;5P\x1b[1;5Q").repeat(800) + "r")
@@ -628,40 +584,38 @@ test "r is refused behind any number of keys that waited with it" with scenarios
   })
 }
 
-test "a series that leaves somebody's working hours is booked, and says so" with scenarios {
-  scenarios.run(main, autostart: false, () => {
-    (start, keys, rest, weeks, notice) = each(
-      (
-        "03-15",
-        " jj ",
-        "16:00 UTC 60 minutes with Maya, Oliver",
-        4,
-        "4 weeks. Week 3 is the first outside Oliver's hours",
-      ),
-      (
-        "03-15",
-        " jj ",
-        "16:00 UTC 60 minutes with Maya, Oliver",
-        2,
-        "Mon 15 Mar 16:00 UTC, weekly 2 times",
-      ),
-      (
-        "03-15",
-        "j j j ",
-        "12:00 UTC 60 minutes with João, Oliver, Amara",
-        4,
-        "Mon 15 Mar 12:00 UTC, weekly 4 times",
-      ),
-      (
-        "03-01",
-        " jjjjj ",
-        "21:00 UTC 60 minutes with Maya, Lachlan",
-        9,
-        "9 weeks. Week 6 is the first outside Lachlan's hours",
-      ),
-    )
-    write_file("team.txt", example_team)
-    program = start_at("2027-{start}T00:00:00Z")
+test "a series that leaves somebody's working hours is booked, and says so" {
+  (start, keys, rest, weeks, notice) = each(
+    (
+      "03-15",
+      " jj ",
+      "16:00 UTC 60 minutes with Maya, Oliver",
+      4,
+      "4 weeks. Week 3 is the first outside Oliver's hours",
+    ),
+    (
+      "03-15",
+      " jj ",
+      "16:00 UTC 60 minutes with Maya, Oliver",
+      2,
+      "Mon 15 Mar 16:00 UTC, weekly 2 times",
+    ),
+    (
+      "03-15",
+      "j j j ",
+      "12:00 UTC 60 minutes with João, Oliver, Amara",
+      4,
+      "Mon 15 Mar 12:00 UTC, weekly 4 times",
+    ),
+    (
+      "03-01",
+      " jjjjj ",
+      "21:00 UTC 60 minutes with Maya, Lachlan",
+      9,
+      "9 weeks. Week 6 is the first outside Lachlan's hours",
+    ),
+  )
+  run_at("2027-{start}T00:00:00Z", program => {
     press(program, "{keys}{weeks}r", "\nBooked {notice}. Press u to undo.")
     mondays = ["03-01", "03-08", "03-15", "03-22", "03-29", "04-05", "04-12", "04-19", "04-26"]
     lines = mondays.filter(day => day >= start)[..weeks].map(day => "booking 2027-{day} {rest}\n")
@@ -671,9 +625,8 @@ test "a series that leaves somebody's working hours is booked, and says so" with
   })
 }
 
-test "u leaves a colleague's line, if mine went while the file had a typo" with scenarios {
-  scenarios.run(main, autostart: false, () => {
-    program = start_with_trio(example_team)
+test "u leaves a colleague's line, if mine went while the file had a typo" {
+  run_with_trio(program => {
     press(program, "r", "Press u to undo")
     write_file("team.txt", "{example_team}holday 2027-03-01\n")
     press(program, "", "Showing the last good version")
@@ -684,11 +637,10 @@ test "u leaves a colleague's line, if mine went while the file had a typo" with 
   })
 }
 
-test "r ends its lines as the file does, and u puts the file back" with scenarios {
-  scenarios.run(main, autostart: false, () => {
-    ending = each("\r\n", "\n")
-    whole = example_team.replace("\n", ending)
-    program = start_with_trio(each(whole, Text(whole.trim_end())))
+test "r ends its lines as the file does, and u puts the file back" {
+  ending = each("\r\n", "\n")
+  whole = example_team.replace("\n", ending)
+  run_with_trio(each(whole, Text(whole.trim_end())), program => {
     press(program, "2r", "Press u to undo")
     lines = trio_bookings(["2027-01-11 12:00", "2027-01-18 12:00"])
     expect read_file("team.txt") == whole + lines.replace("\n", ending)
@@ -697,9 +649,8 @@ test "r ends its lines as the file does, and u puts the file back" with scenario
   })
 }
 
-test "a length that the keys set lasts until the file's own is changed" with scenarios {
-  scenarios.run(main, autostart: false, () => {
-    program = start_with_trio(example_team)
+test "a length that the keys set lasts until the file's own is changed" {
+  run_with_trio(program => {
     offer = "Press r to book Mon 11 Jan 12:00 UTC, for"
     press(program, "+", "{offer} 1h 15m\n")
     write_file("team.txt", "{example_team}# a comment\n")
@@ -710,10 +661,8 @@ test "a length that the keys set lasts until the file's own is changed" with sce
   })
 }
 
-test "a notice takes the place of the keys for eight seconds" with scenarios {
-  scenarios.run(main, autostart: false, () => {
-    write_file("team.txt", example_team)
-    program = start_at("2027-01-11T00:00:00Z")
+test "a notice takes the place of the keys for eight seconds" {
+  run_at("2027-01-11T00:00:00Z", program => {
     program.type_text("u")
     scenarios.wait(7s)
     expect screen(program).lines()[23] == "There's nothing to undo."
@@ -722,9 +671,8 @@ test "a notice takes the place of the keys for eight seconds" with scenarios {
   })
 }
 
-test "r does nothing in the help, which Esc closes and q quits from" with scenarios {
-  scenarios.run(main, autostart: false, () => {
-    program = start_with_trio(example_team)
+test "r does nothing in the help, which Esc closes and q quits from" {
+  run_with_trio(program => {
     press(program, "?r", "Help (Esc closes it)")
     program.type_text("\x1b")
     expect becomes_true(5s, () => not screen(program).contains("Help"))
@@ -734,9 +682,8 @@ test "r does nothing in the help, which Esc closes and q quits from" with scenar
   })
 }
 
-test "somebody who is renamed, even in case, loses their tick and the cursor" with scenarios {
-  scenarios.run(main, autostart: false, () => {
-    program = start_with_trio(example_team)
+test "somebody who is renamed, even in case, loses their tick and the cursor" {
+  run_with_trio(program => {
     expect screen(program).contains("›[x] Amara")
     renamed = example_team.replace("person Amara", "person AMARA")
     write_file("team.txt", renamed)
@@ -748,10 +695,8 @@ test "somebody who is renamed, even in case, loses their tick and the cursor" wi
   })
 }
 
-test "a turn that's booked for Friday is the last one for a call on Monday" with scenarios {
-  scenarios.run(main, autostart: false, () => {
-    write_file("team.txt", example_team)
-    program = start_at("2027-01-11T00:00:00Z")
+test "a turn that's booked for Friday is the last one for a call on Monday" {
+  run_at("2027-01-11T00:00:00Z", program => {
     press(program, " jjjj ]]]rr", "as the turn of Priya")
     expect read_file("team.txt") == example_team + """
       booking 2027-01-15 04:30 UTC 60 minutes with Maya, Priya
@@ -763,9 +708,8 @@ test "a turn that's booked for Friday is the last one for a call on Monday" with
   })
 }
 
-test "a holiday at the margin goes to the last person above it" with scenarios {
-  scenarios.run(main, autostart: false, () => {
-    program = start_with_trio(example_team)
+test "a holiday at the margin goes to the last person above it" {
+  run_with_trio(program => {
     write_file("team.txt", "{example_team}holiday 2027-01-11\n")
     press(program, "", "Lachlan      on holiday")
     expect screen(program).contains("Press r to book Mon 11 Jan 12:00 UTC")
