@@ -15,6 +15,9 @@ pub fn trio_bookings(starts: [Str], minutes: Int = 60) -> Text {
 // That's their first offer as Monday 11 January 2027 begins.
 pub const noon_booking: Text = trio_bookings(["2027-01-11 12:00"])
 
+// A booking that has nothing to do with the trio.
+pub const other_booking = "booking 2027-01-12 04:00 UTC 60 minutes with Priya, Lachlan\n"
+
 // What `r` adds for Maya and Priya, the pair, if Maya takes their call on this date.
 pub fn pair_booking(on: Str) -> Text {
   "booking {on} 04:30 UTC 60 minutes with Maya, Priya\ncall {on} 04:30 UTC late for Maya\n"
