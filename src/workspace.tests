@@ -1,8 +1,8 @@
-import random
+import random { Rng }
 import system { FakeDisk }
 import ./clocks
-import ./drawn_places { draw_period, utc_text }
-import ./drawn_teams { draw_team }
+import ./drawn_places { Period, draw_period, utc_text }
+import ./drawn_teams { DrawnPerson, draw_team }
 import ./helpers {
   example_team, half_written_notice, noon_booking, pair_booking, trio_bookings, utc,
 }
@@ -295,14 +295,14 @@ test "a file that's edited and then put back is taken up both times" {
   }
 }
 
-// Three copies of the program. Two plan the same call, and the third one that two people share.
+// A copy of the program.
 type Program = first | second | third
 
 // A kind of line that `r` adds.
 type Kind = booking | call
 
-type Step =
-  | record(Program)
+type Move =
+  | book(Program)
   | undo(Program)
   | reload(Program)
   | wait_a_week(Program)
@@ -313,17 +313,17 @@ type Step =
   | switch_line_endings
   | drop_last_line_ending
 
-type Steps = List<Step> where it.size <= 12
+type Moves = List<Move> where it.size <= 12
 
-fn edited(text: Str, step: Step) -> Text {
+fn edited(text: Str, move: Move) -> Text {
   var rows = text.split('\n').map(row => Text(row))
-  last = match step {
+  last = match move {
     :comment_on_last(kind) | :delete_last(kind) =>
       rows.find_last_where(row => row.starts_with("{kind.name} "))
     else => none
   }
 
-  match (step, last) {
+  match (move, last) {
     (:add_note, _) => rows.push("  # a note \n")
     (:comment_on_last(_), some(at)) => rows[at] = "{rows[at].trim()} # agreed"
     (:delete_last(_), some(at)) => _ = rows.remove(at)
@@ -406,19 +406,21 @@ fn expect_undone(edit opened: Workspace, edit recorded: List<Recorded>) {
   }
 }
 
-test "recording and undoing change only their own lines, whatever else happens" (steps: Steps) {
+test "recording and undoing change only their own lines, whatever else happens" (moves: Moves) {
   set_time_limit(120s)
   io.save("team.txt", example_team)
+
+  // Two copies plan the same call, and the third one that two people share.
   selections: List<List<Int>> = [[0, 4], [0, 4], [0, 2, 4]]
   var copies = selections.map(positions => open_at("2027-01-04 00:00", positions))
   var recorded = List.filled(3, List<Recorded>())
 
   // Each one ends by undoing, so that every run takes something back.
-  opening: List<Step> = [:record(:third), :record(:first)]
-  closing = Program.all.map(which => Step.undo(which))
-  for step in opening + steps + closing {
-    match step {
-      :record(which) => {
+  opening: List<Move> = [:book(:third), :book(:first)]
+  closing = Program.all.map(which => Move.undo(which))
+  for move in opening + moves + closing {
+    match move {
+      :book(which) => {
         lines = expect_recorded(edit copies[Int(which)])
         if not lines.is_empty() { recorded[Int(which)].push(Recorded { lines }) }
       }
@@ -435,7 +437,7 @@ test "recording and undoing change only their own lines, whatever else happens" 
         edit state = copies[Int(which)].state
         state.set_time(state.now + 168h)
       }
-      else => io.save("team.txt", edited(team_text(), step))
+      else => io.save("team.txt", edited(team_text(), move))
     }
 
     // A copy gives up its claim to a call once it has read the file without it.
@@ -447,32 +449,52 @@ test "recording and undoing change only their own lines, whatever else happens" 
   }
 }
 
-// Two copies book for a drawn team, and neither reads the file between its own presses of `r`. The
-// slow model judges each line that's added. Returns how many were saved, and how many clashed.
-fn expect_nobody_is_overbooked(seed: Int) -> (Int, Int) {
-  var rng = random.new(seed)
-  period = draw_period(edit rng, days: 15)
-  var drawn = draw_team(edit rng, period), saved = 0, clashed = 0
-  if drawn.people.size < 2 { return (0, 0) }
+// Two copies of the program on one drawn team, and the slow model of its people. Neither copy reads
+// the file between its own presses of `r`.
+data Trial { period: Period, people: List<DrawnPerson>, copies: List<Workspace> }
+
+// Each copy selects the first person, and the second or else a drawn one. It's none for a team of
+// one.
+fn draw_trial(edit rng: Rng, days: Int, draws_partner: Bool) -> Trial? {
+  period = draw_period(edit rng, days)
+  drawn = draw_team(edit rng, period)
+  if drawn.people.size < 2 { return none }
   io.save("team.txt", drawn.text)
   var copies = List.filled_by(2, _ => Workspace.open("team.txt", clocks.moment_of(period.start)))
   for edit opened in copies {
     opened.state.toggle()
-    opened.state.move_cursor(1 + rng.below(drawn.people.size - 1))
+    opened.state.move_cursor(if draws_partner { 1 + rng.below(drawn.people.size - 1) } else { 1 })
     opened.state.toggle()
   }
 
+  Trial { period, people: drawn.people, copies }
+}
+
+// Draws which copy books next, and sometimes has it step on first.
+fn draw_booker(edit rng: Rng, edit copies: [Workspace]) -> Int {
+  index = rng.below(copies.size)
+  if rng.below(3) == 0 { _ = copies[index].state.step_forward() }
+  index
+}
+
+data BookingCounts { saved: Int = 0, already_booked: Int = 0 }
+
+// The slow model judges each line that's added.
+fn expect_nobody_is_overbooked(seed: Int) -> BookingCounts {
+  var rng = random.new(seed), counts = BookingCounts {}
+  var trial = draw_trial(edit rng, days: 15, draws_partner: true) else return counts
+  period = trial.period
   for _ in 0..5 {
-    edit opened = copies[rng.below(2)]
-    if rng.below(3) == 0 { _ = opened.state.step_forward() }
+    booker = draw_booker(edit rng, edit trial.copies)
+    edit opened = trial.copies[booker]
     (before, notice) = (team_text(), opened.press_r())
-    if notice.contains("already booked") { clashed += 1 }
+    if notice.contains("already booked") { counts.already_booked += 1 }
     row = (team_text().strip_prefix(before) else panic("the file was changed")).lines().first()
       else continue
     start = utc(row[8..24]) - period.start
     expect start >= 0
-    saved += 1
-    for edit member in drawn.people {
+    counts.saved += 1
+    for edit member in trial.people {
       if not row.contains(member.name) { continue }
       for at in start..min(start + 60, period.minutes) {
         expect member.doing[at] is :working | :off and not member.is_booked[at]
@@ -481,7 +503,7 @@ fn expect_nobody_is_overbooked(seed: Int) -> (Int, Int) {
     }
   }
 
-  (saved, clashed)
+  counts
 }
 
 test "nobody is booked twice for a minute, or into their sleep or holiday" (seed: u32) {
@@ -493,36 +515,28 @@ test "drawn bookings are saved, and clash" {
   run_as_written()  // Shorter tests run the same code on damaged files.
   set_time_limit(120s)
   counts = List.filled_by(8, seed => expect_nobody_is_overbooked(seed))
-  expect counts.sum(each => each.0) >= 10 and counts.sum(each => each.1) >= 2
+  expect counts.sum(each => each.saved) >= 10
+  expect counts.sum(each => each.already_booked) >= 2
 }
 
-// Two copies book drawn numbers of weeks for a drawn team, without reading the file in between. By
-// the slow model, `r` has to add every week if all are free, and else nothing. It has to name the
-// first later week that's outside somebody's hours. Returns how many series were saved, how many
-// were refused for a later week, and how many left somebody's hours.
-fn expect_all_weeks_or_none(seed: Int) -> (Int, Int, Int) {
-  var rng = random.new(seed)
-  period = draw_period(edit rng, days: 70)
-  var drawn = draw_team(edit rng, period), saved = 0, refused = 0, warned = 0
-  if drawn.people.size < 2 { return (0, 0, 0) }
-  io.save("team.txt", drawn.text)
-  var copies = List.filled_by(2, _ => Workspace.open("team.txt", clocks.moment_of(period.start)))
-  for edit opened in copies {
-    opened.state.toggle()
-    opened.state.move_cursor(1)
-    opened.state.toggle()
-  }
+data SeriesCounts { saved: Int = 0, refused_for_later_week: Int = 0, outside_hours: Int = 0 }
 
+// The copies book drawn numbers of weeks. By the slow model, `r` has to add every week if all are
+// free, and else nothing. It has to name the first later week that's outside somebody's hours.
+fn expect_all_weeks_or_none(seed: Int) -> SeriesCounts {
+  var rng = random.new(seed), counts = SeriesCounts {}
+  var trial = draw_trial(edit rng, days: 70, draws_partner: false) else return counts
+  period = trial.period
   for _ in 0..4 {
-    edit opened = copies[rng.below(2)]
-    if rng.below(3) == 0 { _ = opened.state.step_forward() }
+    booker = draw_booker(edit rng, edit trial.copies)
+    edit opened = trial.copies[booker]
     opened.state.weeks = rng.between(2, 9)
     first = opened.state.offer().slot?.start else continue
     times = if opened.state.plan.call is none { opened.state.weeks } else { 1 }
     starts = List.filled_by(times, nth => first + nth * 7 * 1440)
     minutes = starts.flat_map(start => List.filled_by(60, nth => start + nth - period.start))
     if minutes.any(at => at >= period.minutes) { continue }  // The model ends there.
-    blocked = minutes.find_where(at => drawn.people[..2].any(member => {
+    blocked = minutes.find_where(at => trial.people[..2].any(member => {
       member.doing[at] is :asleep | :on_holiday or member.is_booked[at]
     }))
 
@@ -530,7 +544,7 @@ fn expect_all_weeks_or_none(seed: Int) -> (Int, Int, Int) {
     if blocked is some(position) {
       expect notice.starts_with("Couldn't book") and team_text() == before
       expect times == 1 or notice.contains(" in week {position / 60 + 1}, ")
-      if position >= 60 { refused += 1 }
+      if position >= 60 { counts.refused_for_later_week += 1 }
       continue
     }
 
@@ -540,7 +554,7 @@ fn expect_all_weeks_or_none(seed: Int) -> (Int, Int, Int) {
 
     var outside = List<Text>()
     for nth in 1..times {
-      for member in drawn.people[..2] {
+      for member in trial.people[..2] {
         if minutes[nth * 60..nth * 60 + 60].any(at => member.doing[at] != :working) {
           outside.push("Week {nth + 1} is the first outside {member.name}'s hours")
         }
@@ -549,18 +563,18 @@ fn expect_all_weeks_or_none(seed: Int) -> (Int, Int, Int) {
 
     if outside.first() is some(sentence) {
       expect notice == "Booked {times} weeks. {sentence}. Press u to undo."
-      warned += 1
+      counts.outside_hours += 1
     } else {
       expect notice.starts_with("Booked") and not notice.contains("outside")
     }
 
-    if times > 1 { saved += 1 }
-    for edit member in drawn.people[..2] {
+    if times > 1 { counts.saved += 1 }
+    for edit member in trial.people[..2] {
       for at in minutes { member.is_booked[at] = true }
     }
   }
 
-  (saved, refused, warned)
+  counts
 }
 
 test "every week is booked if all of them are free, and otherwise none is" (seed: u32) {
@@ -572,8 +586,9 @@ test "drawn weeks are saved, and refused" {
   run_as_written()  // Shorter tests run the same code on damaged files.
   set_time_limit(120s)
   counts = List.filled_by(12, seed => expect_all_weeks_or_none(seed))
-  expect counts.sum(each => each.0) >= 5 and counts.sum(each => each.1) >= 2
-  expect counts.sum(each => each.2) >= 1
+  expect counts.sum(each => each.saved) >= 5
+  expect counts.sum(each => each.refused_for_later_week) >= 2
+  expect counts.sum(each => each.outside_hours) >= 1
 }
 
 // These two share their turn, so a call has three rows. They have few to choose from, which is
@@ -591,20 +606,16 @@ fn call_rows() -> List<Text> {
     .map(row => Text(row.trim()))
 }
 
-type Colleague = me | you
-
-type Move = record(Colleague) | undo(Colleague) | delete_last(Kind) | comment_on_last_call
-
 // There are few enough to try in every order.
 fn each_move() -> Move {
   each(
-    :record(:me),
-    :record(:you),
-    :undo(:me),
-    :undo(:you),
+    :book(:first),
+    :book(:second),
+    :undo(:first),
+    :undo(:second),
     :delete_last(:booking),
     :delete_last(:call),
-    :comment_on_last_call,
+    :comment_on_last(:call),
   )
 }
 
@@ -614,12 +625,19 @@ test "undo only ever removes rows that the same copy wrote" {
   var copies = [open_pair(), open_pair()]
 
   // Who wrote each `booking` or `call` row that's in the file now. It's none for an editor.
-  var authors = Map<Text, Colleague?>()
-  moves: List<Move> = [:record(:me), each_move(), each_move(), each_move(), :undo(:me), :undo(:you)]
+  var authors = Map<Text, Program?>()
+  moves: List<Move> = [
+    :book(:first),
+    each_move(),
+    each_move(),
+    each_move(),
+    :undo(:first),
+    :undo(:second),
+  ]
   for move in moves {
-    var author: Colleague? = none
+    var author: Program? = none
     match move {
-      :record(who) => {
+      :book(who) => {
         _ = copies[Int(who)].press_r()
         author = who
       }
@@ -627,8 +645,7 @@ test "undo only ever removes rows that the same copy wrote" {
         _ = copies[Int(who)].undo_call()
         expect authors.all((row, writer) => writer == who or call_rows().has(row))
       }
-      :delete_last(kind) => io.save("team.txt", edited(team_text(), :delete_last(kind)))
-      :comment_on_last_call => io.save("team.txt", edited(team_text(), :comment_on_last(:call)))
+      else => io.save("team.txt", edited(team_text(), move))
     }
 
     authors.retain((row, _) => call_rows().has(row))
