@@ -6,12 +6,9 @@ import ./offer { Refusal }
 import ./person { Side, Turn }
 import ./turns { Taker }
 
-// Returns the example team's screen at this time in UTC, after these keys are typed. `calls` has
-// lines to add to the team file.
-fn screen(at: Str, keys: Str = "", size: (Int, Int) = (80, 24), calls: Str = "") -> Text {
-  var state = app_at(at, example_team + calls)
-  render(edit state, keys, size)
-}
+const mayas_turn = "call 2027-01-05 04:30 UTC late for Maya"
+
+const priyas_turn = "call 2027-01-08 17:00 UTC late for Priya"
 
 // Runs the view for a user who has missed nothing.
 fn show_seen(edit state: App, problem: Text?) -> Request? {
@@ -27,10 +24,25 @@ fn render(edit state: App, keys: Str, size: (Int, Int)) -> Text {
     .text()
 }
 
+// Returns the example team's screen at this time in UTC, after these keys are typed. `calls` has
+// lines to add to the team file.
+fn screen(at: Str, keys: Str = "", size: (Int, Int) = (80, 24), calls: Str = "") -> Text {
+  var state = app_at(at, example_team + calls)
+  render(edit state, keys, size)
+}
+
+// The screen with Maya and Priya selected, as Monday 11 January 2027 begins. Their first possible
+// call is at 01:30 UTC.
+fn pair_screen(calls: [Str], size: (Int, Int) = (80, 24)) -> Text {
+  screen("2027-01-11 00:00", " jjjj ", size, calls.join("\n"))
+}
+
 // Whether one row has all of these texts.
 fn has_row(text: Str, parts: [Str]) -> Bool {
   text.lines().any(line => parts.all(part => line.contains(part)))
 }
+
+// People and their strips
 
 test "it shows who is working, who leaves soon, and everyone's local time" {
   shown = screen("2027-01-06 16:32")
@@ -43,25 +55,17 @@ test "it shows who is working, who leaves soon, and everyone's local time" {
   expect has_row(screen("2027-02-15 12:00"), ["Oliver", "on holiday"])
 }
 
-test "the list scrolls with the cursor, which stops at each end" {
-  expect has_row(screen("2027-01-06 12:00", "kk", (80, 14)), ["›", "Maya"])
-  bottom = screen("2027-01-06 12:00", "jjjjjjjj", (80, 12))
-  expect has_row(bottom, ["›", "Lachlan"]) and not bottom.contains("Maya")
+test "somebody who is booked is in a call, unless they're asleep or on holiday" {
+  booking = "booking 2027-02-15 10:00 UTC 60 minutes with Maya, Oliver, Amara, Lachlan"
+  during = screen("2027-02-15 10:20", calls: booking)
+  expect has_row(during, ["Amara", "in a call"]) and has_row(during, ["Lachlan", "in a call"])
+  expect has_row(during, ["Oliver", "on holiday", "▓"]) and has_row(during, ["Maya", "asleep"])
+  expect has_row(screen("2027-02-15 11:00", calls: booking), ["Amara", "working"])
 }
 
-test "Page Down and Page Up go as far as the list does, and the arrows go by one" {
-  (page_down, page_up, up, down) = ("\x1b[6~", "\x1b[5~", "\x1b[A", "\x1b[B")
-  var state = app_at("2027-01-11 00:00")
-  for (key, name, visible) in [
-    ("", "Maya", "1-4 of 6"),
-    (page_down, "Lachlan", "3-6 of 6"),
-    (up, "Priya", "3-6 of 6"),
-    (page_up, "Maya", "1-4 of 6"),
-    (down, "João", "1-4 of 6"),
-  ] {
-    shown = render(edit state, key, (80, 14))
-    expect shown.contains("›[ ] {name}") and shown.contains(visible)
-  }
+test "the heading counts those in a call by their hours" {
+  booking = "booking 2027-01-06 16:00 UTC 60 minutes with João, Oliver, Amara"
+  expect screen("2027-01-06 16:32", calls: booking).contains("2 of 6 working, 1 leaving soon")
 }
 
 // At this width a cell is half an hour. Oliver wakes at 7, and works from 08:30 to 17:00.
@@ -85,11 +89,81 @@ test "the hours below a strip stay apart when the clocks go forward" {
   expect not render(edit state, "", (120, 24)).contains("34")
 }
 
+test "shared time and a suggested call are marked above the strips" {
+  // João's lunch divides the time that he shares with Oliver.
+  expect has_row(screen("2027-01-06 11:00", "j j "), ["2 selected", " │  ━━━━━━  ━━"])
+  expect has_row(screen("2027-01-07 03:00", " jjjj "), ["2 selected", " │   ◆◆"])
+}
+
+test "booked time is marked on each attendee's strip, and isn't shared time" {
+  shown = screen("2027-01-11 00:00", "j j j ", calls: noon_booking)
+  expect has_row(shown, ["João", "░▓▓████░"]) and shown.contains(" ━━━━\n")
+  expect has_row(shown, ["Oliver", "█▓▓█"]) and has_row(shown, ["Amara", "█▓▓█"])
+  expect shown.count("▓") == 6
+}
+
+test "a booking that's shorter than a cell gets just one" {
+  (minute, length) = (each(0, 1, 15, 29), each(1, 15, 29))
+  booking = "booking 2027-01-11 12:{minute.zero_pad(2)} UTC {length} minutes with Oliver"
+  expect screen("2027-01-11 00:00", calls: booking).count("▓") == 1
+}
+
+// Moving and looking around
+
+test "the list scrolls with the cursor, which stops at each end" {
+  expect has_row(screen("2027-01-06 12:00", "kk", (80, 14)), ["›", "Maya"])
+  bottom = screen("2027-01-06 12:00", "jjjjjjjj", (80, 12))
+  expect has_row(bottom, ["›", "Lachlan"]) and not bottom.contains("Maya")
+}
+
+test "Page Down and Page Up go as far as the list does, and the arrows go by one" {
+  (page_down, page_up, up, down) = ("\x1b[6~", "\x1b[5~", "\x1b[A", "\x1b[B")
+  var state = app_at("2027-01-11 00:00")
+  for (key, name, visible) in [
+    ("", "Maya", "1-4 of 6"),
+    (page_down, "Lachlan", "3-6 of 6"),
+    (up, "Priya", "3-6 of 6"),
+    (page_up, "Maya", "1-4 of 6"),
+    (down, "João", "1-4 of 6"),
+  ] {
+    shown = render(edit state, key, (80, 14))
+    expect shown.contains("›[ ] {name}") and shown.contains(visible)
+  }
+}
+
 test "the strips can be turned away from the present, and back" {
   expect has_row(screen("2027-01-06 12:00", "llll"), ["◂ now", "+1d"])
   expect screen("2027-01-06 12:00", "hhhhhhhh").contains("now ▸")
   expect screen("2027-01-06 12:00", "lllln") == screen("2027-01-06 12:00")
 }
+
+test "Enter turns the strips to a window that's off the screen" {
+  expect not screen("2027-01-09 08:00", "j j ").contains("━")
+  expect screen("2027-01-09 08:00", "j j \r").contains(" ━━━━━━  ━━\n")
+}
+
+test "looking back stops at the start of the calendar" {
+  var state = app_at("0001-01-01 00:00")
+  for _ in 0..3000 { state.look_ahead(-3 * hour) }
+  expect render(edit state, "h", (80, 24)) == screen("0001-01-01 00:00")
+}
+
+test "the strips can be drawn however far they're turned, from any start" (presses: i32) {
+  var state = app_at(each("0001-01-01 00:00", "2027-01-06 08:00", "9990-12-31 23:59"))
+  state.look_ahead(Int(presses) * 3 * hour)
+  expect has_row(render(edit state, "", (80, 24)), ["›", "Maya"])
+}
+
+test "? opens the help, which takes the keys until it's closed" {
+  expect has_row(screen("2027-01-06 12:00", "?"), ["███ working", "··· asleep"])
+  expect screen("2027-01-06 12:00", "?").contains("▓▓▓ booked")
+  expect has_row(screen("2027-01-06 12:00", "?"), ["] [", "next offer"])
+  expect has_row(screen("2027-01-06 12:00", "?"), ["1-9", "how many weeks"])
+  expect has_row(screen("2027-01-06 12:00"), ["[] offer", "r book", "q quit"])
+  expect screen("2027-01-06 12:00", "? a?") == screen("2027-01-06 12:00")
+}
+
+// Windows and their offers
 
 test "selecting people counts down to their next window, in each one's own time" {
   expect screen("2027-01-06 08:00").contains("Select people")
@@ -130,6 +204,21 @@ test "a window that's still to come is offered from its start, whatever minute t
   expect screen("2027-01-11 00:00", "j j j ", calls: booking).contains("book Mon 11 Jan 12:07 UTC")
 }
 
+test "+ and - change how much time is enough" {
+  expect screen("2027-01-06 14:15", "j j ").contains("Next shared window in 1:45:00")
+  expect screen("2027-01-06 14:15", "j j -").contains("open now, and closes in 0:45:00")
+  expect screen("2027-01-06 14:15", "j j +").contains("Thu 7 Jan 12:00 UTC")
+  expect screen("2027-01-06 14:15", "------").contains("selected, for 15m")
+}
+
+test "= is +, and both it and - go to the next quarter hour, up to a day" {
+  (keys, length) = each(("=", "1h"), ("+", "1h"), ("-", "45m"), ("=".repeat(100), "1d"))
+  var state = app_at("2027-01-11 00:00", example_team.replace("60 minutes", "50 minutes"))
+  expect render(edit state, keys, (80, 24)).contains("0 selected, for {length}  ")
+}
+
+// Steps and weeks
+
 test "] steps through the offers, and [ goes back" {
   (keys, offered) = each(
     ("]", "Mon 11 Jan 13:00"),
@@ -141,26 +230,6 @@ test "] steps through the offers, and [ goes back" {
     ("]]+-", "Mon 11 Jan 12:00"),
   )
   expect screen("2027-01-11 00:00", "j j j {keys}").contains("Press r to book {offered} UTC")
-}
-
-test "a digit says how many weeks the offer is for, and 0 does nothing" {
-  weeks = each(2..=9)
-  once = screen("2027-01-11 00:00", "j j j ")
-  expect screen("2027-01-11 00:00", "j j j {weeks}{each("", "0")}")
-    == once.replace("for 1h\n↑", "for 1h, weekly {weeks} times\n↑")
-  expect screen("2027-01-11 00:00", "j j j {weeks}1") == once
-}
-
-test "the number of weeks stays through a step, or a change of selection or length" {
-  keys = each("]", "]][", "  ", "aa kk ", "+", "-")
-  once = screen("2027-01-11 00:00", "j j j {keys}")
-  expect screen("2027-01-11 00:00", "j j j 3{keys}") == once.replace("\n↑", ", weekly 3 times\n↑")
-}
-
-test "the number of weeks isn't shown without a window to book, or changed from the help" {
-  (before, after) = each((" jjjj ", ""), ("j ", ""), ("a", ""), ("j j j ?", "?"))
-  expect screen("2027-01-11 00:00", "{before}3{after}")
-    == screen("2027-01-11 00:00", before + after)
 }
 
 test "] steps through suggested calls too" {
@@ -202,12 +271,55 @@ test "stepping stops before the calendar does" {
   expect shown.contains("nothing later") and shown.contains("1 Jan 09:00 UTC")
 }
 
+test "a digit says how many weeks the offer is for, and 0 does nothing" {
+  weeks = each(2..=9)
+  once = screen("2027-01-11 00:00", "j j j ")
+  expect screen("2027-01-11 00:00", "j j j {weeks}{each("", "0")}")
+    == once.replace("for 1h\n↑", "for 1h, weekly {weeks} times\n↑")
+  expect screen("2027-01-11 00:00", "j j j {weeks}1") == once
+}
+
+test "the number of weeks stays through a step, or a change of selection or length" {
+  keys = each("]", "]][", "  ", "aa kk ", "+", "-")
+  once = screen("2027-01-11 00:00", "j j j {keys}")
+  expect screen("2027-01-11 00:00", "j j j 3{keys}") == once.replace("\n↑", ", weekly 3 times\n↑")
+}
+
+test "the number of weeks isn't shown without a window to book, or changed from the help" {
+  (before, after) = each((" jjjj ", ""), ("j ", ""), ("a", ""), ("j j j ?", "?"))
+  expect screen("2027-01-11 00:00", "{before}3{after}")
+    == screen("2027-01-11 00:00", before + after)
+}
+
+// Suggested calls
+
 test "without a window it suggests a call, and says who is put out" {
   shown = screen("2027-01-06 08:00", " jjjj ")
   expect shown.contains("No shared window of 1h in the next year.")
   expect shown.contains("Least awkward call in 20:30:00 · Thu 7 Jan 04:30 UTC, for 1h")
   expect shown.contains("Maya Wed 20:30-21:30 (4h 30m late), Priya Thu 10:00-11:00")
 }
+
+test "it suggests nothing if somebody is always asleep" {
+  expect screen("2027-01-06 08:00", "a").contains("No call to suggest")
+  expect screen("2027-01-06 08:00", "a")
+    .contains("could talk this week without Maya or Priya or Lachlan.")
+  expect screen("2027-01-06 08:00", "aa").contains("Select people")
+}
+
+test "it doesn't say that somebody is always asleep if they're both awake from 07:10 to 08:10" {
+  people = "person A\nin P\nwork 9-16\nsleep 23-7:10\nperson B\nin P\nwork 0-7\nsleep 8:10-23\n"
+  var state = app_at("2027-01-06 08:00", "place P\nclock UTC\n{people}")
+  expect render(edit state, "a", (80, 24))
+    .contains("No call to suggest: none starting on a quarter hour avoids sleep and holidays.")
+}
+
+test "one person with no window isn't told about calls" {
+  shown = screen("2027-01-06 08:00", " " + "+".repeat(32))
+  expect shown.contains("No shared window of 9h in the next year.") and not shown.contains("call")
+}
+
+// Turns
 
 test "the last turn is above the suggested call, and not between it and its times" {
   shown = screen("2027-01-11 00:00", " jjjj ", calls: "call 2027-01-05 04:30 UTC late for Maya")
@@ -218,14 +330,6 @@ test "the last turn is above the suggested call, and not between it and its time
     Priya Mon 22:30-23:30 (5h late), Maya Mon 09:00-10:00
     """)
 }
-
-// The screen with Maya and Priya selected, as Monday 11 January 2027 begins. Their first possible
-// call is at 01:30 UTC.
-fn pair_screen(calls: [Str], size: (Int, Int) = (80, 24)) -> Text {
-  screen("2027-01-11 00:00", " jjjj ", size, calls.join("\n"))
-}
-
-const priyas_turn = "call 2027-01-08 17:00 UTC late for Priya"
 
 test "a call that's weeks away doesn't count as the last one" {
   shown = pair_screen([priyas_turn, "call 2027-03-02 04:30 UTC late for Maya"])
@@ -257,6 +361,17 @@ test "a call counts until a week after the first possible one" {
   (start, suggested) = each(("01:29", "Mon 11 Jan 17:00 UTC"), ("01:30", "Tue 12 Jan 04:30 UTC"))
   shown = pair_screen([priyas_turn, "call 2027-01-18 {start} UTC late for Maya"])
   expect has_row(shown, ["Least awkward call", suggested])
+}
+
+test "an agreed call is left out just if it starts with the booking that's shown" {
+  (start, is_shown) = each(("04:30", false), ("04:29", true))
+  shown = pair_screen([
+    "booking 2027-01-12 {start} UTC 60 minutes with Maya, Priya",
+    "call 2027-01-12 04:30 UTC late for Maya",
+    priyas_turn,
+  ])
+  expect shown.contains("Booked in") and not shown.contains("Last turn")
+  expect shown.contains("Agreed call") == is_shown
 }
 
 // A recorded call of Maya's, Oliver's or Priya's. With so few times, they're often shared.
@@ -329,56 +444,7 @@ test "local times always come straight after the line of the call or window that
   }
 }
 
-test "it suggests nothing if somebody is always asleep" {
-  expect screen("2027-01-06 08:00", "a").contains("No call to suggest")
-  expect screen("2027-01-06 08:00", "a")
-    .contains("could talk this week without Maya or Priya or Lachlan.")
-  expect screen("2027-01-06 08:00", "aa").contains("Select people")
-}
-
-test "it doesn't say that somebody is always asleep if they're both awake from 07:10 to 08:10" {
-  people = "person A\nin P\nwork 9-16\nsleep 23-7:10\nperson B\nin P\nwork 0-7\nsleep 8:10-23\n"
-  var state = app_at("2027-01-06 08:00", "place P\nclock UTC\n{people}")
-  expect render(edit state, "a", (80, 24))
-    .contains("No call to suggest: none starting on a quarter hour avoids sleep and holidays.")
-}
-
-test "one person with no window isn't told about calls" {
-  shown = screen("2027-01-06 08:00", " " + "+".repeat(32))
-  expect shown.contains("No shared window of 9h in the next year.") and not shown.contains("call")
-}
-
-test "shared time and a suggested call are marked above the strips" {
-  // João's lunch divides the time that he shares with Oliver.
-  expect has_row(screen("2027-01-06 11:00", "j j "), ["2 selected", " │  ━━━━━━  ━━"])
-  expect has_row(screen("2027-01-07 03:00", " jjjj "), ["2 selected", " │   ◆◆"])
-}
-
-test "booked time is marked on each attendee's strip, and isn't shared time" {
-  shown = screen("2027-01-11 00:00", "j j j ", calls: noon_booking)
-  expect has_row(shown, ["João", "░▓▓████░"]) and shown.contains(" ━━━━\n")
-  expect has_row(shown, ["Oliver", "█▓▓█"]) and has_row(shown, ["Amara", "█▓▓█"])
-  expect shown.count("▓") == 6
-}
-
-test "a booking that's shorter than a cell gets just one" {
-  (minute, length) = (each(0, 1, 15, 29), each(1, 15, 29))
-  booking = "booking 2027-01-11 12:{minute.zero_pad(2)} UTC {length} minutes with Oliver"
-  expect screen("2027-01-11 00:00", calls: booking).count("▓") == 1
-}
-
-test "somebody who is booked is in a call, unless they're asleep or on holiday" {
-  booking = "booking 2027-02-15 10:00 UTC 60 minutes with Maya, Oliver, Amara, Lachlan"
-  during = screen("2027-02-15 10:20", calls: booking)
-  expect has_row(during, ["Amara", "in a call"]) and has_row(during, ["Lachlan", "in a call"])
-  expect has_row(during, ["Oliver", "on holiday", "▓"]) and has_row(during, ["Maya", "asleep"])
-  expect has_row(screen("2027-02-15 11:00", calls: booking), ["Amara", "working"])
-}
-
-test "the heading counts those in a call by their hours" {
-  booking = "booking 2027-01-06 16:00 UTC 60 minutes with João, Oliver, Amara"
-  expect screen("2027-01-06 16:32", calls: booking).contains("2 of 6 working, 1 leaving soon")
-}
+// The next booking
 
 test "the summary begins with the next booking of anyone selected, and all its attendees" {
   booking = "booking 2027-01-11 12:30 UTC 120 minutes with Amara, Priya"
@@ -427,43 +493,7 @@ test "a booking is shown even if nothing else is found, or it's the last that ca
   expect shown.contains("none starting on a quarter hour avoids sleep, holidays and")
 }
 
-test "an agreed call is left out just if it starts with the booking that's shown" {
-  (start, is_shown) = each(("04:30", false), ("04:29", true))
-  shown = pair_screen([
-    "booking 2027-01-12 {start} UTC 60 minutes with Maya, Priya",
-    "call 2027-01-12 04:30 UTC late for Maya",
-    priyas_turn,
-  ])
-  expect shown.contains("Booked in") and not shown.contains("Last turn")
-  expect shown.contains("Agreed call") == is_shown
-}
-
-test "Enter turns the strips to a window that's off the screen" {
-  expect not screen("2027-01-09 08:00", "j j ").contains("━")
-  expect screen("2027-01-09 08:00", "j j \r").contains(" ━━━━━━  ━━\n")
-}
-
-test "+ and - change how much time is enough" {
-  expect screen("2027-01-06 14:15", "j j ").contains("Next shared window in 1:45:00")
-  expect screen("2027-01-06 14:15", "j j -").contains("open now, and closes in 0:45:00")
-  expect screen("2027-01-06 14:15", "j j +").contains("Thu 7 Jan 12:00 UTC")
-  expect screen("2027-01-06 14:15", "------").contains("selected, for 15m")
-}
-
-test "= is +, and both it and - go to the next quarter hour, up to a day" {
-  (keys, length) = each(("=", "1h"), ("+", "1h"), ("-", "45m"), ("=".repeat(100), "1d"))
-  var state = app_at("2027-01-11 00:00", example_team.replace("60 minutes", "50 minutes"))
-  expect render(edit state, keys, (80, 24)).contains("0 selected, for {length}  ")
-}
-
-test "? opens the help, which takes the keys until it's closed" {
-  expect has_row(screen("2027-01-06 12:00", "?"), ["███ working", "··· asleep"])
-  expect screen("2027-01-06 12:00", "?").contains("▓▓▓ booked")
-  expect has_row(screen("2027-01-06 12:00", "?"), ["] [", "next offer"])
-  expect has_row(screen("2027-01-06 12:00", "?"), ["1-9", "how many weeks"])
-  expect has_row(screen("2027-01-06 12:00"), ["[] offer", "r book", "q quit"])
-  expect screen("2027-01-06 12:00", "? a?") == screen("2027-01-06 12:00")
-}
+// Screens of any size
 
 test "any keys can be drawn on a screen of any size" (
   choices: List<u8>,
@@ -490,8 +520,6 @@ test "a small screen keeps some of the team in view" {
   expect shown.contains("›[x] Priya") and shown.contains("Least awkward call in 20:30:00")
 }
 
-const mayas_turn = "call 2027-01-05 04:30 UTC late for Maya"
-
 test "a short screen shows the suggested call, and not the last turn" {
   shown = pair_screen([mayas_turn], (80, each(9, 8)))
   expect has_row(shown, ["Least awkward call", "Mon 11 Jan 17:00 UTC"])
@@ -500,6 +528,62 @@ test "a short screen shows the suggested call, and not the last turn" {
 
 test "a suggested call can be drawn with next to no room" {
   expect pair_screen([mayas_turn], each((0, 0), (0, 24), (1, 24), (80, 1))) succeeds
+}
+
+test "no warning or notice pushes the cursor's strip off the screen" (
+  warning_words: u8,
+  notice_words: u8,
+  extra_rows: u8,
+) {
+  var state = app_at("2027-01-06 08:00")
+  state.notice = "a notice ".repeat(notice_words)
+  warning = "a warning ".repeat(warning_words)
+  var session = ui.Session.new((80, 16 + extra_rows % 20))
+  frame = session.render((edit provider) => with ui.View = edit provider {
+    _ = show_seen(edit state, warning)
+  })
+
+  expect has_row(frame.text(), ["›", "Maya", "│"])
+}
+
+test "beside a window, the booking gives way first, and the offer last" {
+  starts = ["Booked in", "João Mon 09:00-10:00", "Next shared", "João Mon 10:00-12:00", "Press r"]
+  (rows, kept) = each((4, ""), (5, "4"), (8, "24"), (11, "234"), (14, "0234"), (17, "01234"))
+  var state = app_at("2027-01-11 00:00", example_team + noon_booking)
+  _ = render(edit state, "j j j ", (80, 24))
+  shown = summary_rows(edit state, (80, rows))
+  expect shown.size == kept.size
+  for index, digit in kept.bytes { expect shown[index].starts_with(starts[digit - '0']) }
+}
+
+test "r can book just when the whole of the offer is on the screen" {
+  set_time_limit(120s)
+  (keys, offer) = each(
+    ("j j j ", "Press r to book Mon 11 Jan 13:00 UTC, for 1h"),
+    ("j j j 4", "Press r to book Mon 11 Jan 13:00 UTC, for 1h, weekly 4 times"),
+    (" jjjj ", "Least awkward call in 1d 4:30:00 · Tue 12 Jan 04:30 UTC, for 1h"),
+  )
+  warning = each(none, some("a warning ".repeat(40)))
+  var state = app_at("2027-01-11 00:00", example_team + noon_booking)
+  _ = render(edit state, keys, (80, 24))
+  for columns in [30, 44, 62, 80] {
+    for rows in 0..=16 {
+      var session = ui.Session.new((columns, rows)), request: Request? = none
+      shown = session.render((edit provider) => with ui.View = edit provider {
+        _ = show_seen(edit state, warning)
+      })
+
+      session.send_keys("r")
+      _ = session.render((edit provider) => with ui.View = edit provider {
+        request = show_seen(edit state, warning) else request
+      })
+
+      is_whole = shown.text().words().list().join(" ").contains(offer)
+      some(:book_offer(is_cut)) = request else panic("r wasn't passed on")
+      expect state.offer().refusal(is_cut, is_seen: true)
+        == if is_whole { none } else { some(Refusal.cut) }
+    }
+  }
 }
 
 // The rows between the separator and the keys.
@@ -553,72 +637,4 @@ test "on a screen of any size, the summary's lines give way in order, and the ca
       expect summary_rows(edit state, (columns, rows)) == shortened(lines, columns, (rows - 2) / 3)
     }
   }
-}
-
-test "beside a window, the booking gives way first, and the offer last" {
-  starts = ["Booked in", "João Mon 09:00-10:00", "Next shared", "João Mon 10:00-12:00", "Press r"]
-  (rows, kept) = each((4, ""), (5, "4"), (8, "24"), (11, "234"), (14, "0234"), (17, "01234"))
-  var state = app_at("2027-01-11 00:00", example_team + noon_booking)
-  _ = render(edit state, "j j j ", (80, 24))
-  shown = summary_rows(edit state, (80, rows))
-  expect shown.size == kept.size
-  for index, digit in kept.bytes { expect shown[index].starts_with(starts[digit - '0']) }
-}
-
-test "r can book just when the whole of the offer is on the screen" {
-  set_time_limit(120s)
-  (keys, offer) = each(
-    ("j j j ", "Press r to book Mon 11 Jan 13:00 UTC, for 1h"),
-    ("j j j 4", "Press r to book Mon 11 Jan 13:00 UTC, for 1h, weekly 4 times"),
-    (" jjjj ", "Least awkward call in 1d 4:30:00 · Tue 12 Jan 04:30 UTC, for 1h"),
-  )
-  warning = each(none, some("a warning ".repeat(40)))
-  var state = app_at("2027-01-11 00:00", example_team + noon_booking)
-  _ = render(edit state, keys, (80, 24))
-  for columns in [30, 44, 62, 80] {
-    for rows in 0..=16 {
-      var session = ui.Session.new((columns, rows)), request: Request? = none
-      shown = session.render((edit provider) => with ui.View = edit provider {
-        _ = show_seen(edit state, warning)
-      })
-
-      session.send_keys("r")
-      _ = session.render((edit provider) => with ui.View = edit provider {
-        request = show_seen(edit state, warning) else request
-      })
-
-      is_whole = shown.text().words().list().join(" ").contains(offer)
-      some(:book_offer(is_cut)) = request else panic("r wasn't passed on")
-      expect state.offer().refusal(is_cut, is_seen: true)
-        == if is_whole { none } else { some(Refusal.cut) }
-    }
-  }
-}
-
-test "no warning or notice pushes the cursor's strip off the screen" (
-  warning_words: u8,
-  notice_words: u8,
-  extra_rows: u8,
-) {
-  var state = app_at("2027-01-06 08:00")
-  state.notice = "a notice ".repeat(notice_words)
-  warning = "a warning ".repeat(warning_words)
-  var session = ui.Session.new((80, 16 + extra_rows % 20))
-  frame = session.render((edit provider) => with ui.View = edit provider {
-    _ = show_seen(edit state, warning)
-  })
-
-  expect has_row(frame.text(), ["›", "Maya", "│"])
-}
-
-test "looking back stops at the start of the calendar" {
-  var state = app_at("0001-01-01 00:00")
-  for _ in 0..3000 { state.look_ahead(-3 * hour) }
-  expect render(edit state, "h", (80, 24)) == screen("0001-01-01 00:00")
-}
-
-test "the strips can be drawn however far they're turned, from any start" (presses: i32) {
-  var state = app_at(each("0001-01-01 00:00", "2027-01-06 08:00", "9990-12-31 23:59"))
-  state.look_ahead(Int(presses) * 3 * hour)
-  expect has_row(render(edit state, "", (80, 24)), ["›", "Maya"])
 }
