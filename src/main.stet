@@ -11,10 +11,10 @@ import extra/term_ui as ui
 import ./view
 import ./workspace { Workspace }
 
-// The file is only ever changed to book a call or undo that, and only in the way that's proved to
+// The file is only ever changed to book an offer or undo that, and only in the way that's proved to
 // keep the rest of it.
 claim never uses files except [files.read, Workspace.save]
-claim never uses Workspace.save except [Workspace.book_offer, Workspace.undo_call]
+claim never uses Workspace.save except [Workspace.book_offer, Workspace.undo_booking]
 
 // Shows who is working, and when a scattered team next shares enough time.
 data Options {
@@ -43,7 +43,7 @@ fn run_on_screen(edit current: Workspace, clock_shift: Duration) -> ui.Ending {
       if ui.every("reload", reload_interval) { draft.reload() }
       match view.show(edit draft.state, edit draft.sight, draft.problem) {
         some(:book_offer(is_cut)) => draft.state.notice = draft.book_offer(is_cut)
-        some(:undo_call) => draft.state.notice = draft.undo_call()
+        some(:undo_booking) => draft.state.notice = draft.undo_booking()
         none => {}
       }
     })

@@ -15,7 +15,7 @@ const notice_time = 8s
 const most_message_rows = 4
 
 // What a key asks to have done to the file.
-pub type Request = book_offer(is_cut: Bool) | undo_call
+pub type Request = book_offer(is_cut: Bool) | undo_booking
 
 // This runs again after every key or timer, so change the state only inside a handler.
 pub fn show(edit state: App, edit sight: Sight, problem: Text?) -> Request? {
@@ -39,7 +39,7 @@ pub fn show(edit state: App, edit sight: Sight, problem: Text?) -> Request? {
   if not is_offer_cut and not state.shows_help { sight.catch_up() }
   handle_keys(edit state, edit sight)
   if ui.is_pressed(:char('r')) { return :book_offer(is_offer_cut) }
-  if ui.is_pressed(:char('u')) { return :undo_call }
+  if ui.is_pressed(:char('u')) { return :undo_booking }
   none
 }
 

@@ -1,7 +1,7 @@
 import ./helpers { app_at, example_team, noon_booking, utc }
 import ./team_file
 import ./clocks
-import ./call_log
+import ./ledger
 import ./offer { Refusal }
 import ./person { Side, Turn }
 import ./turns { Taker }
@@ -24,17 +24,17 @@ fn render(edit state: App, keys: Str, size: (Int, Int)) -> Text {
     .text()
 }
 
-// Returns the example team's screen at this time in UTC, after these keys are typed. `calls` has
-// lines to add to the team file.
-fn screen(at: Str, keys: Str = "", size: (Int, Int) = (80, 24), calls: Str = "") -> Text {
-  var state = app_at(at, example_team + calls)
+// Returns the example team's screen at this time in UTC, after these keys are typed. `lines` are
+// added to the team file.
+fn screen(at: Str, keys: Str = "", size: (Int, Int) = (80, 24), lines: Str = "") -> Text {
+  var state = app_at(at, example_team + lines)
   render(edit state, keys, size)
 }
 
 // The screen with Maya and Priya selected, as Monday 11 January 2027 begins. Their first possible
 // call is at 01:30 UTC.
-fn pair_screen(calls: [Str], size: (Int, Int) = (80, 24)) -> Text {
-  screen("2027-01-11 00:00", " jjjj ", size, calls.join("\n"))
+fn pair_screen(lines: [Str], size: (Int, Int) = (80, 24)) -> Text {
+  screen("2027-01-11 00:00", " jjjj ", size, lines.join("\n"))
 }
 
 // Whether one row has all of these texts.
@@ -57,15 +57,15 @@ test "it shows who is working, who leaves soon, and everyone's local time" {
 
 test "somebody who is booked is in a call, unless they're asleep or on holiday" {
   booking = "booking 2027-02-15 10:00 UTC 60 minutes with Maya, Oliver, Amara, Lachlan"
-  during = screen("2027-02-15 10:20", calls: booking)
+  during = screen("2027-02-15 10:20", lines: booking)
   expect has_row(during, ["Amara", "in a call"]) and has_row(during, ["Lachlan", "in a call"])
   expect has_row(during, ["Oliver", "on holiday", "▓"]) and has_row(during, ["Maya", "asleep"])
-  expect has_row(screen("2027-02-15 11:00", calls: booking), ["Amara", "working"])
+  expect has_row(screen("2027-02-15 11:00", lines: booking), ["Amara", "working"])
 }
 
 test "the heading counts those in a call by their hours" {
   booking = "booking 2027-01-06 16:00 UTC 60 minutes with João, Oliver, Amara"
-  expect screen("2027-01-06 16:32", calls: booking).contains("2 of 6 working, 1 leaving soon")
+  expect screen("2027-01-06 16:32", lines: booking).contains("2 of 6 working, 1 leaving soon")
 }
 
 // At this width a cell is half an hour. Oliver wakes at 7, and works from 08:30 to 17:00.
@@ -96,7 +96,7 @@ test "shared time and a suggested call are marked above the strips" {
 }
 
 test "booked time is marked on each attendee's strip, and isn't shared time" {
-  shown = screen("2027-01-11 00:00", "j j j ", calls: noon_booking)
+  shown = screen("2027-01-11 00:00", "j j j ", lines: noon_booking)
   expect has_row(shown, ["João", "░▓▓████░"]) and shown.contains(" ━━━━\n")
   expect has_row(shown, ["Oliver", "█▓▓█"]) and has_row(shown, ["Amara", "█▓▓█"])
   expect shown.count("▓") == 6
@@ -105,7 +105,7 @@ test "booked time is marked on each attendee's strip, and isn't shared time" {
 test "a booking that's shorter than a cell gets just one" {
   (minute, length) = (each(0, 1, 15, 29), each(1, 15, 29))
   booking = "booking 2027-01-11 12:{minute.zero_pad(2)} UTC {length} minutes with Oliver"
-  expect screen("2027-01-11 00:00", calls: booking).count("▓") == 1
+  expect screen("2027-01-11 00:00", lines: booking).count("▓") == 1
 }
 
 // Moving and looking around
@@ -201,7 +201,7 @@ test "an open window is offered from the next quarter hour if that fits, and els
 
 test "a window that's still to come is offered from its start, whatever minute that is" {
   booking = "booking 2027-01-11 12:00 UTC 7 minutes with Oliver"
-  expect screen("2027-01-11 00:00", "j j j ", calls: booking).contains("book Mon 11 Jan 12:07 UTC")
+  expect screen("2027-01-11 00:00", "j j j ", lines: booking).contains("book Mon 11 Jan 12:07 UTC")
 }
 
 test "+ and - change how much time is enough" {
@@ -259,7 +259,7 @@ test "a suggested call can start just as the last offer ends" {
 
 test "if there's nothing later, the offer stays" {
   away = "person Zed\nin London\nwork 9-10\nsleep 10-9\nholiday 2027-01-12 to 2028-06-01"
-  shown = screen("2027-01-11 00:00", "jj jjjj ]", calls: away)
+  shown = screen("2027-01-11 00:00", "jj jjjj ]", lines: away)
   expect shown.contains("Press r to book Mon 11 Jan 09:00 UTC") and shown.contains("nothing later")
   expect screen("2027-01-11 00:00", each("]", "a]")).contains("nothing later")
 }
@@ -267,7 +267,7 @@ test "if there's nothing later, the offer stays" {
 test "stepping stops before the calendar does" {
   yearly = "person Zed\nin London\nwork 9-10\nsleep 23-7\n"
     + List.filled_by(10, nth => "holiday {9990 + nth}-01-02 to {9990 + nth}-12-31\n").join("")
-  shown = screen("9990-12-31 00:00", "jjjjjj " + "]".repeat(12), calls: yearly)
+  shown = screen("9990-12-31 00:00", "jjjjjj " + "]".repeat(12), lines: yearly)
   expect shown.contains("nothing later") and shown.contains("1 Jan 09:00 UTC")
 }
 
@@ -322,7 +322,7 @@ test "one person with no window isn't told about calls" {
 // Turns
 
 test "the last turn is above the suggested call, and not between it and its times" {
-  shown = screen("2027-01-11 00:00", " jjjj ", calls: "call 2027-01-05 04:30 UTC late for Maya")
+  shown = screen("2027-01-11 00:00", " jjjj ", lines: "call 2027-01-05 04:30 UTC late for Maya")
   expect shown.contains("""
     No shared window of 1h in the next year.
     Last turn: Maya (late), Tue 5 Jan 04:30 UTC
@@ -384,7 +384,7 @@ fn Entry.name(self) -> Text { Text(["Maya", "Oliver", "Priya"][@person]) }
 fn Entry.start(self) -> Int { utc("2027-01-11 00:00") + @nth * 4 * clocks.day }
 
 fn Entry.line(self) -> Text {
-  call_log.line(Taker { name: @name(), turn: Turn { start: @start(), side: @side } })
+  ledger.call_line(Taker { name: @name(), turn: Turn { start: @start(), side: @side } })
 }
 
 test "the soonest call to come of those selected is shown, or else their last" (entries: Entries) {
@@ -424,7 +424,7 @@ test "local times always come straight after the line of the call or window that
   people = team_file.parse(example_team).people
   calls = picks.filter_map(pick => {
     turn = Turn { start: now + Int(try pick.turn_in_hours) * hour, side: :late }
-    call_log.line(Taker { name: people[pick.position].name, turn })
+    ledger.call_line(Taker { name: people[pick.position].name, turn })
   })
 
   var state = app_at("2027-01-01 00:00", example_team + calls.join("\n"), Int(hours) * hour)
@@ -448,31 +448,31 @@ test "local times always come straight after the line of the call or window that
 
 test "the summary begins with the next booking of anyone selected, and all its attendees" {
   booking = "booking 2027-01-11 12:30 UTC 120 minutes with Amara, Priya"
-  expect screen("2027-01-11 00:00", "j j j ", calls: booking).contains("""
+  expect screen("2027-01-11 00:00", "j j j ", lines: booking).contains("""
     ─
     Booked in 12:30:00 · Mon 11 Jan 12:30 UTC, for 2h
     Amara Mon 13:30-15:30, Priya Mon 18:00-20:00
     Next shared window in 1d 12:00:00 · Tue 12 Jan 12:00 UTC, for 3h
     """)
-  expect not screen("2027-01-11 00:00", each("j j ", ""), calls: booking).contains("Booked")
+  expect not screen("2027-01-11 00:00", each("j j ", ""), lines: booking).contains("Booked")
 }
 
 test "a booking that has begun counts down to its end, and then goes" {
   booking = "booking 2027-02-15 10:00 UTC 60 minutes with Oliver, Amara"
-  expect screen("2027-02-15 10:00", "jjj ", calls: booking).contains("ends in 1:00:00")
-  expect screen("2027-02-15 10:20", "jjj ", calls: booking).contains("""
+  expect screen("2027-02-15 10:00", "jjj ", lines: booking).contains("ends in 1:00:00")
+  expect screen("2027-02-15 10:20", "jjj ", lines: booking).contains("""
     ─
     Booked now, and ends in 0:40:00
     Oliver Mon 10:00-11:00 (on holiday), Amara Mon 11:00-12:00
     """)
-  after = screen("2027-02-15 11:00", "jjj ", calls: booking)
+  after = screen("2027-02-15 11:00", "jjj ", lines: booking)
   expect not after.contains("Booked") and not after.contains("Oliver Mon")
 }
 
 test "a booking that touches both sleep and a holiday says asleep" {
   (start, times) = each(("06:59", "06:59-07:59 (asleep)\n"), ("22:01", "22:01-23:01 (asleep)\n"))
   booking = "booking 2027-02-15 {start} UTC 60 minutes with Oliver"
-  expect screen("2027-02-15 00:00", "jj ", calls: booking).contains("Oliver Mon {times}")
+  expect screen("2027-02-15 00:00", "jj ", lines: booking).contains("Oliver Mon {times}")
 }
 
 test "the earliest booking is shown, and on a tie the first in the file" {
@@ -488,7 +488,7 @@ test "the earliest booking is shown, and on a tie the first in the file" {
 
 test "a booking is shown even if nothing else is found, or it's the last that can be made" {
   booking = "booking 9999-12-30 00:00 UTC 1440 minutes with Lachlan"
-  shown = screen("2027-01-11 00:00", "a", calls: booking)
+  shown = screen("2027-01-11 00:00", "a", lines: booking)
   expect has_row(shown, ["Booked in", "Thu 30 Dec 00:00 UTC, for 1d"])
   expect shown.contains("none starting on a quarter hour avoids sleep, holidays and")
 }
@@ -611,13 +611,13 @@ fn shortened(lines: [List<Text>], columns: Size, room: Int) -> List<Text> {
 
 test "on a screen of any size, the summary's lines give way in order, and the call last" {
   set_time_limit(120s)
-  (keys, calls) = each(
+  (keys, added) = each(
     (" jjjj ", ""),
     (" jjjj ", mayas_turn),
     (" j j j j ", "call 2027-03-02 04:30 UTC late for Maya"),
     (" jjjj ", "{mayas_turn}\nbooking 2027-01-11 12:00 UTC 60 minutes with Lachlan, Priya"),
   )
-  var state = app_at("2027-01-11 00:00", example_team + calls)
+  var state = app_at("2027-01-11 00:00", example_team + added)
   _ = render(edit state, keys, (80, 24))
   for columns in [20, 30, 39, 40, 60, 61, 80, 200] {
     whole = summary_rows(edit state, (columns, 80))
@@ -628,7 +628,7 @@ test "on a screen of any size, the summary's lines give way in order, and the ca
       ) else panic("no local times"))
     window = whole.find_where(row => row.starts_with("No shared")) else panic("no window")
     booked_times = whole.find_where(row => row.starts_with("Lachlan")) else 0
-    turn = if calls.is_empty() { call } else { call - 1 }
+    turn = if added.is_empty() { call } else { call - 1 }
     starts = [0, booked_times, window, turn, call, times, whole.size]
     lines = List.filled_by(6, index => copy whole[starts[index]..starts[index + 1]])
 

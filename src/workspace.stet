@@ -3,7 +3,7 @@ import file_details
 import io
 import ./app { App }
 import ./booking { Booking, Overtime }
-import ./call_log { Change, Changed }
+import ./ledger { Change, Changed }
 import ./clocks
 import ./person { Person }
 import ./sight { Sight }
@@ -35,7 +35,7 @@ data Version { text: Text, team: Team, author: Author }
 
 // The lines that one press of `r` added. Once one of them has been seen to go, a line with the same
 // text is somebody else's.
-data Recorded { lines: List<Text>, was_edited: Bool = false }
+data Undoable { lines: List<Text>, was_edited: Bool = false }
 
 pub type Workspace {
   pub state: App,
@@ -47,8 +47,8 @@ pub type Workspace {
   last_size: Size,
   // Why the file as it is now can't be shown.
   pub readonly problem: Text? = none,
-  // The calls that this run has recorded, so that it can take them back.
-  recorded: List<Recorded> = [],
+  // What each press of `r` has added in this run, so that `u` can take it back.
+  undoable: List<Undoable> = [],
 }
 
 fn read(path: Path) -> List<u8> {
@@ -92,8 +92,8 @@ fn Workspace.try_reload(edit self) {
 
   // These go by every read, even if the file turns out to be unusable.
   @last_size = bytes.size
-  for edit call in @recorded {
-    if not call.lines.all(line => call_log.has_line(bytes, line)) { call.was_edited = true }
+  for edit added in @undoable {
+    if not added.lines.all(line => ledger.has_line(bytes, line)) { added.was_edited = true }
   }
 
   contents = decode(@path, bytes)
@@ -129,7 +129,7 @@ pub fn Workspace.book_offer(edit self, is_cut: Bool) -> Text {
           names: (old self).state.selected().map(member => member.name),
         }.weekly(wanted.size)
       and wanted.size <= lines.size
-      and every nth, checked in wanted { lines[nth] == call_log.booking_line(checked) }
+      and every nth, checked in wanted { lines[nth] == ledger.booking_line(checked) }
   }
 
   // A window gets a line for each week, and no other. A suggested call is booked once.
@@ -150,9 +150,9 @@ pub fn Workspace.book_offer(edit self, is_cut: Bool) -> Text {
 
   people = @state.selected()
   (wanted, takers) = (offer.series(), offer.takers(people))
-  var lines = wanted.map(each => call_log.booking_line(each))
+  var lines = wanted.map(each => ledger.booking_line(each))
   for taker in takers {
-    if not taker.is_recorded(people) { lines.push(call_log.line(taker)) }
+    if not taker.is_recorded(people) { lines.push(ledger.call_line(taker)) }
   }
 
   added = @change_file(:book(wanted, lines)) catch e { return e.notice }
@@ -162,7 +162,7 @@ pub fn Workspace.book_offer(edit self, is_cut: Bool) -> Text {
   @reload()
   @state.return_to_first_offer()
   @state.weeks = 1
-  @recorded.push(Recorded { lines: added.lines })
+  @undoable.push(Undoable { lines: added.lines })
   if overtime is some(Overtime { week, name }) {
     outside = "Week {week} is the first outside {name}'s hours"
     return "Booked {wanted.size} weeks. {outside}. Press u to undo.{added.warning}"
@@ -174,20 +174,20 @@ pub fn Workspace.book_offer(edit self, is_cut: Bool) -> Text {
   "Booked {when}{turn}. Press u to undo.{added.warning}"
 }
 
-// Takes back the last call that this run recorded, and returns what to tell the user.
-pub fn Workspace.undo_call(edit self) -> Text {
+// Takes back all that the last `r` added, and returns what to tell the user.
+pub fn Workspace.undo_booking(edit self) -> Text {
   claim before Workspace.save(_, update) {
-    (old @recorded).last() is some(last) and update == :undo(last.lines)
+    (old @undoable).last() is some(last) and update == :undo(last.lines)
   }
 
-  call = @recorded.last() else return "There's nothing to undo."
+  added = @undoable.last() else return "There's nothing to undo."
   var removed = Saved {}
-  if not call.was_edited {
-    removed = @change_file(:undo(call.lines)) catch e { return e.notice }
+  if not added.was_edited {
+    removed = @change_file(:undo(added.lines)) catch e { return e.notice }
     @reload()
   }
 
-  _ = @recorded.pop()
+  _ = @undoable.pop()
   if removed.lines.is_empty() {
     return "That call has been edited in the file, so it was left as it is."
   }

@@ -62,7 +62,7 @@ test "a window's offer is booked in the file's order, with no turn, and undone" 
   expect press_r(edit opened) == "Booked Mon 11 Jan 12:00 UTC. Press u to undo."
   expect team_text() == example_team + noon_booking
   expect opened.state.plan.window?.start == utc("2027-01-11 13:00")
-  _ = opened.undo_call()
+  _ = opened.undo_booking()
   expect team_text() == example_team
 }
 
@@ -100,7 +100,7 @@ test "an offer isn't booked over what a colleague has only just added" {
   io.save("team.txt", theirs)
   expect press_r(edit opened) == "Couldn't book the call: {obstacle} then."
   expect team_text() == theirs and opened.state.offer().slot?.start == utc("2027-01-{next}")
-  expect opened.undo_call() == "There's nothing to undo."
+  expect opened.undo_booking() == "There's nothing to undo."
 }
 
 test "a colleague's booking that's back to back, or with others, doesn't stop mine" {
@@ -124,7 +124,7 @@ test "a window is booked for several weeks, which are undone together" {
   mondays = ["2027-01-11 12:00", "2027-01-18 12:00", "2027-01-25 12:00", "2027-02-01 12:00"]
   expect team_text() == example_team + trio_bookings(mondays)
   expect opened.state.weeks == 1
-  expect opened.undo_call() == "The call is no longer recorded." and team_text() == example_team
+  expect opened.undo_booking() == "The call is no longer recorded." and team_text() == example_team
 }
 
 test "no week is booked if one runs into a holiday, and fewer can then be" {
@@ -133,7 +133,7 @@ test "no week is booked if one runs into a holiday, and fewer can then be" {
   expect press_r(edit opened)
     == "Couldn't book the call: Oliver is on holiday in week 6, Mon 15 Feb 12:00 UTC."
   expect team_text() == example_team and opened.state.weeks == weeks
-  expect opened.undo_call() == "There's nothing to undo."
+  expect opened.undo_booking() == "There's nothing to undo."
 
   opened.state.weeks = 5
   expect press_r(edit opened).starts_with("Booked") and team_text().count("\nbooking") == 5
@@ -241,7 +241,7 @@ test "undo leaves every week if any one of them has been edited or deleted" {
   by_hand = team_text().replace(line, each("", line.replace("60", "45")))
   io.save("team.txt", by_hand)
   if each(true, false) { opened.reload() }
-  expect opened.undo_call().contains("has been edited") and team_text() == by_hand
+  expect opened.undo_booking().contains("has been edited") and team_text() == by_hand
 }
 
 test "undo leaves the same call that another copy recorded first" {
@@ -250,7 +250,7 @@ test "undo leaves the same call that another copy recorded first" {
   var second = open_at("2027-01-06 08:00", maya_and_priya)
   _ = press_r(edit first)
   _ = press_r(edit second)
-  _ = second.undo_call()
+  _ = second.undo_booking()
   expect team_text() == example_team + pair_booking("2027-01-07")
 }
 
@@ -265,7 +265,7 @@ test "undo leaves a call that was deleted, and then recorded by somebody else" {
   _ = press_r(edit theirs)
   recorded = team_text()
   mine.reload()
-  expect mine.undo_call().contains("has been edited") and team_text() == recorded
+  expect mine.undo_booking().contains("has been edited") and team_text() == recorded
 }
 
 test "undo leaves the half of a shared turn that was there already" {
@@ -278,6 +278,6 @@ test "undo leaves the half of a shared turn that was there already" {
   _ = press_r(edit opened)
   booked = "booking 2027-01-04 14:30 UTC 60 minutes with Maya, Oliver, Priya"
   expect team_text() == "{by_hand}{booked}\n{shared_turn.lines()[1]}\n"
-  _ = opened.undo_call()
+  _ = opened.undo_booking()
   expect team_text() == by_hand
 }

@@ -1,7 +1,7 @@
 // Several copies of the program and an editor take turns at one file.
 import io
 import system { FakeDisk }
-import ./call_log
+import ./ledger
 import ./drawn_places { utc_text }
 import ./helpers { example_team, half_written_notice, utc }
 import ./team_file
@@ -61,7 +61,7 @@ fn holds_line(text: Str, line: Str) -> Bool {
 data Expected { lines: List<Text>, was_edited: Bool = false }
 
 // Presses `r`, checks what it does to the file, and returns the lines that it added.
-fn expect_recorded(edit opened: Workspace) -> List<Text> {
+fn expect_booked(edit opened: Workspace) -> List<Text> {
   (before, shown) = (team_text(), opened.state.selected())
   call = opened.state.plan.call else panic("these people never have a window")
   var lines: List<Text> = [
@@ -69,8 +69,8 @@ fn expect_recorded(edit opened: Workspace) -> List<Text> {
   ]
   for taker in turns.takers(shown, call.start, 60) {
     is_known = shown.any(member => member.name == taker.name and member.turns.has(taker.turn))
-    if not is_known and not holds_line(before, call_log.line(taker)) {
-      lines.push(call_log.line(taker))
+    if not is_known and not holds_line(before, ledger.call_line(taker)) {
+      lines.push(ledger.call_line(taker))
     }
   }
 
@@ -98,12 +98,12 @@ fn expect_recorded(edit opened: Workspace) -> List<Text> {
   lines
 }
 
-// Presses `u`, and checks what it does to the file, given the calls that are left to take back.
-fn expect_undone(edit opened: Workspace, edit recorded: List<Expected>) {
+// Presses `u`, and checks what it does to the file, given what is left to take back.
+fn expect_undone(edit opened: Workspace, edit undoable: List<Expected>) {
   before = team_text()
   is_shorter = before.size < known_text(opened).size
-  notice = opened.undo_call()
-  some(Expected { lines, was_edited }) = recorded.pop() else {
+  notice = opened.undo_booking()
+  some(Expected { lines, was_edited }) = undoable.pop() else {
     expect notice == "There's nothing to undo." and team_text() == before
     return
   }
@@ -112,7 +112,7 @@ fn expect_undone(edit opened: Workspace, edit recorded: List<Expected>) {
     expect notice.contains("has been edited") and team_text() == before
   } else if is_shorter {
     expect notice == half_written_notice and team_text() == before
-    recorded.push(Expected { lines })
+    undoable.push(Expected { lines })
   } else {
     var rest = Text(before)
     for line in lines {
@@ -144,7 +144,7 @@ test "recording and undoing change only their own lines, whatever else happens" 
   // Two copies plan the same call, and the third one that two people share.
   selections: List<List<Int>> = [[0, 4], [0, 4], [0, 2, 4]]
   var copies = selections.map(positions => open_at("2027-01-04 00:00", positions))
-  var recorded = List.filled(3, List<Expected>())
+  var undoable = List.filled(3, List<Expected>())
 
   // Each one ends by undoing, so that every run takes something back.
   opening: List<Move> = [:book(:third), :book(:first)]
@@ -152,10 +152,10 @@ test "recording and undoing change only their own lines, whatever else happens" 
   for move in opening + moves + closing {
     match move {
       :book(which) => {
-        lines = expect_recorded(edit copies[Int(which)])
-        if not lines.is_empty() { recorded[Int(which)].push(Expected { lines }) }
+        lines = expect_booked(edit copies[Int(which)])
+        if not lines.is_empty() { undoable[Int(which)].push(Expected { lines }) }
       }
-      :undo(which) => expect_undone(edit copies[Int(which)], edit recorded[Int(which)])
+      :undo(which) => expect_undone(edit copies[Int(which)], edit undoable[Int(which)])
       :reload(which) => {
         edit opened = copies[Int(which)]
         opened.reload()
@@ -171,11 +171,12 @@ test "recording and undoing change only their own lines, whatever else happens" 
       else => io.save("team.txt", edited(team_text(), move))
     }
 
-    // A copy gives up its claim to a call once it has read the file without it.
+    // A copy gives up its claim to what one `r` added once it has read the file without a line of
+    // it.
     for index, opened in copies {
-      for edit call in recorded[index] {
-        if call.lines.any(line => not holds_line(known_text(opened), line)) {
-          call.was_edited = true
+      for edit added in undoable[index] {
+        if added.lines.any(line => not holds_line(known_text(opened), line)) {
+          added.was_edited = true
         }
       }
     }
@@ -205,7 +206,7 @@ test "undo only ever removes rows that the same copy wrote" {
         author = who
       }
       :undo(who) => {
-        _ = copies[Int(who)].undo_call()
+        _ = copies[Int(who)].undo_booking()
         expect authors.all((row, writer) => writer == who or ledger_rows().has(row))
       }
       else => io.save("team.txt", edited(team_text(), move))

@@ -21,7 +21,7 @@ fn Addition.bytes(self) -> List<u8> {
 // Everything that makes the program read the file.
 type Reading = reload | book | undo
 
-// Recording makes fewer calls to the disk than this, and so does undoing.
+// Booking makes fewer calls to the disk than this, and so does undoing.
 const disk_calls = 36
 
 // Edited and unusable files
@@ -43,21 +43,21 @@ test "a file that's gone or isn't text is left alone, and undo works once it's b
   io.save("team.txt", example_team)
   var opened = open_at("2027-01-06 08:00", maya_and_priya)
   _ = press_r(edit opened)
-  recorded = team_text()
+  booked = team_text()
   if each(true, false) {
     io.remove("team.txt")
   } else {
-    io.save("team.txt", concat([recorded, [0xff]]))
+    io.save("team.txt", concat([booked, [0xff]]))
   }
 
   spoiled = copy Fs.files.get("team.txt")
   expect press_r(edit opened).starts_with("Couldn't book the call")
-  expect opened.undo_call().starts_with("Couldn't undo")
+  expect opened.undo_booking().starts_with("Couldn't undo")
   expect Fs.files.get("team.txt") == spoiled
 
-  io.save("team.txt", recorded)
+  io.save("team.txt", booked)
   opened.reload()
-  expect opened.undo_call() == "The call is no longer recorded." and team_text() == example_team
+  expect opened.undo_booking() == "The call is no longer recorded." and team_text() == example_team
 }
 
 test "a call can still be undone after an unusable file that had all of its lines" {
@@ -69,7 +69,7 @@ test "a call can still be undone after an unusable file that had all of its line
   opened.reload()
   io.save("team.txt", whole)
   opened.reload()
-  expect opened.undo_call() == "The call is no longer recorded." and team_text() == start
+  expect opened.undo_booking() == "The call is no longer recorded." and team_text() == start
 }
 
 test "u leaves a call for good once the file has been read without a line of it" {
@@ -84,13 +84,13 @@ test "u leaves a call for good once the file has been read without a line of it"
   match each(Reading.all) {
     :reload => opened.reload()
     :book => _ = press_r(edit opened)
-    :undo => _ = opened.undo_call()
+    :undo => _ = opened.undo_booking()
   }
 
   // A colleague mends the file, and writes the same line.
   io.save("team.txt", whole)
   opened.reload()
-  for _ in 0..3 { _ = opened.undo_call() }
+  for _ in 0..3 { _ = opened.undo_booking() }
   first = gone / 3 * 3
   expect rows[first..first + 3].all(row => ledger_rows().has(row))
 }
@@ -105,17 +105,17 @@ test "a shorter file is refused until it has been read, and then counts as any e
   shorter = team_text().trim_prefix("\n")
   io.save("team.txt", shorter)
   for _ in 0..2 {
-    notice = if is_undo { opened.undo_call() } else { press_r(edit opened) }
+    notice = if is_undo { opened.undo_booking() } else { press_r(edit opened) }
     expect notice == half_written_notice and team_text() == shorter
   }
 
   opened.reload()
   if not is_undo {
     expect press_r(edit opened).starts_with("Booked")
-    _ = opened.undo_call()
+    _ = opened.undo_booking()
   }
 
-  _ = opened.undo_call()
+  _ = opened.undo_booking()
   expect team_text() == start
 }
 
@@ -139,7 +139,7 @@ test "wherever a slow writer has paused, r and u lose nothing that it's writing"
   writer = io.open_to_write("team.txt")
   writer.resize(0)
   writer.add(whole[..pause])
-  _ = if is_undo { opened.undo_call() } else { press_r(edit opened) }
+  _ = if is_undo { opened.undo_booking() } else { press_r(edit opened) }
   writer.add(whole[pause..])
   expect io.read("team.txt") == whole
 }
@@ -154,7 +154,7 @@ test "a call that's in the file isn't said to have failed, and can be undone" {
   Fs.syncs_before_failure = none
   expect team_text() != example_team
   expect notice.starts_with("Booked") and notice.contains("A power cut could still lose this")
-  expect opened.undo_call() == "The call is no longer recorded." and team_text() == example_team
+  expect opened.undo_booking() == "The call is no longer recorded." and team_text() == example_team
 }
 
 test "whichever call to the disk fails, the notice says what became of the file" {
@@ -166,13 +166,13 @@ test "whichever call to the disk fails, the notice says what became of the file"
 
   failing = each(0..=disk_calls)
   Fs.failing_calls = [failing]
-  notice = if is_undo { opened.undo_call() } else { press_r(edit opened) }
+  notice = if is_undo { opened.undo_booking() } else { press_r(edit opened) }
   if failing == disk_calls { expect not Fs.failing_calls.is_empty() }  // So none was left out.
   Fs.failing_calls = []
   expect notice.starts_with("Couldn't") == (team_text() == start)
 
   // Whatever happened, one more `u` leaves the file as it began.
-  _ = opened.undo_call()
+  _ = opened.undo_booking()
   expect team_text() == before
 }
 
@@ -181,13 +181,13 @@ test "wherever the power is cut, the file is whole, and a save that was promised
   var opened = open_pair()
   (before, is_undo) = (team_text(), each(false, true))
   _ = press_r(edit opened)
-  recorded = team_text()
-  if not is_undo { _ = opened.undo_call() }
-  (start, wanted) = if is_undo { (recorded, before) } else { (before, recorded) }
+  booked = team_text()
+  if not is_undo { _ = opened.undo_booking() }
+  (start, wanted) = if is_undo { (booked, before) } else { (before, booked) }
 
   changes = each(0..=10)
   Disk.power_loss_after = changes
-  notice = if is_undo { opened.undo_call() } else { press_r(edit opened) }
+  notice = if is_undo { opened.undo_booking() } else { press_r(edit opened) }
   Disk.restart(each(0..4))
   is_promised = not notice.starts_with("Couldn't") and not notice.contains("power cut")
   if changes == 10 { expect is_promised }  // So no change was left out.

@@ -7,7 +7,7 @@ import ./clocks { Minute }
 import ./turns { Taker }
 
 // `notation.turn` reads these.
-pub fn line(taker: Taker) -> Text {
+pub fn call_line(taker: Taker) -> Text {
   "call {utc_text(taker.turn.start)} {taker.turn.side.name} for {taker.name}"
 }
 

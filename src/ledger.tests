@@ -6,7 +6,7 @@ import ./team_file
 
 test "a recorded call reads back" {
   turn = Turn { start: utc("2027-01-07 04:30"), side: :late }
-  contents = add(example_team.trim(), [line(Taker { name: "João", turn })])
+  contents = add(example_team.trim(), [call_line(Taker { name: "João", turn })])
   expect contents.ends_with("\ncall 2027-01-07 04:30 UTC late for João\n")
   expect team_file.parse(contents).people[1].turns == [turn]
 }
@@ -38,7 +38,7 @@ test "a call reads back for anyone that a file can name, in any year" (
   contents = "place P\nclock UTC\n{heading}\nin P\nwork 9-17\nsleep 23-7"
   new_year = time.Date { year, month: 1, day: 1 }.day_number() * clocks.day
   turn = Turn { start: new_year + Int(minutes) % (365 * clocks.day), side }
-  lines = [line(Taker { name: team_file.parse(contents).people[0].name, turn })]
+  lines = [call_line(Taker { name: team_file.parse(contents).people[0].name, turn })]
   recorded = add(contents, lines)
   expect team_file.parse(recorded).people[0].turns == [turn]
   expect remove(recorded, lines) == "{contents}\n"
