@@ -1,12 +1,10 @@
 // What the user is looking at. This module knows nothing about the screen or the disk.
 import time
-import ./clocks { Minute }
+import ./clocks { Minute, quarter_hour }
 import ./offer { Offer, Weeks }
 import ./person { Person }
 import ./plan { Length, Plan }
 import ./team_file { Team }
-
-const length_step = 15
 
 // Dates run from the year 0 to 9999, which leaves a year for the strips on either side of these.
 const earliest_look = start_of_year(1)
@@ -229,9 +227,9 @@ fn App.select(edit self, take is_selected: List<Bool>) {
   @is_selected = is_selected
 }
 
-pub fn App.lengthen(edit self) { @try_length((@length + 1).round_up(length_step)) }
+pub fn App.lengthen(edit self) { @try_length((@length + 1).round_up(quarter_hour)) }
 
-pub fn App.shorten(edit self) { @try_length((@length - 1) / length_step * length_step) }
+pub fn App.shorten(edit self) { @try_length((@length - 1) / quarter_hour * quarter_hour) }
 
 // At either end of the range, the key does nothing.
 fn App.try_length(edit self, minutes: Int) {

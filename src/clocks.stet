@@ -5,6 +5,7 @@ import zone { Zone }
 // A moment, in whole minutes since the start of 1970 in UTC. All planning is done in these.
 pub type Minute = Int
 
+pub const quarter_hour = 15
 pub const hour = 60
 pub const day = 24 * hour
 pub const week = 7 * day

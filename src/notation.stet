@@ -71,7 +71,7 @@ fn weekdays(text: Str) -> List<Int> {
   for item in text.split(',') {
     (first_name, last_name) = item.cut('-')
     (first, last) = (weekday_index(first_name), weekday_index(last_name else first_name))
-    for step in 0..=(last - first).floor_mod(7) { indexes.push_unique((first + step) % 7) }
+    for nth in 0..=(last - first).floor_mod(7) { indexes.push_unique((first + nth) % 7) }
   }
 
   indexes

@@ -1,5 +1,5 @@
 // Decides what to offer some people: their next shared window, or a call outside their hours.
-import ./clocks { Minute, day, week }
+import ./clocks { Minute, day, quarter_hour, week }
 import ./diary { Slot }
 import ./person { Person }
 import ./suggestion { Call, awkwardness, can_attend }
@@ -38,7 +38,7 @@ pub fn Plan.offer(self, now: Minute, length: Length) -> Slot? {
 
   if @call is some(call) { return Slot { start: call.start, length } }
   found = try @window
-  quarter = now.ceil_div(suggestion.step) * suggestion.step
+  quarter = now.ceil_div(quarter_hour) * quarter_hour
   fits_quarter = found.start == now and quarter + length <= found.end
   Slot { start: if fits_quarter { quarter } else { found.start }, length }
 }

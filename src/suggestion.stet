@@ -1,9 +1,7 @@
-// Finds the least awkward time for a call between people who share no working hours.
-import ./clocks { Minute, hour, week }
+// Finds the least awkward time for a call between people who share no working hours. Calls start on
+// a quarter of an hour.
+import ./clocks { Minute, hour, quarter_hour, week }
 import ./person { Person, Side, Span }
-
-// Calls start on a quarter of an hour.
-pub const step = 15
 
 pub spec fn can_attend(people: [Person], start: Int, end: Int) -> Bool {
   every at in start..end { all_reachable(people, at) }
@@ -40,18 +38,18 @@ pub fn first_possible(people: [Person], from: Minute, until: Minute, length: Int
 
   claim if result is some(start) {
     from <= start <= until - length
-      and start % step == 0
+      and start % quarter_hour == 0
       and can_attend(people, start, start + length)
   }
 
   claim every start in from..(result else until - length + 1) {
-    start % step != 0 or not can_attend(people, start, start + length)
+    start % quarter_hour != 0 or not can_attend(people, start, start + length)
   }
 
-  var start = from.ceil_div(step) * step
+  var start = from.ceil_div(quarter_hour) * quarter_hour
   while start + length <= until {
     obstacle = last_obstacle(people, start, start + length) else return start
-    start = (obstacle + 1).ceil_div(step) * step
+    start = (obstacle + 1).ceil_div(quarter_hour) * quarter_hour
   }
 
   none
@@ -71,7 +69,7 @@ spec fn is_sole_absentee(people: [Person], absentee: Int, start: Int, end: Int) 
 // Whether that's so of some call from `from` up to `before`.
 pub spec fn is_in_the_way(people: [Person], at: Int, from: Int, before: Int, length: Int) -> Bool {
   any start in from..before {
-    start % step == 0 and is_sole_absentee(people, at, start, start + length)
+    start % quarter_hour == 0 and is_sole_absentee(people, at, start, start + length)
   }
 }
 
@@ -95,7 +93,7 @@ pub fn could_sit_out(people: [Person], from: Minute, before: Minute, length: Int
       is_named[index] == is_in_the_way(people, index, from, start, length)
     }
 
-    if start % step != 0 { continue }
+    if start % quarter_hour != 0 { continue }
     if sole_absentee(people, start, start + length) is some(index) { is_named[index] = true }
   }
 
@@ -130,16 +128,16 @@ fn sole_absentee(people: [Person], start: Minute, end: Minute) -> Size? {
 }
 
 // How a minute outside somebody's working hours sits against the nearest of them.
-pub data Stretch { side: Side, minutes: Int where 0 <= it <= week }
+pub data Distance { side: Side, minutes: Int where 0 <= it <= week }
 
 // The nearest comes first, and then a late one before an early one.
-fn Stretch.rank(self) -> (Int, Bool) { (@minutes, @side == :early) }
+fn Distance.rank(self) -> (Int, Bool) { (@minutes, @side == :early) }
 
-fn stretch_from(span: Span, minute_of_week: Int) -> Stretch {
+fn distance_from(span: Span, minute_of_week: Int) -> Distance {
   until_start = (span.start - minute_of_week).floor_mod(week)
   since_end = (minute_of_week - (span.start + span.length - 1)).floor_mod(week)
   side = if until_start < since_end { Side.early } else { Side.late }
-  Stretch { side, minutes: min(until_start, since_end) }
+  Distance { side, minutes: min(until_start, since_end) }
 }
 
 // Whether their working week has this minute, which may be in the week before or after.
@@ -147,7 +145,7 @@ spec fn has_work_at(member: Person, minute_of_week: Int) -> Bool {
   any span in member.work { (minute_of_week - span.start).floor_mod(week) < span.length }
 }
 
-fn stretch(member: Person, at: Minute) -> Stretch {
+fn distance_from_work(member: Person, at: Minute) -> Distance {
   // Their work starts in that many minutes, or ended that many ago, and none is nearer.
   spec now = member.local(at).minute_of_week()
   claim if not has_work_at(member, now) {
@@ -162,19 +160,21 @@ fn stretch(member: Person, at: Minute) -> Stretch {
   }
 
   minute = member.local(at).minute_of_week()
-  nearest = member.work.min_by(span => stretch_from(span, minute).rank())
+  nearest = member.work.min_by(span => distance_from(span, minute).rank())
     else panic("the team file gives everyone working hours")
-  stretch_from(nearest, minute)
+  distance_from(nearest, minute)
 }
 
 // How far a call goes outside somebody's working hours, if it does at all.
-pub fn furthest_stretch(member: Person, start: Minute, length: Int) -> Stretch? {
+pub fn furthest_from_work(member: Person, start: Minute, length: Int) -> Distance? {
   claim every at in start..start + length {
-    member.is_working(at) or stretch(member, at).minutes <= (result?.minutes else 0)
+    member.is_working(at) or distance_from_work(member, at).minutes <= (result?.minutes else 0)
   }
 
   claim if result is some(found) {
-    any at in start..start + length { not member.is_working(at) and stretch(member, at) == found }
+    any at in start..start + length {
+      not member.is_working(at) and distance_from_work(member, at) == found
+    }
   }
 
   // Any of their time off counts, however near it is to their work.
@@ -182,10 +182,10 @@ pub fn furthest_stretch(member: Person, start: Minute, length: Int) -> Stretch? 
     if member.activity(at) == :off { result is not none }
   }
 
-  var furthest: Stretch? = none
+  var furthest: Distance? = none
   for at in start..start + length {
     if member.is_working(at) { continue }
-    current = stretch(member, at)
+    current = distance_from_work(member, at)
     if current.minutes > (furthest?.minutes else 0) { furthest = current }
   }
 
@@ -200,7 +200,11 @@ const cost_of_disturbing = hour
 pub fn awkwardness(member: Person, start: Minute, length: Int) -> Int {
   claim if length >= 0 {
     minutes = List.filled_by(length, nth => {
-      if member.is_working(start + nth) { 0 } else { 60 + stretch(member, start + nth).minutes }
+      if member.is_working(start + nth) {
+        0
+      } else {
+        60 + distance_from_work(member, start + nth).minutes
+      }
     })
 
     result == minutes.sum()
@@ -208,7 +212,9 @@ pub fn awkwardness(member: Person, start: Minute, length: Int) -> Int {
 
   var total = 0
   for at in start..start + length {
-    if not member.is_working(at) { total += cost_of_disturbing + stretch(member, at).minutes }
+    if not member.is_working(at) {
+      total += cost_of_disturbing + distance_from_work(member, at).minutes
+    }
   }
 
   total
@@ -231,7 +237,7 @@ pub fn possible_calls(people: [Person], from: Minute, before: Minute, length: In
   // None of them touches anyone's sleep, holiday or booking.
   claim every call in result {
     from <= call.start < before
-      and call.start % step == 0
+      and call.start % quarter_hour == 0
       and can_attend(people, call.start, call.start + length)
   }
 
@@ -243,14 +249,17 @@ pub fn possible_calls(people: [Person], from: Minute, before: Minute, length: In
 
   // None is left out.
   claim every start in from..before {
-    if start % step == 0 and can_attend(people, start, start + length) {
+    if start % quarter_hour == 0 and can_attend(people, start, start + length) {
       any call in result { call.start == start }
     }
   }
 
   var calls = List<Call>()
   for start in from..before {
-    if start % step != 0 or last_obstacle(people, start, start + length) is not none { continue }
+    if start % quarter_hour != 0 or last_obstacle(people, start, start + length) is not none {
+      continue
+    }
+
     calls.push(Call { start, scores: people.map(member => awkwardness(member, start, length)) })
   }
 

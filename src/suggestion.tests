@@ -19,15 +19,15 @@ test "a call is more awkward the further it is from working hours" {
 
 test "just after midnight is late for an evening worker" {
   owl = Person { ..office_worker("UTC"), work: daily(5, 15, 8), sleep: daily(7, 2, 8) }
-  expect stretch(owl, utc("2027-01-07 00:29")) == Stretch { side: :late, minutes: 90 }
+  expect distance_from_work(owl, utc("2027-01-07 00:29")) == Distance { side: :late, minutes: 90 }
 }
 
 test "the middle of a break is late, whichever `work` line comes first" {
   morning = Span { start: 9 * hour, length: 3 * hour }
   afternoon = Span { start: 12 * hour + 45, length: 4 * hour }
   work: List<Span> = if each(true, false) { [morning, afternoon] } else { [afternoon, morning] }
-  expect furthest_stretch(Person { ..office_worker("UTC"), work }, utc("2027-01-04 12:00"), 45)
-    == Stretch { side: :late, minutes: 23 }
+  expect furthest_from_work(Person { ..office_worker("UTC"), work }, utc("2027-01-04 12:00"), 45)
+    == Distance { side: :late, minutes: 23 }
 }
 
 test "the call moves away from whoever counts for more" {

@@ -160,10 +160,10 @@ fn call_lines(state: App, people: [Person], call: Window, booked_at: Minute?) ->
 fn call_times(state: App, people: [Person], call: Window) -> Text {
   // Those who are most put out come first, in case there's no room for everyone.
   var entries = people.map(
-    member => match suggestion.furthest_stretch(member, call.start, state.length) {
-      some(stretch) => (
-        stretch.minutes,
-        "{local_hours(member, call)} ({wording.length(stretch.minutes)} {stretch.side.name})",
+    member => match suggestion.furthest_from_work(member, call.start, state.length) {
+      some(away) => (
+        away.minutes,
+        "{local_hours(member, call)} ({wording.length(away.minutes)} {away.side.name})",
       )
       none => (0, local_hours(member, call))
     }

@@ -94,14 +94,14 @@ pub fn takers(people: [Person], start: Minute, length: Int) -> List<Taker> {
     taker.turn.start == start and any member in people {
       member.name == taker.name
         and is_hardest_on(member, people, start, length)
-        and suggestion.furthest_stretch(member, start, length)?.side == taker.turn.side
+        and suggestion.furthest_from_work(member, start, length)?.side == taker.turn.side
     }
   }
 
   // All those who tie get it, if it goes outside their working hours.
   claim every member in people {
     if is_hardest_on(member, people, start, length)
-        and suggestion.furthest_stretch(member, start, length) is not none {
+        and suggestion.furthest_from_work(member, start, length) is not none {
       any taker in result { taker.name == member.name }
     }
   }
@@ -109,7 +109,7 @@ pub fn takers(people: [Person], start: Minute, length: Int) -> List<Taker> {
   worst = people.map(member => suggestion.awkwardness(member, start, length)).max()
   people.filter_map(member => {
     if suggestion.awkwardness(member, start, length) != worst { return none }
-    furthest = try suggestion.furthest_stretch(member, start, length)
+    furthest = try suggestion.furthest_from_work(member, start, length)
     Taker { name: member.name, turn: Turn { start, side: furthest.side } }
   })
 }

@@ -22,15 +22,15 @@ fn wait_for(terminal: net.Conn, edit screen: tui.Pane, text: Str) {
   }
 }
 
-// What happens once the first step is over.
+// What happens once the first exchange is over.
 type Upset =
   | nothing
   | becomes_pipe
-  // The program is stopped, and gets the second step's keys three seconds after this is saved.
+  // The program is stopped, and gets the second exchange's keys three seconds after this is saved.
   | unseen_edit(Text)
 
-// Runs the program on `team`, and for each step types its keys and waits for its text.
-fn play(team: Str, steps: [(Str, Str)], upset: Upset = :nothing) {
+// Runs the program on `team`, and for each exchange types its keys and waits for its text.
+fn play(team: Str, exchanges: [(Str, Str)], upset: Upset = :nothing) {
   program = settings.program("PROGRAM") else panic("PROGRAM isn't set")
   options = exec.Start {
     input: :terminal,
@@ -45,7 +45,7 @@ fn play(team: Str, steps: [(Str, Str)], upset: Upset = :nothing) {
   terminal = Exec.stream(child, :input) else panic("it has no terminal")
   var screen = tui.Pane.new(80, 24, 0)
   wait_for(terminal, edit screen, "Team World Clock")
-  for nth, (keys, expected) in steps {
+  for nth, (keys, expected) in exchanges {
     match upset {
       :becomes_pipe if nth == 1 => {
         io.remove("team.txt")
@@ -126,6 +126,6 @@ fn main() {
   if io.read_text("team.txt") != shorter { panic("an offer that wasn't seen was booked") }
 
   // Nobody writes to the pipe, so a read of it would never end.
-  steps = [("", "Maya"), ("", "it's a pipe"), (" jjjj r", "Couldn't book")]
-  play(example_team, steps, :becomes_pipe)
+  exchanges = [("", "Maya"), ("", "it's a pipe"), (" jjjj r", "Couldn't book")]
+  play(example_team, exchanges, :becomes_pipe)
 }
