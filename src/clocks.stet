@@ -22,6 +22,9 @@ pub fn moment_of(minute: Minute) -> Moment {
   Moment.from_seconds(minute * 60)
 }
 
+// Any stretch of time. `end` is the first minute that's outside it.
+pub data Interval { start: Minute, end: Minute }
+
 pub type MinuteOfDay = Int where 0 <= it < day
 
 // What a calendar and a clock on the wall show.

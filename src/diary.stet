@@ -1,11 +1,13 @@
 // The times for which one person is booked.
-import ./clocks { Minute, day }
+import ./clocks { Interval, Minute, day }
 
-// The time that a booking takes.
+// The time that a booking or a suggested call takes.
 pub data Slot { start: Minute where it <= Int.max_value() - day, length: Int where 1 <= it <= day }
 
 // The first minute that's outside it.
 pub fn Slot.end(self) -> Minute { @start + @length }
+
+pub fn Slot.interval(self) -> Interval { Interval { start: @start, end: @end() } }
 
 // Searches ask about every minute, and old bookings pile up, so the slots are kept in order.
 pub type Diary { pub readonly slots: List<Slot> = [] }

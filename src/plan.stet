@@ -1,10 +1,10 @@
 // Decides what to offer some people: their next shared window, or a call outside their hours.
-import ./clocks { Minute, day, quarter_hour, week }
+import ./clocks { Interval, Minute, day, quarter_hour, week }
 import ./diary { Slot }
 import ./person { Person }
 import ./suggestion { Call, awkwardness, can_attend }
 import ./turns
-import ./window { Window, is_shared }
+import ./window { is_shared }
 
 // How many minutes count as enough time together.
 pub type Length = Int where 1 <= it <= day
@@ -14,20 +14,20 @@ const year = 366 * day
 
 // There may be both, if the window is a long way off.
 pub data Plan {
-  window: Window? = none,
-  call: Window? = none,
+  window: Interval? = none,
+  call: Slot? = none,
   // If there's neither, the others could talk within a week without any one of these people.
   could_sit_out: List<Text> = [],
 }
 
 // The one to act on: a call is only suggested if it's sooner than any window.
-pub fn Plan.next(self) -> Window? { @call else @window }
+pub fn Plan.next(self) -> Interval? { @call.map(call => call.interval()) else @window }
 
 // The time to book, given the minute and the length that the plan was made for.
 pub fn Plan.offer(self, now: Minute, length: Length) -> Slot? {
   claim (result is none) == (@call is none and @window is none)
-  claim if result is some(slot) { slot.length == length }
-  claim if @call is some(call) { result?.start == call.start }
+  claim if @call is some(call) { result == call }
+  claim if @call is none and result is some(slot) { slot.length == length }
 
   // A window that's open is offered from its first quarter of an hour, if that fits.
   claim if @call is none and @window is some(found) and result is some(slot) {
@@ -36,7 +36,7 @@ pub fn Plan.offer(self, now: Minute, length: Length) -> Slot? {
       == if found.start == now and quarter + length <= found.end { quarter } else { found.start }
   }
 
-  if @call is some(call) { return Slot { start: call.start, length } }
+  if @call is some(call) { return call }
   found = try @window
   quarter = now.ceil_div(quarter_hour) * quarter_hour
   fits_quarter = found.start == now and quarter + length <= found.end
@@ -158,8 +158,8 @@ pub fn make(
   // Nobody is asked to take a call while they're asleep, on holiday or booked.
   claim if result.call is some(call) {
     soonest <= call.start
-      and call.end == call.start + length
-      and can_attend(people, call.start, call.end)
+      and call.length == length
+      and can_attend(people, call.start, call.start + length)
   }
 
   // Neither of them overlaps anyone's booking.
@@ -167,7 +167,7 @@ pub fn make(
     if result.window is some(found) { unbooked_minutes(people, found.start, found.end) }
   }
 
-  claim if result.call is some(call) { avoids_bookings(people, call.start, call.end) }
+  claim if result.call is some(call) { avoids_bookings(people, call.start, call.start + length) }
 
   // It takes two to talk, even once somebody has sat out.
   claim if result.call is not none { people.size >= 2 }
@@ -254,11 +254,11 @@ pub fn make(
   calls = suggestion.possible_calls(people, first, before, length)
   prove not calls.is_empty()  // Claims say nothing of a call that panics, so rule that one out.
   start = choose(people, first + week, calls) else panic("a call is possible at `first`")
-  Plan { window: shared_time, call: Window { start, end: start + length } }
+  Plan { window: shared_time, call: Slot { start, length } }
 }
 
-// An offer never starts before the minute that's searched from, or overlaps anyone's booking. It's
-// within the window or the call.
+// An offer never starts before the minute that's searched from, or overlaps anyone's booking. It
+// has the length that was asked for, and is within the window or the call.
 pub proof fn offers_are_free(
   people: [Person],
   now: Minute,
@@ -269,6 +269,7 @@ pub proof fn offers_are_free(
   spec found = make(people, now, length, horizon, has_begun)
   claim if found.offer(now, length) is some(slot) {
     now <= slot.start
+      and slot.length == length
       and avoids_bookings(people, slot.start, slot.start + length)
       and found.next() is some(whole)
       and whole.start <= slot.start

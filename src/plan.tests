@@ -56,7 +56,7 @@ test "a window avoids the bookings of those selected, whoever they're with" {
     (2, 60, "2027-01-11 12:00", 180),
   )
   expect example_plan(["João", "Oliver", "Amara"][..count], [booking], length).window
-    == Window { start: utc(start), end: utc(start) + minutes }
+    == Interval { start: utc(start), end: utc(start) + minutes }
 }
 
 test "a call can end as a booking starts, but no later" {
@@ -269,7 +269,7 @@ fn model(
     at = period.start + start
     if expected.window is none and not is_shared_at[start..start + length].has(false) {
       lasts = is_shared_at[start..].find(false) else period.minutes - start
-      expected.window = Window { start: at, end: at + lasts }
+      expected.window = Interval { start: at, end: at + lasts }
     }
 
     is_in_first_week = calls.is_empty() or at < calls[0].start + 10_080
@@ -286,7 +286,7 @@ fn model(
 
   best = model_choice(team, calls)?.start else return expected
   if expected.window is some(found) and found.start < calls[0].start + 10_080 { return expected }
-  Plan { ..expected, call: Window { start: best, end: best + length } }
+  Plan { ..expected, call: Slot { start: best, length } }
 }
 
 test "the plan for any team is the model's" (
@@ -330,8 +330,8 @@ fn expect_models_plan(seed: Int) -> Plan {
 }
 
 // A call is taken by all those whom it's hardest on, and a suggested one is hard on somebody.
-fn expect_models_takers(people: [Person], team: [DrawnPerson], period: Period, call: Window) {
-  (from, to) = (call.start - period.start, call.end - period.start)
+fn expect_models_takers(people: [Person], team: [DrawnPerson], period: Period, call: Slot) {
+  (from, to) = (call.start - period.start, call.end() - period.start)
   scores = team.map(member => member.awkward_minutes()[from..to].sum(score => score else 0))
   var hardest_hit = List<DrawnPerson>()
   for index, member in team {

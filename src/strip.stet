@@ -1,9 +1,9 @@
 // Draws a stretch of time as a row of cells, which slide past a line that marks the present.
 import extra/tui { Frame, Style }
-import ./clocks { Minute, hour }
+import ./clocks { Interval, Minute, hour }
 import ./person { Activity, Person }
 import ./plan { Plan }
-import ./window { Window }
+import ./window
 import ./wording
 
 // How many minutes one cell stands for, and how far apart the hours are labeled.
@@ -96,8 +96,9 @@ pub const call_look = Look { glyph: "◆", color: :red }
 // Marks the free time that these people share, and any call that's suggested.
 pub fn Axis.draw_together(self, edit frame: Frame, row: Int, people: [Person], offered: Plan) {
   @draw_line(edit frame, row)
+  call = offered.call.map(slot => slot.interval())
   for cell in @cells() {
-    mark = if cell.marks(offered.call) {
+    mark = if cell.marks(call) {
       call_look
     } else if cell.marks(offered.window) or window.all_free(people, cell.start) {
       shared_look
@@ -110,8 +111,8 @@ pub fn Axis.draw_together(self, edit frame: Frame, row: Int, people: [Person], o
 }
 
 // A stretch that's shorter than a cell still gets one.
-fn Cell.marks(self, stretch: Window?) -> Bool {
-  stretch is some(Window { start, end }) and start <= @start < max(end, start + @end - @start)
+fn Cell.marks(self, stretch: Interval?) -> Bool {
+  stretch is some(Interval { start, end }) and start <= @start < max(end, start + @end - @start)
 }
 
 // A booking that has no cell's first minute still gets the cell that it's in.
@@ -121,7 +122,7 @@ fn Cell.is_booked(self, member: Person) -> Bool {
 }
 
 // Draws somebody's day on one row, with `highlight` picked out, and their local hours on the next.
-pub fn Axis.draw_day(self, edit frame: Frame, row: Int, member: Person, highlight: Window?) {
+pub fn Axis.draw_day(self, edit frame: Frame, row: Int, member: Person, highlight: Interval?) {
   @draw_line(edit frame, row)
   @draw_line(edit frame, row + 1)
   var days = List<Label>(), hours = List<Label>()
@@ -132,7 +133,7 @@ pub fn Axis.draw_day(self, edit frame: Frame, row: Int, member: Person, highligh
       look(member.activity(cell.start))
     }
 
-    is_highlighted = highlight is some(Window { start, end }) and start <= cell.start < end
+    is_highlighted = highlight is some(Interval { start, end }) and start <= cell.start < end
     style = Style { color: if is_highlighted { :cyan } else { color }, dim: cell.start < @now }
     frame.put(cell.column, row, glyph, style)
 

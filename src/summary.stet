@@ -3,11 +3,11 @@ import extra/term_ui as ui
 import extra/tui { Style }
 import ./app { App }
 import ./booking { Booking }
-import ./clocks { Minute }
+import ./clocks { Interval, Minute }
+import ./diary { Slot }
 import ./person { Person }
 import ./suggestion
 import ./turns
-import ./window { Window }
 import ./wording
 
 const good = Style { color: :cyan, bold: true }
@@ -55,7 +55,7 @@ fn share_rows(lines: [Line], columns: Size, rows: Size) -> List<Size> {
 }
 
 fn booking_lines(state: App, shown: Booking) -> List<Line> {
-  stretch = Window { start: shown.slot.start, end: shown.slot.end() }
+  stretch = shown.slot.interval()
   heading = if stretch.start <= state.minute() {
     "Booked now, and ends in {countdown(state, stretch.end)}"
   } else {
@@ -92,7 +92,7 @@ fn plan_lines(state: App, people: [Person], booked_at: Minute?) -> List<Line> {
   }
 }
 
-fn window_lines(state: App, people: [Person], found: Window) -> List<Line> {
+fn window_lines(state: App, people: [Person], found: Interval) -> List<Line> {
   var lines: List<Line> = [
     Line { topic: :window, text: window_line(state), style: good },
     Line { topic: :detail, text: people.map(member => local_hours(member, found)).join(", ") },
@@ -139,33 +139,33 @@ fn window_line(state: App) -> Text {
   "Next shared window in {countdown(state, found.start)} · {when(found.start, length)}"
 }
 
-fn local_hours(member: Person, stretch: Window) -> Text {
+fn local_hours(member: Person, stretch: Interval) -> Text {
   from = wording.local_time(member.local(stretch.start))
   "{member.name} {from}-{wording.local_time(member.local(stretch.end), "%H:%M")}"
 }
 
-fn call_lines(state: App, people: [Person], call: Window, booked_at: Minute?) -> List<Line> {
+fn call_lines(state: App, people: [Person], call: Slot, booked_at: Minute?) -> List<Line> {
   var lines: List<Line> = [Line { topic: :window, text: window_line(state) }]
 
   // This is about another call, so it mustn't come between the suggestion and its local times.
   if turn_line(state, people, booked_at) is some(text) { lines.push(Line { topic: :turn, text }) }
 
   call_line =
-    "Least awkward call in {countdown(state, call.start)} · {when(call.start, state.length)}"
+    "Least awkward call in {countdown(state, call.start)} · {when(call.start, call.length)}"
   lines.push(Line { topic: :offer, text: call_line, style: awkward })
-  lines.push(Line { topic: :detail, text: call_times(state, people, call) })
+  lines.push(Line { topic: :detail, text: call_times(people, call) })
   lines
 }
 
-fn call_times(state: App, people: [Person], call: Window) -> Text {
+fn call_times(people: [Person], call: Slot) -> Text {
   // Those who are most put out come first, in case there's no room for everyone.
   var entries = people.map(
-    member => match suggestion.furthest_from_work(member, call.start, state.length) {
+    member => match suggestion.furthest_from_work(member, call.start, call.length) {
       some(away) => (
         away.minutes,
-        "{local_hours(member, call)} ({wording.length(away.minutes)} {away.side.name})",
+        "{local_hours(member, call.interval())} ({wording.length(away.minutes)} {away.side.name})",
       )
-      none => (0, local_hours(member, call))
+      none => (0, local_hours(member, call.interval()))
     }
   )
   entries.sort_by(entry => -entry.0)

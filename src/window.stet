@@ -1,9 +1,6 @@
 // Finds the next stretch of time in which several people are all working, and none is booked.
-import ./clocks { Minute }
+import ./clocks { Interval, Minute }
 import ./person { Person }
-
-// `end` is the first minute that's outside it.
-pub data Window { start: Minute, end: Minute }
 
 pub spec fn is_shared(people: [Person], start: Int, end: Int) -> Bool {
   every at in start..end { all_free(people, at) }
@@ -17,7 +14,7 @@ pub fn all_free(people: [Person], at: Minute) -> Bool {
 }
 
 // Returns the first window of at least `length` minutes between `from` and `until`.
-pub fn next_window(people: [Person], from: Minute, until: Minute, length: Int) -> Window? {
+pub fn next_window(people: [Person], from: Minute, until: Minute, length: Int) -> Interval? {
   require length > 0
 
   // Everyone is free through all of it, it's long enough, and it lasts until somebody isn't.
@@ -37,7 +34,7 @@ pub fn next_window(people: [Person], from: Minute, until: Minute, length: Int) -
   while start + length <= until {
     // A gap rules out every start up to it, so the last one lets the search skip furthest.
     gap = last_gap(people, start, start + length)
-      else return Window { start, end: first_gap(people, start + length, until) }
+      else return Interval { start, end: first_gap(people, start + length, until) }
     start = gap + 1
   }
 

@@ -1,11 +1,11 @@
 import ./clocks { day }
 import ./helpers { daily, date, office_worker, utc }
 
-fn after(people: [Person], from: Str, length: Int = 60) -> Window? {
+fn after(people: [Person], from: Str, length: Int = 60) -> Interval? {
   next_window(people, utc(from), utc(from) + 366 * day, length)
 }
 
-fn between(start: Str, end: Str) -> Window { Window { start: utc(start), end: utc(end) } }
+fn between(start: Str, end: Str) -> Interval { Interval { start: utc(start), end: utc(end) } }
 
 fn london_and(zone_name: Str) -> List<Person> {
   [office_worker("Europe/London"), office_worker(zone_name)]
