@@ -80,6 +80,25 @@ pub fn App.new(take team: Team, now: Moment) -> App {
   App { team: Frozen.of(team), now, is_selected, length, plan: first_plan }
 }
 
+// What the plan is searched for, apart from the steps.
+data Search { team: Frozen<Team>, is_selected: List<Bool>, length: Length, now: Moment }
+
+fn App.search(self) -> Search {
+  Search { team: @team, is_selected: @is_selected, length: @length, now: @now }
+}
+
+// This is the only way to change the search, the steps or the plan, so they always agree. It goes
+// back to the first offer unless it's given steps, and forgets any that the present has reached.
+fn App.replan(edit self, take search: Search, take steps: List<Minute> = []) {
+  require @cursor < search.team.people.size == search.is_selected.size
+
+  Search { team, is_selected, length, now } = take search
+  minute = clocks.minute_of(now)
+  to_come = steps.filter(step => minute < step)
+  found = plan_for(team, is_selected, minute, to_come.last(), length)
+  self = App { ..self, team, is_selected, length, now, steps: to_come, plan: found }
+}
+
 // Keeps the selection and the cursor on the same people, by name.
 pub fn App.replace_team(edit self, take team: Team) {
   claim identical(@team.value, team)
@@ -96,8 +115,9 @@ pub fn App.replace_team(edit self, take team: Team) {
   length = if team.meeting == @team.meeting { @length } else { team.meeting }
   is_same_search = length == @length and is_selected.count(is_in => is_in) == names.size
   steps = if is_same_search { copy @steps } else { [] }
-  new_plan = plan_for(team, is_selected, @minute(), steps.last(), length)
-  self = App { ..self, team: Frozen.of(team), cursor, is_selected, length, steps, plan: new_plan }
+  @cursor = 0  // Until the team has changed, it has to be a position that both teams have.
+  @replan(Search { team: Frozen.of(team), is_selected, length, now: @now }, steps)
+  @cursor = cursor
   if @plan.next() is none { @return_to_first_offer() }
 }
 
@@ -145,37 +165,33 @@ pub fn App.step_forward(edit self) -> Bool {
 
   step = @offer().slot?.end() else return false
   if step > latest_step { return false }
-  later = plan_for(@team, @is_selected, @minute(), step, @length)
-  if later.next() is none { return false }
-  @steps.push(step)
-  @plan = later
+  prove (@steps + [step]).all(each => @minute() < each)  // So none of them is forgotten.
+  var later = self
+  later.replan(@search(), @steps + [step])
+  if later.plan.next() is none { return false }
+  self = later
   true
 }
 
 pub fn App.step_back(edit self) {
-  if @steps.pop() is none { return }
-  @plan = plan_for(@team, @is_selected, clocks.minute_of(@now), @steps.last(), @length)
+  if not @steps.is_empty() { @replan(@search(), @steps[..@steps.size - 1]) }
 }
 
 pub fn App.return_to_first_offer(edit self) {
   claim @steps.is_empty()
   claim identical(self, App { ..old self, steps: @steps, plan: @plan })
 
-  if @steps.is_empty() { return }
-  @plan = plan_for(@team, @is_selected, @minute(), none, @length)
-  @steps.clear()
+  if not @steps.is_empty() { @replan(@search()) }
 }
 
 pub fn App.set_time(edit self, now: Moment) {
   claim @now == now and @is_selected == old @is_selected and @length == old @length
 
-  minute = clocks.minute_of(now)
-  if minute != @minute() {
-    @steps.retain(step => minute < step)
-    @plan = plan_for(@team, @is_selected, minute, @steps.last(), @length)
+  if clocks.minute_of(now) == @minute() {
+    @now = now
+  } else {
+    @replan(Search { ..@search(), now }, @steps)
   }
-
-  @now = now
 }
 
 // What the keys do that can lead to another offer.
@@ -222,9 +238,7 @@ fn App.select(edit self, take is_selected: List<Bool>) {
 
   claim @steps.is_empty()
 
-  @plan = plan_for(@team, is_selected, @minute(), none, @length)
-  @steps.clear()
-  @is_selected = is_selected
+  @replan(Search { ..@search(), is_selected })
 }
 
 pub fn App.lengthen(edit self) { @try_length((@length + 1).round_up(quarter_hour)) }
@@ -234,9 +248,7 @@ pub fn App.shorten(edit self) { @try_length((@length - 1) / quarter_hour * quart
 // At either end of the range, the key does nothing.
 fn App.try_length(edit self, minutes: Int) {
   length = Length.of(minutes) else return
-  @plan = plan_for(@team, @is_selected, @minute(), none, length)
-  @steps.clear()
-  @length = length
+  @replan(Search { ..@search(), length })
 }
 
 pub fn App.look_ahead(edit self, minutes: Int) {

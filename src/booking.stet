@@ -86,6 +86,12 @@ pub fn absence(member: Person, slot: Slot) -> Obstacle? {
   found
 }
 
+// The same, or else whether it overlaps one of their bookings.
+fn obstacle(member: Person, slot: Slot) -> Obstacle? {
+  if absence(member, slot) is some(found) { return found }
+  if any at in slot.start..slot.end() { member.is_booked(at) } { :booked } else { none }
+}
+
 pub data Clash { name: Text, obstacle: Obstacle }
 
 // These people may come from a later version of the file, in which a name has another case.
@@ -104,20 +110,26 @@ pub spec fn Booking.suits(self, people: [Person]) -> Bool {
   }
 }
 
+// The position of the first of these people who is named in it, and passes the test.
+fn Booking.find_attendee(self, people: [Person], passes: fn(Person) -> Bool) -> Size? {
+  claim if result is some(index) {
+    index < people.size and @includes(people[index]) and passes(people[index])
+  }
+
+  claim every index in 0..(result else people.size) {
+    not (@includes(people[index]) and passes(people[index]))
+  }
+
+  keys = @names.map(name => unicode.name_key(name))
+  people.find_where(member => keys.has(unicode.name_key(member.name)) and passes(member))
+}
+
 // The first of these people who is named in it, and can't be there.
 pub fn Booking.clash(self, people: [Person]) -> Clash? {
   claim (result is none) == @suits(people)
 
-  keys = @names.map(name => unicode.name_key(name))
-  for member in people {
-    if not keys.has(unicode.name_key(member.name)) { continue }
-    if absence(member, @slot) is some(obstacle) { return Clash { name: member.name, obstacle } }
-    if any at in @slot.start..@slot.end() { member.is_booked(at) } {
-      return Clash { name: member.name, obstacle: :booked }
-    }
-  }
-
-  none
+  member = people[try @find_attendee(people, each => obstacle(each, @slot) is not none)]
+  obstacle(member, @slot).map(found => Clash { name: member.name, obstacle: found })
 }
 
 // Some minute of it is outside this attendee's working hours.
@@ -126,17 +138,17 @@ spec fn Booking.puts_out(self, member: Person) -> Bool {
     and any at in @slot.start..@slot.start + @slot.length { member.activity(at) != :working }
 }
 
+fn is_outside_hours(member: Person, slot: Slot) -> Bool {
+  claim result == any at in slot.start..slot.start + slot.length { member.activity(at) != :working }
+
+  any at in slot.start..slot.end() { not member.is_working(at) }
+}
+
 fn Booking.first_put_out(self, people: [Person]) -> Size? {
   claim if result is some(index) { index < people.size and @puts_out(people[index]) }
   claim every index in 0..(result else people.size) { not @puts_out(people[index]) }
 
-  keys = @names.map(name => unicode.name_key(name))
-  for index, member in people {
-    if not keys.has(unicode.name_key(member.name)) { continue }
-    if any at in @slot.start..@slot.end() { not member.is_working(at) } { return index }
-  }
-
-  none
+  @find_attendee(people, member => is_outside_hours(member, @slot))
 }
 
 // A week of a series, counted from 1, that's outside somebody's working hours.
