@@ -1,5 +1,5 @@
 // Draws places for a team file, along with a slow model of their clocks and calendars. The model is
-// written from README.md, and shares no code with the program or its libraries.
+// written from README.md and NOTES.md, and shares no code with the program or its libraries.
 import random { Rng }
 
 // Its years are past, so a newer tz database won't change them.

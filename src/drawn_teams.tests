@@ -1,5 +1,6 @@
 // Draws team files with every kind of line, along with a slow model of what each person is doing in
-// each minute. The model is written from README.md, and shares no code with the program.
+// each minute. The model is written from README.md and NOTES.md, and shares no code with the
+// program.
 import random { Rng }
 import ./drawn_places { Day, Period, day_of, draw_clocks, month_names, time_text, weekday_names }
 

@@ -8,6 +8,8 @@ import ./helpers { example_team }
 
 with scenarios
 
+const readme: Str = embed "../README.md"
+
 pub fn screen(program: HostProcess) -> Text {
   var pane = tui.Pane.new(80, 24, 0)
   _ = pane.push(program.terminal_output().bytes)
@@ -48,6 +50,17 @@ pub fn run_with_trio(team: Str = example_team, scene: fn(HostProcess)) {
 }
 
 // Starting and stopping
+
+test "the example in README.md runs as it's shown" {
+  blocks = readme.split_text("```\n").list()
+  (commands, picture, added) = (blocks[1], blocks[3], blocks[5])
+  run_at(commands.cut_last(' ').1?.trim() else panic("no --at"), program => {
+    press(program, "j j j ", "Press r to book")
+    expect screen(program).trim() == picture.trim()
+    press(program, "r", "Press u to undo")
+    expect read_file("team.txt") == example_team + added
+  })
+}
 
 test "it says why it can't start" {
   on_machine(() => {

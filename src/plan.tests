@@ -102,8 +102,8 @@ test "the turn still passes to somebody else" {
   expect example_call(["Maya", "Priya"], calls) == utc("2027-01-11 17:00")
 }
 
-// What follows is a slow model, written from the spec and README.md. It shares no code with the
-// program, and is compared with it by way of a team file.
+// What follows is a slow model, written from the spec, README.md and NOTES.md. It shares no code
+// with the program, and is compared with it by way of a team file.
 
 // A Colleague is simpler than a drawn team's people, so that a failure shrinks to a small example.
 // Their time starts on Monday 5 January 1970.
