@@ -55,7 +55,7 @@
 - `]` searches again from the end of the offer, and "the next year" and the searched week count from there. Booking, or a change of selection or length, returns to the first offer, as does an edit that leaves nothing to offer where I've stepped to. A step is forgotten once the present reaches it.
 - The number of weeks stays until `r` has booked anything, and then goes back to 1. It has no effect on which offer is found. `u` and a refused `r` leave it and the steps as they are.
 - The offer's line says "weekly" without looking at the later weeks. They're checked when `r` is pressed.
-- The help takes all keys but `q` until it's closed. A notice takes the place of the line of keys for eight seconds.
+- While the help is open, Esc or `?` closes it, `q` quits and the other keys do nothing. A notice takes the place of the line of keys for eight seconds.
 
 ### Booking
 - `r` is refused if an edit or the clock has changed the offer's time, length, people or weeks before the screen has shown that. A changed offer counts as shown about 10 ms after it has been sent to the terminal, once no keys are waiting, unless the help is open or the screen is too short for it. `r` doesn't wait for me to read it, or for a slow connection.
@@ -68,7 +68,7 @@
 
 ### Saving
 - The file is read every two seconds, unless the program is suspended, and whenever `r` or `u` looks at it and gives any notice but "half written". A read counts even if the file is unusable.
-- If the file has fewer bytes than at the last read or save, even from a colleague's `u`, then `r` and `u` say that it may be half written. Any other reason to refuse comes first, so `u` is used up by a file that stops before my lines. The look that gives that notice isn't a read, so the key is refused until the file has grown back or been read. If its writer is still going then, `r` or `u` can lose the rest of what it writes.
+- If the file has fewer bytes than at the last read or save, even from a colleague's `u`, then `r` and `u` say that it may be half written. Any other reason to refuse comes first, so `u` is used up by a file that stops before my lines. The look that gives that notice isn't a read, so the key is refused until the file has grown back or been read. If its writer is still going then, or has already reached the old size, `r` or `u` can lose the rest of what it writes.
 - Editors don't wait their turn. A save from one in the instant before `r` or `u` saves is lost, and an editor that saves its older text wipes a booking without a notice.
 - A save replaces the file, so other hard links keep the old text. If it fails after that, it counts as done, with a warning that a power cut could lose it.
 - `r` ends its lines with LF or CR LF, as the file's first line ends, and does the same for a last line that has no ending. If the file stops at a lone CR, it adds only an LF there.
