@@ -75,7 +75,7 @@ proof fn sleep_follows(sleep: [Span], start: Int, longest: Int) {
   if sleep.min_by(span => (start - span.end()).floor_mod(week)) is some(last) {
     if sleep.first_where(next => next.wait_from(last.end()) <= longest) is some(next) {
       spec since = (start - last.end()).floor_mod(week)
-      prove since < next.wait_from(last.end())
+      prove since < next.wait_from(last.end())  // The next sleep has yet to begin.
       prove has_sleep_at(sleep, start - since + next.wait_from(last.end()))
     }
   }
